@@ -1,0 +1,25 @@
+// When a session is, by the branch's own calendar and clock.
+import json { Json }
+import time
+
+// A time of day, in minutes since midnight.
+pub type Minute = Int where 0 <= it < 24 * 60
+
+pub data Hours { opens: Minute, closes: Minute }
+  where opens < closes, "A session has to close later than it opens."
+
+pub Hours is Ordered, Json
+
+// A session's identity. Its hours are part of that, so they can't change under the names on it.
+pub data Slot { date: time.Date, hours: Hours }
+
+pub Slot is Ordered, Json
+
+// These two sort before and after every other slot of their day.
+pub fn Slot.first_on(date: time.Date) -> Slot {
+  Slot { date, hours: Hours { opens: 0, closes: 1 } }
+}
+
+pub fn Slot.last_on(date: time.Date) -> Slot {
+  Slot { date, hours: Hours { opens: 24 * 60 - 2, closes: 24 * 60 - 1 } }
+}

@@ -1,0 +1,28 @@
+// Dates and hours as the village writes them. The server's messages and the page both use these.
+import time
+import ./slot { Hours, Minute, Slot }
+
+const weekday_names: [Str; 7] = [
+  "Monday", "Tuesday", "Wednesday", "Thursday", "Friday", "Saturday", "Sunday",
+]
+
+pub fn weekday(date: time.Date) -> Str { weekday_names[date.weekday() - 1] }
+
+pub fn day_and_month(date: time.Date) -> Text { "{date.day} {time.month_names[date.month - 1]}" }
+
+pub fn day(date: time.Date) -> Text { "{weekday(date)} {day_and_month(date)}" }
+
+pub fn clock(minute: Minute) -> Text {
+  if minute == 12 * 60 { return "noon" }
+  hour = (minute / 60 + 11) % 12 + 1
+  half = if minute < 12 * 60 { "am" } else { "pm" }
+  if minute % 60 == 0 { "{hour}{half}" } else { "{hour}.{(minute % 60).zero_pad(2)}{half}" }
+}
+
+pub fn hours(span: Hours) -> Text { "{clock(span.opens)} – {clock(span.closes)}" }
+
+pub fn session(slot: Slot) -> Text { "{day(slot.date)}, {hours(slot.hours)}" }
+
+expect clock(0) == "12am" and clock(9 * 60 + 5) == "9.05am" and clock(11 * 60 + 59) == "11.59am"
+expect clock(12 * 60) == "noon" and clock(12 * 60 + 30) == "12.30pm" and clock(13 * 60) == "1pm"
+expect day(time.Date { year: 2027, month: 3, day: 7 }) == "Sunday 7 March"

@@ -1,0 +1,39 @@
+.notice-page { width: 100%; max-width: 42rem; margin-inline: auto }
+
+.notice {
+  padding: clamp(1.5rem, 6vw, 3rem);
+  font-family: var(--font-heading);
+  outline: 3px double var(--green);
+  outline-offset: -0.8rem;
+}
+.notice header { display: grid; gap: 0.4rem; text-align: center }
+.notice h1 { font-size: clamp(2rem, 8vw, 3rem); line-height: 1.1; color: var(--green) }
+.notice dl { display: block; margin-block: 1.5rem; border-top: 2px solid var(--ink) }
+.notice footer { display: grid; gap: 0.3rem; text-align: center; font-size: 0.9rem; color: var(--pencil) }
+
+.notice-day {
+  display: flex;
+  justify-content: space-between;
+  align-items: baseline;
+  gap: 1rem;
+  padding: 0.65rem 0.5rem;
+  border-bottom: 1px solid var(--rule);
+  color: var(--pencil);
+  font-size: 1.25rem;
+}
+.notice-day dt { color: inherit; font-size: inherit }
+.notice-day dt span { display: inline-block; font-size: 0.75em; font-weight: 400; color: var(--pencil) }
+.notice-day dd { margin: 0; text-align: end; font-style: italic }
+.notice-day small { display: block; font-size: 0.7em; font-style: italic; font-weight: 400; color: var(--red); overflow-wrap: anywhere }
+.notice-day.is-open { color: var(--ink) }
+.notice-day.is-open dd { font-style: normal; font-weight: 700; white-space: nowrap }
+.notice-day.is-open small { white-space: normal }
+
+@media screen {
+  .notice-day[aria-current] { background: color-mix(in srgb, var(--green) 9%, transparent) }
+}
+
+@media print {
+  .notice-page { max-width: none }
+  .notice-day { font-size: 1.5rem }
+}

@@ -1,0 +1,77 @@
+// The public hours, laid out as the sheet that's printed for the door.
+import icons { Icon }
+import time
+import ../../share/branch
+import ../../share/words
+import ../../src/notice { Notice }
+import ./layout { Layout }
+
+view NoticeScreen(week: time.Date? = none) at "/" in Layout {
+  live notice = await Server.notice.week(week)
+
+  <title>"Opening hours · {branch.name}"</title>
+  <div class="notice-page stack">
+    <div class="row screen-only">
+      <WeekLinks notice={@notice}/>
+      <button class="end" on.click={Window.print()}><Icon name={icons.printer}/>"Print"</button>
+    </div>
+    <DoorNotice notice={@notice}/>
+  </div>
+}
+
+view WeekLinks(notice: Notice) {
+  if notice.monday.plus_days(-7) is some(earlier) {
+    <a class="button icon" href="/?week={earlier}" aria-label="Previous week">
+      <Icon name={icons.chevron_left}/>
+    </a>
+  }
+  if notice.monday.plus_days(7) is some(later) {
+    <a class="button icon" href="/?week={later}" aria-label="Next week">
+      <Icon name={icons.chevron_right}/>
+    </a>
+  }
+  if notice.monday != notice.today.monday() { <a class="button ghost" href="/">"This week"</a> }
+}
+
+view DoorNotice(notice: Notice) {
+  live sunday = notice.monday.plus_days(6) else notice.monday
+
+  <article class="notice paper light">
+    <header>
+      <p class="eyebrow">{branch.name}</p>
+      <h1>"Opening hours"</h1>
+      <p>"{words.day(notice.monday)} to {words.day(@sunday)} {@sunday.year}"</p>
+    </header>
+    <dl>
+      for date in notice.monday.through(@sunday) key date.day { <Day notice={notice} date={date}/> }
+    </dl>
+    <footer>
+      if notice.has_sessions {
+        <p>"We open whenever enough volunteers can come, so hours may change."</p>
+      } else {
+        <p>"The hours for this week haven't been arranged yet."</p>
+      }
+      <p>"{branch.address} · Correct on {words.day(notice.today)}"</p>
+    </footer>
+  </article>
+}
+
+view Day(notice: Notice, date: time.Date) {
+  live open = notice.open.filter(slot => slot.date == date)
+  live closures = notice.closures.filter(closure => closure.slot.date == date)
+
+  <div
+    class="notice-day"
+    class.is-open={not @open.is_empty()}
+    aria-current={if date == notice.today { "date" }}
+  >
+    <dt><b>{words.weekday(date)}</b> " " <span>{words.day_and_month(date)}</span></dt>
+    <dd>
+      for slot in @open key slot.hours.opens { <p>{words.hours(slot.hours)}</p> }
+      if @open.is_empty() { <p>"Closed"</p> }
+      for i, closure in @closures key i {
+        <small>"Not {words.hours(closure.slot.hours)}: {closure.reason}"</small>
+      }
+    </dd>
+  </div>
+}

@@ -1,0 +1,33 @@
+// The public notice. It's worked out from the roster at each request, and never saved.
+import time
+import server/backend { Now, User }
+import ../share/slot { Slot }
+import ./branch_time
+import ./state { State }
+
+pub data Closure { slot: Slot, reason: Text }
+
+// `has_sessions` is false for a week that the librarian hasn't planned yet.
+pub data Notice {
+  today: time.Date,
+  monday: time.Date,
+  open: List<Slot>,
+  closures: List<Closure>,
+  has_sessions: Bool,
+}
+
+// Gives the week that `day` is in, or else this week.
+export query week(_user: User?, db: State, now: Now, day: time.Date?) -> Notice by anyone {
+  today = branch_time.today(now)
+  monday = (day else today).monday()
+  sessions = db.sessions_between(monday, monday.plus_days(6) else monday)
+  Notice {
+    today,
+    monday,
+    open: sessions.filter(((_, session)) => session.is_open()).map(((slot, _)) => slot),
+    closures: sessions.filter_map(((slot, session)) => {
+      some(Closure { slot, reason: try session.called_off })
+    }),
+    has_sessions: not sessions.is_empty(),
+  }
+}

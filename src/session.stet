@@ -1,0 +1,31 @@
+// One row of the form, and what its signatures add up to.
+import ../share/duty { Duty }
+
+pub type BookCount = Int where 0 <= it <= 999, "Enter a number from 0 to 999."
+
+pub type Reason = Text
+  where not it.is_blank() and it.char_count() <= 60, "Give a reason of up to 60 characters."
+
+pub data Session {
+  ends: Moment,
+
+  // Each person's role, by their id, in the order that they signed. So nobody can have two.
+  lines: Map<Text, Duty> = Map(),
+
+  reserved_books: BookCount = 0,
+  called_off: Reason? = none,
+}
+
+fn Session.has_a(self, duty: Duty) -> Bool { @lines.any((_, taken) => taken == duty) }
+
+pub fn Session.is_open(self) -> Bool {
+  claim result
+    == (@called_off is none
+      and (any _, duty in @lines { duty is :keyholder })
+      and (any _, duty in @lines { duty is :desk }))
+
+  // Nobody is left to run the library alone.
+  claim if result { @lines.size >= 2 }
+
+  @called_off is none and @has_a(:keyholder) and @has_a(:desk)
+}
