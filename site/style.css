@@ -24,6 +24,9 @@
 }
 .eyebrow { font-size: 0.85rem; font-weight: 600; letter-spacing: 0.16em; text-transform: uppercase }
 
+.two-lines { display: grid }
+.two-lines small { color: var(--muted-foreground) }
+
 @media print {
   .shell > header, .screen-only { display: none }
   .paper { background: none; box-shadow: none }

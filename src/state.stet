@@ -2,19 +2,29 @@
 // synced to a log on disk before the reply is sent.
 import time
 import server/members
+import server/private_rows { Private }
 import server/saved_state
 import server/store
+import ../share/duty { Duty }
 import ../share/slot { Slot }
+import ./roles
 import ./roles { Role }
 import ./session { Session }
 
 // A form shows the message that follows each `where`.
-pub type UserName = Text
-  where not it.is_blank() and it.char_count() <= 100, "Enter a name of up to 100 characters."
+pub type Name = Text
+  where not it.is_blank() and it.char_count() <= 60, "Enter a name of up to 60 characters."
 
+pub type Phone = Text where it.char_count() <= 30, "Enter a number of up to 30 characters."
+
+pub data Contact { name: Name, phone: Phone = "" }
+
+pub data Volunteer { cleared_for: List<Duty> = [] }
+
+// Contacts and volunteers go by a person's id, which is their account's if they have one.
 pub type State {
-  // By user id. Show these to others, and not email addresses.
-  pub names: store.Table<Text, UserName> = store.Table(),
+  pub contacts: store.Table<Text, Private<Contact>> = store.Table(),
+  pub volunteers: store.Table<Text, Volunteer> = store.Table(),
   pub sessions: store.Table<Slot, Session> = store.Table(),
 }
 
@@ -27,28 +37,29 @@ pub const store_options: saved_state.Options = saved_state.Options {
   members: members.Options {
     token_transport: :cookie,
     names: :confirmed_emails,
-    // So that an admin who leaves can be removed by another. Any admin can then demote or disable
-    // the rest, so say that in your README.
-    top_role: Role.admin.rank(),
+    // So that a librarian who leaves can be removed by another.
+    top_role: Role.librarian.rank(),
   },
 }
 
 pub State is saved_state.Stored {
   keeps_members = true
   keeps_jobs = true
-  staff_role = Role.staff.rank()  // The lowest rank for an export that takes `Staff`.
+  staff_role = Role.librarian.rank()  // The lowest rank for an export that takes `Staff`.
 
   // This runs after every change, whichever mutation, job or sign-up made it. If a rule is broken,
-  // nothing is saved. To add a rule, copy one of these, and test it in state.tests.
+  // nothing is saved.
   fn rules(before: State, after: State, edit tx: saved_state.Tx) {
-    // A new table won't compile until it's listed here. Give it a rule, or write `name: _`.
-    State { names, sessions } = after
+    State { contacts, volunteers, sessions } = after
+    is_librarian = roles.is_librarian(tx.role)
 
-    only_own_name = names.all_changes(before.names, (member_id, _, _) => member_id == tx.user_id)
-    tx.guard_rule(
-      "only staff can set someone else's name",
-      only_own_name or tx.role >= Role.staff.rank(),
-    )
+    own_contact = contacts.all_changes(before.contacts, (id, _, _) => id == tx.user_id)
+    tx.guard_rule("only the librarian edits someone else's details", is_librarian or own_contact)
+
+    same_clearances = volunteers.all_changes(before.volunteers, (_, _, _) => false)
+    kept_clearances =
+      tx.keeps_rule("only the librarian clears people", is_librarian or same_clearances)
+    proved require kept_clearances
 
     past_is_fixed = sessions.all_old_rows(before.sessions, session => tx.now < session.ends)
     kept_past = tx.keeps_rule("a session that has ended never changes", past_is_fixed)
@@ -59,4 +70,10 @@ pub State is saved_state.Stored {
 // The sessions from one day to another, including both, in order.
 pub fn State.sessions_between(self, first: time.Date, last: time.Date) -> List<(Slot, Session)> {
   @sessions.all().from(Slot.first_on(first)).through(Slot.last_on(last)).to_list()
+}
+
+pub fn State.cleared_for(self, id: Str) -> List<Duty> { @volunteers.get(id)?.cleared_for else [] }
+
+pub fn State.put_contact(edit self, id: Str, contact: Contact) {
+  @contacts.put(id, Private(id, contact))
 }

@@ -22,10 +22,19 @@ fn is_allowed(
   tx.broken_rule is none
 }
 
-test "only staff can set someone else's name" {
-  expect is_allowed("ann", current => current.names.put("ann", "Ann"))
-  expect not is_allowed("bo", current => current.names.put("ann", "Ann"))
-  expect is_allowed("bo", Role.staff.rank(), current => current.names.put("ann", "Ann"))
+const librarian = Role.librarian.rank()
+
+test "only the librarian edits someone else's details" {
+  details = Contact { name: "Ann" }
+  expect is_allowed("ann", current => current.put_contact("ann", details))
+  expect not is_allowed("bo", current => current.put_contact("ann", details))
+  expect is_allowed("lib", librarian, current => current.put_contact("ann", details))
+}
+
+test "only the librarian clears people" {
+  keyholder = Volunteer { cleared_for: [:keyholder] }
+  expect not is_allowed("ann", current => current.volunteers.put("ann", keyholder))
+  expect is_allowed("lib", librarian, current => current.volunteers.put("ann", keyholder))
 }
 
 test "a session that has ended never changes" {

@@ -1,26 +1,40 @@
 // A user's own account.
+import widgets/toasts
 import ../../src/account
-import ./layout { Field, Layout }
+import ./details_form { DetailsForm }
+import ./layout { Field, Shell }
+import ./sign_in { SignInForm }
 
-view AccountScreen() at "/account" in Layout {
-  live is_staff = await Server.account.is_staff()
-  var is_changed = false
+view AccountScreen() at "/account" in Shell {
+  live me = await Server.account.me()
 
   <title>"Your account"</title>
-  <nav class="row">
-    <a href="/">"Back"</a>
-    if @is_staff { <a href="/people">"People"</a> }
-  </nav>
-  <header>
-    <h1>"Your account"</h1><button on.click={Server.sign_out("/")}>"Sign out"</button>
-  </header>
+  if @me is some(me) {
+    <header>
+      <h1>"Your account"</h1>
+      <button on.click={Server.sign_out("/")}>"Sign out"</button>
+    </header>
+    <div class="columns">
+      <div class="card stack">
+        <hgroup>
+          <h2>"Your details"</h2>
+          <p>"Other volunteers see your name. Only the librarian sees your number."</p>
+        </hgroup>
+        <DetailsForm id={me.id} details={me.details} on.saved={}/>
+      </div>
+      <div class="card stack"><h2>"Your password"</h2> <PasswordForm/></div>
+    </div>
+  } else {
+    <SignInForm/>
+  }
+}
+
+view PasswordForm() {
   <form
-    class="card"
     on.submit={
-      @is_changed = false
       await Server.account.change_password(form)
       form.reset()
-      @is_changed = true
+      toasts.show("Your password has been changed.", kind: :success)
     }
   >
     <Field
@@ -37,9 +51,6 @@ view AccountScreen() at "/account" in Layout {
       required
       autocomplete="new-password"
     />
-    <button class="primary">"Change password"</button>
-    <p role="status">
-      if @is_changed { "Your password has been changed." }
-    </p>
+    <footer><button>"Change password"</button></footer>
   </form>
 }

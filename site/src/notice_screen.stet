@@ -4,9 +4,9 @@ import time
 import ../../share/branch
 import ../../share/words
 import ../../src/notice { Notice }
-import ./layout { Layout }
+import ./layout { Shell }
 
-view NoticeScreen(week: time.Date? = none) at "/" in Layout {
+view NoticeScreen(week: time.Date? = none) at "/" in Shell {
   live notice = await Server.notice.week(week)
 
   <title>"Opening hours · {branch.name}"</title>

@@ -1,0 +1,11 @@
+.clearances { display: flex; gap: 0.35rem }
+.clearances button { border-radius: 99px; border-style: dashed; background: none; box-shadow: none; color: var(--muted-foreground) }
+.clearances button[aria-pressed=true] {
+  border: 1px solid var(--primary);
+  background: var(--primary);
+  color: var(--primary-foreground);
+}
+
+@media (width < 40rem) {
+  .clearances { flex-wrap: wrap }
+}

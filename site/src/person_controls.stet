@@ -1,0 +1,67 @@
+// The buttons on one person's row.
+import icons { Icon }
+import widgets/dialog
+import widgets/menus
+import ../../share/duty { Duty }
+import ../../src/people { Person }
+import ./details_form { DetailsForm }
+
+pub view Clearances(person: Person) {
+  <div class="clearances">
+    for duty in Duty.all key duty {
+      is_cleared = person.cleared_for.has(duty)
+      <button
+        class="small"
+        aria-label="{duty.title}: {person.details.name}"
+        aria-pressed={is_cleared}
+        on.click={await Server.people.clear(person.id, duty)}
+      >
+        <Icon name={if is_cleared { icons.check } else { icons.plus }}/>
+        {duty.title}
+      </button>
+    }
+  </div>
+}
+
+pub view PersonMenu(person: Person) {
+  live name = person.details.name
+  var is_editing = false
+
+  action make_librarian() {
+    skip if running
+
+    detail = "They'll be able to do all that you can, including taking this role from you."
+    if await dialog.confirm("Make {@name} a librarian?", detail: detail, accept: "Make librarian") {
+      await Server.people.set_role(person.id, :librarian)
+    }
+  }
+
+  <menus.Menu class="ghost icon small" aria-label="More for {@name}">
+    view label() { <Icon name={icons.ellipsis}/> }
+    <menus.MenuItem on.click={@is_editing = true}>"Edit their details"</menus.MenuItem>
+    if person.standing is :volunteer | :waiting {
+      <menus.MenuItem on.click={make_librarian()}>"Make them a librarian"</menus.MenuItem>
+    } else if person.standing is :librarian and not person.is_me {
+      <menus.MenuItem on.click={await Server.people.set_role(person.id, :volunteer)}>
+        "Make them a volunteer"
+      </menus.MenuItem>
+    }
+    if person.standing is :left {
+      <menus.MenuItem on.click={await Server.people.set_disabled(person.id, false)}>
+        "Welcome them back"
+      </menus.MenuItem>
+    } else if not person.is_me {
+      <menus.MenuItem on.click={await Server.people.set_disabled(person.id, true)}>
+        "They've left"
+      </menus.MenuItem>
+    }
+  </menus.Menu>
+  if @is_editing {
+    <dialog.Dialog aria-label="Edit their details" on.close={@is_editing = false}>
+      <h2>{@name}</h2>
+      <DetailsForm id={person.id} details={person.details} on.saved={@is_editing = false}>
+        <button type="button" on.click={@is_editing = false}>"Cancel"</button>
+      </DetailsForm>
+    </dialog.Dialog>
+  }
+}
