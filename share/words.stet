@@ -12,6 +12,10 @@ pub fn day_and_month(date: time.Date) -> Text { "{date.day} {time.month_names[da
 
 pub fn day(date: time.Date) -> Text { "{weekday(date)} {day_and_month(date)}" }
 
+pub fn short_day(date: time.Date) -> Text { "{weekday(date).first_bytes(3)} {date.day}" }
+
+pub fn month(shown: time.YearMonth) -> Text { "{time.month_names[shown.month - 1]} {shown.year}" }
+
 pub fn clock(minute: Minute) -> Text {
   if minute == 12 * 60 { return "noon" }
   hour = (minute / 60 + 11) % 12 + 1

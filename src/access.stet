@@ -10,6 +10,26 @@ pub fn may_see_roster(db: State, user: User) -> Bool {
   roles.is_librarian(user.role) or not db.cleared_for(user.id).is_empty()
 }
 
+// A caller who may see the roster. Only `viewer` makes one, so a query can't skip the test.
+pub check Viewer { pub readonly id: Text, pub readonly is_librarian: Bool }
+
+pub fn viewer(db: State, user: User) -> Viewer {
+  claim succeeds == (roles.is_librarian(user.role) or db.cleared_for(user.id).size > 0)
+
+  if not may_see_roster(db, user) {
+    fail calls.forbidden(
+      "The librarian hasn't cleared you for a role yet. You'll see the roster once they have."
+    )
+  }
+
+  Viewer { id: user.id, is_librarian: roles.is_librarian(user.role) }
+}
+
+pub fn name_of(db: State, _viewer: Viewer, id: Str) -> Text {
+  stored = db.contacts.get(id) else panic("everyone on the roster has a contact")
+  stored.read(private_rows.read_as(id))?.name else panic("a contact is saved under its owner's id")
+}
+
 // Someone's name and phone number, which are for them and the librarian.
 pub fn contact_of(db: State, user: User, id: Str) -> Contact {
   claim if succeeds { id == user.id or roles.is_librarian(user.role) }

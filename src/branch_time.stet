@@ -3,12 +3,30 @@ import time
 import tzdata
 import zone
 import ../share/branch
+import ../share/slot { Hours, Slot }
 
 fn branch_zone() -> zone.Zone {
   tzdata.load(branch.time_zone) else panic("the branch's time zone is in IANA's database")
 }
 
 pub fn today(now: Moment) -> time.Date { branch_zone().to_local(now).date }
+
+pub fn end_of(slot: Slot) -> Moment {
+  closes = time.TimeOfDay.from_ms_since_midnight(slot.hours.closes * 60_000)
+  match branch_zone().to_moment(zone.LocalTime { date: slot.date, time: closes }) {
+    :unique(moment) | :ambiguous(_, moment) | :skipped(_, moment) => moment
+  }
+}
+
+test "a session ends by the branch's clock, on both sides of the clocks going forward" {
+  morning = Hours { opens: 10 * 60, closes: 13 * 60 }
+  ends = [27, 28].map(day => end_of(Slot {
+    date: time.Date { year: 2027, month: 3, day },
+    hours: morning,
+  }))
+
+  expect ends.map(moment => time.time_of_day(moment).hour) == [13, 12]
+}
 
 test "in summer the day starts an hour before it does in UTC" {
   expect "{today(time.parse("2027-01-31T23:30:00Z") else never)}" == "2027-01-31"

@@ -18,7 +18,7 @@ import ./routes
 import ./state { database }
 
 // Only these functions can look at a name or a phone number.
-claim never uses private_rows.read_as except [access.contact_of]
+claim never uses private_rows.read_as except [access.contact_of, access.name_of]
 
 fn main() {
   system.private_file_modes()  // so that this machine's other users can't read what it saves

@@ -13,6 +13,7 @@ test "each route keeps volunteers apart, and out of the librarian's work" with s
     :shared("/_calls/account/join"),
     :shared("/_calls/reset/*"),
     :shared("/_calls/notice/week"),
+    :shared("/_calls/roster/sheet"),
   ])
 }
 
@@ -38,7 +39,7 @@ fn set_up_users(name: Str) -> Customer {
   Customer {
     people: [user],
     staff: [copy librarian],
-    staff_only: ["/_calls/people/*"],
+    staff_only: ["/_calls/people/* /_calls/timetable/*"],
     refused: [(signed_out, "/_calls/account/set_details")],
     leavers: [(leaver, librarian.new_call(Server.people.set_disabled(leaver_id, true)))],
   }

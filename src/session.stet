@@ -16,6 +16,8 @@ pub data Session {
   called_off: Reason? = none,
 }
 
+pub fn Session.has_ended(self, now: Moment) -> Bool { now >= @ends }
+
 fn Session.has_a(self, duty: Duty) -> Bool { @lines.any((_, taken) => taken == duty) }
 
 pub fn Session.is_open(self) -> Bool {
@@ -28,4 +30,11 @@ pub fn Session.is_open(self) -> Bool {
   claim if result { @lines.size >= 2 }
 
   @called_off is none and @has_a(:keyholder) and @has_a(:desk)
+}
+
+// Whether the two differ in nothing but their signatures.
+pub fn Session.has_same_plan(self, other: Session) -> Bool {
+  @ends == other.ends
+    and @reserved_books == other.reserved_books
+    and @called_off == other.called_off
 }

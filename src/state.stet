@@ -10,6 +10,7 @@ import ../share/slot { Slot }
 import ./roles
 import ./roles { Role }
 import ./session { Session }
+import ./usual_week { first_usual_week, UsualSession }
 
 // A form shows the message that follows each `where`.
 pub type Name = Text
@@ -26,6 +27,10 @@ pub type State {
   pub contacts: store.Table<Text, Private<Contact>> = store.Table(),
   pub volunteers: store.Table<Text, Volunteer> = store.Table(),
   pub sessions: store.Table<Slot, Session> = store.Table(),
+
+  // When each month's sheet was put up, by the month's first day.
+  pub sheets: store.Table<time.Date, Moment> = store.Table(),
+  pub usual_week: List<UsualSession> = first_usual_week,
 }
 
 pub State is store.Tables
@@ -50,7 +55,7 @@ pub State is saved_state.Stored {
   // This runs after every change, whichever mutation, job or sign-up made it. If a rule is broken,
   // nothing is saved.
   fn rules(before: State, after: State, edit tx: saved_state.Tx) {
-    State { contacts, volunteers, sessions } = after
+    State { contacts, volunteers, sessions, sheets, usual_week } = after
     is_librarian = roles.is_librarian(tx.role)
 
     own_contact = contacts.all_changes(before.contacts, (id, _, _) => id == tx.user_id)
@@ -61,7 +66,20 @@ pub State is saved_state.Stored {
       tx.keeps_rule("only the librarian clears people", is_librarian or same_clearances)
     proved require kept_clearances
 
+    same_timetable = usual_week == before.usual_week
+      and sheets.all_changes(before.sheets, (_, _, _) => false)
+      and sessions.all_changes(before.sessions, (_, was, is_now) => {
+        was is some(earlier) and is_now is some(later) and earlier.has_same_plan(later)
+      })
+
+    kept_timetable = tx.keeps_rule(
+      "only the librarian sets the timetable and counts the books",
+      is_librarian or same_timetable,
+    )
+    proved require kept_timetable
+
     past_is_fixed = sessions.all_old_rows(before.sessions, session => tx.now < session.ends)
+      and sessions.all_new_values(before.sessions, session => session.ends, ends => tx.now < ends)
     kept_past = tx.keeps_rule("a session that has ended never changes", past_is_fixed)
     proved require kept_past
   }
@@ -77,3 +95,5 @@ pub fn State.cleared_for(self, id: Str) -> List<Duty> { @volunteers.get(id)?.cle
 pub fn State.put_contact(edit self, id: Str, contact: Contact) {
   @contacts.put(id, Private(id, contact))
 }
+
+pub fn State.is_up(self, month: time.YearMonth) -> Bool { @sheets.has(month.first_day()) }

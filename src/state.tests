@@ -37,7 +37,26 @@ test "only the librarian clears people" {
   expect is_allowed("lib", librarian, current => current.volunteers.put("ann", keyholder))
 }
 
-test "a session that has ended never changes" {
-  expect is_allowed("ann", current => current.sessions.remove(morning))
-  expect not is_allowed("ann", early_by: 0s, current => current.sessions.remove(morning))
+test "only the librarian sets the timetable and counts the books" {
+  (who, role) = each(("lib", librarian), ("ann", 0))
+  edited = each(
+    Session { ends: closing_time(), reserved_books: 3 },
+    Session { ends: closing_time(), called_off: "Snow" },
+    Session { ends: closing_time() + 1h },
+  )
+  expect is_allowed(who, role, current => current.sessions.put(morning, edited)) == (who == "lib")
+  expect is_allowed(who, role, current => current.sessions.remove(morning)) == (who == "lib")
+  expect is_allowed(who, role, current => current.usual_week.clear()) == (who == "lib")
+  expect is_allowed(who, role, current => current.sheets.put(monday, closing_time()))
+    == (who == "lib")
+}
+
+test "a session that has ended never changes, and none is added afterwards" {
+  expect not is_allowed("lib", librarian, early_by: 0s, current => current.sessions.remove(morning))
+  earlier = Session { ends: closing_time() - 2h }
+  expect not is_allowed(
+    "lib",
+    librarian,
+    current => current.sessions.put(Slot.first_on(monday), earlier),
+  )
 }

@@ -33,6 +33,7 @@ pub view Shell(children: view()) in Layout {
       <a class="brand" href="/"><Icon name={icons.library_big}/>{branch.name}</a>
       if @me is some(me) {
         <nav aria-label="Main">
+          <NavLink to="/roster"><Icon name={icons.clipboard_pen_line}/>"Roster"</NavLink>
           <NavLink to="/"><Icon name={icons.door_open}/>"Notice"</NavLink>
           if me.is_librarian {
             <NavLink to="/people"><Icon name={icons.users}/>"People"</NavLink>
@@ -43,7 +44,7 @@ pub view Shell(children: view()) in Layout {
           <span class="wide-only">{me.details.name}</span>
         </a>
       } else {
-        <a class="button end" href="/account">"Volunteers"</a>
+        <a class="button end" href="/roster">"Volunteers"</a>
       }
     </header>
     <main class="flow">children()</main>

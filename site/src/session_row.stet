@@ -1,0 +1,43 @@
+// One session's row on the form: when it is, its four lines, its reserved books and its stamp.
+import ../../share/duty { Duty }
+import ../../share/words
+import ../../src/roster { Row }
+import ./stamp { Stamp }
+
+// Each line has a label of its own for screen readers and phones.
+pub view ColumnHeads() {
+  <div class="session heads" aria-hidden="true">
+    <div class="when">"Session"</div>
+    for duty in Duty.all key duty {
+      for line in 0..duty.lines key line { <div class="line">{duty.title}</div> }
+    }
+    <div class="books">"Books due"</div>
+    <div class="verdict"></div>
+  </div>
+}
+
+pub view SessionRow(row: Row) {
+  <li
+    class="session"
+    class.has-ended={row.has_ended}
+    class.is-called-off={row.called_off is not none}
+    aria-label={words.session(row.slot)}
+  >
+    <div class="when">
+      <b>{words.short_day(row.slot.date)}</b> " " <span>{words.hours(row.slot.hours)}</span>
+    </div>
+    for duty in Duty.all key duty {
+      signatures = row.signatures.filter(signature => signature.duty == duty)
+      for line in 0..duty.lines key line {
+        <div class="line">
+          <span class="label">{duty.title}</span>
+          if signatures.get(line) is some(signature) { <span class="name">{signature.name}</span> }
+        </div>
+      }
+    }
+    <div class="books" class.is-none={row.reserved_books == 0}>
+      <span class="label">"Books due"</span> <span class="count">"{row.reserved_books}"</span>
+    </div>
+    <div class="verdict"><Stamp row={row}/></div>
+  </li>
+}

@@ -1,0 +1,63 @@
+// The monthly form, as a volunteer sees it.
+import time
+import server/backend { Now, User }
+import ../share/duty { Duty }
+import ../share/slot { Slot }
+import ./access
+import ./access { Viewer }
+import ./branch_time
+import ./session { Session }
+import ./state { State }
+import ./timetable
+
+pub data Signature { person_id: Text, name: Text, duty: Duty, is_mine: Bool }
+
+pub data Row {
+  key slot: Slot,
+  signatures: List<Signature>,
+  reserved_books: Int,
+  is_open: Bool,
+  called_off: Text?,
+  has_ended: Bool,
+}
+
+pub data Sheet {
+  month: time.YearMonth,
+  today: time.Date,
+  is_up: Bool,
+  may_put_up: Bool,
+  is_librarian: Bool,
+  rows: List<Row>,
+}
+
+// Gives this month's sheet unless another is asked for.
+export query sheet(user: User, db: State, now: Now, month: time.YearMonth?) -> Sheet {
+  viewer = access.viewer(db, user)
+  today = branch_time.today(now)
+  shown = month else today.year_month()
+  Sheet {
+    month: shown,
+    today,
+    is_up: db.is_up(shown),
+    may_put_up: viewer.is_librarian and timetable.may_put_up(shown, now),
+    is_librarian: viewer.is_librarian,
+    rows: db.sessions_between(shown.first_day(), shown.last_day())
+      .map(((slot, session)) => row(db, viewer, now, slot, session)),
+  }
+}
+
+pub fn row(db: State, viewer: Viewer, now: Moment, slot: Slot, session: Session) -> Row {
+  Row {
+    slot,
+    signatures: session.lines.map((id, duty) => Signature {
+      person_id: id,
+      name: access.name_of(db, viewer, id),
+      duty,
+      is_mine: id == viewer.id,
+    }),
+    reserved_books: session.reserved_books,
+    is_open: session.is_open(),
+    called_off: session.called_off,
+    has_ended: session.has_ended(now),
+  }
+}
