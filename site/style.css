@@ -5,10 +5,13 @@
 :root {
   --font-size: 16px;
   --font-heading: "Iowan Old Style", "Palatino Linotype", Palatino, Georgia, "Liberation Serif", serif;
+  --font-hand: "Bradley Hand", "Segoe Print", var(--font-heading);
 
   /* The stationery, which is the same in light and dark. */
   --paper: #fdfaf0;
   --ink: #26231d;
+  --pen: #24408e;
+  --highlighter: #ffe97d;
   --pencil: #69635a;
   --rule: #c5d3df;
   --green: #1f6642;

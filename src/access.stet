@@ -2,7 +2,9 @@
 import calls
 import server/backend { User }
 import server/private_rows
+import ../share/slot { Slot }
 import ./roles
+import ./session { Session }
 import ./state { Contact, State }
 
 // Anyone can join, so an account alone isn't enough to see who holds the keys.
@@ -37,4 +39,15 @@ pub fn contact_of(db: State, user: User, id: Str) -> Contact {
   if id != user.id and not roles.is_librarian(user.role) { fail calls.not_found() }
   stored = db.contacts.get(id) else fail calls.not_found("That person is no longer on the list.")
   stored.read(private_rows.read_as(id)) else panic("a contact is saved under its owner's id")
+}
+
+// The screen that asks may be out of date, so the session may have gone or ended since.
+pub fn session_to_change(db: State, slot: Slot, now: Moment) -> Session {
+  session =
+    db.sessions.get(slot) else fail calls.not_found("That session is no longer on the sheet.")
+  if session.has_ended(now) {
+    fail calls.invalid("That session is over, so it can't be changed.")
+  }
+
+  session
 }

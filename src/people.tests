@@ -9,7 +9,7 @@ import ./reset
 // Returns someone whom the librarian has invited and cleared, and their id.
 pub fn invited(name: Str, cleared_for: [Duty] = []) -> (TestClient, Text) {
   (librarian, since) = (signed_in("librarian"), checkpoint())
-  id = librarian.send(Server.people.add(name, "", "{name}@example.com"))
+  id = librarian.send(Server.people.add(name, "", "{name.lower_ascii()}@example.com"))
   for duty in cleared_for { librarian.send(Server.people.clear(id, duty)) }
   anonymous().send(Server.reset.set_password(mailed_code(name, since), "a-password"))
   (signed_in(name), id)

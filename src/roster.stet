@@ -7,6 +7,7 @@ import ./access
 import ./access { Viewer }
 import ./branch_time
 import ./session { Session }
+import ./signing
 import ./state { State }
 import ./timetable
 
@@ -19,6 +20,8 @@ pub data Row {
   is_open: Bool,
   called_off: Text?,
   has_ended: Bool,
+  deciding_duty: Duty?,
+  may_sign: List<Duty>,
 }
 
 pub data Sheet {
@@ -47,6 +50,7 @@ export query sheet(user: User, db: State, now: Now, month: time.YearMonth?) -> S
 }
 
 pub fn row(db: State, viewer: Viewer, now: Moment, slot: Slot, session: Session) -> Row {
+  has_ended = session.has_ended(now)
   Row {
     slot,
     signatures: session.lines.map((id, duty) => Signature {
@@ -58,6 +62,10 @@ pub fn row(db: State, viewer: Viewer, now: Moment, slot: Slot, session: Session)
     reserved_books: session.reserved_books,
     is_open: session.is_open(),
     called_off: session.called_off,
-    has_ended: session.has_ended(now),
+    has_ended,
+    deciding_duty: if has_ended { none } else { session.deciding_duty() },
+    may_sign: Duty.all.filter(
+      duty => not has_ended and signing.refusal(db, session, viewer.id, duty) is none
+    ),
   }
 }

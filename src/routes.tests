@@ -6,6 +6,8 @@ import server/two_worlds
 import ./account { joined, signed_in }
 import ./main { play }
 import ./people { invited }
+import ./roster { march }
+import ./signing { tuesday }
 
 test "each route keeps volunteers apart, and out of the librarian's work" with scenarios {
   set_time_limit(5m)
@@ -14,6 +16,7 @@ test "each route keeps volunteers apart, and out of the librarian's work" with s
     :shared("/_calls/reset/*"),
     :shared("/_calls/notice/week"),
     :shared("/_calls/roster/sheet"),
+    :shared("/_calls/signing/sign"),
   ])
 }
 
@@ -34,6 +37,8 @@ test "only the librarian can tell a volunteer's phone number or email address" w
 fn set_up_users(name: Str) -> Customer {
   (user, _) = invited(name, [:desk])
   (signed_out, librarian) = (joined("old-{name}"), signed_in("librarian"))
+  librarian.send(Server.timetable.put_up(march))
+  _ = user.send(Server.signing.sign(tuesday, :desk))
   expect signed_out.post("/_calls/sign_out", "").status() == 204
   (leaver, leaver_id) = invited("left-{name}", [:desk])
   Customer {

@@ -18,6 +18,8 @@ pub data Session {
 
 pub fn Session.has_ended(self, now: Moment) -> Bool { now >= @ends }
 
+pub fn Session.taken(self, duty: Duty) -> Int { @lines.count((_, other) => other == duty) }
+
 fn Session.has_a(self, duty: Duty) -> Bool { @lines.any((_, taken) => taken == duty) }
 
 pub fn Session.is_open(self) -> Bool {
@@ -32,9 +34,38 @@ pub fn Session.is_open(self) -> Bool {
   @called_off is none and @has_a(:keyholder) and @has_a(:desk)
 }
 
+// The role in which one more signature would open the library, if there is one.
+pub fn Session.deciding_duty(self) -> Duty? {
+  if @called_off is not none { return none }
+  match (@has_a(:keyholder), @has_a(:desk)) {
+    (true, false) => :desk
+    (false, true) => :keyholder
+    else => none
+  }
+}
+
+// A line is pointed out exactly when a newcomer who signed it would open the library.
+pub proof fn deciding_line_opens(session: Session, newcomer: Text, duty: Duty) {
+  require not session.lines.has(newcomer)
+  claim (session.deciding_duty() == duty)
+    == (not session.is_open() and session.with_signature(newcomer, duty).is_open())
+  claim if session.deciding_duty() == duty { session.taken(duty) < duty.lines }
+}
+
+pub fn Session.with_signature(self, id: Str, duty: Duty) -> Session {
+  var signed = copy self
+  signed.lines[id] = duty
+  signed
+}
+
 // Whether the two differ in nothing but their signatures.
 pub fn Session.has_same_plan(self, other: Session) -> Bool {
   @ends == other.ends
     and @reserved_books == other.reserved_books
     and @called_off == other.called_off
+}
+
+// Whether everyone on this session, apart from `id`, has the same line on the other.
+pub fn Session.is_within(self, other: Session, apart_from: Str) -> Bool {
+  @lines.all((id, duty) => id == apart_from or other.lines.get(id) == duty)
 }

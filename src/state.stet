@@ -78,6 +78,39 @@ pub State is saved_state.Stored {
     )
     proved require kept_timetable
 
+    only_own_line = sessions.all_changes(before.sessions, (_, was, is_now) => {
+      was is some(earlier)
+        and is_now is some(later)
+        and earlier.is_within(later, tx.user_id)
+        and later.is_within(earlier, tx.user_id)
+    })
+
+    kept_lines = tx.keeps_rule(
+      "a volunteer writes and removes only their own name",
+      is_librarian or only_own_line,
+    )
+    proved require kept_lines
+
+    signers_are_cleared = sessions.all_changes(before.sessions, (_, was, is_now) => {
+      later = is_now else return true
+      later.lines.all(
+        (id, duty) => after.is_cleared(id, duty)
+          or (was is some(earlier) and earlier.lines.get(id) == duty)
+      )
+    })
+
+    kept_signers =
+      tx.keeps_rule("nobody takes a role that they aren't cleared for", signers_are_cleared)
+    proved require kept_signers
+
+    within_lines = sessions.all_changes(before.sessions, (_, was, is_now) => {
+      later = is_now else return true
+      Duty.all.all(duty => later.taken(duty) <= max(duty.lines, was?.taken(duty) else 0))
+    })
+
+    kept_limits = tx.keeps_rule("nobody signs for a role whose lines are full", within_lines)
+    proved require kept_limits
+
     past_is_fixed = sessions.all_old_rows(before.sessions, session => tx.now < session.ends)
       and sessions.all_new_values(before.sessions, session => session.ends, ends => tx.now < ends)
     kept_past = tx.keeps_rule("a session that has ended never changes", past_is_fixed)
@@ -91,6 +124,13 @@ pub fn State.sessions_between(self, first: time.Date, last: time.Date) -> List<(
 }
 
 pub fn State.cleared_for(self, id: Str) -> List<Duty> { @volunteers.get(id)?.cleared_for else [] }
+
+pub fn State.is_cleared(self, id: Str, duty: Duty) -> Bool {
+  // The rules and the mutations both call this, so only this claim would notice a mistake in it.
+  claim result == (@volunteers.row(id) is some(volunteer) and volunteer.cleared_for.has(duty))
+
+  @cleared_for(id).has(duty)
+}
 
 pub fn State.put_contact(edit self, id: Str, contact: Contact) {
   @contacts.put(id, Private(id, contact))

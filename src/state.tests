@@ -7,15 +7,27 @@ const morning = Slot { date: monday, hours: Hours { opens: 600, closes: 780 } }
 
 fn closing_time() -> Moment { monday.start_of_day() + 13h }
 
-// Returns whether the rules let `user_id` make this edit, starting from a State with one session.
+// Ann, Bo and Cy are cleared for the desk, and Bo has signed for the morning.
+fn sample_state() -> State {
+  var sample = State {}
+  for id in ["ann", "bo", "cy"] {
+    sample.volunteers.put(id, Volunteer { cleared_for: [:desk] })
+  }
+
+  sample.sessions.insert(morning, bos_morning())
+  sample
+}
+
+fn bos_morning() -> Session { Session { ends: closing_time() }.with_signature("bo", :desk) }
+
+// Returns whether the rules let `user_id` make this edit to the sample.
 fn is_allowed(
   user_id: Str,
   role: Int = 0,
   early_by: Duration = 1h,
   make_edit: fn(edit State),
 ) -> Bool {
-  var before = State {}
-  before.sessions.insert(morning, Session { ends: closing_time() })
+  before = sample_state()
   var after = copy before, tx = saved_state.fake_tx(user_id, closing_time() - early_by, role)
   make_edit(edit after)
   saved_state.run_rules(before, after, edit tx)
@@ -32,7 +44,7 @@ test "only the librarian edits someone else's details" {
 }
 
 test "only the librarian clears people" {
-  keyholder = Volunteer { cleared_for: [:keyholder] }
+  keyholder = Volunteer { cleared_for: [:desk, :keyholder] }
   expect not is_allowed("ann", current => current.volunteers.put("ann", keyholder))
   expect is_allowed("lib", librarian, current => current.volunteers.put("ann", keyholder))
 }
@@ -40,9 +52,9 @@ test "only the librarian clears people" {
 test "only the librarian sets the timetable and counts the books" {
   (who, role) = each(("lib", librarian), ("ann", 0))
   edited = each(
-    Session { ends: closing_time(), reserved_books: 3 },
-    Session { ends: closing_time(), called_off: "Snow" },
-    Session { ends: closing_time() + 1h },
+    Session { ..bos_morning(), reserved_books: 3 },
+    Session { ..bos_morning(), called_off: "Snow" },
+    Session { ..bos_morning(), ends: closing_time() + 1h },
   )
   expect is_allowed(who, role, current => current.sessions.put(morning, edited)) == (who == "lib")
   expect is_allowed(who, role, current => current.sessions.remove(morning)) == (who == "lib")
@@ -59,4 +71,25 @@ test "a session that has ended never changes, and none is added afterwards" {
     librarian,
     current => current.sessions.put(Slot.first_on(monday), earlier),
   )
+}
+
+fn may_write(user_id: Str, role: Int, session: Session) -> Bool {
+  is_allowed(user_id, role, current => current.sessions.put(morning, session))
+}
+
+test "a volunteer writes and removes only their own name" {
+  (with_ann, blank) = (bos_morning().with_signature("ann", :desk), Session { ends: closing_time() })
+  expect may_write("ann", 0, with_ann) and not may_write("bo", 0, with_ann)
+  expect may_write("bo", 0, blank) and not may_write("ann", 0, blank)
+  expect may_write("lib", librarian, with_ann) and may_write("lib", librarian, blank)
+}
+
+test "nobody takes a role that they aren't cleared for, even from the librarian" {
+  (id, duty) = each(("ann", Duty.keyholder), ("bo", Duty.trainee), ("stranger", Duty.desk))
+  expect not may_write("lib", librarian, bos_morning().with_signature(id, duty))
+}
+
+test "nobody signs for a role whose lines are full" {
+  crowded = bos_morning().with_signature("ann", :desk).with_signature("cy", :desk)
+  expect not may_write("lib", librarian, crowded)
 }

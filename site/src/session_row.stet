@@ -2,6 +2,7 @@
 import ../../share/duty { Duty }
 import ../../share/words
 import ../../src/roster { Row }
+import ./lines { BlankLine, SignedLine }
 import ./stamp { Stamp }
 
 // Each line has a label of its own for screen readers and phones.
@@ -31,7 +32,12 @@ pub view SessionRow(row: Row) {
       for line in 0..duty.lines key line {
         <div class="line">
           <span class="label">{duty.title}</span>
-          if signatures.get(line) is some(signature) { <span class="name">{signature.name}</span> }
+          " "
+          if signatures.get(line) is some(signature) {
+            <SignedLine row={row} signature={signature}/>
+          } else if line == signatures.size {
+            <BlankLine row={row} duty={duty}/>
+          }
         </div>
       }
     }

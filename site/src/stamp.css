@@ -14,3 +14,4 @@
 .called-off .stamp { font-size: 0.7rem; rotate: -2deg }
 .called-off small { font-size: 0.75rem; color: inherit }
 .pencil { font: italic 0.9rem/1.2 var(--font-heading); color: var(--pencil); text-align: center }
+.urgent { color: var(--red) }

@@ -12,7 +12,9 @@ pub view Stamp(row: Row) {
     </span>
   } else if row.has_ended {
     <span class="pencil">"Stayed closed"</span>
+  } else if row.deciding_duty is some(duty) {
+    <span class="pencil urgent">"Needs a {duty.noun}"</span>
   } else {
-    <span class="pencil">"Not open yet"</span>
+    <span class="pencil">"Needs two people"</span>
   }
 }

@@ -1,0 +1,26 @@
+.name, .blank {
+  display: flex;
+  align-items: center;
+  gap: 0.35rem;
+  width: 100%;
+  min-width: 0;
+  min-height: 2.3rem;
+  padding: 0 0.5rem;
+  border-radius: 4px;
+  text-align: start;
+}
+.name { font: italic 1.1rem/1.1 var(--font-hand); color: var(--pen); overflow-wrap: anywhere }
+.mine { font-weight: 700; background: #24408e14 }
+.struck { text-decoration: line-through var(--red) }
+
+.blank { font-size: 0.85rem; color: var(--pencil) }
+button.blank { text-decoration: underline dotted; text-underline-offset: 0.3em; cursor: pointer }
+button.blank:hover { color: var(--pen); background: #24408e14 }
+.blank.deciding, button.deciding:hover { color: var(--ink); background: var(--highlighter); border-radius: 0.7em 0.25em }
+button.deciding { font-weight: 700; text-decoration-style: solid }
+
+/* On paper a blank line is left blank, for a real pen. */
+@media print {
+  .blank { font-size: 0; print-color-adjust: exact }
+  .name { font-size: 0.9rem; background: none }
+}

@@ -1,0 +1,55 @@
+// Putting a name on a line.
+import calls
+import server/backend { Tx, User }
+import ../share/duty { Duty }
+import ../share/slot { Slot }
+import ./access
+import ./session { Session }
+import ./state { State }
+
+pub type Refusal = not_cleared | called_off | already_signed | line_taken
+
+// Says why someone can't take this role. The sheet asks too, so it offers just what would be
+// accepted.
+pub fn refusal(db: State, session: Session, id: Str, duty: Duty) -> Refusal? {
+  if not db.is_cleared(id, duty) { return :not_cleared }
+  if session.called_off is not none { return :called_off }
+  if session.lines.has(id) { return :already_signed }
+  if session.taken(duty) >= duty.lines { return :line_taken }
+  none
+}
+
+table explain(reason: Refusal) -> Str {
+  :not_cleared    => "That takes someone whom the librarian has cleared for the role."
+  :called_off     => "That session has been called off."
+  :already_signed => "That name is already on this session, and it's one line each."
+  :line_taken     => "Someone else has just taken that line."
+}
+
+// Returns whether this was the signature that opened the library.
+pub fn add_signature(edit db: State, now: Moment, slot: Slot, id: Str, duty: Duty) -> Bool {
+  // The rules would all hold if everyone were refused, so this says exactly who gets a line.
+  claim succeeds
+    == ((old db).sessions.row(slot) is some(before)
+      and now < before.ends
+      and before.called_off is none
+      and (old db).is_cleared(id, duty)
+      and not before.lines.has(id)
+      and before.taken(duty) < duty.lines)
+  claim if succeeds {
+    db.sessions.row(slot) is some(after) and after.lines.get(id) == duty
+  }
+
+  session = access.session_to_change(db, slot, now)
+  if refusal(db, session, id, duty) is some(reason) { fail calls.invalid(explain(reason)) }
+  db.sessions.put(slot, session.with_signature(id, duty))
+  session.deciding_duty() == duty
+}
+
+// This asks for a role and not for one of its lines, so two desk helpers who press the same blank
+// line both get one.
+// allow(mass-assignment): A slot only says which session is meant.
+export mutation sign(user: User, edit db: State, edit tx: Tx, slot: Slot, duty: Duty) -> Bool {
+  _ = access.viewer(db, user)
+  add_signature(edit db, tx.now, slot, tx.user_id, duty)
+}
