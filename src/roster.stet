@@ -6,6 +6,7 @@ import ../share/slot { Slot }
 import ./access
 import ./access { Viewer }
 import ./branch_time
+import ./sample
 import ./session { Session }
 import ./signing
 import ./state { State }
@@ -29,6 +30,7 @@ pub data Sheet {
   today: time.Date,
   is_up: Bool,
   may_put_up: Bool,
+  may_load_sample: Bool,
   is_librarian: Bool,
   rows: List<Row>,
 }
@@ -43,6 +45,7 @@ export query sheet(user: User, db: State, now: Now, month: time.YearMonth?) -> S
     today,
     is_up: db.is_up(shown),
     may_put_up: viewer.is_librarian and timetable.may_put_up(shown, now),
+    may_load_sample: viewer.is_librarian and sample.may_load(db),
     is_librarian: viewer.is_librarian,
     rows: db.sessions_between(shown.first_day(), shown.last_day())
       .map(((slot, session)) => row(db, viewer, now, slot, session)),

@@ -7,6 +7,7 @@ import ./notice
 import ./people
 import ./reset
 import ./roster
+import ./sample
 import ./signing
 import ./state { database }
 import ./timetable
@@ -25,6 +26,7 @@ pub fn add(edit router: backend.Router) {
   people.add_routes(edit router)
   reset.add_routes(edit router)
   roster.add_routes(edit router)
+  sample.add_routes(edit router)
   signing.add_routes(edit router)
   timetable.add_routes(edit router)
   backend.add_sign_out(edit router, database)

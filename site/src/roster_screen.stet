@@ -4,6 +4,7 @@ import time
 import ../../share/branch
 import ../../share/words
 import ../../src/roster { Row, Sheet }
+import ../../src/sample
 import ../../src/timetable
 import ./layout { Shell }
 import ./session_row { ColumnHeads, SessionRow }
@@ -55,6 +56,10 @@ view NoSheet(sheet: Sheet) {
       <button class="primary" on.click={await Server.timetable.put_up(sheet.month)}>
         "Put up the sheet"
       </button>
+    }
+    if sheet.may_load_sample {
+      <p>"Just looking? Try it with twelve invented volunteers and their reservations."</p>
+      <button on.click={await Server.sample.load()}>"Load the sample village"</button>
     }
   </div>
 }
