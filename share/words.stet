@@ -27,6 +27,12 @@ pub fn hours(span: Hours) -> Text { "{clock(span.opens)} – {clock(span.closes)
 
 pub fn session(slot: Slot) -> Text { "{day(slot.date)}, {hours(slot.hours)}" }
 
+pub table books_due(count: Int) -> Text {
+  0    => "No reserved books are due"
+  1    => "1 reserved book is due"
+  else => "{count} reserved books are due"
+}
+
 expect clock(0) == "12am" and clock(9 * 60 + 5) == "9.05am" and clock(11 * 60 + 59) == "11.59am"
 expect clock(12 * 60) == "noon" and clock(12 * 60 + 30) == "12.30pm" and clock(13 * 60) == "1pm"
 expect day(time.Date { year: 2027, month: 3, day: 7 }) == "Sunday 7 March"

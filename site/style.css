@@ -18,7 +18,8 @@
   --red: #a8322a;
 }
 
-.brand { font-family: var(--font-heading); font-size: 1.15rem }
+.brand, h2 { font-family: var(--font-heading) }
+.brand { font-size: 1.15rem }
 .paper {
   background: var(--paper);
   color: var(--ink);

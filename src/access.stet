@@ -27,6 +27,8 @@ pub fn viewer(db: State, user: User) -> Viewer {
   Viewer { id: user.id, is_librarian: roles.is_librarian(user.role) }
 }
 
+pub fn Viewer.may_remove(self, name_id: Str) -> Bool { name_id == @id or @is_librarian }
+
 pub fn name_of(db: State, _viewer: Viewer, id: Str) -> Text {
   stored = db.contacts.get(id) else panic("everyone on the roster has a contact")
   stored.read(private_rows.read_as(id))?.name else panic("a contact is saved under its owner's id")

@@ -11,8 +11,11 @@ import ./session { Session }
 import ./signing
 import ./state { State }
 import ./timetable
+import ./withdrawing
+import ./withdrawing { Warning }
 
-pub data Signature { person_id: Text, name: Text, duty: Duty, is_mine: Bool }
+// `warning` is none if the viewer may not take this name off.
+pub data Signature { key person_id: Text, name: Text, duty: Duty, is_mine: Bool, warning: Warning? }
 
 pub data Row {
   key slot: Slot,
@@ -61,6 +64,11 @@ pub fn row(db: State, viewer: Viewer, now: Moment, slot: Slot, session: Session)
       name: access.name_of(db, viewer, id),
       duty,
       is_mine: id == viewer.id,
+      warning: if viewer.may_remove(id) and not has_ended {
+        withdrawing.warning_for(slot, session, id, duty)
+      } else {
+        none
+      },
     }),
     reserved_books: session.reserved_books,
     is_open: session.is_open(),

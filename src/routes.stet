@@ -11,6 +11,7 @@ import ./sample
 import ./signing
 import ./state { database }
 import ./timetable
+import ./withdrawing
 
 // To keep one user from filling the server, add `calls_per_tenant` (`stet doc OVERLOAD`).
 pub fn config() -> http.Config {
@@ -29,6 +30,7 @@ pub fn add(edit router: backend.Router) {
   sample.add_routes(edit router)
   signing.add_routes(edit router)
   timetable.add_routes(edit router)
+  withdrawing.add_routes(edit router)
   backend.add_sign_out(edit router, database)
   router.background(() => account_mail.send_codes(database))
   router.background(() => account_mail.send_links(database))

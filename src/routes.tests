@@ -8,6 +8,7 @@ import ./main { play }
 import ./people { invited }
 import ./roster { march }
 import ./signing { tuesday }
+import ./withdrawing { withdraw_from }
 
 test "each route keeps volunteers apart, and out of the librarian's work" with scenarios {
   set_time_limit(5m)
@@ -38,6 +39,8 @@ fn set_up_users(name: Str) -> Customer {
   (user, _) = invited(name, [:desk])
   (signed_out, librarian) = (joined("old-{name}"), signed_in("librarian"))
   librarian.send(Server.timetable.put_up(march))
+  _ = user.send(Server.signing.sign(tuesday, :desk))
+  withdraw_from(user, tuesday)
   _ = user.send(Server.signing.sign(tuesday, :desk))
   expect signed_out.post("/_calls/sign_out", "").status() == 204
   (leaver, leaver_id) = invited("left-{name}", [:desk])

@@ -58,6 +58,12 @@ pub fn Session.with_signature(self, id: Str, duty: Duty) -> Session {
   signed
 }
 
+pub fn Session.without(self, id: Str) -> Session {
+  var unsigned = copy self
+  unsigned.lines.retain((other, _) => other != id)
+  unsigned
+}
+
 // Whether the two differ in nothing but their signatures.
 pub fn Session.has_same_plan(self, other: Session) -> Bool {
   @ends == other.ends

@@ -2,7 +2,8 @@
   display: flex;
   align-items: center;
   gap: 0.35rem;
-  width: 100%;
+  flex: 1;
+  justify-content: start;
   min-width: 0;
   min-height: 2.3rem;
   padding: 0 0.5rem;
@@ -11,6 +12,10 @@
 }
 .name { font: italic 1.1rem/1.1 var(--font-hand); color: var(--pen); overflow-wrap: anywhere }
 .mine { font-weight: 700; background: #24408e14 }
+button.name { justify-content: space-between; cursor: pointer }
+button.name:hover { background: #24408e24 }
+.eraser { flex: none; opacity: 0; color: var(--pencil) }
+:is(.mine, :hover, :focus-visible) > .eraser { opacity: 1 }
 .struck { text-decoration: line-through var(--red) }
 
 .blank { font-size: 0.85rem; color: var(--pencil) }
@@ -22,5 +27,6 @@ button.deciding { font-weight: 700; text-decoration-style: solid }
 /* On paper a blank line is left blank, for a real pen. */
 @media print {
   .blank { font-size: 0; print-color-adjust: exact }
+  .eraser { display: none }
   .name { font-size: 0.9rem; background: none }
 }

@@ -1,15 +1,41 @@
 // What's on one line of the form: a name, or a blank that may be waiting for one.
+import icons { Icon }
 import widgets/toasts
 import ../../share/duty { Duty }
 import ../../share/slot { Slot }
 import ../../share/words
 import ../../src/roster { Row, Signature }
 import ../../src/signing
+import ./withdraw_dialog { WithdrawDialog }
 
 pub view SignedLine(row: Row, signature: Signature) {
-  <span class="name" class.mine={signature.is_mine} class.struck={row.called_off is not none}>
-    {signature.name}
-  </span>
+  live is_struck = row.called_off is not none
+  var is_asking = false
+
+  if signature.warning is some(warning) {
+    <button
+      class="plain name"
+      class.mine={signature.is_mine}
+      class.struck={@is_struck}
+      aria-label="Take off {signature.name}, {words.session(row.slot)}"
+      on.click={@is_asking = true}
+    >
+      <span>{signature.name}</span>
+      <Icon name={icons.eraser} class="eraser"/>
+    </button>
+    if @is_asking {
+      <WithdrawDialog
+        row={row}
+        signature={signature}
+        warning={warning}
+        on.close={@is_asking = false}
+      />
+    }
+  } else {
+    <span class="name" class.mine={signature.is_mine} class.struck={@is_struck}>
+      {signature.name}
+    </span>
+  }
 }
 
 // The next free line for a role.

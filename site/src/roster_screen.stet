@@ -26,7 +26,7 @@ view RosterScreen(month: time.YearMonth? = none) at "/roster" in Shell {
         <h1>{words.month(@sheet.month)}</h1>
       </hgroup>
       <p class="instructions">
-        "Sign one line in any session. We open when it has a keyholder and a desk helper."
+        "Sign one line in any session. We open when it has a keyholder and a desk helper. To withdraw, press your name."
       </p>
     </header>
     if @sheet.is_up { <Weeks sheet={@sheet}/> } else { <NoSheet sheet={@sheet}/> }

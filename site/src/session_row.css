@@ -1,6 +1,6 @@
 .session {
   display: grid;
-  grid-template-columns: 8.5rem repeat(4, minmax(0, 1fr)) 4rem 8.5rem;
+  grid-template-columns: 8.5rem repeat(4, minmax(0, 1fr)) 5.25rem 8.75rem;
   min-height: 3.25rem;
   margin: 0;
   border-bottom: 1px solid var(--rule);
@@ -35,7 +35,7 @@
 }
 
 @media print {
-  .session { grid-template-columns: 7rem repeat(4, minmax(0, 1fr)) 3rem 6.5rem; min-height: 2.5rem }
+  .session { grid-template-columns: 7rem repeat(4, minmax(0, 1fr)) 4.5rem 6.5rem; min-height: 2.5rem }
 }
 
 /* On a narrow screen each session becomes a slip, with its lines one above another. */
@@ -46,6 +46,8 @@
   .session > .verdict { grid-area: 1 / 2; max-width: 11rem }
   .line, .books { grid-column: 1 / -1; justify-content: start; min-height: 2.75rem; padding: 0.15rem 0 }
   .line { border-bottom: 1px solid var(--rule) }
+  .line:has(> :only-child) { min-height: 2rem }
   .books { min-height: 2rem }
-  .label { flex: none; width: 6rem; font-size: 0.85rem; color: var(--pencil); text-align: start }
+  .count { padding-inline: 0.5rem }
+  .label { flex: none; width: 7rem; font-size: 0.85rem; color: var(--pencil); text-align: start }
 }

@@ -12,7 +12,7 @@ pub view ColumnHeads() {
     for duty in Duty.all key duty {
       for line in 0..duty.lines key line { <div class="line">{duty.title}</div> }
     }
-    <div class="books">"Books due"</div>
+    <div class="books">"Reserved books"</div>
     <div class="verdict"></div>
   </div>
 }
@@ -27,23 +27,28 @@ pub view SessionRow(row: Row) {
     <div class="when">
       <b>{words.short_day(row.slot.date)}</b> " " <span>{words.hours(row.slot.hours)}</span>
     </div>
-    for duty in Duty.all key duty {
-      signatures = row.signatures.filter(signature => signature.duty == duty)
-      for line in 0..duty.lines key line {
-        <div class="line">
-          <span class="label">{duty.title}</span>
-          " "
-          if signatures.get(line) is some(signature) {
-            <SignedLine row={row} signature={signature}/>
-          } else if line == signatures.size {
-            <BlankLine row={row} duty={duty}/>
-          }
-        </div>
-      }
-    }
+    for duty in Duty.all key duty { <Lines row={row} duty={duty}/> }
     <div class="books" class.is-none={row.reserved_books == 0}>
-      <span class="label">"Books due"</span> <span class="count">"{row.reserved_books}"</span>
+      <span class="label">"Reserved books"</span> <span class="count">"{row.reserved_books}"</span>
     </div>
     <div class="verdict"><Stamp row={row}/></div>
   </li>
+}
+
+// A name keeps its view when it moves up a line, so that a dialog about it stays open.
+view Lines(row: Row, duty: Duty) {
+  live signatures = row.signatures.filter(signature => signature.duty == duty)
+
+  for signature in @signatures {
+    <Line duty={duty}><SignedLine row={row} signature={signature}/></Line>
+  }
+  for line in @signatures.size..duty.lines key line {
+    <Line duty={duty}>
+      if line == @signatures.size { <BlankLine row={row} duty={duty}/> }
+    </Line>
+  }
+}
+
+view Line(duty: Duty, children: view()) {
+  <div class="line"><span class="label">{duty.title}</span> " " children()</div>
 }

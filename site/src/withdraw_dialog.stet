@@ -1,0 +1,46 @@
+// Says what will happen if a name comes off, and asks whether to go ahead.
+import calls
+import icons { Icon }
+import widgets/dialog
+import widgets/toasts
+import ../../share/words
+import ../../src/roster { Row, Signature }
+import ../../src/withdrawing { Warning }
+
+pub view WithdrawDialog(row: Row, signature: Signature, warning: Warning, on.close) {
+  live decision = calls.deciding_on(warning)
+  live title = if signature.is_mine { "Take your name off?" } else { "Take {signature.name} off?" }
+
+  <dialog.AlertDialog aria-label={@title} on.close={on.close()}>
+    <form
+      on.submit={
+        await Server.withdrawing.withdraw(@decision.seen)
+        toasts.show("The name is off {words.session(warning.slot)}.")
+      }
+    >
+      <hgroup>
+        <h2>{@title}</h2>
+        <p>"{warning.duty.title} on {words.session(warning.slot)}"</p>
+      </hgroup>
+      <div class="alert consequence" class.danger={warning.closes_library} role="status">
+        <Icon name={if warning.closes_library { icons.door_closed_locked } else { icons.info }}/>
+        <div>
+          <p><b>{outcome(warning.closes_library, row.is_open)}</b></p>
+          <p>"{words.books_due(warning.reserved_books)} for collection then."</p>
+        </div>
+      </div>
+      <footer>
+        <button class={if warning.closes_library { "danger" } else { "primary" }}>
+          if warning.closes_library { "Withdraw and close it" } else { "Withdraw" }
+        </button>
+        <button type="button" autofocus on.click={on.close()}>"Keep the name on"</button>
+      </footer>
+    </form>
+  </dialog.AlertDialog>
+}
+
+table outcome(closes_library: Bool, is_open: Bool) -> Str {
+  true  | _     => "This will close the library."
+  false | true  => "The library will still open."
+  false | false => "The library isn't down to open, so this closes nothing."
+}

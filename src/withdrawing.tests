@@ -1,0 +1,121 @@
+import tasks
+import test_tabs { css, open_tab }
+import server/scenarios { TestClient, becomes_true, wait }
+import ./account { signed_in }
+import ./main { play }
+import ./roster { put_up_march }
+import ./signing { at, names_on, on_tuesday, row_for, signed_up, tuesday }
+import ./withdrawing
+import ./sample
+
+// Returns what a volunteer would be told now about their own line.
+pub fn own_warning(volunteer: TestClient, slot: Slot) -> Warning {
+  mine = row_for(volunteer, slot).signatures.first_where(signature => signature.is_mine)
+  copy (mine?.warning else panic("they have no line to withdraw from"))
+}
+
+pub fn withdraw_from(volunteer: TestClient, slot: Slot) {
+  volunteer.send(Server.withdrawing.withdraw(Seen.of(own_warning(volunteer, slot))))
+}
+
+const on_tuesday_morning = "Tuesday 2 March, 10am – 1pm"
+
+test "whoever would close the library is told so first, with the books that are due"
+    with scenarios, test_tabs {
+  play(() => {
+    librarian = signed_in("librarian")
+    librarian.send(Server.sample.load())
+    tab = signed_up("Kit", :keyholder, [at(4, 16)]).open_tab("/roster")
+    door = open_tab("/", browser: "door")
+    tab.click("Take off Kit, Thursday 4 March, 4pm – 7pm")
+    expect tab.texts(css(".consequence p"))
+      == ["This will close the library.", "5 reserved books are due for collection then."]
+    tab.click("Keep the name on")
+    expect door.texts(css(".notice-day dd"))[3] == "4pm – 7pm"
+
+    tab.click("Take off Kit, Thursday 4 March, 4pm – 7pm")
+    tab.click("Withdraw and close it")
+    expect not names_on(librarian, at(4, 16)).has("Kit") and tab.count(css("dialog")) == 0
+    expect becomes_true(3s, () => door.texts(css(".notice-day dd"))[3] == "Closed")
+  })
+}
+
+test "someone who isn't needed, or whose session isn't open, is told that it closes nothing"
+    with scenarios, test_tabs {
+  play(() => {
+    _ = put_up_march()
+    tab = signed_up("Tam", :trainee, [tuesday]).open_tab("/roster")
+    tab.click("Take off Tam, {on_tuesday_morning}")
+    expect tab.texts(css(".consequence p")) == [
+      "The library isn't down to open, so this closes nothing.",
+      "No reserved books are due for collection then.",
+    ]
+    _ = (signed_up("Kit", :keyholder, [tuesday]), signed_up("Dee", :desk, [tuesday]))
+    expect becomes_true(3s, () => tab.is_visible("The library will still open."))
+    wait(1s)
+    tab.click("Withdraw")
+    expect on_tuesday(tab, ".name") == ["Kit", "Dee"] and on_tuesday(tab, ".verdict") == ["Open"]
+  })
+}
+
+test "a helper whose partner withdraws meanwhile is told again before closing the library"
+    with scenarios, test_tabs {
+  play(() => {
+    librarian = put_up_march()
+    _ = signed_up("Kit", :keyholder, [tuesday])
+    (dee, dot) = (signed_up("Dee", :desk, [tuesday]), signed_up("Dot", :desk, [tuesday]))
+    tab = dot.open_tab("/roster")
+    tab.click("Take off Dot, {on_tuesday_morning}")
+    expect tab.is_visible("The library will still open.")
+    tab.set_network(:late_request(2s), only: "/_calls/withdrawing")
+    tab.click("Withdraw")
+    withdraw_from(dee, tuesday)
+    wait(5s)
+    expect tab.is_visible("This will close the library.")
+      and tab.has_text(css("dialog"), "read this again")
+    expect names_on(librarian, tuesday) == ["Kit", "Dot"]
+  })
+}
+
+test "of two helpers who withdraw at once, each counting on the other, one stays" with scenarios {
+  play(() => {
+    librarian = put_up_march()
+    _ = signed_up("Kit", :keyholder, [tuesday])
+    helpers = ["Dee", "Dot"].map(name => signed_up(name, :desk, [tuesday]))
+    told = helpers.map(helper => own_warning(helper, tuesday))
+    simulate(only: [], () => {
+      replies =
+        tasks.map_index(2, i => helpers[i].post_call(Server.withdrawing.withdraw(Seen.of(told[i]))))
+      expect replies.count(reply => reply.contains("read this again")) == 1
+      expect row_for(librarian, tuesday).is_open and names_on(librarian, tuesday).size == 2
+    })
+  })
+}
+
+test "a volunteer can't remove another's name, but the librarian can" with scenarios, test_tabs {
+  play(() => {
+    librarian = put_up_march()
+    (kit, dee) = (signed_up("Kit", :keyholder, [tuesday]), signed_up("Dee", :desk, [tuesday]))
+    expect on_tuesday(dee.open_tab("/roster"), "button.name") == ["Dee"]
+    removing_kit = Server.withdrawing.withdraw(Seen.of(own_warning(kit, tuesday)))
+    expect dee.send(removing_kit) fails e and e.message == "You can only take your own name off."
+
+    tab = librarian.open_tab("/roster")
+    tab.click("Take off Kit, {on_tuesday_morning}")
+    tab.click("Withdraw and close it")
+    expect on_tuesday(tab, ".name") == ["Dee"]
+    expect kit.send(removing_kit) fails e and e.message.contains("already been taken off")
+  })
+}
+
+test "a name stays on a session that's over" with scenarios {
+  play(() => {
+    _ = put_up_march()
+    kit = signed_up("Kit", :keyholder, [tuesday])
+    told = own_warning(kit, tuesday)
+    wait(28h)
+    expect row_for(kit, tuesday).signatures[0].warning is none
+    expect kit.send(Server.withdrawing.withdraw(Seen.of(told))) fails e
+      and e.message.contains("is over")
+  })
+}
