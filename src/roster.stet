@@ -26,6 +26,7 @@ pub data Row {
   has_ended: Bool,
   deciding_duty: Duty?,
   may_sign: List<Duty>,
+  may_manage: Bool,
 }
 
 pub data Sheet {
@@ -74,6 +75,7 @@ pub fn row(db: State, viewer: Viewer, now: Moment, slot: Slot, session: Session)
     is_open: session.is_open(),
     called_off: session.called_off,
     has_ended,
+    may_manage: viewer.is_librarian and not has_ended,
     deciding_duty: if has_ended { none } else { session.deciding_duty() },
     may_sign: Duty.all.filter(
       duty => not has_ended and signing.refusal(db, session, viewer.id, duty) is none

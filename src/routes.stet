@@ -6,6 +6,7 @@ import ./account_mail
 import ./notice
 import ./people
 import ./reset
+import ./ringing
 import ./roster
 import ./sample
 import ./signing
@@ -26,6 +27,7 @@ pub fn add(edit router: backend.Router) {
   notice.add_routes(edit router)
   people.add_routes(edit router)
   reset.add_routes(edit router)
+  ringing.add_routes(edit router)
   roster.add_routes(edit router)
   sample.add_routes(edit router)
   signing.add_routes(edit router)

@@ -47,7 +47,7 @@ fn set_up_users(name: Str) -> Customer {
   Customer {
     people: [user],
     staff: [copy librarian],
-    staff_only: ["/_calls/people/* /_calls/sample/* /_calls/timetable/*"],
+    staff_only: ["/_calls/people/* /_calls/ringing/* /_calls/sample/* /_calls/timetable/*"],
     refused: [(signed_out, "/_calls/account/set_details")],
     leavers: [(leaver, librarian.new_call(Server.people.set_disabled(leaver_id, true)))],
   }

@@ -6,6 +6,7 @@ import ../../share/slot { Slot }
 import ../../share/words
 import ../../src/roster { Row, Signature }
 import ../../src/signing
+import ./ring_dialog { RingDialog }
 import ./withdraw_dialog { WithdrawDialog }
 
 pub view SignedLine(row: Row, signature: Signature) {
@@ -38,23 +39,34 @@ pub view SignedLine(row: Row, signature: Signature) {
   }
 }
 
-// The next free line for a role.
+// The next free line for a role. A volunteer signs it, and the librarian looks for someone to.
 pub view BlankLine(row: Row, duty: Duty) {
   live is_deciding = row.deciding_duty == duty
-  live prompt = if @is_deciding { "Sign here to open" } else { "Sign here" }
+  var is_ringing = false
 
-  if row.may_sign.has(duty) {
-    <button
-      class="plain blank"
-      class.deciding={@is_deciding}
-      aria-label="{@prompt}: {duty.noun}, {words.session(row.slot)}"
-      on.click={await sign(row.slot, duty)}
-    >
-      {@prompt}
-    </button>
+  if row.may_manage and row.called_off is none {
+    prompt = if @is_deciding { "Find someone to open" } else { "Write in" }
+    <BlankButton row={row} duty={duty} prompt={prompt} on.click={@is_ringing = true}/>
+    if @is_ringing {
+      <RingDialog slot={row.slot} duty={duty} on.close={@is_ringing = false}/>
+    }
+  } else if row.may_sign.has(duty) {
+    prompt = if @is_deciding { "Sign here to open" } else { "Sign here" }
+    <BlankButton row={row} duty={duty} prompt={prompt} on.click={await sign(row.slot, duty)}/>
   } else if @is_deciding {
     <span class="blank deciding">"One more opens us"</span>
   }
+}
+
+view BlankButton(row: Row, duty: Duty, prompt: Str, ...button) {
+  <button
+    class="plain blank"
+    class.deciding={row.deciding_duty == duty}
+    aria-label="{prompt}: {duty.noun}, {words.session(row.slot)}"
+    ...
+  >
+    {prompt}
+  </button>
 }
 
 pub fn sign(slot: Slot, duty: Duty) {

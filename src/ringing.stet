@@ -1,0 +1,44 @@
+// For the lines that nobody signs: whom the librarian could ring, and writing in whoever says yes.
+import server/backend { Staff, Tx, User }
+import ../share/duty { Duty }
+import ../share/slot { Slot }
+import ./access
+import ./signing
+import ./state { State }
+
+pub data Candidate { key id: Text, name: Text, phone: Text, sessions_that_month: Int }
+
+// Those who have done least that month come first, so that the same few aren't always asked.
+// allow(mass-assignment): A slot only says which session is meant.
+export query candidates(staff: Staff, db: State, slot: Slot, duty: Duty) -> List<Candidate> {
+  session = db.sessions.get(slot) else return []
+  month = slot.date.year_month()
+  that_month = db.sessions_between(month.first_day(), month.last_day())
+  free = db.volunteers.all().keys().filter(id => signing.refusal(db, session, id, duty) is none)
+  found = free.map(id => {
+    contact = access.contact_of(db, User.of_staff(staff), id)
+    Candidate {
+      id,
+      name: contact.name,
+      phone: contact.phone,
+      sessions_that_month: that_month.count(
+        ((_, other)) => other.called_off is none and other.lines.has(id)
+      ),
+    }
+  })
+
+  found.sorted_by(candidate => (candidate.sessions_that_month, candidate.name[..]))
+}
+
+// Returns whether that opened the library.
+// allow(mass-assignment): A slot only says which session is meant.
+export mutation write_in(
+  _: Staff,
+  edit db: State,
+  edit tx: Tx,
+  slot: Slot,
+  duty: Duty,
+  id: Text,
+) -> Bool {
+  signing.add_signature(edit db, tx.now, slot, id, duty)
+}

@@ -1,0 +1,42 @@
+import test_tabs { css }
+import server/scenarios
+import ./main { play }
+import ./people { invited }
+import ./ringing
+import ./roster { put_up_march }
+import ./signing { at, on_tuesday, signed_up, tuesday }
+
+test "the librarian sees who could fill a line, least busy first, and writes one in"
+    with scenarios, test_tabs {
+  play(() => {
+    librarian = put_up_march()
+    _ = signed_up("Amy", :desk, [at(3, 10), at(31, 10)])
+    _ = signed_up("Bea", :desk, [at(5, 10)])
+    _ = signed_up("Cal", :trainee, [])
+    _ = invited("Kit", [:keyholder, :desk]).0.send(Server.signing.sign(tuesday, :keyholder))
+    zed = librarian.send(Server.people.add("Zed", "01632 960999", none))
+    librarian.send(Server.people.clear(zed, :desk))
+
+    tab = librarian.open_tab("/roster")
+    tab.click("Find someone to open: desk helper, Tuesday 2 March, 10am – 1pm")
+    expect tab.texts(css("dialog li > div"))
+      == ["Zed 0 sessions that month", "Bea 1 session that month", "Amy 2 sessions that month"]
+    expect tab.attribute("01632 960999", "href") == "tel:01632960999"
+    tab.click("Write in Zed")
+    expect on_tuesday(tab, ".name") == ["Kit", "Zed"] and on_tuesday(tab, ".verdict") == ["Open"]
+    expect tab.count(css("dialog")) == 0
+  })
+}
+
+test "only the librarian writes someone in, and only for a role that they're cleared for"
+    with scenarios {
+  play(() => {
+    librarian = put_up_march()
+    ((dee, _), (_, kit_id)) = (invited("Dee", [:desk]), invited("Kit", [:keyholder]))
+    expect dee.send(Server.ringing.write_in(tuesday, :keyholder, kit_id)) fails e
+      and e.kind is :forbidden
+    expect dee.send(Server.ringing.candidates(tuesday, :keyholder)) fails e and e.kind is :forbidden
+    expect librarian.send(Server.ringing.write_in(tuesday, :desk, kit_id)) fails e
+      and e.message.contains("cleared")
+  })
+}
