@@ -2,7 +2,6 @@
 //
 // Nothing here sets a password or an address, since whoever can do that can sign in as anyone.
 // People choose their own passwords, by a link that's mailed to them.
-import calls
 import server/backend { After, Staff, Tx, User }
 import server/members
 import server/password_reset
@@ -51,8 +50,8 @@ export query list(staff: Staff) -> List<Person> {
 }
 
 fn standing_of(member: members.Member?, volunteer: Volunteer) -> Standing {
+  if volunteer.has_left { return :left }
   known = member else return :by_phone
-  if known.disabled { return :left }
   if known.invited { return :invited }
   if roles.is_librarian(known.role) { return :librarian }
   if volunteer.cleared_for.is_empty() { :waiting } else { :volunteer }
@@ -80,32 +79,7 @@ Newcomer is backend.Change {
   }
 }
 
-export mutation clear(_: Staff, edit db: State, id: Text, duty: Duty) {
-  if not db.contacts.has(id) {
-    fail calls.not_found("That person is no longer on the list.")
-  }
-
-  var volunteer = db.volunteers.get(id) else Volunteer {}
-  if not volunteer.cleared_for.has(duty) { volunteer.cleared_for.push(duty) }
-  db.volunteers.put(id, volunteer)
-}
-
 // Nobody can change their own role, so a librarian is always left.
 export mutation set_role(staff: Staff, edit _db: State, edit tx: Tx, id: Text, role: Role) {
   members.set_role(edit tx, id, role.rank(), members.as_staff(staff), database)
-}
-
-// For someone who has left. They're signed out and can't sign in, and their rows stay.
-export mutation set_disabled(
-  staff: Staff,
-  edit _db: State,
-  edit tx: Tx,
-  id: Text,
-  is_disabled: Bool,
-) {
-  if is_disabled {
-    members.disable(edit tx, id, members.as_staff(staff), database)
-  } else {
-    members.enable(edit tx, id, members.as_staff(staff), database)
-  }
 }

@@ -1,7 +1,8 @@
-import calls { Edit }
+import calls { Edit, Seen }
 import test_tabs { css, open_tab }
 import server/scenarios { TestClient, anonymous, checkpoint }
 import ./account { joined, mailed_code, signed_in }
+import ./clearances
 import ./main { play }
 import ./people
 import ./reset
@@ -10,7 +11,7 @@ import ./reset
 pub fn invited(name: Str, cleared_for: [Duty] = []) -> (TestClient, Text) {
   (librarian, since) = (signed_in("librarian"), checkpoint())
   id = librarian.send(Server.people.add(name, "", "{name.lower_ascii()}@example.com"))
-  for duty in cleared_for { librarian.send(Server.people.clear(id, duty)) }
+  for duty in cleared_for { librarian.send(Server.clearances.clear(id, duty)) }
   anonymous().send(Server.reset.set_password(mailed_code(name, since), "a-password"))
   (signed_in(name), id)
 }
@@ -45,7 +46,7 @@ test "the librarian adds people with and without email, and clears them" with sc
 test "a volunteer can't clear themselves, or see or change anyone's details" with scenarios {
   play(() => {
     ((ann, ann_id), (_, bo_id)) = (invited("ann", [:desk]), invited("bo"))
-    expect ann.send(Server.people.clear(ann_id, :keyholder)) fails e and e.kind is :forbidden
+    expect ann.send(Server.clearances.clear(ann_id, :keyholder)) fails e and e.kind is :forbidden
     expect ann.send(Server.people.set_role(ann_id, :librarian)) fails e and e.kind is :forbidden
     expect ann.send(Server.people.list()) fails e and e.kind is :forbidden
     renaming = Edit.of(Details { name: "bo", phone: "" }, Details { name: "Nobody", phone: "" })
@@ -71,9 +72,10 @@ test "a librarian can appoint another and be removed by them, but not remove the
     tab.click("Make them a librarian")
     tab.click("Make librarian")
     tab.close()
-    ann.send(Server.people.set_disabled(id_of(first), true))
+    ann.send(Server.clearances.mark_left(id_of(first), Seen.of([])))
     expect first.send(Server.people.list()) fails e and e.kind is :signed_out
-    expect ann.send(Server.people.set_disabled(ann_id, true)) fails e and e.kind is :forbidden
+    expect ann.send(Server.clearances.mark_left(ann_id, Seen.of([]))) fails e
+      and e.kind is :forbidden
     expect ann.send(Server.people.set_role(ann_id, :volunteer)) fails e and e.kind is :forbidden
   })
 }

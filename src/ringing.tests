@@ -5,6 +5,7 @@ import ./people { invited }
 import ./ringing
 import ./roster { put_up_march }
 import ./signing { at, on_tuesday, signed_up, tuesday }
+import ./clearances
 
 test "the librarian sees who could fill a line, least busy first, and writes one in"
     with scenarios, test_tabs {
@@ -15,7 +16,7 @@ test "the librarian sees who could fill a line, least busy first, and writes one
     _ = signed_up("Cal", :trainee, [])
     _ = invited("Kit", [:keyholder, :desk]).0.send(Server.signing.sign(tuesday, :keyholder))
     zed = librarian.send(Server.people.add("Zed", "01632 960999", none))
-    librarian.send(Server.people.clear(zed, :desk))
+    librarian.send(Server.clearances.clear(zed, :desk))
 
     tab = librarian.open_tab("/roster")
     tab.click("Find someone to open: desk helper, Tuesday 2 March, 10am – 1pm")

@@ -1,5 +1,6 @@
 // These tests find every query and mutation by themselves, so they cover those that are added
 // later.
+import calls { Seen }
 import server/access_test { Customer }
 import server/scenarios { anonymous }
 import server/two_worlds
@@ -34,6 +35,10 @@ test "only the librarian can tell a volunteer's phone number or email address" w
   })
 }
 
+const for_the_librarian = """
+  /_calls/clearances/* /_calls/people/* /_calls/ringing/* /_calls/sample/* /_calls/timetable/*
+  """
+
 // This is called for each of two users, on one server.
 fn set_up_users(name: Str) -> Customer {
   (user, _) = invited(name, [:desk])
@@ -47,8 +52,8 @@ fn set_up_users(name: Str) -> Customer {
   Customer {
     people: [user],
     staff: [copy librarian],
-    staff_only: ["/_calls/people/* /_calls/ringing/* /_calls/sample/* /_calls/timetable/*"],
+    staff_only: [for_the_librarian],
     refused: [(signed_out, "/_calls/account/set_details")],
-    leavers: [(leaver, librarian.new_call(Server.people.set_disabled(leaver_id, true)))],
+    leavers: [(leaver, librarian.new_call(Server.clearances.mark_left(leaver_id, Seen.of([]))))],
   }
 }

@@ -20,7 +20,8 @@ pub type Phone = Text where it.char_count() <= 30, "Enter a number of up to 30 c
 
 pub data Contact { name: Name, phone: Phone = "" }
 
-pub data Volunteer { cleared_for: List<Duty> = [] }
+pub data Volunteer { cleared_for: List<Duty> = [], has_left: Bool = false }
+  where not has_left or cleared_for.is_empty()
 
 // Contacts and volunteers go by a person's id, which is their account's if they have one.
 pub type State {
@@ -103,6 +104,15 @@ pub State is saved_state.Stored {
       tx.keeps_rule("nobody takes a role that they aren't cleared for", signers_are_cleared)
     proved require kept_signers
 
+    no_lines_left = volunteers.all_changes(before.volunteers, (id, _, _) => {
+      after.coming_sessions(tx.now).all(((_, session)) => {
+        duty = session.lines.get(id) else return true
+        after.is_cleared(id, duty) or not before.is_cleared(id, duty)
+      })
+    })
+
+    tx.guard_rule("nobody keeps a coming line in a role that they've lost", no_lines_left)
+
     within_lines = sessions.all_changes(before.sessions, (_, was, is_now) => {
       later = is_now else return true
       Duty.all.all(duty => later.taken(duty) <= max(duty.lines, was?.taken(duty) else 0))
@@ -121,6 +131,11 @@ pub State is saved_state.Stored {
 // The sessions from one day to another, including both, in order.
 pub fn State.sessions_between(self, first: time.Date, last: time.Date) -> List<(Slot, Session)> {
   @sessions.all().from(Slot.first_on(first)).through(Slot.last_on(last)).to_list()
+}
+
+// The sessions that are still to end, in order.
+pub fn State.coming_sessions(self, now: Moment) -> List<(Slot, Session)> {
+  @sessions.all().to_list().filter(((_, session)) => not session.has_ended(now))
 }
 
 pub fn State.cleared_for(self, id: Str) -> List<Duty> { @volunteers.get(id)?.cleared_for else [] }

@@ -93,3 +93,9 @@ test "nobody signs for a role whose lines are full" {
   crowded = bos_morning().with_signature("ann", :desk).with_signature("cy", :desk)
   expect not may_write("lib", librarian, crowded)
 }
+
+test "nobody keeps a coming line in a role that they've lost" {
+  expect not is_allowed("lib", librarian, current => current.volunteers.put("bo", Volunteer {}))
+  expect not is_allowed("lib", librarian, current => current.volunteers.remove("bo"))
+  expect is_allowed("lib", librarian, early_by: 0s, current => current.volunteers.remove("bo"))
+}

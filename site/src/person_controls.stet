@@ -2,11 +2,16 @@
 import icons { Icon }
 import widgets/dialog
 import widgets/menus
+import widgets/toasts
 import ../../share/duty { Duty }
+import ../../src/clearances
 import ../../src/people { Person }
 import ./details_form { DetailsForm }
+import ./revoke_dialog { RevokeDialog }
 
 pub view Clearances(person: Person) {
+  var revoking: Duty? = none
+
   <div class="clearances">
     for duty in Duty.all key duty {
       is_cleared = person.cleared_for.has(duty)
@@ -14,18 +19,31 @@ pub view Clearances(person: Person) {
         class="small"
         aria-label="{duty.title}: {person.details.name}"
         aria-pressed={is_cleared}
-        on.click={await Server.people.clear(person.id, duty)}
+        on.click={
+          if is_cleared { @revoking = duty } else { await Server.clearances.clear(person.id, duty) }
+        }
       >
         <Icon name={if is_cleared { icons.check } else { icons.plus }}/>
         {duty.title}
       </button>
     }
   </div>
+  if @revoking is some(duty) {
+    <RevokeDialog person={person} duty={duty} on.close={@revoking = none}/>
+  }
 }
 
 pub view PersonMenu(person: Person) {
   live name = person.details.name
   var is_editing = false
+  var is_leaving = false
+
+  action invite_again() {
+    skip if running
+
+    _ = await Server.people.add(@name, person.details.phone, person.email)
+    toasts.show("A new link is on its way to {@name}.", kind: :success)
+  }
 
   action make_librarian() {
     skip if running
@@ -39,7 +57,9 @@ pub view PersonMenu(person: Person) {
   <menus.Menu class="ghost icon small" aria-label="More for {@name}">
     view label() { <Icon name={icons.ellipsis}/> }
     <menus.MenuItem on.click={@is_editing = true}>"Edit their details"</menus.MenuItem>
-    if person.standing is :volunteer | :waiting {
+    if person.standing is :invited {
+      <menus.MenuItem on.click={invite_again()}>"Send their invitation again"</menus.MenuItem>
+    } else if person.standing is :volunteer | :waiting {
       <menus.MenuItem on.click={make_librarian()}>"Make them a librarian"</menus.MenuItem>
     } else if person.standing is :librarian and not person.is_me {
       <menus.MenuItem on.click={await Server.people.set_role(person.id, :volunteer)}>
@@ -47,15 +67,16 @@ pub view PersonMenu(person: Person) {
       </menus.MenuItem>
     }
     if person.standing is :left {
-      <menus.MenuItem on.click={await Server.people.set_disabled(person.id, false)}>
+      <menus.MenuItem on.click={await Server.clearances.welcome_back(person.id)}>
         "Welcome them back"
       </menus.MenuItem>
     } else if not person.is_me {
-      <menus.MenuItem on.click={await Server.people.set_disabled(person.id, true)}>
-        "They've left"
-      </menus.MenuItem>
+      <menus.MenuItem on.click={@is_leaving = true}>"They've left"</menus.MenuItem>
     }
   </menus.Menu>
+  if @is_leaving {
+    <RevokeDialog person={person} duty={none} on.close={@is_leaving = false}/>
+  }
   if @is_editing {
     <dialog.Dialog aria-label="Edit their details" on.close={@is_editing = false}>
       <h2>{@name}</h2>

@@ -1,0 +1,70 @@
+import test_tabs { css }
+import server/scenarios { wait }
+import ./account { signed_in }
+import ./clearances
+import ./main { play }
+import ./people { id_of, invited }
+import ./roster { put_up_march }
+import ./signing { at, names_on, signed_up, tuesday }
+import ./notice
+
+test "handing back a key takes a name off its coming keyholder lines, and no others"
+    with scenarios, test_tabs {
+  play(() => {
+    librarian = put_up_march()
+    (kit, _) = invited("Kit", [:keyholder, :desk])
+    for slot in [at(1, 14), tuesday, at(3, 10)] {
+      _ = kit.send(Server.signing.sign(slot, :keyholder))
+    }
+
+    _ = kit.send(Server.signing.sign(at(5, 10), :desk))
+    _ = signed_up("Dee", :desk, [at(1, 14), tuesday])
+    wait(9h)
+
+    tab = librarian.open_tab("/people")
+    tab.click("Keyholder: Kit")
+    expect tab.texts(css("dialog li")) == [
+      "Tuesday 2 March, 10am – 1pm No reserved books are due Will close",
+      "Wednesday 3 March, 10am – 1pm No reserved books are due",
+    ]
+    tab.click("Take the role away")
+    expect tab.attribute("Keyholder: Kit", "aria-pressed") == "false"
+    expect [at(1, 14), tuesday, at(3, 10), at(5, 10)].map(slot => names_on(kit, slot).join(" and "))
+      == ["Kit and Dee", "Dee", "", "Kit"]
+    expect kit.send(Server.notice.week(none)).open == [at(1, 14)]
+    expect kit.send(Server.signing.sign(tuesday, :keyholder)) fails e
+      and e.message.contains("cleared")
+  })
+}
+
+test "a line that's signed after the librarian has looked isn't taken off unseen" with scenarios {
+  play(() => {
+    (librarian, (kit, id)) = (put_up_march(), invited("Kit", [:keyholder]))
+    told = Seen.of(librarian.send(Server.clearances.at_stake(id, none)))
+    _ = kit.send(Server.signing.sign(tuesday, :keyholder))
+    expect librarian.send(Server.clearances.revoke(id, :keyholder, told)) fails e
+      and e.code == "changed_elsewhere"
+    expect librarian.send(Server.clearances.mark_left(id, told)) fails e
+      and e.code == "changed_elsewhere"
+    expect names_on(kit, tuesday) == ["Kit"]
+  })
+}
+
+test "someone who leaves loses their lines and their sign-in, and comes back with no roles"
+    with scenarios, test_tabs {
+  play(() => {
+    librarian = put_up_march()
+    kit = signed_up("Kit", :keyholder, [tuesday])
+    (id, tab) = (id_of(kit), librarian.open_tab("/people"))
+    tab.click("More for Kit")
+    tab.click("They've left")
+    tab.click("Mark as left")
+    expect names_on(librarian, tuesday).is_empty() and tab.is_visible("Has left")
+    expect kit.send(Server.roster.sheet(none)) fails e and e.kind is :signed_out
+    expect librarian.send(Server.clearances.clear(id, :desk)) fails e and e.kind is :invalid
+
+    tab.click("More for Kit")
+    tab.click("Welcome them back")
+    expect signed_in("Kit").send(Server.roster.sheet(none)) fails e and e.kind is :forbidden
+  })
+}
