@@ -7,7 +7,7 @@ import ./access
 import ./access { Viewer }
 import ./branch_time
 import ./sample
-import ./session { Session }
+import ./session { BookCount, Session }
 import ./signing
 import ./state { State }
 import ./timetable
@@ -20,7 +20,7 @@ pub data Signature { key person_id: Text, name: Text, duty: Duty, is_mine: Bool,
 pub data Row {
   key slot: Slot,
   signatures: List<Signature>,
-  reserved_books: Int,
+  reserved_books: BookCount,
   is_open: Bool,
   called_off: Text?,
   has_ended: Bool,
@@ -33,9 +33,8 @@ pub data Sheet {
   month: time.YearMonth,
   today: time.Date,
   is_up: Bool,
-  may_put_up: Bool,
+  may_plan: Bool,
   may_load_sample: Bool,
-  is_librarian: Bool,
   rows: List<Row>,
 }
 
@@ -48,9 +47,8 @@ export query sheet(user: User, db: State, now: Now, month: time.YearMonth?) -> S
     month: shown,
     today,
     is_up: db.is_up(shown),
-    may_put_up: viewer.is_librarian and timetable.may_put_up(shown, now),
+    may_plan: viewer.is_librarian and timetable.may_put_up(shown, now),
     may_load_sample: viewer.is_librarian and sample.may_load(db),
-    is_librarian: viewer.is_librarian,
     rows: db.sessions_between(shown.first_day(), shown.last_day())
       .map(((slot, session)) => row(db, viewer, now, slot, session)),
   }

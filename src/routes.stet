@@ -6,6 +6,7 @@ import ./account_mail
 import ./clearances
 import ./notice
 import ./people
+import ./planning
 import ./reset
 import ./ringing
 import ./roster
@@ -28,6 +29,7 @@ pub fn add(edit router: backend.Router) {
   clearances.add_routes(edit router)
   notice.add_routes(edit router)
   people.add_routes(edit router)
+  planning.add_routes(edit router)
   reset.add_routes(edit router)
   ringing.add_routes(edit router)
   roster.add_routes(edit router)

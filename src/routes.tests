@@ -36,7 +36,8 @@ test "only the librarian can tell a volunteer's phone number or email address" w
 }
 
 const for_the_librarian = """
-  /_calls/clearances/* /_calls/people/* /_calls/ringing/* /_calls/sample/* /_calls/timetable/*
+  /_calls/clearances/* /_calls/people/* /_calls/planning/* /_calls/ringing/*
+  /_calls/sample/* /_calls/timetable/*
   """
 
 // This is called for each of two users, on one server.

@@ -2,6 +2,7 @@
 import calls
 import time
 import server/backend { Staff, Tx }
+import ../share/slot { Hours }
 import ./branch_time
 import ./session { Session }
 import ./state { State }
@@ -28,4 +29,13 @@ pub fn rule_sheet(edit db: State, month: time.YearMonth, now: Moment) {
     ends = branch_time.end_of(slot)
     if now < ends and not db.sessions.has(slot) { db.sessions.insert(slot, Session { ends }) }
   }
+}
+
+pub fn hours_between(opens: time.TimeOfDay, closes: time.TimeOfDay) -> Hours {
+  (first, last) = (opens.hour * 60 + opens.minute, closes.hour * 60 + closes.minute)
+  if last <= first {
+    fail calls.invalid("It has to close later than it opens.", field: "closes")
+  }
+
+  Hours { opens: first, closes: last }
 }

@@ -6,16 +6,22 @@ import ../../share/words
 import ../../src/roster { Row, Sheet }
 import ../../src/sample
 import ../../src/timetable
+import ./add_session_dialog { AddSessionDialog }
 import ./layout { Shell }
 import ./session_row { ColumnHeads, SessionRow }
 
 view RosterScreen(month: time.YearMonth? = none) at "/roster" in Shell {
   live sheet = await Server.roster.sheet(month)
+  var is_adding = false
 
   <title>"{words.month(@sheet.month)} roster"</title>
   <div class="row screen-only">
     <MonthLinks sheet={@sheet}/>
-    <button class="end wide-only" on.click={Window.print()}>
+    <span class="end"></span>
+    if @sheet.is_up and @sheet.may_plan {
+      <button on.click={@is_adding = true}><Icon name={icons.plus}/>"Add a session"</button>
+    }
+    <button class="wide-only" on.click={Window.print()}>
       <Icon name={icons.printer}/>"Print"
     </button>
   </div>
@@ -31,6 +37,12 @@ view RosterScreen(month: time.YearMonth? = none) at "/roster" in Shell {
     </header>
     if @sheet.is_up { <Weeks sheet={@sheet}/> } else { <NoSheet sheet={@sheet}/> }
   </article>
+  if @is_adding {
+    <AddSessionDialog
+      first_day={max(@sheet.today, @sheet.month.first_day())}
+      on.close={@is_adding = false}
+    />
+  }
 }
 
 view MonthLinks(sheet: Sheet) {
@@ -52,7 +64,7 @@ view MonthLinks(sheet: Sheet) {
 view NoSheet(sheet: Sheet) {
   <div class="empty">
     <p>"There's no sheet up for {words.month(sheet.month)}."</p>
-    if sheet.may_put_up {
+    if sheet.may_plan {
       <button class="primary" on.click={await Server.timetable.put_up(sheet.month)}>
         "Put up the sheet"
       </button>

@@ -1,6 +1,6 @@
 .session {
   display: grid;
-  grid-template-columns: 8.5rem repeat(4, minmax(0, 1fr)) 5.25rem 8.75rem;
+  grid-template-columns: 9rem repeat(4, minmax(0, 1fr)) 5.25rem 8.75rem;
   min-height: 3.25rem;
   margin: 0;
   border-bottom: 1px solid var(--rule);
@@ -19,8 +19,8 @@
 .heads > div { padding-block: 0.3rem; align-items: end }
 .heads .line { padding-inline: 0.85rem }
 
-.session:not(.heads) > .when { flex-direction: column; align-items: start; justify-content: center; line-height: 1.25 }
-.when { border-inline-end: 3px double #d98b84 }
+.when { display: grid; line-height: 1.25 }
+.margin { justify-content: space-between; border-inline-end: 3px double #d98b84 }
 .when b { font-family: var(--font-heading); font-size: 1.05rem }
 .when span { font-size: 0.85rem; color: var(--pencil) }
 .line { padding: 0.3rem 0.35rem; border-inline-end: 1px solid var(--rule) }
@@ -43,6 +43,7 @@
   .heads { display: none }
   .session { grid-template-columns: 1fr auto; padding-block: 0.75rem; border-top: 1px solid var(--ink); border-bottom: 0 }
   .session > div { border-inline-end: 0 }
+  .margin { justify-content: start; gap: 0.5rem }
   .session > .verdict { grid-area: 1 / 2; max-width: 11rem }
   .line, .books { grid-column: 1 / -1; justify-content: start; min-height: 2.75rem; padding: 0.15rem 0 }
   .line { border-bottom: 1px solid var(--rule) }

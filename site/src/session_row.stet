@@ -3,12 +3,13 @@ import ../../share/duty { Duty }
 import ../../share/words
 import ../../src/roster { Row }
 import ./lines { BlankLine, SignedLine }
+import ./session_controls { BooksButton, SessionMenu }
 import ./stamp { Stamp }
 
 // Each line has a label of its own for screen readers and phones.
 pub view ColumnHeads() {
   <div class="session heads" aria-hidden="true">
-    <div class="when">"Session"</div>
+    <div class="margin">"Session"</div>
     for duty in Duty.all key duty {
       for line in 0..duty.lines key line { <div class="line">{duty.title}</div> }
     }
@@ -24,12 +25,18 @@ pub view SessionRow(row: Row) {
     class.is-called-off={row.called_off is not none}
     aria-label={words.session(row.slot)}
   >
-    <div class="when">
-      <b>{words.short_day(row.slot.date)}</b> " " <span>{words.hours(row.slot.hours)}</span>
+    <div class="margin">
+      <div class="when">
+        <b>{words.short_day(row.slot.date)}</b> " " <span>{words.hours(row.slot.hours)}</span>
+      </div>
+      if row.may_manage { <SessionMenu row={row}/> }
     </div>
     for duty in Duty.all key duty { <Lines row={row} duty={duty}/> }
     <div class="books" class.is-none={row.reserved_books == 0}>
-      <span class="label">"Reserved books"</span> <span class="count">"{row.reserved_books}"</span>
+      <span class="label">"Reserved books"</span> " "
+      <span class="count">
+        if row.may_manage { <BooksButton row={row}/> } else { "{row.reserved_books}" }
+      </span>
     </div>
     <div class="verdict"><Stamp row={row}/></div>
   </li>

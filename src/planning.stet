@@ -1,0 +1,89 @@
+// What the librarian does to a single session.
+import calls
+import calls { Edit }
+import time
+import server/backend { Staff, Tx }
+import ../share/slot { Slot }
+import ../share/words
+import ./access
+import ./branch_time
+import ./session { Session }
+import ./state { State }
+import ./timetable
+
+pub type BookCount = session.BookCount
+pub type Reason = session.Reason
+
+export mutation add(
+  _: Staff,
+  edit db: State,
+  edit tx: Tx,
+  date: time.Date,
+  opens: time.TimeOfDay,
+  closes: time.TimeOfDay,
+) {
+  slot = Slot { date, hours: timetable.hours_between(opens, closes) }
+  ends = branch_time.end_of(slot)
+  if ends <= tx.now {
+    fail calls.invalid("That time has already passed.", field: "date")
+  }
+
+  if not db.is_up(date.year_month()) {
+    fail calls.invalid(
+      "Put up the sheet for {words.month(date.year_month())} first.",
+      field: "date",
+    )
+  }
+
+  if db.sessions.has(slot) { fail calls.invalid("That session is already on the sheet.") }
+  check_no_overlap(db, slot)
+  db.sessions.insert(slot, Session { ends })
+}
+
+// A session that's called off doesn't count, so that one with other hours can take its place.
+fn check_no_overlap(db: State, slot: Slot) {
+  for (other, session) in db.sessions_between(slot.date, slot.date) {
+    if other != slot and session.called_off is none and other.hours.overlaps(slot.hours) {
+      fail calls.invalid("That overlaps the session of {words.hours(other.hours)}.")
+    }
+  }
+}
+
+// allow(mass-assignment): A slot only says which session is meant.
+export mutation set_books(
+  _: Staff,
+  edit db: State,
+  edit tx: Tx,
+  slot: Slot,
+  count: Edit<BookCount>,
+) -> BookCount {
+  var saved = access.session_to_change(db, slot, tx.now)
+  saved.reserved_books = count.over(saved.reserved_books)
+  db.sessions.put(slot, saved)
+  saved.reserved_books
+}
+
+// The names stay, so that their owners see what has happened, and it can be put back on.
+// allow(mass-assignment): A slot only says which session is meant.
+export mutation call_off(_: Staff, edit db: State, edit tx: Tx, slot: Slot, reason: Reason) {
+  var saved = access.session_to_change(db, slot, tx.now)
+  saved.called_off = reason
+  db.sessions.put(slot, saved)
+}
+
+// allow(mass-assignment): A slot only says which session is meant.
+export mutation put_back(_: Staff, edit db: State, edit tx: Tx, slot: Slot) {
+  var saved = access.session_to_change(db, slot, tx.now)
+  check_no_overlap(db, slot)
+  saved.called_off = none
+  db.sessions.put(slot, saved)
+}
+
+// allow(mass-assignment): A slot only says which session is meant.
+export mutation remove(_: Staff, edit db: State, edit tx: Tx, slot: Slot) {
+  if not access.session_to_change(db, slot, tx.now).lines.is_empty() {
+    fail calls.invalid("Someone has signed for that session, so call it off instead.")
+  }
+
+  db.sessions.remove(slot)
+}
