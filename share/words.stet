@@ -33,6 +33,12 @@ pub table books_due(count: Int) -> Text {
   else => "{count} reserved books are due"
 }
 
+pub fn listed(names: [Text]) -> Text {
+  if names.size < 2 { return names.join("") }
+  "{names[..names.size - 1].join(", ")} and {names[names.size - 1]}"
+}
+
 expect clock(0) == "12am" and clock(9 * 60 + 5) == "9.05am" and clock(11 * 60 + 59) == "11.59am"
 expect clock(12 * 60) == "noon" and clock(12 * 60 + 30) == "12.30pm" and clock(13 * 60) == "1pm"
 expect day(time.Date { year: 2027, month: 3, day: 7 }) == "Sunday 7 March"
+expect listed(["Ann"]) == "Ann" and listed(["Ann", "Bo", "Cy"]) == "Ann, Bo and Cy"

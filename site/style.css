@@ -28,6 +28,8 @@
 }
 .eyebrow { font-size: 0.85rem; font-weight: 600; letter-spacing: 0.16em; text-transform: uppercase }
 
+.highlighted { background: var(--highlighter); color: var(--ink); font-weight: 600 }
+.highlighted:hover { filter: brightness(0.95) }
 .pair { display: grid; grid-template-columns: 1fr 1fr; gap: 1rem }
 .two-lines { display: grid }
 .two-lines small { color: var(--muted-foreground) }

@@ -54,6 +54,23 @@ export query sheet(user: User, db: State, now: Now, month: time.YearMonth?) -> S
   }
 }
 
+// `could_open` has the sessions of the next four weeks that this volunteer alone would open.
+pub data Mine { signed: List<Row>, could_open: List<Row> }
+
+export query mine(user: User, db: State, now: Now) -> Mine {
+  viewer = access.viewer(db, user)
+  today = branch_time.today(now)
+  rows = db.coming_sessions(now).map(((slot, session)) => row(db, viewer, now, slot, session))
+  Mine {
+    signed: rows.filter(it => it.signatures.any(signature => signature.is_mine)),
+    could_open: rows.filter(it => {
+      it.deciding_duty is some(duty)
+        and it.may_sign.has(duty)
+        and time.days_between(today, it.slot.date) < 28
+    }),
+  }
+}
+
 pub fn row(db: State, viewer: Viewer, now: Moment, slot: Slot, session: Session) -> Row {
   has_ended = session.has_ended(now)
   Row {

@@ -4,6 +4,7 @@ import server/scenarios { TestClient, anonymous, wait }
 import ./account { joined, signed_in }
 import ./main { play }
 import ./people { invited }
+import ./signing { at, signed_up, tuesday }
 
 // A scene starts at nine on Monday 1 March 2027.
 pub const march = time.YearMonth { year: 2027, month: 3 }
@@ -55,5 +56,33 @@ test "the roster is only for those who are cleared, and only the librarian puts 
     expect ann.send(Server.timetable.put_up(march)) fails e and e.kind is :forbidden
     expect anonymous().send(Server.roster.sheet(none)) fails e and e.kind is :signed_out
     expect joined("mal").open_tab("/roster").has_text(css("main"), "hasn't cleared you")
+  })
+}
+
+test "a volunteer sees their coming sessions, and those that they alone would open"
+    with scenarios, test_tabs {
+  play(() => {
+    _ = put_up_march()
+    _ = signed_up("Kit", :keyholder, [at(1, 14), tuesday, at(5, 10), at(27, 10), at(29, 14)])
+    _ = signed_up("Dot", :desk, [tuesday, at(6, 10)])
+    dee = signed_up("Dee", :desk, [at(1, 14), tuesday, at(3, 10)])
+    wait(9h)
+
+    tab = dee.open_tab("/mine")
+    expect tab.texts(css(".slip h3"))
+      == ["Tuesday 2 March, 10am – 1pm", "Wednesday 3 March, 10am – 1pm"]
+    expect tab.texts(css(".slip h3 + p")) == ["Desk helper, with Kit and Dot", "Desk helper"]
+    expect tab.texts(css(".slip .verdict")) == ["Open", "Needs a keyholder"]
+    expect tab.texts(css(".chances li > div")) == [
+      "Friday 5 March, 10am – 1pm As desk helper · No reserved books are due",
+      "Saturday 27 March, 10am – 1pm As desk helper · No reserved books are due",
+    ]
+
+    tab.click("Sign for Friday 5 March, 10am – 1pm")
+    tab.click("Withdraw from Tuesday 2 March, 10am – 1pm")
+    expect tab.is_visible("The library will still open.")
+    tab.click(css("dialog .primary"))
+    expect tab.texts(css(".slip .verdict")) == ["Needs a keyholder", "Open"]
+    expect tab.count(css(".chances li")) == 1
   })
 }

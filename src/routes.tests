@@ -17,7 +17,7 @@ test "each route keeps volunteers apart, and out of the librarian's work" with s
     :shared("/_calls/account/join"),
     :shared("/_calls/reset/*"),
     :shared("/_calls/notice/week"),
-    :shared("/_calls/roster/sheet"),
+    :shared("/_calls/roster/*"),
     :shared("/_calls/signing/sign"),
   ])
 }

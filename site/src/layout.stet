@@ -34,6 +34,7 @@ pub view Shell(children: view()) in Layout {
       if @me is some(me) {
         <nav aria-label="Main">
           <NavLink to="/roster"><Icon name={icons.clipboard_pen_line}/>"Roster"</NavLink>
+          <NavLink to="/mine"><Icon name={icons.calendar_check}/>"My sessions"</NavLink>
           <NavLink to="/"><Icon name={icons.door_open}/>"Notice"</NavLink>
           if me.is_librarian {
             <NavLink to="/people"><Icon name={icons.users}/>"People"</NavLink>
