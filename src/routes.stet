@@ -4,6 +4,7 @@ import server/http
 import ./account
 import ./account_mail
 import ./clearances
+import ./desk
 import ./notice
 import ./people
 import ./planning
@@ -27,6 +28,7 @@ pub fn config() -> http.Config {
 pub fn add(edit router: backend.Router) {
   account.add_routes(edit router)
   clearances.add_routes(edit router)
+  desk.add_routes(edit router)
   notice.add_routes(edit router)
   people.add_routes(edit router)
   planning.add_routes(edit router)

@@ -3,6 +3,7 @@ import calls { CallError }
 import site
 import ./layout { Shell }
 import ./account_screen
+import ./desk_screen
 import ./my_sessions_screen
 import ./notice_screen
 import ./people_screen

@@ -37,6 +37,7 @@ pub view Shell(children: view()) in Layout {
           <NavLink to="/mine"><Icon name={icons.calendar_check}/>"My sessions"</NavLink>
           <NavLink to="/"><Icon name={icons.door_open}/>"Notice"</NavLink>
           if me.is_librarian {
+            <NavLink to="/desk"><Icon name={icons.lamp_desk}/>"Desk"</NavLink>
             <NavLink to="/people"><Icon name={icons.users}/>"People"</NavLink>
           }
         </nav>

@@ -1,0 +1,39 @@
+// What needs the librarian's attention in the next two weeks.
+import time
+import server/backend { Now, Staff, User }
+import ./access
+import ./branch_time
+import ./roster
+import ./roster { Row }
+import ./state { State }
+
+// `closed` has the sessions that aren't stamped Open. Of those that are called off, it has only the
+// ones with reserved books, whose readers will need telling.
+pub data Fortnight {
+  today: time.Date,
+  planned: Int,
+  open: Int,
+  closed: List<Row>,
+  newcomers: Int,
+  missing_sheet: time.YearMonth?,
+}
+
+export query fortnight(staff: Staff, db: State, now: Now) -> Fortnight {
+  viewer = access.viewer(db, User.of_staff(staff))
+  today = branch_time.today(now)
+  last_day = today.plus_days(13) else today
+  coming = db.sessions_between(today, last_day).filter(((_, session)) => not session.has_ended(now))
+  rows = coming.map(((slot, session)) => roster.row(db, viewer, now, slot, session))
+  Fortnight {
+    today,
+    planned: rows.count(row => row.called_off is none),
+    open: rows.count(row => row.is_open),
+    closed: rows.filter(
+      row => not row.is_open and (row.called_off is none or row.reserved_books > 0)
+    ),
+    newcomers: db.contacts.all().keys().count(id => id != staff.id and not db.volunteers.has(id)),
+    missing_sheet: [today.year_month(), last_day.year_month()].first_where(
+      month => not db.is_up(month)
+    ),
+  }
+}
