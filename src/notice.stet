@@ -24,10 +24,15 @@ export query week(_user: User?, db: State, now: Now, day: time.Date?) -> Notice 
   Notice {
     today,
     monday,
-    open: sessions.filter(((_, session)) => session.is_open()).map(((slot, _)) => slot),
+    open: open_slots(db, monday),
     closures: sessions.filter_map(((slot, session)) => {
       some(Closure { slot, reason: try session.called_off })
     }),
     has_sessions: not sessions.is_empty(),
   }
+}
+
+pub fn open_slots(db: State, monday: time.Date) -> List<Slot> {
+  sessions = db.sessions_between(monday, monday.plus_days(6) else monday)
+  sessions.filter(((_, session)) => session.is_open()).map(((slot, _)) => slot)
 }

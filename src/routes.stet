@@ -5,6 +5,7 @@ import ./account
 import ./account_mail
 import ./clearances
 import ./desk
+import ./door
 import ./notice
 import ./people
 import ./planning
@@ -29,6 +30,7 @@ pub fn add(edit router: backend.Router) {
   account.add_routes(edit router)
   clearances.add_routes(edit router)
   desk.add_routes(edit router)
+  door.add_routes(edit router)
   notice.add_routes(edit router)
   people.add_routes(edit router)
   planning.add_routes(edit router)

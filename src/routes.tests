@@ -36,7 +36,7 @@ test "only the librarian can tell a volunteer's phone number or email address" w
 }
 
 const for_the_librarian = """
-  /_calls/clearances/* /_calls/desk/* /_calls/people/* /_calls/planning/* /_calls/ringing/*
+  /_calls/clearances/* /_calls/desk/* /_calls/door/* /_calls/people/* /_calls/planning/* /_calls/ringing/*
   /_calls/sample/* /_calls/timetable/*
   """
 

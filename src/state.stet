@@ -32,6 +32,9 @@ pub type State {
   // When each month's sheet was put up, by the month's first day.
   pub sheets: store.Table<time.Date, Moment> = store.Table(),
   pub usual_week: List<UsualSession> = first_usual_week,
+
+  // The hours that were last printed for each week, by its Monday. The public never sees these.
+  pub door_notices: store.Table<time.Date, List<Slot>> = store.Table(),
 }
 
 pub State is store.Tables
@@ -56,7 +59,7 @@ pub State is saved_state.Stored {
   // This runs after every change, whichever mutation, job or sign-up made it. If a rule is broken,
   // nothing is saved.
   fn rules(before: State, after: State, edit tx: saved_state.Tx) {
-    State { contacts, volunteers, sessions, sheets, usual_week } = after
+    State { contacts, volunteers, sessions, sheets, usual_week, door_notices } = after
     is_librarian = roles.is_librarian(tx.role)
 
     own_contact = contacts.all_changes(before.contacts, (id, _, _) => id == tx.user_id)
@@ -68,6 +71,7 @@ pub State is saved_state.Stored {
     proved require kept_clearances
 
     same_timetable = usual_week == before.usual_week
+      and door_notices.all_changes(before.door_notices, (_, _, _) => false)
       and sheets.all_changes(before.sheets, (_, _, _) => false)
       and sessions.all_changes(before.sessions, (_, was, is_now) => {
         was is some(earlier) and is_now is some(later) and earlier.has_same_plan(later)

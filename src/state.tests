@@ -58,6 +58,7 @@ test "only the librarian sets the timetable and counts the books" {
   )
   expect is_allowed(who, role, current => current.sessions.put(morning, edited)) == (who == "lib")
   expect is_allowed(who, role, current => current.sessions.remove(morning)) == (who == "lib")
+  expect is_allowed(who, role, current => current.door_notices.put(monday, [])) == (who == "lib")
   expect is_allowed(who, role, current => current.usual_week.clear()) == (who == "lib")
   expect is_allowed(who, role, current => current.sheets.put(monday, closing_time()))
     == (who == "lib")

@@ -6,6 +6,7 @@ import ./layout { Field }
 
 pub view AddSessionDialog(first_day: time.Date, on.close) {
   <dialog.Dialog aria-label="Add a session" on.close={on.close()}>
+    // allow(unchecked-edit): The date and the hours are only suggestions.
     <form
       on.submit={
         await Server.planning.add(form)

@@ -6,6 +6,7 @@ import ../../share/slot { Slot }
 import ../../share/words
 import ../../src/desk { Fortnight }
 import ../../src/roster { Row }
+import ./door_status { DoorStatus }
 import ./layout { Shell }
 import ./ring_dialog { RingDialog }
 
@@ -38,6 +39,7 @@ view Figures(fortnight: Fortnight) {
 }
 
 view Reminders(fortnight: Fortnight) {
+  <DoorStatus day={fortnight.today}><a href="/">"Print the notice"</a></DoorStatus>
   if fortnight.missing_sheet is some(month) {
     <div class="alert warning">
       <p><a href="/roster?month={month}">"The sheet for {words.month(month)} isn't up yet."</a></p>

@@ -1,20 +1,41 @@
 // The public hours, laid out as the sheet that's printed for the door.
 import icons { Icon }
 import time
+import widgets/dialog
 import ../../share/branch
 import ../../share/words
+import ../../src/account
+import ../../src/door
 import ../../src/notice { Notice }
+import ./door_status { DoorStatus }
 import ./layout { Shell }
 
 view NoticeScreen(week: time.Date? = none) at "/" in Shell {
   live notice = await Server.notice.week(week)
+  live me = await Server.account.me()
+  live is_librarian = @me?.is_librarian == true
+
+  action print(printed: Notice) {
+    skip if running
+
+    Window.print()
+    if not @is_librarian { return }
+    is_posted = await dialog.confirm(
+      "Is that notice going on the door?",
+      detail: "If so, your desk will tell you when the roster no longer agrees with it.",
+      accept: "It's on the door",
+      decline: "Not this one",
+    )
+    if is_posted { await Server.door.post(printed.monday, printed.open) }
+  }
 
   <title>"Opening hours · {branch.name}"</title>
   <div class="notice-page stack">
     <div class="row screen-only">
       <WeekLinks notice={@notice}/>
-      <button class="end" on.click={Window.print()}><Icon name={icons.printer}/>"Print"</button>
+      <button class="end" on.click={print(@notice)}><Icon name={icons.printer}/>"Print"</button>
     </div>
+    if @is_librarian { <DoorStatus day={@notice.monday}/> }
     <DoorNotice notice={@notice}/>
   </div>
 }

@@ -1,0 +1,34 @@
+// Tells the librarian whether the paper on the door still agrees with the roster.
+import icons { Icon }
+import time
+import ../../share/words
+import ../../src/door
+
+pub view DoorStatus(day: time.Date, children: view()) {
+  live check = Server.door.compare(day)
+
+  found = @check else return
+  is_wrong = not found.now_closed.is_empty() or not found.now_open.is_empty()
+
+  <div
+    class="alert door screen-only"
+    class.danger={is_wrong}
+    class.success={found.is_posted and not is_wrong}
+  >
+    <Icon name={icons.door_closed}/>
+    <div>
+      if not found.is_posted {
+        <p>
+          "The notice for the week of {words.day_and_month(day.monday())} isn't on the door yet."
+        </p>
+      } else if is_wrong {
+        <p><b>"The notice on the door is out of date."</b></p>
+        for slot in found.now_closed key "{slot}" { <p>"{words.session(slot)} is now closed."</p> }
+        for slot in found.now_open key "{slot}" { <p>"{words.session(slot)} is now open."</p> }
+      } else {
+        <p>"The notice on the door agrees with the roster."</p>
+      }
+      if is_wrong or not found.is_posted { children() }
+    </div>
+  </div>
+}

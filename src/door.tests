@@ -1,0 +1,49 @@
+import test_tabs { css }
+import server/scenarios { becomes_true, wait }
+import ./door
+import ./main { play }
+import ./roster { put_up_march }
+import ./signing { at, signed_up, tuesday }
+import ./withdrawing { withdraw_from }
+
+test "the librarian is told when the printed notice stops being true" with scenarios, test_tabs {
+  play(() => {
+    librarian = put_up_march()
+    _ = signed_up("Kit", :keyholder, [tuesday, at(3, 10), at(8, 14)])
+    dee = signed_up("Dee", :desk, [tuesday, at(8, 14)])
+    tab = librarian.open_tab("/")
+    expect tab.texts(css(".door p"))
+      == ["The notice for the week of 1 March isn't on the door yet."]
+    tab.click("Print")
+    tab.click("It's on the door")
+    expect tab.texts(css(".door p")) == ["The notice on the door agrees with the roster."]
+
+    withdraw_from(dee, tuesday)
+    _ = dee.send(Server.signing.sign(at(3, 10), :desk))
+    tab.click("Desk")
+    expect tab.texts(css(".door p")) == [
+      "The notice on the door is out of date.",
+      "Tuesday 2 March, 10am – 1pm is now closed.",
+      "Wednesday 3 March, 10am – 1pm is now open.",
+    ]
+
+    tab.close()
+    wait(28h)
+    expect librarian.send(Server.door.compare(tuesday.date))
+      == DoorCheck { is_posted: true, now_open: [at(3, 10)] }
+  })
+}
+
+test "a withdrawal on the way to the door isn't taken to be on the paper"
+    with scenarios, test_tabs {
+  play(() => {
+    librarian = put_up_march()
+    (kit, _) = (signed_up("Kit", :keyholder, [tuesday]), signed_up("Dee", :desk, [tuesday]))
+    tab = librarian.open_tab("/")
+    tab.click("Print")
+    withdraw_from(kit, tuesday)
+    wait(5s)
+    tab.click("It's on the door")
+    expect tab.is_visible("Tuesday 2 March, 10am – 1pm is now closed.")
+  })
+}
