@@ -2,7 +2,7 @@
 import time
 import ./slot { Hours, Minute, Slot }
 
-const weekday_names: [Str; 7] = [
+pub const weekday_names: [Str; 7] = [
   "Monday", "Tuesday", "Wednesday", "Thursday", "Friday", "Saturday", "Sunday",
 ]
 

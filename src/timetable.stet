@@ -3,10 +3,12 @@ import calls
 import time
 import server/backend { Staff, Tx }
 import ../share/slot { Hours }
+import ../share/words
 import ./branch_time
 import ./session { Session }
 import ./state { State }
 import ./usual_week
+import ./usual_week { UsualSession, Weekday }
 
 pub fn may_put_up(month: time.YearMonth, now: Moment) -> Bool {
   0 <= branch_time.today(now).year_month().months_until(month) <= 12
@@ -38,4 +40,34 @@ pub fn hours_between(opens: time.TimeOfDay, closes: time.TimeOfDay) -> Hours {
   }
 
   Hours { opens: first, closes: last }
+}
+
+// ## The usual week
+
+pub data Usual { weekday: Weekday, hours: Hours }
+
+export query usual(_: Staff, db: State) -> List<Usual> {
+  db.usual_week.map(it => Usual { weekday: it.weekday, hours: it.hours })
+}
+
+export mutation add_usual(
+  _: Staff,
+  edit db: State,
+  weekday: Weekday,
+  opens: time.TimeOfDay,
+  closes: time.TimeOfDay,
+) {
+  hours = hours_between(opens, closes)
+  if db.usual_week.first_where(it => it.weekday == weekday and it.hours.overlaps(hours))
+      is some(other) {
+    fail calls.invalid("That overlaps the session of {words.hours(other.hours)}.")
+  }
+
+  db.usual_week.push(UsualSession { weekday, hours })
+  db.usual_week.sort_by(it => (it.weekday, it.hours.opens))
+}
+
+// allow(mass-assignment): The hours only say which session is meant.
+export mutation drop_usual(_: Staff, edit db: State, dropped: Usual) {
+  db.usual_week.retain(it => it.weekday != dropped.weekday or it.hours != dropped.hours)
 }

@@ -6,12 +6,15 @@ import ../../share/slot { Slot }
 import ../../share/words
 import ../../src/desk { Fortnight }
 import ../../src/roster { Row }
+import ../../src/timetable
 import ./door_status { DoorStatus }
 import ./layout { Shell }
 import ./ring_dialog { RingDialog }
+import ./usual_week { UsualWeek }
 
 view DeskScreen() at "/desk" in Shell {
   live fortnight = await Server.desk.fortnight()
+  live usual = await Server.timetable.usual()
 
   <title>"Librarian's desk"</title>
   <header>
@@ -25,6 +28,7 @@ view DeskScreen() at "/desk" in Shell {
     <h2>"Closed, as things stand"</h2>
     <ClosedSessions rows={@fortnight.closed}/>
   </section>
+  <section><UsualWeek sessions={@usual}/></section>
 }
 
 view Figures(fortnight: Fortnight) {
