@@ -5,6 +5,7 @@ import ./access
 import ./branch_time
 import ./roster
 import ./roster { Row }
+import ./sample
 import ./state { State }
 
 // `closed` has the sessions that aren't stamped Open. Of those that are called off, it has only the
@@ -15,6 +16,7 @@ pub data Fortnight {
   open: Int,
   closed: List<Row>,
   newcomers: Int,
+  has_sample: Bool,
   missing_sheet: time.YearMonth?,
 }
 
@@ -32,6 +34,7 @@ export query fortnight(staff: Staff, db: State, now: Now) -> Fortnight {
       row => not row.is_open and (row.called_off is none or row.reserved_books > 0)
     ),
     newcomers: db.contacts.all().keys().count(id => id != staff.id and not db.volunteers.has(id)),
+    has_sample: sample.is_loaded(db),
     missing_sheet: [today.year_month(), last_day.year_month()].first_where(
       month => not db.is_up(month)
     ),

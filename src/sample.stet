@@ -5,6 +5,7 @@ import server/backend { Staff, Tx }
 import ../share/duty { Duty }
 import ../share/slot { Slot }
 import ./branch_time
+import ./clearances
 import ./session { BookCount }
 import ./signing
 import ./state { Contact, Name, State, Volunteer }
@@ -82,5 +83,33 @@ fn fill_in(edit db: State, now: Moment, slot: Slot, turn: Int) {
     free = List.filled_by(villagers.size, id_for)
       .filter(id => signing.refusal(db, session, id, duty) is none)
     _ = signing.add_signature(edit db, now, slot, free[turn * 3 % free.size], duty)
+  }
+}
+
+fn villager_ids() -> List<Text> { List.filled_by(villagers.size, id_for) }
+
+pub fn is_loaded(db: State) -> Bool {
+  villager_ids().any(id => db.volunteers.get(id)?.has_left == false)
+}
+
+// The sheets stay, with any real names and counts that have been put on them.
+export mutation remove(_: Staff, edit db: State, edit tx: Tx) {
+  if not is_loaded(db) { return }
+  for id in villager_ids() { see_off(edit db, tx.now, id) }
+  for slot in db.sessions.all().keys() {
+    _ = db.sessions.update(slot, session => {
+      if not session.has_ended(tx.now) and session.reserved_books == invented_books(slot) {
+        session.reserved_books = 0
+      }
+    })
+  }
+}
+
+// A session that's over never changes, so a villager who is on one is kept, as having left.
+fn see_off(edit db: State, now: Moment, id: Str) {
+  clearances.put_volunteer(edit db, now, id, Volunteer { has_left: true })
+  if not db.sessions.all().values().any(session => session.lines.has(id)) {
+    db.contacts.remove(id)
+    db.volunteers.remove(id)
   }
 }

@@ -1,10 +1,14 @@
+import calls { Edit }
 import test_tabs { css, open_tab }
-import server/scenarios
+import server/scenarios { wait }
 import ./account { signed_in }
 import ./main { play }
 import ./people { invited }
 import ./roster { put_up_march }
 import ./sample
+import ./signing { at, names_on, row_for, signed_up }
+import ./planning
+import ./notice
 
 test "the sample fills two months, and its stamps agree with the notice" with scenarios, test_tabs {
   play(() => {
@@ -31,5 +35,25 @@ test "only the librarian loads the sample, and never over a real sheet" with sce
   play(() => {
     expect invited("ann", [:desk]).0.send(Server.sample.load()) fails e and e.kind is :forbidden
     expect put_up_march().send(Server.sample.load()) fails e and e.kind is :invalid
+  })
+}
+
+test "removing the sample leaves what's real, and what's over" with scenarios, test_tabs {
+  play(() => {
+    librarian = signed_in("librarian")
+    librarian.send(Server.sample.load())
+    _ = signed_up("Kit", :keyholder, [at(4, 16)])
+    _ = librarian.send(Server.planning.set_books(at(5, 10), Edit.of(6, 20)))
+    wait(9h)
+
+    tab = librarian.open_tab("/desk")
+    tab.click("Remove the sample")
+    tab.click("Remove")
+    expect not tab.is_visible("Remove the sample")
+    expect names_on(librarian, at(4, 16)) == ["Kit"] and names_on(librarian, at(1, 14)).size == 3
+    expect [at(1, 14), at(4, 16), at(5, 10)].map(slot => row_for(librarian, slot).reserved_books)
+      == [8, 0, 20]
+    expect librarian.send(Server.notice.week(none)).open == [at(1, 14)]
+    expect librarian.send(Server.people.list()).size == 2 + 3
   })
 }

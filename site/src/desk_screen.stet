@@ -1,11 +1,13 @@
 // The librarian's first stop: which sessions are in doubt, and how many readers that affects.
 import fields
 import extra/data_table
+import widgets/dialog
 import ../../share/duty { Duty }
 import ../../share/slot { Slot }
 import ../../share/words
 import ../../src/desk { Fortnight }
 import ../../src/roster { Row }
+import ../../src/sample
 import ../../src/timetable
 import ./door_status { DoorStatus }
 import ./layout { Shell }
@@ -49,6 +51,7 @@ view Reminders(fortnight: Fortnight) {
       <p><a href="/roster?month={month}">"The sheet for {words.month(month)} isn't up yet."</a></p>
     </div>
   }
+  if fortnight.has_sample { <SampleReminder/> }
   if fortnight.newcomers > 0 {
     <div class="alert">
       <p>
@@ -58,6 +61,29 @@ view Reminders(fortnight: Fortnight) {
       </p>
     </div>
   }
+}
+
+view SampleReminder() {
+  action remove() {
+    skip if running
+
+    detail = "Its names come off every coming session, which may close them. The sheets stay up."
+    if await dialog.confirm(
+      "Remove the sample village?",
+      detail: detail,
+      accept: "Remove",
+      is_destructive: true,
+    ) {
+      await Server.sample.remove()
+    }
+  }
+
+  <div class="alert">
+    <p>
+      "The sample village is loaded, so the public notice counts invented volunteers. "
+      <button class="link" on.click={remove()}>"Remove the sample"</button>
+    </p>
+  </div>
 }
 
 // What the table sorts by. `position` is the session's place in the list, which is in order of
