@@ -6,6 +6,7 @@ import ./account_mail
 import ./clearances
 import ./desk
 import ./door
+import ./news
 import ./notice
 import ./people
 import ./planning
@@ -44,6 +45,7 @@ pub fn add(edit router: backend.Router) {
   backend.add_sign_out(edit router, database)
   router.background(() => account_mail.send_codes(database))
   router.background(() => account_mail.send_links(database))
+  router.background(() => news.send_letters())
 }
 
 // Says who sent each request.

@@ -7,6 +7,7 @@ import server/saved_state
 import server/store
 import ../share/duty { Duty }
 import ../share/slot { Slot }
+import ./news
 import ./roles
 import ./roles { Role }
 import ./session { Session }
@@ -55,6 +56,10 @@ pub State is saved_state.Stored {
   keeps_members = true
   keeps_jobs = true
   staff_role = Role.librarian.rank()  // The lowest rank for an export that takes `Staff`.
+
+  fn add_to_change(before: State, edit after: State, edit tx: saved_state.Tx) {
+    news.queue(before, after, edit tx)
+  }
 
   // This runs after every change, whichever mutation, job or sign-up made it. If a rule is broken,
   // nothing is saved.

@@ -1,0 +1,94 @@
+// Emails people when someone else changes a session that concerns them, so that nobody walks to a
+// locked door, or stays at home when they're expected.
+import json { Json }
+import smtp
+import server/jobs
+import server/mail
+import server/saved_state { Tx }
+import ../share/branch
+import ../share/slot { Slot }
+import ../share/words
+import ./mail_settings
+import ./mail_settings { Mailer }
+import ./roles
+import ./session { Session }
+import ./state { database, State }
+
+data Letter { person_id: Text, slot: Slot }
+
+Letter is Json { is_saved = true }
+
+data Letters {}
+
+Letters is jobs.Queue {
+  name = "session-news"
+  Value = Letter
+}
+
+// This is part of every change, so no way of closing a session can forget it.
+pub fn queue(before: State, after: State, edit tx: Tx) {
+  var letters = List<Letter>()
+  accounts =
+    tx.members.list().items.filter(member => not member.disabled and member.id != tx.user_id)
+  _ = after.sessions.all_changes(before.sessions, (slot, was, is_now) => {
+    (some(earlier), some(later)) = (was, is_now) else return true
+    for member in accounts {
+      if concerns(member.id, roles.is_librarian(member.role), earlier, later) {
+        letters.push(Letter { person_id: member.id, slot })
+      }
+    }
+
+    true
+  })
+
+  for letter in letters { Letters {}.add(edit tx, letter.person_id, letter) }
+}
+
+fn concerns(id: Str, is_librarian: Bool, earlier: Session, later: Session) -> Bool {
+  has_new_stamp = earlier.is_open() != later.is_open() or earlier.called_off != later.called_off
+  has_closed = earlier.is_open() and not later.is_open()
+  earlier.lines.get(id) != later.lines.get(id)
+    or (later.lines.has(id) and has_new_stamp)
+    or (is_librarian and has_closed)
+}
+
+// Sends the letters until the server stops. account_mail logs what's wrong with the settings.
+pub fn send_letters() {
+  (mailer, site_url) = (mail_settings.mailer(), mail_settings.site_url()) catch _ { return }
+
+  // allow(mass-assignment): These are letters that `queue` saved.
+  Letters {}.run_calls(database, :one_peer, job => send(mailer, site_url, job.value))
+}
+
+// A letter describes the session as it is when it's sent, so one that's late is still true.
+fn send(mailer: Mailer, site_url: Href, letter: Letter) {
+  member = database.members().get(letter.person_id) else return
+  session = database.state().sessions.get(letter.slot) else return
+  address = smtp.Address.parse_international(member.name) else return
+  if member.disabled or session.has_ended(Clock.now()) { return }
+
+  link: Href = "{site_url}/roster?month={letter.slot.date.year_month()}"
+  message = smtp.Mail {
+    sender: smtp.Mailbox { name: branch.name, address: mailer.sender },
+    to: [smtp.Mailbox { name: "", address }],
+    subject: "A change to {words.session(letter.slot)}",
+    text: "{describe(session, member.id)}\n\n{link}\n",
+  }
+
+  with mail.Transport = mailer.relay { jobs.require_sent(mail.try_send("", message)) }
+}
+
+fn describe(session: Session, id: Str) -> Text {
+  stamp = match (session.called_off, session.is_open()) {
+    (some(reason), _) => "It has been called off: {reason}"
+    (none, true) => "The library will open."
+    (none, false) => "As things stand, the library won't open."
+  }
+
+  line = match session.lines.get(id) {
+    some(duty) => "You're down as {duty.noun}."
+    none => "Your name isn't on it."
+  }
+
+  "{stamp}\n{line}\n{words.books_due(session.reserved_books)} for collection then."
+}
