@@ -30,6 +30,9 @@
 
 .highlighted { background: var(--highlighter); color: var(--ink); font-weight: 600 }
 .highlighted:hover { filter: brightness(0.95) }
+.alert p { margin: 0 }
+.reminder { display: flex; flex-wrap: wrap; align-items: center; gap: 0.4rem 0.6rem }
+.reminder > div { flex: 1 1 14rem }
 .pair { display: grid; grid-template-columns: 1fr 1fr; gap: 1rem }
 .two-lines { display: grid }
 .two-lines small { color: var(--muted-foreground) }

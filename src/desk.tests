@@ -23,7 +23,10 @@ test "the desk adds up the fortnight's closed sessions, and finds someone for on
       "Tuesday 2 March", "Wednesday 3 March", "Thursday 4 March", "Friday 5 March",
       "Tuesday 9 March", "Wednesday 10 March", "Saturday 13 March",
     ]
-    expect tab.texts(css(".alert a")) == ["Print the notice", "1 person is waiting to be cleared."]
+    expect tab.texts(css(".reminder:not(.door) p")) == [
+      "1 person is waiting to be cleared.",
+      "The sample village is loaded, so the public notice counts invented volunteers.",
+    ]
 
     tab.click("Find a keyholder for Thursday 4 March, 4pm – 7pm")
     tab.click("Write in Gwen Pritchard")
@@ -40,7 +43,6 @@ test "the desk forgets what's over, and asks for next month's sheet in time"
     wait(29h)
     tab = librarian.open_tab("/desk")
     expect tab.texts(css(".stats dd")) == ["0 of 12", "0", "0"]
-    expect tab.texts(css(".alert a"))
-      == ["Print the notice", "The sheet for April 2027 isn't up yet."]
+    expect tab.texts(css(".reminder:not(.door) p")) == ["The sheet for April 2027 isn't up yet."]
   })
 }

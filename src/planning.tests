@@ -45,10 +45,7 @@ test "a session that's called off leaves the notice, and comes back with its nam
     tab.type("Reason", "Burst pipe")
     tab.click("Call off")
     expect on_tuesday(tab, ".verdict") == ["Called off Burst pipe"]
-    expect becomes_true(
-      3s,
-      () => door.texts(css(".notice-day dd"))[1] == "Closed Not 10am – 1pm: Burst pipe",
-    )
+    expect becomes_true(3s, () => door.texts(css(".notice-day dd"))[1] == "Closed Burst pipe")
     expect invited("Dot", [:desk]).0.send(Server.signing.sign(tuesday, :desk)) fails e
       and e.message.contains("called off")
 

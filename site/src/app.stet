@@ -21,7 +21,9 @@ view ErrorPage(error: CallError) at else in Shell {
   if error.kind is :signed_out and not Server.session_ended {
     <SignInForm/>
   } else {
-    <h1>{error.message}</h1>
-    <a href="/">"See the opening hours"</a>
+    <div class="empty">
+      <h2>{error.message}</h2>
+      <a class="button" href="/">"See the opening hours"</a>
+    </div>
   }
 }

@@ -3,6 +3,7 @@ import icons { Icon }
 import time
 import ../../share/words
 import ../../src/door
+import ../../src/notice { Notice }
 
 pub view DoorStatus(day: time.Date, children: view()) {
   live check = Server.door.compare(day)
@@ -11,7 +12,7 @@ pub view DoorStatus(day: time.Date, children: view()) {
   is_wrong = not found.now_closed.is_empty() or not found.now_open.is_empty()
 
   <div
-    class="alert door screen-only"
+    class="alert reminder door screen-only"
     class.danger={is_wrong}
     class.success={found.is_posted and not is_wrong}
   >
@@ -28,7 +29,25 @@ pub view DoorStatus(day: time.Date, children: view()) {
       } else {
         <p>"The notice on the door agrees with the roster."</p>
       }
-      if is_wrong or not found.is_posted { children() }
     </div>
+    if is_wrong or not found.is_posted { children() }
+  </div>
+}
+
+// This isn't a dialog, since a phone may still be printing, and would print that instead.
+pub view DoorQuestion(printed: Notice, on.answer) {
+  <div class="alert reminder warning screen-only" role="status">
+    <Icon name={icons.door_closed}/>
+    <div>"Is that copy going on the door? We'll tell you if it goes out of date."</div>
+    <button
+      class="small primary"
+      on.click={
+        await Server.door.post(printed.monday, printed.open)
+        on.answer()
+      }
+    >
+      "It's on the door"
+    </button>
+    <button class="small" on.click={on.answer()}>"No"</button>
   </div>
 }

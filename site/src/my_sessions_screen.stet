@@ -12,8 +12,8 @@ view MySessionsScreen() at "/mine" in Shell {
 
   <title>"My sessions"</title>
   <header><h1>"My sessions"</h1></header>
-  <div class="columns">
-    <div class="stack wide">
+  <div class="columns halves">
+    <div class="stack">
       <h2>"You're down for"</h2>
       if @mine.signed.is_empty() {
         <div class="empty">

@@ -6,6 +6,7 @@
   outline: 3px double var(--green);
   outline-offset: -0.8rem;
 }
+.notice p { max-width: none; margin: 0 }
 .notice header { display: grid; gap: 0.4rem; text-align: center }
 .notice h1 { font-size: clamp(2rem, 8vw, 3rem); line-height: 1.1; color: var(--green) }
 .notice dl { display: block; margin-block: 1.5rem; border-top: 2px solid var(--ink) }
@@ -19,9 +20,9 @@
   padding: 0.65rem 0.5rem;
   border-bottom: 1px solid var(--rule);
   color: var(--pencil);
-  font-size: 1.25rem;
+  font-size: clamp(1.05rem, 4.5vw, 1.3rem);
 }
-.notice-day dt { color: inherit; font-size: inherit }
+.notice-day dt { flex: none; color: inherit; font-size: inherit }
 .notice-day dt span { display: inline-block; font-size: 0.75em; font-weight: 400; color: var(--pencil) }
 .notice-day dd { margin: 0; text-align: end; font-style: italic }
 .notice-day small { display: block; font-size: 0.7em; font-style: italic; font-weight: 400; color: var(--red); overflow-wrap: anywhere }
@@ -35,5 +36,7 @@
 
 @media print {
   .notice-page { max-width: none }
-  .notice-day { font-size: 1.5rem }
+  .notice h1 { font-size: 4rem }
+  .notice header p { font-size: 1.3rem }
+  .notice-day { padding-block: 0.8rem; font-size: 1.9rem; break-inside: avoid }
 }

@@ -1,41 +1,38 @@
 // The public hours, laid out as the sheet that's printed for the door.
 import icons { Icon }
 import time
-import widgets/dialog
 import ../../share/branch
 import ../../share/words
 import ../../src/account
-import ../../src/door
 import ../../src/notice { Notice }
-import ./door_status { DoorStatus }
+import ./door_status { DoorQuestion, DoorStatus }
 import ./layout { Shell }
 
 view NoticeScreen(week: time.Date? = none) at "/" in Shell {
   live notice = await Server.notice.week(week)
   live me = await Server.account.me()
   live is_librarian = @me?.is_librarian == true
-
-  action print(printed: Notice) {
-    skip if running
-
-    Window.print()
-    if not @is_librarian { return }
-    is_posted = await dialog.confirm(
-      "Is that notice going on the door?",
-      detail: "If so, your desk will tell you when the roster no longer agrees with it.",
-      accept: "It's on the door",
-      decline: "Not this one",
-    )
-    if is_posted { await Server.door.post(printed.monday, printed.open) }
-  }
+  var printed: Notice? = none
 
   <title>"Opening hours · {branch.name}"</title>
   <div class="notice-page stack">
     <div class="row screen-only">
       <WeekLinks notice={@notice}/>
-      <button class="end" on.click={print(@notice)}><Icon name={icons.printer}/>"Print"</button>
+      <button
+        class="end"
+        on.click={
+          @printed = @notice
+          Window.print()
+        }
+      >
+        <Icon name={icons.printer}/>"Print"
+      </button>
     </div>
-    if @is_librarian { <DoorStatus day={@notice.monday}/> }
+    if @is_librarian and @printed is some(printed) {
+      <DoorQuestion printed={printed} on.answer={@printed = none}/>
+    } else if @is_librarian {
+      <DoorStatus day={@notice.monday}/>
+    }
     <DoorNotice notice={@notice}/>
   </div>
 }
@@ -72,7 +69,8 @@ view DoorNotice(notice: Notice) {
       } else {
         <p>"The hours for this week haven't been arranged yet."</p>
       }
-      <p>"{branch.address} · Correct on {words.day(notice.today)}"</p>
+      <p>{branch.address}</p>
+      <p>"Correct on {words.day(notice.today)}"</p>
     </footer>
   </article>
 }
@@ -91,7 +89,10 @@ view Day(notice: Notice, date: time.Date) {
       for slot in @open key slot.hours.opens { <p>{words.hours(slot.hours)}</p> }
       if @open.is_empty() { <p>"Closed"</p> }
       for i, closure in @closures key i {
-        <small>"Not {words.hours(closure.slot.hours)}: {closure.reason}"</small>
+        <small>
+          if not @open.is_empty() { "Closed {words.hours(closure.slot.hours)}: " }
+          {closure.reason}
+        </small>
       }
     </dd>
   </div>

@@ -22,7 +22,7 @@ pub view RingDialog(slot: Slot, duty: Duty, on.close) {
     <div class="stack">
       <hgroup>
         <h2>"Find a {duty.noun}"</h2>
-        <p>"{words.session(slot)}. The least busy are first."</p>
+        <p>{words.session(slot)}</p>
       </hgroup>
       if @candidates is some(found) {
         if found.is_empty() { <p class="empty">"Nobody else is cleared for this line."</p> }
@@ -32,7 +32,7 @@ pub view RingDialog(slot: Slot, duty: Duty, on.close) {
           }
         </ul>
       }
-      <div class="row"><button on.click={on.close()}>"Close"</button></div>
+      <div class="row"><button class="end" on.click={on.close()}>"Close"</button></div>
     </div>
   </dialog.Dialog>
 }

@@ -32,7 +32,8 @@ view RosterScreen(month: time.YearMonth? = none) at "/roster" in Shell {
         <h1>{words.month(@sheet.month)}</h1>
       </hgroup>
       <p class="instructions">
-        "Sign one line in any session. We open when it has a keyholder and a desk helper. To withdraw, press your name."
+        "Sign one line in any session. We open when it has a keyholder and a desk helper. "
+        <span class="screen-only">"To withdraw, press your name."</span>
       </p>
     </header>
     if @sheet.is_up { <Weeks sheet={@sheet}/> } else { <NoSheet sheet={@sheet}/> }

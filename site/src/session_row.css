@@ -35,7 +35,7 @@
 }
 
 @media print {
-  .session { grid-template-columns: 7rem repeat(4, minmax(0, 1fr)) 4.5rem 6.5rem; min-height: 2.5rem }
+  .session { grid-template-columns: 7rem repeat(4, minmax(0, 1fr)) 5rem 7.5rem; min-height: 2.5rem }
 }
 
 /* On a narrow screen each session becomes a slip, with its lines one above another. */
@@ -49,6 +49,6 @@
   .line { border-bottom: 1px solid var(--rule) }
   .line:has(> :only-child) { min-height: 2rem }
   .books { min-height: 2rem }
-  .count { padding-inline: 0.5rem }
+  .count:not(:has(button)) { padding-inline: 0.5rem }
   .label { flex: none; width: 7rem; font-size: 0.85rem; color: var(--pencil); text-align: start }
 }

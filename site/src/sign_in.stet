@@ -10,7 +10,7 @@ pub view SignInForm() {
   <div class="card stack sign-in">
     <hgroup>
       <h1>
-        if @is_joining { "Offer to help" } else { "Volunteers' door" }
+        if @is_joining { "Offer to help" } else { "Volunteers" }
       </h1>
       <p>
         if @is_joining {
