@@ -3,7 +3,7 @@ import time
 import tzdata
 import zone
 import ../share/branch
-import ../share/slot { Hours, Slot }
+import ../share/slot { Hours, Minute, Slot }
 
 fn branch_zone() -> zone.Zone {
   tzdata.load(branch.time_zone) else panic("the branch's time zone is in IANA's database")
@@ -11,9 +11,13 @@ fn branch_zone() -> zone.Zone {
 
 pub fn today(now: Moment) -> time.Date { branch_zone().to_local(now).date }
 
-pub fn end_of(slot: Slot) -> Moment {
-  closes = time.TimeOfDay.from_ms_since_midnight(slot.hours.closes * 60_000)
-  match branch_zone().to_moment(zone.LocalTime { date: slot.date, time: closes }) {
+pub fn start_of(slot: Slot) -> Moment { moment_at(slot.date, slot.hours.opens) }
+
+pub fn end_of(slot: Slot) -> Moment { moment_at(slot.date, slot.hours.closes) }
+
+fn moment_at(date: time.Date, minute: Minute) -> Moment {
+  clock = time.TimeOfDay.from_ms_since_midnight(minute * 60_000)
+  match branch_zone().to_moment(zone.LocalTime { date, time: clock }) {
     :unique(moment) | :ambiguous(_, moment) | :skipped(_, moment) => moment
   }
 }

@@ -36,3 +36,12 @@ pub fn open_slots(db: State, monday: time.Date) -> List<Slot> {
   sessions = db.sessions_between(monday, monday.plus_days(6) else monday)
   sessions.filter(((_, session)) => session.is_open()).map(((slot, _)) => slot)
 }
+
+pub type Opening = now(Slot) | later(Slot) | none_planned
+
+// Answers whoever is wondering whether to set off.
+export query next_opening(_user: User?, db: State, now: Now) -> Opening by anyone {
+  (slot, _) = db.coming_sessions(now).first_where(((_, session)) => session.is_open())
+    else return :none_planned
+  if now >= branch_time.start_of(slot) { :now(slot) } else { :later(slot) }
+}

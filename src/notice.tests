@@ -1,6 +1,9 @@
 import test_tabs { css, open_tab }
-import server/scenarios
+import server/scenarios { wait }
 import ./main { play }
+import ./planning { oclock }
+import ./roster { put_up_march }
+import ./signing { at, signed_up, tuesday }
 
 test "a visitor sees this week, and can turn to the next" with scenarios, test_tabs {
   play(() => {
@@ -11,5 +14,46 @@ test "a visitor sees this week, and can turn to the next" with scenarios, test_t
     expect tab.is_visible("Monday 8 March to Sunday 14 March 2027")
     tab.click("This week")
     expect tab.texts(css(".notice-day[aria-current] dt")) == ["Monday 1 March"]
+  })
+}
+
+test "a visitor is told whether the library is open now, or when it next is"
+    with scenarios, test_tabs {
+  (elapsed, answer) = each(
+    (0h, "We next open on Tuesday 2 March, 10am – 1pm."),
+    (25h, "We're open now, until 1pm."),
+    (28h, "We next open on Monday 8 March, 2pm – 5pm."),
+    (176h, "We have no opening arranged just now."),
+  )
+  play(() => {
+    _ = put_up_march()
+    _ = signed_up("Kit", :keyholder, [at(1, 14), tuesday, at(8, 14)])
+    _ = signed_up("Dee", :desk, [tuesday, at(8, 14)])
+    wait(elapsed)
+    expect open_tab("/").texts(css(".next-opening")) == [answer]
+  })
+}
+
+test "a week runs from Monday to Sunday, and a day can open twice" with scenarios, test_tabs {
+  play(() => {
+    librarian = put_up_march()
+    librarian.send(Server.planning.add(at(7, 10).date, oclock(10), oclock(13)))
+    librarian.send(Server.planning.add(tuesday.date, oclock(18), oclock(21)))
+    librarian.send(Server.planning.call_off(at(2, 18), "No heating"))
+    slots = [tuesday, at(2, 14), at(7, 10), at(8, 14)]
+    _ = (signed_up("Kit", :keyholder, slots), signed_up("Dee", :desk, slots))
+    tab = open_tab("/?week=2027-03-07")
+    expect tab.texts(css(".notice-day dd")) == [
+      "Closed",
+      "10am – 1pm 2pm – 5pm Closed 6pm – 9pm: No heating",
+      "Closed",
+      "Closed",
+      "Closed",
+      "Closed",
+      "10am – 1pm",
+    ]
+    expect not tab.received_text().contains("Kit")
+    tab.click("Next week")
+    expect tab.texts(css(".is-open dt")) == ["Monday 8 March"]
   })
 }

@@ -16,7 +16,7 @@ test "each route keeps volunteers apart, and out of the librarian's work" with s
   access_test.run(play, set_up_users, [
     :shared("/_calls/account/join"),
     :shared("/_calls/reset/*"),
-    :shared("/_calls/notice/week"),
+    :shared("/_calls/notice/*"),
     :shared("/_calls/roster/*"),
     :shared("/_calls/signing/sign"),
   ])

@@ -142,9 +142,10 @@ pub fn State.sessions_between(self, first: time.Date, last: time.Date) -> List<(
   @sessions.all().from(Slot.first_on(first)).through(Slot.last_on(last)).to_list()
 }
 
-// The sessions that are still to end, in order.
+// The sessions that are still to end, in order. Starting a day back suits any time zone.
 pub fn State.coming_sessions(self, now: Moment) -> List<(Slot, Session)> {
-  @sessions.all().to_list().filter(((_, session)) => not session.has_ended(now))
+  recent = @sessions.all().from(Slot.first_on(time.date(now - 24h))).to_list()
+  recent.filter(((_, session)) => not session.has_ended(now))
 }
 
 pub fn State.cleared_for(self, id: Str) -> List<Duty> { @volunteers.get(id)?.cleared_for else [] }

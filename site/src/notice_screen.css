@@ -1,4 +1,5 @@
 .notice-page { width: 100%; max-width: 42rem; margin-inline: auto }
+.next-opening { align-self: center; justify-self: center; font: 600 1.15rem var(--font-heading); white-space: normal }
 
 .notice {
   padding: clamp(1.5rem, 6vw, 3rem);
@@ -35,6 +36,7 @@
 }
 
 @media print {
+  .next-opening { display: none }
   .notice-page { max-width: none }
   .notice h1 { font-size: 4rem }
   .notice header p { font-size: 1.3rem }

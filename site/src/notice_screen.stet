@@ -4,18 +4,20 @@ import time
 import ../../share/branch
 import ../../share/words
 import ../../src/account
-import ../../src/notice { Notice }
+import ../../src/notice { Notice, Opening }
 import ./door_status { DoorQuestion, DoorStatus }
 import ./layout { Shell }
 
 view NoticeScreen(week: time.Date? = none) at "/" in Shell {
   live notice = await Server.notice.week(week)
+  live opening = await Server.notice.next_opening()
   live me = await Server.account.me()
   live is_librarian = @me?.is_librarian == true
   var printed: Notice? = none
 
   <title>"Opening hours · {branch.name}"</title>
   <div class="notice-page stack">
+    <NextOpening opening={@opening}/>
     <div class="row screen-only">
       <WeekLinks notice={@notice}/>
       <button
@@ -35,6 +37,16 @@ view NoticeScreen(week: time.Date? = none) at "/" in Shell {
     }
     <DoorNotice notice={@notice}/>
   </div>
+}
+
+view NextOpening(opening: Opening) {
+  <p class="next-opening status screen-only" class.success={opening is :now(_)}>
+    match opening {
+      :now(slot) => "We're open now, until {words.clock(slot.hours.closes)}."
+      :later(slot) => "We next open on {words.session(slot)}."
+      :none_planned => "We have no opening arranged just now."
+    }
+  </p>
 }
 
 view WeekLinks(notice: Notice) {
