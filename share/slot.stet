@@ -17,12 +17,3 @@ pub fn Hours.overlaps(self, other: Hours) -> Bool {
 pub data Slot { date: time.Date, hours: Hours }
 
 pub Slot is Ordered, Json
-
-// These two sort before and after every other slot of their day.
-pub fn Slot.first_on(date: time.Date) -> Slot {
-  Slot { date, hours: Hours { opens: 0, closes: 1 } }
-}
-
-pub fn Slot.last_on(date: time.Date) -> Slot {
-  Slot { date, hours: Hours { opens: 24 * 60 - 2, closes: 24 * 60 - 1 } }
-}

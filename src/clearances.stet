@@ -5,6 +5,8 @@ import calls { Seen }
 import server/backend { Now, Staff, Tx }
 import server/members
 import ../share/duty { Duty }
+import ../share/slot { Slot }
+import ./rules
 import ./state { database, State, Volunteer }
 import ./withdrawing
 import ./withdrawing { Warning }
@@ -58,7 +60,8 @@ export mutation revoke(
   var saved = volunteer(db, id)
   told.check_unchanged(warnings(db, tx.now, id, duty), changed_since)
   saved.cleared_for.retain(other => other != duty)
-  put_volunteer(edit db, tx.now, id, saved)
+  db.volunteers.put(id, saved)
+  drop_uncleared_lines(edit db, tx.now)
 }
 
 // They lose every role and can't sign in. Their name stays on the sessions that they did.
@@ -76,7 +79,8 @@ export mutation mark_left(
   }
 
   told.check_unchanged(warnings(db, tx.now, id, none), changed_since)
-  put_volunteer(edit db, tx.now, id, Volunteer { has_left: true })
+  db.volunteers.put(id, Volunteer { has_left: true })
+  drop_uncleared_lines(edit db, tx.now)
 }
 
 export mutation welcome_back(staff: Staff, edit db: State, edit tx: Tx, id: Text) {
@@ -88,14 +92,26 @@ export mutation welcome_back(staff: Staff, edit db: State, edit tx: Tx, id: Text
   db.volunteers.put(id, Volunteer {})
 }
 
-// Saves someone's clearances, and takes their name off the coming lines that those don't cover.
-pub fn put_volunteer(edit db: State, now: Moment, id: Str, saved: Volunteer) {
-  db.volunteers.put(id, saved)
-  for slot in db.sessions.all().keys() {
-    session = db.sessions.get(slot) else continue
-    duty = session.lines.get(id) else continue
-    if not session.has_ended(now) and not saved.cleared_for.has(duty) {
-      db.sessions.put(slot, session.without(id))
-    }
+// Takes names off the coming lines that their clearances no longer cover.
+pub fn drop_uncleared_lines(edit db: State, now: Moment) {
+  claim identical(db.volunteers, old db.volunteers)
+  claim rules.only_thinned(old db.sessions, db.sessions, now)
+  claim every slot: Slot { is_covered(db, slot, now) }
+
+  slots = db.sessions.all().keys()
+  for done, slot in slots {
+    invariant rules.only_thinned(old db.sessions, db.sessions, now)
+    invariant every i in 0..done { is_covered(db, slots[i], now) }
+
+    var session = db.sessions.get(slot) else continue
+    if session.has_ended(now) { continue }
+    session.lines.retain((id, duty) => db.is_cleared(id, duty))
+    db.sessions.put(slot, session)
+  }
+}
+
+spec fn is_covered(db: State, slot: Slot, now: Moment) -> Bool {
+  if db.sessions.row(slot) is some(session) and now < session.ends {
+    every id, duty in session.lines { db.is_cleared(id, duty) }
   }
 }

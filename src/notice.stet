@@ -1,6 +1,7 @@
 // The public notice. It's worked out from the roster at each request, and never saved.
 import time
 import server/backend { Now, User }
+import server/private_rows
 import ../share/slot { Slot }
 import ./branch_time
 import ./state { State }
@@ -18,9 +19,12 @@ pub data Notice {
 
 // Gives the week that `day` is in, or else this week.
 export query week(_user: User?, db: State, now: Now, day: time.Date?) -> Notice by anyone {
+  claim succeeds and result.open == open_slots(db, result.monday)
+  claim never uses private_rows.read_as
+
   today = branch_time.today(now)
   monday = (day else today).monday()
-  sessions = db.sessions_between(monday, monday.plus_days(6) else monday)
+  sessions = db.sessions_between(monday, sunday_after(monday))
   Notice {
     today,
     monday,
@@ -32,8 +36,18 @@ export query week(_user: User?, db: State, now: Now, day: time.Date?) -> Notice 
   }
 }
 
+// The calendar's last week is cut short.
+fn sunday_after(monday: time.Date) -> time.Date { monday.plus_days(6) else monday.with_day(31) }
+
 pub fn open_slots(db: State, monday: time.Date) -> List<Slot> {
-  sessions = db.sessions_between(monday, monday.plus_days(6) else monday)
+  claim every slot: Slot {
+    result.has(slot)
+      == (monday.day_number() <= slot.date.day_number() <= sunday_after(monday).day_number()
+        and db.sessions.row(slot) is some(session)
+        and session.is_open())
+  }
+
+  sessions = db.sessions_between(monday, sunday_after(monday))
   sessions.filter(((_, session)) => session.is_open()).map(((slot, _)) => slot)
 }
 

@@ -55,7 +55,7 @@ test "a session that's called off leaves the notice, and comes back with its nam
   })
 }
 
-test "the librarian adds an evening, and removes a session only while it's blank"
+test "the librarian adds sessions, and removes one only while it's blank"
     with scenarios, test_tabs {
   play(() => {
     librarian = put_up_march()
@@ -68,11 +68,13 @@ test "the librarian adds an evening, and removes a session only while it's blank
     tab.type("Opens", "17:00")
     tab.type("Closes", "19:30")
     tab.click("Add")
+    tab.click("Add a session")
+    tab.click("Add")
     tab.click(change_tuesday)
     tab.click("Remove it from the sheet")
     tab.click("Remove")
-    expect tab.texts(css("li .when"))[..3]
-      == ["Mon 1 2pm – 5pm", "Mon 1 5pm – 7.30pm", "Tue 2 2pm – 5pm"]
+    expect tab.texts(css("li .when"))[..4]
+      == ["Mon 1 10am – 1pm", "Mon 1 2pm – 5pm", "Mon 1 5pm – 7.30pm", "Tue 2 2pm – 5pm"]
 
     librarian.send(Server.timetable.put_up(tuesday.date.year_month()))
     expect librarian.send(Server.planning.remove(tuesday)) fails e and e.kind is :not_found

@@ -1,15 +1,17 @@
 // An invented village, for trying the roster out. Its people have no accounts, and are written in
 // by the same rules as anyone else.
 import calls
+import time
 import server/backend { Staff, Tx }
 import ../share/duty { Duty }
 import ../share/slot { Slot }
 import ./branch_time
 import ./clearances
-import ./session { BookCount }
+import ./rules
+import ./session { BookCount, Session }
 import ./signing
 import ./state { Contact, Name, State, Volunteer }
-import ./timetable
+import ./usual_week
 
 data Villager { name: Name, cleared_for: List<Duty> }
 
@@ -58,32 +60,60 @@ export mutation load(_: Staff, edit db: State, edit tx: Tx) {
     fail calls.invalid("The sample is only for a roster that has no sheets.")
   }
 
+  add_villagers(edit db)
+  this_month = branch_time.today(tx.now).year_month()
+  add_sheets(edit db, this_month.through(this_month.plus_months(1) else this_month), tx.now)
+}
+
+fn add_villagers(edit db: State) {
+  claim identical(db.sessions, old db.sessions)
+  claim every id: Text {
+    (old db).volunteers.row(id) is none or db.volunteers.row(id) == (old db).volunteers.row(id)
+  }
+
   for position, villager in villagers {
     id = id_for(position)
+    if db.volunteers.has(id) { continue }
     db.put_contact(id, Contact { name: villager.name, phone: "01632 960{100 + position * 37}" })
     db.volunteers.put(id, Volunteer { cleared_for: villager.cleared_for })
   }
+}
 
-  this_month = branch_time.today(tx.now).year_month()
-  timetable.rule_sheet(edit db, this_month, tx.now)
-  timetable.rule_sheet(edit db, this_month.plus_months(1) else this_month, tx.now)
-  for turn, slot in db.sessions.all().keys() { fill_in(edit db, tx.now, slot, turn) }
+fn add_sheets(edit db: State, months: [time.YearMonth], now: Moment) {
+  claim identical(db.volunteers, old db.volunteers)
+  claim rules.only_added(old db.sessions, db, now)
+
+  for month in months { db.sheets.put(month.first_day(), now) }
+  slots = months.flat_map(month => usual_week.slots_in(month, db.usual_week))
+  for turn, slot in slots.filter(it => now < branch_time.end_of(it)) {
+    invariant rules.only_added(old db.sessions, db, now)
+
+    session = invented_session(db, slot, turn)
+    if not db.sessions.has(slot) and not session.has_ended(now) {
+      db.sessions.insert(slot, session)
+    }
+  }
 }
 
 // The sheet thins out as it goes on, as a real one does.
-fn fill_in(edit db: State, now: Moment, slot: Slot, turn: Int) {
+fn invented_session(db: State, slot: Slot, turn: Size) -> Session {
+  claim rules.is_fairly_signed(db, result)
+
+  var session = Session { ends: branch_time.end_of(slot) }
   if turn < sessions_with_books {
-    _ = db.sessions.update(slot, session => { session.reserved_books = invented_books(slot) })
+    session.reserved_books = invented_books(slot)
   } else if turn % 3 != 0 {
-    return
+    return session
   }
 
   for duty in crews[turn % crews.size] {
-    session = db.sessions.get(slot) else return
-    free = List.filled_by(villagers.size, id_for)
-      .filter(id => signing.refusal(db, session, id, duty) is none)
-    _ = signing.add_signature(edit db, now, slot, free[turn * 3 % free.size], duty)
+    invariant rules.is_fairly_signed(db, session)
+
+    free = villager_ids().filter(id => signing.refusal(db, session, id, duty) is none)
+    session = session.with_signature(free[turn * 3 % free.size], duty)
   }
+
+  session
 }
 
 fn villager_ids() -> List<Text> { List.filled_by(villagers.size, id_for) }
@@ -95,21 +125,32 @@ pub fn is_loaded(db: State) -> Bool {
 // The sheets stay, with any real names and counts that have been put on them.
 export mutation remove(_: Staff, edit db: State, edit tx: Tx) {
   if not is_loaded(db) { return }
-  for id in villager_ids() { see_off(edit db, tx.now, id) }
-  for slot in db.sessions.all().keys() {
-    _ = db.sessions.update(slot, session => {
-      if not session.has_ended(tx.now) and session.reserved_books == invented_books(slot) {
-        session.reserved_books = 0
-      }
-    })
+  for id in villager_ids() {
+    // A session that's over never changes, so a villager who is on one is kept, as having left.
+    if db.sessions.all()
+        .values()
+        .any(session => session.has_ended(tx.now) and session.lines.has(id)) {
+      db.volunteers.put(id, Volunteer { has_left: true })
+    } else {
+      db.contacts.remove(id)
+      db.volunteers.remove(id)
+    }
   }
+
+  clear_invented_books(edit db, tx.now)
+  clearances.drop_uncleared_lines(edit db, tx.now)
 }
 
-// A session that's over never changes, so a villager who is on one is kept, as having left.
-fn see_off(edit db: State, now: Moment, id: Str) {
-  clearances.put_volunteer(edit db, now, id, Volunteer { has_left: true })
-  if not db.sessions.all().values().any(session => session.lines.has(id)) {
-    db.contacts.remove(id)
-    db.volunteers.remove(id)
+fn clear_invented_books(edit db: State, now: Moment) {
+  claim identical(db.volunteers, old db.volunteers)
+  claim rules.only_thinned(old db.sessions, db.sessions, now)
+
+  for slot in db.sessions.all().keys() {
+    invariant rules.only_thinned(old db.sessions, db.sessions, now)
+
+    session = db.sessions.get(slot) else continue
+    if not session.has_ended(now) and session.reserved_books == invented_books(slot) {
+      db.sessions.put(slot, Session { ..session, reserved_books: 0 })
+    }
   }
 }

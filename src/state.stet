@@ -10,6 +10,7 @@ import ../share/slot { Slot }
 import ./news
 import ./roles
 import ./roles { Role }
+import ./rules
 import ./session { Session }
 import ./usual_week { first_usual_week, UsualSession }
 
@@ -24,11 +25,20 @@ pub data Contact { name: Name, phone: Phone = "" }
 pub data Volunteer { cleared_for: List<Duty> = [], has_left: Bool = false }
   where not has_left or cleared_for.is_empty()
 
+// `day` is the date's number.
+pub data SessionIndexes { day: store.Index<Int> }
+
+pub SessionIndexes is store.Indexes<Slot, Session> {
+  fn add_keys(edit self, slot: Slot, _session: Session) { @day.add(slot.date.day_number()) }
+}
+
+pub type Sessions = store.Table<Slot, Session, store.InMemory, SessionIndexes>
+
 // Contacts and volunteers go by a person's id, which is their account's if they have one.
 pub type State {
   pub contacts: store.Table<Text, Private<Contact>> = store.Table(),
   pub volunteers: store.Table<Text, Volunteer> = store.Table(),
-  pub sessions: store.Table<Slot, Session> = store.Table(),
+  pub sessions: Sessions = store.Table(),
 
   // When each month's sheet was put up, by the month's first day.
   pub sheets: store.Table<time.Date, Moment> = store.Table(),
@@ -62,89 +72,80 @@ pub State is saved_state.Stored {
   }
 
   // This runs after every change, whichever mutation, job or sign-up made it. If a rule is broken,
-  // nothing is saved.
+  // nothing is saved. Each `proved require` says that no change can break that rule.
   fn rules(before: State, after: State, edit tx: saved_state.Tx) {
-    State { contacts, volunteers, sessions, sheets, usual_week, door_notices } = after
+    // A new table won't compile until it's listed here, as a reminder to give it a rule.
+    State { contacts, volunteers: _, sessions: _, sheets: _, usual_week: _, door_notices: _ } =
+      after
     is_librarian = roles.is_librarian(tx.role)
 
     own_contact = contacts.all_changes(before.contacts, (id, _, _) => id == tx.user_id)
     tx.guard_rule("only the librarian edits someone else's details", is_librarian or own_contact)
 
-    same_clearances = volunteers.all_changes(before.volunteers, (_, _, _) => false)
-    kept_clearances =
-      tx.keeps_rule("only the librarian clears people", is_librarian or same_clearances)
+    kept_clearances = tx.keeps_rule(
+      "only the librarian clears people",
+      is_librarian or rules.same_clearances(before, after),
+    )
     proved require kept_clearances
-
-    same_timetable = usual_week == before.usual_week
-      and door_notices.all_changes(before.door_notices, (_, _, _) => false)
-      and sheets.all_changes(before.sheets, (_, _, _) => false)
-      and sessions.all_changes(before.sessions, (_, was, is_now) => {
-        was is some(earlier) and is_now is some(later) and earlier.has_same_plan(later)
-      })
 
     kept_timetable = tx.keeps_rule(
       "only the librarian sets the timetable and counts the books",
-      is_librarian or same_timetable,
+      is_librarian or rules.same_timetable(before, after),
     )
     proved require kept_timetable
 
-    only_own_line = sessions.all_changes(before.sessions, (_, was, is_now) => {
-      was is some(earlier)
-        and is_now is some(later)
-        and earlier.is_within(later, tx.user_id)
-        and later.is_within(earlier, tx.user_id)
-    })
-
     kept_lines = tx.keeps_rule(
       "a volunteer writes and removes only their own name",
-      is_librarian or only_own_line,
+      is_librarian or rules.only_own_line(before, after, tx.user_id),
     )
     proved require kept_lines
 
-    signers_are_cleared = sessions.all_changes(before.sessions, (_, was, is_now) => {
-      later = is_now else return true
-      later.lines.all(
-        (id, duty) => after.is_cleared(id, duty)
-          or (was is some(earlier) and earlier.lines.get(id) == duty)
-      )
-    })
-
-    kept_signers =
-      tx.keeps_rule("nobody takes a role that they aren't cleared for", signers_are_cleared)
+    kept_signers = tx.keeps_rule(
+      "nobody takes a role that they aren't cleared for",
+      rules.signers_are_cleared(before, after),
+    )
     proved require kept_signers
 
-    no_lines_left = volunteers.all_changes(before.volunteers, (id, _, _) => {
-      after.coming_sessions(tx.now).all(((_, session)) => {
-        duty = session.lines.get(id) else return true
-        after.is_cleared(id, duty) or not before.is_cleared(id, duty)
-      })
-    })
+    kept_roles = tx.keeps_rule(
+      "nobody keeps a coming line in a role that they've lost",
+      rules.lines_go_with_roles(before, after, tx.now),
+    )
+    proved require kept_roles
 
-    tx.guard_rule("nobody keeps a coming line in a role that they've lost", no_lines_left)
-
-    within_lines = sessions.all_changes(before.sessions, (_, was, is_now) => {
-      later = is_now else return true
-      Duty.all.all(duty => later.taken(duty) <= max(duty.lines, was?.taken(duty) else 0))
-    })
-
-    kept_limits = tx.keeps_rule("nobody signs for a role whose lines are full", within_lines)
+    kept_limits = tx.keeps_rule(
+      "nobody signs for a role whose lines are full",
+      rules.within_lines(before, after),
+    )
     proved require kept_limits
 
-    past_is_fixed = sessions.all_old_rows(before.sessions, session => tx.now < session.ends)
-      and sessions.all_new_values(before.sessions, session => session.ends, ends => tx.now < ends)
-    kept_past = tx.keeps_rule("a session that has ended never changes", past_is_fixed)
+    kept_past = tx.keeps_rule(
+      "a session that has ended never changes",
+      rules.past_is_fixed(before, after, tx.now),
+    )
     proved require kept_past
   }
 }
 
 // The sessions from one day to another, including both, in order.
 pub fn State.sessions_between(self, first: time.Date, last: time.Date) -> List<(Slot, Session)> {
-  @sessions.all().from(Slot.first_on(first)).through(Slot.last_on(last)).to_list()
+  claim every (slot, session) in result {
+    first.day_number() <= slot.date.day_number() <= last.day_number()
+      and identical(@sessions.row(slot), some(session))
+  }
+
+  claim every slot: Slot {
+    if first.day_number() <= slot.date.day_number() <= last.day_number()
+        and @sessions.row(slot) is not none {
+      any entry in result { entry.0 == slot }
+    }
+  }
+
+  @sessions.all_by(it => it.day).from(first.day_number()).through(last.day_number()).to_list()
 }
 
 // The sessions that are still to end, in order. Starting a day back suits any time zone.
 pub fn State.coming_sessions(self, now: Moment) -> List<(Slot, Session)> {
-  recent = @sessions.all().from(Slot.first_on(time.date(now - 24h))).to_list()
+  recent = @sessions.all_by(it => it.day).from(time.date(now - 24h).day_number()).to_list()
   recent.filter(((_, session)) => not session.has_ended(now))
 }
 

@@ -70,7 +70,10 @@ test "a session that has ended never changes, and none is added afterwards" {
   expect not is_allowed(
     "lib",
     librarian,
-    current => current.sessions.put(Slot.first_on(monday), earlier),
+    current => current.sessions.put(
+      Slot { date: monday, hours: Hours { opens: 540, closes: 660 } },
+      earlier,
+    ),
   )
 }
 

@@ -5,6 +5,7 @@ import server/backend { Staff, Tx }
 import ../share/slot { Hours }
 import ../share/words
 import ./branch_time
+import ./rules
 import ./session { Session }
 import ./state { State }
 import ./usual_week
@@ -24,10 +25,15 @@ export mutation put_up(_: Staff, edit db: State, edit tx: Tx, month: time.YearMo
 
 // Leaves a sheet that's already up as it is, so that a second press can't bring back a session
 // which was removed.
-pub fn rule_sheet(edit db: State, month: time.YearMonth, now: Moment) {
+fn rule_sheet(edit db: State, month: time.YearMonth, now: Moment) {
+  claim identical(db.volunteers, old db.volunteers)
+  claim rules.only_added(old db.sessions, db, now)
+
   if db.is_up(month) { return }
   db.sheets.insert(month.first_day(), now)
   for slot in usual_week.slots_in(month, db.usual_week) {
+    invariant rules.only_added(old db.sessions, db, now)
+
     ends = branch_time.end_of(slot)
     if now < ends and not db.sessions.has(slot) { db.sessions.insert(slot, Session { ends }) }
   }

@@ -31,12 +31,25 @@ pub fn warning_for(slot: Slot, session: Session, id: Str, duty: Duty) -> Warning
 // were told with what's true now.
 // allow(mass-assignment): A slot only says which session is meant.
 export mutation withdraw(user: User, edit db: State, edit tx: Tx, told: Seen<Warning>) {
-  (slot, id) = (told.value.slot, told.value.person_id)
-  if not access.viewer(db, user).may_remove(id) {
+  if not access.viewer(db, user).may_remove(told.value.person_id) {
     fail calls.forbidden("You can only take your own name off.")
   }
 
-  session = access.session_to_change(db, slot, tx.now)
+  remove_signature(edit db, tx.now, told)
+}
+
+fn remove_signature(edit db: State, now: Moment, told: Seen<Warning>) {
+  // Whoever withdraws was told the truth, so the library never closes to their surprise.
+  claim if succeeds {
+    (old db).sessions.row(told.value.slot) is some(before)
+      and db.sessions.row(told.value.slot) is some(after)
+      and not after.lines.has(told.value.person_id)
+      and told.value.closes_library == (before.is_open() and not after.is_open())
+      and told.value.reserved_books == before.reserved_books
+  }
+
+  (slot, id) = (told.value.slot, told.value.person_id)
+  session = access.session_to_change(db, slot, now)
   duty = session.lines.get(id) else fail calls.invalid("That name has already been taken off.")
   told.check_unchanged(
     warning_for(slot, session, id, duty),

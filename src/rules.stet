@@ -1,0 +1,90 @@
+// What `State.rules` asks of every change. Each test compares the State before it with the one
+// after.
+import ../share/duty { Duty }
+import ../share/slot { Slot }
+import ./session { Session }
+import ./state { Sessions, State }
+
+pub fn same_clearances(before: State, after: State) -> Bool {
+  after.volunteers.all_changes(before.volunteers, (_, _, _) => false)
+}
+
+pub fn same_timetable(before: State, after: State) -> Bool {
+  after.usual_week == before.usual_week
+    and after.door_notices.all_changes(before.door_notices, (_, _, _) => false)
+    and after.sheets.all_changes(before.sheets, (_, _, _) => false)
+    and after.sessions.all_changes(before.sessions, (_, was, is_now) => {
+      was is some(earlier) and is_now is some(later) and earlier.has_same_plan(later)
+    })
+}
+
+pub fn only_own_line(before: State, after: State, user_id: Str) -> Bool {
+  after.sessions.all_changes(before.sessions, (_, was, is_now) => {
+    was is some(earlier)
+      and is_now is some(later)
+      and earlier.is_within(later, user_id)
+      and later.is_within(earlier, user_id)
+  })
+}
+
+pub fn signers_are_cleared(before: State, after: State) -> Bool {
+  after.sessions.all_changes(before.sessions, (_, was, is_now) => {
+    later = is_now else return true
+    later.lines.all((id, duty) => {
+      after.is_cleared(id, duty) or (was is some(earlier) and earlier.lines.get(id) == duty)
+    })
+  })
+}
+
+pub fn lines_go_with_roles(before: State, after: State, now: Moment) -> Bool {
+  after.volunteers.all_changes(before.volunteers, (id, _, _) => {
+    after.sessions.all().values().all(session => {
+      duty = session.lines.get(id) else return true
+      session.has_ended(now) or after.is_cleared(id, duty) or not before.is_cleared(id, duty)
+    })
+  })
+}
+
+pub fn within_lines(before: State, after: State) -> Bool {
+  after.sessions.all_changes(before.sessions, (_, was, is_now) => {
+    later = is_now else return true
+    Duty.all.all(duty => later.taken(duty) <= max(duty.lines, was?.taken(duty) else 0))
+  })
+}
+
+pub fn past_is_fixed(before: State, after: State, now: Moment) -> Bool {
+  after.sessions.all_old_rows(before.sessions, session => now < session.ends)
+    and after.sessions.all_new_values(before.sessions, session => session.ends, ends => now < ends)
+}
+
+// ## For the proofs
+// A mutation that edits many sessions claims one of these, from which the rules above follow.
+
+// Nothing has happened but that some coming sessions were added, each within the rules.
+pub spec fn only_added(before: Sessions, db: State, now: Moment) -> Bool {
+  every slot: Slot {
+    identical(db.sessions.row(slot), before.row(slot))
+      or (before.row(slot) is none
+        and db.sessions.row(slot) is some(added)
+        and now < added.ends
+        and is_fairly_signed(db, added))
+  }
+}
+
+pub spec fn is_fairly_signed(db: State, session: Session) -> Bool {
+  (every id, duty in session.lines { db.is_cleared(id, duty) })
+    and (every duty: Duty { session.taken(duty) <= duty.lines })
+}
+
+// No session has been added or removed, none has gained a name, and none that's over has changed.
+pub spec fn only_thinned(before: Sessions, after: Sessions, now: Moment) -> Bool {
+  every slot: Slot {
+    identical(after.row(slot), before.row(slot))
+      or (before.row(slot) is some(earlier)
+        and after.row(slot) is some(later)
+        and now < earlier.ends
+        and later.ends == earlier.ends
+        and (every id, duty in later.lines { earlier.lines.get(id) == duty })
+        and (every duty: Duty { later.taken(duty) <= earlier.taken(duty) }))
+  }
+}
