@@ -6,6 +6,7 @@ import server/backend { Now, Staff, Tx }
 import server/members
 import ../share/duty { Duty }
 import ../share/slot { Slot }
+import ./roles { Role }
 import ./rules
 import ./state { database, State, Volunteer }
 import ./withdrawing
@@ -75,6 +76,7 @@ export mutation mark_left(
 ) {
   _ = volunteer(db, id)
   if tx.members.get(id) is not none {
+    members.set_role(edit tx, id, Role.volunteer.rank(), members.as_staff(staff), database)
     members.disable(edit tx, id, members.as_staff(staff), database)
   }
 

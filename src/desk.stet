@@ -15,7 +15,6 @@ pub data Fortnight {
   planned: Int,
   open: Int,
   closed: List<Row>,
-  newcomers: Int,
   has_sample: Bool,
   missing_sheet: time.YearMonth?,
 }
@@ -33,7 +32,6 @@ export query fortnight(staff: Staff, db: State, now: Now) -> Fortnight {
     closed: rows.filter(
       row => not row.is_open and (row.called_off is none or row.reserved_books > 0)
     ),
-    newcomers: db.contacts.all().keys().count(id => id != staff.id and not db.volunteers.has(id)),
     has_sample: sample.is_loaded(db),
     missing_sheet: [today.year_month(), last_day.year_month()].first_where(
       month => not db.is_up(month)

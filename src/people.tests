@@ -1,7 +1,7 @@
 import calls { Edit, Seen }
 import test_tabs { css, open_tab }
-import server/scenarios { TestClient, anonymous, checkpoint }
-import ./account { joined, mailed_code, signed_in }
+import server/scenarios { TestClient, anonymous, becomes_true, checkpoint }
+import ./account { join_by_form, joined, mailed_code, signed_in }
 import ./clearances
 import ./main { play }
 import ./people
@@ -72,10 +72,30 @@ test "a librarian can appoint another and be removed by them, but not remove the
     tab.click("Make them a librarian")
     tab.click("Make librarian")
     tab.close()
-    ann.send(Server.clearances.mark_left(id_of(first), Seen.of([])))
+    first_id = id_of(first)
+    ann.send(Server.clearances.mark_left(first_id, Seen.of([])))
     expect first.send(Server.people.list()) fails e and e.kind is :signed_out
     expect ann.send(Server.clearances.mark_left(ann_id, Seen.of([]))) fails e
       and e.kind is :forbidden
     expect ann.send(Server.people.set_role(ann_id, :volunteer)) fails e and e.kind is :forbidden
+    ann.send(Server.clearances.welcome_back(first_id))
+    expect signed_in("librarian").send(Server.people.list()) fails e and e.kind is :forbidden
+  })
+}
+
+test "a newcomer waits, and their page turns into the roster once they're cleared"
+    with scenarios, test_tabs {
+  play(() => {
+    tab = open_tab("/")
+    tab.click("Volunteers")
+    join_by_form(tab, "una")
+    expect tab.has_text(css("main"), "hasn't cleared you") and not tab.is_visible("My sessions")
+
+    office = signed_in("librarian").open_tab("/desk")
+    office.click("See who")
+    office.click("Trainee: una")
+    expect becomes_true(15s, () => tab.is_visible("March 2027") and tab.is_visible("My sessions"))
+    office.click("Desk")
+    expect not office.is_visible("See who")
   })
 }

@@ -3,7 +3,7 @@ import icons { Icon }
 import widgets/dialog
 import ../../share/words
 import ../../src/desk { Fortnight }
-import ../../src/roster { Row }
+import ../../src/people
 import ../../src/sample
 import ../../src/timetable
 import ./closed_sessions { ClosedSessions }
@@ -13,6 +13,7 @@ import ./usual_week { UsualWeek }
 
 view DeskScreen() at "/desk" in Shell {
   live fortnight = await Server.desk.fortnight()
+  live everyone = await Server.people.list()
   live usual = await Server.timetable.usual()
 
   <title>"Librarian's desk"</title>
@@ -22,7 +23,10 @@ view DeskScreen() at "/desk" in Shell {
     </hgroup>
   </header>
   <Figures fortnight={@fortnight}/>
-  <Reminders fortnight={@fortnight}/>
+  <Reminders
+    fortnight={@fortnight}
+    newcomers={@everyone.count(person => person.standing is :waiting)}
+  />
   <section>
     <h2>"Closed, as things stand"</h2>
     <ClosedSessions rows={@fortnight.closed}/>
@@ -41,7 +45,7 @@ view Figures(fortnight: Fortnight) {
   </dl>
 }
 
-view Reminders(fortnight: Fortnight) {
+view Reminders(fortnight: Fortnight, newcomers: Int) {
   <div class="stack" style.gap="0.5rem">
     <DoorStatus day={fortnight.today}><a href="/">"Print the notice"</a></DoorStatus>
     if fortnight.missing_sheet is some(month) {
@@ -51,11 +55,11 @@ view Reminders(fortnight: Fortnight) {
         <a href="/roster?month={month}">"Put it up"</a>
       </div>
     }
-    if fortnight.newcomers > 0 {
+    if newcomers > 0 {
       <div class="alert reminder">
         <Icon name={icons.user_plus}/>
         <div>
-          <p>"{fortnight.newcomers.with_noun("person is", "people are")} waiting to be cleared."</p>
+          <p>"{newcomers.with_noun("person is", "people are")} waiting to be cleared."</p>
         </div>
         <a href="/people">"See who"</a>
       </div>

@@ -34,7 +34,9 @@ pub view Shell(children: view()) in Layout {
       if @me is some(me) {
         <nav aria-label="Main">
           <NavLink to="/roster"><Icon name={icons.clipboard_pen_line}/>"Roster"</NavLink>
-          <NavLink to="/mine"><Icon name={icons.calendar_check}/>"My sessions"</NavLink>
+          if me.may_see_roster {
+            <NavLink to="/mine"><Icon name={icons.calendar_check}/>"My sessions"</NavLink>
+          }
           <NavLink to="/"><Icon name={icons.door_open}/>"Notice"</NavLink>
           if me.is_librarian {
             <NavLink to="/desk"><Icon name={icons.lamp_desk}/>"Desk"</NavLink>
