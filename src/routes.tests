@@ -1,15 +1,15 @@
 // These tests find every query and mutation by themselves, so they cover those that are added
 // later.
-import calls { Seen }
+import calls { Edit, Seen }
 import server/access_test { Customer }
 import server/scenarios { anonymous }
 import server/two_worlds
+import ../share/duty { Duty }
 import ./account { joined, signed_in }
 import ./main { play }
 import ./people { invited }
-import ./roster { march }
-import ./signing { tuesday }
-import ./withdrawing { withdraw_from }
+import ./roster { put_up_march }
+import ./signing { at, signed_up, tuesday }
 
 test "each route keeps volunteers apart, and out of the librarian's work" with scenarios {
   set_time_limit(5m)
@@ -35,26 +35,53 @@ test "only the librarian can tell a volunteer's phone number or email address" w
   })
 }
 
+test "neither the public nor someone who is waiting can tell who has signed, or how many books are due"
+    with scenarios {
+  set_time_limit(5m)
+  two_worlds.run(play, worlds => {
+    librarian = put_up_march()
+    _ = signed_up("Dee", :desk, [tuesday])
+    ((kit, _), (kay, _)) = (invited("Kit", [:keyholder]), invited("Kay", [:keyholder]))
+    (stranger, signing_up) = (joined("mal"), Server.signing.sign(tuesday, :keyholder))
+    _ = worlds.secretly_either(
+      owner: librarian,
+      outsiders: [stranger, anonymous()],
+      () => kit.post_call(signing_up),
+      () => {
+        _ = librarian.send(Server.planning.set_books(tuesday, Edit.of(0, 7)))
+        kay.post_call(signing_up)
+      },
+    )
+  })
+}
+
 const for_the_librarian = """
-  /_calls/clearances/* /_calls/desk/* /_calls/door/* /_calls/people/* /_calls/planning/* /_calls/ringing/*
-  /_calls/sample/* /_calls/timetable/*
+  /_calls/clearances/* /_calls/desk/* /_calls/door/* /_calls/people/* /_calls/planning/*
+  /_calls/ringing/* /_calls/sample/* /_calls/timetable/*
   """
 
 // This is called for each of two users, on one server.
 fn set_up_users(name: Str) -> Customer {
-  (user, _) = invited(name, [:desk])
-  (signed_out, librarian) = (joined("old-{name}"), signed_in("librarian"))
-  librarian.send(Server.timetable.put_up(march))
-  _ = user.send(Server.signing.sign(tuesday, :desk))
-  withdraw_from(user, tuesday)
-  _ = user.send(Server.signing.sign(tuesday, :desk))
+  (librarian, slot) =
+    (put_up_march(), if name == access_test.names[0] { tuesday } else { at(3, 10) })
+  (signed_out, waiting) = (joined("old-{name}"), joined("new-{name}"))
   expect signed_out.post("/_calls/sign_out", "").status() == 204
   (leaver, leaver_id) = invited("left-{name}", [:desk])
+  spare_id = librarian.send(Server.people.add("spare-{name}", "", none))
+  for duty in Duty.all {
+    librarian.send(Server.clearances.revoke(spare_id, duty, Seen.of([])))
+  }
+
+  librarian.send(Server.clearances.mark_left(spare_id, Seen.of([])))
+  user = signed_up(name, :desk, [slot])
   Customer {
     people: [user],
     staff: [copy librarian],
     staff_only: [for_the_librarian],
-    refused: [(signed_out, "/_calls/account/set_details")],
+    refused: [
+      (signed_out, "/_calls/account/set_details"),
+      (waiting, "/_calls/roster/* /_calls/signing/* /_calls/withdrawing/*"),
+    ],
     leavers: [(leaver, librarian.new_call(Server.clearances.mark_left(leaver_id, Seen.of([]))))],
   }
 }
