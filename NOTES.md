@@ -8,6 +8,8 @@
   session, so opening takes two people.
 - **How late may someone sign or withdraw?** Until the session ends, so that the notice stays true
   when a keyholder is taken ill at ten past ten.
+- **Where do the counts of reserved books come from?** The librarian types them in. Nothing is read
+  from a catalogue, and a count doesn't move to another session when one closes.
 
 ## Rules that must always hold
 **Who sees what**
@@ -32,3 +34,20 @@
 - Nobody withdraws without first being told whether that closes the library, and how many reserved
   books are due then. If either has changed by the time they confirm, they're told again.
 - A session that has ended never changes.
+
+## Other rules that a user would notice
+- Every date and time is the branch's own, wherever the reader is.
+- A sheet can go up for this month or the next twelve. It's ruled from the usual week as that stands
+  then, without the sessions that have already ended.
+- A session's hours can't be edited. The librarian calls it off and adds another. Sessions that are
+  going ahead can't overlap, and only one with no names on it can be removed.
+- A session that's called off keeps its names, and its reason is public.
+- Each role is cleared separately, so a keyholder isn't a desk helper unless cleared as one too.
+- Taking away a role takes its coming lines with it, after the librarian has seen which sessions that
+  closes. Someone who has left loses every role and their sign-in, and comes back with no roles.
+- Someone who is added without an email address can't sign in, and can't be given a sign-in later.
+  They join as a new person.
+- Nobody is emailed about their own change. A librarian is emailed whenever someone else closes a
+  session.
+- The sample can only be loaded before any sheet is up. Removing it leaves the sheets, real names, any
+  count that the librarian has changed, and the sessions that are over.
