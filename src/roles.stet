@@ -10,3 +10,5 @@ pub table Role.rank(self) -> Int {
 }
 
 pub fn is_librarian(rank: Int) -> Bool { rank >= Role.librarian.rank() }
+
+claim every role: Role { is_librarian(role.rank()) == (role is :librarian) }

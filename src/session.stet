@@ -52,6 +52,13 @@ pub proof fn deciding_line_opens(session: Session, newcomer: Text, duty: Duty) {
   claim if session.deciding_duty() == duty { session.taken(duty) < duty.lines }
 }
 
+// The rule on full lines and the code that keeps it both rely on `taken`, so this pins it down.
+pub proof fn each_signature_counts(session: Session, newcomer: Text, duty: Duty) {
+  require not session.lines.has(newcomer)
+  claim session.taken(duty) >= 0
+  claim session.with_signature(newcomer, duty).taken(duty) == session.taken(duty) + 1
+}
+
 pub fn Session.with_signature(self, id: Str, duty: Duty) -> Session {
   var signed = copy self
   signed.lines[id] = duty
