@@ -4,6 +4,7 @@ import ./account { signed_in }
 import ./clearances
 import ./main { play }
 import ./people { id_of, invited }
+import ./planning { reserve }
 import ./roster { put_up_march }
 import ./signing { at, names_on, signed_up, tuesday }
 import ./notice
@@ -19,12 +20,13 @@ test "handing back a key takes a name off its coming keyholder lines, and no oth
 
     _ = kit.send(Server.signing.sign(at(5, 10), :desk))
     _ = signed_up("Dee", :desk, [at(1, 14), tuesday])
+    reserve(librarian, tuesday, 7)
     wait(9h)
 
     tab = librarian.open_tab("/people")
     tab.click("Keyholder: Kit")
     expect tab.texts(css("dialog li")) == [
-      "Tuesday 2 March, 10am – 1pm No reserved books are due Will close",
+      "Tuesday 2 March, 10am – 1pm 7 reserved books are due Will close",
       "Wednesday 3 March, 10am – 1pm No reserved books are due",
     ]
     tab.click("Take the role away")

@@ -23,6 +23,9 @@ test "the desk adds up the fortnight's closed sessions, and finds someone for on
       "Tuesday 2 March", "Wednesday 3 March", "Thursday 4 March", "Friday 5 March",
       "Tuesday 9 March", "Wednesday 10 March", "Saturday 13 March",
     ]
+    expect tab.texts(css("tbody tr > :nth-child(3)")) == ["2", "5", "5", "6", "8", "2", "10"]
+    expect tab.texts(css("tbody tr > :nth-child(2)"))[2..4]
+      == ["Priya Raman and Alfie Dunn", "Nobody"]
     expect tab.texts(css(".reminder:not(.door) p")) == [
       "1 person is waiting to be cleared.",
       "The sample village is loaded, so the public notice counts invented volunteers.",

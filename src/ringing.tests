@@ -6,13 +6,15 @@ import ./ringing
 import ./roster { put_up_march }
 import ./signing { at, on_tuesday, signed_up, tuesday }
 import ./clearances
+import ./planning
 
 test "the librarian sees who could fill a line, least busy first, and writes one in"
     with scenarios, test_tabs {
   play(() => {
     librarian = put_up_march()
     _ = signed_up("Amy", :desk, [at(3, 10), at(31, 10)])
-    _ = signed_up("Bea", :desk, [at(5, 10)])
+    _ = signed_up("Bea", :desk, [at(5, 10), at(6, 10)])
+    librarian.send(Server.planning.call_off(at(6, 10), "Fete"))
     _ = signed_up("Cal", :trainee, [])
     _ = invited("Kit", [:keyholder, :desk]).0.send(Server.signing.sign(tuesday, :keyholder))
     zed = librarian.send(Server.people.add("Zed", "01632 960999", none))

@@ -4,6 +4,7 @@ import server/scenarios { TestClient, anonymous, wait }
 import ./account { joined, signed_in }
 import ./main { play }
 import ./people { invited }
+import ./planning { reserve }
 import ./signing { at, signed_up, tuesday }
 
 // A scene starts at nine on Monday 1 March 2027.
@@ -62,7 +63,9 @@ test "the roster is only for those who are cleared, and only the librarian puts 
 test "a volunteer sees their coming sessions, and those that they alone would open"
     with scenarios, test_tabs {
   play(() => {
-    _ = put_up_march()
+    librarian = put_up_march()
+    reserve(librarian, tuesday, 4)
+    reserve(librarian, at(5, 10), 1)
     _ = signed_up("Kit", :keyholder, [at(1, 14), tuesday, at(5, 10), at(27, 10), at(29, 14)])
     _ = signed_up("Dot", :desk, [tuesday, at(6, 10)])
     dee = signed_up("Dee", :desk, [at(1, 14), tuesday, at(3, 10)])
@@ -72,9 +75,11 @@ test "a volunteer sees their coming sessions, and those that they alone would op
     expect tab.texts(css(".slip h3"))
       == ["Tuesday 2 March, 10am – 1pm", "Wednesday 3 March, 10am – 1pm"]
     expect tab.texts(css(".slip h3 + p")) == ["Desk helper, with Kit and Dot", "Desk helper"]
+    expect tab.texts(css(".slip p + p"))
+      == ["4 reserved books are due", "No reserved books are due"]
     expect tab.texts(css(".slip .verdict")) == ["Open", "Needs a keyholder"]
     expect tab.texts(css(".chances li > div")) == [
-      "Friday 5 March, 10am – 1pm As desk helper · No reserved books are due",
+      "Friday 5 March, 10am – 1pm As desk helper · 1 reserved book is due",
       "Saturday 27 March, 10am – 1pm As desk helper · No reserved books are due",
     ]
 
@@ -84,5 +89,14 @@ test "a volunteer sees their coming sessions, and those that they alone would op
     tab.click(css("dialog .primary"))
     expect tab.texts(css(".slip .verdict")) == ["Needs a keyholder", "Open"]
     expect tab.count(css(".chances li")) == 1
+  })
+}
+
+test "a week is folded away once its last session is over" with scenarios, test_tabs {
+  play(() => {
+    librarian = put_up_march()
+    wait(5 * 24h + 4h)
+    expect librarian.open_tab("/roster").texts(css(".week[open] h2"))
+      == ["Week of 8 March", "Week of 15 March", "Week of 22 March", "Week of 29 March"]
   })
 }

@@ -8,6 +8,7 @@ import ../share/duty { Duty }
 import ./account { joined, signed_in }
 import ./main { play }
 import ./people { invited }
+import ./planning { reserve }
 import ./roster { put_up_march }
 import ./signing { at, signed_up, tuesday }
 
@@ -48,7 +49,7 @@ test "neither the public nor someone who is waiting can tell who has signed, or 
       outsiders: [stranger, anonymous()],
       () => kit.post_call(signing_up),
       () => {
-        _ = librarian.send(Server.planning.set_books(tuesday, Edit.of(0, 7)))
+        reserve(librarian, tuesday, 7)
         kay.post_call(signing_up)
       },
     )

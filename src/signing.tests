@@ -44,13 +44,15 @@ test "the second signature stamps the session Open, and puts it on the notice"
     _ = put_up_march()
     door = open_tab("/", browser: "door")
     _ = signed_up("Tam", :trainee, [tuesday])
-    _ = signed_up("Kit", :keyholder, [tuesday])
+    kits_tab = signed_up("Kit", :keyholder, [tuesday]).open_tab("/roster")
+    expect on_tuesday(kits_tab, ".line:has(.deciding)") == ["Desk helper One more opens us"]
     tab = invited("Dee", [:desk]).0.open_tab("/roster")
     expect on_tuesday(tab, ".verdict") == ["Needs a desk helper"]
     expect tab.count(css(".deciding")) == 1
     expect door.texts(css(".notice-day dd")).all(hours => hours == "Closed")
 
     tab.click("Sign here to open: desk helper, Tuesday 2 March, 10am – 1pm")
+    expect tab.is_visible("Thank you! You've opened the library on Tuesday 2 March, 10am – 1pm.")
     expect on_tuesday(tab, ".verdict") == ["Open"]
     expect on_tuesday(tab, ".line")
       == ["Keyholder Kit", "Desk helper Dee", "Desk helper", "Trainee Tam"]
@@ -74,6 +76,7 @@ test "a volunteer is offered, and given, only their own roles and one line a ses
       and e.message.contains("cleared")
 
     tab.click("Sign here: trainee, Tuesday 2 March, 10am – 1pm")
+    expect tab.is_visible("Thank you! You're down for Tuesday 2 March, 10am – 1pm.")
     expect on_tuesday(tab, ".line") == ["Keyholder", "Desk helper", "Desk helper", "Trainee Dee"]
     expect dee.send(Server.signing.sign(tuesday, :desk)) fails e
       and e.message.contains("one line each")
