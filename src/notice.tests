@@ -57,3 +57,13 @@ test "a week runs from Monday to Sunday, and a day can open twice" with scenario
     expect tab.texts(css(".is-open dt")) == ["Monday 8 March"]
   })
 }
+
+test "the notice never calls hours closed that it also lists as open" with scenarios, test_tabs {
+  play(() => {
+    librarian = put_up_march()
+    librarian.send(Server.planning.call_off(tuesday, "Opening an hour late"))
+    librarian.send(Server.planning.add(tuesday.date, oclock(11), oclock(14)))
+    _ = (signed_up("Kit", :keyholder, [at(2, 11)]), signed_up("Dee", :desk, [at(2, 11)]))
+    expect open_tab("/").texts(css(".is-open dd")) == ["11am – 2pm Opening an hour late"]
+  })
+}

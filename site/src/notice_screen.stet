@@ -101,8 +101,12 @@ view Day(notice: Notice, date: time.Date) {
       for slot in @open key slot.hours.opens { <p>{words.hours(slot.hours)}</p> }
       if @open.is_empty() { <p>"Closed"</p> }
       for i, closure in @closures key i {
+        // Hours that others have replaced aren't named, since the library is open for some of them.
+        is_replaced = @open.any(slot => slot.hours.overlaps(closure.slot.hours))
         <small>
-          if not @open.is_empty() { "Closed {words.hours(closure.slot.hours)}: " }
+          if not @open.is_empty() and not is_replaced {
+            "Closed {words.hours(closure.slot.hours)}: "
+          }
           {closure.reason}
         </small>
       }
