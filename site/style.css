@@ -30,6 +30,8 @@
 
 .highlighted { background: var(--highlighter); color: var(--ink); font-weight: 600 }
 .highlighted:hover { filter: brightness(0.95) }
+/* A dialog is drawn beside its button, which may be in a centered cell. */
+dialog { text-align: start; white-space: normal }
 .alert p { margin: 0 }
 .reminder { display: flex; flex-wrap: wrap; align-items: center; gap: 0.4rem 0.6rem }
 .reminder > div { flex: 1 1 14rem }

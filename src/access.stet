@@ -1,4 +1,4 @@
-// Who may see and do what. Every test of who the caller is belongs here.
+// Who may see and do what. The librarian's own exports take `Staff`, and need no test here.
 import calls
 import server/backend { User }
 import server/private_rows

@@ -1,5 +1,5 @@
 .notice-page { width: 100%; max-width: 42rem; margin-inline: auto }
-.next-opening { align-self: center; justify-self: center; font: 600 1.15rem var(--font-heading); white-space: normal }
+.next-opening { align-self: center; justify-self: center; font: 600 1.15rem var(--font-heading); white-space: normal; text-wrap: balance }
 
 .notice {
   padding: clamp(1.5rem, 6vw, 3rem);

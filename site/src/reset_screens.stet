@@ -7,9 +7,9 @@ view ForgotPassword() at "/forgot-password" in Shell {
   var is_sent = false
 
   <title>"Forgot your password?"</title>
-  <h1>"Forgot your password?"</h1>
+  <h1 class="sign-in">"Forgot your password?"</h1>
   <form
-    class="card"
+    class="card sign-in"
     on.submit={
       @is_sent = false
       await Server.reset.send_link(form)
@@ -32,16 +32,18 @@ view ChoosePassword() at "/reset" in Shell {
   var is_set = false
 
   <title>"Choose a password"</title>
-  <h1>"Choose a password"</h1>
+  <h1 class="sign-in">"Choose a password"</h1>
   if @is_set and router.fragment().is_empty() {
-    <p role="status">"Your password has been set."</p>
-    // Someone else may be signed in on this browser.
-    <button class="primary" autofocus on.click={Server.sign_out("/roster")}>
-      "Sign in with it"
-    </button>
+    <div class="card stack sign-in">
+      <p role="status">"Your password has been set."</p>
+      // Someone else may be signed in on this browser.
+      <button class="primary" autofocus on.click={Server.sign_out("/roster")}>
+        "Sign in with it"
+      </button>
+    </div>
   } else {
     <form
-      class="card"
+      class="card sign-in"
       on.submit={
         await Server.reset.set_password(router.fragment(), form)
         @is_set = true

@@ -18,3 +18,5 @@
 .week h2 { font-size: 1.2rem }
 .week summary span { font-size: 0.85rem; font-weight: 400; color: var(--pencil) }
 .week ol { margin: 0; padding: 0; list-style: none }
+
+.empty button + p { margin-top: 2rem }
