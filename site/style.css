@@ -30,14 +30,22 @@
 
 .highlighted { background: var(--highlighter); color: var(--ink); font-weight: 600 }
 .highlighted:hover { filter: brightness(0.95) }
-/* A dialog is drawn beside its button, which may be in a centered cell. */
-dialog { text-align: start; white-space: normal }
+/* A dialog is drawn beside its button, and shouldn't take on the look of that cell. */
+dialog { font: 400 var(--font-size)/1.5 var(--font-sans); text-align: start; white-space: normal }
 .alert p { margin: 0 }
 .reminder { display: flex; flex-wrap: wrap; align-items: center; gap: 0.4rem 0.6rem }
 .reminder > div { flex: 1 1 14rem }
 .pair { display: grid; grid-template-columns: 1fr 1fr; gap: 1rem }
 .two-lines { display: grid }
 .two-lines small { color: var(--muted-foreground) }
+
+/* The librarian's five links need the room on a tablet. */
+@media (width < 66rem) {
+  .own-name { display: none }
+}
+@media (48rem < width < 56rem) {
+  .shell > header nav svg { display: none }
+}
 
 @media print {
   .shell > header, .screen-only { display: none }

@@ -21,7 +21,7 @@ test "the librarian sees who could fill a line, least busy first, and writes one
     librarian.send(Server.clearances.clear(zed, :desk))
 
     tab = librarian.open_tab("/roster")
-    tab.click("Find someone to open: desk helper, Tuesday 2 March, 10am – 1pm")
+    tab.click("Find someone: desk helper, Tuesday 2 March, 10am – 1pm")
     expect tab.texts(css("dialog li > div"))
       == ["Zed 0 sessions that month", "Bea 1 session that month", "Amy 2 sessions that month"]
     expect tab.attribute("01632 960999", "href") == "tel:01632960999"

@@ -45,7 +45,7 @@ pub view Shell(children: view()) in Layout {
         </nav>
         <a class="button ghost end" href="/account" aria-label="Your account">
           <Icon name={icons.circle_user}/>
-          <span class="wide-only">{me.details.name}</span>
+          <span class="own-name">{me.details.name}</span>
         </a>
       } else {
         <a class="button end" href="/roster">"Volunteers"</a>

@@ -24,6 +24,11 @@ button.blank:hover { color: var(--pen); background: #24408e14 }
 .blank.deciding, button.deciding:hover { color: var(--ink); background: var(--highlighter); border-radius: 0.7em 0.25em }
 button.deciding { font-weight: 700; text-decoration-style: solid }
 
+@media screen and (56rem <= width < 72rem) {
+  .name { padding-inline: 0.3rem; font-size: 1rem }
+  .eraser { display: none }
+}
+
 /* On paper a blank line is left blank, for a real pen. */
 @media print {
   .blank { font-size: 0; print-color-adjust: exact }

@@ -45,7 +45,7 @@ pub view BlankLine(row: Row, duty: Duty) {
   var is_ringing = false
 
   if row.may_manage and row.called_off is none {
-    prompt = if @is_deciding { "Find someone to open" } else { "Write in" }
+    prompt = if @is_deciding { "Find someone" } else { "Write in" }
     <BlankButton row={row} duty={duty} prompt={prompt} on.click={@is_ringing = true}/>
     if @is_ringing {
       <RingDialog slot={row.slot} duty={duty} on.close={@is_ringing = false}/>
