@@ -19,7 +19,18 @@ pub data Notice {
 
 // Gives the week that `day` is in, or else this week.
 export query week(_user: User?, db: State, now: Now, day: time.Date?) -> Notice by anyone {
-  claim succeeds and result.open == open_slots(db, result.monday)
+  claim succeeds and result.monday == (day else branch_time.today(now)).monday()
+  claim succeeds and every slot: Slot {
+    result.open.has(slot) == (is_in_week(slot, result.monday) and db.is_stamped_open(slot))
+  }
+
+  // Nothing is given as a closure but a session that's called off, with the librarian's reason.
+  claim succeeds and every closure in result.closures {
+    is_in_week(closure.slot, result.monday)
+      and db.sessions.row(closure.slot)?.called_off is some(reason)
+      and closure.reason == reason
+  }
+
   claim never uses private_rows.read_as
 
   today = branch_time.today(now)
@@ -36,15 +47,17 @@ export query week(_user: User?, db: State, now: Now, day: time.Date?) -> Notice 
   }
 }
 
+// This doesn't call `sunday_after`, or a slip there would change the claims along with the code.
+pub spec fn is_in_week(slot: Slot, monday: time.Date) -> Bool {
+  0 <= slot.date.day_number() - monday.day_number() < 7
+}
+
 // The calendar's last week is cut short.
 fn sunday_after(monday: time.Date) -> time.Date { monday.plus_days(6) else monday.with_day(31) }
 
 pub fn open_slots(db: State, monday: time.Date) -> List<Slot> {
   claim every slot: Slot {
-    result.has(slot)
-      == (monday.day_number() <= slot.date.day_number() <= sunday_after(monday).day_number()
-        and db.sessions.row(slot) is some(session)
-        and session.is_open())
+    result.has(slot) == (is_in_week(slot, monday) and db.is_stamped_open(slot))
   }
 
   sessions = db.sessions_between(monday, sunday_after(monday))

@@ -4,6 +4,7 @@ import ./main { play }
 import ./planning { oclock }
 import ./roster { put_up_march }
 import ./signing { at, signed_up, tuesday }
+import ./timetable
 
 test "a visitor sees this week, and can turn to the next" with scenarios, test_tabs {
   play(() => {
@@ -66,4 +67,24 @@ test "the notice never calls hours closed that it also lists as open" with scena
     _ = (signed_up("Kit", :keyholder, [at(2, 11)]), signed_up("Dee", :desk, [at(2, 11)]))
     expect open_tab("/").texts(css(".is-open dd")) == ["11am – 2pm Opening an hour late"]
   })
+}
+
+test "a week that runs into the next month has both months' hours" with scenarios, test_tabs {
+  play(() => {
+    librarian = put_up_march()
+    librarian.send(Server.timetable.put_up(time.YearMonth { year: 2027, month: 4 }))
+    librarian.send(Server.planning.add(in_april(4, 10).date, oclock(10), oclock(13)))
+    librarian.send(Server.planning.call_off(in_april(2, 10), "Stocktaking"))
+    slots = [at(27, 10), at(29, 14), in_april(1, 16), in_april(4, 10), in_april(5, 14)]
+    _ = (signed_up("Kit", :keyholder, slots), signed_up("Dee", :desk, slots))
+    tab = open_tab("/?week=2027-04-01")
+    expect tab.is_visible("Monday 29 March to Sunday 4 April 2027")
+    expect tab.texts(css(".notice-day dd")) == [
+      "2pm – 5pm", "Closed", "Closed", "4pm – 7pm", "Closed Stocktaking", "Closed", "10am – 1pm",
+    ]
+  })
+}
+
+fn in_april(day: time.Day, hour: time.Hour) -> Slot {
+  Slot { ..at(1, hour), date: time.Date.of(2027, 4, day) else never }
 }

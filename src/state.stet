@@ -149,6 +149,10 @@ pub fn State.coming_sessions(self, now: Moment) -> List<(Slot, Session)> {
   recent.filter(((_, session)) => not session.has_ended(now))
 }
 
+pub spec fn State.is_stamped_open(self, slot: Slot) -> Bool {
+  @sessions.row(slot) is some(session) and session.is_open()
+}
+
 pub fn State.cleared_for(self, id: Str) -> List<Duty> { @volunteers.get(id)?.cleared_for else [] }
 
 pub fn State.is_cleared(self, id: Str, duty: Duty) -> Bool {
