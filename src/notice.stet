@@ -68,7 +68,25 @@ pub type Opening = now(Slot) | later(Slot) | none_planned
 
 // Answers whoever is wondering whether to set off.
 export query next_opening(_user: User?, db: State, now: Now) -> Opening by anyone {
+  // Nobody is sent to a locked door, or told to wait for a later opening than the next.
+  claim succeeds and match result {
+    :now(slot) => is_next_to_open(db, slot, now) and now >= branch_time.start_of(slot)
+    :later(slot) => is_next_to_open(db, slot, now) and now < branch_time.start_of(slot)
+    :none_planned => every slot: Slot { not is_yet_to_close(db, slot, now) }
+  }
+
+  claim never uses private_rows.read_as
+
   (slot, _) = db.coming_sessions(now).first_where(((_, session)) => session.is_open())
     else return :none_planned
   if now >= branch_time.start_of(slot) { :now(slot) } else { :later(slot) }
+}
+
+spec fn is_yet_to_close(db: State, slot: Slot, now: Moment) -> Bool {
+  db.is_stamped_open(slot) and db.is_coming(slot, now)
+}
+
+spec fn is_next_to_open(db: State, slot: Slot, now: Moment) -> Bool {
+  is_yet_to_close(db, slot, now)
+    and every other: Slot { not (other < slot and is_yet_to_close(db, other, now)) }
 }

@@ -35,6 +35,18 @@ test "a visitor is told whether the library is open now, or when it next is"
   })
 }
 
+test "a visitor isn't sent to a session that's called off, though it has its two names"
+    with scenarios, test_tabs {
+  play(() => {
+    (librarian, slots) = (put_up_march(), [tuesday, at(3, 10)])
+    _ = (signed_up("Kit", :keyholder, slots), signed_up("Dee", :desk, slots))
+    librarian.send(Server.planning.call_off(tuesday, "Snow"))
+    wait(each(0h, 26h))
+    expect open_tab("/").texts(css(".next-opening"))
+      == ["We next open on Wednesday 3 March, 10am – 1pm."]
+  })
+}
+
 test "a week runs from Monday to Sunday, and a day can open twice" with scenarios, test_tabs {
   play(() => {
     librarian = put_up_march()

@@ -25,11 +25,14 @@ pub data Contact { name: Name, phone: Phone = "" }
 pub data Volunteer { cleared_for: List<Duty> = [], has_left: Bool = false }
   where not has_left or cleared_for.is_empty()
 
-// `day` is the date's number.
-pub data SessionIndexes { day: store.Index<Int> }
+// `day` is the date's number, and `ends` is in microseconds. A proof can follow a range of Ints.
+pub data SessionIndexes { day: store.Index<Int>, ends: store.Index<Int> }
 
 pub SessionIndexes is store.Indexes<Slot, Session> {
-  fn add_keys(edit self, slot: Slot, _session: Session) { @day.add(slot.date.day_number()) }
+  fn add_keys(edit self, slot: Slot, session: Session) {
+    @day.add(slot.date.day_number())
+    @ends.add(session.ends.micros())
+  }
 }
 
 pub type Sessions = store.Table<Slot, Session, store.InMemory, SessionIndexes>
@@ -143,10 +146,27 @@ pub fn State.sessions_between(self, first: time.Date, last: time.Date) -> List<(
   @sessions.all_by(it => it.day).from(first.day_number()).through(last.day_number()).to_list()
 }
 
-// The sessions that are still to end, in order. Starting a day back suits any time zone.
+// The sessions that are still to end, in order.
 pub fn State.coming_sessions(self, now: Moment) -> List<(Slot, Session)> {
-  recent = @sessions.all_by(it => it.day).from(time.date(now - 24h).day_number()).to_list()
-  recent.filter(((_, session)) => not session.has_ended(now))
+  claim every (slot, session) in result {
+    now < session.ends and identical(@sessions.row(slot), some(session))
+  }
+
+  claim every slot: Slot {
+    if @is_coming(slot, now) {
+      any entry in result { entry.0 == slot }
+    }
+  }
+
+  claim every j in 0..result.size {
+    every i in 0..j { not (result[j].0 < result[i].0) }
+  }
+
+  @sessions.all_by(it => it.ends).after(now.micros()).to_list().sorted_by(((slot, _)) => slot)
+}
+
+pub spec fn State.is_coming(self, slot: Slot, now: Moment) -> Bool {
+  @sessions.row(slot) is some(session) and now < session.ends
 }
 
 pub spec fn State.is_stamped_open(self, slot: Slot) -> Bool {
