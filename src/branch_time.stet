@@ -11,9 +11,32 @@ fn branch_zone() -> zone.Zone {
 
 pub fn today(now: Moment) -> time.Date { branch_zone().to_local(now).date }
 
-pub fn start_of(slot: Slot) -> Moment { moment_at(slot.date, slot.hours.opens) }
+pub fn start_of(slot: Slot) -> Moment {
+  claim is_last_time_shown(result, slot.date, slot.hours.opens)
 
-pub fn end_of(slot: Slot) -> Moment { moment_at(slot.date, slot.hours.closes) }
+  moment_at(slot.date, slot.hours.opens)
+}
+
+pub fn end_of(slot: Slot) -> Moment {
+  // The rule on a session's end and the code that keeps it both call this, so this pins it down.
+  claim is_last_time_shown(result, slot.date, slot.hours.closes)
+
+  moment_at(slot.date, slot.hours.closes)
+}
+
+// Whether this is the last moment at which the branch's clock shows that time, if it ever does.
+spec fn is_last_time_shown(moment: Moment, date: time.Date, minute: Minute) -> Bool {
+  every other: Moment {
+    if 0 < date.year < 9999 and clock_shows(other, date, minute) {
+      other <= moment and clock_shows(moment, date, minute)
+    }
+  }
+}
+
+spec fn clock_shows(moment: Moment, date: time.Date, minute: Minute) -> Bool {
+  moment.micros() + branch_zone().offset_at(moment).seconds * 1_000_000
+    == date.start_of_day().micros() + minute * 60_000_000
+}
 
 fn moment_at(date: time.Date, minute: Minute) -> Moment {
   clock = time.TimeOfDay.from_ms_since_midnight(minute * 60_000)

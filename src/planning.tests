@@ -86,6 +86,18 @@ test "the librarian adds sessions, and removes one only while it's blank"
   })
 }
 
+test "an added session lasts until it closes by the branch's clock, in summer too" with scenarios {
+  (slot, time_to_close) = each((at(7, 10), 6 * 24h + 4h), (at(28, 10), 27 * 24h + 3h))
+  play(() => {
+    put_up_march().send(Server.planning.add(slot.date, oclock(10), oclock(13)))
+    wait(time_to_close - 1m)
+    dee = signed_up("Dee", :desk, [slot])
+    expect not row_for(dee, slot).has_ended
+    wait(1m)
+    expect row_for(dee, slot).has_ended
+  })
+}
+
 test "a session can't be backwards, past, off the sheet or on top of another" with scenarios {
   (month, day, opens, closes, complaint) = each(
     (3, 2, 19, 18, "later than it opens"),

@@ -2,6 +2,7 @@
 // after.
 import ../share/duty { Duty }
 import ../share/slot { Slot }
+import ./branch_time
 import ./session { Session }
 import ./state { Sessions, State }
 
@@ -57,6 +58,14 @@ pub fn past_is_fixed(before: State, after: State, now: Moment) -> Bool {
     and after.sessions.all_new_values(before.sessions, session => session.ends, ends => now < ends)
 }
 
+// This isn't an invariant, since a release with newer time zone rules would then refuse to start.
+pub fn ends_at_closing_time(before: State, after: State) -> Bool {
+  after.sessions.all_changes(before.sessions, (slot, was, is_now) => {
+    later = is_now else return true
+    later.ends == (was?.ends else branch_time.end_of(slot))
+  })
+}
+
 // ## For the proofs
 // A mutation that edits many sessions claims one of these, from which the rules above follow.
 
@@ -67,6 +76,7 @@ pub spec fn only_added(before: Sessions, db: State, now: Moment) -> Bool {
       or (before.row(slot) is none
         and db.sessions.row(slot) is some(added)
         and now < added.ends
+        and added.ends == branch_time.end_of(slot)
         and is_fairly_signed(db, added))
   }
 }

@@ -97,7 +97,7 @@ fn add_sheets(edit db: State, months: [time.YearMonth], now: Moment) {
 
 // The sheet thins out as it goes on, as a real one does.
 fn invented_session(db: State, slot: Slot, turn: Size) -> Session {
-  claim rules.is_fairly_signed(db, result)
+  claim rules.is_fairly_signed(db, result) and result.ends == branch_time.end_of(slot)
 
   var session = Session { ends: branch_time.end_of(slot) }
   if turn < sessions_with_books {

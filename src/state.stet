@@ -126,6 +126,10 @@ pub State is saved_state.Stored {
       rules.past_is_fixed(before, after, tx.now),
     )
     proved require kept_past
+
+    kept_ends =
+      tx.keeps_rule("a session ends when its hours say", rules.ends_at_closing_time(before, after))
+    proved require kept_ends
   }
 }
 

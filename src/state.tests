@@ -54,7 +54,6 @@ test "only the librarian sets the timetable and counts the books" {
   edited = each(
     Session { ..bos_morning(), reserved_books: 3 },
     Session { ..bos_morning(), called_off: "Snow" },
-    Session { ..bos_morning(), ends: closing_time() + 1h },
   )
   expect is_allowed(who, role, current => current.sessions.put(morning, edited)) == (who == "lib")
   expect is_allowed(who, role, current => current.sessions.remove(morning)) == (who == "lib")
@@ -75,6 +74,19 @@ test "a session that has ended never changes, and none is added afterwards" {
       earlier,
     ),
   )
+}
+
+test "a session ends when its hours say, and not even the librarian moves that" {
+  (evening, ends) = (hours_on_monday(18, 20), monday.start_of_day() + each(18h, 20h, 21h))
+  expect is_allowed("lib", librarian, current => current.sessions.put(evening, Session { ends }))
+    == (ends == monday.start_of_day() + 20h)
+
+  overrunning = Session { ..bos_morning(), ends: closing_time() + 1h }
+  expect not may_write("ann", 0, overrunning) and not may_write("lib", librarian, overrunning)
+}
+
+fn hours_on_monday(opens: time.Hour, closes: time.Hour) -> Slot {
+  Slot { date: monday, hours: Hours { opens: opens * 60, closes: closes * 60 } }
 }
 
 fn may_write(user_id: Str, role: Int, session: Session) -> Bool {
