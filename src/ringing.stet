@@ -40,5 +40,8 @@ export mutation write_in(
   duty: Duty,
   id: Text,
 ) -> Bool {
+  claim succeeds == signing.has_line_for(old db, tx.now, slot, id, duty)
+  claim if succeeds { signing.was_signed(old db, db, slot, id, duty) }
+
   signing.add_signature(edit db, tx.now, slot, id, duty)
 }

@@ -98,3 +98,15 @@ pub spec fn only_thinned(before: Sessions, after: Sessions, now: Moment) -> Bool
         and (every duty: Duty { later.taken(duty) <= earlier.taken(duty) }))
   }
 }
+
+// ## For the claims on signing and withdrawing
+
+// Nothing at all has changed, apart from this person's line on this session.
+pub spec fn only_line_changed(before: State, after: State, slot: Slot, id: Str) -> Bool {
+  identical(after, State { ..before, sessions: after.sessions })
+    and after.sessions.differs_only_at(before.sessions, slot)
+    and before.sessions.row(slot) is some(earlier)
+    and after.sessions.row(slot) is some(later)
+    and identical(later, Session { ..earlier, lines: later.lines })
+    and every other: Text { other == id or later.lines.get(other) == earlier.lines.get(other) }
+}

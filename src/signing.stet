@@ -4,6 +4,7 @@ import server/backend { Tx, User }
 import ../share/duty { Duty }
 import ../share/slot { Slot }
 import ./access
+import ./rules
 import ./session { Session }
 import ./state { State }
 
@@ -26,18 +27,26 @@ table explain(reason: Refusal) -> Str {
   :line_taken     => "Someone else has just taken that line."
 }
 
+// The rules would all hold if everyone were refused, so this says exactly who gets a line.
+pub spec fn has_line_for(db: State, now: Moment, slot: Slot, id: Str, duty: Duty) -> Bool {
+  db.sessions.row(slot) is some(session)
+    and now < session.ends
+    and session.called_off is none
+    and db.is_cleared(id, duty)
+    and not session.lines.has(id)
+    and session.taken(duty) < duty.lines
+}
+
+pub spec fn was_signed(before: State, after: State, slot: Slot, id: Str, duty: Duty) -> Bool {
+  after.line_of(id, slot) == duty and rules.only_line_changed(before, after, slot, id)
+}
+
 // Returns whether this was the signature that opened the library.
 pub fn add_signature(edit db: State, now: Moment, slot: Slot, id: Str, duty: Duty) -> Bool {
-  // The rules would all hold if everyone were refused, so this says exactly who gets a line.
-  claim succeeds
-    == ((old db).sessions.row(slot) is some(before)
-      and now < before.ends
-      and before.called_off is none
-      and (old db).is_cleared(id, duty)
-      and not before.lines.has(id)
-      and before.taken(duty) < duty.lines)
+  claim succeeds == has_line_for(old db, now, slot, id, duty)
   claim if succeeds {
-    db.sessions.row(slot) is some(after) and after.lines.get(id) == duty
+    was_signed(old db, db, slot, id, duty)
+      and result == (db.is_stamped_open(slot) and not (old db).is_stamped_open(slot))
   }
 
   session = access.session_to_change(db, slot, now)
@@ -50,6 +59,9 @@ pub fn add_signature(edit db: State, now: Moment, slot: Slot, id: Str, duty: Dut
 // line both get one.
 // allow(mass-assignment): A slot only says which session is meant.
 export mutation sign(user: User, edit db: State, edit tx: Tx, slot: Slot, duty: Duty) -> Bool {
+  claim if user.id == tx.user_id { succeeds == has_line_for(old db, tx.now, slot, user.id, duty) }
+  claim if succeeds { was_signed(old db, db, slot, tx.user_id, duty) }
+
   _ = access.viewer(db, user)
   add_signature(edit db, tx.now, slot, tx.user_id, duty)
 }

@@ -177,6 +177,10 @@ pub spec fn State.is_stamped_open(self, slot: Slot) -> Bool {
   @sessions.row(slot) is some(session) and session.is_open()
 }
 
+pub spec fn State.line_of(self, id: Str, slot: Slot) -> Duty? {
+  (try @sessions.row(slot)).lines.get(id)
+}
+
 pub fn State.cleared_for(self, id: Str) -> List<Duty> { @volunteers.get(id)?.cleared_for else [] }
 
 pub fn State.is_cleared(self, id: Str, duty: Duty) -> Bool {

@@ -5,6 +5,8 @@ import server/backend { Tx, User }
 import ../share/duty { Duty }
 import ../share/slot { Slot }
 import ./access
+import ./roles
+import ./rules
 import ./session { Session }
 import ./state { State }
 
@@ -17,7 +19,22 @@ pub data Warning {
   reserved_books: Int,
 }
 
+// The library closes if it's open, and this is its last keyholder or its last desk helper.
+pub spec fn Warning.describes(self, session: Session) -> Bool {
+  has_cover = any other, duty in session.lines { other != @person_id and duty == @duty }
+  session.lines.get(@person_id) == @duty
+    and @reserved_books == session.reserved_books
+    and @closes_library == (session.is_open() and @duty is not :trainee and not has_cover)
+}
+
+pub spec fn Warning.is_true(self, db: State, now: Moment) -> Bool {
+  db.sessions.row(@slot) is some(session) and now < session.ends and @describes(session)
+}
+
 pub fn warning_for(slot: Slot, session: Session, id: Str, duty: Duty) -> Warning {
+  claim result.slot == slot and result.person_id == id and result.duty == duty
+  claim if session.lines.get(id) == duty { result.describes(session) }
+
   Warning {
     slot,
     person_id: id,
@@ -31,6 +48,13 @@ pub fn warning_for(slot: Slot, session: Session, id: Str, duty: Duty) -> Warning
 // were told with what's true now.
 // allow(mass-assignment): A slot only says which session is meant.
 export mutation withdraw(user: User, edit db: State, edit tx: Tx, told: Seen<Warning>) {
+  // Nobody is held to a session, however late it is, once they've been told the truth.
+  claim succeeds
+    == (told.value.is_true(old db, tx.now)
+      and (roles.is_librarian(user.role)
+        or (told.value.person_id == user.id and (old db).cleared_for(user.id).size > 0)))
+  claim if succeeds { was_withdrawn(old db, db, told.value) }
+
   if not access.viewer(db, user).may_remove(told.value.person_id) {
     fail calls.forbidden("You can only take your own name off.")
   }
@@ -38,7 +62,15 @@ export mutation withdraw(user: User, edit db: State, edit tx: Tx, told: Seen<War
   remove_signature(edit db, tx.now, told)
 }
 
+spec fn was_withdrawn(before: State, after: State, told: Warning) -> Bool {
+  after.line_of(told.person_id, told.slot) is none
+    and rules.only_line_changed(before, after, told.slot, told.person_id)
+}
+
 fn remove_signature(edit db: State, now: Moment, told: Seen<Warning>) {
+  claim succeeds == told.value.is_true(old db, now)
+  claim if succeeds { was_withdrawn(old db, db, told.value) }
+
   // Whoever withdraws was told the truth, so the library never closes to their surprise.
   claim if succeeds {
     (old db).sessions.row(told.value.slot) is some(before)

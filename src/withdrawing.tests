@@ -108,6 +108,16 @@ test "a volunteer can't remove another's name, but the librarian can" with scena
   })
 }
 
+test "a keyholder who is taken ill can withdraw until the session's last minute" with scenarios {
+  play(() => {
+    _ = put_up_march()
+    (kit, dee) = (signed_up("Kit", :keyholder, [tuesday]), signed_up("Dee", :desk, [tuesday]))
+    wait(each(25h + 10m, 27h + 59m))
+    withdraw_from(kit, tuesday)
+    expect names_on(dee, tuesday) == ["Dee"] and not row_for(dee, tuesday).is_open
+  })
+}
+
 test "a name stays on a session that's over" with scenarios {
   play(() => {
     _ = put_up_march()
