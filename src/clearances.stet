@@ -32,10 +32,27 @@ export mutation clear(_: Staff, edit db: State, id: Text, duty: Duty) {
 
 // The lines that someone would lose with this role, or with all their roles if `duty` is none.
 export query at_stake(_: Staff, db: State, now: Now, id: Text, duty: Duty?) -> List<Warning> {
+  claim succeeds and are_at_stake(result, db, now, id, duty)
+
   warnings(db, now, id, duty)
 }
 
+spec fn are_at_stake(told: [Warning], db: State, now: Moment, id: Str, lost: Duty?) -> Bool {
+  (every warning in told {
+    warning.is_true(db, now) and warning.person_id == id and (lost is none or lost == warning.duty)
+  })
+    and every slot: Slot {
+      if db.is_coming(slot, now)
+          and db.line_of(id, slot) is some(duty)
+          and (lost is none or lost == duty) {
+        any warning in told { warning.slot == slot }
+      }
+    }
+}
+
 fn warnings(db: State, now: Moment, id: Str, duty: Duty?) -> List<Warning> {
+  claim are_at_stake(result, db, now, id, duty)
+
   db.coming_sessions(now).filter_map(((slot, session)) => {
     taken = try session.lines.get(id)
     if duty is none or duty == taken {
@@ -58,11 +75,19 @@ export mutation revoke(
   duty: Duty,
   told: Seen<List<Warning>>,
 ) {
+  claim succeeds == ((old db).contacts.has(id) and told.value == warnings(old db, tx.now, id, duty))
+  claim if succeeds { went_as_told(old db, db, tx.now, told.value) }
+  claim if succeeds {
+    every other: Duty {
+      db.is_cleared(id, other) == (other != duty and (old db).is_cleared(id, other))
+    }
+  }
+
   var saved = volunteer(db, id)
   told.check_unchanged(warnings(db, tx.now, id, duty), changed_since)
   saved.cleared_for.retain(other => other != duty)
   db.volunteers.put(id, saved)
-  drop_uncleared_lines(edit db, tx.now)
+  drop_lines(edit db, tx.now, [id], duty)
 }
 
 // They lose every role and can't sign in. Their name stays on the sessions that they did.
@@ -74,6 +99,10 @@ export mutation mark_left(
   id: Text,
   told: Seen<List<Warning>>,
 ) {
+  claim if succeeds {
+    went_as_told(old db, db, tx.now, told.value) and db.cleared_for(id).is_empty()
+  }
+
   _ = volunteer(db, id)
   if tx.members.get(id) is not none {
     members.set_role(edit tx, id, Role.volunteer.rank(), members.as_staff(staff), database)
@@ -82,7 +111,7 @@ export mutation mark_left(
 
   told.check_unchanged(warnings(db, tx.now, id, none), changed_since)
   db.volunteers.put(id, Volunteer { has_left: true })
-  drop_uncleared_lines(edit db, tx.now)
+  drop_lines(edit db, tx.now, [id], none)
 }
 
 export mutation welcome_back(staff: Staff, edit db: State, edit tx: Tx, id: Text) {
@@ -94,26 +123,48 @@ export mutation welcome_back(staff: Staff, edit db: State, edit tx: Tx, id: Text
   db.volunteers.put(id, Volunteer {})
 }
 
-// Takes names off the coming lines that their clearances no longer cover.
-pub fn drop_uncleared_lines(edit db: State, now: Moment) {
-  claim identical(db.volunteers, old db.volunteers)
-  claim rules.only_thinned(old db.sessions, db.sessions, now)
-  claim every slot: Slot { is_covered(db, slot, now) }
+// Takes these people off their coming lines in one role, or in all of them if `lost` is none.
+pub fn drop_lines(edit db: State, now: Moment, ids: [Text], lost: Duty?) {
+  claim identical(db, State { ..old db, sessions: db.sessions })
+  claim rules.only_dropped(old db.sessions, db.sessions, now, ids, lost)
 
-  slots = db.sessions.all().keys()
-  for done, slot in slots {
-    invariant rules.only_thinned(old db.sessions, db.sessions, now)
-    invariant every i in 0..done { is_covered(db, slots[i], now) }
+  coming = db.coming_sessions(now)
+  for done, (slot, session) in coming {
+    invariant every other: Slot {
+      identical(db.sessions.row(other), (old db).sessions.row(other))
+        or is_dropped(old db, db, now, other, ids, lost)
+    }
 
-    var session = db.sessions.get(slot) else continue
-    if session.has_ended(now) { continue }
-    session.lines.retain((id, duty) => db.is_cleared(id, duty))
-    db.sessions.put(slot, session)
+    invariant every i in 0..done { is_dropped(old db, db, now, coming[i].0, ids, lost) }
+
+    db.sessions.put(slot, session.thinned(ids, lost))
   }
 }
 
-spec fn is_covered(db: State, slot: Slot, now: Moment) -> Bool {
-  if db.sessions.row(slot) is some(session) and now < session.ends {
-    every id, duty in session.lines { db.is_cleared(id, duty) }
-  }
+spec fn is_dropped(
+  before: State,
+  after: State,
+  now: Moment,
+  slot: Slot,
+  ids: [Text],
+  lost: Duty?,
+) -> Bool {
+  before.sessions.row(slot) is some(earlier)
+    and now < earlier.ends
+    and after.sessions.row(slot) is some(later)
+    and later.is_thinned_from(earlier, ids, lost)
+}
+
+// The lines that went are exactly those that the librarian was shown, and what she was told of each
+// was true.
+spec fn went_as_told(before: State, after: State, now: Moment, told: [Warning]) -> Bool {
+  (every warning in told {
+    warning.is_true(before, now) and after.line_of(warning.person_id, warning.slot) is none
+  })
+    and every slot: Slot {
+      every id: Text {
+        after.line_of(id, slot) == before.line_of(id, slot)
+          or any warning in told { warning.slot == slot and warning.person_id == id }
+      }
+    }
 }

@@ -39,6 +39,24 @@ test "handing back a key takes a name off its coming keyholder lines, and no oth
   })
 }
 
+test "the librarian is shown a line on a session that's called off, since that goes too"
+    with scenarios, test_tabs {
+  play(() => {
+    librarian = put_up_march()
+    kit = signed_up("Kit", :keyholder, [tuesday])
+    _ = signed_up("Dee", :desk, [tuesday])
+    librarian.send(Server.planning.call_off(tuesday, "Snow"))
+
+    tab = librarian.open_tab("/people")
+    tab.click("Keyholder: Kit")
+    expect tab.texts(css("dialog li")) == ["Tuesday 2 March, 10am – 1pm No reserved books are due"]
+    tab.click("Take the role away")
+    librarian.send(Server.planning.put_back(tuesday))
+    expect names_on(librarian, tuesday) == ["Dee"]
+    expect kit.send(Server.notice.week(none)).open.is_empty()
+  })
+}
+
 test "a line that's signed after the librarian has looked isn't taken off unseen" with scenarios {
   play(() => {
     (librarian, (kit, id)) = (put_up_march(), invited("Kit", [:keyholder]))

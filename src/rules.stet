@@ -86,16 +86,32 @@ pub spec fn is_fairly_signed(db: State, session: Session) -> Bool {
     and (every duty: Duty { session.taken(duty) <= duty.lines })
 }
 
-// No session has been added or removed, none has gained a name, and none that's over has changed.
-pub spec fn only_thinned(before: Sessions, after: Sessions, now: Moment) -> Bool {
+// Nothing has happened but that these people came off the coming sessions, in `lost` or in any
+// role.
+pub spec fn only_dropped(
+  before: Sessions,
+  after: Sessions,
+  now: Moment,
+  ids: [Text],
+  lost: Duty?,
+) -> Bool {
+  every slot: Slot {
+    if before.row(slot) is some(earlier) and now < earlier.ends {
+      after.row(slot) is some(later) and later.is_thinned_from(earlier, ids, lost)
+    } else {
+      identical(after.row(slot), before.row(slot))
+    }
+  }
+}
+
+// Nothing has happened but that some coming sessions have a new count of books.
+pub spec fn only_recounted(before: Sessions, after: Sessions, now: Moment) -> Bool {
   every slot: Slot {
     identical(after.row(slot), before.row(slot))
       or (before.row(slot) is some(earlier)
         and after.row(slot) is some(later)
         and now < earlier.ends
-        and later.ends == earlier.ends
-        and (every id, duty in later.lines { earlier.lines.get(id) == duty })
-        and (every duty: Duty { later.taken(duty) <= earlier.taken(duty) }))
+        and identical(later, Session { ..earlier, reserved_books: later.reserved_books }))
   }
 }
 
@@ -108,5 +124,7 @@ pub spec fn only_line_changed(before: State, after: State, slot: Slot, id: Str) 
     and before.sessions.row(slot) is some(earlier)
     and after.sessions.row(slot) is some(later)
     and identical(later, Session { ..earlier, lines: later.lines })
-    and every other: Text { other == id or later.lines.get(other) == earlier.lines.get(other) }
+    and every other: Text {
+      other == id or later.lines.get(other) == earlier.lines.get(other)
+    }
 }

@@ -125,28 +125,39 @@ pub fn is_loaded(db: State) -> Bool {
 // The sheets stay, with any real names and counts that have been put on them.
 export mutation remove(_: Staff, edit db: State, edit tx: Tx) {
   if not is_loaded(db) { return }
-  for id in villager_ids() {
+  ids = villager_ids()
+  retire(edit db, tx.now, ids)
+  clear_invented_books(edit db, tx.now)
+  clearances.drop_lines(edit db, tx.now, ids, none)
+}
+
+fn retire(edit db: State, now: Moment, ids: [Text]) {
+  claim identical(db.sessions, old db.sessions)
+  claim every id: Text {
+    if ids.has(id) {
+      db.cleared_for(id).is_empty()
+    } else {
+      identical(db.volunteers.row(id), (old db).volunteers.row(id))
+    }
+  }
+
+  for id in ids {
     // A session that's over never changes, so a villager who is on one is kept, as having left.
-    if db.sessions.all()
-        .values()
-        .any(session => session.has_ended(tx.now) and session.lines.has(id)) {
+    if db.sessions.all().values().any(session => session.has_ended(now) and session.lines.has(id)) {
       db.volunteers.put(id, Volunteer { has_left: true })
     } else {
       db.contacts.remove(id)
       db.volunteers.remove(id)
     }
   }
-
-  clear_invented_books(edit db, tx.now)
-  clearances.drop_uncleared_lines(edit db, tx.now)
 }
 
 fn clear_invented_books(edit db: State, now: Moment) {
   claim identical(db.volunteers, old db.volunteers)
-  claim rules.only_thinned(old db.sessions, db.sessions, now)
+  claim rules.only_recounted(old db.sessions, db.sessions, now)
 
   for slot in db.sessions.all().keys() {
-    invariant rules.only_thinned(old db.sessions, db.sessions, now)
+    invariant rules.only_recounted(old db.sessions, db.sessions, now)
 
     session = db.sessions.get(slot) else continue
     if not session.has_ended(now) and session.reserved_books == invented_books(slot) {

@@ -71,6 +71,28 @@ pub fn Session.without(self, id: Str) -> Session {
   unsigned
 }
 
+// Takes these people off, if they're down for `lost`. If that's none, any role will do.
+pub fn Session.thinned(self, ids: [Text], lost: Duty?) -> Session {
+  claim result.is_thinned_from(self, ids, lost)
+
+  var rest = copy self
+  rest.lines.retain((id, duty) => not (ids.has(id) and (lost is none or lost == duty)))
+  rest
+}
+
+pub spec fn Session.is_thinned_from(self, earlier: Session, ids: [Text], lost: Duty?) -> Bool {
+  @has_same_plan(earlier)
+    and (every id: Text {
+      line = earlier.lines.get(id)
+      if ids.has(id) and (lost is none or lost == line) {
+        not @lines.has(id)
+      } else {
+        @lines.get(id) == line
+      }
+    })
+    and (every duty: Duty { @taken(duty) <= earlier.taken(duty) })
+}
+
 // Whether the two differ in nothing but their signatures.
 pub fn Session.has_same_plan(self, other: Session) -> Bool {
   @ends == other.ends

@@ -59,7 +59,10 @@ pub fn add_signature(edit db: State, now: Moment, slot: Slot, id: Str, duty: Dut
 // line both get one.
 // allow(mass-assignment): A slot only says which session is meant.
 export mutation sign(user: User, edit db: State, edit tx: Tx, slot: Slot, duty: Duty) -> Bool {
-  claim if user.id == tx.user_id { succeeds == has_line_for(old db, tx.now, slot, user.id, duty) }
+  claim if user.id == tx.user_id {
+    succeeds == has_line_for(old db, tx.now, slot, user.id, duty)
+  }
+
   claim if succeeds { was_signed(old db, db, slot, tx.user_id, duty) }
 
   _ = access.viewer(db, user)
