@@ -28,6 +28,25 @@ pub fn only_own_line(before: State, after: State, user_id: Str) -> Bool {
   })
 }
 
+// This binds the librarian too. Only a line that goes with its role is let off.
+pub fn one_name_at_a_time(before: State, after: State) -> Bool {
+  after.sessions.all_changes(before.sessions, (_, was, is_now) => {
+    earlier = was else return true
+    later = is_now else return earlier.lines.is_empty()
+    keeps_others(after, earlier, later, none)
+      or (earlier.has_same_plan(later)
+        and (earlier.lines.any((id, _) => keeps_others(after, earlier, later, id))
+          or later.lines.any((id, _) => keeps_others(after, earlier, later, id))))
+  })
+}
+
+fn keeps_others(db: State, earlier: Session, later: Session, apart_from: Str?) -> Bool {
+  later.lines.all((id, duty) => apart_from == id or earlier.lines.get(id) == duty)
+    and earlier.lines.all((id, duty) => {
+      apart_from == id or later.lines.has(id) or not db.is_cleared(id, duty)
+    })
+}
+
 pub fn signers_are_cleared(before: State, after: State) -> Bool {
   after.sessions.all_changes(before.sessions, (_, was, is_now) => {
     later = is_now else return true

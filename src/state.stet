@@ -130,6 +130,12 @@ pub State is saved_state.Stored {
     kept_ends =
       tx.keeps_rule("a session ends when its hours say", rules.ends_at_closing_time(before, after))
     proved require kept_ends
+
+    kept_others = tx.keeps_rule(
+      "names come and go one at a time, and stay through any other change to a session",
+      rules.one_name_at_a_time(before, after),
+    )
+    proved require kept_others
   }
 }
 

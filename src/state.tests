@@ -1,13 +1,20 @@
 // These tests break each rule in `State.rules` on purpose. The mutations never do, so nothing else
-// would notice if a rule were weakened or removed.
+// would notice if a rule were weakened or removed. Each names the rule that it expects to break,
+// since another might refuse the same edit.
 import ../share/slot { Hours }
 
 const monday = time.Date { year: 2027, month: 3, day: 1 }
-const morning = Slot { date: monday, hours: Hours { opens: 600, closes: 780 } }
+const morning = on_monday(10, 13)
+const afternoon = on_monday(14, 17)
+
+fn on_monday(opens: time.Hour, closes: time.Hour) -> Slot {
+  Slot { date: monday, hours: Hours { opens: opens * 60, closes: closes * 60 } }
+}
 
 fn closing_time() -> Moment { monday.start_of_day() + 13h }
 
-// Ann, Bo and Cy are cleared for the desk, and Bo has signed for the morning.
+// Ann, Bo and Cy are cleared for the desk. Bo has signed for the morning, and the afternoon is
+// blank.
 fn sample_state() -> State {
   var sample = State {}
   for id in ["ann", "bo", "cy"] {
@@ -15,103 +22,117 @@ fn sample_state() -> State {
   }
 
   sample.sessions.insert(morning, bos_morning())
+  sample.sessions.insert(afternoon, Session { ends: closing_time() + 4h })
   sample
 }
 
-fn bos_morning() -> Session { Session { ends: closing_time() }.with_signature("bo", :desk) }
+fn blank_morning() -> Session { Session { ends: closing_time() } }
 
-// Returns whether the rules let `user_id` make this edit to the sample.
-fn is_allowed(
-  user_id: Str,
-  role: Int = 0,
-  early_by: Duration = 1h,
-  make_edit: fn(edit State),
-) -> Bool {
-  before = sample_state()
-  var after = copy before, tx = saved_state.fake_tx(user_id, closing_time() - early_by, role)
+fn bos_morning() -> Session { blank_morning().with_signature("bo", :desk) }
+
+const allowed = "allowed"
+
+// Returns the first rule that `who` would break by making this edit to the sample. The librarian is
+// "lib".
+fn verdict(who: Str, early_by: Duration = 1h, make_edit: fn(edit State)) -> Text {
+  (before, role) = (sample_state(), if who == "lib" { Role.librarian } else { Role.volunteer })
+  var after = copy before, tx = saved_state.fake_tx(who, closing_time() - early_by, role.rank())
   make_edit(edit after)
   saved_state.run_rules(before, after, edit tx)
-  tx.broken_rule is none
+  tx.broken_rule.map(broken => Text(broken.text())) else allowed
 }
 
-const librarian = Role.librarian.rank()
+fn on_writing(who: Str, session: Session) -> Text {
+  verdict(who, current => current.sessions.put(morning, session))
+}
 
 test "only the librarian edits someone else's details" {
-  details = Contact { name: "Ann" }
-  expect is_allowed("ann", current => current.put_contact("ann", details))
-  expect not is_allowed("bo", current => current.put_contact("ann", details))
-  expect is_allowed("lib", librarian, current => current.put_contact("ann", details))
+  (who, expected) = each(
+    ("ann", allowed),
+    ("lib", allowed),
+    ("bo", "only the librarian edits someone else's details"),
+  )
+  expect verdict(who, current => current.put_contact("ann", Contact { name: "Ann" })) == expected
 }
 
 test "only the librarian clears people" {
+  (who, expected) = each(("lib", allowed), ("ann", "only the librarian clears people"))
   keyholder = Volunteer { cleared_for: [:desk, :keyholder] }
-  expect not is_allowed("ann", current => current.volunteers.put("ann", keyholder))
-  expect is_allowed("lib", librarian, current => current.volunteers.put("ann", keyholder))
+  expect verdict(who, current => current.volunteers.put("ann", keyholder)) == expected
 }
 
 test "only the librarian sets the timetable and counts the books" {
-  (who, role) = each(("lib", librarian), ("ann", 0))
-  edited = each(
-    Session { ..bos_morning(), reserved_books: 3 },
-    Session { ..bos_morning(), called_off: "Snow" },
-  )
-  expect is_allowed(who, role, current => current.sessions.put(morning, edited)) == (who == "lib")
-  expect is_allowed(who, role, current => current.sessions.remove(morning)) == (who == "lib")
-  expect is_allowed(who, role, current => current.door_notices.put(monday, [])) == (who == "lib")
-  expect is_allowed(who, role, current => current.usual_week.clear()) == (who == "lib")
-  expect is_allowed(who, role, current => current.sheets.put(monday, closing_time()))
-    == (who == "lib")
+  (who, expected) =
+    each(("lib", allowed), ("ann", "only the librarian sets the timetable and counts the books"))
+  expect on_writing(who, Session { ..bos_morning(), reserved_books: 3 }) == expected
+  expect on_writing(who, Session { ..bos_morning(), called_off: "Snow" }) == expected
+  expect verdict(who, current => current.sessions.remove(afternoon)) == expected
+  expect verdict(who, current => current.door_notices.put(monday, [])) == expected
+  expect verdict(who, current => current.usual_week.clear()) == expected
+  expect verdict(who, current => current.sheets.put(monday, closing_time())) == expected
 }
 
 test "a session that has ended never changes, and none is added afterwards" {
-  expect not is_allowed("lib", librarian, early_by: 0s, current => current.sessions.remove(morning))
+  rule = "a session that has ended never changes"
+  expect verdict("lib", early_by: 0s, current => current.sessions.remove(morning)) == rule
+  expect verdict("bo", early_by: 0s, current => current.sessions.put(morning, blank_morning()))
+    == rule
   earlier = Session { ends: closing_time() - 2h }
-  expect not is_allowed(
-    "lib",
-    librarian,
-    current => current.sessions.put(
-      Slot { date: monday, hours: Hours { opens: 540, closes: 660 } },
-      earlier,
-    ),
-  )
+  expect verdict("lib", current => current.sessions.put(on_monday(9, 11), earlier)) == rule
 }
 
 test "a session ends when its hours say, and not even the librarian moves that" {
-  (evening, ends) = (hours_on_monday(18, 20), monday.start_of_day() + each(18h, 20h, 21h))
-  expect is_allowed("lib", librarian, current => current.sessions.put(evening, Session { ends }))
-    == (ends == monday.start_of_day() + 20h)
+  rule = "a session ends when its hours say"
+  (hours, expected) = each((18h, rule), (20h, allowed), (21h, rule))
+  evening = Session { ends: monday.start_of_day() + hours }
+  expect verdict("lib", current => current.sessions.put(on_monday(18, 20), evening)) == expected
 
   overrunning = Session { ..bos_morning(), ends: closing_time() + 1h }
-  expect not may_write("ann", 0, overrunning) and not may_write("lib", librarian, overrunning)
-}
-
-fn hours_on_monday(opens: time.Hour, closes: time.Hour) -> Slot {
-  Slot { date: monday, hours: Hours { opens: opens * 60, closes: closes * 60 } }
-}
-
-fn may_write(user_id: Str, role: Int, session: Session) -> Bool {
-  is_allowed(user_id, role, current => current.sessions.put(morning, session))
+  expect on_writing("lib", overrunning) == rule
+  expect on_writing("ann", overrunning)
+    == "only the librarian sets the timetable and counts the books"
 }
 
 test "a volunteer writes and removes only their own name" {
-  (with_ann, blank) = (bos_morning().with_signature("ann", :desk), Session { ends: closing_time() })
-  expect may_write("ann", 0, with_ann) and not may_write("bo", 0, with_ann)
-  expect may_write("bo", 0, blank) and not may_write("ann", 0, blank)
-  expect may_write("lib", librarian, with_ann) and may_write("lib", librarian, blank)
+  rule = "a volunteer writes and removes only their own name"
+  (with_ann, blank) = (bos_morning().with_signature("ann", :desk), blank_morning())
+  expect ["ann", "bo", "lib"].map(who => on_writing(who, with_ann)) == [allowed, rule, allowed]
+  expect ["ann", "bo", "lib"].map(who => on_writing(who, blank)) == [rule, allowed, allowed]
+}
+
+test "not even the librarian loses a name in passing" {
+  rule = "names come and go one at a time, and stay through any other change to a session"
+  edited = each(
+    blank_morning().with_signature("ann", :desk),
+    Session { ..blank_morning(), called_off: "Snow" },
+    Session { ..blank_morning(), reserved_books: 3 },
+  )
+  expect on_writing("lib", edited) == rule
+  expect verdict("lib", current => current.sessions.remove(morning)) == rule
+
+  // A line that goes with its role doesn't count.
+  with_role = verdict("lib", current => {
+    current.volunteers.put("bo", Volunteer {})
+    current.sessions.put(morning, edited)
+  })
+
+  expect with_role == allowed
 }
 
 test "nobody takes a role that they aren't cleared for, even from the librarian" {
   (id, duty) = each(("ann", Duty.keyholder), ("bo", Duty.trainee), ("stranger", Duty.desk))
-  expect not may_write("lib", librarian, bos_morning().with_signature(id, duty))
+  expect on_writing("lib", bos_morning().with_signature(id, duty))
+    == "nobody takes a role that they aren't cleared for"
 }
 
 test "nobody signs for a role whose lines are full" {
   crowded = bos_morning().with_signature("ann", :desk).with_signature("cy", :desk)
-  expect not may_write("lib", librarian, crowded)
+  expect on_writing("lib", crowded) == "nobody signs for a role whose lines are full"
 }
 
 test "nobody keeps a coming line in a role that they've lost" {
-  expect not is_allowed("lib", librarian, current => current.volunteers.put("bo", Volunteer {}))
-  expect not is_allowed("lib", librarian, current => current.volunteers.remove("bo"))
-  expect is_allowed("lib", librarian, early_by: 0s, current => current.volunteers.remove("bo"))
+  rule = "nobody keeps a coming line in a role that they've lost"
+  expect verdict("lib", current => current.volunteers.put("bo", Volunteer {})) == rule
+  expect verdict("lib", current => current.volunteers.remove("bo")) == rule
+  expect verdict("lib", early_by: 0s, current => current.volunteers.remove("bo")) == allowed
 }
