@@ -3,6 +3,7 @@ import calls
 import server/backend { User }
 import server/private_rows
 import ../share/slot { Slot }
+import ./invariants
 import ./roles
 import ./session { Session }
 import ./state { Contact, State }
@@ -32,6 +33,14 @@ pub fn Viewer.may_remove(self, name_id: Str) -> Bool { name_id == @id or @is_lib
 pub fn name_of(db: State, _viewer: Viewer, id: Str) -> Text {
   stored = db.contacts.get(id) else panic("everyone on the roster has a contact")
   stored.read(private_rows.read_as(id))?.name else panic("a contact is saved under its owner's id")
+}
+
+// Proves that no name on a line can reach either of those panics. Nothing calls it.
+pub fn finds_each_signer(db: State, viewer: Viewer, slot: Slot, id: Str) -> Text {
+  proved require invariants.knows_everyone(db) and db.line_of(id, slot) is not none
+  claim never panics
+
+  name_of(db, viewer, id)
 }
 
 // Someone's name and phone number, which are for them and the librarian.

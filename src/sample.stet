@@ -7,6 +7,7 @@ import ../share/duty { Duty }
 import ../share/slot { Slot }
 import ./branch_time
 import ./clearances
+import ./invariants
 import ./rules
 import ./session { BookCount, Session }
 import ./signing
@@ -66,12 +67,15 @@ export mutation load(_: Staff, edit db: State, edit tx: Tx) {
 }
 
 fn add_villagers(edit db: State) {
+  claim if invariants.knows_everyone(old db) { invariants.knows_everyone(db) }
   claim identical(db.sessions, old db.sessions)
   claim every id: Text {
     (old db).volunteers.row(id) is none or db.volunteers.row(id) == (old db).volunteers.row(id)
   }
 
   for position, villager in villagers {
+    invariant if invariants.knows_everyone(old db) { invariants.knows_everyone(db) }
+
     id = id_for(position)
     if db.volunteers.has(id) { continue }
     db.put_contact(id, Contact { name: villager.name, phone: "01632 960{100 + position * 37}" })
@@ -80,7 +84,7 @@ fn add_villagers(edit db: State) {
 }
 
 fn add_sheets(edit db: State, months: [time.YearMonth], now: Moment) {
-  claim identical(db.volunteers, old db.volunteers)
+  claim identical(db.volunteers, old db.volunteers) and identical(db.contacts, old db.contacts)
   claim rules.only_added(old db.sessions, db, now)
 
   for month in months { db.sheets.put(month.first_day(), now) }
@@ -134,14 +138,18 @@ export mutation remove(_: Staff, edit db: State, edit tx: Tx) {
 fn retire(edit db: State, now: Moment, ids: [Text]) {
   claim identical(db.sessions, old db.sessions)
   claim every id: Text {
-    if ids.has(id) {
-      db.cleared_for(id).is_empty()
-    } else {
-      identical(db.volunteers.row(id), (old db).volunteers.row(id))
-    }
+    if ids.has(id) { is_retired(old db, db, now, id) } else { is_untouched(old db, db, id) }
   }
 
-  for id in ids {
+  for done, id in ids {
+    invariant every other: Text {
+      if ids[..done].has(other) {
+        is_retired(old db, db, now, other)
+      } else {
+        is_untouched(old db, db, other)
+      }
+    }
+
     // A session that's over never changes, so a villager who is on one is kept, as having left.
     if db.sessions.all().values().any(session => session.has_ended(now) and session.lines.has(id)) {
       db.volunteers.put(id, Volunteer { has_left: true })
@@ -152,8 +160,23 @@ fn retire(edit db: State, now: Moment, ids: [Text]) {
   }
 }
 
+spec fn is_retired(before: State, after: State, now: Moment, id: Str) -> Bool {
+  if any slot: Slot {
+    before.line_of(id, slot) is not none and not before.is_coming(slot, now)
+  } {
+    after.cleared_for(id).is_empty() and identical(after.contacts.row(id), before.contacts.row(id))
+  } else {
+    after.volunteers.row(id) is none and after.contacts.row(id) is none
+  }
+}
+
+spec fn is_untouched(before: State, after: State, id: Str) -> Bool {
+  identical(after.volunteers.row(id), before.volunteers.row(id))
+    and identical(after.contacts.row(id), before.contacts.row(id))
+}
+
 fn clear_invented_books(edit db: State, now: Moment) {
-  claim identical(db.volunteers, old db.volunteers)
+  claim identical(db.volunteers, old db.volunteers) and identical(db.contacts, old db.contacts)
   claim rules.only_recounted(old db.sessions, db.sessions, now)
 
   for slot in db.sessions.all().keys() {

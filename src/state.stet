@@ -7,6 +7,7 @@ import server/saved_state
 import server/store
 import ../share/duty { Duty }
 import ../share/slot { Slot }
+import ./invariants
 import ./news
 import ./roles
 import ./roles { Role }
@@ -136,6 +137,30 @@ pub State is saved_state.Stored {
       rules.one_name_at_a_time(before, after),
     )
     proved require kept_others
+
+    // This proves that every change keeps the invariants below.
+    if not tx.skips_proof {
+      proved require if invariants.knows_everyone(before) { invariants.knows_everyone(after) }
+    }
+  }
+
+  // These are true of the rows themselves, so a start also tests those that another release saved.
+  fn invariants(before: State, after: State, edit checks: saved_state.Checks) {
+    checks.guard_rule(
+      "a contact is saved under its owner's id",
+      invariants.contacts_are_filed(before, after),
+    )
+    checks.guard_rule(
+      "every volunteer and every name on a line has a contact",
+      invariants.names_have_contacts(before, after),
+    )
+    checks.guard_rule(
+      "a contact that's in use isn't removed",
+      invariants.used_contacts_stay(before, after),
+    )
+    proved require if invariants.knows_everyone(before) and checks.have_passed() {
+      invariants.knows_everyone(after)
+    }
   }
 }
 

@@ -18,6 +18,7 @@ fn closing_time() -> Moment { monday.start_of_day() + 13h }
 fn sample_state() -> State {
   var sample = State {}
   for id in ["ann", "bo", "cy"] {
+    sample.put_contact(id, Contact { name: id })
     sample.volunteers.put(id, Volunteer { cleared_for: [:desk] })
   }
 
@@ -135,4 +136,24 @@ test "nobody keeps a coming line in a role that they've lost" {
   expect verdict("lib", current => current.volunteers.put("bo", Volunteer {})) == rule
   expect verdict("lib", current => current.volunteers.remove("bo")) == rule
   expect verdict("lib", early_by: 0s, current => current.volunteers.remove("bo")) == allowed
+}
+
+test "everyone who is cleared or has a line has a contact, which is saved under their id" {
+  expect verdict("lib", current => current.volunteers.put("stranger", Volunteer {}))
+    == "every volunteer and every name on a line has a contact"
+  expect verdict("lib", current => current.contacts.put("ann", Private("bo", Contact {
+    name: "Bo",
+  }))) == "a contact is saved under its owner's id"
+
+  rule = "a contact that's in use isn't removed"
+  expect verdict("lib", current => current.contacts.remove("ann")) == rule
+
+  // Bo's name is on a session that's over, where it has to stay.
+  (id, expected) = each(("ann", allowed), ("bo", rule))
+  forgetting = verdict("lib", early_by: 0s, current => {
+    current.volunteers.remove(id)
+    current.contacts.remove(id)
+  })
+
+  expect forgetting == expected
 }

@@ -26,7 +26,7 @@ export mutation put_up(_: Staff, edit db: State, edit tx: Tx, month: time.YearMo
 // Leaves a sheet that's already up as it is, so that a second press can't bring back a session
 // which was removed.
 fn rule_sheet(edit db: State, month: time.YearMonth, now: Moment) {
-  claim identical(db.volunteers, old db.volunteers)
+  claim identical(db.volunteers, old db.volunteers) and identical(db.contacts, old db.contacts)
   claim rules.only_added(old db.sessions, db, now)
 
   if db.is_up(month) { return }
