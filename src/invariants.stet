@@ -46,4 +46,34 @@ pub inline fn used_contacts_stay(before: State, after: State) -> Bool {
   })
 }
 
-pub proof fn new_state_is_valid() { claim knows_everyone(State {}) }
+// Otherwise someone could be counted on in two sessions at once.
+pub spec fn has_no_overlap(db: State) -> Bool {
+  every slot: Slot {
+    if db.is_going_ahead(slot) { db.has_room_for(slot) }
+  }
+}
+
+pub inline fn sessions_are_apart(before: State, after: State) -> Bool {
+  // A start has no `before`, and its proof can't follow `clash_with` through `all_changes`.
+  if before.sessions.size() == 0 { return all_are_apart(after) }
+  after.sessions.all_changes(before.sessions, (slot, _, is_now) => {
+    session = is_now else return true
+    session.called_off is not none or after.clash_with(slot) is none
+  })
+}
+
+fn all_are_apart(db: State) -> Bool {
+  claim result == has_no_overlap(db)
+
+  slots = db.sessions.all().keys()
+  for done, slot in slots {
+    invariant every i in 0..done { not db.is_going_ahead(slots[i]) or db.has_room_for(slots[i]) }
+
+    session = db.sessions.get(slot) else continue
+    if session.called_off is none and db.clash_with(slot) is not none { return false }
+  }
+
+  true
+}
+
+pub proof fn new_state_is_valid() { claim knows_everyone(State {}) and has_no_overlap(State {}) }

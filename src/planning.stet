@@ -40,12 +40,9 @@ export mutation add(
   db.sessions.insert(slot, Session { ends })
 }
 
-// A session that's called off doesn't count, so that one with other hours can take its place.
 fn check_no_overlap(db: State, slot: Slot) {
-  for (other, session) in db.sessions_between(slot.date, slot.date) {
-    if other != slot and session.called_off is none and other.hours.overlaps(slot.hours) {
-      fail calls.invalid("That overlaps the session of {words.hours(other.hours)}.")
-    }
+  if db.clash_with(slot) is some(other) {
+    fail calls.invalid("That overlaps the session of {words.hours(other.hours)}.")
   }
 }
 

@@ -1,4 +1,5 @@
 import calls { Seen }
+import tasks
 import test_tabs { css, open_tab }
 import server/scenarios { TestClient, becomes_true, wait }
 import ./main { play }
@@ -122,5 +123,20 @@ test "other hours can replace a session that's called off, which then can't come
     expect librarian.send(Server.planning.put_back(tuesday)) fails e
       and e.message.contains("overlaps")
     expect row_for(librarian, tuesday).called_off == "Opening later"
+  })
+}
+
+test "of three overlapping sessions that are added at once, one goes on the sheet" with scenarios {
+  play(() => {
+    (librarian, sunday) = (put_up_march(), at(7, 10).date)
+    adding = [(9, 12), (10, 13), (11, 14)].map(
+      ((opens, closes)) => Server.planning.add(sunday, oclock(opens), oclock(closes))
+    )
+    simulate(only: [], () => {
+      replies = tasks.map_index(adding.size, i => librarian.post_call(adding[i]))
+      expect replies.count(reply => reply.contains("overlaps")) == 2
+      expect librarian.send(Server.roster.sheet(none)).rows.count(row => row.slot.date == sunday)
+        == 1
+    })
   })
 }

@@ -86,14 +86,16 @@ fn add_villagers(edit db: State) {
 fn add_sheets(edit db: State, months: [time.YearMonth], now: Moment) {
   claim identical(db.volunteers, old db.volunteers) and identical(db.contacts, old db.contacts)
   claim rules.only_added(old db.sessions, db, now)
+  claim if invariants.has_no_overlap(old db) { invariants.has_no_overlap(db) }
 
   for month in months { db.sheets.put(month.first_day(), now) }
   slots = months.flat_map(month => usual_week.slots_in(month, db.usual_week))
   for turn, slot in slots.filter(it => now < branch_time.end_of(it)) {
     invariant rules.only_added(old db.sessions, db, now)
+    invariant if invariants.has_no_overlap(old db) { invariants.has_no_overlap(db) }
 
     session = invented_session(db, slot, turn)
-    if not db.sessions.has(slot) and not session.has_ended(now) {
+    if not db.sessions.has(slot) and db.clash_with(slot) is none and not session.has_ended(now) {
       db.sessions.insert(slot, session)
     }
   }

@@ -141,6 +141,7 @@ pub State is saved_state.Stored {
     // This proves that every change keeps the invariants below.
     if not tx.skips_proof {
       proved require if invariants.knows_everyone(before) { invariants.knows_everyone(after) }
+      proved require if invariants.has_no_overlap(before) { invariants.has_no_overlap(after) }
     }
   }
 
@@ -160,6 +161,14 @@ pub State is saved_state.Stored {
     )
     proved require if invariants.knows_everyone(before) and checks.have_passed() {
       invariants.knows_everyone(after)
+    }
+
+    checks.guard_rule(
+      "sessions that are going ahead don't overlap",
+      invariants.sessions_are_apart(before, after),
+    )
+    proved require if invariants.has_no_overlap(before) and checks.have_passed() {
+      invariants.has_no_overlap(after)
     }
   }
 }
@@ -198,6 +207,30 @@ pub fn State.coming_sessions(self, now: Moment) -> List<(Slot, Session)> {
   }
 
   @sessions.all_by(it => it.ends).after(now.micros()).to_list().sorted_by(((slot, _)) => slot)
+}
+
+// Finds another session that's going ahead during these hours. One that's called off doesn't count,
+// so that other hours can take its place.
+pub fn State.clash_with(self, slot: Slot) -> Slot? {
+  claim (result is none) == @has_room_for(slot)
+
+  (other, _) = try @sessions_between(slot.date, slot.date).first_where(((other, session)) => {
+    other != slot and session.called_off is none and other.hours.overlaps(slot.hours)
+  })
+
+  other
+}
+
+pub spec fn State.has_room_for(self, slot: Slot) -> Bool {
+  every other: Slot {
+    if other != slot and other.date == slot.date and @is_going_ahead(other) {
+      other.hours.closes <= slot.hours.opens or slot.hours.closes <= other.hours.opens
+    }
+  }
+}
+
+pub spec fn State.is_going_ahead(self, slot: Slot) -> Bool {
+  @sessions.row(slot) is some(session) and session.called_off is none
 }
 
 pub spec fn State.is_coming(self, slot: Slot, now: Moment) -> Bool {

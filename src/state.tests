@@ -157,3 +157,13 @@ test "everyone who is cleared or has a line has a contact, which is saved under 
 
   expect forgetting == expected
 }
+
+test "sessions that are going ahead don't overlap, but can follow straight on" {
+  rule = "sessions that are going ahead don't overlap"
+  (opens, closes, expected) =
+    each((13, 14, allowed), (12, 14, rule), (13, 15, rule), (15, 16, rule), (13, 18, rule))
+  (slot, ends) = (on_monday(opens, closes), monday.start_of_day() + 1h * closes)
+  expect verdict("lib", current => current.sessions.put(slot, Session { ends })) == expected
+  expect verdict("lib", current => current.sessions.put(slot, Session { ends, called_off: "Snow" }))
+    == allowed
+}

@@ -5,6 +5,7 @@ import server/backend { Staff, Tx }
 import ../share/slot { Hours }
 import ../share/words
 import ./branch_time
+import ./invariants
 import ./rules
 import ./session { Session }
 import ./state { State }
@@ -28,14 +29,18 @@ export mutation put_up(_: Staff, edit db: State, edit tx: Tx, month: time.YearMo
 fn rule_sheet(edit db: State, month: time.YearMonth, now: Moment) {
   claim identical(db.volunteers, old db.volunteers) and identical(db.contacts, old db.contacts)
   claim rules.only_added(old db.sessions, db, now)
+  claim if invariants.has_no_overlap(old db) { invariants.has_no_overlap(db) }
 
   if db.is_up(month) { return }
   db.sheets.insert(month.first_day(), now)
   for slot in usual_week.slots_in(month, db.usual_week) {
     invariant rules.only_added(old db.sessions, db, now)
+    invariant if invariants.has_no_overlap(old db) { invariants.has_no_overlap(db) }
 
     ends = branch_time.end_of(slot)
-    if now < ends and not db.sessions.has(slot) { db.sessions.insert(slot, Session { ends }) }
+    if now < ends and not db.sessions.has(slot) and db.clash_with(slot) is none {
+      db.sessions.insert(slot, Session { ends })
+    }
   }
 }
 
