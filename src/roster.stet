@@ -40,6 +40,23 @@ pub data Sheet {
 
 // Gives this month's sheet unless another is asked for.
 export query sheet(user: User, db: State, now: Now, month: time.YearMonth?) -> Sheet {
+  claim succeeds == access.may_see_roster(db, user)
+  claim if succeeds {
+    result.month == (month else branch_time.today(now).year_month())
+      and every shown in result.rows {
+        db.sessions.row(shown.slot) is some(session) and shown.is_true_to(session, now)
+      }
+  }
+
+  // With the claim on `notice.week`, this has the notice agree with the stamps that people see.
+  claim if succeeds {
+    every slot: Slot {
+      if slot.date.year_month() == result.month and db.sessions.row(slot) is not none {
+        any shown in result.rows { shown.slot == slot }
+      }
+    }
+  }
+
   viewer = access.viewer(db, user)
   today = branch_time.today(now)
   shown = month else today.year_month()
@@ -71,7 +88,29 @@ export query mine(user: User, db: State, now: Now) -> Mine {
   }
 }
 
+spec fn Row.is_true_to(self, session: Session, now: Moment) -> Bool {
+  @is_open == session.is_open()
+    and @reserved_books == session.reserved_books
+    and @deciding_duty == (if now < session.ends { session.deciding_duty() } else { none })
+    and @signatures.size == session.lines.size
+    and every signature in @signatures { session.lines.get(signature.person_id) == signature.duty }
+}
+
 pub fn row(db: State, viewer: Viewer, now: Moment, slot: Slot, session: Session) -> Row {
+  claim result.slot == slot and result.is_true_to(session, now)
+
+  // The form offers a withdrawal to just those who may make it, with a warning that's true.
+  claim every signature in result.signatures {
+    if now < session.ends and (signature.person_id == viewer.id or viewer.is_librarian) {
+      signature.warning is some(warning)
+        and warning.slot == slot
+        and warning.person_id == signature.person_id
+        and warning.describes(session)
+    } else {
+      signature.warning is none
+    }
+  }
+
   has_ended = session.has_ended(now)
   Row {
     slot,

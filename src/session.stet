@@ -57,7 +57,15 @@ pub proof fn each_signature_counts(session: Session, newcomer: Text, duty: Duty)
   require not session.lines.has(newcomer)
   claim session.taken(duty) >= 0
   claim session.with_signature(newcomer, duty).taken(duty) == session.taken(duty) + 1
+  claim every other: Duty {
+    other == duty or session.with_signature(newcomer, duty).taken(other) == session.taken(other)
+  }
+
+  claim if session.lines.is_empty() { session.taken(duty) == 0 }
 }
+
+// They take their limits from one table too.
+claim Duty.keyholder.lines == 1 and Duty.desk.lines == 2 and Duty.trainee.lines == 1
 
 pub fn Session.with_signature(self, id: Str, duty: Duty) -> Session {
   var signed = copy self
