@@ -24,7 +24,7 @@ export query fortnight(staff: Staff, db: State, now: Now) -> Fortnight {
   today = branch_time.today(now)
   last_day = today.plus_days(13) else today
   coming = db.sessions_between(today, last_day).filter(((_, session)) => not session.has_ended(now))
-  rows = coming.map(((slot, session)) => roster.row(db, viewer, now, slot, session))
+  rows = roster.rows_for(db, viewer, now, coming)
   Fortnight {
     today,
     planned: rows.count(row => row.called_off is none),

@@ -4,6 +4,7 @@ import server/backend { Now, User }
 import server/private_rows
 import ../share/slot { Slot }
 import ./branch_time
+import ./session { Session }
 import ./state { State }
 
 pub data Closure { slot: Slot, reason: Text }
@@ -24,27 +25,39 @@ export query week(_user: User?, db: State, now: Now, day: time.Date?) -> Notice 
     result.open.has(slot) == (is_in_week(slot, result.monday) and db.is_stamped_open(slot))
   }
 
-  // Nothing is given as a closure but a session that's called off, with the librarian's reason.
-  claim succeeds and every closure in result.closures {
-    is_in_week(closure.slot, result.monday)
-      and db.sessions.row(closure.slot)?.called_off is some(reason)
-      and closure.reason == reason
-  }
+  // The rest says nothing of who has signed, or of the books.
+  claim succeeds and result.today == branch_time.today(now)
+  claim succeeds and are_closures(result.closures, db, result.monday)
+  claim succeeds
+    and result.has_sessions == any slot: Slot {
+      is_in_week(slot, result.monday) and db.sessions.row(slot) is not none
+    }
 
   claim never uses private_rows.read_as
 
   today = branch_time.today(now)
   monday = (day else today).monday()
-  sessions = db.sessions_between(monday, sunday_after(monday))
   Notice {
     today,
     monday,
     open: open_slots(db, monday),
-    closures: sessions.filter_map(((slot, session)) => {
-      some(Closure { slot, reason: try session.called_off })
-    }),
-    has_sessions: not sessions.is_empty(),
+    closures: closures(db, monday),
+    has_sessions: not sessions_in_week(db, monday).is_empty(),
   }
+}
+
+fn sessions_in_week(db: State, monday: time.Date) -> List<(Slot, Session)> {
+  claim every (slot, session) in result {
+    is_in_week(slot, monday) and identical(db.sessions.row(slot), some(session))
+  }
+
+  claim every slot: Slot {
+    if is_in_week(slot, monday) and db.sessions.row(slot) is not none {
+      any entry in result { entry.0 == slot }
+    }
+  }
+
+  db.sessions_between(monday, sunday_after(monday))
 }
 
 // This doesn't call `sunday_after`, or a slip there would change the claims along with the code.
@@ -60,8 +73,30 @@ pub fn open_slots(db: State, monday: time.Date) -> List<Slot> {
     result.has(slot) == (is_in_week(slot, monday) and db.is_stamped_open(slot))
   }
 
-  sessions = db.sessions_between(monday, sunday_after(monday))
-  sessions.filter(((_, session)) => session.is_open()).map(((slot, _)) => slot)
+  sessions_in_week(db, monday).filter(((_, session)) => session.is_open()).map(((slot, _)) => slot)
+}
+
+fn closures(db: State, monday: time.Date) -> List<Closure> {
+  claim are_closures(result, db, monday)
+
+  sessions_in_week(db, monday)
+    .filter_map(((slot, session)) => { some(Closure { slot, reason: try session.called_off }) })
+}
+
+// Whether these are just the week's sessions that are called off, each with the librarian's reason.
+spec fn are_closures(listed: [Closure], db: State, monday: time.Date) -> Bool {
+  (every closure in listed {
+    is_in_week(closure.slot, monday)
+      and db.sessions.row(closure.slot)?.called_off is some(reason)
+      and closure.reason == reason
+  })
+    and every slot: Slot {
+      if is_in_week(slot, monday)
+          and db.sessions.row(slot) is some(session)
+          and session.called_off is not none {
+        any closure in listed { closure.slot == slot }
+      }
+    }
 }
 
 pub type Opening = now(Slot) | later(Slot) | none_planned

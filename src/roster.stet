@@ -66,8 +66,7 @@ export query sheet(user: User, db: State, now: Now, month: time.YearMonth?) -> S
     is_up: db.is_up(shown),
     may_plan: viewer.is_librarian and timetable.may_put_up(shown, now),
     may_load_sample: viewer.is_librarian and sample.may_load(db),
-    rows: db.sessions_between(shown.first_day(), shown.last_day())
-      .map(((slot, session)) => row(db, viewer, now, slot, session)),
+    rows: rows_for(db, viewer, now, db.sessions_between(shown.first_day(), shown.last_day())),
   }
 }
 
@@ -77,7 +76,7 @@ pub data Mine { signed: List<Row>, could_open: List<Row> }
 export query mine(user: User, db: State, now: Now) -> Mine {
   viewer = access.viewer(db, user)
   today = branch_time.today(now)
-  rows = db.coming_sessions(now).map(((slot, session)) => row(db, viewer, now, slot, session))
+  rows = rows_for(db, viewer, now, db.coming_sessions(now))
   Mine {
     signed: rows.filter(it => it.signatures.any(signature => signature.is_mine)),
     could_open: rows.filter(it => {
@@ -86,6 +85,10 @@ export query mine(user: User, db: State, now: Now) -> Mine {
         and time.days_between(today, it.slot.date) < 28
     }),
   }
+}
+
+pub fn rows_for(db: State, viewer: Viewer, now: Moment, sessions: [(Slot, Session)]) -> List<Row> {
+  sessions.map(((slot, session)) => row(db, viewer, now, slot, session))
 }
 
 spec fn Row.is_true_to(self, session: Session, now: Moment) -> Bool {

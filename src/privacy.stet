@@ -1,0 +1,189 @@
+// Proves that a reply doesn't depend on what its caller may not see. Each function makes a call
+// twice, with different secrets, and compares the replies or the refusals. Nothing calls this code.
+import calls { Seen }
+import time
+import server/backend { Now, Tx, User }
+import ../share/duty { Duty }
+import ../share/slot { Slot }
+import ./access
+import ./account
+import ./notice
+import ./roles { Role }
+import ./roster
+import ./session { Session }
+import ./signing
+import ./state { Contact, Phone, State }
+import ./withdrawing
+import ./withdrawing { Warning }
+
+type Outcome<T, E> = replied(T) | refused(E)
+
+fn outcome<T, E>(call: fn() -> T fails E) -> Outcome<T, E> {
+  :replied(call() catch failure { return :refused(failure) })
+}
+
+// These two don't ask access.stet, or a mistake there would change the rule along with the code.
+fn may_know_phone(user: User, id: Str) -> Bool {
+  user.id == id or user.role >= Role.librarian.rank()
+}
+
+fn is_waiting(db: State, user: User) -> Bool {
+  user.role < Role.librarian.rank() and (db.volunteers.get(user.id)?.cleared_for.size else 0) == 0
+}
+
+// Someone who isn't cleared gets the same answer from the roster, whatever is saved.
+pub fn roster_is_hidden(
+  db: State,
+  other_db: State,
+  user: User,
+  now: Now,
+  month: time.YearMonth?,
+) -> ProofOnly<Bool> fails nothing {
+  claim result
+
+  if not is_waiting(db, user) or not is_waiting(other_db, user) { return proof_only(true) }
+  sheets = (
+    outcome(() => roster.sheet(user, db, now, month)),
+    outcome(() => roster.sheet(user, other_db, now, month)),
+  )
+  lists =
+    (outcome(() => roster.mine(user, db, now)), outcome(() => roster.mine(user, other_db, now)))
+  proof_only(identical(sheets.0, sheets.1) and identical(lists.0, lists.1))
+}
+
+// Nor can they find anything out by trying to sign or withdraw.
+pub fn refusals_hide_roster(
+  edit db: State,
+  edit other_db: State,
+  edit tx: Tx,
+  user: User,
+  slot: Slot,
+  duty: Duty,
+  told: Seen<Warning>,
+) -> ProofOnly<Bool> fails nothing {
+  claim result
+
+  if not is_waiting(db, user) or not is_waiting(other_db, user) { return proof_only(true) }
+  signed = outcome(() => signing.sign(user, edit db, edit tx, slot, duty))
+  other_signed = outcome(() => signing.sign(user, edit other_db, edit tx, slot, duty))
+  withdrawn = outcome(() => withdrawing.withdraw(user, edit db, edit tx, told))
+  other_withdrawn = outcome(() => withdrawing.withdraw(user, edit other_db, edit tx, told))
+  proof_only(identical(signed, other_signed) and identical(withdrawn, other_withdrawn))
+}
+
+// Someone else's phone number makes no difference to a volunteer's sheet.
+pub fn sheet_hides_phone(
+  edit db: State,
+  user: User,
+  now: Now,
+  month: time.YearMonth?,
+  id: Str,
+  contact: Contact,
+  other_phone: Phone,
+) -> ProofOnly<Bool> fails nothing {
+  claim result
+
+  if may_know_phone(user, id) { return proof_only(true) }
+  db.put_contact(id, contact)
+  before = outcome(() => roster.sheet(user, db, now, month))
+  spec first_db = db
+  db.put_contact(id, Contact { ..contact, phone: other_phone })
+  after = outcome(() => roster.sheet(user, db, now, month))
+  if before is :replied(sheet) and outcome(() => access.viewer(db, user)) is :replied(viewer) {
+    sessions = db.sessions_between(sheet.month.first_day(), sheet.month.last_day())
+    proof same_rows(first_db, db, viewer, now, sessions)
+  }
+
+  proof_only(identical(before, after))
+}
+
+// Nor to the list of their own sessions.
+pub fn own_list_hides_phone(
+  edit db: State,
+  user: User,
+  now: Now,
+  id: Str,
+  contact: Contact,
+  other_phone: Phone,
+) -> ProofOnly<Bool> fails nothing {
+  claim result
+
+  if may_know_phone(user, id) { return proof_only(true) }
+  db.put_contact(id, contact)
+  before = outcome(() => roster.mine(user, db, now))
+  spec first_db = db
+  db.put_contact(id, Contact { ..contact, phone: other_phone })
+  after = outcome(() => roster.mine(user, db, now))
+  if before is :replied(_) and outcome(() => access.viewer(db, user)) is :replied(viewer) {
+    sessions = db.coming_sessions(now)
+    proof same_rows(first_db, db, viewer, now, sessions)
+  }
+
+  proof_only(identical(before, after))
+}
+
+// Nor to their account.
+pub fn account_hides_phone(
+  edit db: State,
+  user: User,
+  id: Str,
+  contact: Contact,
+  other_phone: Phone,
+) -> ProofOnly<Bool> fails nothing {
+  claim result
+
+  if may_know_phone(user, id) { return proof_only(true) }
+  db.put_contact(id, contact)
+  before = outcome(() => account.me(user, db))
+  db.put_contact(id, Contact { ..contact, phone: other_phone })
+  after = outcome(() => account.me(user, db))
+  proof_only(identical(before, after))
+}
+
+// ## For the proofs
+// The prover can't compare two lists of rows by itself, since each row has a list of names.
+
+spec fn have_same_names(db: State, other_db: State, viewer: access.Viewer) -> Bool {
+  identical(other_db, State { ..db, contacts: other_db.contacts }) and every id: Text {
+    if access.name_of(db, viewer, id) returns name {
+      if access.name_of(other_db, viewer, id) returns other_name { name == other_name }
+    }
+  }
+}
+
+proof fn same_row(
+  db: State,
+  other_db: State,
+  viewer: access.Viewer,
+  now: Moment,
+  slot: Slot,
+  session: Session,
+) {
+  require have_same_names(db, other_db, viewer)
+  claim if roster.row(db, viewer, now, slot, session) returns first {
+    if roster.row(other_db, viewer, now, slot, session) returns second { identical(first, second) }
+  }
+}
+
+proof fn same_rows(
+  db: State,
+  other_db: State,
+  viewer: access.Viewer,
+  now: Moment,
+  sessions: [(Slot, Session)],
+) {
+  require have_same_names(db, other_db, viewer)
+  claim if roster.rows_for(db, viewer, now, sessions) returns first {
+    if roster.rows_for(other_db, viewer, now, sessions) returns second { identical(first, second) }
+  }
+
+  prove every (slot, session) in sessions {
+    if roster.row(db, viewer, now, slot, session) returns first {
+      if roster.row(other_db, viewer, now, slot, session) returns second {
+        identical(first, second)
+      }
+    }
+  } by {
+    same_row(db, other_db, viewer, now, slot, session)
+  }
+}
