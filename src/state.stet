@@ -84,7 +84,9 @@ pub State is saved_state.Stored {
     is_librarian = roles.is_librarian(tx.role)
 
     own_contact = contacts.all_changes(before.contacts, (id, _, _) => id == tx.user_id)
-    tx.guard_rule("only the librarian edits someone else's details", is_librarian or own_contact)
+    kept_contacts =
+      tx.keeps_rule("only the librarian edits someone else's details", is_librarian or own_contact)
+    proved require kept_contacts
 
     kept_clearances = tx.keeps_rule(
       "only the librarian clears people",
