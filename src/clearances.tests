@@ -1,3 +1,4 @@
+import tasks
 import test_tabs { css }
 import server/scenarios { wait }
 import ./account { signed_in }
@@ -67,6 +68,28 @@ test "a line that's signed after the librarian has looked isn't taken off unseen
     expect librarian.send(Server.clearances.mark_left(id, told)) fails e
       and e.code == "changed_elsewhere"
     expect names_on(kit, tuesday) == ["Kit"]
+  })
+}
+
+test "if someone signs just as their key is taken back, only one of the two goes through"
+    with scenarios {
+  play(() => {
+    (librarian, (kit, id)) = (put_up_march(), invited("Kit", [:keyholder]))
+    simulate(only: [], () => {
+      replies = tasks.map_index(2, i => {
+        if i == 0 {
+          return kit.post_call(Server.signing.sign(tuesday, :keyholder))
+        }
+
+        librarian.post_call(Server.clearances.revoke(id, :keyholder, Seen.of([])))
+      })
+
+      has_signed = replies[0].status() == 200
+      expect replies[0].contains("cleared") == not has_signed
+      expect replies[1].contains("read this again") == has_signed
+      expect names_on(librarian, tuesday).has("Kit") == has_signed
+      expect kit.send(Server.account.me())?.may_see_roster == has_signed
+    })
   })
 }
 

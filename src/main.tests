@@ -1,15 +1,16 @@
 // Scenes run the real main on a simulated network, disk and clock.
-import calls { Seen }
-import server/scenarios { TestClient, anonymous }
+import calls { Edit, Seen }
+import server/scenarios { TestClient, anonymous, wait }
 import ../share/duty { Duty }
+import ../share/slot { Slot }
 import ./account { joined }  // so that stet eval has it
 import ./people { invited }
 import ./roster { put_up_march }
-import ./signing { names_on, row_for, tuesday }
+import ./signing { at, tuesday }
 import ./withdrawing { own_warning }
-import ./notice
+import ./notice { Opening }
 import ./clearances
-import ./planning
+import ./planning { BookCount }
 
 // Starts the server and runs a scene. Put any settings that the server needs here, as in "LIMIT=5".
 pub fn play(scene: fn()) {
@@ -28,19 +29,33 @@ pub fn play(scene: fn()) {
 
 type Who = Int where 0 <= it < 4
 
+type Day = tuesday | wednesday
+
+fn Day.slot(self) -> Slot {
+  if self is :tuesday { tuesday } else { at(3, 10) }
+}
+
 type Step =
-  | sign(Who, Duty)
-  | withdraw(Who)
+  | sign(Day, Who, Duty)
+  | withdraw(Day, Who)
   | clear(Who, Duty)
   | revoke(Who, Duty)
-  | call_off
-  | put_back
+  | call_off(Day)
+  | put_back(Day)
+  | reserve_a_book(Day)
+  | let_tuesday_end
 
 // One session, as the librarian might keep it on the back of an envelope.
 type Envelope {
   names: List<(Who, Duty)> = [],
-  uncleared: List<(Who, Duty)> = [],
+  books: Int = 0,
   is_called_off: Bool = false,
+  is_over: Bool = false,
+}
+
+type Model {
+  envelopes: List<Envelope> = [Envelope {}, Envelope {}],  // by Day
+  uncleared: List<(Who, Duty)> = [],
 }
 
 fn Envelope.count(self, duty: Duty) -> Int { @names.count(name => name.1 == duty) }
@@ -51,66 +66,121 @@ fn Envelope.is_open(self) -> Bool {
 
 fn Envelope.accepts(self, who: Who, duty: Duty) -> Bool {
   not @is_called_off
-    and not @uncleared.has((who, duty))
+    and not @is_over
     and not @names.any(name => name.0 == who)
     and @count(duty) < (if duty is :desk { 2 } else { 1 })
 }
 
+fn Envelope.would_open(self, duty: Duty) -> Bool {
+  not @is_over and not @is_open() and Envelope { ..self, names: @names + [(0, duty)] }.is_open()
+}
+
+// Returns what someone should have been told: whether that closed the library, and the books due.
+fn Envelope.cross_out(edit self, who: Who) -> (Bool, Int) {
+  was_open = @is_open()
+  @names.retain(name => name.0 != who)
+  (was_open and not @is_open(), @books)
+}
+
 test "whatever people do, the roster, its warnings and the notice agree with a plain model" (
-  rounds: [(Who, Duty, Step); 16],
+  rounds: [([(Who, Duty); 2], Step); 16],
 ) with scenarios {
   set_time_limit(5m)
   play(() => {
     librarian = put_up_march()
     people = List.filled_by(4, who => invited("v{who}", Duty.all))
-    var envelope = Envelope {}
-
-    // Every other step is a signature, or the session would seldom be open.
-    for step in rounds.flat_map(((who, duty, other)) => [Step.sign(who, duty), other]) {
-      take_step(edit envelope, librarian, people, step)
-      expect names_on(librarian, tuesday) == envelope.names.map(name => "v{name.0}")
-      expect row_for(librarian, tuesday).is_open == envelope.is_open()
-      expect anonymous().send(Server.notice.week(none)).open.has(tuesday) == envelope.is_open()
+    var model = Model {}
+    for (signers, other) in rounds {
+      // Each round has a signature for each session, or they would seldom be open.
+      signatures = Day.all.map(day => Step.sign(day, signers[Int(day)].0, signers[Int(day)].1))
+      for step in signatures + [other] {
+        take_step(edit model, librarian, people, step)
+        compare(model, librarian)
+      }
     }
   })
 }
 
-fn take_step(
-  edit envelope: Envelope,
-  librarian: TestClient,
-  people: [(TestClient, Text)],
-  step: Step,
-) {
+fn compare(model: Model, librarian: TestClient) {
+  rows = librarian.send(Server.roster.sheet(none)).rows
+  for day in Day.all {
+    envelope = model.envelopes[Int(day)]
+    row = rows.first_where(it => it.slot == day.slot()) else panic("that isn't on the sheet")
+    expect row.signatures.map(it => (it.name, it.duty))
+      == envelope.names.map(((who, duty)) => ("v{who}", duty))
+    expect row.is_open == envelope.is_open()
+    expect row.deciding_duty == Duty.all.first_where(duty => envelope.would_open(duty))
+  }
+
+  open = Day.all.filter(day => model.envelopes[Int(day)].is_open())
+  expect anonymous().send(Server.notice.week(none)).open == open.map(day => day.slot())
+  next = open.first_where(day => not model.envelopes[Int(day)].is_over)
+  expect anonymous().send(Server.notice.next_opening())
+    == (next.map(day => Opening.later(day.slot())) else :none_planned)
+}
+
+fn take_step(edit model: Model, librarian: TestClient, people: [(TestClient, Text)], step: Step) {
   match step {
-    :sign(who, duty) => {
-      is_accepted = people[who].0.post_call(Server.signing.sign(tuesday, duty)).status() == 200
-      expect is_accepted == envelope.accepts(who, duty)
+    :sign(day, who, duty) => {
+      is_cleared = not model.uncleared.has((who, duty))
+      edit envelope = model.envelopes[Int(day)]
+      is_accepted = people[who].0.post_call(Server.signing.sign(day.slot(), duty)).status() == 200
+      expect is_accepted == (is_cleared and envelope.accepts(who, duty))
       if is_accepted { envelope.names.push((who, duty)) }
     }
-    :withdraw(who) => {
-      if not envelope.names.any(name => name.0 == who) { return }
-      (told, was_open) = (own_warning(people[who].0, tuesday), envelope.is_open())
+    :withdraw(day, who) => {
+      edit envelope = model.envelopes[Int(day)]
+      if envelope.is_over or not envelope.names.any(name => name.0 == who) { return }
+      told = own_warning(people[who].0, day.slot())
       people[who].0.send(Server.withdrawing.withdraw(Seen.of(told)))
-      envelope.names.retain(name => name.0 != who)
-      expect told.closes_library == (was_open and not envelope.is_open())
+      truth = envelope.cross_out(who)
+      expect (told.closes_library, told.reserved_books) == truth
     }
     :clear(who, duty) => {
       librarian.send(Server.clearances.clear(people[who].1, duty))
-      envelope.uncleared.retain(lost => lost != (who, duty))
+      model.uncleared.retain(lost => lost != (who, duty))
     }
     :revoke(who, duty) => {
       told = librarian.send(Server.clearances.at_stake(people[who].1, duty))
       librarian.send(Server.clearances.revoke(people[who].1, duty, Seen.of(told)))
-      envelope.uncleared.push((who, duty))
-      envelope.names.retain(name => name != (who, duty))
+      model.uncleared.push((who, duty))
+      var lost = List<(Slot, (Bool, Int))>()
+      for day in Day.all {
+        edit envelope = model.envelopes[Int(day)]
+        if not envelope.is_over and envelope.names.has((who, duty)) {
+          lost.push((day.slot(), envelope.cross_out(who)))
+        }
+      }
+
+      expect told.map(it => (it.slot, (it.closes_library, it.reserved_books))) == lost
     }
-    :call_off => {
-      librarian.send(Server.planning.call_off(tuesday, "Snow"))
-      envelope.is_called_off = true
+    :call_off(day) => {
+      edit envelope = model.envelopes[Int(day)]
+      reply = librarian.post_call(Server.planning.call_off(day.slot(), "Snow"))
+      expect reply.contains("is over") == envelope.is_over
+      if not envelope.is_over { envelope.is_called_off = true }
     }
-    :put_back => {
-      librarian.send(Server.planning.put_back(tuesday))
-      envelope.is_called_off = false
+    :put_back(day) => {
+      edit envelope = model.envelopes[Int(day)]
+      reply = librarian.post_call(Server.planning.put_back(day.slot()))
+      expect reply.contains("is over") == envelope.is_over
+      if not envelope.is_over { envelope.is_called_off = false }
+    }
+    :reserve_a_book(day) => {
+      edit envelope = model.envelopes[Int(day)]
+      if envelope.is_over { return }
+      _ = librarian.send(
+        Server.planning.set_books(
+          day.slot(),
+          Edit.of(BookCount(envelope.books), BookCount(envelope.books + 1)),
+        )
+      )
+      envelope.books += 1
+    }
+    :let_tuesday_end => {
+      edit envelope = model.envelopes[Int(Day.tuesday)]
+      if not envelope.is_over { wait(28h) }
+      envelope.is_over = true
     }
   }
 }
