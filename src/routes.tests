@@ -2,13 +2,13 @@
 // later.
 import calls { Edit, Seen }
 import server/access_test { Customer }
-import server/scenarios { anonymous }
+import server/scenarios { TestClient, anonymous }
 import server/two_worlds
 import ../share/duty { Duty }
 import ./account { joined, signed_in }
 import ./main { play }
 import ./people { invited }
-import ./planning { reserve }
+import ./planning { oclock, reserve }
 import ./roster { put_up_march }
 import ./signing { at, signed_up, tuesday }
 
@@ -26,13 +26,14 @@ test "each route keeps volunteers apart, and out of the librarian's work" with s
 test "only the librarian can tell a volunteer's phone number or email address" with scenarios {
   set_time_limit(5m)
   two_worlds.run(play, worlds => {
-    (librarian, (bo, _)) = (signed_in("librarian"), invited("bo", [:desk]))
+    (librarian, (bo, bo_id)) = (signed_in("librarian"), invited("bo", [:desk]))
     _ = worlds.secretly_either(
       owner: librarian,
       outsiders: [bo, anonymous()],
       () => librarian.post_call(Server.people.add("Ann", "01632 960111", "ann@example.com")),
       () => librarian.post_call(Server.people.add("Ann", "01632 960222", "amy@example.com")),
     )
+    try_librarians_writes([bo, anonymous()], bo_id)
   })
 }
 
@@ -42,7 +43,8 @@ test "neither the public nor someone who is waiting can tell who has signed, or 
   two_worlds.run(play, worlds => {
     librarian = put_up_march()
     _ = signed_up("Dee", :desk, [tuesday])
-    ((kit, _), (kay, _)) = (invited("Kit", [:keyholder]), invited("Kay", [:keyholder]))
+    ((kit, kit_id), (kay, _)) = (invited("Kit", [:keyholder]), invited("Kay", [:keyholder]))
+    (_, tam_id) = invited("Tam", [:trainee])
     (stranger, signing_up) = (joined("mal"), Server.signing.sign(tuesday, :keyholder))
     _ = worlds.secretly_either(
       owner: librarian,
@@ -50,10 +52,29 @@ test "neither the public nor someone who is waiting can tell who has signed, or 
       () => kit.post_call(signing_up),
       () => {
         reserve(librarian, tuesday, 7)
+        _ = librarian.send(Server.ringing.write_in(tuesday, :trainee, tam_id))
+        _ = kay.send(Server.signing.sign(at(2, 14), :keyholder))
         kay.post_call(signing_up)
       },
     )
+    try_librarians_writes([stranger, anonymous()], kit_id)
   })
+}
+
+// two_worlds can't make up arguments that these would accept.
+fn try_librarians_writes(outsiders: [TestClient], id: Text) {
+  for outsider in outsiders {
+    replies = [
+      outsider.post_call(Server.clearances.revoke(id, :keyholder, Seen.of([]))),
+      outsider.post_call(Server.clearances.mark_left(id, Seen.of([]))),
+      outsider.post_call(Server.planning.add(tuesday.date, oclock(18), oclock(20))),
+      outsider.post_call(Server.planning.remove(at(2, 14))),
+      outsider.post_call(Server.ringing.write_in(tuesday, :keyholder, id)),
+      outsider.post_call(Server.sample.load()),
+      outsider.post_call(Server.timetable.add_usual(7, oclock(10), oclock(12))),
+    ]
+    expect replies.all(reply => reply.status() is 401 | 403)
+  }
 }
 
 const for_the_librarian = """
@@ -75,6 +96,9 @@ fn set_up_users(name: Str) -> Customer {
 
   librarian.send(Server.clearances.mark_left(spare_id, Seen.of([])))
   user = signed_up(name, :desk, [slot])
+  trainee_id = librarian.send(Server.people.add("trainee-{name}", "", none))
+  librarian.send(Server.clearances.clear(trainee_id, :trainee))
+  _ = librarian.send(Server.ringing.write_in(slot, :trainee, trainee_id))
   Customer {
     people: [user],
     staff: [copy librarian],
