@@ -2,6 +2,7 @@
 //
 // Nothing here sets a password or an address, since whoever can do that can sign in as anyone.
 // People choose their own passwords, by a link that's mailed to them.
+import calls
 import server/backend { After, Staff, Tx, User }
 import server/members
 import server/password_reset
@@ -80,6 +81,10 @@ Newcomer is backend.Change {
 }
 
 // Nobody can change their own role, so a librarian is always left.
-export mutation set_role(staff: Staff, edit _db: State, edit tx: Tx, id: Text, role: Role) {
+export mutation set_role(staff: Staff, edit db: State, edit tx: Tx, id: Text, role: Role) {
+  if role is :librarian and db.volunteers.get(id)?.has_left == true {
+    fail calls.invalid("They've left, so welcome them back first.")
+  }
+
   members.set_role(edit tx, id, role.rank(), members.as_staff(staff), database)
 }

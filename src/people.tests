@@ -83,6 +83,17 @@ test "a librarian can appoint another and be removed by them, but not remove the
   })
 }
 
+test "someone who has just left can't be made a librarian, and so come back as one" with scenarios {
+  play(() => {
+    (librarian, (_, id)) = (signed_in("librarian"), invited("ann", [:desk]))
+    librarian.send(Server.clearances.mark_left(id, Seen.of([])))
+    appointing = librarian.post_call(Server.people.set_role(id, :librarian))
+    librarian.send(Server.clearances.welcome_back(id))
+    expect signed_in("ann").send(Server.account.me())?.is_librarian == false
+    expect appointing.contains("welcome them back first")
+  })
+}
+
 test "a newcomer waits, and their page turns into the roster once they're cleared"
     with scenarios, test_tabs {
   play(() => {
