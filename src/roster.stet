@@ -96,6 +96,9 @@ spec fn Row.is_true_to(self, session: Session, now: Moment) -> Bool {
     and @reserved_books == session.reserved_books
     and @deciding_duty == (if now < session.ends { session.deciding_duty() } else { none })
     and @signatures.size == session.lines.size
+    and (every id, _ in session.lines {
+      any signature in @signatures { signature.person_id == id }
+    })
     and every signature in @signatures { session.lines.get(signature.person_id) == signature.duty }
 }
 
