@@ -29,22 +29,30 @@
   claim the last line, only one gets it, and the other is told.
 - A session is stamped Open exactly when it has a keyholder and a desk helper, and the librarian
   hasn't called it off. A trainee never counts.
-- The notice lists exactly the sessions that are stamped Open.
+- The notice lists exactly the sessions that are stamped Open, and the next opening is the first of
+  those that's still to end.
 - A blank line is pointed out exactly when one signature on it would open the library.
 - Nobody withdraws without first being told whether that closes the library, and how many reserved
   books are due then. If either has changed by the time they confirm, they're told again.
-- A session that has ended never changes.
+- Until a session ends, a withdrawal whose warning is still true is never refused.
+- Signing or withdrawing leaves everyone else's lines as they were, even when the librarian does it.
+- The lines that go with a role are exactly those that the librarian was shown, including any on a
+  session that's called off.
+- A session ends at its closing time by the branch's clock, and after that it never changes.
+- Sessions that are going ahead never overlap.
+- A session keeps its names when it's called off, and only one with no names on it can be removed.
+- Every volunteer and every name on a line has a contact, even after they've left.
 
 ## Other rules that a user would notice
 - Every date and time is the branch's own, wherever the reader is.
 - A sheet can go up for this month or the next twelve. It's ruled from the usual week as that stands
   then, without the sessions that have already ended.
-- A session's hours can't be edited. The librarian calls it off and adds another. Sessions that are
-  going ahead can't overlap, and only one with no names on it can be removed.
-- A session that's called off keeps its names, and its reason is public.
+- A session's hours can't be edited. The librarian calls it off and adds another.
+- The reason for calling a session off is public.
 - Each role is cleared separately, so a keyholder isn't a desk helper unless cleared as one too.
 - Taking away a role takes its coming lines with it, after the librarian has seen which sessions that
   closes. Someone who has left loses every role and their sign-in, and comes back with no roles.
+  They can't be made a librarian until they're back.
 - Someone who is added without an email address can't sign in, and can't be given a sign-in later.
   They join as a new person.
 - Nobody is emailed about their own change. A librarian is emailed whenever someone else closes a

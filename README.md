@@ -16,23 +16,42 @@ Open http://127.0.0.1:8081, press Volunteers, and sign in with those two setting
 
 These are proved for every change that the server can make, and are also checked before each is saved:
 - Nobody is put on a line in a role that they aren't cleared for, or on a role whose lines are full. Nobody keeps a coming line after losing its role.
-- Apart from a librarian, nobody adds or removes another's name, clears anyone, or changes the timetable or a count of books.
-- A session never changes after the closing time that's saved with it. Working that time out from the branch's clock is only tested.
+- Apart from a librarian, nobody adds or removes another's name, edits another's details, clears anyone, or changes the timetable or a count of books.
+- Even a librarian changes at most one name at a time on a session that's on the sheet, apart from lines that go with their roles. Calling a session off, putting it back or counting its books keeps its names, and only a blank one is removed.
+- A session is saved as ending when the branch's clock shows its closing time, and never changes after that. A time that the clocks skip in spring is left out of the proof.
+- Every volunteer and every name on a line has a contact, so looking up a name for the sheet can't fail.
+- Sessions that are going ahead never overlap.
 
-These are proved of the server's functions that decide them:
+The last two are also checked on the saved rows when a new release starts. The others say nothing of rows that were saved before.
+
+These are proved of the calls that the page makes:
 - A session counts as open exactly when it has a keyholder and a desk helper and isn't called off. That's always at least two people.
-- The hours that the server sends for a week's notice are exactly that week's open sessions. Finding the week's Monday and Sunday is only tested.
-- A role is picked out as the missing one exactly when one more signature in it would open the library, and it then has a free line.
-- Someone who is cleared, and isn't yet on a coming session that's going ahead, always gets a free line in that role.
-- A withdrawal only goes through if the warning that comes back with it is true: whether it closes the library, and how many books are due.
+- A month's sheet has each of its sessions, with its true stamp, count of books and lines. A role is picked out as the missing one exactly when the session is still to end and one more signature in it would open the library. It then has a free line.
+- A week's notice has exactly the open sessions of the seven days from its Monday, and as closures exactly those that are called off.
+- The next opening that the public is told of is the first open session that's still to end, and they're only told that there's none if that's so.
+- Someone who is cleared, and isn't yet on a coming session that's going ahead, always gets a free line in that role, whether they sign or are written in.
+- A cleared volunteer's own withdrawal, or any by a librarian, goes through exactly when the session is still to end and the warning that comes back with it is true: whether it closes the library, and how many books are due.
+- Signing or withdrawing changes that one line, and nothing else on the roster.
+- When a role is taken away or someone leaves, the lines that go are exactly those on the list that the librarian confirmed, and what it says of each is true.
 
-Nobody can have two lines in a session, because its lines are saved by person. The compiler checks that only two functions in src/access.stet can read a saved name or phone number, and that the week's notice uses neither.
+These are proved about what people can find out:
+- Someone who isn't cleared gets the same refusal from the sheet, their own sessions, signing and withdrawing, whatever is on the roster.
+- Another person's phone number makes no difference to a volunteer's sheet, their own sessions or their account.
+- The compiler checks that only two functions in src/access.stet can read a saved name or phone number, and that the notice and the next opening use neither.
 
-Everything else is only tested. That includes all that the page shows, who may see the roster, that outsiders learn nothing from it, the emails, the desk's figures, overlapping hours, races, lost replies and restarts. That people edit only their own details is checked on every change, and not proved.
+Nobody can have two lines in a session, because its lines are saved by person.
+
+The proofs stop at the server's replies. They trust Stet's store, its time zone data, and its sign-in to say who is calling and to keep others out of the librarian's calls. Everything else is only tested:
+- all that the page shows, including that it shows a warning before it sends one back
+- which day is today at the branch, the order of the sheet's and the notice's lists, and the spelling of names
+- that email addresses stay hidden, and that no other reply gives anything away
+- ruling a sheet from the usual week, and that the librarian's valid changes to the timetable are accepted
+- accounts, the emails, the desk's figures, the check of the paper on the door, and which sessions "My sessions" lists
+- races, lost replies and restarts
 
 ## Finding your way
 
-Start with src/session.stet, which says what a session's signatures add up to. src/state.stet has what's saved, src/rules.stet what every change has to keep, and src/access.stet who may see it. Most other files in src/ export one feature to the screens in site/src/. NOTES.md has the rules in words, and the open questions.
+Start with src/session.stet, which says what a session's signatures add up to. src/state.stet has what's saved, src/rules.stet what every change has to keep, src/invariants.stet what's always true of the rows, and src/access.stet who may see them. src/privacy.stet has the proofs that replies hide what they should. Most other files in src/ export one feature to the screens in site/src/. NOTES.md has the rules in words, and the open questions.
 
 The page uses Stet's look, dialogs, menus, toasts and icons, and extra/data_table for the lists of people and of closed sessions. It leaves out:
 - extra/data_table for the roster and the notice. They're documents, which have to keep their order and print as ruled paper, and have nothing to sort, filter or page.
