@@ -75,8 +75,10 @@ pub data Mine { signed: List<Row>, could_open: List<Row> }
 
 export query mine(user: User, db: State, now: Now) -> Mine {
   viewer = access.viewer(db, user)
-  today = branch_time.today(now)
-  rows = rows_for(db, viewer, now, db.coming_sessions(now))
+  pick_mine(rows_for(db, viewer, now, db.coming_sessions(now)), branch_time.today(now))
+}
+
+fn pick_mine(rows: [Row], today: time.Date) -> Mine {
   Mine {
     signed: rows.filter(it => it.signatures.any(signature => signature.is_mine)),
     could_open: rows.filter(it => {
