@@ -114,9 +114,17 @@ pub fn own_list_hides_phone(
   spec first_db = db
   db.put_contact(id, Contact { ..contact, phone: other_phone })
   after = outcome(() => roster.mine(user, db, now))
-  if before is :replied(_) and outcome(() => access.viewer(db, user)) is :replied(viewer) {
+  if before is :replied(first)
+      and after is :replied(second)
+      and outcome(() => access.viewer(db, user)) is :replied(viewer) {
     sessions = db.coming_sessions(now)
+    prove identical(first_db.coming_sessions(now), sessions)
     proof same_rows(first_db, db, viewer, now, sessions)
+    prove identical(
+      roster.rows_for(first_db, viewer, now, sessions),
+      roster.rows_for(db, viewer, now, sessions),
+    )
+    prove identical(first, second)
   }
 
   proof_only(identical(before, after))
