@@ -6,6 +6,9 @@ import ./clearances
 import ./main { play }
 import ./people
 import ./reset
+import ./ringing
+import ./roster { put_up_march }
+import ./signing { names_on, tuesday }
 
 // Returns someone whom the librarian has invited and cleared, and their id.
 pub fn invited(name: Str, cleared_for: [Duty] = []) -> (TestClient, Text) {
@@ -108,5 +111,18 @@ test "a newcomer waits, and their page turns into the roster once they're cleare
     expect becomes_true(15s, () => tab.is_visible("March 2027") and tab.is_visible("My sessions"))
     office.click("Desk")
     expect not office.is_visible("See who")
+  })
+}
+
+test "a second person at an invited address doesn't take over the first one's key and lines"
+    with scenarios {
+  play(() => {
+    librarian = put_up_march()
+    id = librarian.send(Server.people.add("Ann", "01632 960111", "home@example.com"))
+    librarian.send(Server.clearances.clear(id, :keyholder))
+    _ = librarian.send(Server.ringing.write_in(tuesday, :keyholder, id))
+    adding = librarian.post_call(Server.people.add("Bob", "", "Home@example.com"))
+    expect names_on(librarian, tuesday) == ["Ann"]
+    expect adding.contains("already been invited")
   })
 }
