@@ -69,6 +69,13 @@ data Newcomer { contact: Contact, email: Text? }
 
 Newcomer is backend.Change {
   fn save(self, staff: Staff, edit db: State, edit tx: Tx) -> Text {
+    // A newcomer takes nobody's place, and so gets nobody's roles or lines.
+    claim if succeeds {
+      (old db).contacts.row(result) is none
+        and db.contacts.differs_only_at((old db).contacts, result)
+        and identical(db, State { ..old db, contacts: db.contacts })
+    }
+
     id = match @email {
       some(email) =>
         Text(password_reset.invite(edit tx, email, members.as_staff(staff), database).id)
