@@ -53,6 +53,8 @@
 - Taking away a role takes its coming lines with it, after the librarian has seen which sessions that
   closes. Someone who has left loses every role and their sign-in, and comes back with no roles.
   They can't be made a librarian until they're back.
+- Two people can't share an email address, even while it's only invited. The second is refused, and
+  can be added without one.
 - Someone who is added without an email address can't sign in, and can't be given a sign-in later.
   They join as a new person.
 - Nobody is emailed about their own change. A librarian is emailed whenever someone else closes a

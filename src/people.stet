@@ -58,8 +58,8 @@ fn standing_of(member: members.Member?, volunteer: Volunteer) -> Standing {
   if volunteer.cleared_for.is_empty() { :waiting } else { :volunteer }
 }
 
-// Someone who has an email address is sent a link, and adding them again sends a new one. Checking
-// the mail settings needs a port, which a transaction can't use, so Newcomer's `save` is that.
+// Someone who has an email address is sent a link. Checking the mail settings needs a port, which a
+// transaction can't use, so Newcomer's `save` is that.
 export mutation add(_: Staff, name: Name, phone: Phone, email: Text?) -> After<Newcomer, Text> {
   if email is not none { account_mail.check_can_send() }
   After(Newcomer { contact: Contact { name, phone }, email })
@@ -82,8 +82,28 @@ Newcomer is backend.Change {
       none => tx.new_id()
     }
 
+    // Inviting an address twice gives the same account. Failing takes the second invitation back.
+    if db.contacts.has(id) {
+      fail calls.invalid("Someone has already been invited at that address.", field: "email")
+    }
+
     db.put_contact(id, @contact)
     id
+  }
+}
+
+// Sends a new link to someone who hasn't accepted their invitation.
+export mutation invite_again(_: Staff, id: Text) -> After<Invitee, ()> {
+  account_mail.check_can_send()
+  After(Invitee { id })
+}
+
+data Invitee { id: Text }
+
+Invitee is backend.Change {
+  fn save(self, staff: Staff, edit _db: State, edit tx: Tx) {
+    member = tx.members.get(@id) else fail calls.not_found("That person has no email address.")
+    _ = password_reset.invite(edit tx, member.name, members.as_staff(staff), database)
   }
 }
 

@@ -126,3 +126,23 @@ test "a second person at an invited address doesn't take over the first one's ke
     expect adding.contains("already been invited")
   })
 }
+
+test "an invitation's link lasts until the librarian sends it again" with scenarios, test_tabs {
+  is_sent_again = each(false, true)
+  play(() => {
+    (librarian, since) = (signed_in("librarian"), checkpoint())
+    _ = librarian.send(Server.people.add("Ann", "", "ann@example.com"))
+    var code = mailed_code("ann", since)
+    expect librarian.send(Server.people.add("Bob", "", "ann@example.com")) fails _
+    if is_sent_again {
+      (tab, resent) = (librarian.open_tab("/people"), checkpoint())
+      tab.click("More for Ann")
+      tab.click("Send their invitation again")
+      expect anonymous().send(Server.reset.set_password(code, "a-password")) fails _
+      code = mailed_code("ann", resent)
+    }
+
+    anonymous().send(Server.reset.set_password(code, "a-password"))
+    expect signed_in("ann").send(Server.account.me())?.details.name == "Ann"
+  })
+}

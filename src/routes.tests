@@ -67,6 +67,7 @@ fn try_librarians_writes(outsiders: [TestClient], id: Text) {
     replies = [
       outsider.post_call(Server.clearances.revoke(id, :keyholder, Seen.of([]))),
       outsider.post_call(Server.clearances.mark_left(id, Seen.of([]))),
+      outsider.post_call(Server.people.invite_again(id)),
       outsider.post_call(Server.planning.add(tuesday.date, oclock(18), oclock(20))),
       outsider.post_call(Server.planning.remove(at(2, 14))),
       outsider.post_call(Server.ringing.write_in(tuesday, :keyholder, id)),

@@ -41,7 +41,7 @@ pub view PersonMenu(person: Person) {
   action invite_again() {
     skip if running
 
-    _ = await Server.people.add(@name, person.details.phone, person.email)
+    await Server.people.invite_again(person.id)
     toasts.show("A new link is on its way to {@name}.", kind: :success)
   }
 
