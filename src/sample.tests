@@ -7,7 +7,7 @@ import ./people { invited }
 import ./roster { put_up_march }
 import ./sample
 import ./signing { at, names_on, row_for, signed_up }
-import ./planning
+import ./planning { reserve }
 import ./notice
 
 test "the sample fills two months, and its stamps agree with the notice" with scenarios, test_tabs {
@@ -55,5 +55,16 @@ test "removing the sample leaves what's real, and what's over" with scenarios, t
       == [8, 0, 20]
     expect librarian.send(Server.notice.week(none)).open == [at(1, 14)]
     expect librarian.send(Server.people.list()).size == 2 + 3
+  })
+}
+
+test "a real count survives the sample's removal, even one that the sample might have invented"
+    with scenarios {
+  play(() => {
+    librarian = signed_in("librarian")
+    librarian.send(Server.sample.load())
+    reserve(librarian, at(30, 10), 12)
+    librarian.send(Server.sample.remove())
+    expect row_for(librarian, at(30, 10)).reserved_books == 12
   })
 }
