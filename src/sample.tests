@@ -68,3 +68,18 @@ test "a real count survives the sample's removal, even one that the sample might
     expect row_for(librarian, at(30, 10)).reserved_books == 12
   })
 }
+
+test "every count that the librarian saves outlasts the sample, on any session" with scenarios {
+  set_time_limit(2m)
+  count = BookCount(each(0..15))
+  play(() => {
+    librarian = signed_in("librarian")
+    librarian.send(Server.sample.load())
+    for row in librarian.send(Server.roster.sheet(none)).rows {
+      _ = librarian.send(Server.planning.set_books(row.slot, Edit.of(row.reserved_books, count)))
+    }
+
+    librarian.send(Server.sample.remove())
+    expect librarian.send(Server.roster.sheet(none)).rows.all(row => row.reserved_books == count)
+  })
+}
