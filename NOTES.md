@@ -60,4 +60,4 @@
 - Nobody is emailed about their own change. A librarian is emailed whenever someone else closes a
   session.
 - The sample can only be loaded before any sheet is up. Removing it leaves the sheets, real names, any
-  count that the librarian has changed, and the sessions that are over.
+  count that the librarian has saved, and the sessions that are over.

@@ -56,6 +56,7 @@ export mutation set_books(
 ) -> BookCount {
   var saved = access.session_to_change(db, slot, tx.now)
   saved.reserved_books = count.over(saved.reserved_books)
+  saved.has_sample_count = false
   db.sessions.put(slot, saved)
   saved.reserved_books
 }

@@ -123,14 +123,15 @@ pub spec fn only_dropped(
   }
 }
 
-// Nothing has happened but that some coming sessions have a new count of books.
-pub spec fn only_recounted(before: Sessions, after: Sessions, now: Moment) -> Bool {
+// Nothing has happened but that some coming sessions have lost the sample's count of books.
+pub spec fn only_sample_counts_cleared(before: Sessions, after: Sessions, now: Moment) -> Bool {
   every slot: Slot {
     identical(after.row(slot), before.row(slot))
       or (before.row(slot) is some(earlier)
         and after.row(slot) is some(later)
         and now < earlier.ends
-        and identical(later, Session { ..earlier, reserved_books: later.reserved_books }))
+        and earlier.has_sample_count
+        and identical(later, Session { ..earlier, reserved_books: 0, has_sample_count: false }))
   }
 }
 

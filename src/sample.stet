@@ -108,6 +108,7 @@ fn invented_session(db: State, slot: Slot, turn: Size) -> Session {
   var session = Session { ends: branch_time.end_of(slot) }
   if turn < sessions_with_books {
     session.reserved_books = invented_books(slot)
+    session.has_sample_count = true
   } else if turn % 3 != 0 {
     return session
   }
@@ -179,14 +180,14 @@ spec fn is_untouched(before: State, after: State, id: Str) -> Bool {
 
 fn clear_invented_books(edit db: State, now: Moment) {
   claim identical(db.volunteers, old db.volunteers) and identical(db.contacts, old db.contacts)
-  claim rules.only_recounted(old db.sessions, db.sessions, now)
+  claim rules.only_sample_counts_cleared(old db.sessions, db.sessions, now)
 
   for slot in db.sessions.all().keys() {
-    invariant rules.only_recounted(old db.sessions, db.sessions, now)
+    invariant rules.only_sample_counts_cleared(old db.sessions, db.sessions, now)
 
     session = db.sessions.get(slot) else continue
-    if not session.has_ended(now) and session.reserved_books == invented_books(slot) {
-      db.sessions.put(slot, Session { ..session, reserved_books: 0 })
+    if not session.has_ended(now) and session.has_sample_count {
+      db.sessions.put(slot, Session { ..session, reserved_books: 0, has_sample_count: false })
     }
   }
 }

@@ -14,6 +14,9 @@ pub data Session {
 
   reserved_books: BookCount = 0,
   called_off: Reason? = none,
+
+  // The sample made up `reserved_books`, and the librarian hasn't saved a count since.
+  has_sample_count: Bool = false,
 }
 
 pub fn Session.has_ended(self, now: Moment) -> Bool { now >= @ends }
@@ -106,6 +109,7 @@ pub fn Session.has_same_plan(self, other: Session) -> Bool {
   @ends == other.ends
     and @reserved_books == other.reserved_books
     and @called_off == other.called_off
+    and @has_sample_count == other.has_sample_count
 }
 
 // Whether everyone on this session, apart from `id`, has the same line on the other.
