@@ -47,3 +47,19 @@ test "a withdrawal on the way to the door isn't taken to be on the paper"
     expect tab.is_visible("Tuesday 2 March, 10am – 1pm is now closed.")
   })
 }
+
+test "the desk warns about next week's notice, if that went up early" with scenarios, test_tabs {
+  play(() => {
+    librarian = put_up_march()
+    (kit, _) = (signed_up("Kit", :keyholder, [at(8, 14)]), signed_up("Dee", :desk, [at(8, 14)]))
+    wait(5 * 24h)
+    tab = librarian.open_tab("/?week=2027-03-08")
+    tab.click("Print")
+    tab.click("It's on the door")
+    withdraw_from(kit, at(8, 14))
+    tab.click("Desk")
+    expect tab.is_visible("Monday 8 March, 2pm – 5pm is now closed.")
+    tab.click(css(".door.danger a"))
+    expect tab.is_visible("Monday 8 March to Sunday 14 March 2027")
+  })
+}
