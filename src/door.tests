@@ -1,5 +1,6 @@
 import test_tabs { css }
 import server/scenarios { becomes_true, wait }
+import ../share/words
 import ./door
 import ./main { play }
 import ./roster { put_up_march }
@@ -61,5 +62,28 @@ test "the desk warns about next week's notice, if that went up early" with scena
     expect tab.is_visible("Monday 8 March, 2pm – 5pm is now closed.")
     tab.click(css(".door.danger a"))
     expect tab.is_visible("Monday 8 March to Sunday 14 March 2027")
+  })
+}
+
+test "the desk lists every coming session that a posted notice has wrong, whatever its week" (
+  weeks: [(Bool, Bool, Bool); 4],
+) with scenarios, test_tabs {
+  set_time_limit(2m)
+  play(() => {
+    (librarian, slots) = (put_up_march(), [at(2, 10), at(9, 10), at(16, 10), at(30, 10)])
+    (kit, _) = (signed_up("Kit", :keyholder, []), signed_up("Dee", :desk, slots))
+    var wrong = List<Text>()
+    for i, (is_posted, is_on_paper, is_open) in weeks {
+      slot = slots[i]
+      if is_open { _ = kit.send(Server.signing.sign(slot, :keyholder)) }
+      if not is_posted { continue }
+      librarian.send(Server.door.post(slot.date, if is_on_paper { [slot] } else { [] }))
+      if i > 0 and is_on_paper != is_open {
+        wrong.push("{words.session(slot)} is now {if is_open { "open" } else { "closed" }}.")
+      }
+    }
+
+    wait(7 * 24h)  // so that the first week is over
+    expect librarian.open_tab("/desk").texts(css(".door p + p")) == wrong
   })
 }
