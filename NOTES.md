@@ -49,6 +49,7 @@
   then, without the sessions that have already ended.
 - A session's hours can't be edited. The librarian calls it off and adds another.
 - The reason for calling a session off is public.
+- The desk checks this week's paper on the door, and any later week's that has gone up early.
 - Each role is cleared separately, so a keyholder isn't a desk helper unless cleared as one too.
 - Taking away a role takes its coming lines with it, after the librarian has seen which sessions that
   closes. Someone who has left loses every role and their sign-in, and comes back with no roles.

@@ -3,6 +3,7 @@ import time
 import server/backend { Now, Staff, User }
 import ./access
 import ./branch_time
+import ./door
 import ./roster
 import ./roster { Row }
 import ./sample
@@ -15,6 +16,7 @@ pub data Fortnight {
   planned: Int,
   open: Int,
   closed: List<Row>,
+  door_weeks: List<time.Date>,
   has_sample: Bool,
   missing_sheet: time.YearMonth?,
 }
@@ -32,6 +34,7 @@ export query fortnight(staff: Staff, db: State, now: Now) -> Fortnight {
     closed: rows.filter(
       row => not row.is_open and (row.called_off is none or row.reserved_books > 0)
     ),
+    door_weeks: door.weeks_to_check(db, today),
     has_sample: sample.is_loaded(db),
     missing_sheet: [today.year_month(), last_day.year_month()].first_where(
       month => not db.is_up(month)

@@ -21,6 +21,11 @@ export query compare(_: Staff, db: State, now: Now, day: time.Date) -> DoorCheck
   }
 }
 
+// The Mondays of this week, and of each later one whose notice has gone up early.
+pub fn weeks_to_check(db: State, today: time.Date) -> List<time.Date> {
+  [today.monday()] + db.door_notices.all().after(today.monday()).keys()
+}
+
 // `printed` is what the page showed when it was printed, which the roster may have left behind.
 // allow(mass-assignment): This records what's on the paper, and only the librarian has seen that.
 export mutation post(_: Staff, edit db: State, day: time.Date, printed: List<Slot>) {

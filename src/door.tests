@@ -17,13 +17,14 @@ test "the librarian is told when the printed notice stops being true" with scena
       == ["The notice for the week of 1 March isn't on the door yet."]
     tab.click("Print")
     tab.click("It's on the door")
-    expect tab.texts(css(".door p")) == ["The notice on the door agrees with the roster."]
+    expect tab.texts(css(".door p"))
+      == ["The notice for the week of 1 March is on the door, and agrees with the roster."]
 
     withdraw_from(dee, tuesday)
     _ = dee.send(Server.signing.sign(at(3, 10), :desk))
     tab.click("Desk")
     expect tab.texts(css(".door p")) == [
-      "The notice on the door is out of date.",
+      "The notice for the week of 1 March is on the door, but out of date.",
       "Tuesday 2 March, 10am – 1pm is now closed.",
       "Wednesday 3 March, 10am – 1pm is now open.",
     ]

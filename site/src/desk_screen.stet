@@ -47,7 +47,9 @@ view Figures(fortnight: Fortnight) {
 
 view Reminders(fortnight: Fortnight, newcomers: Int) {
   <div class="stack" style.gap="0.5rem">
-    <DoorStatus day={fortnight.today}><a href="/">"Print the notice"</a></DoorStatus>
+    for monday in fortnight.door_weeks key monday.day_number() {
+      <DoorStatus day={monday}><a href="/?week={monday}">"Print the notice"</a></DoorStatus>
+    }
     if fortnight.missing_sheet is some(month) {
       <div class="alert reminder warning">
         <Icon name={icons.clipboard_pen_line}/>

@@ -9,6 +9,7 @@ pub view DoorStatus(day: time.Date, children: view()) {
   live check = Server.door.compare(day)
 
   found = @check else return
+  paper = "The notice for the week of {words.day_and_month(day.monday())}"
   is_wrong = not found.now_closed.is_empty() or not found.now_open.is_empty()
 
   <div
@@ -19,15 +20,13 @@ pub view DoorStatus(day: time.Date, children: view()) {
     <Icon name={icons.door_closed}/>
     <div>
       if not found.is_posted {
-        <p>
-          "The notice for the week of {words.day_and_month(day.monday())} isn't on the door yet."
-        </p>
+        <p>"{paper} isn't on the door yet."</p>
       } else if is_wrong {
-        <p><b>"The notice on the door is out of date."</b></p>
+        <p><b>"{paper} is on the door, but out of date."</b></p>
         for slot in found.now_closed key "{slot}" { <p>"{words.session(slot)} is now closed."</p> }
         for slot in found.now_open key "{slot}" { <p>"{words.session(slot)} is now open."</p> }
       } else {
-        <p>"The notice on the door agrees with the roster."</p>
+        <p>"{paper} is on the door, and agrees with the roster."</p>
       }
     </div>
     if is_wrong or not found.is_posted { children() }
