@@ -1,11 +1,12 @@
-import server/scenarios { Checkpoint, checkpoint, wait }
+import calls { Seen }
+import server/scenarios { Checkpoint, checkpoint, set_peer, wait }
 import ./main { play }
 import ./people { invited }
 import ./planning
 import ./ringing
 import ./roster { put_up_march }
 import ./signing { signed_up, tuesday }
-import ./withdrawing { withdraw_from }
+import ./withdrawing { own_warning, withdraw_from }
 
 // Returns the first two lines of each mail that someone has been sent.
 fn letters_to(name: Str, since: Checkpoint) -> List<Text> {
@@ -47,5 +48,30 @@ test "someone is told when the librarian writes them in or calls their session o
       "As things stand, the library won't open. You're down as trainee.",
       "It has been called off: Snow You're down as trainee.",
     ]
+  })
+}
+
+// Makes these changes while the mail relay is down, and returns what someone is sent afterwards.
+fn letters_after_outage(name: Str, make_changes: fn()) -> List<Text> {
+  wait(10s)
+  set_peer("smtp", :down, optional: true)
+  make_changes()
+  wait(10s)
+  since = checkpoint()
+  set_peer("smtp", :ok, optional: true)
+  wait(15m)
+  letters_to(name, since)
+}
+
+test "someone who was taken off is told, even if the session is removed before the mail goes"
+    with scenarios {
+  play(() => {
+    (librarian, kit) = (put_up_march(), signed_up("kit", :keyholder, [tuesday]))
+    letters = letters_after_outage("kit", () => {
+      librarian.send(Server.withdrawing.withdraw(Seen.of(own_warning(kit, tuesday))))
+      librarian.send(Server.planning.remove(tuesday))
+    })
+
+    expect letters == ["It's no longer on the sheet. Your name isn't on it."]
   })
 }
