@@ -1,8 +1,8 @@
 import calls { Seen }
-import server/scenarios { Checkpoint, checkpoint, set_peer, wait }
+import server/scenarios { Checkpoint, TestClient, checkpoint, set_peer, wait }
 import ./main { play }
-import ./people { invited }
-import ./planning
+import ./people { id_of, invited }
+import ./planning { oclock }
 import ./ringing
 import ./roster { put_up_march }
 import ./signing { signed_up, tuesday }
@@ -74,4 +74,49 @@ test "someone who was taken off is told, even if the session is removed before t
 
     expect letters == ["It's no longer on the sheet. Your name isn't on it."]
   })
+}
+
+type Change = write_in | take_off | call_off | put_back | remove | add_again
+
+test "whatever the librarian does while the mail is down, a volunteer ends up knowing the truth" (
+  changes: [Change; 6],
+) with scenarios {
+  set_time_limit(2m)
+  play(() => {
+    (librarian, kit) = (put_up_march(), signed_up("kit", :keyholder, [tuesday]))
+    (id, told, believed) = (id_of(kit), Seen.of(own_warning(kit, tuesday)), truth_for(kit))
+    letters = letters_after_outage("kit", () => {
+      for change in changes {
+        _ = match change {
+          :write_in => librarian.post_call(Server.ringing.write_in(tuesday, :keyholder, id))
+          :take_off => librarian.post_call(Server.withdrawing.withdraw(told))
+          :call_off => librarian.post_call(Server.planning.call_off(tuesday, "Snow"))
+          :put_back => librarian.post_call(Server.planning.put_back(tuesday))
+          :remove => {
+            _ = librarian.post_call(Server.withdrawing.withdraw(told))
+            librarian.post_call(Server.planning.remove(tuesday))
+          }
+          :add_again =>
+            librarian.post_call(Server.planning.add(tuesday.date, oclock(10), oclock(13)))
+        }
+      }
+    })
+
+    expect (letters.last() else believed) == truth_for(kit)
+  })
+}
+
+// What the sheet shows a keyholder of Tuesday morning, when nobody else has signed.
+fn truth_for(keyholder: TestClient) -> Text {
+  row = keyholder.send(Server.roster.sheet(none)).rows.first_where(it => it.slot == tuesday)
+    else return "It's no longer on the sheet. Your name isn't on it."
+  stamp = row.called_off.map(reason => "It has been called off: {reason}")
+    else "As things stand, the library won't open."
+  line = if row.signatures.is_empty() {
+    "Your name isn't on it."
+  } else {
+    "You're down as keyholder."
+  }
+
+  "{stamp} {line}"
 }
