@@ -4,10 +4,12 @@ import json { Json }
 import smtp
 import server/jobs
 import server/mail
+import server/members { Member }
 import server/saved_state { Tx }
 import ../share/branch
 import ../share/slot { Slot }
 import ../share/words
+import ./branch_time
 import ./mail_settings
 import ./mail_settings { Mailer }
 import ./roles
@@ -63,29 +65,29 @@ pub fn send_letters() {
 // A letter describes the session as it is when it's sent, so one that's late is still true.
 fn send(mailer: Mailer, site_url: Href, letter: Letter) {
   member = database.members().get(letter.person_id) else return
-  session = database.state().sessions.get(letter.slot) else return
   address = smtp.Address.parse_international(member.name) else return
-  if member.disabled or session.has_ended(Clock.now()) { return }
+  if member.disabled or Clock.now() >= branch_time.end_of(letter.slot) { return }
 
   link: Href = "{site_url}/roster?month={letter.slot.date.year_month()}"
   message = smtp.Mail {
     sender: smtp.Mailbox { name: branch.name, address: mailer.sender },
     to: [smtp.Mailbox { name: "", address }],
     subject: "A change to {words.session(letter.slot)}",
-    text: "{describe(session, member.id)}\n\n{link}\n",
+    text: "{describe(database.state(), member, letter.slot)}\n\n{link}\n",
   }
 
   with mail.Transport = mailer.relay { jobs.require_sent(mail.try_send("", message)) }
 }
 
-fn describe(session: Session, id: Str) -> Text {
+fn describe(db: State, reader: Member, slot: Slot) -> Text {
+  session = db.sessions.get(slot) else return "It's no longer on the sheet.\nYour name isn't on it."
   stamp = match (session.called_off, session.is_open()) {
     (some(reason), _) => "It has been called off: {reason}"
     (none, true) => "The library will open."
     (none, false) => "As things stand, the library won't open."
   }
 
-  line = match session.lines.get(id) {
+  line = match session.lines.get(reader.id) {
     some(duty) => "You're down as {duty.noun}."
     none => "Your name isn't on it."
   }
