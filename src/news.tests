@@ -5,7 +5,7 @@ import ./people { id_of, invited }
 import ./planning { oclock }
 import ./ringing
 import ./roster { put_up_march }
-import ./signing { signed_up, tuesday }
+import ./signing { at, signed_up, tuesday }
 import ./withdrawing { own_warning, withdraw_from }
 
 // Returns the first two lines of each mail that someone has been sent.
@@ -119,4 +119,25 @@ fn truth_for(keyholder: TestClient) -> Text {
   }
 
   "{stamp} {line}"
+}
+
+test "a keyholder who keeps changing their mind doesn't pile up mail" with scenarios {
+  play(() => {
+    _ = put_up_march()
+    (kit, _) =
+      (signed_up("kit", :keyholder, [tuesday]), signed_up("dee", :desk, [tuesday, at(3, 10)]))
+    letters = letters_after_outage("dee", () => {
+      _ = kit.send(Server.signing.sign(at(3, 10), :keyholder))
+      withdraw_from(kit, tuesday)
+      for _ in 0..20 {
+        _ = kit.send(Server.signing.sign(tuesday, :keyholder))
+        withdraw_from(kit, tuesday)
+      }
+    })
+
+    expect letters.sorted() == [
+      "As things stand, the library won't open. You're down as desk helper.",
+      "The library will open. You're down as desk helper.",
+    ]
+  })
 }
