@@ -78,7 +78,7 @@ test "someone who was taken off is told, even if the session is removed before t
 
 type Change = write_in | take_off | call_off | put_back | remove | add_again
 
-test "whatever the librarian does while the mail is down, a volunteer ends up knowing the truth" (
+test "whatever the librarian does while the mail is down, one letter tells a volunteer the truth" (
   changes: [Change; 6],
 ) with scenarios {
   set_time_limit(2m)
@@ -102,6 +102,7 @@ test "whatever the librarian does while the mail is down, a volunteer ends up kn
       }
     })
 
+    expect letters.size <= 1
     expect (letters.last() else believed) == truth_for(kit)
   })
 }
