@@ -60,5 +60,7 @@
   They join as a new person.
 - Nobody is emailed about their own change. A librarian is emailed whenever someone else closes a
   session.
+- An email describes its session as it is when it's sent, even if it has been removed. Changes that
+  come before it's sent share that one email, and none is sent once the session's hours are over.
 - The sample can only be loaded before any sheet is up. Removing it leaves the sheets, real names, any
   count that the librarian has saved, and the sessions that are over.

@@ -43,7 +43,13 @@ pub fn queue(before: State, after: State, edit tx: Tx) {
     true
   })
 
-  for letter in letters { Letters {}.add(edit tx, letter.person_id, letter) }
+  // A letter replaces any that's still waiting for that person and session, which would say the
+  // same.
+  for letter in letters {
+    owner = "{letter.person_id} {letter.slot.date} {words.hours(letter.slot.hours)}"
+    Letters {}.remove_for(edit tx, owner)
+    Letters {}.add(edit tx, owner, letter)
+  }
 }
 
 fn concerns(id: Str, is_librarian: Bool, earlier: Session, later: Session) -> Bool {
