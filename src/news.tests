@@ -1,8 +1,9 @@
 import calls { Seen }
 import server/scenarios { Checkpoint, TestClient, checkpoint, set_peer, wait }
+import ./clearances
 import ./main { play }
 import ./people { id_of, invited }
-import ./planning { oclock }
+import ./planning { oclock, reserve }
 import ./ringing
 import ./roster { put_up_march }
 import ./signing { at, signed_up, tuesday }
@@ -140,5 +141,19 @@ test "a keyholder who keeps changing their mind doesn't pile up mail" with scena
       "As things stand, the library won't open. You're down as desk helper.",
       "The library will open. You're down as desk helper.",
     ]
+  })
+}
+
+test "the count of books is only mailed to someone who may still see the roster" with scenarios {
+  keeps_a_role = each(true, false)
+  play(() => {
+    (librarian, kit) = (put_up_march(), signed_up("kit", :keyholder, [tuesday]))
+    reserve(librarian, tuesday, 7)
+    (id, told, since) = (id_of(kit), own_warning(kit, tuesday), checkpoint())
+    if keeps_a_role { librarian.send(Server.clearances.clear(id, :desk)) }
+    librarian.send(Server.clearances.revoke(id, :keyholder, Seen.of([told])))
+    expect letters_to("kit", since)
+      == ["As things stand, the library won't open. Your name isn't on it."]
+    expect since.outgoing_calls("MAIL kit")[0].body.contains("7 reserved books") == keeps_a_role
   })
 }
