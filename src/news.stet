@@ -85,7 +85,7 @@ fn send(mailer: Mailer, site_url: Href, letter: Letter) {
   with mail.Transport = mailer.relay { jobs.require_sent(mail.try_send("", message)) }
 }
 
-fn describe(db: State, reader: Member, slot: Slot) -> Text {
+pub fn describe(db: State, reader: Member, slot: Slot) -> Text {
   session = db.sessions.get(slot) else return "It's no longer on the sheet.\nYour name isn't on it."
   stamp = match (session.called_off, session.is_open()) {
     (some(reason), _) => "It has been called off: {reason}"

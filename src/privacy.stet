@@ -3,10 +3,12 @@
 import calls { Seen }
 import time
 import server/backend { Now, Tx, User }
+import server/members { Member }
 import ../share/duty { Duty }
 import ../share/slot { Slot }
 import ./access
 import ./account
+import ./news
 import ./notice
 import ./roles { Role }
 import ./roster
@@ -22,13 +24,15 @@ fn outcome<T, E>(call: fn() -> T fails E) -> Outcome<T, E> {
   :replied(call() catch failure { return :refused(failure) })
 }
 
-// These two don't ask access.stet, or a mistake there would change the rule along with the code.
+// These don't ask access.stet, or a mistake there would change the rule along with the code.
 fn may_know_phone(user: User, id: Str) -> Bool {
   user.id == id or user.role >= Role.librarian.rank()
 }
 
-fn is_waiting(db: State, user: User) -> Bool {
-  user.role < Role.librarian.rank() and (db.volunteers.get(user.id)?.cleared_for.size else 0) == 0
+fn is_waiting(db: State, user: User) -> Bool { has_no_role(db, user.id, user.role) }
+
+fn has_no_role(db: State, id: Str, rank: Int) -> Bool {
+  rank < Role.librarian.rank() and (db.volunteers.get(id)?.cleared_for.size else 0) == 0
 }
 
 // Someone who isn't cleared gets the same answer from the roster, whatever is saved.
@@ -69,6 +73,26 @@ pub fn refusals_hide_roster(
   withdrawn = outcome(() => withdrawing.withdraw(user, edit db, edit tx, told))
   other_withdrawn = outcome(() => withdrawing.withdraw(user, edit other_db, edit tx, told))
   proof_only(identical(signed, other_signed) and identical(withdrawn, other_withdrawn))
+}
+
+// An email tells them only their own line and what the notice shows, whatever else is on a session.
+pub fn letter_hides_roster(
+  edit db: State,
+  reader: Member,
+  slot: Slot,
+  session: Session,
+  other: Session,
+) -> ProofOnly<Bool> fails nothing {
+  claim result
+
+  look_alike = session.is_open() == other.is_open()
+    and session.called_off == other.called_off
+    and session.lines.get(reader.id) == other.lines.get(reader.id)
+  if not has_no_role(db, reader.id, reader.role) or not look_alike { return proof_only(true) }
+  db.sessions.put(slot, session)
+  before = news.describe(db, reader, slot)
+  db.sessions.put(slot, other)
+  proof_only(before == news.describe(db, reader, slot))
 }
 
 // Someone else's phone number makes no difference to a volunteer's sheet.
