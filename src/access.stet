@@ -9,8 +9,8 @@ import ./session { Session }
 import ./state { Contact, State }
 
 // Anyone can join, so an account alone isn't enough to see who holds the keys.
-pub fn may_see_roster(db: State, user: User) -> Bool {
-  roles.is_librarian(user.role) or not db.cleared_for(user.id).is_empty()
+pub fn may_see_roster(db: State, id: Str, rank: Int) -> Bool {
+  roles.is_librarian(rank) or not db.cleared_for(id).is_empty()
 }
 
 // A caller who may see the roster. Only `viewer` makes one, so a query can't skip the test.
@@ -19,7 +19,7 @@ pub check Viewer { pub readonly id: Text, pub readonly is_librarian: Bool }
 pub fn viewer(db: State, user: User) -> Viewer {
   claim succeeds == (roles.is_librarian(user.role) or db.cleared_for(user.id).size > 0)
 
-  if not may_see_roster(db, user) {
+  if not may_see_roster(db, user.id, user.role) {
     fail calls.forbidden(
       "The librarian hasn't cleared you for a role yet. You'll see the roster once they have."
     )

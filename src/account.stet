@@ -27,7 +27,7 @@ export query me(user: User?, db: State) -> Me? by anyone {
     id: known.id,
     details: details_of(db, known, known.id),
     is_librarian: roles.is_librarian(known.role),
-    may_see_roster: access.may_see_roster(db, known),
+    may_see_roster: access.may_see_roster(db, known.id, known.role),
   }
 }
 

@@ -9,6 +9,7 @@ import server/saved_state { Tx }
 import ../share/branch
 import ../share/slot { Slot }
 import ../share/words
+import ./access
 import ./branch_time
 import ./mail_settings
 import ./mail_settings { Mailer }
@@ -98,5 +99,6 @@ pub fn describe(db: State, reader: Member, slot: Slot) -> Text {
     none => "Your name isn't on it."
   }
 
+  if not access.may_see_roster(db, reader.id, reader.role) { return "{stamp}\n{line}" }
   "{stamp}\n{line}\n{words.books_due(session.reserved_books)} for collection then."
 }

@@ -40,7 +40,7 @@ pub data Sheet {
 
 // Gives this month's sheet unless another is asked for.
 export query sheet(user: User, db: State, now: Now, month: time.YearMonth?) -> Sheet {
-  claim succeeds == access.may_see_roster(db, user)
+  claim succeeds == access.may_see_roster(db, user.id, user.role)
   claim if succeeds {
     result.month == (month else branch_time.today(now).year_month())
       and every shown in result.rows {
