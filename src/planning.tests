@@ -140,3 +140,24 @@ test "of three overlapping sessions that are added at once, one goes on the shee
     })
   })
 }
+
+test "a session isn't removed on the word that no books are due, if some have been reserved since"
+    with scenarios, test_tabs {
+  play(() => {
+    librarian = put_up_march()
+    tab = librarian.open_tab("/roster")
+    tab.click(change_tuesday)
+    tab.click("Remove it from the sheet")
+    expect tab.is_visible("No reserved books are due for collection then.")
+    reserve(librarian, tuesday, 9)
+    wait(5s)
+    tab.click("Remove")
+    expect on_tuesday(tab, ".books") == ["Reserved books 9"]
+
+    tab.click(change_tuesday)
+    tab.click("Remove it from the sheet")
+    expect tab.is_visible("9 reserved books are due for collection then.")
+    tab.click("Remove")
+    expect on_tuesday(tab, ".books").is_empty()
+  })
+}
