@@ -41,6 +41,7 @@
 - A session ends at its closing time by the branch's clock, and after that it never changes.
 - Sessions that are going ahead never overlap.
 - A session keeps its names when it's called off, and only one with no names on it can be removed.
+  The librarian is first told its count of books, and asked again if that has changed.
 - Every volunteer and every name on a line has a contact, even after they've left.
 
 ## Other rules that a user would notice

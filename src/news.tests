@@ -70,7 +70,7 @@ test "someone who was taken off is told, even if the session is removed before t
     (librarian, kit) = (put_up_march(), signed_up("kit", :keyholder, [tuesday]))
     letters = letters_after_outage("kit", () => {
       librarian.send(Server.withdrawing.withdraw(Seen.of(own_warning(kit, tuesday))))
-      librarian.send(Server.planning.remove(tuesday))
+      librarian.send(Server.planning.remove(tuesday, Seen.of(0)))
     })
 
     expect letters == ["It's no longer on the sheet. Your name isn't on it."]
@@ -95,7 +95,7 @@ test "whatever the librarian does while the mail is down, one letter tells a vol
           :put_back => librarian.post_call(Server.planning.put_back(tuesday))
           :remove => {
             _ = librarian.post_call(Server.withdrawing.withdraw(told))
-            librarian.post_call(Server.planning.remove(tuesday))
+            librarian.post_call(Server.planning.remove(tuesday, Seen.of(0)))
           }
           :add_again =>
             librarian.post_call(Server.planning.add(tuesday.date, oclock(10), oclock(13)))

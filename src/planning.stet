@@ -1,6 +1,6 @@
 // What the librarian does to a single session.
 import calls
-import calls { Edit }
+import calls { Edit, Seen }
 import time
 import server/backend { Staff, Tx }
 import ../share/slot { Slot }
@@ -78,10 +78,22 @@ export mutation put_back(_: Staff, edit db: State, edit tx: Tx, slot: Slot) {
 }
 
 // allow(mass-assignment): A slot only says which session is meant.
-export mutation remove(_: Staff, edit db: State, edit tx: Tx, slot: Slot) {
-  if not access.session_to_change(db, slot, tx.now).lines.is_empty() {
+export mutation remove(_: Staff, edit db: State, edit tx: Tx, slot: Slot, books: Seen<BookCount>) {
+  // Its count goes with it, so the librarian has to have been shown that.
+  claim succeeds
+    == ((old db).sessions.row(slot) is some(blank)
+      and tx.now < blank.ends
+      and blank.lines.is_empty()
+      and blank.reserved_books == books.value)
+
+  saved = access.session_to_change(db, slot, tx.now)
+  if not saved.lines.is_empty() {
     fail calls.invalid("Someone has signed for that session, so call it off instead.")
   }
 
+  books.check_unchanged(
+    saved.reserved_books,
+    "Its count of books has just changed, so it's still on the sheet.",
+  )
   db.sessions.remove(slot)
 }

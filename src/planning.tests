@@ -66,7 +66,7 @@ test "the librarian adds sessions, and removes one only while it's blank"
   play(() => {
     librarian = put_up_march()
     _ = signed_up("Tam", :trainee, [at(3, 10)])
-    expect librarian.send(Server.planning.remove(at(3, 10))) fails e
+    expect librarian.send(Server.planning.remove(at(3, 10), Seen.of(0))) fails e
       and e.message.contains("call it off")
 
     tab = librarian.open_tab("/roster")
@@ -83,7 +83,8 @@ test "the librarian adds sessions, and removes one only while it's blank"
       == ["Mon 1 10am – 1pm", "Mon 1 2pm – 5pm", "Mon 1 5pm – 7.30pm", "Tue 2 2pm – 5pm"]
 
     librarian.send(Server.timetable.put_up(tuesday.date.year_month()))
-    expect librarian.send(Server.planning.remove(tuesday)) fails e and e.kind is :not_found
+    expect librarian.send(Server.planning.remove(tuesday, Seen.of(0))) fails e
+      and e.kind is :not_found
   })
 }
 

@@ -69,7 +69,7 @@ fn try_librarians_writes(outsiders: [TestClient], id: Text) {
       outsider.post_call(Server.clearances.mark_left(id, Seen.of([]))),
       outsider.post_call(Server.people.invite_again(id)),
       outsider.post_call(Server.planning.add(tuesday.date, oclock(18), oclock(20))),
-      outsider.post_call(Server.planning.remove(at(2, 14))),
+      outsider.post_call(Server.planning.remove(at(2, 14), Seen.of(0))),
       outsider.post_call(Server.ringing.write_in(tuesday, :keyholder, id)),
       outsider.post_call(Server.sample.load()),
       outsider.post_call(Server.timetable.add_usual(7, oclock(10), oclock(12))),

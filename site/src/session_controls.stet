@@ -1,4 +1,5 @@
 // The librarian's buttons on a session's row.
+import calls
 import editing { Draft }
 import icons { Icon }
 import widgets/dialog
@@ -10,6 +11,7 @@ import ./layout { Field }
 
 pub view SessionMenu(row: Row) {
   live when = words.session(row.slot)
+  live decision = calls.deciding_on(row.reserved_books)
   var is_calling_off = false
 
   action remove() {
@@ -22,7 +24,7 @@ pub view SessionMenu(row: Row) {
       accept: "Remove",
       is_destructive: true,
     ) {
-      await Server.planning.remove(row.slot)
+      await Server.planning.remove(row.slot, @decision.seen)
     }
   }
 
