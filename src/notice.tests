@@ -100,3 +100,14 @@ test "a week that runs into the next month has both months' hours" with scenario
 fn in_april(day: time.Day, hour: time.Hour) -> Slot {
   Slot { ..at(1, hour), date: time.Date.of(2027, 4, day) else never }
 }
+
+test "a visitor isn't told that the library shuts when another session follows straight on"
+    with scenarios, test_tabs {
+  play(() => {
+    slots = [at(1, 11), at(1, 14)]
+    put_up_march().send(Server.planning.add(slots[0].date, oclock(11), oclock(14)))
+    _ = (signed_up("Kit", :keyholder, slots), signed_up("Dee", :desk, slots))
+    wait(4h + 50m)
+    expect open_tab("/").texts(css(".next-opening")) == ["We're open now, until 5pm."]
+  })
+}
