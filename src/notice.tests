@@ -1,5 +1,7 @@
 import test_tabs { css, open_tab }
 import server/scenarios { wait }
+import ../share/slot { Hours }
+import ../share/words
 import ./main { play }
 import ./planning { oclock }
 import ./roster { put_up_march }
@@ -109,5 +111,25 @@ test "a visitor isn't told that the library shuts when another session follows s
     _ = (signed_up("Kit", :keyholder, slots), signed_up("Dee", :desk, slots))
     wait(4h + 50m)
     expect open_tab("/").texts(css(".next-opening")) == ["We're open now, until 5pm."]
+  })
+}
+
+test "a visitor is told that the library is open until the first hour when it isn't"
+    with scenarios, test_tabs {
+  set_time_limit(2m)
+  open_hours = [9] + [10, 11, 12].filter(_ => each(true, false))
+  play(() => {
+    (librarian, today) = (put_up_march(), at(1, 9).date)
+    (kit, dee) = (signed_up("Kit", :keyholder, []), signed_up("Dee", :desk, []))
+    for hour in reverse 9..13 {
+      slot = Slot { date: today, hours: Hours { opens: hour * 60, closes: (hour + 1) * 60 } }
+      librarian.send(Server.planning.add(today, oclock(hour), oclock(hour + 1)))
+      _ = kit.send(Server.signing.sign(slot, :keyholder))
+      if open_hours.has(hour) { _ = dee.send(Server.signing.sign(slot, :desk)) }
+    }
+
+    shuts = [10, 11, 12].first_where(hour => not open_hours.has(hour)) else 13
+    expect open_tab("/").texts(css(".next-opening"))
+      == ["We're open now, until {words.clock(shuts * 60)}."]
   })
 }
