@@ -49,6 +49,7 @@
 - A sheet can go up for this month or the next twelve. It's ruled from the usual week as that stands
   then, without the sessions that have already ended.
 - A session's hours can't be edited. The librarian calls it off and adds another.
+- "We're open now, until…" runs through any open sessions that follow straight on.
 - The reason for calling a session off is public.
 - The desk checks this week's paper on the door, and any later week's that has gone up early.
 - Each role is cleared separately, so a keyholder isn't a desk helper unless cleared as one too.

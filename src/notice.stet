@@ -2,7 +2,7 @@
 import time
 import server/backend { Now, User }
 import server/private_rows
-import ../share/slot { Slot }
+import ../share/slot { Minute, Slot }
 import ./branch_time
 import ./session { Session }
 import ./state { State }
@@ -99,13 +99,13 @@ spec fn are_closures(listed: [Closure], db: State, monday: time.Date) -> Bool {
     }
 }
 
-pub type Opening = now(Slot) | later(Slot) | none_planned
+pub type Opening = now(slot: Slot, until: Minute) | later(Slot) | none_planned
 
 // Answers whoever is wondering whether to set off.
 export query next_opening(_user: User?, db: State, now: Now) -> Opening by anyone {
   // Nobody is sent to a locked door, or told to wait for a later opening than the next.
   claim succeeds and match result {
-    :now(slot) => is_next_to_open(db, slot, now) and now >= branch_time.start_of(slot)
+    :now(slot, _) => is_next_to_open(db, slot, now) and now >= branch_time.start_of(slot)
     :later(slot) => is_next_to_open(db, slot, now) and now < branch_time.start_of(slot)
     :none_planned => every slot: Slot { not is_yet_to_close(db, slot, now) }
   }
@@ -114,7 +114,17 @@ export query next_opening(_user: User?, db: State, now: Now) -> Opening by anyon
 
   (slot, _) = db.coming_sessions(now).first_where(((_, session)) => session.is_open())
     else return :none_planned
-  if now >= branch_time.start_of(slot) { :now(slot) } else { :later(slot) }
+  if now >= branch_time.start_of(slot) { :now(slot, closing_time(db, slot)) } else { :later(slot) }
+}
+
+// The library stays open through any open sessions that follow straight on from this one.
+fn closing_time(db: State, slot: Slot) -> Minute {
+  var closes = slot.hours.closes
+  for (next, session) in db.sessions_between(slot.date, slot.date) {
+    if next.hours.opens == closes and session.is_open() { closes = next.hours.closes }
+  }
+
+  closes
 }
 
 spec fn is_yet_to_close(db: State, slot: Slot, now: Moment) -> Bool {

@@ -40,9 +40,9 @@ view NoticeScreen(week: time.Date? = none) at "/" in Shell {
 }
 
 view NextOpening(opening: Opening) {
-  <p class="next-opening status screen-only" class.success={opening is :now(_)}>
+  <p class="next-opening status screen-only" class.success={opening is :now(_, _)}>
     match opening {
-      :now(slot) => "We're open now, until {words.clock(slot.hours.closes)}."
+      :now(_, until) => "We're open now, until {words.clock(until)}."
       :later(slot) => "We next open on {words.session(slot)}."
       :none_planned => "We have no opening arranged just now."
     }
