@@ -21,6 +21,13 @@ fn volunteer(db: State, id: Str) -> Volunteer {
 }
 
 export mutation clear(_: Staff, edit db: State, id: Text, duty: Duty) {
+  // Nobody gets a key by being cleared for the desk.
+  claim if succeeds {
+    db.volunteers.differs_only_at((old db).volunteers, id) and every other: Duty {
+      db.is_cleared(id, other) == (other == duty or (old db).is_cleared(id, other))
+    }
+  }
+
   saved = volunteer(db, id)
   if saved.has_left {
     fail calls.invalid("They've left, so welcome them back first.")
@@ -115,6 +122,12 @@ export mutation mark_left(
 }
 
 export mutation welcome_back(staff: Staff, edit db: State, edit tx: Tx, id: Text) {
+  claim every person: Text {
+    every duty: Duty {
+      db.is_cleared(person, duty) == (old db).is_cleared(person, duty)
+    }
+  }
+
   if not volunteer(db, id).has_left { return }
   if tx.members.get(id) is not none {
     members.enable(edit tx, id, members.as_staff(staff), database)
