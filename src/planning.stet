@@ -54,6 +54,14 @@ export mutation set_books(
   slot: Slot,
   count: Edit<BookCount>,
 ) -> BookCount {
+  claim if succeeds {
+    (old db).sessions.row(slot) is some(was) and only_put(old db, db, slot, Session {
+      ..was,
+      reserved_books: result,
+      has_sample_count: false,
+    })
+  }
+
   var saved = access.session_to_change(db, slot, tx.now)
   saved.reserved_books = count.over(saved.reserved_books)
   saved.has_sample_count = false
@@ -64,6 +72,11 @@ export mutation set_books(
 // The names stay, so that their owners see what has happened, and it can be put back on.
 // allow(mass-assignment): A slot only says which session is meant.
 export mutation call_off(_: Staff, edit db: State, edit tx: Tx, slot: Slot, reason: Reason) {
+  claim if succeeds {
+    (old db).sessions.row(slot) is some(was)
+      and only_put(old db, db, slot, Session { ..was, called_off: reason })
+  }
+
   var saved = access.session_to_change(db, slot, tx.now)
   saved.called_off = reason
   db.sessions.put(slot, saved)
@@ -71,6 +84,11 @@ export mutation call_off(_: Staff, edit db: State, edit tx: Tx, slot: Slot, reas
 
 // allow(mass-assignment): A slot only says which session is meant.
 export mutation put_back(_: Staff, edit db: State, edit tx: Tx, slot: Slot) {
+  claim if succeeds {
+    (old db).sessions.row(slot) is some(was)
+      and only_put(old db, db, slot, Session { ..was, called_off: none })
+  }
+
   var saved = access.session_to_change(db, slot, tx.now)
   check_no_overlap(db, slot)
   saved.called_off = none
@@ -96,4 +114,10 @@ export mutation remove(_: Staff, edit db: State, edit tx: Tx, slot: Slot, books:
     "Its count of books has just changed, so it's still on the sheet.",
   )
   db.sessions.remove(slot)
+}
+
+// This is now the slot's session, and no other has changed.
+spec fn only_put(before: State, after: State, slot: Slot, saved: Session) -> Bool {
+  identical(after.sessions.row(slot), some(saved))
+    and after.sessions.differs_only_at(before.sessions, slot)
 }
