@@ -95,6 +95,8 @@ pub fn rows_for(db: State, viewer: Viewer, now: Moment, sessions: [(Slot, Sessio
 
 spec fn Row.is_true_to(self, session: Session, now: Moment) -> Bool {
   @is_open == session.is_open()
+    and @called_off == session.called_off
+    and @has_ended == (session.ends <= now)
     and @reserved_books == session.reserved_books
     and @deciding_duty == (if now < session.ends { session.deciding_duty() } else { none })
     and @signatures.size == session.lines.size
@@ -106,6 +108,16 @@ spec fn Row.is_true_to(self, session: Session, now: Moment) -> Bool {
 
 pub fn row(db: State, viewer: Viewer, now: Moment, slot: Slot, session: Session) -> Row {
   claim result.slot == slot and result.is_true_to(session, now)
+  claim every signature in result.signatures {
+    signature.is_mine == (signature.person_id == viewer.id)
+  }
+
+  // The form offers just the lines that signing would give.
+  claim if identical(db.sessions.row(slot), some(session)) {
+    every duty: Duty {
+      result.may_sign.has(duty) == signing.has_line_for(db, now, slot, viewer.id, duty)
+    }
+  }
 
   // The form offers a withdrawal to just those who may make it, with a warning that's true.
   claim every signature in result.signatures {
