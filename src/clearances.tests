@@ -111,3 +111,24 @@ test "someone who leaves loses their lines and their sign-in, and comes back wit
     expect signed_in("Kit").send(Server.roster.sheet(none)) fails e and e.kind is :forbidden
   })
 }
+
+test "someone who loses their last role or leaves gets nothing more through a page that's open"
+    with scenarios, test_tabs {
+  (has_left, status) = each((false, 403), (true, 401))
+  play(() => {
+    (librarian, kit) = (put_up_march(), signed_up("Kit", :keyholder, [tuesday]))
+    (id, tab) = (id_of(kit), kit.open_tab("/roster"))
+    told = librarian.send(Server.clearances.at_stake(id, none))
+    if has_left {
+      librarian.send(Server.clearances.mark_left(id, Seen.of(told)))
+    } else {
+      librarian.send(Server.clearances.revoke(id, :keyholder, Seen.of(told)))
+    }
+
+    _ = signed_up("Zebedee", :desk, [tuesday])
+    wait(20s)
+    expect tab.received_text().contains("Kit") and not tab.received_text().contains("Zebedee")
+    expect kit.post_call(Server.signing.sign(tuesday, :keyholder)).status() == status
+    expect kit.post_call(Server.withdrawing.withdraw(Seen.of(told[0]))).status() == status
+  })
+}
