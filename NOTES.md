@@ -7,9 +7,27 @@
 - **Is a keyholder who is trained for the desk enough alone?** We say no. People take one role in a
   session, so opening takes two people.
 - **How late may someone sign or withdraw?** Until the session ends, so that the notice stays true
-  when a keyholder is taken ill at ten past ten.
+  when a keyholder is taken ill at ten past ten. But the last stamp is the one that's kept, so if they
+  withdraw at five to one, the sheet says "Stayed closed" for good. The stamp could be fixed instead
+  once a session has opened.
 - **Where do the counts of reserved books come from?** The librarian types them in. Nothing is read
   from a catalogue, and a count doesn't move to another session when one closes.
+- **May a volunteer rename themselves?** They can, even to another's name, and it shows on all their
+  lines, past ones too. So the sheet can show a keyholder whom the librarian never cleared by that
+  name. She could be the only one to rename someone who is cleared.
+- **Should the sample be on a live site?** Its invented names stamp the public notice Open. Removing
+  it can close sessions that real people have signed, and the librarian isn't shown which. It could be
+  kept off the notice, or list what it closes.
+- **Should a week say "Closed" for days that have no sheet yet?** One that runs into such a month
+  does, and one whose sessions were all removed says that it hasn't been arranged. Each day could go
+  by whether its sheet is up.
+- **Is the paper on the door out of date when only a reason changes?** We compare just the open hours,
+  so it can still say "Snow" after a session is put back unstaffed. We could compare reasons too.
+- **Should there be a limit on emails, or on joining?** There's none of our own. While the mail flows,
+  a keyholder who signs and withdraws again and again emails the others each time. Anyone with an
+  address can join the waiting list, and can be marked as left but never deleted.
+- **Will there ever be a session between 1 and 2am on a night when the clocks change?** We accept one,
+  and take the later reading of its times, so "open now" can be an hour out. We could refuse it.
 
 ## Rules that must always hold
 **Who sees what**

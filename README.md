@@ -27,15 +27,19 @@ The last two are also checked on the saved rows when a new release starts. The o
 These are proved of the calls that the page makes:
 - A session counts as open exactly when it has a keyholder and a desk helper and isn't called off. That's always at least two people.
 - A month's sheet has each of its sessions, with its true stamp, count of books and lines. A role is picked out as the missing one exactly when the session is still to end and one more signature in it would open the library. It then has a free line.
+- A row offers the person it's drawn for just the lines that signing would give them. That the sheet draws it for its caller is only tested.
 - A week's notice has exactly the open sessions of the seven days from its Monday, and as closures exactly those that are called off.
 - The next opening that the public is told of is the first open session that's still to end, and they're only told that there's none if that's so.
 - Someone who is cleared, and isn't yet on a coming session that's going ahead, always gets a free line in that role, whether they sign or are written in.
 - A cleared volunteer's own withdrawal, or any by a librarian, goes through exactly when the session is still to end and the warning that comes back with it is true: whether it closes the library, and how many books are due.
 - Signing or withdrawing changes that one line, and nothing else on the roster.
-- When a role is taken away or someone leaves, the lines that go are exactly those on the list that the librarian confirmed, and what it says of each is true.
+- When a role is taken away or someone leaves, the lines that go are exactly those on the list that the librarian confirmed, and what it says of each is true. Removing the sample village shows no such list.
+- Clearing someone gives them that one role, and nobody else any. Welcoming someone back gives no role, and adding someone replaces nobody.
+- Calling a session off, putting it back or counting its books changes nothing else about any session. One is only removed if the count of books that the librarian was shown is still true.
 
 These are proved about what people can find out:
 - Someone who isn't cleared gets the same refusal from the sheet, their own sessions, signing and withdrawing, whatever is on the roster.
+- For someone with no role, an email's account of a session depends only on their own line, its stamp and whether it's still on the sheet.
 - Another person's phone number makes no difference to a volunteer's sheet, their own sessions or their account.
 - The compiler checks that only two functions in src/access.stet can read a saved name or phone number, and that the notice and the next opening use neither.
 
@@ -43,10 +47,10 @@ Nobody can have two lines in a session, because its lines are saved by person.
 
 The proofs stop at the server's replies. They trust Stet's store, its time zone data, and its sign-in to say who is calling and to keep others out of the librarian's calls. Everything else is only tested:
 - all that the page shows, including that it shows a warning before it sends one back
-- which day is today at the branch, the order of the sheet's and the notice's lists, and the spelling of names
+- which day is today at the branch, the time that the library is "open until", the order of the sheet's and the notice's lists, and the spelling of names
 - that email addresses stay hidden, and that no other reply gives anything away
 - ruling a sheet from the usual week, and that the librarian's valid changes to the timetable are accepted
-- accounts, the emails, the desk's figures, the check of the paper on the door, and which sessions "My sessions" lists
+- accounts, the rest of the emails, which counts go with the sample, the desk's figures, the check of the paper on the door, and which sessions "My sessions" lists
 - races, lost replies and restarts
 
 ## Finding your way
