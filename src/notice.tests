@@ -1,4 +1,5 @@
-import test_tabs { css, open_tab }
+import calls { Seen }
+import test_tabs { BrowserTab, css, open_tab }
 import server/scenarios { wait }
 import ../share/slot { Hours }
 import ../share/words
@@ -131,5 +132,45 @@ test "a visitor is told that the library is open until the first hour when it is
     shuts = [10, 11, 12].first_where(hour => not open_hours.has(hour)) else 13
     expect open_tab("/").texts(css(".next-opening"))
       == ["We're open now, until {words.clock(shuts * 60)}."]
+  })
+}
+
+const not_arranged = "Not arranged yet"
+const usual_line = "We open whenever enough volunteers can come, so hours may change."
+const unarranged_line = "The hours for this week haven't been arranged yet."
+
+// Returns what the notice says of each day, and the line below them.
+fn week_on(tab: BrowserTab) -> (List<Text>, Text) {
+  (tab.texts(css(".notice-day dd")), tab.texts(css(".notice footer p"))[0])
+}
+
+fn all_week(text: Text) -> List<Text> { List.filled(7, text) }
+
+test "a coming day isn't called Closed until its month's sheet is up" with scenarios, test_tabs {
+  play(() => {
+    librarian = put_up_march()
+    _ = (signed_up("Kit", :keyholder, [at(30, 10)]), signed_up("Dee", :desk, [at(30, 10)]))
+    tab = open_tab("/?week=2027-03-29")
+    in_march: List<Text> = ["Closed", "10am – 1pm", "Closed"]
+    expect week_on(tab) == (in_march + List.filled(4, Text(not_arranged)), usual_line)
+
+    librarian.send(Server.timetable.put_up(time.YearMonth { year: 2027, month: 4 }))
+    tab.reload()
+    expect week_on(tab) == (in_march + List.filled(4, Text("Closed")), usual_line)
+  })
+}
+
+test "a week that's past or has been emptied is Closed, and one with no sheet isn't arranged"
+    with scenarios, test_tabs {
+  play(() => {
+    librarian = put_up_march()
+    expect week_on(open_tab("/?week=2027-04-05")) == (all_week(not_arranged), unarranged_line)
+    expect week_on(open_tab("/?week=2027-02-22")) == (all_week("Closed"), usual_line)
+
+    for slot in [at(8, 14), at(9, 10), at(9, 14), at(10, 10), at(11, 16), at(12, 10), at(13, 10)] {
+      librarian.send(Server.planning.remove(slot, Seen.of(0)))
+    }
+
+    expect week_on(open_tab("/?week=2027-03-08")) == (all_week("Closed"), usual_line)
   })
 }
