@@ -3,6 +3,7 @@ import test_tabs { BrowserTab, css, open_tab }
 import server/scenarios { wait }
 import ../share/slot { Hours }
 import ../share/words
+import ./account { signed_in }
 import ./main { play }
 import ./planning { oclock }
 import ./roster { put_up_march }
@@ -87,7 +88,7 @@ test "the notice never calls hours closed that it also lists as open" with scena
 test "a week that runs into the next month has both months' hours" with scenarios, test_tabs {
   play(() => {
     librarian = put_up_march()
-    librarian.send(Server.timetable.put_up(time.YearMonth { year: 2027, month: 4 }))
+    librarian.send(Server.timetable.put_up(april))
     librarian.send(Server.planning.add(in_april(4, 10).date, oclock(10), oclock(13)))
     librarian.send(Server.planning.call_off(in_april(2, 10), "Stocktaking"))
     slots = [at(27, 10), at(29, 14), in_april(1, 16), in_april(4, 10), in_april(5, 14)]
@@ -99,6 +100,8 @@ test "a week that runs into the next month has both months' hours" with scenario
     ]
   })
 }
+
+const april = time.YearMonth { year: 2027, month: 4 }
 
 fn in_april(day: time.Day, hour: time.Hour) -> Slot {
   Slot { ..at(1, hour), date: time.Date.of(2027, 4, day) else never }
@@ -154,7 +157,7 @@ test "a coming day isn't called Closed until its month's sheet is up" with scena
     in_march: List<Text> = ["Closed", "10am – 1pm", "Closed"]
     expect week_on(tab) == (in_march + List.filled(4, Text(not_arranged)), usual_line)
 
-    librarian.send(Server.timetable.put_up(time.YearMonth { year: 2027, month: 4 }))
+    librarian.send(Server.timetable.put_up(april))
     tab.reload()
     expect week_on(tab) == (in_march + List.filled(4, Text("Closed")), usual_line)
   })
@@ -172,5 +175,26 @@ test "a week that's past or has been emptied is Closed, and one with no sheet is
     }
 
     expect week_on(open_tab("/?week=2027-03-08")) == (all_week("Closed"), usual_line)
+  })
+}
+
+test "whichever sheets are up, just the days from today that have none aren't arranged"
+    with scenarios, test_tabs {
+  set_time_limit(2m)
+  (has_march, has_april) = (each(true, false), each(true, false))
+  today = each(0, 1, 3, 6, 7)  // in days from Monday 29 March
+  play(() => {
+    librarian = if has_march { put_up_march() } else { signed_in("librarian") }
+    if has_april { librarian.send(Server.timetable.put_up(april)) }
+
+    // It's then half past midnight at the branch, and still the day before in UTC.
+    wait((27 + today) * 24h + 14h + 30m)
+    days = List.filled_by(7, day => {
+      has_sheet = if day < 3 { has_march } else { has_april }
+      Text(if has_sheet or day < today { "Closed" } else { not_arranged })
+    })
+
+    line = if days.has("Closed") { usual_line } else { unarranged_line }
+    expect week_on(open_tab("/?week=2027-03-29")) == (days, line)
   })
 }
