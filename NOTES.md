@@ -18,9 +18,6 @@
 - **Should the sample be on a live site?** Its invented names stamp the public notice Open. Removing
   it can close sessions that real people have signed, and the librarian isn't shown which. It could be
   kept off the notice, or list what it closes.
-- **Should a week say "Closed" for days that have no sheet yet?** One that runs into such a month
-  does, and one whose sessions were all removed says that it hasn't been arranged. Each day could go
-  by whether its sheet is up.
 - **Is the paper on the door out of date when only a reason changes?** We compare just the open hours,
   so it can still say "Snow" after a session is put back unstaffed. We could compare reasons too.
 - **Should there be a limit on emails, or on joining?** There's none of our own. While the mail flows,
@@ -49,6 +46,8 @@
   hasn't called it off. A trainee never counts.
 - The notice lists exactly the sessions that are stamped Open, and the next opening is the first of
   those that's still to end.
+- The notice never calls a coming day Closed before its month's sheet is up. From today on, such a
+  day says "Not arranged yet". Every other day shows its hours or "Closed".
 - A blank line is pointed out exactly when one signature on it would open the library.
 - Nobody withdraws without first being told whether that closes the library, and how many reserved
   books are due then. If either has changed by the time they confirm, they're told again.
@@ -68,6 +67,7 @@
   then, without the sessions that have already ended.
 - A session's hours can't be edited. The librarian calls it off and adds another.
 - "We're open now, until…" runs through any open sessions that follow straight on.
+- The notice only says that a week's hours haven't been arranged when all seven of its days say so.
 - The reason for calling a session off is public.
 - The desk checks this week's paper on the door, and any later week's that has gone up early.
 - Each role is cleared separately, so a keyholder isn't a desk helper unless cleared as one too.

@@ -28,7 +28,7 @@ These are proved of the calls that the page makes:
 - A session counts as open exactly when it has a keyholder and a desk helper and isn't called off. That's always at least two people.
 - A month's sheet has each of its sessions, with its true stamp, count of books and lines. A role is picked out as the missing one exactly when the session is still to end and one more signature in it would open the library. It then has a free line.
 - A row offers the person it's drawn for just the lines that signing would give them. That the sheet draws it for its caller is only tested.
-- A week's notice has exactly the open sessions of the seven days from its Monday, and as closures exactly those that are called off.
+- A week's notice has exactly the open sessions of the seven days from its Monday, and as closures exactly those that are called off. It marks as not arranged exactly those of the days, from today on, whose month has no sheet.
 - The next opening that the public is told of is the first open session that's still to end, and they're only told that there's none if that's so.
 - Someone who is cleared, and isn't yet on a coming session that's going ahead, always gets a free line in that role, whether they sign or are written in.
 - A cleared volunteer's own withdrawal, or any by a librarian, goes through exactly when the session is still to end and the warning that comes back with it is true: whether it closes the library, and how many books are due.

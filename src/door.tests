@@ -1,11 +1,15 @@
 import test_tabs { css }
 import server/scenarios { becomes_true, wait }
 import ../share/words
+import ./account { signed_in }
 import ./door
 import ./main { play }
 import ./roster { put_up_march }
 import ./signing { at, signed_up, tuesday }
 import ./withdrawing { withdraw_from }
+
+const agrees = "The notice for the week of 1 March is on the door, and agrees with the roster."
+const out_of_date = "The notice for the week of 1 March is on the door, but out of date."
 
 test "the librarian is told when the printed notice stops being true" with scenarios, test_tabs {
   play(() => {
@@ -17,14 +21,13 @@ test "the librarian is told when the printed notice stops being true" with scena
       == ["The notice for the week of 1 March isn't on the door yet."]
     tab.click("Print")
     tab.click("It's on the door")
-    expect tab.texts(css(".door p"))
-      == ["The notice for the week of 1 March is on the door, and agrees with the roster."]
+    expect tab.texts(css(".door p")) == [agrees]
 
     withdraw_from(dee, tuesday)
     _ = dee.send(Server.signing.sign(at(3, 10), :desk))
     tab.click("Desk")
     expect tab.texts(css(".door p")) == [
-      "The notice for the week of 1 March is on the door, but out of date.",
+      out_of_date,
       "Tuesday 2 March, 10am – 1pm is now closed.",
       "Wednesday 3 March, 10am – 1pm is now open.",
     ]
@@ -47,6 +50,18 @@ test "a withdrawal on the way to the door isn't taken to be on the paper"
     wait(5s)
     tab.click("It's on the door")
     expect tab.is_visible("Tuesday 2 March, 10am – 1pm is now closed.")
+  })
+}
+
+test "a sheet that goes up doesn't put the paper out of date, while no hours have changed"
+    with scenarios, test_tabs {
+  play(() => {
+    tab = signed_in("librarian").open_tab("/")
+    tab.click("Print")
+    tab.click("It's on the door")
+    _ = put_up_march()
+    tab.click("Desk")
+    expect tab.texts(css(".door p")) == [agrees]
   })
 }
 

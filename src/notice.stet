@@ -9,13 +9,13 @@ import ./state { State }
 
 pub data Closure { slot: Slot, reason: Text }
 
-// `has_sessions` is false for a week that the librarian hasn't planned yet.
+// `unarranged` has the week's days, from today on, whose month has no sheet yet.
 pub data Notice {
   today: time.Date,
   monday: time.Date,
   open: List<Slot>,
   closures: List<Closure>,
-  has_sessions: Bool,
+  unarranged: List<time.Date>,
 }
 
 // Gives the week that `day` is in, or else this week.
@@ -28,10 +28,7 @@ export query week(_user: User?, db: State, now: Now, day: time.Date?) -> Notice 
   // The rest says nothing of who has signed, or of the books.
   claim succeeds and result.today == branch_time.today(now)
   claim succeeds and are_closures(result.closures, db, result.monday)
-  claim succeeds
-    and result.has_sessions == any slot: Slot {
-      is_in_week(slot, result.monday) and db.sessions.row(slot) is not none
-    }
+  claim succeeds and are_unarranged(result.unarranged, db, result.monday, result.today)
 
   claim never uses private_rows.read_as
 
@@ -42,7 +39,7 @@ export query week(_user: User?, db: State, now: Now, day: time.Date?) -> Notice 
     monday,
     open: open_slots(db, monday),
     closures: closures(db, monday),
-    has_sessions: not sessions_in_week(db, monday).is_empty(),
+    unarranged: unarranged_days(db, monday, today),
   }
 }
 
@@ -97,6 +94,28 @@ spec fn are_closures(listed: [Closure], db: State, monday: time.Date) -> Bool {
         any closure in listed { closure.slot == slot }
       }
     }
+}
+
+fn unarranged_days(db: State, monday: time.Date, today: time.Date) -> List<time.Date> {
+  claim are_unarranged(result, db, monday, today)
+
+  monday.through(sunday_after(monday))
+    .filter(date => date >= today and not db.is_up(date.year_month()))
+}
+
+// This doesn't call `State.is_up`, or a slip there would change the claims along with the code.
+spec fn are_unarranged(
+  listed: [time.Date],
+  db: State,
+  monday: time.Date,
+  today: time.Date,
+) -> Bool {
+  every date: time.Date {
+    listed.has(date)
+      == (0 <= date.day_number() - monday.day_number() < 7
+        and date >= today
+        and db.sheets.row(date.with_day(1)) is none)
+  }
 }
 
 pub type Opening = now(slot: Slot, until: Minute) | later(Slot) | none_planned

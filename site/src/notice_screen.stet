@@ -65,6 +65,7 @@ view WeekLinks(notice: Notice) {
 
 view DoorNotice(notice: Notice) {
   live sunday = notice.monday.plus_days(6) else notice.monday
+  live days = notice.monday.through(@sunday)
 
   <article class="notice paper light">
     <header>
@@ -73,13 +74,13 @@ view DoorNotice(notice: Notice) {
       <p>"{words.day(notice.monday)} to {words.day(@sunday)} {@sunday.year}"</p>
     </header>
     <dl>
-      for date in notice.monday.through(@sunday) key date.day { <Day notice={notice} date={date}/> }
+      for date in @days key date.day { <Day notice={notice} date={date}/> }
     </dl>
     <footer>
-      if notice.has_sessions {
-        <p>"We open whenever enough volunteers can come, so hours may change."</p>
-      } else {
+      if @days.all(date => notice.unarranged.has(date)) {
         <p>"The hours for this week haven't been arranged yet."</p>
+      } else {
+        <p>"We open whenever enough volunteers can come, so hours may change."</p>
       }
       <p>{branch.address}</p>
       <p>"Correct on {words.day(notice.today)}"</p>
@@ -99,7 +100,11 @@ view Day(notice: Notice, date: time.Date) {
     <dt><b>{words.weekday(date)}</b> " " <span>{words.day_and_month(date)}</span></dt>
     <dd>
       for slot in @open key slot.hours.opens { <p>{words.hours(slot.hours)}</p> }
-      if @open.is_empty() { <p>"Closed"</p> }
+      if @open.is_empty() {
+        <p>
+          if notice.unarranged.has(date) { "Not arranged yet" } else { "Closed" }
+        </p>
+      }
       for i, closure in @closures key i {
         // Hours that others have replaced aren't named, since the library is open for some of them.
         is_replaced = @open.any(slot => slot.hours.overlaps(closure.slot.hours))
