@@ -1,10 +1,14 @@
 // Scenes get their users from `joined`, `signed_in` and `join_by_form`, and from people.tests.
+import calls { Seen }
 import test_tabs { BrowserTab, open_tab }
 import server/scenarios {
-  Checkpoint, Reply, TestClient, anonymous, as_user, becomes_true, checkpoint, last_as_reply,
+  Checkpoint, Reply, TestClient, anonymous, as_user, becomes_true, checkpoint, last_as_reply, wait,
 }
+import ./clearances
 import ./main { play }
-import ./people { invited }
+import ./people { id_of, invited }
+import ./roster { put_up_march }
+import ./signing { at, names_on, signed_up }
 
 // `Server.FILE.NAME(…)` makes the call that the page would. A client's `send` sends it and returns
 // the result, or fails as it would on the page. `post_call` returns the whole reply.
@@ -78,5 +82,66 @@ test "nobody joins without the code that was mailed to their address" with scena
     refusal = if anyone_may_join { "That code is wrong" } else { "You need an invitation" }
     expect post_join("bo", code).contains(refusal)
     expect anonymous().send(Server.account.sign_in("bo@example.com", "a-password")) fails _
+  })
+}
+
+// ## Changing a name
+
+const ask_the_librarian = "To change your name, ask the librarian."
+
+fn saved_details(client: TestClient) -> Details {
+  client.send(Server.account.me())?.details else panic("signed out")
+}
+
+// Tries to change someone's name, and nothing else, as `editor`.
+fn renaming(editor: TestClient, person: TestClient, name: Name) -> Reply {
+  saved = saved_details(person)
+  editor.post_call(
+    Server.account.set_details(id_of(person), Edit.of(saved, Details { ..saved, name }))
+  )
+}
+
+test "once someone is cleared, their old page can save a number but not a name"
+    with scenarios, test_tabs {
+  play(() => {
+    (librarian, una) = (put_up_march(), joined("Una"))
+    tab = una.open_tab("/account")
+    tab.type("Name", "Una Bell")
+    tab.click("Save")
+    expect saved_details(una) == Details { name: "Una Bell", phone: "" }
+
+    tab.set_network(:offline)  // so that the page doesn't hear of it
+    librarian.send(Server.clearances.clear(id_of(una), :desk))
+    tab.type("Name", "Kit")
+    tab.type("Phone", "01632 960001")
+    tab.click("Save")
+    tab.set_network(:ok)
+    wait(20s)
+    expect saved_details(una) == Details { name: "Una Bell", phone: "" }
+    expect tab.screen().contains("Only the librarian can change your name now")
+
+    expect tab.value("Name") == "Una Bell" and tab.is_visible(ask_the_librarian)
+    tab.click("Save")
+    expect saved_details(una) == Details { name: "Una Bell", phone: "01632 960001" }
+
+    office = librarian.open_tab("/people")
+    office.click("More for Una Bell")
+    office.click("Edit their details")
+    office.type("Name", "Una Hart")
+    office.click("Save")
+    expect saved_details(una) == Details { name: "Una Hart", phone: "01632 960001" }
+  })
+}
+
+test "someone who has lost their only role can't rename a line that's past"
+    with scenarios, test_tabs {
+  play(() => {
+    (librarian, dee) = (put_up_march(), signed_up("Dee", :desk, [at(1, 14)]))
+    wait(24h)
+    librarian.send(Server.clearances.revoke(id_of(dee), :desk, Seen.of([])))
+    reply = renaming(dee, dee, "Rosa")
+    expect names_on(librarian, at(1, 14)) == ["Dee"]
+    expect reply.status() == 403
+    expect dee.open_tab("/account").is_visible(ask_the_librarian)
   })
 }
