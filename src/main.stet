@@ -18,8 +18,8 @@ import ./privacy  // so that its claims are proved
 import ./routes
 import ./state { database }
 
-// Only these functions can look at a name or a phone number.
-claim never uses private_rows.read_as except [access.contact_of, access.name_of]
+// Only these functions can look at a name or a phone number. The rules only compare names.
+claim never uses private_rows.read_as except [access.contact_of, access.name_of, state.State.rules]
 
 fn main() {
   system.private_file_modes()  // so that this machine's other users can't read what it saves

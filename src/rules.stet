@@ -1,10 +1,19 @@
 // What `State.rules` asks of every change. Each test compares the State before it with the one
 // after.
+import server/private_rows
 import ../share/duty { Duty }
 import ../share/slot { Slot }
 import ./branch_time
 import ./session { Session }
 import ./state { Sessions, State }
+
+pub fn names_in_use_stay(before: State, after: State) -> Bool {
+  after.contacts.all_changes(before.contacts, (id, was, is_now) => {
+    earlier = was else return true
+    reader = private_rows.read_as(id)
+    earlier.read(reader)?.name == is_now?.read(reader)?.name or not before.has_role_or_line(id)
+  })
+}
 
 pub fn same_clearances(before: State, after: State) -> Bool {
   after.volunteers.all_changes(before.volunteers, (_, _, _) => false)

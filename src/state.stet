@@ -88,6 +88,12 @@ pub State is saved_state.Stored {
       tx.keeps_rule("only the librarian edits someone else's details", is_librarian or own_contact)
     proved require kept_contacts
 
+    kept_names = tx.keeps_rule(
+      "only the librarian renames someone who has a role or a line",
+      is_librarian or rules.names_in_use_stay(before, after),
+    )
+    proved require kept_names
+
     kept_clearances = tx.keeps_rule(
       "only the librarian clears people",
       is_librarian or rules.same_clearances(before, after),
@@ -254,6 +260,16 @@ pub fn State.is_cleared(self, id: Str, duty: Duty) -> Bool {
   claim result == (@volunteers.row(id) is some(volunteer) and volunteer.cleared_for.has(duty))
 
   @cleared_for(id).has(duty)
+}
+
+// Any line counts, even on a session that's over or called off.
+pub fn State.has_role_or_line(self, id: Str) -> Bool {
+  // The rules and the mutations both call this, so only this claim would notice a mistake in it.
+  claim result
+    == ((any duty: Duty { @is_cleared(id, duty) })
+      or any slot: Slot { @line_of(id, slot) is not none })
+
+  not @cleared_for(id).is_empty() or @sessions.all().values().any(session => session.lines.has(id))
 }
 
 pub fn State.put_contact(edit self, id: Str, contact: Contact) {

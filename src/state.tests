@@ -14,7 +14,7 @@ fn on_monday(opens: time.Hour, closes: time.Hour) -> Slot {
 fn closing_time() -> Moment { monday.start_of_day() + 13h }
 
 // Ann, Bo and Cy are cleared for the desk. Bo has signed for the morning, and the afternoon is
-// blank.
+// blank. Di has no role, but is on a line that's past, and Una has neither.
 fn sample_state() -> State {
   var sample = State {}
   for id in ["ann", "bo", "cy"] {
@@ -22,6 +22,9 @@ fn sample_state() -> State {
     sample.volunteers.put(id, Volunteer { cleared_for: [:desk] })
   }
 
+  for id in ["di", "una"] { sample.put_contact(id, Contact { name: id }) }
+  early = Session { ends: closing_time() - 5h }
+  sample.sessions.insert(on_monday(7, 8), early.with_signature("di", :desk))
   sample.sessions.insert(morning, bos_morning())
   sample.sessions.insert(afternoon, Session { ends: closing_time() + 4h })
   sample
@@ -53,7 +56,16 @@ test "only the librarian edits someone else's details" {
     ("lib", allowed),
     ("bo", "only the librarian edits someone else's details"),
   )
-  expect verdict(who, current => current.put_contact("ann", Contact { name: "Ann" })) == expected
+  with_phone = Contact { name: "ann", phone: "01632 960001" }
+  expect verdict(who, current => current.put_contact("ann", with_phone)) == expected
+}
+
+test "only the librarian renames someone who has a role or a line" {
+  rule = "only the librarian renames someone who has a role or a line"
+  (id, own_verdict) = each(("ann", rule), ("bo", rule), ("di", rule), ("una", allowed))
+  expect [id, "lib"].map(who => verdict(who, current => current.put_contact(id, Contact {
+    name: "Rosa",
+  }))) == [own_verdict, allowed]
 }
 
 test "only the librarian clears people" {
