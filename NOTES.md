@@ -12,9 +12,6 @@
   once a session has opened.
 - **Where do the counts of reserved books come from?** The librarian types them in. Nothing is read
   from a catalogue, and a count doesn't move to another session when one closes.
-- **May a volunteer rename themselves?** They can, even to another's name, and it shows on all their
-  lines, past ones too. So the sheet can show a keyholder whom the librarian never cleared by that
-  name. She could be the only one to rename someone who is cleared.
 - **Should the sample be on a live site?** Its invented names stamp the public notice Open. Removing
   it can close sessions that real people have signed, and the librarian isn't shown which. It could be
   kept off the notice, or list what it closes.
@@ -36,6 +33,8 @@
 **Who does what**
 - Only the librarian clears people for roles, sets the timetable and counts the reserved books.
 - A volunteer writes in and removes only their own name.
+- Once someone has a role, or a line on any session, past or coming, only a librarian can change
+  their name. A librarian can change anyone's, and everyone can change their own phone number.
 
 **The roster**
 - Nobody is down for a role that they aren't cleared for, in any session that's still to end.
@@ -74,6 +73,8 @@
 - Taking away a role takes its coming lines with it, after the librarian has seen which sessions that
   closes. Someone who has left loses every role and their sign-in, and comes back with no roles.
   They can't be made a librarian until they're back.
+- If a new name is refused, a phone number that was sent with it isn't saved either. Someone who has
+  lost every role, and is on no line, can change their name again.
 - Two people can't share an email address, even while it's only invited. The second is refused, and
   can be added without one.
 - Someone who is added without an email address can't sign in, and can't be given a sign-in later.

@@ -17,6 +17,7 @@ Open http://127.0.0.1:8081, press Volunteers, and sign in with those two setting
 These are proved for every change that the server can make, and are also checked before each is saved:
 - Nobody is put on a line in a role that they aren't cleared for, or on a role whose lines are full. Nobody keeps a coming line after losing its role.
 - Apart from a librarian, nobody adds or removes another's name, edits another's details, clears anyone, or changes the timetable or a count of books.
+- Only a librarian changes the name of someone who has a role, or a line on any session, past or coming.
 - Even a librarian changes at most one name at a time on a session that's on the sheet, apart from lines that go with their roles. Calling a session off, putting it back or counting its books keeps its names, and only a blank one is removed.
 - A session is saved as ending when the branch's clock shows its closing time, and never changes after that. A time that the clocks skip in spring is left out of the proof.
 - Every volunteer and every name on a line has a contact, so looking up a name for the sheet can't fail.
@@ -35,13 +36,14 @@ These are proved of the calls that the page makes:
 - Signing or withdrawing changes that one line, and nothing else on the roster.
 - When a role is taken away or someone leaves, the lines that go are exactly those on the list that the librarian confirmed, and what it says of each is true. Removing the sample village shows no such list.
 - Clearing someone gives them that one role, and nobody else any. Welcoming someone back gives no role, and adding someone replaces nobody.
+- An up-to-date edit of your own details, or a librarian's of anyone's, is saved as it was typed, unless it changes a name that only a librarian may.
 - Calling a session off, putting it back or counting its books changes nothing else about any session. One is only removed if the count of books that the librarian was shown is still true.
 
 These are proved about what people can find out:
 - Someone who isn't cleared gets the same refusal from the sheet, their own sessions, signing and withdrawing, whatever is on the roster.
 - For someone with no role, an email's account of a session depends only on their own line, its stamp and whether it's still on the sheet.
 - Another person's phone number makes no difference to a volunteer's sheet, their own sessions or their account.
-- The compiler checks that only two functions in src/access.stet can read a saved name or phone number, and that the notice and the next opening use neither.
+- The compiler checks that only two functions in src/access.stet can read a saved name or phone number, apart from the rule that compares an old name with a new one, and that the notice and the next opening read none.
 
 Nobody can have two lines in a session, because its lines are saved by person.
 

@@ -45,11 +45,16 @@ pub fn finds_each_signer(db: State, viewer: Viewer, slot: Slot, id: Str) -> Text
 
 // Someone's name and phone number, which are for them and the librarian.
 pub fn contact_of(db: State, user: User, id: Str) -> Contact {
-  claim if succeeds { id == user.id or roles.is_librarian(user.role) }
+  claim succeeds == (db.contacts.has(id) and (id == user.id or roles.is_librarian(user.role)))
 
   if id != user.id and not roles.is_librarian(user.role) { fail calls.not_found() }
   stored = db.contacts.get(id) else fail calls.not_found("That person is no longer on the list.")
   stored.read(private_rows.read_as(id)) else panic("a contact is saved under its owner's id")
+}
+
+// Others go by a name once it has a role or a line, so a new one could pass as someone else.
+pub fn may_rename(db: State, user: User, id: Str) -> Bool {
+  roles.is_librarian(user.role) or (id == user.id and not db.has_role_or_line(id))
 }
 
 // The screen that asks may be out of date, so the session may have gone or ended since.

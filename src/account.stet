@@ -13,7 +13,13 @@ pub type Phone = state.Phone
 
 pub data Details { name: Name, phone: Phone }
 
-pub data Me { id: Text, details: Details, is_librarian: Bool, may_see_roster: Bool }
+pub data Me {
+  id: Text,
+  details: Details,
+  is_librarian: Bool,
+  may_see_roster: Bool,
+  may_rename: Bool,
+}
 
 pub fn details_of(db: State, user: User, id: Str) -> Details {
   contact = access.contact_of(db, user, id)
@@ -28,6 +34,7 @@ export query me(user: User?, db: State) -> Me? by anyone {
     details: details_of(db, known, known.id),
     is_librarian: roles.is_librarian(known.role),
     may_see_roster: access.may_see_roster(db, known.id, known.role),
+    may_rename: access.may_rename(db, known, known.id),
   }
 }
 
@@ -37,7 +44,23 @@ export mutation set_details(
   id: Text,
   change: Edit<Details>,
 ) -> Details {
-  details = change.over(details_of(db, user, id))
+  // The rule on names would hold if everyone were refused, so this says whose edit is saved.
+  claim if details_of(old db, user, id) returns was {
+    if change.over(was) returns typed {
+      succeeds
+          == (typed.name == was.name
+            or roles.is_librarian(user.role)
+            or not (old db).has_role_or_line(id))
+        and if succeeds { details_of(db, user, id) == typed }
+    }
+  }
+
+  saved = details_of(db, user, id)
+  details = change.over(saved)
+  if details.name != saved.name and not access.may_rename(db, user, id) {
+    fail calls.forbidden("Only the librarian can change your name now, so nothing was saved.")
+  }
+
   db.put_contact(id, Contact { name: details.name, phone: details.phone })
   details
 }
@@ -56,7 +79,7 @@ export mutation join(
   if not anyone_may_join { fail calls.forbidden("You need an invitation to join.") }
   account_mail.check_can_send()
   backend.sign_up_with_code(edit session, email, password, code, database, (draft, user) => {
-    draft.state.put_contact(user.id, Contact { name })
+    draft.state.add_contact(user.id, Contact { name })
   })
 }
 

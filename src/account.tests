@@ -1,5 +1,6 @@
 // Scenes get their users from `joined`, `signed_in` and `join_by_form`, and from people.tests.
 import calls { Seen }
+import tasks
 import test_tabs { BrowserTab, open_tab }
 import server/scenarios {
   Checkpoint, Reply, TestClient, anonymous, as_user, becomes_true, checkpoint, last_as_reply, wait,
@@ -143,5 +144,81 @@ test "someone who has lost their only role can't rename a line that's past"
     expect names_on(librarian, at(1, 14)) == ["Dee"]
     expect reply.status() == 403
     expect dee.open_tab("/account").is_visible(ask_the_librarian)
+  })
+}
+
+test "a name that was being typed when it was locked doesn't hold up a new number"
+    with scenarios, test_tabs {
+  is_reloaded = each(false, true)
+  play(() => {
+    (librarian, una) = (put_up_march(), joined("Una"))
+    tab = una.open_tab("/account")
+    tab.type("Name", "Kit")
+    tab.type("Phone", "01632 960001")
+    expect tab.attribute("Name", "readonly") is none and not tab.is_visible(ask_the_librarian)
+    librarian.send(Server.clearances.clear(id_of(una), :desk))
+    if is_reloaded { tab.reload() }
+    wait(5s)
+
+    expect tab.attribute("Name", "readonly") is not none and tab.value("Name") == "Una"
+    tab.click("Save")
+    expect saved_details(una) == Details { name: "Una", phone: "01632 960001" }
+  })
+}
+
+test "a locked name follows the librarian's change, which doesn't hold up a new number"
+    with scenarios, test_tabs {
+  play(() => {
+    (librarian, una) = (signed_in("librarian"), signed_up("Una", :desk, []))
+    tab = una.open_tab("/account")
+    expect renaming(librarian, una, "Una Hart").status() == 200
+    expect becomes_true(10s, () => tab.value("Name") == "Una Hart")
+    tab.type("Phone", "01632 960001")
+    tab.click("Save")
+    expect saved_details(una) == Details { name: "Una Hart", phone: "01632 960001" }
+  })
+}
+
+test "a librarian can rename themselves, though they have a role and a line"
+    with scenarios, test_tabs {
+  play(() => {
+    librarian = put_up_march()
+    librarian.send(Server.clearances.clear(id_of(librarian), :desk))
+    _ = librarian.send(Server.signing.sign(at(1, 14), :desk))
+    tab = librarian.open_tab("/account")
+    expect not tab.is_visible(ask_the_librarian)
+    tab.type("Name", "Lena")
+    tab.click("Save")
+    expect names_on(librarian, at(1, 14)) == ["Lena"]
+  })
+}
+
+test "someone whose lines all went with their last role can rename themselves again"
+    with scenarios {
+  play(() => {
+    (librarian, dee) = (put_up_march(), signed_up("Dee", :desk, [at(1, 14)]))
+    told = librarian.send(Server.clearances.at_stake(id_of(dee), :desk))
+    librarian.send(Server.clearances.revoke(id_of(dee), :desk, Seen.of(told)))
+    expect renaming(dee, dee, "Dee Lamb").status() == 200 and saved_details(dee).name == "Dee Lamb"
+  })
+}
+
+test "if someone renames themselves just as they're cleared, the name is settled by then"
+    with scenarios {
+  play(() => {
+    (librarian, una) = (signed_in("librarian"), joined("Una"))
+    id = id_of(una)
+    simulate(only: [], () => {
+      names = tasks.map_index(2, i => {
+        if i == 0 {
+          return Text(if renaming(una, una, "Kit").status() == 200 { "Kit" } else { "Una" })
+        }
+
+        librarian.send(Server.clearances.clear(id, :desk))
+        Text(saved_details(una).name)
+      })
+
+      expect names.all(name => name == saved_details(una).name)
+    })
   })
 }

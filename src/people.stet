@@ -22,7 +22,7 @@ pub fn add_first_librarian() {
     "ADMIN_PASSWORD",
     database,
     Role.librarian.rank(),
-    (draft, librarian) => draft.state.put_contact(librarian.id, Contact { name: "The librarian" }),
+    (draft, librarian) => draft.state.add_contact(librarian.id, Contact { name: "The librarian" }),
   )
 }
 

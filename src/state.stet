@@ -272,6 +272,11 @@ pub fn State.has_role_or_line(self, id: Str) -> Bool {
   not @cleared_for(id).is_empty() or @sessions.all().values().any(session => session.lines.has(id))
 }
 
+// This is for a new account. It panics rather than write over someone's name.
+pub fn State.add_contact(edit self, id: Str, contact: Contact) {
+  @contacts.insert(id, Private(id, contact))
+}
+
 pub fn State.put_contact(edit self, id: Str, contact: Contact) {
   @contacts.put(id, Private(id, contact))
 }

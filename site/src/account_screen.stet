@@ -20,7 +20,7 @@ view AccountScreen() at "/account" in Shell {
           <h2>"Your details"</h2>
           <p>"Other volunteers see your name. Only the librarian sees your number."</p>
         </hgroup>
-        <DetailsForm id={me.id} details={me.details} on.saved={}/>
+        <DetailsForm id={me.id} details={me.details} may_rename={me.may_rename} on.saved={}/>
       </div>
       <div class="card stack"><h2>"Your password"</h2> <PasswordForm/></div>
     </div>

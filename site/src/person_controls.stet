@@ -80,7 +80,12 @@ pub view PersonMenu(person: Person) {
   if @is_editing {
     <dialog.Dialog aria-label="Edit their details" on.close={@is_editing = false}>
       <h2>{@name}</h2>
-      <DetailsForm id={person.id} details={person.details} on.saved={@is_editing = false}>
+      <DetailsForm
+        id={person.id}
+        details={person.details}
+        may_rename={true}
+        on.saved={@is_editing = false}
+      >
         <button type="button" on.click={@is_editing = false}>"Cancel"</button>
       </DetailsForm>
     </dialog.Dialog>
