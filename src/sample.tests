@@ -1,6 +1,6 @@
 import calls { Edit }
 import test_tabs { css, open_tab }
-import server/scenarios { wait }
+import server/scenarios { becomes_true, wait }
 import ./account { signed_in }
 import ./main { play }
 import ./people { invited }
@@ -81,5 +81,27 @@ test "every count that the librarian saves outlasts the sample, on any session" 
 
     librarian.send(Server.sample.remove())
     expect librarian.send(Server.roster.sheet(none)).rows.all(row => row.reserved_books == count)
+  })
+}
+
+const sample_warning = "Sample hours: these aren't the library's real opening times."
+
+test "while the sample is loaded, every week's hours say so, on screen and in print"
+    with scenarios, test_tabs {
+  address = each("/", "/?week=2027-06-07")
+  play(() => {
+    librarian = signed_in("librarian")
+    librarian.send(Server.sample.load())
+    tab = open_tab(address)
+    expect tab.texts(css(".notice-page > p"))
+      == [sample_warning, "We next open on Monday 1 March, 2pm – 5pm."]
+    tab.set_printing(true)
+    expect tab.is_visible(css(".notice p", text: sample_warning))
+    expect not tab.is_visible(css(".next-opening"))
+
+    librarian.send(Server.sample.remove())
+    expect becomes_true(10s, () => not tab.screen().contains(sample_warning))
+    tab.set_printing(false)
+    expect not tab.screen().contains(sample_warning)
   })
 }
