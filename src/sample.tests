@@ -1,9 +1,9 @@
-import calls { Edit }
+import calls { Edit, Seen }
 import test_tabs { css, open_tab }
-import server/scenarios { becomes_true, wait }
+import server/scenarios { TestClient, becomes_true, wait }
 import ./account { signed_in }
 import ./main { play }
-import ./people { invited }
+import ./people { invited, Person }
 import ./roster { put_up_march }
 import ./sample
 import ./signing { at, names_on, row_for, signed_up }
@@ -104,4 +104,45 @@ test "while the sample is loaded, every week's hours say so, on screen and in pr
     tab.set_printing(false)
     expect not tab.screen().contains(sample_warning)
   })
+}
+
+type Event = a_day_passes | one_leaves | all_leave | one_comes_back | sample_is_removed
+
+test "whatever becomes of the villagers, the public is warned until all of them have gone" (
+  events: [(Event, u8); 5],
+) with scenarios, test_tabs {
+  set_time_limit(2m)
+  play(() => {
+    librarian = signed_in("librarian")
+    librarian.send(Server.sample.load())
+    for (event, pick) in events {
+      ids = invented_people(librarian).map(person => person.id)
+      if ids.is_empty() { break }
+      id = ids[pick % ids.size]
+      match event {
+        :a_day_passes => wait(24h)
+        :one_leaves => see_off(librarian, id)
+        :all_leave => for leaver in ids { see_off(librarian, leaver) }
+        :one_comes_back => librarian.send(Server.clearances.welcome_back(id))
+        :sample_is_removed => librarian.send(Server.sample.remove())
+      }
+
+      tab = open_tab("/?week={at(1, 14).date.plus_days(Int(pick) - 30) else never}")
+      is_warned = tab.is_visible(css(".notice p", text: sample_warning))
+      expect is_warned == invented_people(librarian).any(person => person.standing is not :left)
+
+      // Nobody real has signed, so any opening is an invented one.
+      expect is_warned or tab.is_visible("We have no opening arranged just now.")
+      tab.close()
+    }
+  })
+}
+
+fn invented_people(librarian: TestClient) -> List<Person> {
+  librarian.send(Server.people.list()).filter(person => not person.is_me)
+}
+
+fn see_off(librarian: TestClient, id: Text) {
+  told = librarian.send(Server.clearances.at_stake(id, none))
+  librarian.send(Server.clearances.mark_left(id, Seen.of(told)))
 }
