@@ -47,6 +47,8 @@
   those that's still to end.
 - The notice never calls a coming day Closed before its month's sheet is up. From today on, such a
   day says "Not arranged yet". Every other day shows its hours or "Closed".
+- Whenever the sample is loaded, the public's hours say that they're a sample: for every week, above
+  the next opening, and on the printed notice.
 - A blank line is pointed out exactly when one signature on it would open the library.
 - Nobody withdraws without first being told whether that closes the library, and how many reserved
   books are due then. If either has changed by the time they confirm, they're told again.
@@ -85,3 +87,4 @@
   come before it's sent share that one email, and none is sent once the session's hours are over.
 - The sample can only be loaded before any sheet is up. Removing it leaves the sheets, real names, any
   count that the librarian has saved, and the sessions that are over.
+- The sample counts as loaded while any of its people is on the list and hasn't left.

@@ -10,7 +10,7 @@ A sign-up sheet for a village library that opens only when enough volunteers com
 
     ADMIN_EMAIL=you@example.com ADMIN_PASSWORD='a long password' stet run --watch
 
-Open http://127.0.0.1:8081, press Volunteers, and sign in with those two settings as the librarian. Then put up the sheet, or load the sample village, which the desk can remove again. To try it as a volunteer, create an account in another browser, and clear it under People. With no mail settings, each email is printed, including the code to join. `stet test` runs the tests. Both commands need Node 22.15 or later.
+Open http://127.0.0.1:8081, press Volunteers, and sign in with those two settings as the librarian. Then put up the sheet, or load the sample village, which the desk can remove again. Until then, the public's hours say that they're a sample. To try it as a volunteer, create an account in another browser, and clear it under People. With no mail settings, each email is printed, including the code to join. `stet test` runs the tests. Both commands need Node 22.15 or later, and the test of the printed notice needs Chromium.
 
 ## What's proved, and what's tested
 
@@ -30,6 +30,7 @@ These are proved of the calls that the page makes:
 - A month's sheet has each of its sessions, with its true stamp, count of books and lines. A role is picked out as the missing one exactly when the session is still to end and one more signature in it would open the library. It then has a free line.
 - A row offers the person it's drawn for just the lines that signing would give them. That the sheet draws it for its caller is only tested.
 - A week's notice has exactly the open sessions of the seven days from its Monday, and as closures exactly those that are called off. It marks as not arranged exactly those of the days, from today on, whose month has no sheet.
+- Every week's notice is marked as a sample whenever one of the sample's people is cleared for a role. That it's marked for just as long as the sample is loaded is only tested.
 - The next opening that the public is told of is the first open session that's still to end, and they're only told that there's none if that's so.
 - Someone who is cleared, and isn't yet on a coming session that's going ahead, always gets a free line in that role, whether they sign or are written in.
 - A cleared volunteer's own withdrawal, or any by a librarian, goes through exactly when the session is still to end and the warning that comes back with it is true: whether it closes the library, and how many books are due.

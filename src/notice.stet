@@ -4,6 +4,7 @@ import server/backend { Now, User }
 import server/private_rows
 import ../share/slot { Minute, Slot }
 import ./branch_time
+import ./sample
 import ./session { Session }
 import ./state { State }
 
@@ -16,6 +17,7 @@ pub data Notice {
   open: List<Slot>,
   closures: List<Closure>,
   unarranged: List<time.Date>,
+  is_sample: Bool,
 }
 
 // Gives the week that `day` is in, or else this week.
@@ -29,6 +31,10 @@ export query week(_user: User?, db: State, now: Now, day: time.Date?) -> Notice 
   claim succeeds and result.today == branch_time.today(now)
   claim succeeds and are_closures(result.closures, db, result.monday)
   claim succeeds and are_unarranged(result.unarranged, db, result.monday, result.today)
+  claim succeeds and result.is_sample == sample.is_loaded(db)
+
+  // No invented person can be put on a line without the public being warned.
+  claim succeeds and if sample.has_cleared_villager(db) { result.is_sample }
 
   claim never uses private_rows.read_as
 
@@ -40,6 +46,7 @@ export query week(_user: User?, db: State, now: Now, day: time.Date?) -> Notice 
     open: open_slots(db, monday),
     closures: closures(db, monday),
     unarranged: unarranged_days(db, monday, today),
+    is_sample: sample.is_loaded(db),
   }
 }
 

@@ -129,6 +129,10 @@ pub fn is_loaded(db: State) -> Bool {
   villager_ids().any(id => db.volunteers.get(id)?.has_left == false)
 }
 
+pub spec fn has_cleared_villager(db: State) -> Bool {
+  any position in 0..villagers.size { not db.cleared_for(id_for(position)).is_empty() }
+}
+
 // The sheets stay, with any real names and counts that have been put on them.
 export mutation remove(_: Staff, edit db: State, edit tx: Tx) {
   if not is_loaded(db) { return }

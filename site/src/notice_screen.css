@@ -10,6 +10,7 @@
 .notice p { max-width: none; margin: 0 }
 .notice header { display: grid; gap: 0.4rem; text-align: center }
 .notice h1 { font-size: clamp(2rem, 8vw, 3rem); line-height: 1.1; color: var(--green) }
+.notice .sample-warning { font-weight: 700; color: var(--red); text-wrap: balance }
 .notice dl { display: block; margin-block: 1.5rem; border-top: 2px solid var(--ink) }
 .notice footer { display: grid; gap: 0.3rem; text-align: center; font-size: 0.9rem; color: var(--pencil) }
 

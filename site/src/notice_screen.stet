@@ -8,6 +8,8 @@ import ../../src/notice { Notice, Opening }
 import ./door_status { DoorQuestion, DoorStatus }
 import ./layout { Shell }
 
+const sample_warning = "Sample hours: these aren't the library's real opening times."
+
 view NoticeScreen(week: time.Date? = none) at "/" in Shell {
   live notice = await Server.notice.week(week)
   live opening = await Server.notice.next_opening()
@@ -17,6 +19,7 @@ view NoticeScreen(week: time.Date? = none) at "/" in Shell {
 
   <title>"Opening hours · {branch.name}"</title>
   <div class="notice-page stack">
+    if @notice.is_sample { <p class="alert warning screen-only">{sample_warning}</p> }
     <NextOpening opening={@opening}/>
     <div class="row screen-only">
       <WeekLinks notice={@notice}/>
@@ -72,6 +75,7 @@ view DoorNotice(notice: Notice) {
       <p class="eyebrow">{branch.name}</p>
       <h1>"Opening hours"</h1>
       <p>"{words.day(notice.monday)} to {words.day(@sunday)} {@sunday.year}"</p>
+      if notice.is_sample { <p class="sample-warning">{sample_warning}</p> }
     </header>
     <dl>
       for date in @days key date.day { <Day notice={notice} date={date}/> }
