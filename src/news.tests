@@ -38,6 +38,22 @@ test "a closing is mailed to the others on the session and the librarian, and so
   })
 }
 
+test "a withdrawal is mailed even when the session is under way, up to its last minute"
+    with scenarios {
+  time_open = each(10m, 2h + 59m)
+  play(() => {
+    _ = put_up_march()
+    (kit, _) = (signed_up("kit", :keyholder, [tuesday]), signed_up("dee", :desk, [tuesday]))
+    wait(25h + time_open)
+    since = checkpoint()
+    withdraw_from(kit, tuesday)
+    expect letters_to("dee", since)
+      == ["As things stand, the library won't open. You're down as desk helper."]
+    expect letters_to("librarian", since)
+      == ["As things stand, the library won't open. Your name isn't on it."]
+  })
+}
+
 test "someone is told when the librarian writes them in or calls their session off" with scenarios {
   play(() => {
     (librarian, (_, id)) = (put_up_march(), invited("tam", [:trainee]))
@@ -74,6 +90,21 @@ test "someone who was taken off is told, even if the session is removed before t
     })
 
     expect letters == ["It's no longer on the sheet. Your name isn't on it."]
+  })
+}
+
+test "a letter that's held up until its session is over isn't sent" with scenarios {
+  (time_down, count) = each((30m, 1), (1h, 0))
+  play(() => {
+    _ = put_up_march()
+    (kit, _) = (signed_up("kit", :keyholder, [tuesday]), signed_up("dee", :desk, [tuesday]))
+    wait(27h)  // until an hour before it ends
+    letters = letters_after_outage("dee", () => {
+      withdraw_from(kit, tuesday)
+      wait(time_down)
+    })
+
+    expect letters.size == count
   })
 }
 
