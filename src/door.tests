@@ -1,5 +1,5 @@
 import test_tabs { css }
-import server/scenarios { becomes_true, wait }
+import server/scenarios { TestClient, becomes_true, wait }
 import ../share/words
 import ./account { signed_in }
 import ./door
@@ -10,6 +10,20 @@ import ./withdrawing { withdraw_from }
 
 const agrees = "The notice for the week of 1 March is on the door, and agrees with the roster."
 const out_of_date = "The notice for the week of 1 March is on the door, but out of date."
+
+fn put_on_door(librarian: TestClient) {
+  tab = librarian.open_tab("/")
+  tab.click("Print")
+  tab.click("It's on the door")
+  tab.close()
+}
+
+fn desk_says(librarian: TestClient) -> List<Text> {
+  tab = librarian.open_tab("/desk")
+  said = tab.texts(css(".door p"))
+  tab.close()
+  said
+}
 
 test "the librarian is told when the printed notice stops being true" with scenarios, test_tabs {
   play(() => {
@@ -53,15 +67,34 @@ test "a withdrawal on the way to the door isn't taken to be on the paper"
   })
 }
 
+test "the door is checked while a session is under way, and until it ends"
+    with scenarios, test_tabs {
+  play(() => {
+    librarian = put_up_march()
+    (kit, _) = (signed_up("Kit", :keyholder, [tuesday]), signed_up("Dee", :desk, [tuesday]))
+    put_on_door(librarian)
+
+    wait(25h + 10m)
+    withdraw_from(kit, tuesday)
+    expect desk_says(librarian) == [out_of_date, "Tuesday 2 March, 10am – 1pm is now closed."]
+    put_on_door(librarian)
+    expect desk_says(librarian) == [agrees]
+
+    wait(10m)
+    _ = kit.send(Server.signing.sign(tuesday, :keyholder))
+    expect desk_says(librarian) == [out_of_date, "Tuesday 2 March, 10am – 1pm is now open."]
+    wait(2h + 39m)
+    expect desk_says(librarian) == [out_of_date, "Tuesday 2 March, 10am – 1pm is now open."]
+    wait(1m)
+    expect desk_says(librarian) == [agrees]
+  })
+}
+
 test "a sheet that goes up doesn't put the paper out of date, while no hours have changed"
     with scenarios, test_tabs {
   play(() => {
-    tab = signed_in("librarian").open_tab("/")
-    tab.click("Print")
-    tab.click("It's on the door")
-    _ = put_up_march()
-    tab.click("Desk")
-    expect tab.texts(css(".door p")) == [agrees]
+    put_on_door(signed_in("librarian"))
+    expect desk_says(put_up_march()) == [agrees]
   })
 }
 
