@@ -3,7 +3,7 @@ import server/scenarios { wait }
 import ./account { joined, signed_in }
 import ./desk
 import ./main { play }
-import ./planning
+import ./planning { reserve }
 import ./roster { put_up_march }
 import ./sample
 import ./signing { at }
@@ -34,6 +34,21 @@ test "the desk adds up the fortnight's closed sessions, and finds someone for on
     tab.click("Find a keyholder for Thursday 4 March, 4pm – 7pm")
     tab.click("Write in Gwen Pritchard")
     expect tab.texts(css(".stats dd")) == ["7 of 12", "4", "33"]
+  })
+}
+
+test "the desk lists a session that's called off if even one book is due"
+    with scenarios, test_tabs {
+  play(() => {
+    librarian = put_up_march()
+    reserve(librarian, at(3, 10), 1)
+    for slot in [at(3, 10), at(5, 10)] { librarian.send(Server.planning.call_off(slot, "Snow")) }
+
+    tab = librarian.open_tab("/desk")
+    listed = tab.texts(css("tbody b"))
+    expect listed.has("Wednesday 3 March, 10am – 1pm")
+      and not listed.has("Friday 5 March, 10am – 1pm")
+    expect tab.texts(css(".stats dd")) == ["0 of 12", "0", "1"]
   })
 }
 
