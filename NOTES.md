@@ -1,27 +1,9 @@
 # Notes
 
 ## Open questions
-- **May the librarian write a name in for someone?** The brief only has volunteers signing for
-  themselves. We let her, since some will say yes on the phone and some have no email. She can take
-  any name off too. Every other rule binds her as it does them.
-- **Is a keyholder who is trained for the desk enough alone?** We say no. People take one role in a
-  session, so opening takes two people.
-- **How late may someone sign or withdraw?** Until the session ends, so that the notice stays true
-  when a keyholder is taken ill at ten past ten. But the last stamp is the one that's kept, so if they
-  withdraw at five to one, the sheet says "Stayed closed" for good. The stamp could be fixed instead
-  once a session has opened.
-- **Where do the counts of reserved books come from?** The librarian types them in. Nothing is read
-  from a catalogue, and a count doesn't move to another session when one closes.
-- **Should the sample be on a live site?** Its invented names stamp the public notice Open. Removing
-  it can close sessions that real people have signed, and the librarian isn't shown which. It could be
-  kept off the notice, or list what it closes.
-- **Is the paper on the door out of date when only a reason changes?** We compare just the open hours,
-  so it can still say "Snow" after a session is put back unstaffed. We could compare reasons too.
-- **Should there be a limit on emails, or on joining?** There's none of our own. While the mail flows,
-  a keyholder who signs and withdraws again and again emails the others each time. Anyone with an
-  address can join the waiting list, and can be marked as left but never deleted.
-- **Will there ever be a session between 1 and 2am on a night when the clocks change?** We accept one,
-  and take the later reading of its times, so "open now" can be an hour out. We could refuse it.
+- **May two people have the same name?** They can. Someone who has no role or line yet can take any
+  name, even a volunteer's, up to the moment that they're cleared. So the librarian has to go by the
+  email address when she clears them. We could warn her when a name is already in use.
 
 ## Rules that must always hold
 **Who sees what**
@@ -32,7 +14,8 @@
 
 **Who does what**
 - Only the librarian clears people for roles, sets the timetable and counts the reserved books.
-- A volunteer writes in and removes only their own name.
+- A volunteer writes in and removes only their own name. The librarian may write in or remove any
+  name, and every other rule binds her as it does them.
 - Once someone has a role, or a line on any session, past or coming, only a librarian can change
   their name. A librarian can change anyone's, and everyone can change their own phone number.
 
@@ -43,6 +26,8 @@
   claim the last line, only one gets it, and the other is told.
 - A session is stamped Open exactly when it has a keyholder and a desk helper, and the librarian
   hasn't called it off. A trainee never counts.
+- Opening takes two people, even if the keyholder is cleared for the desk too.
+- Signing and withdrawing last until a session ends, and its last stamp is the one that's kept.
 - The notice lists exactly the sessions that are stamped Open, and the next opening is the first of
   those that's still to end.
 - The notice never calls a coming day Closed before its month's sheet is up. From today on, such a
@@ -63,14 +48,18 @@
 - Every volunteer and every name on a line has a contact, even after they've left.
 
 ## Other rules that a user would notice
-- Every date and time is the branch's own, wherever the reader is.
+- Every date and time is the branch's own, wherever the reader is. A time on a night when the clocks
+  change takes its later reading.
+- The librarian types in the counts of books. Nothing is read from a catalogue, and a count doesn't
+  move to another session when one closes.
 - A sheet can go up for this month or the next twelve. It's ruled from the usual week as that stands
   then, without the sessions that have already ended.
 - A session's hours can't be edited. The librarian calls it off and adds another.
 - "We're open now, until…" runs through any open sessions that follow straight on.
 - The notice only says that a week's hours haven't been arranged when all seven of its days say so.
 - The reason for calling a session off is public.
-- The desk checks this week's paper on the door, and any later week's that has gone up early.
+- The desk checks this week's paper on the door, and any later week's that has gone up early. It
+  compares only open hours, so a changed reason doesn't put the paper out of date.
 - Each role is cleared separately, so a keyholder isn't a desk helper unless cleared as one too.
 - Taking away a role takes its coming lines with it, after the librarian has seen which sessions that
   closes. Someone who has left loses every role and their sign-in, and comes back with no roles.
@@ -81,10 +70,12 @@
   can be added without one.
 - Someone who is added without an email address can't sign in, and can't be given a sign-in later.
   They join as a new person.
+- We set no limit of our own on emails or on joining.
 - Nobody is emailed about their own change. A librarian is emailed whenever someone else closes a
   session.
 - An email describes its session as it is when it's sent, even if it has been removed. Changes that
   come before it's sent share that one email, and none is sent once the session's hours are over.
-- The sample can only be loaded before any sheet is up. Removing it leaves the sheets, real names, any
-  count that the librarian has saved, and the sessions that are over.
+- The sample can only be loaded before any sheet is up. Removing it lists no sessions first. It
+  leaves the sheets, real names, any count that the librarian has saved, and the sessions that are
+  over.
 - The sample counts as loaded while any of its people is on the list and hasn't left.

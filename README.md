@@ -12,6 +12,18 @@ A sign-up sheet for a village library that opens only when enough volunteers com
 
 Open http://127.0.0.1:8081, press Volunteers, and sign in with those two settings as the librarian. Then put up the sheet, or load the sample village, which the desk can remove again. Until then, the public's hours say that they're a sample. To try it as a volunteer, create an account in another browser, and clear it under People. With no mail settings, each email is printed, including the code to join. `stet test` runs the tests. Both commands need Node 22.15 or later, and the test of the printed notice needs Chromium.
 
+## Limits that you might meet
+
+- Opening takes two people, even if the keyholder is cleared for the desk too.
+- People can sign and withdraw until a session ends, and its last stamp is the one that's kept. If a keyholder withdraws five minutes before closing, the sheet says "Stayed closed" for good.
+- The librarian can write in or remove any name, without that person's say.
+- Once you have a role or a line, only a librarian can change your name. Until then you can take any, even someone else's, so the librarian should check the email address before clearing you.
+- The librarian types in the counts of reserved books. Nothing is read from a catalogue, and a count doesn't move when its session closes.
+- The check of the paper on the door compares only open hours. The paper can still give an old reason for closing, or say "Not arranged yet" or "Sample hours", without being called out of date.
+- Removing the sample can close sessions that real people have signed for, and doesn't list them first. Sessions that are over keep their invented names and stamps, with no warning.
+- We set no limit of our own on emails or on joining. A keyholder who signs and withdraws again and again emails the others each time. Anyone with an address can join the waiting list, and can be marked as left but not deleted.
+- A time on a night when the clocks change takes its later reading, so "open now" can be an hour out for a session that starts or ends between 1 and 2am.
+
 ## What's proved, and what's tested
 
 These are proved for every change that the server can make, and are also checked before each is saved:

@@ -55,6 +55,12 @@ test "a session ends by the branch's clock, on both sides of the clocks going fo
   expect ends.map(moment => time.time_of_day(moment).hour) == [13, 12]
 }
 
+test "a time on a night when the clocks change takes its later reading" {
+  (month, day) = each((3, 28), (10, 31))
+  date = time.Date.of(2027, month, day) else never
+  expect moment_at(date, 60 + 30) == date.start_of_day() + 1h + 30m
+}
+
 test "in summer the day starts an hour before it does in UTC" {
   expect "{today(time.parse("2027-01-31T23:30:00Z") else never)}" == "2027-01-31"
   expect "{today(time.parse("2027-06-30T23:30:00Z") else never)}" == "2027-07-01"

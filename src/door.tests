@@ -4,6 +4,7 @@ import ../share/words
 import ./account { signed_in }
 import ./door
 import ./main { play }
+import ./planning
 import ./roster { put_up_march }
 import ./signing { at, signed_up, tuesday }
 import ./withdrawing { withdraw_from }
@@ -86,6 +87,17 @@ test "the door is checked while a session is under way, and until it ends"
     wait(2h + 39m)
     expect desk_says(librarian) == [out_of_date, "Tuesday 2 March, 10am – 1pm is now open."]
     wait(1m)
+    expect desk_says(librarian) == [agrees]
+  })
+}
+
+test "a changed reason doesn't put the paper out of date" with scenarios, test_tabs {
+  play(() => {
+    librarian = put_up_march()
+    for slot in [tuesday, at(3, 10)] { librarian.send(Server.planning.call_off(slot, "Snow")) }
+    put_on_door(librarian)
+    librarian.send(Server.planning.call_off(tuesday, "Flood"))
+    librarian.send(Server.planning.put_back(at(3, 10)))
     expect desk_says(librarian) == [agrees]
   })
 }

@@ -129,3 +129,14 @@ test "a name stays on a session that's over" with scenarios {
       and e.message.contains("is over")
   })
 }
+
+test "a session's last stamp is the one that's kept" with scenarios, test_tabs {
+  play(() => {
+    _ = put_up_march()
+    (kit, dee) = (signed_up("Kit", :keyholder, [tuesday]), signed_up("Dee", :desk, [tuesday]))
+    wait(27h + 55m)
+    withdraw_from(kit, tuesday)
+    wait(5m)
+    expect on_tuesday(dee.open_tab("/roster"), ".verdict") == ["Stayed closed"]
+  })
+}
