@@ -1,9 +1,9 @@
 # Notes
 
 ## Open questions
-- **May two people have the same name?** They can. Someone who has no role or line yet can take any
-  name, even a volunteer's, up to the moment that they're cleared. So the librarian has to go by the
-  email address when she clears them. We could warn her when a name is already in use.
+- **Can a no be taken back?** Only by getting a line on that session. So if the librarian notes one
+  for the wrong person, they aren't emailed about that session's requests, though they still find
+  them in My sessions and can say yes. We could add an Undo.
 
 ## Rules that must always hold
 **Who sees what**
@@ -11,13 +11,18 @@
 - Someone who has joined sees no more than the public until the librarian clears them for a role.
 - A cleared volunteer sees the roster and its names. Only the librarian sees anyone else's phone
   number or email address.
+- The public, and anyone who isn't cleared, see nothing of a request for cover or help.
+- Only the person and the librarians can tell who has said no.
 
 **Who does what**
 - Only the librarian clears people for roles, sets the timetable and counts the reserved books.
-- A volunteer writes in and removes only their own name. The librarian may write in or remove any
-  name, and every other rule binds her as it does them.
+- A volunteer writes in and removes only their own name, apart from taking a line as cover. The
+  librarian may write in or remove any name, and every other rule binds her as it does them.
 - Once someone has a role, or a line on any session, past or coming, only a librarian can change
   their name. A librarian can change anyone's, and everyone can change their own phone number.
+- Two people may share a name, and the librarian goes by the email address.
+- A volunteer asks for cover, cancels that and says no only for themselves. A librarian can for
+  anyone, and only a librarian asks for help or cancels that.
 
 **The roster**
 - Nobody is down for a role that they aren't cleared for, in any session that's still to end.
@@ -47,6 +52,23 @@
   The librarian is first told its count of books, and asked again if that has changed.
 - Every volunteer and every name on a line has a contact, even after they've left.
 
+**Requests**
+- A request is only made on a session that's going ahead and still to end. Cover is for a name
+  that's on a line, and help is for a keyholder or a desk helper where the session has none.
+- A name that wants cover stays on its line, and still counts.
+- A volunteer only displaces someone whose request for cover still stands, and then takes exactly
+  that line. So does anyone whom the librarian writes in as the cover.
+- Taking a line as cover is the one exception to the rules that volunteers remove only their own
+  names, and that names change one at a time. Every other rule binds it. If two people take it at
+  once, only one gets it, and the other is told.
+- Asking, cancelling, saying no and taking over a line never change a stamp, the notice or any other
+  line.
+- A request for cover ends when that name leaves the line, and one for help when the role has a
+  name. Both end when the session is called off, removed or over. An ended request never comes back
+  by itself.
+- A no covers every request on its session, now or later, and doesn't stop a yes. Only getting a
+  line on the session, or its removal, wipes it.
+
 ## Other rules that a user would notice
 - Every date and time is the branch's own, wherever the reader is. A time on a night when the clocks
   change takes its later reading.
@@ -75,6 +97,18 @@
   session.
 - An email describes its session as it is when it's sent, even if it has been removed. Changes that
   come before it's sent share that one email, and none is sent once the session's hours are over.
+- A request asks everyone who is cleared for its role and isn't on the session, however far ahead it
+  is. Repeating one that stands changes nothing.
+- When a request is made, each of them who has an address gets one email of its own, unless they
+  made it or have said no. It isn't sent if, by then, they've said no or can't take the line. Someone
+  who is only cleared or comes off the session later isn't emailed.
+- Cancelling and asking again emails people again, in place of any email that hadn't gone.
+- A yes is to one person's line in one role. It's accepted from an old page if they have cancelled
+  and then asked again for that same line.
+- Saying yes to a request for help is ordinary signing, so it works while a line is free, even if the
+  request has ended.
+- Cancelling a request that has ended is refused, and so is "I can't" from someone who is no longer
+  asked. The librarian can note a no for anyone on a list to ring, even before there's a request.
 - The sample can only be loaded before any sheet is up. Removing it lists no sessions first. It
   leaves the sheets, real names, any count that the librarian has saved, and the sessions that are
   over.
