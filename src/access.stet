@@ -2,6 +2,7 @@
 import calls
 import server/backend { User }
 import server/private_rows
+import ../share/request { Request }
 import ../share/slot { Slot }
 import ./invariants
 import ./roles
@@ -29,6 +30,9 @@ pub fn viewer(db: State, user: User) -> Viewer {
 }
 
 pub fn Viewer.may_remove(self, name_id: Str) -> Bool { name_id == @id or @is_librarian }
+
+// Whoever may make a request may cancel it too.
+pub fn Viewer.may_ask(self, request: Request) -> Bool { request.cover_for == @id or @is_librarian }
 
 pub fn name_of(db: State, _viewer: Viewer, id: Str) -> Text {
   stored = db.contacts.get(id) else panic("everyone on the roster has a contact")

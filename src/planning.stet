@@ -69,17 +69,17 @@ export mutation set_books(
   saved.reserved_books
 }
 
-// The names stay, so that their owners see what has happened, and it can be put back on.
+// The names stay, so that their owners see what has happened, and it can be put back on. Its
+// requests end.
 // allow(mass-assignment): A slot only says which session is meant.
 export mutation call_off(_: Staff, edit db: State, edit tx: Tx, slot: Slot, reason: Reason) {
   claim if succeeds {
     (old db).sessions.row(slot) is some(was)
-      and only_put(old db, db, slot, Session { ..was, called_off: reason })
+      and only_put(old db, db, slot, Session { ..was, called_off: reason, requests: [] })
   }
 
-  var saved = access.session_to_change(db, slot, tx.now)
-  saved.called_off = reason
-  db.sessions.put(slot, saved)
+  saved = access.session_to_change(db, slot, tx.now)
+  db.sessions.put(slot, Session { ..saved, called_off: reason, requests: [] })
 }
 
 // allow(mass-assignment): A slot only says which session is meant.

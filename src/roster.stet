@@ -2,6 +2,7 @@
 import time
 import server/backend { Now, User }
 import ../share/duty { Duty }
+import ../share/request { Request }
 import ../share/slot { Slot }
 import ./access
 import ./access { Viewer }
@@ -27,6 +28,7 @@ pub data Row {
   deciding_duty: Duty?,
   may_sign: List<Duty>,
   may_manage: Bool,
+  requests: List<Request>,
 }
 
 pub data Sheet {
@@ -154,5 +156,6 @@ pub fn row(db: State, viewer: Viewer, now: Moment, slot: Slot, session: Session)
     may_sign: Duty.all.filter(
       duty => not has_ended and signing.refusal(db, session, viewer.id, duty) is none
     ),
+    requests: session.standing_requests(now),
   }
 }

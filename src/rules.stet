@@ -146,13 +146,13 @@ pub spec fn only_sample_counts_cleared(before: Sessions, after: Sessions, now: M
 
 // ## For the claims on signing and withdrawing
 
-// Nothing at all has changed, apart from this person's line on this session.
+// Nothing at all has changed, apart from this person's line on this session and what that settles.
 pub spec fn only_line_changed(before: State, after: State, slot: Slot, id: Str) -> Bool {
   identical(after, State { ..before, sessions: after.sessions })
     and after.sessions.differs_only_at(before.sessions, slot)
     and before.sessions.row(slot) is some(earlier)
     and after.sessions.row(slot) is some(later)
-    and identical(later, Session { ..earlier, lines: later.lines })
+    and identical(later, Session { ..earlier, lines: later.lines, requests: later.requests })
     and every other: Text {
       other == id or later.lines.get(other) == earlier.lines.get(other)
     }

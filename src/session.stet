@@ -1,5 +1,6 @@
 // One row of the form, and what its signatures add up to.
 import ../share/duty { Duty }
+import ../share/request { Request }
 
 pub type BookCount = Int where 0 <= it <= 999, "Enter a number from 0 to 999."
 
@@ -17,6 +18,26 @@ pub data Session {
 
   // The sample made up `reserved_books`, and the librarian hasn't saved a count since.
   has_sample_count: Bool = false,
+
+  // In the order that they were made. They only stand until the session ends.
+  requests: List<Request> = [],
+}
+  // A request is dropped as soon as it isn't needed, so nothing can bring it back.
+  where requests.all(request => is_needed(request, lines, called_off))
+
+fn is_needed(request: Request, lines: Map<Text, Duty>, called_off: Str?) -> Bool {
+  called_off is none and match request.cover_for {
+    some(id) => lines.get(id) == request.duty
+    none => request.duty is not :trainee and not lines.any((_, duty) => duty == request.duty)
+  }
+}
+
+pub fn Session.could_need(self, request: Request) -> Bool {
+  is_needed(request, @lines, @called_off)
+}
+
+pub fn Session.standing_requests(self, now: Moment) -> List<Request> {
+  if @has_ended(now) { [] } else { @requests }
 }
 
 pub fn Session.has_ended(self, now: Moment) -> Bool { now >= @ends }
@@ -70,25 +91,31 @@ pub proof fn each_signature_counts(session: Session, newcomer: Text, duty: Duty)
 // They take their limits from one table too.
 claim Duty.keyholder.lines == 1 and Duty.desk.lines == 2 and Duty.trainee.lines == 1
 
+// Every change of names comes through here, and ends the requests that it has settled.
+fn Session.with_lines(self, take lines: Map<Text, Duty>) -> Session {
+  requests = @requests.filter(request => is_needed(request, lines, @called_off))
+  Session { ..self, lines, requests }
+}
+
 pub fn Session.with_signature(self, id: Str, duty: Duty) -> Session {
-  var signed = copy self
-  signed.lines[id] = duty
-  signed
+  var lines = copy @lines
+  lines[id] = duty
+  @with_lines(lines)
 }
 
 pub fn Session.without(self, id: Str) -> Session {
-  var unsigned = copy self
-  unsigned.lines.retain((other, _) => other != id)
-  unsigned
+  var lines = copy @lines
+  lines.retain((other, _) => other != id)
+  @with_lines(lines)
 }
 
 // Takes these people off, if they're down for `lost`. If that's none, any role will do.
 pub fn Session.thinned(self, ids: [Text], lost: Duty?) -> Session {
   claim result.is_thinned_from(self, ids, lost)
 
-  var rest = copy self
-  rest.lines.retain((id, duty) => not (ids.has(id) and (lost is none or lost == duty)))
-  rest
+  var lines = copy @lines
+  lines.retain((id, duty) => not (ids.has(id) and (lost is none or lost == duty)))
+  @with_lines(lines)
 }
 
 pub spec fn Session.is_thinned_from(self, earlier: Session, ids: [Text], lost: Duty?) -> Bool {
@@ -104,7 +131,7 @@ pub spec fn Session.is_thinned_from(self, earlier: Session, ids: [Text], lost: D
     and (every duty: Duty { @taken(duty) <= earlier.taken(duty) })
 }
 
-// Whether the two differ in nothing but their signatures.
+// Whether the two differ in nothing but their signatures and requests.
 pub fn Session.has_same_plan(self, other: Session) -> Bool {
   @ends == other.ends
     and @reserved_books == other.reserved_books

@@ -1,0 +1,41 @@
+// Asking for cover or for help, and cancelling that.
+import calls
+import server/backend { Tx, User }
+import ../share/request { Request }
+import ../share/slot { Slot }
+import ./access
+import ./session { Session }
+import ./state { State }
+
+// allow(mass-assignment): These only say which line is meant, and whose it is gets checked.
+export mutation ask(user: User, edit db: State, edit tx: Tx, slot: Slot, request: Request) {
+  check_may_ask(db, user, request)
+  session = access.session_to_change(db, slot, tx.now)
+  if not session.could_need(request) { fail calls.invalid(explain(session, request)) }
+  if session.requests.has(request) { return }
+  db.sessions.put(slot, Session { ..session, requests: session.requests + [request] })
+}
+
+fn explain(session: Session, request: Request) -> Str {
+  if session.called_off is not none { return "That session has been called off." }
+  if request.cover_for is not none { return "That name is no longer on that line." }
+  "Help can only be asked for where a session has no keyholder, or no desk helper."
+}
+
+// One that has ended is refused, or its owner might think that they'd kept a line that was taken.
+// allow(mass-assignment): These only say which line is meant, and whose it is gets checked.
+export mutation cancel(user: User, edit db: State, edit tx: Tx, slot: Slot, request: Request) {
+  check_may_ask(db, user, request)
+  session = access.session_to_change(db, slot, tx.now)
+  if not session.requests.has(request) { fail calls.invalid("That request has already ended.") }
+  db.sessions.put(slot, Session {
+    ..session,
+    requests: session.requests.filter(it => it != request),
+  })
+}
+
+fn check_may_ask(db: State, user: User, request: Request) {
+  if not access.viewer(db, user).may_ask(request) {
+    fail calls.forbidden("You can only ask for cover for your own line, or cancel that.")
+  }
+}

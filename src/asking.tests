@@ -1,0 +1,182 @@
+import calls { Seen }
+import server/scenarios { TestClient, wait }
+import ../share/duty { Duty }
+import ./asking
+import ./clearances
+import ./door
+import ./main { play }
+import ./people { invited }
+import ./planning { oclock, reserve }
+import ./roster { put_up_march }
+import ./signing { at, names_on, row_for, tuesday }
+import ./withdrawing { withdraw_from }
+import ./ringing
+
+pub const wednesday = at(3, 10)
+
+// Kit, Ada, Ben and Cal are keyholders, and Cal has no email address. Dee and Eve are desk helpers.
+pub data Village {
+  librarian: TestClient,
+  kit: TestClient,
+  ada: TestClient,
+  ben: TestClient,
+  dee: TestClient,
+  eve: TestClient,
+  ids: Map<Text, Text>,  // by name
+}
+
+// Kit and Dee are down for Tuesday morning, which has 4 reserved books. The week's notice is on the
+// door, and all the mail has gone.
+pub fn set_up_village() -> Village {
+  librarian = put_up_march()
+  var ids = Map<Text, Text>()
+  ids["Cal"] = librarian.send(Server.people.add("Cal", "", none))
+  librarian.send(Server.clearances.clear(ids["Cal"], :keyholder))
+  village = Village {
+    kit: recruit(edit ids, "Kit", :keyholder),
+    ada: recruit(edit ids, "Ada", :keyholder),
+    ben: recruit(edit ids, "Ben", :keyholder),
+    dee: recruit(edit ids, "Dee", :desk),
+    eve: recruit(edit ids, "Eve", :desk),
+    librarian,
+    ids,
+  }
+
+  _ = village.kit.send(Server.signing.sign(tuesday, :keyholder))
+  _ = village.dee.send(Server.signing.sign(tuesday, :desk))
+  reserve(village.librarian, tuesday, 4)
+  village.librarian.send(Server.door.post(tuesday.date, [tuesday]))
+  wait(10s)
+  village
+}
+
+fn recruit(edit ids: Map<Text, Text>, name: Str, duty: Duty) -> TestClient {
+  (volunteer, id) = invited(name, [duty])
+  ids[name] = id
+  volunteer
+}
+
+pub fn Village.cover(self, name: Str, duty: Duty = :keyholder) -> Request {
+  Request { duty, cover_for: @ids[name] }
+}
+
+pub fn Village.kit_asks(self) { @kit.send(Server.asking.ask(tuesday, @cover("Kit"))) }
+
+pub fn Village.kit_cancels(self) { @kit.send(Server.asking.cancel(tuesday, @cover("Kit"))) }
+
+pub fn Village.requests_on(self, slot: Slot) -> List<Request> { row_for(@librarian, slot).requests }
+
+pub fn Village.is_open_with(self, names: [Text]) -> Bool {
+  row_for(@librarian, tuesday).is_open and names_on(@librarian, tuesday) == names
+}
+
+pub fn Village.take_role_from(self, name: Str, duty: Duty) {
+  told = @librarian.send(Server.clearances.at_stake(@ids[name], duty))
+  @librarian.send(Server.clearances.revoke(@ids[name], duty, Seen.of(told)))
+}
+
+test "a name that wants cover still counts, and asking twice makes one request" with scenarios {
+  play(() => {
+    village = set_up_village()
+    village.kit_asks()
+    village.kit_asks()
+    expect village.requests_on(tuesday) == [village.cover("Kit")]
+    expect village.is_open_with(["Kit", "Dee"])
+
+    village.kit_cancels()
+    expect village.requests_on(tuesday).is_empty() and village.is_open_with(["Kit", "Dee"])
+    expect village.kit_cancels() fails e and e.message == "That request has already ended."
+  })
+}
+
+test "a volunteer asks and cancels only for their own line, and the librarian for anyone's"
+    with scenarios {
+  play(() => {
+    village = set_up_village()
+    (kits, dees) = (village.cover("Kit"), village.cover("Dee", :desk))
+    village.kit_asks()
+    expect village.eve.send(Server.asking.cancel(tuesday, kits)) fails e and e.kind is :forbidden
+    expect village.eve.send(Server.asking.ask(tuesday, dees)) fails e and e.kind is :forbidden
+    for not_held in [village.cover("Eve", :desk), village.cover("Dee", :trainee)] {
+      expect village.librarian.send(Server.asking.ask(tuesday, not_held)) fails e
+        and e.message == "That name is no longer on that line."
+    }
+
+    village.librarian.send(Server.asking.ask(tuesday, dees))
+    village.librarian.send(Server.asking.cancel(tuesday, kits))
+    expect village.requests_on(tuesday) == [dees]
+  })
+}
+
+test "only the librarian asks for help, and only for a role that opening needs and that has nobody"
+    with scenarios {
+  play(() => {
+    village = set_up_village()
+    (keyholder, helper) = (Request { duty: :keyholder }, Request { duty: :desk })
+    for (slot, request) in [
+      (wednesday, Request { duty: :trainee }),
+      (tuesday, keyholder),
+      (tuesday, helper),
+    ] {
+      expect village.librarian.send(Server.asking.ask(slot, request)) fails e and e.kind is :invalid
+    }
+
+    expect village.dee.send(Server.asking.ask(wednesday, helper)) fails e and e.kind is :forbidden
+    for request in [keyholder, helper] {
+      village.librarian.send(Server.asking.ask(wednesday, request))
+    }
+
+    expect village.dee.send(Server.asking.cancel(wednesday, helper)) fails e
+      and e.kind is :forbidden
+
+    _ = village.dee.send(Server.signing.sign(wednesday, :desk))
+    withdraw_from(village.dee, wednesday)
+    expect village.requests_on(wednesday) == [keyholder]
+
+    village.librarian.send(Server.planning.remove(wednesday, Seen.of(0)))
+    village.librarian.send(Server.planning.add(wednesday.date, oclock(10), oclock(13)))
+    expect village.requests_on(wednesday).is_empty()
+  })
+}
+
+type Ending = withdraws | loses_role | leaves | is_called_off
+
+test "a request for cover ends with its line or its session, and doesn't come back with them"
+    with scenarios {
+  ending = each(Ending.withdraws, :loses_role, :leaves, :is_called_off)
+  play(() => {
+    village = set_up_village()
+    (librarian, kit_id) = (village.librarian, village.ids["Kit"])
+    village.kit_asks()
+    match ending {
+      :withdraws => withdraw_from(village.kit, tuesday)
+      :loses_role => village.take_role_from("Kit", :keyholder)
+      :leaves => {
+        told = librarian.send(Server.clearances.at_stake(kit_id, none))
+        librarian.send(Server.clearances.mark_left(kit_id, Seen.of(told)))
+      }
+      :is_called_off => librarian.send(Server.planning.call_off(tuesday, "Snow"))
+    }
+
+    expect village.requests_on(tuesday).is_empty()
+    expect village.kit_asks() fails _
+
+    librarian.send(Server.planning.put_back(tuesday))
+    librarian.send(Server.clearances.welcome_back(kit_id))
+    librarian.send(Server.clearances.clear(kit_id, :keyholder))
+    _ = librarian.post_call(Server.ringing.write_in(tuesday, :keyholder, kit_id))
+    expect row_for(librarian, tuesday).is_open and village.requests_on(tuesday).is_empty()
+  })
+}
+
+test "a request stands until its session's last minute, and none is made after" with scenarios {
+  play(() => {
+    village = set_up_village()
+    village.kit_asks()
+    wait(tuesday.date.start_of_day() + 12h + 59m - Clock.now())
+    expect village.requests_on(tuesday) == [village.cover("Kit")]
+    wait(1m)
+    expect village.requests_on(tuesday).is_empty() and village.is_open_with(["Kit", "Dee"])
+    expect village.kit_asks() fails e and e.message.contains("is over")
+  })
+}
