@@ -1,4 +1,5 @@
 import calls { Seen }
+import test_tabs { css }
 import server/scenarios { TestClient, wait }
 import ../share/duty { Duty }
 import ./asking
@@ -8,7 +9,7 @@ import ./main { play }
 import ./people { invited }
 import ./planning { oclock, reserve }
 import ./roster { put_up_march }
-import ./signing { at, names_on, row_for, tuesday }
+import ./signing { at, names_on, on_tuesday, row_for, tuesday }
 import ./withdrawing { withdraw_from }
 import ./ringing
 
@@ -178,5 +179,56 @@ test "a request stands until its session's last minute, and none is made after" 
     wait(1m)
     expect village.requests_on(tuesday).is_empty() and village.is_open_with(["Kit", "Dee"])
     expect village.kit_asks() fails e and e.message.contains("is over")
+  })
+}
+
+type Place = sheet | my_sessions | warning
+
+test "cover is asked for from the sheet, My sessions or the warning, and marked until it's cancelled"
+    with scenarios, test_tabs {
+  place = each(Place.sheet, :my_sessions, :warning)
+  play(() => {
+    village = set_up_village()
+    tab = village.kit.open_tab(if place is :my_sessions { "/mine" } else { "/roster" })
+    if place is :warning {
+      tab.click("Take off Kit, Tuesday 2 March, 10am – 1pm")
+      tab.click("Ask for cover instead")
+    } else {
+      tab.click("Ask for cover, Tuesday 2 March, 10am – 1pm")
+    }
+
+    expect tab.texts(css(".request")) == ["Cover wanted Cancel"] and tab.count(css("dialog")) == 0
+    eves_tab = village.eve.open_tab("/roster")
+    expect on_tuesday(eves_tab, ".line")
+      == ["Keyholder Kit Cover wanted", "Desk helper Dee", "Desk helper Sign here", "Trainee"]
+    expect on_tuesday(eves_tab, ".verdict") == ["Open"]
+
+    tab.click("Cancel asking for cover for Kit, Tuesday 2 March, 10am – 1pm")
+    expect tab.texts(css(".request")) == ["Ask for cover"]
+  })
+}
+
+test "the librarian asks from a session's menu, and a request for help highlights nothing"
+    with scenarios, test_tabs {
+  play(() => {
+    village = set_up_village()
+    tab = village.librarian.open_tab("/roster")
+    tab.click("Change Tuesday 2 March, 10am – 1pm")
+    expect tab.texts(css("[role=menuitem]"))
+      == ["Ask for cover for Kit", "Ask for cover for Dee", "Call it off"]
+    tab.click("Ask for cover for Dee")
+    expect village.requests_on(tuesday) == [village.cover("Dee", :desk)]
+    tab.click("Cancel asking for cover for Dee, Tuesday 2 March, 10am – 1pm")
+
+    tab.click("Change Wednesday 3 March, 10am – 1pm")
+    expect tab.texts(css("[role=menuitem]"))
+      == ["Ask for a keyholder", "Ask for a desk helper", "Call it off", "Remove it from the sheet"]
+    tab.click("Ask for a keyholder")
+    adas_tab = village.ada.open_tab("/roster")
+    expect adas_tab.texts(css(".line:has(.wanted)")) == ["Keyholder Sign here Help wanted"]
+    expect adas_tab.count(css(".deciding")) == 0
+
+    tab.click("Cancel asking for a keyholder, Wednesday 3 March, 10am – 1pm")
+    expect tab.count(css(".wanted")) == 0
   })
 }

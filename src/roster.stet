@@ -28,7 +28,11 @@ pub data Row {
   deciding_duty: Duty?,
   may_sign: List<Duty>,
   may_manage: Bool,
+
+  // The requests that stand, the others that the viewer could make, and those they could cancel.
   requests: List<Request>,
+  may_ask: List<Request>,
+  may_cancel: List<Request>,
 }
 
 pub data Sheet {
@@ -134,6 +138,7 @@ pub fn row(db: State, viewer: Viewer, now: Moment, slot: Slot, session: Session)
   }
 
   has_ended = session.has_ended(now)
+  requests = session.standing_requests(now)
   Row {
     slot,
     signatures: session.lines.map((id, duty) => Signature {
@@ -156,6 +161,9 @@ pub fn row(db: State, viewer: Viewer, now: Moment, slot: Slot, session: Session)
     may_sign: Duty.all.filter(
       duty => not has_ended and signing.refusal(db, session, viewer.id, duty) is none
     ),
-    requests: session.standing_requests(now),
+    requests,
+    may_ask: session.possible_requests()
+      .filter(request => not has_ended and viewer.may_ask(request) and not requests.has(request)),
+    may_cancel: requests.filter(request => viewer.may_ask(request)),
   }
 }

@@ -36,6 +36,11 @@ pub fn Session.could_need(self, request: Request) -> Bool {
   is_needed(request, @lines, @called_off)
 }
 
+pub fn Session.possible_requests(self) -> List<Request> {
+  for_cover = @lines.map((id, duty) => Request { duty, cover_for: id })
+  (Duty.all.map(duty => Request { duty }) + for_cover).filter(request => @could_need(request))
+}
+
 pub fn Session.standing_requests(self, now: Moment) -> List<Request> {
   if @has_ended(now) { [] } else { @requests }
 }

@@ -55,7 +55,7 @@ test "the second signature stamps the session Open, and puts it on the notice"
     expect tab.is_visible("Thank you! You've opened the library on Tuesday 2 March, 10am – 1pm.")
     expect on_tuesday(tab, ".verdict") == ["Open"]
     expect on_tuesday(tab, ".line")
-      == ["Keyholder Kit", "Desk helper Dee", "Desk helper", "Trainee Tam"]
+      == ["Keyholder Kit", "Desk helper Dee Ask for cover", "Desk helper", "Trainee Tam"]
     expect tab.count(css(".deciding")) == 0
     expect tab.texts(css("summary span"))[0] == "1 of 7 stamped Open"
     expect becomes_true(3s, () => door.is_visible("10am – 1pm"))
@@ -77,7 +77,8 @@ test "a volunteer is offered, and given, only their own roles and one line a ses
 
     tab.click("Sign here: trainee, Tuesday 2 March, 10am – 1pm")
     expect tab.is_visible("Thank you! You're down for Tuesday 2 March, 10am – 1pm.")
-    expect on_tuesday(tab, ".line") == ["Keyholder", "Desk helper", "Desk helper", "Trainee Dee"]
+    expect on_tuesday(tab, ".line")
+      == ["Keyholder", "Desk helper", "Desk helper", "Trainee Dee Ask for cover"]
     expect dee.send(Server.signing.sign(tuesday, :desk)) fails e
       and e.message.contains("one line each")
   })

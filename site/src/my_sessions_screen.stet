@@ -4,6 +4,8 @@ import ../../share/words
 import ../../src/roster { Row, Signature }
 import ./layout { Shell }
 import ./lines
+import ./requests
+import ./requests { RequestNote }
 import ./stamp { Stamp }
 import ./withdraw_dialog { WithdrawDialog }
 
@@ -54,6 +56,7 @@ view Slip(row: Row, signature: Signature) {
         if not @others.is_empty() { ", with {words.listed(@others)}" }
       </p>
       <p>{words.books_due(row.reserved_books)}</p>
+      <RequestNote row={row} request={requests.cover_for(signature)} is_mine/>
     </div>
     <div class="verdict"><Stamp row={row}/></div>
     if signature.warning is some(warning) {

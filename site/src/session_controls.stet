@@ -8,6 +8,7 @@ import ../../share/words
 import ../../src/planning { BookCount }
 import ../../src/roster { Row }
 import ./layout { Field }
+import ./requests
 
 pub view SessionMenu(row: Row) {
   live when = words.session(row.slot)
@@ -30,6 +31,11 @@ pub view SessionMenu(row: Row) {
 
   <menus.Menu class="ghost icon small screen-only" aria-label="Change {@when}">
     view label() { <Icon name={icons.ellipsis_vertical}/> }
+    for request in row.may_ask key "{request}" {
+      <menus.MenuItem on.click={await requests.ask(row.slot, request)}>
+        "Ask for {requests.wanted(row, request)}"
+      </menus.MenuItem>
+    }
     if row.called_off is none {
       <menus.MenuItem on.click={@is_calling_off = true}>"Call it off"</menus.MenuItem>
     } else {

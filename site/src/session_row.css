@@ -24,6 +24,8 @@
 .when b { font-family: var(--font-heading); font-size: 1.05rem }
 .when span { font-size: 0.85rem; color: var(--pencil) }
 .line { padding: 0.3rem 0.35rem; border-inline-end: 1px solid var(--rule) }
+.entry { display: grid; flex: 1; min-width: 0 }
+.entry > .request { padding-inline: 0.5rem }
 .books, .verdict { justify-content: center; text-align: center }
 .books { border-inline-end: 1px solid var(--rule) }
 .count { font-family: var(--font-heading); font-size: 1.1rem; font-weight: 700 }
@@ -47,7 +49,7 @@
   .session > .verdict { grid-area: 1 / 2; max-width: 11rem }
   .line, .books { grid-column: 1 / -1; justify-content: start; min-height: 2.75rem; padding: 0.15rem 0 }
   .line { border-bottom: 1px solid var(--rule) }
-  .line:has(> :only-child) { min-height: 2rem }
+  .line:not(:has(.entry > *)) { min-height: 2rem }
   .books { min-height: 2rem }
   .count:not(:has(button)) { padding-inline: 0.5rem }
   .label { flex: none; width: 7rem; font-size: 0.85rem; color: var(--pencil); text-align: start }

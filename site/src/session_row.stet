@@ -1,8 +1,11 @@
 // One session's row on the form: when it is, its four lines, its reserved books and its stamp.
 import ../../share/duty { Duty }
+import ../../share/request { Request }
 import ../../share/words
 import ../../src/roster { Row }
 import ./lines { BlankLine, SignedLine }
+import ./requests
+import ./requests { RequestNote }
 import ./session_controls { BooksButton, SessionMenu }
 import ./stamp { Stamp }
 
@@ -47,15 +50,21 @@ view Lines(row: Row, duty: Duty) {
   live signatures = row.signatures.filter(signature => signature.duty == duty)
 
   for signature in @signatures {
-    <Line duty={duty}><SignedLine row={row} signature={signature}/></Line>
+    <Line duty={duty}>
+      <SignedLine row={row} signature={signature}/>
+      " "
+      <RequestNote row={row} request={requests.cover_for(signature)} is_mine={signature.is_mine}/>
+    </Line>
   }
   for line in @signatures.size..duty.lines key line {
     <Line duty={duty}>
-      if line == @signatures.size { <BlankLine row={row} duty={duty}/> }
+      if line == @signatures.size {
+        <BlankLine row={row} duty={duty}/> " " <RequestNote row={row} request={Request { duty }}/>
+      }
     </Line>
   }
 }
 
 view Line(duty: Duty, children: view()) {
-  <div class="line"><span class="label">{duty.title}</span> " " children()</div>
+  <div class="line"><span class="label">{duty.title}</span> " " <div class="entry">children()</div></div>
 }

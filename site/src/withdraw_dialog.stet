@@ -6,10 +6,12 @@ import widgets/toasts
 import ../../share/words
 import ../../src/roster { Row, Signature }
 import ../../src/withdrawing { Warning }
+import ./requests
 
 pub view WithdrawDialog(row: Row, signature: Signature, warning: Warning, on.close) {
   live decision = calls.deciding_on(warning)
   live title = if signature.is_mine { "Take your name off?" } else { "Take {signature.name} off?" }
+  live cover = requests.cover_for(signature)
 
   <dialog.AlertDialog aria-label={@title} on.close={on.close()}>
     <form
@@ -29,6 +31,23 @@ pub view WithdrawDialog(row: Row, signature: Signature, warning: Warning, on.clo
           <p>"{words.books_due(warning.reserved_books)} for collection then."</p>
         </div>
       </div>
+      if row.requests.has(@cover) {
+        <p>"Cover has been asked for, and nobody has taken the line yet."</p>
+      } else if row.may_ask.has(@cover) {
+        <p>
+          "Or keep the name on until someone else takes the line. "
+          <button
+            type="button"
+            class="link"
+            on.click={
+              await requests.ask(row.slot, @cover)
+              on.close()
+            }
+          >
+            "Ask for cover instead"
+          </button>
+        </p>
+      }
       <footer>
         <button class={if warning.closes_library { "danger" } else { "primary" }}>
           if warning.closes_library { "Withdraw and close it" } else { "Withdraw" }
