@@ -4,6 +4,7 @@ import server/scenarios { TestClient, wait }
 import ../share/duty { Duty }
 import ./asking
 import ./clearances
+import ./covering
 import ./door
 import ./main { play }
 import ./people { invited }
@@ -64,6 +65,10 @@ pub fn Village.cover(self, name: Str, duty: Duty = :keyholder) -> Request {
 pub fn Village.kit_asks(self) { @kit.send(Server.asking.ask(tuesday, @cover("Kit"))) }
 
 pub fn Village.kit_cancels(self) { @kit.send(Server.asking.cancel(tuesday, @cover("Kit"))) }
+
+pub fn Village.relieve(self, name: Str, taker: TestClient, duty: Duty = :keyholder) {
+  taker.send(Server.covering.take_over(tuesday, duty, @ids[name]))
+}
 
 pub fn Village.requests_on(self, slot: Slot) -> List<Request> { row_for(@librarian, slot).requests }
 

@@ -29,10 +29,13 @@ pub data Row {
   may_sign: List<Duty>,
   may_manage: Bool,
 
-  // The requests that stand, the others that the viewer could make, and those they could cancel.
+  // The requests that stand, and those of them that the viewer could take or cancel.
   requests: List<Request>,
-  may_ask: List<Request>,
+  asked_of_me: List<Request>,
   may_cancel: List<Request>,
+
+  // The others that the viewer could make.
+  may_ask: List<Request>,
 }
 
 pub data Sheet {
@@ -77,7 +80,7 @@ export query sheet(user: User, db: State, now: Now, month: time.YearMonth?) -> S
 }
 
 // `could_open` has the sessions of the next four weeks that this volunteer alone would open.
-pub data Mine { signed: List<Row>, could_open: List<Row> }
+pub data Mine { signed: List<Row>, asked: List<Row>, could_open: List<Row> }
 
 export query mine(user: User, db: State, now: Now) -> Mine {
   viewer = access.viewer(db, user)
@@ -87,6 +90,7 @@ export query mine(user: User, db: State, now: Now) -> Mine {
 fn pick_mine(rows: [Row], today: time.Date) -> Mine {
   Mine {
     signed: rows.filter(it => it.signatures.any(signature => signature.is_mine)),
+    asked: rows.filter(it => not it.asked_of_me.is_empty()),
     could_open: rows.filter(it => {
       it.deciding_duty is some(duty)
         and it.may_sign.has(duty)
@@ -162,6 +166,7 @@ pub fn row(db: State, viewer: Viewer, now: Moment, slot: Slot, session: Session)
       duty => not has_ended and signing.refusal(db, session, viewer.id, duty) is none
     ),
     requests,
+    asked_of_me: requests.filter(request => db.could_take(viewer.id, session, request)),
     may_ask: session.possible_requests()
       .filter(request => not has_ended and viewer.may_ask(request) and not requests.has(request)),
     may_cancel: requests.filter(request => viewer.may_ask(request)),

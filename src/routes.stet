@@ -5,6 +5,7 @@ import ./account
 import ./account_mail
 import ./asking
 import ./clearances
+import ./covering
 import ./desk
 import ./door
 import ./news
@@ -32,6 +33,7 @@ pub fn add(edit router: backend.Router) {
   account.add_routes(edit router)
   asking.add_routes(edit router)
   clearances.add_routes(edit router)
+  covering.add_routes(edit router)
   desk.add_routes(edit router)
   door.add_routes(edit router)
   notice.add_routes(edit router)

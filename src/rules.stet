@@ -30,14 +30,25 @@ pub fn same_timetable(before: State, after: State) -> Bool {
 
 pub fn only_own_line(before: State, after: State, user_id: Str) -> Bool {
   after.sessions.all_changes(before.sessions, (_, was, is_now) => {
-    was is some(earlier)
-      and is_now is some(later)
-      and earlier.is_within(later, user_id)
-      and later.is_within(earlier, user_id)
+    (some(earlier), some(later)) = (was, is_now) else return false
+    (earlier.is_within(later, user_id) and later.is_within(earlier, user_id))
+      or is_covered_by(user_id, earlier, later)
   })
 }
 
-// This binds the librarian too. Only a line that goes with its role is let off.
+// Whether this newcomer has taken a line that wanted cover, and no other name has changed.
+fn is_covered_by(id: Str, earlier: Session, later: Session) -> Bool {
+  earlier.requests.any(request => {
+    relieved = request.cover_for else return false
+    not earlier.lines.has(id)
+      and later.lines.get(id) == request.duty
+      and not later.lines.has(relieved)
+      and earlier.is_within(later, relieved)
+      and later.is_within(earlier, id)
+  })
+}
+
+// This binds the librarian too. Only cover, and a line that goes with its role, are let off.
 pub fn one_name_at_a_time(before: State, after: State) -> Bool {
   after.sessions.all_changes(before.sessions, (_, was, is_now) => {
     earlier = was else return true
@@ -45,7 +56,8 @@ pub fn one_name_at_a_time(before: State, after: State) -> Bool {
     keeps_others(after, earlier, later, none)
       or (earlier.has_same_plan(later)
         and (earlier.lines.any((id, _) => keeps_others(after, earlier, later, id))
-          or later.lines.any((id, _) => keeps_others(after, earlier, later, id))))
+          or later.lines.any((id, _) => keeps_others(after, earlier, later, id))
+          or later.lines.any((id, _) => is_covered_by(id, earlier, later))))
   })
 }
 

@@ -114,6 +114,14 @@ pub fn Session.without(self, id: Str) -> Session {
   @with_lines(lines)
 }
 
+// The newcomer is added last, and so moves into the very place that's given up.
+pub fn Session.with_cover(self, relieved: Str, id: Str, duty: Duty) -> Session {
+  var lines = copy @lines
+  lines[id] = duty
+  lines.swap_remove(relieved)
+  @with_lines(lines)
+}
+
 // Takes these people off, if they're down for `lost`. If that's none, any role will do.
 pub fn Session.thinned(self, ids: [Text], lost: Duty?) -> Session {
   claim result.is_thinned_from(self, ids, lost)

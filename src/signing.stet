@@ -20,7 +20,7 @@ pub fn refusal(db: State, session: Session, id: Str, duty: Duty) -> Refusal? {
   none
 }
 
-table explain(reason: Refusal) -> Str {
+pub table explain(reason: Refusal) -> Str {
   :not_cleared    => "That takes someone whom the librarian has cleared for the role."
   :called_off     => "That session has been called off."
   :already_signed => "That name is already on this session, and it's one line each."

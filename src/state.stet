@@ -6,6 +6,7 @@ import server/private_rows { Private }
 import server/saved_state
 import server/store
 import ../share/duty { Duty }
+import ../share/request { Request }
 import ../share/slot { Slot }
 import ./invariants
 import ./news
@@ -107,7 +108,7 @@ pub State is saved_state.Stored {
     proved require kept_timetable
 
     kept_lines = tx.keeps_rule(
-      "a volunteer writes and removes only their own name",
+      "a volunteer writes and removes only their own name, unless they're the cover",
       is_librarian or rules.only_own_line(before, after, tx.user_id),
     )
     proved require kept_lines
@@ -260,6 +261,11 @@ pub fn State.is_cleared(self, id: Str, duty: Duty) -> Bool {
   claim result == (@volunteers.row(id) is some(volunteer) and volunteer.cleared_for.has(duty))
 
   @cleared_for(id).has(duty)
+}
+
+// Whether a request on this session is put to this person.
+pub fn State.could_take(self, id: Str, session: Session, request: Request) -> Bool {
+  @is_cleared(id, request.duty) and not session.lines.has(id)
 }
 
 // Any line counts, even on a session that's over or called off.

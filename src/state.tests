@@ -39,7 +39,11 @@ const allowed = "allowed"
 // Returns the first rule that `who` would break by making this edit to the sample. The librarian is
 // "lib".
 fn verdict(who: Str, early_by: Duration = 1h, make_edit: fn(edit State)) -> Text {
-  (before, role) = (sample_state(), if who == "lib" { Role.librarian } else { Role.volunteer })
+  verdict_from(sample_state(), who, early_by, make_edit)
+}
+
+fn verdict_from(before: State, who: Str, early_by: Duration, make_edit: fn(edit State)) -> Text {
+  role = if who == "lib" { Role.librarian } else { Role.volunteer }
   var after = copy before, tx = saved_state.fake_tx(who, closing_time() - early_by, role.rank())
   make_edit(edit after)
   saved_state.run_rules(before, after, edit tx)
@@ -106,15 +110,20 @@ test "a session ends when its hours say, and not even the librarian moves that" 
     == "only the librarian sets the timetable and counts the books"
 }
 
+const own_name_rule = "a volunteer writes and removes only their own name, unless they're the cover"
+
+const one_name_rule =
+  "names come and go one at a time, and stay through any other change to a session"
+
 test "a volunteer writes and removes only their own name" {
-  rule = "a volunteer writes and removes only their own name"
+  rule = own_name_rule
   (with_ann, blank) = (bos_morning().with_signature("ann", :desk), blank_morning())
   expect ["ann", "bo", "lib"].map(who => on_writing(who, with_ann)) == [allowed, rule, allowed]
   expect ["ann", "bo", "lib"].map(who => on_writing(who, blank)) == [rule, allowed, allowed]
 }
 
 test "not even the librarian loses a name in passing" {
-  rule = "names come and go one at a time, and stay through any other change to a session"
+  rule = one_name_rule
   edited = each(
     blank_morning().with_signature("ann", :desk),
     Session { ..blank_morning(), called_off: "Snow" },
@@ -130,6 +139,40 @@ test "not even the librarian loses a name in passing" {
   })
 
   expect with_role == allowed
+}
+
+const bos_cover = Request { duty: :desk, cover_for: "bo" }
+
+// Returns the first rule that `who` would break by changing the morning from one to the other.
+fn on_changing(who: Str, earlier: Session, later: Session) -> Text {
+  var before = sample_state()
+  for id in ["ann", "di"] {
+    before.volunteers.put(id, Volunteer { cleared_for: [:desk, :trainee] })
+  }
+
+  before.sessions.put(morning, earlier)
+  verdict_from(before, who, 1h, current => current.sessions.put(morning, later))
+}
+
+test "a name only gives way to cover that it asked for, who takes just that line" {
+  asking = Session { ..bos_morning().with_signature("cy", :desk), requests: [bos_cover] }
+  covered = asking.with_cover("bo", "ann", :desk)
+  expect ["ann", "lib", "bo", "cy"].map(who => on_changing(who, asking, covered))
+    == [allowed, allowed, own_name_rule, own_name_rule]
+
+  (earlier, later) = each(
+    (Session { ..asking, requests: [] }, covered),
+    (asking, asking.with_cover("cy", "ann", :desk)),
+    (asking, asking.with_cover("bo", "ann", :trainee)),
+    (asking, covered.without("cy")),
+    (asking, covered.with_signature("di", :trainee)),
+  )
+  expect ["ann", "lib"].map(who => on_changing(who, earlier, later))
+    == [own_name_rule, one_name_rule]
+  expect on_changing("ann", asking, asking.without("bo")) == own_name_rule
+  expect on_changing("lib", asking, Session { ..covered, reserved_books: 3 }) == one_name_rule
+  expect on_changing("una", asking, asking.with_cover("bo", "una", :desk))
+    == "nobody takes a role that they aren't cleared for"
 }
 
 test "nobody takes a role that they aren't cleared for, even from the librarian" {

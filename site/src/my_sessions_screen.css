@@ -14,4 +14,5 @@
 .about p { margin: 0; font-size: 0.9rem; color: var(--pencil) }
 .halves { --column-width: 26rem; --gap: 2.5rem }
 .halves > div { --gap: 0.75rem }
+.halves h2:not(:first-child) { margin-top: 1.5rem }
 .chances small { white-space: normal }

@@ -2,6 +2,7 @@
 import ../../share/duty { Duty }
 import ../../share/words
 import ../../src/roster { Row, Signature }
+import ./can_you_help { CanYouHelp }
 import ./layout { Shell }
 import ./lines
 import ./requests
@@ -31,6 +32,7 @@ view MySessionsScreen() at "/mine" in Shell {
       </ul>
     </div>
     <div class="stack">
+      <CanYouHelp rows={@mine.asked}/>
       <h2>"You could open the library"</h2>
       if @mine.could_open.is_empty() {
         <p class="empty">"Nothing in the next four weeks is waiting on your signature alone."</p>

@@ -1,0 +1,1 @@
+.appeals small { white-space: normal }

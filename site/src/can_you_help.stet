@@ -1,0 +1,42 @@
+// The requests that a volunteer could say yes to.
+import widgets/toasts
+import ../../share/request { Request }
+import ../../share/words
+import ../../src/covering
+import ../../src/roster { Row }
+import ./lines
+import ./requests
+
+pub view CanYouHelp(rows: List<Row>) {
+  <h2>"Can you help?"</h2>
+  if rows.is_empty() { <p class="empty">"Nobody is asking for a line that you could take."</p> }
+  <ul class="list appeals">
+    for row in rows key "{row.slot}" {
+      for request in row.asked_of_me key "{request}" { <Appeal row={row} request={request}/> }
+    }
+  </ul>
+}
+
+view Appeal(row: Row, request: Request) {
+  live when = words.session(row.slot)
+  live what = requests.wanted(row, request)
+  live why = requests.name_in(row, request).map(name => "Cover for {name}") else "Help wanted"
+
+  fn say_yes() {
+    relieved = request.cover_for else return await lines.sign(row.slot, request.duty)
+    thanks = "Thank you! You're down for {@when}."
+    await Server.covering.take_over(row.slot, request.duty, relieved)
+    toasts.show(thanks, kind: :success)
+  }
+
+  <li>
+    <div>
+      {@when}
+      " "
+      <small>"{@why}, as {request.duty.noun} · {words.books_due(row.reserved_books)}"</small>
+    </div>
+    <button aria-label="Say yes as {@what}, {@when}" on.click={await say_yes()}>
+      if request.cover_for is none { "Sign" } else { "Take the line" }
+    </button>
+  </li>
+}

@@ -1,0 +1,174 @@
+import tasks
+import test_tabs { BrowserTab, css }
+import server/scenarios { TestClient, becomes_true, wait }
+import ./asking { set_up_village, wednesday }
+import ./clearances
+import ./covering
+import ./main { play }
+import ./planning
+import ./signing { at, names_on, on_tuesday, tuesday }
+import ./timetable
+import ./withdrawing { withdraw_from }
+
+pub const yes_to_kit = "Say yes as cover for Kit, Tuesday 2 March, 10am – 1pm"
+
+const has_gone = "That line has gone. Someone else has taken it, or cover is no longer wanted."
+
+// Returns what someone finds under "Can you help?".
+pub fn appeals_to(volunteer: TestClient) -> List<Text> {
+  tab = volunteer.open_tab("/mine")
+  found = tab.texts(css(".appeals li > div:first-child"))
+  tab.close()
+  found
+}
+
+// Opens My sessions on a page that hears of no later change.
+fn old_page(volunteer: TestClient) -> BrowserTab {
+  tab = volunteer.open_tab("/mine")
+  tab.set_network(:lost_request(1000), only: "/_calls/live")
+  tab.reload()
+  tab
+}
+
+test "everyone who could take a line finds its request, soonest first, and says yes there"
+    with scenarios, test_tabs {
+  play(() => {
+    village = set_up_village()
+    (librarian, far_off) = (village.librarian, at(31, 10))
+    for slot in [far_off, wednesday] {
+      librarian.send(Server.asking.ask(slot, Request { duty: :keyholder }))
+    }
+
+    village.kit_asks()
+    expect appeals_to(village.ada) == [
+      "Tuesday 2 March, 10am – 1pm Cover for Kit, as keyholder · 4 reserved books are due",
+      "Wednesday 3 March, 10am – 1pm Help wanted, as keyholder · No reserved books are due",
+      "Wednesday 31 March, 10am – 1pm Help wanted, as keyholder · No reserved books are due",
+    ]
+    expect [village.kit, village.eve, librarian].map(it => appeals_to(it).size) == [2, 0, 0]
+
+    tab = village.ben.open_tab("/mine")
+    tab.click(yes_to_kit)
+    expect tab.is_visible("Thank you! You're down for Tuesday 2 March, 10am – 1pm.")
+    expect village.is_open_with(["Ben", "Dee"]) and village.requests_on(tuesday).is_empty()
+    tab.click("Say yes as a keyholder, Wednesday 3 March, 10am – 1pm")
+    expect names_on(librarian, wednesday) == ["Ben"] and tab.count(css(".appeals li")) == 1
+  })
+}
+
+test "taking a line takes its role and a free hand, and of two who try at once only one gets it"
+    with scenarios {
+  play(() => {
+    village = set_up_village()
+    village.kit_asks()
+    expect village.relieve("Kit", village.eve) fails e and e.message.contains("cleared")
+    village.librarian.send(Server.clearances.clear(village.ids["Dee"], :keyholder))
+    expect village.relieve("Kit", village.dee) fails e
+      and e.message.contains("already on this session")
+
+    rivals = [village.ada, village.ben]
+    taking = Server.covering.take_over(tuesday, :keyholder, village.ids["Kit"])
+    simulate(only: [], () => {
+      replies = tasks.map_index(2, i => rivals[i].post_call(taking))
+      expect replies.count(reply => reply.status() == 200) == 1
+      expect replies.count(reply => reply.contains(has_gone)) == 1
+      expect village.is_open_with([if replies[0].status() == 200 { "Ada" } else { "Ben" }, "Dee"])
+    })
+  })
+}
+
+test "a yes that races a cancellation either takes the line or leaves it, and the loser is told"
+    with scenarios {
+  play(() => {
+    village = set_up_village()
+    village.kit_asks()
+    simulate(only: [], () => {
+      replies = tasks.map_index(2, i => if i == 0 {
+        village.ada.post_call(Server.covering.take_over(tuesday, :keyholder, village.ids["Kit"]))
+      } else {
+        village.kit.post_call(Server.asking.cancel(tuesday, village.cover("Kit")))
+      })
+
+      expect replies.count(reply => reply.status() == 200) == 1
+      expect village.is_open_with([if replies[0].status() == 200 { "Ada" } else { "Kit" }, "Dee"])
+    })
+  })
+}
+
+test "a yes from an old page is refused, and a line can be handed on and taken back"
+    with scenarios, test_tabs {
+  play(() => {
+    village = set_up_village()
+    village.kit_asks()
+    adas_tab = old_page(village.ada)
+    village.kit_cancels()
+    adas_tab.click(yes_to_kit)
+    expect becomes_true(10s, () => adas_tab.is_visible(has_gone))
+    expect village.is_open_with(["Kit", "Dee"])
+
+    village.kit_asks()
+    village.relieve("Kit", village.ben)
+    village.ben.send(Server.asking.ask(tuesday, village.cover("Ben")))
+    expect village.relieve("Kit", village.ada) fails e and e.message == has_gone
+    kits_tab = village.kit.open_tab("/mine")
+    kits_tab.click("Say yes as cover for Ben, Tuesday 2 March, 10am – 1pm")
+    expect village.is_open_with(["Kit", "Dee"])
+      and kits_tab.texts(css(".request")) == ["Ask for cover"]
+  })
+}
+
+test "a yes to one line doesn't take another that the same person has moved to" with scenarios {
+  play(() => {
+    village = set_up_village()
+    for name in ["Kit", "Ada"] {
+      village.librarian.send(Server.clearances.clear(village.ids[name], :desk))
+    }
+
+    village.kit_asks()
+    withdraw_from(village.kit, tuesday)
+    _ = village.kit.send(Server.signing.sign(tuesday, :desk))
+    village.kit.send(Server.asking.ask(tuesday, village.cover("Kit", :desk)))
+    expect village.relieve("Kit", village.ada) fails e and e.message == has_gone
+  })
+}
+
+test "cover takes the very desk line that wanted it, and the other keeps its name and request"
+    with scenarios {
+  (relieved, other, names) =
+    each(("Dee", "Eve", ["Kit", "Ada", "Eve"]), ("Eve", "Dee", ["Kit", "Dee", "Ada"]))
+  play(() => {
+    village = set_up_village()
+    village.librarian.send(Server.clearances.clear(village.ids["Ada"], :desk))
+    _ = village.eve.send(Server.signing.sign(tuesday, :desk))
+    for name in ["Dee", "Eve"] {
+      village.librarian.send(Server.asking.ask(tuesday, village.cover(name, :desk)))
+    }
+
+    village.relieve(relieved, village.ada, duty: :desk)
+    expect village.is_open_with(names.map(name => Text(name)))
+    expect village.requests_on(tuesday) == [village.cover(other, :desk)]
+  })
+}
+
+test "a request that went with its session or its role can't be taken, though a blank line can"
+    with scenarios, test_tabs {
+  play(() => {
+    village = set_up_village()
+    village.kit_asks()
+    village.librarian.send(Server.planning.call_off(tuesday, "Snow"))
+    expect village.kit_asks() fails e and e.message == "That session has been called off."
+    village.librarian.send(Server.planning.put_back(tuesday))
+    expect village.is_open_with(["Kit", "Dee"]) and village.requests_on(tuesday).is_empty()
+
+    village.kit_asks()
+    bens_tab = old_page(village.ben)
+    peoples_tab = village.librarian.open_tab("/people")
+    peoples_tab.click("Keyholder: Kit")
+    expect peoples_tab.texts(css("dialog .badge")) == ["Will close"]
+    peoples_tab.click("Take the role away")
+    bens_tab.click(yes_to_kit)
+    expect becomes_true(10s, () => bens_tab.is_visible(has_gone))
+    _ = village.ben.send(Server.signing.sign(tuesday, :keyholder))
+    expect village.is_open_with(["Dee", "Ben"])
+  })
+}
