@@ -1,20 +1,29 @@
 // For the lines that nobody signs: whom the librarian could ring, and writing in whoever says yes.
 import server/backend { Staff, Tx, User }
 import ../share/duty { Duty }
+import ../share/request { Request }
 import ../share/slot { Slot }
 import ./access
+import ./covering
+import ./session { Session }
 import ./signing
 import ./state { State }
 
 pub data Candidate { key id: Text, name: Text, phone: Text, sessions_that_month: Int }
 
+// The list to ring is for a blank line, or else for one whose request for cover stands.
+fn is_listed(db: State, session: Session, id: Str, line: Request) -> Bool {
+  if line.cover_for is none { return signing.refusal(db, session, id, line.duty) is none }
+  session.requests.has(line) and db.could_take(id, session, line)
+}
+
 // Those who have done least that month come first, so that the same few aren't always asked.
-// allow(mass-assignment): A slot only says which session is meant.
-export query candidates(staff: Staff, db: State, slot: Slot, duty: Duty) -> List<Candidate> {
+// allow(mass-assignment): These only say which line is meant.
+export query candidates(staff: Staff, db: State, slot: Slot, line: Request) -> List<Candidate> {
   session = db.sessions.get(slot) else return []
   month = slot.date.year_month()
   that_month = db.sessions_between(month.first_day(), month.last_day())
-  free = db.volunteers.all().keys().filter(id => signing.refusal(db, session, id, duty) is none)
+  free = db.volunteers.all().keys().filter(id => is_listed(db, session, id, line))
   found = free.map(id => {
     contact = access.contact_of(db, User.of_staff(staff), id)
     Candidate {
@@ -44,4 +53,17 @@ export mutation write_in(
   claim if succeeds { signing.was_signed(old db, db, slot, id, duty) }
 
   signing.add_signature(edit db, tx.now, slot, id, duty)
+}
+
+// allow(mass-assignment): A slot only says which session is meant.
+export mutation write_in_cover(
+  _: Staff,
+  edit db: State,
+  edit tx: Tx,
+  slot: Slot,
+  duty: Duty,
+  relieved: Text,
+  id: Text,
+) {
+  covering.replace_name(edit db, tx.now, slot, duty, relieved, id)
 }

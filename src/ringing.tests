@@ -1,5 +1,6 @@
 import test_tabs { css }
 import server/scenarios
+import ./asking { set_up_village, wednesday }
 import ./main { play }
 import ./people { invited }
 import ./ringing
@@ -38,8 +39,45 @@ test "only the librarian writes someone in, and only for a role that they're cle
     ((dee, _), (_, kit_id)) = (invited("Dee", [:desk]), invited("Kit", [:keyholder]))
     expect dee.send(Server.ringing.write_in(tuesday, :keyholder, kit_id)) fails e
       and e.kind is :forbidden
-    expect dee.send(Server.ringing.candidates(tuesday, :keyholder)) fails e and e.kind is :forbidden
+    expect dee.send(Server.ringing.candidates(tuesday, Request { duty: :keyholder })) fails e
+      and e.kind is :forbidden
     expect librarian.send(Server.ringing.write_in(tuesday, :desk, kit_id)) fails e
       and e.message.contains("cleared")
+  })
+}
+
+test "the librarian writes in the cover from her list, and only while its request stands"
+    with scenarios, test_tabs {
+  play(() => {
+    village = set_up_village()
+    (librarian, ids) = (village.librarian, village.ids)
+    with_cal = Server.ringing.write_in_cover(tuesday, :keyholder, ids["Kit"], ids["Cal"])
+    expect librarian.send(with_cal) fails e and e.message.contains("has gone")
+    expect librarian.send(Server.ringing.candidates(tuesday, village.cover("Kit"))).is_empty()
+
+    village.kit_asks()
+    expect village.kit.send(with_cal) fails e and e.kind is :forbidden
+    expect librarian.send(
+      Server.ringing.write_in_cover(tuesday, :keyholder, ids["Kit"], ids["Eve"])
+    ) fails e and e.message.contains("cleared")
+
+    tab = librarian.open_tab("/roster")
+    tab.click("Find cover for Kit, Tuesday 2 March, 10am – 1pm")
+    expect tab.texts(css("dialog li > div"))
+      == ["Ada", "Ben", "Cal"].map(name => "{name} 0 sessions that month")
+    tab.click("Write in Cal")
+    expect village.is_open_with(["Cal", "Dee"]) and tab.count(css("dialog, .wanted")) == 0
+  })
+}
+
+test "the librarian can ask everyone on a list, in place of ringing them"
+    with scenarios, test_tabs {
+  play(() => {
+    village = set_up_village()
+    tab = village.librarian.open_tab("/desk")
+    tab.click("Find a desk helper for Wednesday 3 March, 10am – 1pm")
+    tab.click("Ask them all")
+    expect tab.is_visible("The roster is asking them too.")
+    expect village.requests_on(wednesday) == [Request { duty: :desk }]
   })
 }

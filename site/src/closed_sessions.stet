@@ -2,6 +2,7 @@
 import fields
 import extra/data_table
 import ../../share/duty { Duty }
+import ../../share/request { Request }
 import ../../share/slot { Slot }
 import ../../share/words
 import ../../src/roster { Row }
@@ -47,8 +48,8 @@ pub view ClosedSessions(rows: List<Row>) {
     }
   </data_table.Table>
   if @table.page_count > 1 { <data_table.Footer table={@table}/> }
-  if @ringing is some((slot, duty)) {
-    <RingDialog slot={slot} duty={duty} on.close={@ringing = none}/>
+  if @ringing is some((slot, duty)) and rows.first_where(it => it.slot == slot) is some(row) {
+    <RingDialog row={row} line={Request { duty }} on.close={@ringing = none}/>
   }
 }
 

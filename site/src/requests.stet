@@ -5,6 +5,7 @@ import ../../share/slot { Slot }
 import ../../share/words
 import ../../src/asking
 import ../../src/roster { Row, Signature }
+import ./ring_dialog { RingDialog }
 
 pub fn cover_for(signature: Signature) -> Request {
   Request { duty: signature.duty, cover_for: signature.person_id }
@@ -34,6 +35,9 @@ pub view RequestNote(row: Row, request: Request, is_mine: Bool = false) {
   if row.requests.has(request) {
     <div class="request">
       <b class="wanted">if request.cover_for is none { "Help wanted" } else { "Cover wanted" }</b>
+      if row.may_manage and request.cover_for is not none {
+        " " <FindButton row={row} request={request}/>
+      }
       if row.may_cancel.has(request) { " " <CancelButton row={row} request={request}/> }
     </div>
   } else if is_mine and row.may_ask.has(request) {
@@ -47,6 +51,19 @@ pub view RequestNote(row: Row, request: Request, is_mine: Bool = false) {
       </button>
     </div>
   }
+}
+
+view FindButton(row: Row, request: Request) {
+  var is_ringing = false
+
+  <button
+    class="link screen-only"
+    aria-label="Find {wanted(row, request)}, {words.session(row.slot)}"
+    on.click={@is_ringing = true}
+  >
+    "Find someone"
+  </button>
+  if @is_ringing { <RingDialog row={row} line={request} on.close={@is_ringing = false}/> }
 }
 
 view CancelButton(row: Row, request: Request) {

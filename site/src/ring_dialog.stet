@@ -1,28 +1,36 @@
-// The people whom the librarian could ask to fill a line.
+// The people whom the librarian could ask to fill a line, or to take one over.
 import widgets/dialog
 import widgets/toasts
-import ../../share/duty { Duty }
-import ../../share/slot { Slot }
+import ../../share/request { Request }
 import ../../share/words
 import ../../src/ringing { Candidate }
+import ../../src/roster { Row }
+import ./requests
 
-pub view RingDialog(slot: Slot, duty: Duty, on.close) {
-  live candidates = Server.ringing.candidates(slot, duty)
+pub view RingDialog(row: Row, line: Request, on.close) {
+  live candidates = Server.ringing.candidates(row.slot, line)
+  live title = "Find {requests.wanted(row, line)}"
 
   action write_in(candidate: Candidate) {
     skip if running
 
-    has_opened = await Server.ringing.write_in(slot, duty, candidate.id)
-    news = if has_opened { "That opens the library." } else { "" }
+    slot = row.slot
+    var news = ""
+    if line.cover_for is some(relieved) {
+      await Server.ringing.write_in_cover(slot, line.duty, relieved, candidate.id)
+    } else if await Server.ringing.write_in(slot, line.duty, candidate.id) {
+      news = "That opens the library."
+    }
+
     toasts.show("{candidate.name} is down for {words.session(slot)}. {news}", kind: :success)
     await on.close()
   }
 
-  <dialog.Dialog aria-label="Find a {duty.noun}" on.close={on.close()}>
+  <dialog.Dialog aria-label={@title} on.close={on.close()}>
     <div class="stack">
       <hgroup>
-        <h2>"Find a {duty.noun}"</h2>
-        <p>{words.session(slot)}</p>
+        <h2>{@title}</h2>
+        <p>{words.session(row.slot)}</p>
       </hgroup>
       if @candidates is some(found) {
         if found.is_empty() { <p class="empty">"Nobody else is cleared for this line."</p> }
@@ -32,7 +40,14 @@ pub view RingDialog(slot: Slot, duty: Duty, on.close) {
           }
         </ul>
       }
-      <div class="row"><button class="end" on.click={on.close()}>"Close"</button></div>
+      <div class="row">
+        if row.may_ask.has(line) {
+          <button on.click={await requests.ask(row.slot, line)}>"Ask them all"</button>
+        } else if row.requests.has(line) {
+          <span class="muted">"The roster is asking them too."</span>
+        }
+        <button class="end" on.click={on.close()}>"Close"</button>
+      </div>
     </div>
   </dialog.Dialog>
 }
