@@ -1,4 +1,5 @@
 // For the lines that nobody signs: whom the librarian could ring, and writing in whoever says yes.
+import calls
 import server/backend { Staff, Tx, User }
 import ../share/duty { Duty }
 import ../share/request { Request }
@@ -9,7 +10,13 @@ import ./session { Session }
 import ./signing
 import ./state { State }
 
-pub data Candidate { key id: Text, name: Text, phone: Text, sessions_that_month: Int }
+pub data Candidate {
+  key id: Text,
+  name: Text,
+  phone: Text,
+  sessions_that_month: Int,
+  has_said_no: Bool,
+}
 
 // The list to ring is for a blank line, or else for one whose request for cover stands.
 fn is_listed(db: State, session: Session, id: Str, line: Request) -> Bool {
@@ -18,6 +25,7 @@ fn is_listed(db: State, session: Session, id: Str, line: Request) -> Bool {
 }
 
 // Those who have done least that month come first, so that the same few aren't always asked.
+// Any who have said no come last.
 // allow(mass-assignment): These only say which line is meant.
 export query candidates(staff: Staff, db: State, slot: Slot, line: Request) -> List<Candidate> {
   session = db.sessions.get(slot) else return []
@@ -33,10 +41,22 @@ export query candidates(staff: Staff, db: State, slot: Slot, line: Request) -> L
       sessions_that_month: that_month.count(
         ((_, other)) => other.called_off is none and other.lines.has(id)
       ),
+      has_said_no: session.said_no.has(id),
     }
   })
 
-  found.sorted_by(candidate => (candidate.sessions_that_month, candidate.name[..]))
+  found.sorted_by(it => (it.has_said_no, it.sessions_that_month, it.name[..]))
+}
+
+// allow(mass-assignment): A slot only says which session is meant.
+export mutation note_no(_: Staff, edit db: State, edit tx: Tx, slot: Slot, id: Text) {
+  session = access.session_to_change(db, slot, tx.now)
+  lines = Duty.all.map(duty => Request { duty }) + session.requests
+  if not lines.any(line => is_listed(db, session, id, line)) {
+    fail calls.invalid("They're no longer on the list for that session.")
+  }
+
+  db.sessions.put(slot, session.with_no(id))
 }
 
 // Returns whether that opened the library.

@@ -36,6 +36,7 @@ pub data Row {
 
   // The others that the viewer could make.
   may_ask: List<Request>,
+  i_said_no: Bool,
 }
 
 pub data Sheet {
@@ -170,5 +171,6 @@ pub fn row(db: State, viewer: Viewer, now: Moment, slot: Slot, session: Session)
     may_ask: session.possible_requests()
       .filter(request => not has_ended and viewer.may_ask(request) and not requests.has(request)),
     may_cancel: requests.filter(request => viewer.may_ask(request)),
+    i_said_no: session.said_no.has(viewer.id),
   }
 }

@@ -6,6 +6,7 @@ import ./account_mail
 import ./asking
 import ./clearances
 import ./covering
+import ./declining
 import ./desk
 import ./door
 import ./news
@@ -34,6 +35,7 @@ pub fn add(edit router: backend.Router) {
   asking.add_routes(edit router)
   clearances.add_routes(edit router)
   covering.add_routes(edit router)
+  declining.add_routes(edit router)
   desk.add_routes(edit router)
   door.add_routes(edit router)
   notice.add_routes(edit router)

@@ -164,7 +164,7 @@ pub spec fn only_line_changed(before: State, after: State, slot: Slot, id: Str) 
     and after.sessions.differs_only_at(before.sessions, slot)
     and before.sessions.row(slot) is some(earlier)
     and after.sessions.row(slot) is some(later)
-    and identical(later, Session { ..earlier, lines: later.lines, requests: later.requests })
+    and identical(later, Session { ..earlier, lines: later.lines, requests: later.requests, said_no: later.said_no })
     and every other: Text {
       other == id or later.lines.get(other) == earlier.lines.get(other)
     }

@@ -21,6 +21,9 @@ pub data Session {
 
   // In the order that they were made. They only stand until the session ends.
   requests: List<Request> = [],
+
+  // The ids of those who can't do this session. Only they and the librarians may know.
+  said_no: Set<Text> = Set(),
 }
   // A request is dropped as soon as it isn't needed, so nothing can bring it back.
   where requests.all(request => is_needed(request, lines, called_off))
@@ -96,10 +99,16 @@ pub proof fn each_signature_counts(session: Session, newcomer: Text, duty: Duty)
 // They take their limits from one table too.
 claim Duty.keyholder.lines == 1 and Duty.desk.lines == 2 and Duty.trainee.lines == 1
 
-// Every change of names comes through here, and ends the requests that it has settled.
+// Every change of names comes through here, and ends the requests and noes that it has settled.
 fn Session.with_lines(self, take lines: Map<Text, Duty>) -> Session {
   requests = @requests.filter(request => is_needed(request, lines, @called_off))
-  Session { ..self, lines, requests }
+  Session { ..self, lines, requests, said_no: @said_no.filter(id => not lines.has(id)) }
+}
+
+pub fn Session.with_no(self, id: Str) -> Session {
+  var said_no = copy @said_no
+  said_no.add(id)
+  Session { ..self, said_no }
 }
 
 pub fn Session.with_signature(self, id: Str, duty: Duty) -> Session {
@@ -144,7 +153,7 @@ pub spec fn Session.is_thinned_from(self, earlier: Session, ids: [Text], lost: D
     and (every duty: Duty { @taken(duty) <= earlier.taken(duty) })
 }
 
-// Whether the two differ in nothing but their signatures and requests.
+// Whether the two differ in nothing but their signatures, requests and noes.
 pub fn Session.has_same_plan(self, other: Session) -> Bool {
   @ends == other.ends
     and @reserved_books == other.reserved_books

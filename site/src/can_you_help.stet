@@ -1,8 +1,9 @@
-// The requests that a volunteer could say yes to.
+// The requests that a volunteer is asked to answer.
 import widgets/toasts
 import ../../share/request { Request }
 import ../../share/words
 import ../../src/covering
+import ../../src/declining
 import ../../src/roster { Row }
 import ./lines
 import ./requests
@@ -35,8 +36,22 @@ view Appeal(row: Row, request: Request) {
       " "
       <small>"{@why}, as {request.duty.noun} · {words.books_due(row.reserved_books)}"</small>
     </div>
-    <button aria-label="Say yes as {@what}, {@when}" on.click={await say_yes()}>
-      if request.cover_for is none { "Sign" } else { "Take the line" }
-    </button>
+    <div class="row">
+      if row.i_said_no {
+        <span class="badge">"You said no"</span>
+      } else {
+        <button
+          class="ghost"
+          aria-label="I can't do {@when} as {@what}"
+          on.click={await Server.declining.say_no(row.slot)}
+        >
+          "I can't"
+        </button>
+      }
+      " "
+      <button aria-label="Say yes as {@what}, {@when}" on.click={await say_yes()}>
+        if request.cover_for is none { "Sign" } else { "Take the line" }
+      </button>
+    </div>
   </li>
 }

@@ -2,6 +2,7 @@
 import widgets/dialog
 import widgets/toasts
 import ../../share/request { Request }
+import ../../share/slot { Slot }
 import ../../share/words
 import ../../src/ringing { Candidate }
 import ../../src/roster { Row }
@@ -36,7 +37,7 @@ pub view RingDialog(row: Row, line: Request, on.close) {
         if found.is_empty() { <p class="empty">"Nobody else is cleared for this line."</p> }
         <ul class="list">
           for candidate in found {
-            <CandidateRow candidate={candidate} on.choose={write_in(candidate)}/>
+            <CandidateRow slot={row.slot} candidate={candidate} on.choose={write_in(candidate)}/>
           }
         </ul>
       }
@@ -52,15 +53,25 @@ pub view RingDialog(row: Row, line: Request, on.close) {
   </dialog.Dialog>
 }
 
-view CandidateRow(candidate: Candidate, on.choose) {
+view CandidateRow(slot: Slot, candidate: Candidate, on.choose) {
   <li>
     <div>
       {candidate.name}
       " "
+      if candidate.has_said_no { <span class="badge warning">"Said no"</span> " " }
       <small>"{candidate.sessions_that_month.with_noun("session", "sessions")} that month"</small>
     </div>
     if not candidate.phone.is_blank() {
       <a href="tel:{candidate.phone.replace(" ", "")}">{candidate.phone}</a>
+    }
+    if not candidate.has_said_no {
+      <button
+        class="ghost"
+        aria-label="Note that {candidate.name} can't"
+        on.click={await Server.ringing.note_no(slot, candidate.id)}
+      >
+        "Can't"
+      </button>
     }
     <button aria-label="Write in {candidate.name}" on.click={on.choose()}>"Write in"</button>
   </li>

@@ -1,0 +1,116 @@
+import calls { Seen }
+import test_tabs { css }
+import server/scenarios { TestClient }
+import ../share/request { Request }
+import ./asking { set_up_village, wednesday }
+import ./clearances
+import ./declining
+import ./main { play }
+import ./planning { oclock }
+import ./ringing
+import ./signing { tuesday }
+import ./withdrawing { withdraw_from }
+
+const keyholder = Request { duty: :keyholder }
+
+// Returns the names on a list to ring, with a mark on each who has said no.
+pub fn to_ring(librarian: TestClient, slot: Slot, line: Request) -> List<Text> {
+  librarian.send(Server.ringing.candidates(slot, line)).map(it => {
+    if it.has_said_no { "{it.name}: no" } else { it.name }
+  })
+}
+
+test "a no is marked on the person's list, and puts them last on the librarian's"
+    with scenarios, test_tabs {
+  play(() => {
+    village = set_up_village()
+    village.kit_asks()
+    adas_tab = village.ada.open_tab("/mine")
+    adas_tab.click("I can't do Tuesday 2 March, 10am – 1pm as cover for Kit")
+    expect adas_tab.texts(css(".appeals .row")) == ["You said no Take the line"]
+    expect village.ben.open_tab("/mine").texts(css(".appeals .row")) == ["I can't Take the line"]
+
+    tab = village.librarian.open_tab("/roster")
+    tab.click("Find cover for Kit, Tuesday 2 March, 10am – 1pm")
+    expect tab.texts(css("dialog li > div:first-child")) == [
+      "Ben 0 sessions that month",
+      "Cal 0 sessions that month",
+      "Ada Said no 0 sessions that month",
+    ]
+    tab.click("Note that Ben can't")
+    expect tab.texts(css("dialog li > div:first-child")) == [
+      "Cal 0 sessions that month",
+      "Ada Said no 0 sessions that month",
+      "Ben Said no 0 sessions that month",
+    ]
+
+    adas_tab.click("Say yes as cover for Kit, Tuesday 2 March, 10am – 1pm")
+    expect village.is_open_with(["Ada", "Dee"])
+  })
+}
+
+test "a no covers every request on its session, now or later, and no other session"
+    with scenarios, test_tabs {
+  play(() => {
+    village = set_up_village()
+    librarian = village.librarian
+    librarian.send(Server.clearances.clear(village.ids["Ada"], :desk))
+    village.kit_asks()
+    village.ada.send(Server.declining.say_no(tuesday))
+    librarian.send(Server.planning.call_off(tuesday, "Snow"))
+    librarian.send(Server.planning.put_back(tuesday))
+
+    village.kit_asks()
+    village.dee.send(Server.asking.ask(tuesday, village.cover("Dee", :desk)))
+    librarian.send(Server.asking.ask(wednesday, keyholder))
+    expect village.ada.open_tab("/mine").texts(css(".appeals .row"))
+      == ["You said no Take the line", "You said no Take the line", "I can't Sign"]
+  })
+}
+
+test "getting a line wipes a no, and so does removing the session" with scenarios {
+  play(() => {
+    village = set_up_village()
+    librarian = village.librarian
+    librarian.send(Server.asking.ask(wednesday, keyholder))
+    for volunteer in [village.ada, village.ben] {
+      volunteer.send(Server.declining.say_no(wednesday))
+    }
+
+    expect to_ring(librarian, wednesday, keyholder) == ["Cal", "Kit", "Ada: no", "Ben: no"]
+
+    _ = village.ada.send(Server.signing.sign(wednesday, :keyholder))
+    withdraw_from(village.ada, wednesday)
+    expect village.requests_on(wednesday).is_empty()
+    expect to_ring(librarian, wednesday, keyholder) == ["Ada", "Cal", "Kit", "Ben: no"]
+
+    librarian.send(Server.planning.remove(wednesday, Seen.of(0)))
+    librarian.send(Server.planning.add(wednesday.date, oclock(10), oclock(13)))
+    expect to_ring(librarian, wednesday, keyholder) == ["Ada", "Ben", "Cal", "Kit"]
+  })
+}
+
+test "only someone who is asked says no, and the librarian notes it for anyone she could ring"
+    with scenarios {
+  play(() => {
+    village = set_up_village()
+    (librarian, ids) = (village.librarian, village.ids)
+    expect village.ada.send(Server.declining.say_no(tuesday)) fails e and e.kind is :invalid
+    expect librarian.send(Server.ringing.note_no(tuesday, ids["Ada"])) fails e
+      and e.kind is :invalid
+
+    village.kit_asks()
+    for volunteer in [village.kit, village.eve, librarian] {
+      expect volunteer.send(Server.declining.say_no(tuesday)) fails e and e.kind is :invalid
+    }
+
+    expect librarian.send(Server.ringing.note_no(tuesday, ids["Kit"])) fails e
+      and e.kind is :invalid
+    expect village.kit.send(Server.ringing.note_no(tuesday, ids["Ada"])) fails e
+      and e.kind is :forbidden
+
+    // Nobody has asked for a second desk helper, but its blank line has a list.
+    librarian.send(Server.ringing.note_no(tuesday, ids["Eve"]))
+    expect to_ring(librarian, tuesday, Request { duty: :desk }) == ["Eve: no"]
+  })
+}
