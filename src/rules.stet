@@ -68,6 +68,22 @@ fn keeps_others(db: State, earlier: Session, later: Session, apart_from: Str?) -
     })
 }
 
+pub fn only_own_requests(before: State, after: State, user_id: Str) -> Bool {
+  after.sessions.all_changes(before.sessions, (_, was, is_now) => {
+    was is some(earlier) and is_now is some(later) and later.carries_on(earlier, user_id)
+  })
+}
+
+// So asking, cancelling and saying no can't change a stamp or a line, and nothing else can bring
+// a request back or lose one that's still needed.
+pub fn requests_come_alone(before: State, after: State) -> Bool {
+  after.sessions.all_changes(before.sessions, (_, was, is_now) => {
+    later = is_now else return true
+    earlier = was else return later.requests.is_empty() and later.said_no.is_empty()
+    later.carries_on(earlier, none) or (earlier.has_same_plan(later) and earlier.lines == later.lines)
+  })
+}
+
 pub fn signers_are_cleared(before: State, after: State) -> Bool {
   after.sessions.all_changes(before.sessions, (_, was, is_now) => {
     later = is_now else return true

@@ -25,8 +25,10 @@ pub data Session {
   // The ids of those who can't do this session. Only they and the librarians may know.
   said_no: Set<Text> = Set(),
 }
-  // A request is dropped as soon as it isn't needed, so nothing can bring it back.
+  // A request is dropped as soon as it isn't needed, so nothing can bring it back. A no goes as
+  // soon as its owner has a line.
   where requests.all(request => is_needed(request, lines, called_off))
+    and said_no.all(id => not lines.has(id))
 
 fn is_needed(request: Request, lines: Map<Text, Duty>, called_off: Str?) -> Bool {
   called_off is none and match request.cover_for {
@@ -160,6 +162,17 @@ pub fn Session.has_same_plan(self, other: Session) -> Bool {
     and @called_off == other.called_off
     and @has_sample_count == other.has_sample_count
 }
+
+// Whether nobody has asked, cancelled or said no since `earlier`, unless it was `apart_from` for
+// themselves. A request may have ended, and a no may have been wiped by a line.
+pub fn Session.carries_on(self, earlier: Session, apart_from: Str?) -> Bool {
+  @requests.all(it => earlier.requests.has(it) or is_for(it, apart_from))
+    and earlier.requests.all(it => @requests.has(it) or not @could_need(it) or is_for(it, apart_from))
+    and @said_no.all(id => earlier.said_no.has(id) or apart_from == id)
+    and earlier.said_no.all(id => @said_no.has(id) or @lines.has(id))
+}
+
+fn is_for(request: Request, id: Str?) -> Bool { request.cover_for is some(owner) and id == owner }
 
 // Whether everyone on this session, apart from `id`, has the same line on the other.
 pub fn Session.is_within(self, other: Session, apart_from: Str) -> Bool {

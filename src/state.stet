@@ -147,6 +147,18 @@ pub State is saved_state.Stored {
     )
     proved require kept_others
 
+    kept_askers = tx.keeps_rule(
+      "a volunteer asks for cover, cancels and says no only for themselves",
+      is_librarian or rules.only_own_requests(before, after, tx.user_id),
+    )
+    proved require kept_askers
+
+    kept_requests = tx.keeps_rule(
+      "asking, cancelling and saying no are never part of another change to a session",
+      rules.requests_come_alone(before, after),
+    )
+    proved require kept_requests
+
     // This proves that every change keeps the invariants below.
     if not tx.skips_proof {
       proved require if invariants.knows_everyone(before) { invariants.knows_everyone(after) }

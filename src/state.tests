@@ -175,6 +175,36 @@ test "a name only gives way to cover that it asked for, who takes just that line
     == "nobody takes a role that they aren't cleared for"
 }
 
+test "a volunteer asks for cover, cancels and says no only for themselves" {
+  rule = "a volunteer asks for cover, cancels and says no only for themselves"
+  (plain, everyone) = (bos_morning(), ["ann", "bo", "lib"])
+  for (request, expected) in [
+    (bos_cover, [rule, allowed, allowed]),
+    (Request { duty: :keyholder }, [rule, rule, allowed]),
+  ] {
+    asking = Session { ..plain, requests: [request] }
+    expect everyone.map(who => on_changing(who, plain, asking)) == expected.map(it => Text(it))
+    expect everyone.map(who => on_changing(who, asking, plain)) == expected.map(it => Text(it))
+  }
+
+  expect everyone.map(who => on_changing(who, plain, plain.with_no("ann")))
+    == [allowed, rule, allowed]
+  expect on_changing("bo", plain.with_no("ann"), plain) == rule
+}
+
+test "not even the librarian makes or loses a request or a no in passing" {
+  rule = "asking, cancelling and saying no are never part of another change to a session"
+  plain = bos_morning()
+  marked = each(Session { ..plain, requests: [bos_cover] }, plain.with_no("cy"))
+  expect on_changing("lib", marked, marked.with_signature("ann", :desk)) == allowed
+  expect on_changing("lib", marked, plain.with_signature("ann", :desk)) == rule
+  expect on_changing("lib", plain, marked.with_signature("ann", :desk)) == rule
+  expect on_changing("lib", Session { ..plain, called_off: "Snow" }, marked) == rule
+
+  evening = Session { ..marked, ends: closing_time() + 7h }
+  expect verdict("lib", current => current.sessions.put(on_monday(18, 20), evening)) == rule
+}
+
 test "nobody takes a role that they aren't cleared for, even from the librarian" {
   (id, duty) = each(("ann", Duty.keyholder), ("bo", Duty.trainee), ("stranger", Duty.desk))
   expect on_writing("lib", bos_morning().with_signature(id, duty))
