@@ -4,6 +4,7 @@ import server/backend { Tx, User }
 import ../share/request { Request }
 import ../share/slot { Slot }
 import ./access
+import ./request_mail
 import ./session { Session }
 import ./state { State }
 
@@ -14,6 +15,7 @@ export mutation ask(user: User, edit db: State, edit tx: Tx, slot: Slot, request
   if not session.could_need(request) { fail calls.invalid(explain(session, request)) }
   if session.requests.has(request) { return }
   db.sessions.put(slot, Session { ..session, requests: session.requests + [request] })
+  request_mail.queue(db, edit tx, slot, request)
 }
 
 fn explain(session: Session, request: Request) -> Str {

@@ -72,15 +72,23 @@ pub fn send_letters() {
 // A letter describes the session as it is when it's sent, so one that's late is still true.
 fn send(mailer: Mailer, site_url: Href, letter: Letter) {
   member = database.members().get(letter.person_id) else return
-  address = smtp.Address.parse_international(member.name) else return
-  if member.disabled or Clock.now() >= branch_time.end_of(letter.slot) { return }
+  if Clock.now() >= branch_time.end_of(letter.slot) { return }
 
   link: Href = "{site_url}/roster?month={letter.slot.date.year_month()}"
+  text = "{describe(database.state(), member, letter.slot)}\n\n{link}\n"
+  post(mailer, member, "A change to {words.session(letter.slot)}", text)
+}
+
+// This is for a job, which is tried again if it fails.
+pub fn post(mailer: Mailer, member: Member, subject: Str, text: Str) {
+  address = smtp.Address.parse_international(member.name) else return
+  if member.disabled { return }
+
   message = smtp.Mail {
     sender: smtp.Mailbox { name: branch.name, address: mailer.sender },
     to: [smtp.Mailbox { name: "", address }],
-    subject: "A change to {words.session(letter.slot)}",
-    text: "{describe(database.state(), member, letter.slot)}\n\n{link}\n",
+    subject,
+    text,
   }
 
   with mail.Transport = mailer.relay { jobs.require_sent(mail.try_send("", message)) }

@@ -13,6 +13,7 @@ import ./news
 import ./notice
 import ./people
 import ./planning
+import ./request_mail
 import ./reset
 import ./ringing
 import ./roster
@@ -52,6 +53,7 @@ pub fn add(edit router: backend.Router) {
   router.background(() => account_mail.send_codes(database))
   router.background(() => account_mail.send_links(database))
   router.background(() => news.send_letters())
+  router.background(() => request_mail.send_appeals())
 }
 
 // Says who sent each request.

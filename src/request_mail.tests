@@ -1,0 +1,166 @@
+import test_tabs
+import server/scenarios { Checkpoint, checkpoint, kill, set_peer, start, wait }
+import ./asking { set_up_village, wednesday }
+import ./clearances
+import ./covering { appeals_to }
+import ./declining
+import ./door
+import ./main { play }
+import ./people { id_of }
+import ./ringing
+import ./signing { tuesday }
+
+// Returns whom each email was to, in alphabetical order.
+pub fn mailed(since: Checkpoint) -> List<Text> {
+  wait(10s)
+  names: List<Text> = ["ada", "ben", "dee", "eve", "kit", "librarian"]
+  found = names.flat_map(name => since.outgoing_calls("MAIL {name}@").map(_ => copy name))
+  expect found.size == since.outgoing_calls("MAIL").size
+  found
+}
+
+fn letter_to(name: Str, since: Checkpoint) -> List<Text> {
+  since.outgoing_calls("MAIL {name}@")[0].body.lines().map(line => Text(line))
+}
+
+// Makes these changes while the mail is down, and returns who is emailed once it's back.
+fn mailed_after_outage(make_changes: fn()) -> List<Text> {
+  set_peer("smtp", :down, optional: true)
+  make_changes()
+  wait(10s)
+  since = checkpoint()
+  set_peer("smtp", :ok, optional: true)
+  wait(15m)
+  mailed(since)
+}
+
+test "a request is emailed once to those who could take it, and the cover only to whoever is relieved"
+    with scenarios {
+  play(() => {
+    village = set_up_village()
+    paper = village.librarian.send(Server.door.compare(tuesday.date))
+    expect paper.is_posted and paper.now_closed.is_empty() and paper.now_open.is_empty()
+
+    asked = checkpoint()
+    village.kit_asks()
+    wait(10s)
+    village.kit_asks()
+    expect mailed(asked) == ["ada", "ben"]
+    expect letter_to("ada", asked) == [
+      "Cover is wanted for a keyholder on Tuesday 2 March, 10am – 1pm.",
+      "Please say whether you can:",
+      "",
+      "https://app.example/mine",
+    ]
+    expect village.librarian.send(Server.door.compare(tuesday.date)) == paper
+
+    taken = checkpoint()
+    village.relieve("Kit", village.ben)
+    expect mailed(taken) == ["kit"]
+    expect letter_to("kit", taken)[..2] == ["The library will open.", "Your name isn't on it."]
+    expect village.librarian.send(Server.door.compare(tuesday.date)) == paper
+  })
+}
+
+test "a request for help isn't emailed to the librarian who made it, though she could take it"
+    with scenarios, test_tabs {
+  play(() => {
+    village = set_up_village()
+    librarian = village.librarian
+    librarian.send(Server.clearances.clear(id_of(librarian), :keyholder))
+    since = checkpoint()
+    librarian.send(Server.asking.ask(wednesday, Request { duty: :keyholder }))
+    expect mailed(since) == ["ada", "ben", "kit"] and appeals_to(librarian).size == 1
+    expect letter_to("kit", since)[0] == "A keyholder is wanted for Wednesday 3 March, 10am – 1pm."
+  })
+}
+
+test "asking again doesn't email someone who has said no" with scenarios {
+  play(() => {
+    village = set_up_village()
+    village.kit_asks()
+    wait(10s)
+    since = checkpoint()
+    village.ada.send(Server.declining.say_no(tuesday))
+    village.kit_cancels()
+    village.kit_asks()
+    expect mailed(since) == ["ben"]
+
+    covered = checkpoint()
+    (kit_id, cal_id) = (village.ids["Kit"], village.ids["Cal"])
+    village.librarian.send(Server.ringing.note_no(tuesday, village.ids["Ben"]))
+    village.librarian.send(Server.ringing.write_in_cover(tuesday, :keyholder, kit_id, cal_id))
+    expect mailed(covered) == ["kit"]
+  })
+}
+
+test "an email that was held up isn't sent to someone who has since said no or lost the role"
+    with scenarios {
+  play(() => {
+    village = set_up_village()
+    sent = mailed_after_outage(() => {
+      village.kit_asks()
+      village.ada.send(Server.declining.say_no(tuesday))
+      village.take_role_from("Ben", :keyholder)
+    })
+
+    expect sent.is_empty()
+  })
+}
+
+type Meanwhile = restart | cancelled | asked_again | ada_signs | ben_takes_it | session_ends
+
+test "an email that was held up goes once, and only while its reader could still take the line"
+    with scenarios {
+  (meanwhile, expected) = each(
+    (Meanwhile.restart, "ada ben"),
+    (Meanwhile.asked_again, "ada ben"),
+    (Meanwhile.cancelled, ""),
+    (Meanwhile.ada_signs, "ben"),
+    (Meanwhile.ben_takes_it, "kit"),
+    (Meanwhile.session_ends, ""),
+  )
+  play(() => {
+    village = set_up_village()
+    village.librarian.send(Server.clearances.clear(village.ids["Ada"], :trainee))
+    wait(27h)
+    sent = mailed_after_outage(() => {
+      village.kit_asks()
+      match meanwhile {
+        :restart => {
+          kill()
+          start([])
+        }
+        :cancelled => village.kit_cancels()
+        :asked_again => {
+          village.kit_cancels()
+          village.kit_asks()
+        }
+        :ada_signs => _ = village.ada.send(Server.signing.sign(tuesday, :trainee))
+        :ben_takes_it => village.relieve("Kit", village.ben)
+        :session_ends => wait(1h)
+      }
+    })
+
+    expect sent.join(" ") == expected
+  })
+}
+
+test "each request on a session has its own email, which doesn't replace the news of a change"
+    with scenarios {
+  play(() => {
+    village = set_up_village()
+    librarian = village.librarian
+    librarian.send(Server.clearances.clear(village.ids["Ada"], :desk))
+    _ = village.eve.send(Server.signing.sign(tuesday, :desk))
+    sent = mailed_after_outage(() => {
+      librarian.send(Server.asking.ask(tuesday, village.cover("Dee", :desk)))
+      village.relieve("Dee", village.ada, duty: :desk)
+      for name in ["Ada", "Eve"] {
+        librarian.send(Server.asking.ask(tuesday, village.cover(name, :desk)))
+      }
+    })
+
+    expect sent == ["dee", "dee", "dee"]
+  })
+}
