@@ -7,7 +7,6 @@ import ./covering
 import ./main { play }
 import ./planning
 import ./signing { at, names_on, on_tuesday, tuesday }
-import ./timetable
 import ./withdrawing { withdraw_from }
 
 pub const yes_to_kit = "Say yes as cover for Kit, Tuesday 2 March, 10am – 1pm"

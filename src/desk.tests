@@ -1,12 +1,16 @@
 import test_tabs { css }
-import server/scenarios { wait }
+import server/scenarios { TestClient, wait }
 import ./account { joined, signed_in }
+import ./asking { set_up_village, wednesday }
+import ./covering { appeals_to }
+import ./declining
 import ./desk
 import ./main { play }
 import ./planning { reserve }
 import ./roster { put_up_march }
 import ./sample
-import ./signing { at }
+import ./signing { at, tuesday }
+import ./ringing
 
 test "the desk adds up the fortnight's closed sessions, and finds someone for one"
     with scenarios, test_tabs {
@@ -62,5 +66,87 @@ test "the desk forgets what's over, and asks for next month's sheet in time"
     tab = librarian.open_tab("/desk")
     expect tab.texts(css(".stats dd")) == ["0 of 12", "0", "0"]
     expect tab.texts(css(".reminder:not(.door) p")) == ["The sheet for April 2027 isn't up yet."]
+  })
+}
+
+// Returns each request that the desk lists, without its buttons.
+pub fn desk_requests(librarian: TestClient) -> List<Text> {
+  tab = librarian.open_tab("/desk")
+  cells = tab.texts(css(".requests tbody tr:has(b) > :not(:last-child)"))
+  tab.close()
+  cells.chunks(4).map(row => row.join(" | "))
+}
+
+const kits_request = "Tuesday 2 March, 10am – 1pm | Cover for Kit, as keyholder Withdrawing would close the library | 4"
+
+test "the desk counts the noes of just those who could take a request" with scenarios, test_tabs {
+  play(() => {
+    village = set_up_village()
+    librarian = village.librarian
+    expect librarian.open_tab("/desk").is_visible("Nobody is asking for cover or help.")
+    village.kit_asks()
+    librarian.send(Server.ringing.note_no(tuesday, village.ids["Eve"]))
+    expect desk_requests(librarian) == ["{kits_request} | 0 of 3 said no"]
+    village.ada.send(Server.declining.say_no(tuesday))
+    expect desk_requests(librarian) == ["{kits_request} | 1 of 3 said no"]
+    village.kit_cancels()
+    village.kit_asks()
+
+    tab = librarian.open_tab("/desk")
+    tab.click("Find cover for Kit, Tuesday 2 March, 10am – 1pm")
+    tab.click("Note that Ben can't")
+    expect desk_requests(librarian) == ["{kits_request} | 2 of 3 said no"]
+    village.take_role_from("Ada", :keyholder)
+    expect desk_requests(librarian) == ["{kits_request} | 1 of 2 said no"]
+    tab.click("Write in Cal")
+    expect village.is_open_with(["Cal", "Dee"]) and desk_requests(librarian).is_empty()
+  })
+}
+
+test "signing the other desk line relieves nobody, and the desk says what that has changed"
+    with scenarios, test_tabs {
+  play(() => {
+    village = set_up_village()
+    village.dee.send(Server.asking.ask(tuesday, village.cover("Dee", :desk)))
+    expect appeals_to(village.eve).size == 1
+    _ = village.eve.send(Server.signing.sign(tuesday, :desk))
+    expect appeals_to(village.eve).is_empty()
+    expect desk_requests(village.librarian) == [
+      "Tuesday 2 March, 10am – 1pm | Cover for Dee, as desk helper Withdrawing wouldn't close the library | 4 | Nobody to ask",
+    ]
+
+    tab = village.dee.open_tab("/mine")
+    tab.click("Withdraw from Tuesday 2 March, 10am – 1pm")
+    expect tab.texts(css(".consequence p"))
+      == ["The library will still open.", "4 reserved books are due for collection then."]
+    tab.click(css("dialog .primary"))
+    expect village.is_open_with(["Kit", "Eve"]) and desk_requests(village.librarian).is_empty()
+  })
+}
+
+test "the desk lists the fortnight's requests, soonest first, until each is cancelled or over"
+    with scenarios, test_tabs {
+  play(() => {
+    village = set_up_village()
+    librarian = village.librarian
+    for slot in [at(15, 14), at(13, 10), wednesday] {
+      librarian.send(Server.asking.ask(slot, Request { duty: :desk }))
+    }
+
+    village.kit_asks()
+    for_help = [
+      "Wednesday 3 March, 10am – 1pm",
+      "Saturday 13 March, 10am – 1pm",
+      "Monday 15 March, 2pm – 5pm",
+    ].map(when => "{when} | A desk helper | 0 | 0 of 2 said no")
+    expect desk_requests(librarian) == ["{kits_request} | 0 of 3 said no", for_help[0], for_help[1]]
+
+    wait(tuesday.date.start_of_day() + 12h + 59m - Clock.now())
+    expect desk_requests(librarian).size == 4
+    wait(1m)
+    expect desk_requests(librarian) == for_help
+    librarian.open_tab("/desk")
+      .click("Cancel asking for a desk helper, Saturday 13 March, 10am – 1pm")
+    expect desk_requests(librarian) == [for_help[0], for_help[2]]
   })
 }

@@ -106,7 +106,10 @@ fn set_up_users(name: Str) -> Customer {
     staff_only: [for_the_librarian],
     refused: [
       (signed_out, "/_calls/account/set_details"),
-      (waiting, "/_calls/asking/* /_calls/covering/* /_calls/declining/* /_calls/roster/* /_calls/signing/* /_calls/withdrawing/*"),
+      (
+        waiting,
+        "/_calls/asking/* /_calls/covering/* /_calls/declining/* /_calls/roster/* /_calls/signing/* /_calls/withdrawing/*",
+      ),
     ],
     leavers: [(leaver, librarian.new_call(Server.clearances.mark_left(leaver_id, Seen.of([]))))],
   }

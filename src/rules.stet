@@ -80,7 +80,8 @@ pub fn requests_come_alone(before: State, after: State) -> Bool {
   after.sessions.all_changes(before.sessions, (_, was, is_now) => {
     later = is_now else return true
     earlier = was else return later.requests.is_empty() and later.said_no.is_empty()
-    later.carries_on(earlier, none) or (earlier.has_same_plan(later) and earlier.lines == later.lines)
+    later.carries_on(earlier, none)
+      or (earlier.has_same_plan(later) and earlier.lines == later.lines)
   })
 }
 
@@ -180,7 +181,12 @@ pub spec fn only_line_changed(before: State, after: State, slot: Slot, id: Str) 
     and after.sessions.differs_only_at(before.sessions, slot)
     and before.sessions.row(slot) is some(earlier)
     and after.sessions.row(slot) is some(later)
-    and identical(later, Session { ..earlier, lines: later.lines, requests: later.requests, said_no: later.said_no })
+    and identical(later, Session {
+      ..earlier,
+      lines: later.lines,
+      requests: later.requests,
+      said_no: later.said_no,
+    })
     and every other: Text {
       other == id or later.lines.get(other) == earlier.lines.get(other)
     }

@@ -167,7 +167,9 @@ pub fn Session.has_same_plan(self, other: Session) -> Bool {
 // themselves. A request may have ended, and a no may have been wiped by a line.
 pub fn Session.carries_on(self, earlier: Session, apart_from: Str?) -> Bool {
   @requests.all(it => earlier.requests.has(it) or is_for(it, apart_from))
-    and earlier.requests.all(it => @requests.has(it) or not @could_need(it) or is_for(it, apart_from))
+    and earlier.requests.all(
+      it => @requests.has(it) or not @could_need(it) or is_for(it, apart_from)
+    )
     and @said_no.all(id => earlier.said_no.has(id) or apart_from == id)
     and earlier.said_no.all(id => @said_no.has(id) or @lines.has(id))
 }

@@ -10,7 +10,9 @@ import ./requests
 
 pub view CanYouHelp(rows: List<Row>) {
   <h2>"Can you help?"</h2>
-  if rows.is_empty() { <p class="empty">"Nobody is asking for a line that you could take."</p> }
+  if rows.is_empty() {
+    <p class="empty">"Nobody is asking for a line that you could take."</p>
+  }
   <ul class="list appeals">
     for row in rows key "{row.slot}" {
       for request in row.asked_of_me key "{request}" { <Appeal row={row} request={request}/> }

@@ -9,6 +9,7 @@ import ../../src/timetable
 import ./closed_sessions { ClosedSessions }
 import ./door_status { DoorStatus }
 import ./layout { Shell }
+import ./open_requests { OpenRequests }
 import ./usual_week { UsualWeek }
 
 view DeskScreen() at "/desk" in Shell {
@@ -27,6 +28,10 @@ view DeskScreen() at "/desk" in Shell {
     fortnight={@fortnight}
     newcomers={@everyone.count(person => person.standing is :waiting)}
   />
+  <section class="requests">
+    <h2>"Cover and help wanted"</h2>
+    <OpenRequests open={@fortnight.requests}/>
+  </section>
   <section>
     <h2>"Closed, as things stand"</h2>
     <ClosedSessions rows={@fortnight.closed}/>

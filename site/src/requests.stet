@@ -34,7 +34,9 @@ pub fn ask(slot: Slot, request: Request) {
 pub view RequestNote(row: Row, request: Request, is_mine: Bool = false) {
   if row.requests.has(request) {
     <div class="request">
-      <b class="wanted">if request.cover_for is none { "Help wanted" } else { "Cover wanted" }</b>
+      <b class="wanted">
+        if request.cover_for is none { "Help wanted" } else { "Cover wanted" }
+      </b>
       if row.may_manage and request.cover_for is not none {
         " " <FindButton row={row} request={request}/>
       }
@@ -53,7 +55,7 @@ pub view RequestNote(row: Row, request: Request, is_mine: Bool = false) {
   }
 }
 
-view FindButton(row: Row, request: Request) {
+pub view FindButton(row: Row, request: Request) {
   var is_ringing = false
 
   <button
@@ -63,10 +65,12 @@ view FindButton(row: Row, request: Request) {
   >
     "Find someone"
   </button>
-  if @is_ringing { <RingDialog row={row} line={request} on.close={@is_ringing = false}/> }
+  if @is_ringing {
+    <RingDialog row={row} line={request} on.close={@is_ringing = false}/>
+  }
 }
 
-view CancelButton(row: Row, request: Request) {
+pub view CancelButton(row: Row, request: Request) {
   <button
     class="link screen-only"
     aria-label="Cancel asking for {wanted(row, request)}, {words.session(row.slot)}"

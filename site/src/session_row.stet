@@ -66,5 +66,7 @@ view Lines(row: Row, duty: Duty) {
 }
 
 view Line(duty: Duty, children: view()) {
-  <div class="line"><span class="label">{duty.title}</span> " " <div class="entry">children()</div></div>
+  <div class="line">
+    <span class="label">{duty.title}</span> " " <div class="entry">children()</div>
+  </div>
 }
