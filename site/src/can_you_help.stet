@@ -38,9 +38,9 @@ view Appeal(row: Row, request: Request) {
       " "
       <small>"{@why}, as {request.duty.noun} · {words.books_due(row.reserved_books)}"</small>
     </div>
-    <div class="row">
+    <span class="row end">
       if row.i_said_no {
-        <span class="badge">"You said no"</span>
+        <span class="badge warning">"You said no"</span>
       } else {
         <button
           class="ghost"
@@ -54,6 +54,6 @@ view Appeal(row: Row, request: Request) {
       <button aria-label="Say yes as {@what}, {@when}" on.click={await say_yes()}>
         if request.cover_for is none { "Sign" } else { "Take the line" }
       </button>
-    </div>
+    </span>
   </li>
 }

@@ -27,7 +27,7 @@ pub view RingDialog(row: Row, line: Request, on.close) {
     await on.close()
   }
 
-  <dialog.Dialog aria-label={@title} on.close={on.close()}>
+  <dialog.Dialog style.width="36rem" aria-label={@title} on.close={on.close()}>
     <div class="stack">
       <hgroup>
         <h2>{@title}</h2>
@@ -54,7 +54,7 @@ pub view RingDialog(row: Row, line: Request, on.close) {
 }
 
 view CandidateRow(slot: Slot, candidate: Candidate, on.choose) {
-  <li>
+  <li class="candidate">
     <div>
       {candidate.name}
       " "
@@ -64,15 +64,17 @@ view CandidateRow(slot: Slot, candidate: Candidate, on.choose) {
     if not candidate.phone.is_blank() {
       <a href="tel:{candidate.phone.replace(" ", "")}">{candidate.phone}</a>
     }
-    if not candidate.has_said_no {
-      <button
-        class="ghost"
-        aria-label="Note that {candidate.name} can't"
-        on.click={await Server.ringing.note_no(slot, candidate.id)}
-      >
-        "Can't"
-      </button>
-    }
-    <button aria-label="Write in {candidate.name}" on.click={on.choose()}>"Write in"</button>
+    <span class="row end">
+      if not candidate.has_said_no {
+        <button
+          class="ghost"
+          aria-label="Note that {candidate.name} can't"
+          on.click={await Server.ringing.note_no(slot, candidate.id)}
+        >
+          "Can't"
+        </button>
+      }
+      <button aria-label="Write in {candidate.name}" on.click={on.choose()}>"Write in"</button>
+    </span>
   </li>
 }

@@ -24,8 +24,7 @@
 .when b { font-family: var(--font-heading); font-size: 1.05rem }
 .when span { font-size: 0.85rem; color: var(--pencil) }
 .line { padding: 0.3rem 0.35rem; border-inline-end: 1px solid var(--rule) }
-.entry { display: grid; flex: 1; min-width: 0 }
-.entry > .request { padding-inline: 0.5rem }
+.entry { display: grid; flex: 1; min-width: 0; --request-indent: 0.5rem }
 .books, .verdict { justify-content: center; text-align: center }
 .books { border-inline-end: 1px solid var(--rule) }
 .count { font-family: var(--font-heading); font-size: 1.1rem; font-weight: 700 }

@@ -1,0 +1,2 @@
+.candidate { align-items: center }
+.candidate > div { flex-basis: 10rem }
