@@ -2,6 +2,7 @@
 import calls { Edit, Seen }
 import server/scenarios { TestClient, anonymous, wait }
 import ../share/duty { Duty }
+import ../share/request { Request }
 import ../share/slot { Slot }
 import ./account { joined }  // so that stet eval has it
 import ./people { invited }
@@ -11,6 +12,10 @@ import ./withdrawing { own_warning }
 import ./notice { Opening }
 import ./clearances
 import ./planning { BookCount }
+import ./asking
+import ./covering
+import ./declining
+import ./desk
 
 // Starts the server and runs a scene. Put any settings that the server needs here, as in "LIMIT=5".
 pub fn play(scene: fn()) {
@@ -27,7 +32,7 @@ pub fn play(scene: fn()) {
 
 // ## Against a plain model
 
-type Who = Int where 0 <= it < 4
+type Who = Int where 0 <= it < 5
 
 type Day = tuesday | wednesday
 
@@ -45,12 +50,26 @@ type Step =
   | reserve_a_book(Day)
   | let_tuesday_end
 
+// A `Line` is a position among a session's names, so that these steps seldom miss.
+type Line = Int where 0 <= it < 4
+
+type RequestStep =
+  | ask_for_cover(Line)
+  | cancel_cover(Line)
+  | take_over(Line, Who)
+  | ask_for_help(Duty)
+  | cancel_help(Duty)
+  | say_no(Who)
+
 // One session, as the librarian might keep it on the back of an envelope.
 type Envelope {
   names: List<(Who, Duty)> = [],
   books: Int = 0,
   is_called_off: Bool = false,
   is_over: Bool = false,
+  wants_cover: List<Who> = [],
+  wants_help: List<Duty> = [],
+  said_no: List<Who> = [],
 }
 
 type Model {
@@ -79,24 +98,48 @@ fn Envelope.would_open(self, duty: Duty) -> Bool {
 fn Envelope.cross_out(edit self, who: Who) -> (Bool, Int) {
   was_open = @is_open()
   @names.retain(name => name.0 != who)
+  @wants_cover.retain(other => other != who)
   (was_open and not @is_open(), @books)
 }
 
-test "whatever people do, the roster, its warnings and the notice agree with a plain model" (
-  rounds: [([(Who, Duty); 2], Step); 16],
+fn Envelope.end_requests(edit self) {
+  @wants_cover.clear()
+  @wants_help.clear()
+}
+
+// Each request's role, and whom it would relieve.
+fn Envelope.requests(self) -> List<(Duty, Who?)> {
+  for_cover = @names.filter(name => @wants_cover.has(name.0))
+  for_cover.map(((who, duty)) => (duty, some(who))) + @wants_help.map(duty => (duty, none))
+}
+
+fn Model.asks(self, day: Day, who: Who, duty: Duty) -> Bool {
+  not @uncleared.has((who, duty)) and not @envelopes[Int(day)].names.any(name => name.0 == who)
+}
+
+test "whatever people do, the roster, its warnings, requests and notice agree with a plain model" (
+  rounds: [([(Who, Duty); 2], Step, [(Day, RequestStep); 4]); 16],
 ) with scenarios {
   set_time_limit(5m)
   play(() => {
     librarian = put_up_march()
-    people = List.filled_by(4, who => invited("v{who}", Duty.all))
+    people = List.filled_by(5, who => invited("v{who}", Duty.all))
     var model = Model {}
-    for (signers, other) in rounds {
+    for (signers, other, request_steps) in rounds {
       // Each round has a signature for each session, or they would seldom be open.
       signatures = Day.all.map(day => Step.sign(day, signers[Int(day)].0, signers[Int(day)].1))
       for step in signatures + [other] {
         take_step(edit model, librarian, people, step)
         compare(model, librarian)
       }
+
+      compare_requests(model, librarian, people)
+      for (day, step) in request_steps {
+        take_request_step(edit model, librarian, people, day, step)
+      }
+
+      compare(model, librarian)
+      compare_requests(model, librarian, people)
     }
   })
 }
@@ -126,7 +169,11 @@ fn take_step(edit model: Model, librarian: TestClient, people: [(TestClient, Tex
       edit envelope = model.envelopes[Int(day)]
       is_accepted = people[who].0.post_call(Server.signing.sign(day.slot(), duty)).status() == 200
       expect is_accepted == (is_cleared and envelope.accepts(who, duty))
-      if is_accepted { envelope.names.push((who, duty)) }
+      if is_accepted {
+        envelope.names.push((who, duty))
+        envelope.wants_help.retain(other => other != duty)
+        envelope.said_no.retain(other => other != who)
+      }
     }
     :withdraw(day, who) => {
       edit envelope = model.envelopes[Int(day)]
@@ -159,6 +206,7 @@ fn take_step(edit model: Model, librarian: TestClient, people: [(TestClient, Tex
       reply = librarian.post_call(Server.planning.call_off(day.slot(), "Snow"))
       expect reply.contains("is over") == envelope.is_over
       if not envelope.is_over { envelope.is_called_off = true }
+      envelope.end_requests()
     }
     :put_back(day) => {
       edit envelope = model.envelopes[Int(day)]
@@ -181,6 +229,85 @@ fn take_step(edit model: Model, librarian: TestClient, people: [(TestClient, Tex
       edit envelope = model.envelopes[Int(Day.tuesday)]
       if not envelope.is_over { wait(28h) }
       envelope.is_over = true
+      envelope.end_requests()
+    }
+  }
+}
+
+fn compare_requests(model: Model, librarian: TestClient, people: [(TestClient, Text)]) {
+  desk = librarian.send(Server.desk.fortnight()).requests
+  lists = people.map(person => person.0.send(Server.roster.mine()).asked)
+  everyone = List.filled_by(people.size, who => Who(who))
+  for day in Day.all {
+    envelope = model.envelopes[Int(day)]
+    listed = desk.filter(it => it.row.slot == day.slot())
+    expect listed.size == envelope.requests().size
+    for (duty, relieved) in envelope.requests() {
+      request = Request { duty, cover_for: relieved.map(who => people[who].1) }
+      asked = everyone.filter(who => model.asks(day, who, duty))
+      expect listed.filter(it => it.request == request).map(it => (it.asked, it.said_no))
+        == [(asked.size, asked.count(who => envelope.said_no.has(who)))]
+    }
+
+    for who in everyone {
+      shown = lists[who].first_where(row => row.slot == day.slot())
+      expect (shown?.asked_of_me else [])
+        == listed.map(it => it.request).filter(it => model.asks(day, who, it.duty))
+      if shown is some(row) { expect row.i_said_no == envelope.said_no.has(who) }
+    }
+  }
+}
+
+fn take_request_step(
+  edit model: Model,
+  librarian: TestClient,
+  people: [(TestClient, Text)],
+  day: Day,
+  step: RequestStep,
+) {
+  (slot, before) = (day.slot(), copy model)
+  edit envelope = model.envelopes[Int(day)]
+  is_on = not envelope.is_called_off and not envelope.is_over
+  match step {
+    :ask_for_cover(line) => {
+      (who, duty) = envelope.names.get(line) else return
+      reply =
+        people[who].0.post_call(Server.asking.ask(slot, Request { duty, cover_for: people[who].1 }))
+      expect (reply.status() == 200) == is_on
+      if is_on { envelope.wants_cover.push(who) }
+    }
+    :cancel_cover(line) => {
+      (who, duty) = envelope.names.get(line) else return
+      reply =
+        librarian.post_call(Server.asking.cancel(slot, Request { duty, cover_for: people[who].1 }))
+      expect (reply.status() == 200) == envelope.wants_cover.has(who)
+      envelope.wants_cover.retain(other => other != who)
+    }
+    :take_over(line, taker) => {
+      (who, duty) = copy (envelope.names.get(line) else return)
+      reply = people[taker].0.post_call(Server.covering.take_over(slot, duty, people[who].1))
+      is_accepted = envelope.wants_cover.has(who) and before.asks(day, taker, duty)
+      expect (reply.status() == 200) == is_accepted
+      if not is_accepted { return }
+      envelope.names[line] = (taker, duty)
+      envelope.wants_cover.retain(other => other != who)
+      envelope.said_no.retain(other => other != taker)
+    }
+    :ask_for_help(duty) => {
+      reply = librarian.post_call(Server.asking.ask(slot, Request { duty }))
+      is_accepted = is_on and duty is :keyholder | :desk and envelope.count(duty) == 0
+      expect (reply.status() == 200) == is_accepted
+      if is_accepted and not envelope.wants_help.has(duty) { envelope.wants_help.push(duty) }
+    }
+    :cancel_help(duty) => {
+      reply = librarian.post_call(Server.asking.cancel(slot, Request { duty }))
+      expect (reply.status() == 200) == envelope.wants_help.has(duty)
+      envelope.wants_help.retain(other => other != duty)
+    }
+    :say_no(who) => {
+      is_asked = envelope.requests().any(((duty, _)) => before.asks(day, who, duty))
+      expect (people[who].0.post_call(Server.declining.say_no(slot)).status() == 200) == is_asked
+      if is_asked { envelope.said_no.push(who) }
     }
   }
 }
