@@ -1,13 +1,18 @@
 import tasks
-import test_tabs { BrowserTab, css }
+import test_tabs { BrowserTab, css, open_tab }
 import server/scenarios { TestClient, becomes_true, wait }
 import ./asking { set_up_village, wednesday }
 import ./clearances
 import ./covering
+import ./declining
+import ./desk { desk_requests }
 import ./main { play }
+import ./people
 import ./planning
 import ./signing { at, names_on, on_tuesday, tuesday }
 import ./withdrawing { withdraw_from }
+import ./ringing
+import ./roster
 
 pub const yes_to_kit = "Say yes as cover for Kit, Tuesday 2 March, 10am – 1pm"
 
@@ -21,11 +26,12 @@ pub fn appeals_to(volunteer: TestClient) -> List<Text> {
   found
 }
 
-// Opens My sessions on a page that hears of no later change.
+// Opens My sessions on a page that hears of no later change, whether by its live line or by asking.
 fn old_page(volunteer: TestClient) -> BrowserTab {
   tab = volunteer.open_tab("/mine")
   tab.set_network(:lost_request(1000), only: "/_calls/live")
   tab.reload()
+  tab.set_network(:lost_request(1000), only: "/_calls/roster", optional: true)
   tab
 }
 
@@ -169,5 +175,50 @@ test "a request that went with its session or its role can't be taken, though a 
     expect becomes_true(10s, () => bens_tab.is_visible(has_gone))
     _ = village.ben.send(Server.signing.sign(tuesday, :keyholder))
     expect village.is_open_with(["Dee", "Ben"])
+  })
+}
+
+test "a request is hidden from those with no role, and can't be taken once its session is over"
+    with scenarios, test_tabs {
+  play(() => {
+    village = set_up_village()
+    village.kit_asks()
+    village.ada.send(Server.declining.say_no(tuesday))
+    village.take_role_from("Ben", :keyholder)
+    for tab in [village.ben.open_tab("/"), open_tab("/", browser: "door")] {
+      expect tab.texts(css(".notice-day dd"))[1] == "10am – 1pm"
+      for address in ["/", "/roster", "/mine"] {
+        tab.visit(address)
+        expect not tab.screen().contains("Kit") and not tab.screen().contains("wanted")
+      }
+
+      tab.close()
+    }
+
+    wait(tuesday.date.start_of_day() + 12h + 59m - Clock.now())
+    expect desk_requests(village.librarian).size == 1 and appeals_to(village.ada).size == 1
+    adas_tab = old_page(village.ada)
+    wait(1m)
+    expect desk_requests(village.librarian).is_empty() and appeals_to(village.ada).is_empty()
+    adas_tab.click(yes_to_kit)
+    expect becomes_true(10s, () => adas_tab.has_text(css("body"), "That session is over"))
+    expect on_tuesday(village.kit.open_tab("/roster"), ".line")[0] == "Keyholder Kit"
+  })
+}
+
+test "two people may share a name, and one can cover for the other" with scenarios {
+  play(() => {
+    village = set_up_village()
+    namesake = village.librarian.send(Server.people.add("Kit", "", "other.kit@example.com"))
+    village.librarian.send(Server.clearances.clear(namesake, :keyholder))
+    kits = village.librarian.send(Server.people.list()).filter(it => it.details.name == "Kit")
+    expect kits.filter_map(it => it.email).sorted() == ["kit@example.com", "other.kit@example.com"]
+
+    village.kit_asks()
+    village.librarian.send(
+      Server.ringing.write_in_cover(tuesday, :keyholder, village.ids["Kit"], namesake)
+    )
+    expect village.is_open_with(["Kit", "Dee"])
+    expect village.kit.send(Server.roster.mine()).signed.is_empty()
   })
 }

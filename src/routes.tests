@@ -5,9 +5,12 @@ import server/access_test { Customer }
 import server/scenarios { TestClient, anonymous }
 import server/two_worlds
 import ../share/duty { Duty }
+import ../share/request { Request }
+import ../share/slot { Slot }
 import ./account { joined, signed_in }
+import ./asking { set_up_village }
 import ./main { play }
-import ./people { invited }
+import ./people { id_of, invited }
 import ./planning { oclock, reserve }
 import ./roster { put_up_march }
 import ./signing { at, signed_up, tuesday }
@@ -20,6 +23,8 @@ test "each route keeps volunteers apart, and out of the librarian's work" with s
     :shared("/_calls/notice/*"),
     :shared("/_calls/roster/*"),
     :shared("/_calls/signing/sign"),
+    :shared("/_calls/covering/take_over"),
+    :shared("/_calls/declining/say_no"),
   ])
 }
 
@@ -34,6 +39,7 @@ test "only the librarian can tell a volunteer's phone number or email address" w
       () => librarian.post_call(Server.people.add("Ann", "01632 960222", "amy@example.com")),
     )
     try_librarians_writes([bo, anonymous()], bo_id)
+    try_requests([bo, anonymous()], bo_id)
   })
 }
 
@@ -58,6 +64,44 @@ test "neither the public nor someone who is waiting can tell who has signed, or 
       },
     )
     try_librarians_writes([stranger, anonymous()], kit_id)
+    try_requests([stranger, anonymous()], kit_id)
+  })
+}
+
+test "neither the public nor someone who has lost their role can tell that there's a request"
+    with scenarios {
+  set_time_limit(5m)
+  two_worlds.run(play, worlds => {
+    village = set_up_village()
+    village.take_role_from("Ben", :keyholder)
+    outsiders = [copy village.ben, anonymous()]
+    _ = worlds.secretly(owner: village.ada, outsiders: outsiders, () => {
+      village.librarian.send(Server.asking.ask(at(3, 10), Request { duty: :keyholder }))
+      village.kit.post_call(Server.asking.ask(tuesday, village.cover("Kit")))
+    })
+
+    try_librarians_writes(outsiders, village.ids["Kit"])
+    try_requests(outsiders, village.ids["Kit"])
+  })
+}
+
+test "only the person and the librarian can tell who has said no" with scenarios {
+  set_time_limit(5m)
+  two_worlds.run(play, worlds => {
+    village = set_up_village()
+    village.kit_asks()
+    outsiders = [copy village.kit, copy village.ben]
+    _ = worlds.secretly(owner: village.librarian, outsiders: outsiders, () => {
+      village.librarian.send(Server.ringing.note_no(tuesday, village.ids["Cal"]))
+      village.ada.post_call(Server.declining.say_no(tuesday))
+    })
+
+    try_librarians_writes(outsiders, village.ids["Ada"])
+    village.kit_cancels()
+    village.kit_asks()
+    village.relieve("Kit", village.ben)
+    village.ben.send(Server.asking.ask(tuesday, village.cover("Ben")))
+    village.kit.send(Server.declining.say_no(tuesday))
   })
 }
 
@@ -71,10 +115,26 @@ fn try_librarians_writes(outsiders: [TestClient], id: Text) {
       outsider.post_call(Server.planning.add(tuesday.date, oclock(18), oclock(20))),
       outsider.post_call(Server.planning.remove(at(2, 14), Seen.of(0))),
       outsider.post_call(Server.ringing.write_in(tuesday, :keyholder, id)),
+      outsider.post_call(Server.ringing.write_in_cover(tuesday, :keyholder, id, id)),
+      outsider.post_call(Server.ringing.note_no(tuesday, id)),
       outsider.post_call(Server.sample.load()),
       outsider.post_call(Server.timetable.add_usual(7, oclock(10), oclock(12))),
     ]
     expect replies.all(reply => reply.status() is 401 | 403)
+  }
+}
+
+// Nor for these, which are about someone's line as Tuesday's keyholder.
+fn try_requests(outsiders: [TestClient], id: Text) {
+  request = Request { duty: :keyholder, cover_for: id }
+  for outsider in outsiders {
+    replies = [
+      outsider.post_call(Server.declining.say_no(tuesday)),
+      outsider.post_call(Server.covering.take_over(tuesday, :keyholder, id)),
+      outsider.post_call(Server.asking.cancel(tuesday, request)),
+      outsider.post_call(Server.asking.ask(tuesday, request)),
+    ]
+    expect replies.all(reply => reply.status() is 400..=404)
   }
 }
 
@@ -97,9 +157,12 @@ fn set_up_users(name: Str) -> Customer {
 
   librarian.send(Server.clearances.mark_left(spare_id, Seen.of([])))
   user = signed_up(name, :desk, [slot])
+  ask_and_answer(librarian, user, name, slot)
   trainee_id = librarian.send(Server.people.add("trainee-{name}", "", none))
   librarian.send(Server.clearances.clear(trainee_id, :trainee))
   _ = librarian.send(Server.ringing.write_in(slot, :trainee, trainee_id))
+  reserve(librarian, slot, 0)
+  librarian.send(Server.planning.remove(at(slot.date.day + 14, 10), Seen.of(0)))
   Customer {
     people: [user],
     staff: [copy librarian],
@@ -113,4 +176,23 @@ fn set_up_users(name: Str) -> Customer {
     ],
     leavers: [(leaver, librarian.new_call(Server.clearances.mark_left(leaver_id, Seen.of([]))))],
   }
+}
+
+// Shows the access test each call about a request, and leaves one standing.
+fn ask_and_answer(librarian: TestClient, user: TestClient, name: Str, slot: Slot) {
+  (user_id, helper_id) = (id_of(user), librarian.send(Server.people.add("helper-{name}", "", none)))
+  librarian.send(Server.clearances.clear(helper_id, :desk))
+  own = Request { duty: :desk, cover_for: user_id }
+  user.send(Server.asking.ask(slot, own))
+  user.send(Server.asking.cancel(slot, own))
+  user.send(Server.asking.ask(slot, own))
+  librarian.send(Server.ringing.note_no(slot, helper_id))
+
+  next_week = at(slot.date.day + 7, 10)
+  _ = user.send(Server.signing.sign(next_week, :desk))
+  user.send(Server.asking.ask(next_week, own))
+  librarian.send(Server.ringing.write_in_cover(next_week, :desk, user_id, helper_id))
+  librarian.send(Server.asking.ask(next_week, Request { duty: :desk, cover_for: helper_id }))
+  user.send(Server.declining.say_no(next_week))
+  user.send(Server.covering.take_over(next_week, :desk, helper_id))
 }
