@@ -5,9 +5,13 @@ import time
 import server/backend { Now, Tx, User }
 import server/members { Member }
 import ../share/duty { Duty }
+import ../share/request { Request }
 import ../share/slot { Slot }
 import ./access
 import ./account
+import ./asking
+import ./covering
+import ./declining
 import ./news
 import ./notice
 import ./roles { Role }
@@ -73,6 +77,52 @@ pub fn refusals_hide_roster(
   withdrawn = outcome(() => withdrawing.withdraw(user, edit db, edit tx, told))
   other_withdrawn = outcome(() => withdrawing.withdraw(user, edit other_db, edit tx, told))
   proof_only(identical(signed, other_signed) and identical(withdrawn, other_withdrawn))
+}
+
+// Nor by trying to ask, cancel, take a line over or say no.
+pub fn refusals_hide_requests(
+  edit db: State,
+  edit other_db: State,
+  edit tx: Tx,
+  user: User,
+  slot: Slot,
+  request: Request,
+  relieved: Text,
+) -> ProofOnly<Bool> fails nothing {
+  claim result
+
+  if not is_waiting(db, user) or not is_waiting(other_db, user) { return proof_only(true) }
+  replies = (
+    outcome(() => asking.ask(user, edit db, edit tx, slot, request)),
+    outcome(() => asking.cancel(user, edit db, edit tx, slot, request)),
+    outcome(() => covering.take_over(user, edit db, edit tx, slot, request.duty, relieved)),
+    outcome(() => declining.say_no(user, edit db, edit tx, slot)),
+  )
+  other_replies = (
+    outcome(() => asking.ask(user, edit other_db, edit tx, slot, request)),
+    outcome(() => asking.cancel(user, edit other_db, edit tx, slot, request)),
+    outcome(() => covering.take_over(user, edit other_db, edit tx, slot, request.duty, relieved)),
+    outcome(() => declining.say_no(user, edit other_db, edit tx, slot)),
+  )
+  proof_only(identical(replies, other_replies))
+}
+
+// Someone else's no makes no difference to a row, which is all that the sheet and My sessions show
+// of a session.
+pub proof fn row_hides_noes(
+  db: State,
+  viewer: access.Viewer,
+  now: Moment,
+  slot: Slot,
+  session: Session,
+  id: Text,
+) {
+  require id != viewer.id and not session.lines.has(id)
+  claim if roster.row(db, viewer, now, slot, session) returns first {
+    if roster.row(db, viewer, now, slot, session.with_no(id)) returns second {
+      identical(first, second)
+    }
+  }
 }
 
 // An email tells them only their own line and what the notice shows, whatever else is on a session.

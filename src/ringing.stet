@@ -6,6 +6,7 @@ import ../share/request { Request }
 import ../share/slot { Slot }
 import ./access
 import ./covering
+import ./rules
 import ./session { Session }
 import ./signing
 import ./state { State }
@@ -50,6 +51,11 @@ export query candidates(staff: Staff, db: State, slot: Slot, line: Request) -> L
 
 // allow(mass-assignment): A slot only says which session is meant.
 export mutation note_no(_: Staff, edit db: State, edit tx: Tx, slot: Slot, id: Text) {
+  claim succeeds
+    == ((any duty: Duty { signing.has_line_for(old db, tx.now, slot, id, duty) })
+      or any request: Request { (old db).asks(id, slot, request, tx.now) })
+  claim if succeeds { rules.only_no_added(old db, db, slot, id) }
+
   session = access.session_to_change(db, slot, tx.now)
   lines = Duty.all.map(duty => Request { duty }) + session.requests
   if not lines.any(line => is_listed(db, session, id, line)) {
@@ -85,5 +91,8 @@ export mutation write_in_cover(
   relieved: Text,
   id: Text,
 ) {
+  claim succeeds == (old db).asks(id, slot, Request { duty, cover_for: relieved }, tx.now)
+  claim if succeeds { covering.was_covered(old db, db, slot, duty, relieved, id) }
+
   covering.replace_name(edit db, tx.now, slot, duty, relieved, id)
 }

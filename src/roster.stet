@@ -110,6 +110,9 @@ spec fn Row.is_true_to(self, session: Session, now: Moment) -> Bool {
     and @has_ended == (session.ends <= now)
     and @reserved_books == session.reserved_books
     and @deciding_duty == (if now < session.ends { session.deciding_duty() } else { none })
+    and (every request: Request {
+      @requests.has(request) == (now < session.ends and session.requests.has(request))
+    })
     and @signatures.size == session.lines.size
     and (every id, _ in session.lines {
       any signature in @signatures { signature.person_id == id }
@@ -127,6 +130,13 @@ pub fn row(db: State, viewer: Viewer, now: Moment, slot: Slot, session: Session)
   claim if identical(db.sessions.row(slot), some(session)) {
     every duty: Duty {
       result.may_sign.has(duty) == signing.has_line_for(db, now, slot, viewer.id, duty)
+    }
+  }
+
+  // Its viewer is asked about just the requests that they could take.
+  claim if identical(db.sessions.row(slot), some(session)) {
+    every request: Request {
+      result.asked_of_me.has(request) == db.asks(viewer.id, slot, request, now)
     }
   }
 

@@ -2,6 +2,7 @@
 // after.
 import server/private_rows
 import ../share/duty { Duty }
+import ../share/request { Request }
 import ../share/slot { Slot }
 import ./branch_time
 import ./session { Session }
@@ -37,7 +38,7 @@ pub fn only_own_line(before: State, after: State, user_id: Str) -> Bool {
 }
 
 // Whether this newcomer has taken a line that wanted cover, and no other name has changed.
-fn is_covered_by(id: Str, earlier: Session, later: Session) -> Bool {
+pub fn is_covered_by(id: Str, earlier: Session, later: Session) -> Bool {
   earlier.requests.any(request => {
     relieved = request.cover_for else return false
     not earlier.lines.has(id)
@@ -56,8 +57,9 @@ pub fn one_name_at_a_time(before: State, after: State) -> Bool {
     keeps_others(after, earlier, later, none)
       or (earlier.has_same_plan(later)
         and (earlier.lines.any((id, _) => keeps_others(after, earlier, later, id))
-          or later.lines.any((id, _) => keeps_others(after, earlier, later, id))
-          or later.lines.any((id, _) => is_covered_by(id, earlier, later))))
+          or later.lines.any((id, _) => {
+            keeps_others(after, earlier, later, id) or is_covered_by(id, earlier, later)
+          })))
   })
 }
 
@@ -141,6 +143,8 @@ pub spec fn only_added(before: Sessions, db: State, now: Moment) -> Bool {
 pub spec fn is_fairly_signed(db: State, session: Session) -> Bool {
   (every id, duty in session.lines { db.is_cleared(id, duty) })
     and (every duty: Duty { session.taken(duty) <= duty.lines })
+    and session.requests.is_empty()
+    and session.said_no.is_empty()
 }
 
 // Nothing has happened but that these people came off the coming sessions, in `lost` or in any
@@ -177,17 +181,50 @@ pub spec fn only_sample_counts_cleared(before: Sessions, after: Sessions, now: M
 
 // Nothing at all has changed, apart from this person's line on this session and what that settles.
 pub spec fn only_line_changed(before: State, after: State, slot: Slot, id: Str) -> Bool {
-  identical(after, State { ..before, sessions: after.sessions })
-    and after.sessions.differs_only_at(before.sessions, slot)
+  only_session_changed(before, after, slot)
     and before.sessions.row(slot) is some(earlier)
     and after.sessions.row(slot) is some(later)
-    and identical(later, Session {
-      ..earlier,
-      lines: later.lines,
-      requests: later.requests,
-      said_no: later.said_no,
-    })
+    and later.has_same_plan(earlier)
+    and later.carries_on(earlier, none)
     and every other: Text {
       other == id or later.lines.get(other) == earlier.lines.get(other)
     }
+}
+
+// ## For the claims on asking and saying no
+
+// Nothing at all has changed, apart from whether this session has this request.
+pub spec fn only_request_changed(
+  before: State,
+  after: State,
+  slot: Slot,
+  request: Request,
+) -> Bool {
+  only_session_changed(before, after, slot)
+    and before.sessions.row(slot) is some(earlier)
+    and after.sessions.row(slot) is some(later)
+    and later.has_same_plan(earlier)
+    and identical(later.lines, earlier.lines)
+    and identical(later.said_no, earlier.said_no)
+    and every other: Request {
+      other == request or later.requests.has(other) == earlier.requests.has(other)
+    }
+}
+
+// This person has said no to this session, and nothing else at all has changed.
+pub spec fn only_no_added(before: State, after: State, slot: Slot, id: Str) -> Bool {
+  only_session_changed(before, after, slot)
+    and before.sessions.row(slot) is some(earlier)
+    and after.sessions.row(slot) is some(later)
+    and later.has_same_plan(earlier)
+    and identical(later.lines, earlier.lines)
+    and later.requests == earlier.requests
+    and every other: Text {
+      later.said_no.has(other) == (other == id or earlier.said_no.has(other))
+    }
+}
+
+pub spec fn only_session_changed(before: State, after: State, slot: Slot) -> Bool {
+  identical(after, State { ..before, sessions: after.sessions })
+    and after.sessions.differs_only_at(before.sessions, slot)
 }

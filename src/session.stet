@@ -38,6 +38,13 @@ fn is_needed(request: Request, lines: Map<Text, Duty>, called_off: Str?) -> Bool
 }
 
 pub fn Session.could_need(self, request: Request) -> Bool {
+  // The rules and the mutations both rely on this, so only this claim would notice a mistake in it.
+  claim result
+    == (@called_off is none and match request.cover_for {
+      some(id) => any holder, duty in @lines { holder == id and duty == request.duty }
+      none => request.duty is :keyholder | :desk and @taken(request.duty) == 0
+    })
+
   is_needed(request, @lines, @called_off)
 }
 
@@ -127,6 +134,10 @@ pub fn Session.without(self, id: Str) -> Session {
 
 // The newcomer is added last, and so moves into the very place that's given up.
 pub fn Session.with_cover(self, relieved: Str, id: Str, duty: Duty) -> Session {
+  claim if @lines.get(relieved) == duty and not @lines.has(id) {
+    result.is_open() == @is_open() and every other: Duty { result.taken(other) == @taken(other) }
+  }
+
   var lines = copy @lines
   lines[id] = duty
   lines.swap_remove(relieved)
@@ -144,6 +155,7 @@ pub fn Session.thinned(self, ids: [Text], lost: Duty?) -> Session {
 
 pub spec fn Session.is_thinned_from(self, earlier: Session, ids: [Text], lost: Duty?) -> Bool {
   @has_same_plan(earlier)
+    and @carries_on(earlier, none)
     and (every id: Text {
       line = earlier.lines.get(id)
       if ids.has(id) and (lost is none or lost == line) {

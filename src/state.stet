@@ -262,6 +262,18 @@ pub spec fn State.is_stamped_open(self, slot: Slot) -> Bool {
   @sessions.row(slot) is some(session) and session.is_open()
 }
 
+pub spec fn State.has_request(self, slot: Slot, request: Request) -> Bool {
+  @sessions.row(slot) is some(session) and session.requests.has(request)
+}
+
+// Whether this request stands, and this person is cleared for it and isn't on its session.
+pub spec fn State.asks(self, id: Str, slot: Slot, request: Request, now: Moment) -> Bool {
+  @is_coming(slot, now)
+    and @has_request(slot, request)
+    and @is_cleared(id, request.duty)
+    and @line_of(id, slot) is none
+}
+
 pub spec fn State.line_of(self, id: Str, slot: Slot) -> Duty? {
   (try @sessions.row(slot)).lines.get(id)
 }
