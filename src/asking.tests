@@ -237,3 +237,14 @@ test "the librarian asks from a session's menu, and a request for help highlight
     expect tab.count(css(".wanted")) == 0
   })
 }
+
+test "the printed sheet has a request's mark, and none of its buttons" with scenarios, test_tabs {
+  play(() => {
+    village = set_up_village()
+    village.kit_asks()
+    _ = village.kit.send(Server.signing.sign(wednesday, :keyholder))
+    tab = village.kit.open_tab("/roster")
+    tab.set_printing(true)
+    expect tab.is_visible(css(".wanted")) and not tab.is_visible(css(".request button"))
+  })
+}

@@ -11,6 +11,7 @@ import ./roster { put_up_march }
 import ./sample
 import ./signing { at, tuesday }
 import ./ringing
+import ./withdrawing { withdraw_from }
 
 test "the desk adds up the fortnight's closed sessions, and finds someone for one"
     with scenarios, test_tabs {
@@ -99,6 +100,7 @@ test "the desk counts the noes of just those who could take a request" with scen
     village.take_role_from("Ada", :keyholder)
     expect desk_requests(librarian) == ["{kits_request} | 1 of 2 said no"]
     tab.click("Write in Cal")
+    expect tab.has_text(css("body"), "Cal is down for Tuesday 2 March, 10am – 1pm.")
     expect village.is_open_with(["Cal", "Dee"]) and desk_requests(librarian).is_empty()
   })
 }
@@ -148,5 +150,22 @@ test "the desk lists the fortnight's requests, soonest first, until each is canc
     librarian.open_tab("/desk")
       .click("Cancel asking for a desk helper, Saturday 13 March, 10am – 1pm")
     expect desk_requests(librarian) == [for_help[0], for_help[2]]
+  })
+}
+
+test "a list to ring stays open when someone else fills its line, and doesn't come back once closed"
+    with scenarios, test_tabs {
+  play(() => {
+    village = set_up_village()
+    withdraw_from(village.kit, tuesday)
+    tab = village.librarian.open_tab("/desk")
+    tab.click("Find a keyholder for Tuesday 2 March, 10am – 1pm")
+    _ = village.ada.send(Server.signing.sign(tuesday, :keyholder))
+    wait(3s)
+    expect tab.is_visible("Nobody else is cleared for this line.")
+    tab.click("Close")
+    withdraw_from(village.ada, tuesday)
+    wait(3s)
+    expect tab.count(css("dialog")) == 0
   })
 }

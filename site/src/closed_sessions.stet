@@ -3,7 +3,6 @@ import fields
 import extra/data_table
 import ../../share/duty { Duty }
 import ../../share/request { Request }
-import ../../share/slot { Slot }
 import ../../share/words
 import ../../src/roster { Row }
 import ./ring_dialog { RingDialog }
@@ -30,7 +29,7 @@ pub view ClosedSessions(rows: List<Row>) {
 
   live table =
     data_table.table(@entries, entry => "{entry.position}", columns, default_sort: "starts")
-  var ringing: (Slot, Duty)? = none
+  var ringing: (Row, Duty)? = none
 
   <data_table.Table
     table={@table}
@@ -43,12 +42,14 @@ pub view ClosedSessions(rows: List<Row>) {
         "starts" => <b>{words.session(row.slot)}</b>
         "signed" => "{if row.signatures.is_empty() { "Nobody" } else { words.listed(row.signatures.map(it => it.name)) }}"
         "books" => "{row.reserved_books}"
-        else => <Needs row={row} on.ring={@ringing = (row.slot, value)}/>
+        else => <Needs row={row} on.ring={@ringing = (row, value)}/>
       }
     }
   </data_table.Table>
   if @table.page_count > 1 { <data_table.Footer table={@table}/> }
-  if @ringing is some((slot, duty)) and rows.first_where(it => it.slot == slot) is some(row) {
+  if @ringing is some((pressed, duty)) {
+    // Its row leaves the table if someone else opens the session meanwhile.
+    row = rows.first_where(it => it.slot == pressed.slot) else pressed
     <RingDialog row={row} line={Request { duty }} on.close={@ringing = none}/>
   }
 }

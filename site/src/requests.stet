@@ -43,9 +43,9 @@ pub view RequestNote(row: Row, request: Request, is_mine: Bool = false) {
       if row.may_cancel.has(request) { " " <CancelButton row={row} request={request}/> }
     </div>
   } else if is_mine and row.may_ask.has(request) {
-    <div class="request screen-only">
+    <div class="request">
       <button
-        class="link"
+        class="link screen-only"
         aria-label="Ask for cover, {words.session(row.slot)}"
         on.click={await ask(row.slot, request)}
       >
