@@ -95,8 +95,9 @@
 - We set no limit of our own on emails or on joining.
 - Nobody is emailed about their own change. A librarian is emailed whenever someone else closes a
   session.
-- An email describes its session as it is when it's sent, even if it has been removed. Changes that
-  come before it's sent share that one email, and none is sent once the session's hours are over.
+- An email about a change describes its session as it is when it's sent, even if it has been
+  removed. Changes that come before it's sent share that one email, and none is sent once the
+  session's hours are over.
 - A request asks everyone who is cleared for its role and isn't on the session, however far ahead it
   is. Repeating one that stands changes nothing.
 - When a request is made, each of them who has an address gets one email of its own, unless they

@@ -1,4 +1,4 @@
-// For the lines that nobody signs: whom the librarian could ring, and writing in whoever says yes.
+// For the lines that nobody takes: whom the librarian could ring, and noting what they say.
 import calls
 import server/backend { Staff, Tx, User }
 import ../share/duty { Duty }
