@@ -1,9 +1,9 @@
 # Notes
 
 ## Open questions
-- **Can a no be taken back?** Only by getting a line on that session. So if the librarian notes one
-  for the wrong person, they aren't emailed about that session's requests, though they still find
-  them in My sessions and can say yes. We could add an Undo.
+- **Should a move that closes the library be one press too?** The only keyholder or desk helper of an
+  open session closes it by moving, just as by withdrawing, and nobody withdraws without being told
+  that first. So that move alone asks first, and gives the count of reserved books.
 
 ## Rules that must always hold
 **Who sees what**
@@ -16,8 +16,8 @@
 
 **Who does what**
 - Only the librarian clears people for roles, sets the timetable and counts the reserved books.
-- A volunteer writes in and removes only their own name, apart from taking a line as cover. The
-  librarian may write in or remove any name, and every other rule binds her as it does them.
+- A volunteer writes in, moves and removes only their own name, apart from taking a line as cover.
+  The librarian may write in, move or remove any name, and every other rule binds her as it does them.
 - Once someone has a role, or a line on any session, past or coming, only a librarian can change
   their name. A librarian can change anyone's, and everyone can change their own phone number.
 - Two people may share a name, and the librarian goes by the email address.
@@ -32,7 +32,8 @@
 - A session is stamped Open exactly when it has a keyholder and a desk helper, and the librarian
   hasn't called it off. A trainee never counts.
 - Opening takes two people, even if the keyholder is cleared for the desk too.
-- Signing and withdrawing last until a session ends, and its last stamp is the one that's kept.
+- Signing, moving and withdrawing last until a session ends, and its last stamp is the one that's
+  kept.
 - The notice lists exactly the sessions that are stamped Open, and the next opening is the first of
   those that's still to end.
 - The notice never calls a coming day Closed before its month's sheet is up. From today on, such a
@@ -43,7 +44,8 @@
 - Nobody withdraws without first being told whether that closes the library, and how many reserved
   books are due then. If either has changed by the time they confirm, they're told again.
 - Until a session ends, a withdrawal whose warning is still true is never refused.
-- Signing or withdrawing leaves everyone else's lines as they were, even when the librarian does it.
+- Signing, moving or withdrawing leaves everyone else's lines as they were, even when the librarian
+  does it.
 - The lines that go with a role are exactly those that the librarian was shown, including any on a
   session that's called off.
 - A session ends at its closing time by the branch's clock, and after that it never changes.
@@ -51,6 +53,16 @@
 - A session keeps its names when it's called off, and only one with no names on it can be removed.
   The librarian is first told its count of books, and asked again if that has changed.
 - Every volunteer and every name on a line has a contact, even after they've left.
+
+**Moves**
+- A move is all or nothing. One that's accepted leaves the name on just the new line, and one that's
+  refused changes nothing.
+- A move is from the line where the page showed the name, to a blank line of another role that the
+  person is cleared for, on a session that's going ahead and still to end. A line that wants cover
+  isn't blank.
+- Nobody closes the library by a move without first being told so, and how many reserved books are
+  due then. Any other move is one press.
+- Whoever makes a move is told that it opened the library only if it did.
 
 **Requests**
 - A request is only made on a session that's going ahead and still to end. Cover is for a name
@@ -67,7 +79,7 @@
   name. Both end when the session is called off, removed or over. An ended request never comes back
   by itself.
 - A no covers every request on its session, now or later, and doesn't stop a yes. Only getting a
-  line on the session, or its removal, wipes it.
+  line on the session, or its removal, wipes it. There's no Undo.
 
 ## Other rules that a user would notice
 - Every date and time is the branch's own, wherever the reader is. A time on a night when the clocks
@@ -76,6 +88,11 @@
   move to another session when one closes.
 - A sheet can go up for this month or the next twelve. It's ruled from the usual week as that stands
   then, without the sessions that have already ended.
+- "Move here" is on a highlighted line whenever a signature there would open the library, even if
+  the move wouldn't.
+- A move that has come to close the library since the page was drawn is refused, and so is a closing
+  one whose count of books has changed. One that no longer closes it just goes through.
+- Someone who moves to the desk goes after whoever is there, however early they signed.
 - A session's hours can't be edited. The librarian calls it off and adds another.
 - "We're open now, until…" runs through any open sessions that follow straight on.
 - The notice only says that a week's hours haven't been arranged when all seven of its days say so.
