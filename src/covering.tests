@@ -15,6 +15,7 @@ import ./ringing
 import ./roster
 
 pub const yes_to_kit = "Say yes as cover for Kit, Tuesday 2 March, 10am – 1pm"
+pub const take_kits_line = "Take the line as cover for Kit, Tuesday 2 March, 10am – 1pm"
 
 const has_gone = "That line has gone. Someone else has taken it, or cover is no longer wanted."
 
@@ -58,6 +59,32 @@ test "everyone who could take a line finds its request, soonest first, and says 
     expect village.is_open_with(["Ben", "Dee"]) and village.requests_on(tuesday).is_empty()
     tab.click("Say yes as a keyholder, Wednesday 3 March, 10am – 1pm")
     expect names_on(librarian, wednesday) == ["Ben"] and tab.count(css(".appeals li")) == 1
+  })
+}
+
+test "the sheet offers a line that wants cover to just those who could take it, even after a no"
+    with scenarios, test_tabs {
+  play(() => {
+    village = set_up_village()
+    village.librarian.send(Server.clearances.clear(village.ids["Dee"], :keyholder))
+    village.kit_asks()
+    village.ben.send(Server.declining.say_no(tuesday))
+    viewers = [village.ada, village.ben, village.dee, village.eve, village.kit, village.librarian]
+    expect viewers.map(viewer => on_tuesday(viewer.open_tab("/roster"), ".request:has(.wanted)"))
+      == [
+        ["Cover wanted Take the line"],
+        ["Cover wanted Take the line"],
+        ["Cover wanted"],
+        ["Cover wanted"],
+        ["Cover wanted Cancel"],
+        ["Cover wanted Find someone Cancel"],
+      ]
+
+    tab = village.ada.open_tab("/roster")
+    tab.click(take_kits_line)
+    expect tab.is_visible("Thank you! You're down for Tuesday 2 March, 10am – 1pm.")
+    expect on_tuesday(tab, ".line")[0] == "Keyholder Ada Ask for cover"
+    expect village.is_open_with(["Ada", "Dee"])
   })
 }
 

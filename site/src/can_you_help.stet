@@ -1,8 +1,6 @@
 // The requests that a volunteer is asked to answer.
-import widgets/toasts
 import ../../share/request { Request }
 import ../../share/words
-import ../../src/covering
 import ../../src/declining
 import ../../src/roster { Row }
 import ./lines
@@ -27,9 +25,7 @@ view Appeal(row: Row, request: Request) {
 
   fn say_yes() {
     relieved = request.cover_for else return await lines.sign(row.slot, request.duty)
-    thanks = "Thank you! You're down for {@when}."
-    await Server.covering.take_over(row.slot, request.duty, relieved)
-    toasts.show(thanks, kind: :success)
+    await requests.take_over(row.slot, request.duty, relieved)
   }
 
   <li>

@@ -1,9 +1,11 @@
 // Asking for cover or for help, and how a request shows on its line.
 import widgets/toasts
+import ../../share/duty { Duty }
 import ../../share/request { Request }
 import ../../share/slot { Slot }
 import ../../share/words
 import ../../src/asking
+import ../../src/covering
 import ../../src/roster { Row, Signature }
 import ./ring_dialog { RingDialog }
 
@@ -29,6 +31,11 @@ pub fn ask(slot: Slot, request: Request) {
   })
 }
 
+pub fn take_over(slot: Slot, duty: Duty, relieved: Str) {
+  await Server.covering.take_over(slot, duty, relieved)
+  toasts.show("Thank you! You're down for {words.session(slot)}.", kind: :success)
+}
+
 // The mark on a line whose request stands. People are offered cover here for just their own line,
 // or the librarian's sheet would have an offer under every name.
 pub view RequestNote(row: Row, request: Request, is_mine: Bool = false) {
@@ -37,6 +44,16 @@ pub view RequestNote(row: Row, request: Request, is_mine: Bool = false) {
       <b class="wanted">
         if request.cover_for is none { "Help wanted" } else { "Cover wanted" }
       </b>
+      if request.cover_for is some(relieved) and row.asked_of_me.has(request) {
+        " "
+        <button
+          class="link screen-only"
+          aria-label="Take the line as {wanted(row, request)}, {words.session(row.slot)}"
+          on.click={await take_over(row.slot, request.duty, relieved)}
+        >
+          "Take the line"
+        </button>
+      }
       if row.may_manage and request.cover_for is not none {
         " " <FindButton row={row} request={request}/>
       }
