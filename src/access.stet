@@ -29,6 +29,7 @@ pub fn viewer(db: State, user: User) -> Viewer {
   Viewer { id: user.id, is_librarian: roles.is_librarian(user.role) }
 }
 
+// Whoever may take a name off may move it too.
 pub fn Viewer.may_remove(self, name_id: Str) -> Bool { name_id == @id or @is_librarian }
 
 // Whoever may make a request may cancel it too.

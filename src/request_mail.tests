@@ -13,7 +13,7 @@ import ./signing { tuesday }
 // Returns whom each email was to, in alphabetical order.
 pub fn mailed(since: Checkpoint) -> List<Text> {
   wait(10s)
-  names: List<Text> = ["ada", "ben", "dee", "eve", "kit", "librarian"]
+  names: List<Text> = ["ada", "ben", "dee", "eve", "kit", "librarian", "tom"]
   found = names.flat_map(name => since.outgoing_calls("MAIL {name}@").map(_ => copy name))
   expect found.size == since.outgoing_calls("MAIL").size
   found

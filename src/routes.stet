@@ -9,6 +9,7 @@ import ./covering
 import ./declining
 import ./desk
 import ./door
+import ./moving
 import ./news
 import ./notice
 import ./people
@@ -39,6 +40,7 @@ pub fn add(edit router: backend.Router) {
   declining.add_routes(edit router)
   desk.add_routes(edit router)
   door.add_routes(edit router)
+  moving.add_routes(edit router)
   notice.add_routes(edit router)
   people.add_routes(edit router)
   planning.add_routes(edit router)

@@ -14,6 +14,7 @@ import ./people { id_of, invited }
 import ./planning { oclock, reserve }
 import ./roster { put_up_march }
 import ./signing { at, signed_up, tuesday }
+import ./withdrawing { own_warning, Warning }
 
 test "each route keeps volunteers apart, and out of the librarian's work" with scenarios {
   set_time_limit(5m)
@@ -102,6 +103,14 @@ test "only the person and the librarian can tell who has said no" with scenarios
     village.relieve("Kit", village.ben)
     village.ben.send(Server.asking.ask(tuesday, village.cover("Ben")))
     village.kit.send(Server.declining.say_no(tuesday))
+    village.librarian.send(Server.clearances.clear(village.ids["Ben"], :desk))
+    moving_ben = Server.moving.move(own_warning(village.ben, tuesday), :desk)
+    expect outsiders.map(outsider => outsider.post_call(moving_ben).status()) == [403, 200]
+    removing_ben = Server.withdrawing.withdraw(Seen.of(own_warning(village.ben, tuesday)))
+    expect outsiders.map(outsider => outsider.post_call(removing_ben).status()) == [403, 200]
+
+    // The move ended Ben's request, and the desk only counts the noes to one that stands.
+    village.librarian.send(Server.asking.ask(tuesday, Request { duty: :keyholder }))
   })
 }
 
@@ -127,12 +136,21 @@ fn try_librarians_writes(outsiders: [TestClient], id: Text) {
 // Nor for these, which are about someone's line as Tuesday's keyholder.
 fn try_requests(outsiders: [TestClient], id: Text) {
   request = Request { duty: :keyholder, cover_for: id }
+  line = Warning {
+    slot: tuesday,
+    person_id: id,
+    duty: :keyholder,
+    closes_library: true,
+    reserved_books: 0,
+  }
+
   for outsider in outsiders {
     replies = [
       outsider.post_call(Server.declining.say_no(tuesday)),
       outsider.post_call(Server.covering.take_over(tuesday, :keyholder, id)),
       outsider.post_call(Server.asking.cancel(tuesday, request)),
       outsider.post_call(Server.asking.ask(tuesday, request)),
+      outsider.post_call(Server.moving.move(line, :desk)),
     ]
     expect replies.all(reply => reply.status() is 400..=404)
   }
@@ -157,10 +175,15 @@ fn set_up_users(name: Str) -> Customer {
 
   librarian.send(Server.clearances.mark_left(spare_id, Seen.of([])))
   user = signed_up(name, :desk, [slot])
+  move_around(librarian, user, at(slot.date.day + 21, 10))
   ask_and_answer(librarian, user, name, slot)
   trainee_id = librarian.send(Server.people.add("trainee-{name}", "", none))
-  librarian.send(Server.clearances.clear(trainee_id, :trainee))
+  for duty in [Duty.trainee, Duty.desk] {
+    librarian.send(Server.clearances.clear(trainee_id, duty))
+  }
+
   _ = librarian.send(Server.ringing.write_in(slot, :trainee, trainee_id))
+  _ = librarian.send(Server.ringing.write_in(at(slot.date.day + 21, 10), :desk, trainee_id))
   reserve(librarian, slot, 0)
   librarian.send(Server.planning.remove(at(slot.date.day + 14, 10), Seen.of(0)))
   Customer {
@@ -171,7 +194,7 @@ fn set_up_users(name: Str) -> Customer {
       (signed_out, "/_calls/account/set_details"),
       (
         waiting,
-        "/_calls/asking/* /_calls/covering/* /_calls/declining/* /_calls/roster/* /_calls/signing/* /_calls/withdrawing/*",
+        "/_calls/asking/* /_calls/covering/* /_calls/declining/* /_calls/moving/* /_calls/roster/* /_calls/signing/* /_calls/withdrawing/*",
       ),
     ],
     leavers: [(leaver, librarian.new_call(Server.clearances.mark_left(leaver_id, Seen.of([]))))],
@@ -195,4 +218,14 @@ fn ask_and_answer(librarian: TestClient, user: TestClient, name: Str, slot: Slot
   librarian.send(Server.asking.ask(next_week, Request { duty: :desk, cover_for: helper_id }))
   user.send(Server.declining.say_no(next_week))
   user.send(Server.covering.take_over(next_week, :desk, helper_id))
+}
+
+// Shows it a move to each role.
+fn move_around(librarian: TestClient, user: TestClient, slot: Slot) {
+  id = id_of(user)
+  for duty in Duty.all { librarian.send(Server.clearances.clear(id, duty)) }
+  _ = user.send(Server.signing.sign(slot, :desk))
+  for duty in [Duty.keyholder, Duty.trainee, Duty.desk] {
+    _ = user.send(Server.moving.move(own_warning(user, slot), duty))
+  }
 }

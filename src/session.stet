@@ -132,6 +132,9 @@ pub fn Session.without(self, id: Str) -> Session {
   @with_lines(lines)
 }
 
+// They come off first, so that they take the next blank line and push nobody down.
+pub fn Session.with_move(self, id: Str, to: Duty) -> Session { @without(id).with_signature(id, to) }
+
 // The newcomer is added last, and so moves into the very place that's given up.
 pub fn Session.with_cover(self, relieved: Str, id: Str, duty: Duty) -> Session {
   claim if @lines.get(relieved) == duty and not @lines.has(id) {
