@@ -27,9 +27,9 @@ pub fn appeals_to(volunteer: TestClient) -> List<Text> {
   found
 }
 
-// Opens My sessions on a page that hears of no later change, whether by its live line or by asking.
-fn old_page(volunteer: TestClient) -> BrowserTab {
-  tab = volunteer.open_tab("/mine")
+// Opens a page that hears of no later change, whether by its live line or by asking.
+pub fn old_page(volunteer: TestClient, address: Str = "/mine") -> BrowserTab {
+  tab = volunteer.open_tab(address)
   tab.set_network(:lost_request(1000), only: "/_calls/live")
   tab.reload()
   tab.set_network(:lost_request(1000), only: "/_calls/roster", optional: true)

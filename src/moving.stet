@@ -11,7 +11,8 @@ import ./withdrawing { Warning }
 
 pub type Refusal = called_off | not_on_line | same_role | not_cleared | no_blank_line
 
-// Says why someone can't move from one role to another.
+// Says why someone can't move from one role to another. The sheet asks too, so it offers just what
+// would be accepted.
 pub fn refusal(db: State, session: Session, id: Str, from: Duty, to: Duty) -> Refusal? {
   if session.called_off is not none { return :called_off }
   if session.lines.get(id) != from { return :not_on_line }

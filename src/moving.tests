@@ -1,19 +1,24 @@
-import calls { Seen }
+import calls { Edit, Seen }
 import tasks
-import server/scenarios { TestClient, anonymous, checkpoint, wait }
+import test_tabs { BrowserTab, css }
+import server/scenarios { TestClient, anonymous, becomes_true, checkpoint, kill, start, wait }
 import ../share/request { Request }
 import ./asking
 import ./clearances
+import ./covering { old_page, take_kits_line }
 import ./main { play }
 import ./moving
 import ./notice
 import ./people { id_of, invited }
-import ./planning { reserve }
+import ./planning { BookCount, reserve }
 import ./request_mail { mailed }
 import ./roster { put_up_march }
-import ./signing { row_for, tuesday }
+import ./signing { on_tuesday, row_for, tuesday }
 import ./withdrawing { own_warning, withdraw_from }
 
+const when = "Tuesday 2 March, 10am – 1pm"
+const to_keyholder = "Move here: keyholder, {when}"
+const to_desk = "Move here: desk helper, {when}"
 const line_is_taken = "Someone else has that line, so the name is still where it was."
 
 // Kit and Ada are keyholders, Eve is a desk helper, and Dee is both. Tom is a trainee.
@@ -42,6 +47,8 @@ fn Cast.asks_for_cover(self, name: Str, duty: Duty) {
   @people[name].send(Server.asking.ask(tuesday, Request { duty, cover_for: id_of(@people[name]) }))
 }
 
+fn Cast.sheet_of(self, name: Str) -> BrowserTab { @people[name].open_tab("/roster") }
+
 // What someone's page has just shown of their own line.
 fn Cast.line_of(self, name: Str) -> Warning { own_warning(@people[name], tuesday) }
 
@@ -56,6 +63,131 @@ fn Cast.tuesday(self) -> Text {
   expect anonymous().send(Server.notice.week(none)).open.has(tuesday) == row.is_open
   lines = row.signatures.sorted_by(it => Int(it.duty)).map(it => "{it.name} {it.duty.name}")
   "{if row.is_open { "Open" } else { "Closed" }}: {lines.join(", ")}"
+}
+
+test "one press moves a desk helper to the keyholder's line, which opens the library"
+    with scenarios, test_tabs {
+  play(() => {
+    cast = set_up([("Dee", :desk), ("Eve", :desk)])
+    (tab, eves_tab, since) = (cast.sheet_of("Dee"), cast.sheet_of("Eve"), checkpoint())
+    expect on_tuesday(tab, ".line")
+      == ["Keyholder Move here", "Desk helper Dee Ask for cover", "Desk helper Eve", "Trainee"]
+    expect tab.count(css("button", text: "Move here")) == 1
+    expect not eves_tab.screen().contains("Move here")
+    expect on_tuesday(eves_tab, ".deciding") == ["One more opens us"]
+
+    tab.click(to_keyholder)
+    expect tab.is_visible("Thank you! You've opened the library on {when}.")
+    expect on_tuesday(tab, ".line")
+      == ["Keyholder Dee Ask for cover", "Desk helper Eve", "Desk helper Move here", "Trainee"]
+    expect cast.tuesday() == "Open: Dee keyholder, Eve desk" and mailed(since) == ["eve"]
+  })
+}
+
+test "someone alone on a session doesn't open it by moving to the highlighted line, and her request ends"
+    with scenarios, test_tabs {
+  play(() => {
+    cast = set_up([("Dee", :desk)])
+    cast.asks_for_cover("Dee", :desk)
+    tab = cast.sheet_of("Dee")
+    expect on_tuesday(tab, ".line:has(.deciding)") == ["Keyholder Move here"]
+
+    tab.click(to_keyholder)
+    expect tab.is_visible("Thank you! You're down as keyholder on {when}.")
+    expect not tab.screen().contains("opened") and cast.tuesday() == "Closed: Dee keyholder"
+    expect on_tuesday(tab, ".line")
+      == ["Keyholder Dee Ask for cover", "Desk helper Move here", "Desk helper", "Trainee"]
+    expect on_tuesday(tab, ".line:has(.deciding)") == ["Desk helper Move here"]
+    expect row_for(cast.librarian, tuesday).requests.is_empty()
+  })
+}
+
+test "a line that wants cover can't be moved to, only taken by someone who isn't on the session"
+    with scenarios, test_tabs {
+  play(() => {
+    cast = set_up([("Kit", :keyholder), ("Dee", :desk), ("Eve", :desk)])
+    cast.asks_for_cover("Kit", :keyholder)
+    for name in ["Dee", "Eve", "Tom"] {
+      expect on_tuesday(cast.sheet_of(name), ".line")[0] == "Keyholder Kit Cover wanted"
+    }
+
+    expect cast.moves("Dee", :keyholder) fails e and e.message == line_is_taken
+    cast.sheet_of("Ada").click(take_kits_line)
+    expect cast.tuesday() == "Open: Ada keyholder, Dee desk, Eve desk"
+  })
+}
+
+type Meanwhile = called_off | taken_off | over
+
+test "a move from an old page is refused with the reason, and changes nothing"
+    with scenarios, test_tabs {
+  (meanwhile, reason) = each(
+    (Meanwhile.called_off, "That session has been called off."),
+    (Meanwhile.taken_off, "That name is no longer on that line."),
+    (Meanwhile.over, "That session is over, so it can't be changed."),
+  )
+  play(() => {
+    cast = set_up([("Dee", :desk), ("Eve", :desk)])
+    wait(tuesday.date.start_of_day() + 12h + 59m - Clock.now())
+    tab = old_page(cast.people["Dee"], address: "/roster")
+    match meanwhile {
+      :called_off => cast.librarian.send(Server.planning.call_off(tuesday, "Snow"))
+      :taken_off => cast.librarian.send(Server.withdrawing.withdraw(Seen.of(cast.line_of("Dee"))))
+      :over => wait(1m)
+    }
+
+    before = row_for(cast.librarian, tuesday)
+    expect before.signatures.all(it => it.may_move_to.is_empty())
+    tab.click(to_keyholder)
+    expect becomes_true(10s, () => tab.is_visible(reason))
+    expect row_for(cast.librarian, tuesday) == before
+  })
+}
+
+test "whoever would close the library by a move is told so first, and again if the books change"
+    with scenarios, test_tabs {
+  play(() => {
+    cast = set_up([("Dee", :keyholder), ("Eve", :desk)])
+    reserve(cast.librarian, tuesday, 4)
+    tab = cast.sheet_of("Dee")
+    tab.click(to_desk)
+    expect tab.is_visible(
+      "This will close the library. 4 reserved books are due for collection then."
+    )
+    tab.click(css("dialog button", text: "Cancel"))
+    expect cast.tuesday() == "Open: Dee keyholder, Eve desk"
+
+    tab.click(to_desk)
+    _ = cast.librarian.send(Server.planning.set_books(tuesday, Edit.of(BookCount(4), BookCount(5))))
+    expect becomes_true(10s, () => on_tuesday(tab, ".count") == ["5"])
+    tab.click("Move and close it")
+    expect tab.has_text(css("body"), "Moving it would close the library. 5 reserved books are due")
+    expect cast.tuesday() == "Open: Dee keyholder, Eve desk"
+
+    tab.click(to_desk)
+    expect tab.is_visible(
+      "This will close the library. 5 reserved books are due for collection then."
+    )
+    tab.click("Move and close it")
+    expect cast.tuesday() == "Closed: Eve desk, Dee desk"
+  })
+}
+
+test "a move is made once through a lost reply, and lasts through a restart"
+    with scenarios, test_tabs {
+  play(() => {
+    cast = set_up([("Dee", :desk), ("Eve", :desk)])
+    tab = cast.sheet_of("Dee")
+    tab.set_network(each(:lost_request(1), :lost_reply(1)), only: "/_calls/moving")
+    tab.click(to_keyholder)
+    expect becomes_true(
+      30s,
+      () => tab.is_visible("Thank you! You've opened the library on {when}."),
+    )
+    kill()
+    start([])
+    expect cast.tuesday() == "Open: Dee keyholder, Eve desk"
+  })
 }
 
 test "a trainee moves to the desk once he's cleared for it, below whoever is there, and nobody is emailed"

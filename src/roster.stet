@@ -7,6 +7,7 @@ import ../share/slot { Slot }
 import ./access
 import ./access { Viewer }
 import ./branch_time
+import ./moving
 import ./sample
 import ./session { BookCount, Session }
 import ./signing
@@ -16,7 +17,16 @@ import ./withdrawing
 import ./withdrawing { Warning }
 
 // `warning` is none if the viewer may not take this name off.
-pub data Signature { key person_id: Text, name: Text, duty: Duty, is_mine: Bool, warning: Warning? }
+pub data Signature {
+  key person_id: Text,
+  name: Text,
+  duty: Duty,
+  is_mine: Bool,
+  warning: Warning?,
+
+  // The roles that the viewer could move it to.
+  may_move_to: List<Duty>,
+}
 
 pub data Row {
   key slot: Slot,
@@ -166,6 +176,11 @@ pub fn row(db: State, viewer: Viewer, now: Moment, slot: Slot, session: Session)
       } else {
         none
       },
+      may_move_to: Duty.all.filter(to => {
+        viewer.may_remove(id)
+          and not has_ended
+          and moving.refusal(db, session, id, duty, to) is none
+      }),
     }),
     reserved_books: session.reserved_books,
     is_open: session.is_open(),

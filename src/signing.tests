@@ -78,7 +78,7 @@ test "a volunteer is offered, and given, only their own roles and one line a ses
     tab.click("Sign here: trainee, Tuesday 2 March, 10am – 1pm")
     expect tab.is_visible("Thank you! You're down for Tuesday 2 March, 10am – 1pm.")
     expect on_tuesday(tab, ".line")
-      == ["Keyholder", "Desk helper", "Desk helper", "Trainee Dee Ask for cover"]
+      == ["Keyholder", "Desk helper Move here", "Desk helper", "Trainee Dee Ask for cover"]
     expect dee.send(Server.signing.sign(tuesday, :desk)) fails e
       and e.message.contains("one line each")
   })

@@ -7,6 +7,7 @@ import ../../share/slot { Slot }
 import ../../share/words
 import ../../src/roster { Row, Signature }
 import ../../src/signing
+import ./moves
 import ./ring_dialog { RingDialog }
 import ./withdraw_dialog { WithdrawDialog }
 
@@ -41,8 +42,10 @@ pub view SignedLine(row: Row, signature: Signature) {
 }
 
 // The next free line for a role. A volunteer signs it, and the librarian looks for someone to.
+// Either can move to it from a line of their own.
 pub view BlankLine(row: Row, duty: Duty) {
   live is_deciding = row.deciding_duty == duty
+  live mover = row.signatures.first_where(it => it.is_mine and it.may_move_to.has(duty))
   var is_ringing = false
 
   if row.may_manage and row.called_off is none {
@@ -54,8 +57,12 @@ pub view BlankLine(row: Row, duty: Duty) {
   } else if row.may_sign.has(duty) {
     prompt = if @is_deciding { "Sign here to open" } else { "Sign here" }
     <BlankButton row={row} duty={duty} prompt={prompt} on.click={await sign(row.slot, duty)}/>
-  } else if @is_deciding {
+  } else if @is_deciding and @mover is none {
     <span class="blank deciding">"One more opens us"</span>
+  }
+  if @mover is some(mine) {
+    " "
+    <BlankButton row={row} duty={duty} prompt="Move here" on.click={await moves.move(mine, duty)}/>
   }
 }
 

@@ -1,0 +1,26 @@
+// Moving a name to another role on its session.
+import widgets/dialog
+import widgets/toasts
+import ../../share/duty { Duty }
+import ../../share/words
+import ../../src/moving
+import ../../src/roster { Signature }
+
+// It's one press, unless it would close the library.
+pub fn move(signature: Signature, to: Duty) {
+  shown = signature.warning else return
+  when = words.session(shown.slot)
+  if shown.closes_library {
+    is_confirmed = await dialog.confirm(
+      "Move {signature.name} to {to.noun} on {when}?",
+      detail: "This will close the library. {words.books_due(shown.reserved_books)} for collection then.",
+      accept: "Move and close it",
+      is_destructive: true,
+    )
+    if not is_confirmed { return }
+  }
+
+  has_opened = await Server.moving.move(shown, to)
+  news = if has_opened { "You've opened the library on" } else { "You're down as {to.noun} on" }
+  toasts.show("Thank you! {news} {when}.", kind: :success)
+}
