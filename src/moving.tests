@@ -117,6 +117,63 @@ test "a line that wants cover can't be moved to, only taken by someone who isn't
   })
 }
 
+test "the librarian moves someone from the session's menu, which no other volunteer may"
+    with scenarios, test_tabs {
+  play(() => {
+    cast = set_up([("Dee", :desk), ("Eve", :desk)])
+    cast.librarian.send(Server.asking.ask(tuesday, Request { duty: :keyholder }))
+    wait(10s)
+    since = checkpoint()
+    expect cast.people["Eve"].send(Server.moving.move(cast.line_of("Dee"), :keyholder)) fails e
+      and e.message == "You can only move your own name."
+    expect cast.tuesday() == "Closed: Dee desk, Eve desk"
+
+    tab = cast.librarian.open_tab("/roster")
+    expect on_tuesday(tab, ".line")[0] == "Keyholder Find someone Help wanted Cancel"
+    tab.click("Change {when}")
+    expect tab.texts(css("[role=menuitem]"))
+      == ["Ask for cover for Dee", "Ask for cover for Eve", "Move Dee to keyholder", "Call it off"]
+    tab.click("Move Dee to keyholder")
+    expect tab.is_visible("Dee is down as keyholder on {when}. That opens the library.")
+    expect cast.tuesday() == "Open: Dee keyholder, Eve desk"
+    expect row_for(cast.librarian, tuesday).requests.is_empty() and mailed(since) == ["dee", "eve"]
+    expect since.outgoing_calls("MAIL dee@")[0].body.contains("You're down as keyholder.")
+  })
+}
+
+test "the librarian is warned too before a move closes the library" with scenarios, test_tabs {
+  play(() => {
+    cast = set_up([("Dee", :keyholder), ("Eve", :desk)])
+    tab = cast.librarian.open_tab("/roster")
+    tab.click("Change {when}")
+    tab.click("Move Dee to desk helper")
+    expect tab.is_visible(
+      "This will close the library. No reserved books are due for collection then."
+    )
+    expect cast.tuesday() == "Open: Dee keyholder, Eve desk"
+
+    tab.click("Move and close it")
+    expect tab.is_visible("Dee is down as desk helper on {when}.")
+    expect cast.tuesday() == "Closed: Eve desk, Dee desk"
+  })
+}
+
+test "a librarian who is on a session can move to a blank line, or write someone in there"
+    with scenarios, test_tabs {
+  play(() => {
+    cast = set_up([("Eve", :desk)])
+    for duty in [Duty.keyholder, Duty.desk] {
+      cast.librarian.send(Server.clearances.clear(id_of(cast.librarian), duty))
+    }
+
+    _ = cast.librarian.send(Server.signing.sign(tuesday, :desk))
+    tab = cast.librarian.open_tab("/roster")
+    expect on_tuesday(tab, ".line")[0] == "Keyholder Find someone Move here"
+    tab.click(to_keyholder)
+    expect cast.tuesday() == "Open: The librarian keyholder, Eve desk"
+  })
+}
+
 type Meanwhile = called_off | taken_off | over
 
 test "a move from an old page is refused with the reason, and changes nothing"

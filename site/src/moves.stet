@@ -21,6 +21,12 @@ pub fn move(signature: Signature, to: Duty) {
   }
 
   has_opened = await Server.moving.move(shown, to)
-  news = if has_opened { "You've opened the library on" } else { "You're down as {to.noun} on" }
-  toasts.show("Thank you! {news} {when}.", kind: :success)
+  news = match (signature.is_mine, has_opened) {
+    (true, true) => "Thank you! You've opened the library on {when}."
+    (true, false) => "Thank you! You're down as {to.noun} on {when}."
+    (false, true) => "{signature.name} is down as {to.noun} on {when}. That opens the library."
+    (false, false) => "{signature.name} is down as {to.noun} on {when}."
+  }
+
+  toasts.show(news, kind: :success)
 }

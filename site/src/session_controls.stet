@@ -8,6 +8,7 @@ import ../../share/words
 import ../../src/planning { BookCount }
 import ../../src/roster { Row }
 import ./layout { Field }
+import ./moves
 import ./requests
 
 pub view SessionMenu(row: Row) {
@@ -35,6 +36,13 @@ pub view SessionMenu(row: Row) {
       <menus.MenuItem on.click={await requests.ask(row.slot, request)}>
         "Ask for {requests.wanted(row, request)}"
       </menus.MenuItem>
+    }
+    for signature in row.signatures {
+      for duty in signature.may_move_to key duty {
+        <menus.MenuItem on.click={await moves.move(signature, duty)}>
+          "Move {signature.name} to {duty.noun}"
+        </menus.MenuItem>
+      }
     }
     if row.called_off is none {
       <menus.MenuItem on.click={@is_calling_off = true}>"Call it off"</menus.MenuItem>
