@@ -7,7 +7,7 @@ import ../share/slot { Slot }
 import ./account { joined }  // so that stet eval has it
 import ./people { invited }
 import ./roster { put_up_march }
-import ./signing { at, tuesday }
+import ./signing { at, row_for, tuesday }
 import ./withdrawing { own_warning }
 import ./notice { Opening }
 import ./clearances
@@ -16,6 +16,7 @@ import ./asking
 import ./covering
 import ./declining
 import ./desk
+import ./moving
 
 // Starts the server and runs a scene. Put any settings that the server needs here, as in "LIMIT=5".
 pub fn play(scene: fn()) {
@@ -60,6 +61,10 @@ type RequestStep =
   | ask_for_help(Duty)
   | cancel_help(Duty)
   | say_no(Who)
+
+type Mover = owner | librarian | someone_else
+
+type Move { day: Day, line: Line, to: Duty, mover: Mover }
 
 // One session, as the librarian might keep it on the back of an envelope.
 type Envelope {
@@ -117,15 +122,21 @@ fn Model.asks(self, day: Day, who: Who, duty: Duty) -> Bool {
   not @uncleared.has((who, duty)) and not @envelopes[Int(day)].names.any(name => name.0 == who)
 }
 
+fn Model.may_move(self, day: Day, who: Who, to: Duty) -> Bool {
+  envelope = @envelopes[Int(day)]
+  others = Envelope { ..envelope, names: envelope.names.filter(name => name.0 != who) }
+  not @uncleared.has((who, to)) and not envelope.names.has((who, to)) and others.accepts(who, to)
+}
+
 test "whatever people do, the roster, its warnings, requests and notice agree with a plain model" (
-  rounds: [([(Who, Duty); 2], Step, [(Day, RequestStep); 4]); 16],
+  rounds: [([(Who, Duty); 2], Step, [(Day, RequestStep); 4], [Move; 2]); 16],
 ) with scenarios {
   set_time_limit(5m)
   play(() => {
     librarian = put_up_march()
     people = List.filled_by(5, who => invited("v{who}", Duty.all))
     var model = Model {}
-    for (signers, other, request_steps) in rounds {
+    for (signers, other, request_steps, moves) in rounds {
       // Each round has a signature for each session, or they would seldom be open.
       signatures = Day.all.map(day => Step.sign(day, signers[Int(day)].0, signers[Int(day)].1))
       for step in signatures + [other] {
@@ -138,6 +149,7 @@ test "whatever people do, the roster, its warnings, requests and notice agree wi
         take_request_step(edit model, librarian, people, day, step)
       }
 
+      for move in moves { take_move(edit model, librarian, people, move) }
       compare(model, librarian)
       compare_requests(model, librarian, people)
     }
@@ -151,6 +163,8 @@ fn compare(model: Model, librarian: TestClient) {
     row = rows.first_where(it => it.slot == day.slot()) else panic("that isn't on the sheet")
     expect row.signatures.map(it => (it.name, it.duty))
       == envelope.names.map(((who, duty)) => ("v{who}", duty))
+    expect row.signatures.map(it => it.may_move_to)
+      == envelope.names.map(((who, _)) => Duty.all.filter(to => model.may_move(day, who, to)))
     expect row.is_open == envelope.is_open()
     expect row.deciding_duty == Duty.all.first_where(duty => envelope.would_open(duty))
   }
@@ -310,4 +324,27 @@ fn take_request_step(
       if is_asked { envelope.said_no.push(who) }
     }
   }
+}
+
+fn take_move(edit model: Model, librarian: TestClient, people: [(TestClient, Text)], move: Move) {
+  who = (model.envelopes[Int(move.day)].names.get(move.line) else return).0
+  is_allowed = model.may_move(move.day, who, move.to) and move.mover is not :someone_else
+  shown = row_for(librarian, move.day.slot()).signatures[move.line].warning else return
+  caller = match move.mover {
+    :owner => people[who].0
+    :librarian => librarian
+    :someone_else => people[(who + 1) % people.size].0
+  }
+
+  reply = caller.post_call(Server.moving.move(shown, move.to))
+  expect (reply.status() == 200) == is_allowed
+  if not is_allowed { return }
+
+  edit envelope = model.envelopes[Int(move.day)]
+  was_open = envelope.is_open()
+  _ = envelope.cross_out(who)
+  envelope.names.push((who, move.to))
+  envelope.wants_help.retain(other => other != move.to)
+  expect reply.contains("true") == (envelope.is_open() and not was_open)
+  expect shown.closes_library == (was_open and not envelope.is_open())
 }
