@@ -230,6 +230,33 @@ test "whoever would close the library by a move is told so first, and again if t
   })
 }
 
+test "whoever loses the line that they were moving to is told, though their button has gone"
+    with scenarios, test_tabs {
+  play(() => {
+    cast = set_up([("Dee", :desk), ("Eve", :desk)])
+    tab = cast.sheet_of("Dee")
+    tab.set_network(:late_request(5s), only: "/_calls/moving")
+    tab.click(to_keyholder)
+    _ = cast.people["Ada"].send(Server.signing.sign(tuesday, :keyholder))
+    expect becomes_true(4s, () => not tab.is_visible(to_keyholder))
+    expect becomes_true(10s, () => tab.is_visible(line_is_taken))
+    wait(10s)  // until the late request has arrived too
+    expect cast.tuesday() == "Open: Ada keyholder, Dee desk, Eve desk"
+  })
+}
+
+test "the warning about a move goes if the name comes off while it's being read"
+    with scenarios, test_tabs {
+  play(() => {
+    cast = set_up([("Dee", :keyholder), ("Eve", :desk)])
+    tab = cast.sheet_of("Dee")
+    tab.click(to_desk)
+    cast.librarian.send(Server.withdrawing.withdraw(Seen.of(cast.line_of("Dee"))))
+    expect becomes_true(10s, () => on_tuesday(tab, ".name") == ["Eve"])
+    expect not tab.is_visible("Move and close it") and cast.tuesday() == "Closed: Eve desk"
+  })
+}
+
 test "a move is made once through a lost reply, and lasts through a restart"
     with scenarios, test_tabs {
   play(() => {
