@@ -12,6 +12,7 @@ import ./account
 import ./asking
 import ./covering
 import ./declining
+import ./moving
 import ./news
 import ./notice
 import ./roles { Role }
@@ -59,7 +60,7 @@ pub fn roster_is_hidden(
   proof_only(identical(sheets.0, sheets.1) and identical(lists.0, lists.1))
 }
 
-// Nor can they find anything out by trying to sign or withdraw.
+// Nor can they find anything out by trying to sign, withdraw or move.
 pub fn refusals_hide_roster(
   edit db: State,
   edit other_db: State,
@@ -76,7 +77,9 @@ pub fn refusals_hide_roster(
   other_signed = outcome(() => signing.sign(user, edit other_db, edit tx, slot, duty))
   withdrawn = outcome(() => withdrawing.withdraw(user, edit db, edit tx, told))
   other_withdrawn = outcome(() => withdrawing.withdraw(user, edit other_db, edit tx, told))
-  proof_only(identical(signed, other_signed) and identical(withdrawn, other_withdrawn))
+  moved = outcome(() => moving.move(user, edit db, edit tx, told.value, duty))
+  other_moved = outcome(() => moving.move(user, edit other_db, edit tx, told.value, duty))
+  proof_only(identical((signed, withdrawn, moved), (other_signed, other_withdrawn, other_moved)))
 }
 
 // Nor by trying to ask, cancel, take a line over or say no.
@@ -122,6 +125,13 @@ pub proof fn row_hides_noes(
     if roster.row(db, viewer, now, slot, session.with_no(id)) returns second {
       identical(first, second)
     }
+  }
+
+  prove every signer, duty in session.lines {
+    identical(
+      moving.choices(db, session, signer, duty),
+      moving.choices(db, session.with_no(id), signer, duty),
+    )
   }
 }
 
@@ -244,6 +254,16 @@ proof fn same_row(
   require have_same_names(db, other_db, viewer)
   claim if roster.row(db, viewer, now, slot, session) returns first {
     if roster.row(other_db, viewer, now, slot, session) returns second { identical(first, second) }
+  }
+
+  prove every id, duty in session.lines {
+    identical(moving.choices(db, session, id, duty), moving.choices(other_db, session, id, duty))
+  }
+
+  prove if roster.row(db, viewer, now, slot, session) returns first {
+    if roster.row(other_db, viewer, now, slot, session) returns second {
+      every i in 0..first.signatures.size { identical(first.signatures[i], second.signatures[i]) }
+    }
   }
 }
 

@@ -162,6 +162,17 @@ pub fn row(db: State, viewer: Viewer, now: Moment, slot: Slot, session: Session)
     }
   }
 
+  // It offers them just the moves for which there's a line.
+  claim if identical(db.sessions.row(slot), some(session)) {
+    every signature in result.signatures {
+      every to: Duty {
+        signature.may_move_to.has(to)
+          == ((signature.person_id == viewer.id or viewer.is_librarian)
+            and moving.has_line_for(db, now, slot, signature.person_id, signature.duty, to))
+      }
+    }
+  }
+
   has_ended = session.has_ended(now)
   requests = session.standing_requests(now)
   Row {
@@ -176,11 +187,11 @@ pub fn row(db: State, viewer: Viewer, now: Moment, slot: Slot, session: Session)
       } else {
         none
       },
-      may_move_to: Duty.all.filter(to => {
-        viewer.may_remove(id)
-          and not has_ended
-          and moving.refusal(db, session, id, duty, to) is none
-      }),
+      may_move_to: if viewer.may_remove(id) and not has_ended {
+        moving.choices(db, session, id, duty)
+      } else {
+        []
+      },
     }),
     reserved_books: session.reserved_books,
     is_open: session.is_open(),

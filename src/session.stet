@@ -133,7 +133,12 @@ pub fn Session.without(self, id: Str) -> Session {
 }
 
 // They come off first, so that they take the next blank line and push nobody down.
-pub fn Session.with_move(self, id: Str, to: Duty) -> Session { @without(id).with_signature(id, to) }
+pub fn Session.with_move(self, id: Str, to: Duty) -> Session {
+  var lines = copy @lines
+  lines.retain((other, _) => other != id)
+  lines[id] = to
+  @with_lines(lines)
+}
 
 // The newcomer is added last, and so moves into the very place that's given up.
 pub fn Session.with_cover(self, relieved: Str, id: Str, duty: Duty) -> Session {

@@ -3,6 +3,7 @@ import fields
 import extra/data_table
 import ../../share/words
 import ../../src/desk { OpenRequest }
+import ../../src/roster { Signature }
 import ./requests
 import ./requests { CancelButton, FindButton }
 
@@ -52,7 +53,8 @@ pub view OpenRequests(open: List<OpenRequest>) {
 }
 
 view Wanted(item: OpenRequest) {
-  signature = item.row.signatures.first_where(it => requests.cover_for(it) == item.request)
+  signature: read Signature? =
+    item.row.signatures.first_where(it => requests.cover_for(it) == item.request)
 
   <div class="two-lines">
     if signature is some(covered) and covered.warning is some(warning) {
