@@ -3,8 +3,8 @@
 A sign-up sheet for a village library that opens only when enough volunteers come. Volunteers sign a ruled monthly form. A session is stamped Open once it has a keyholder and a desk helper, and the public notice for the door is made from those stamps. The branch is invented, and its name and time zone are in share/branch.stet.
 
 - **The public** sees each week's hours, ready to print, and when the library next opens.
-- **Volunteers** sign and withdraw. Lines that would open the library are highlighted, and whoever withdraws is first told if that closes it and how many reserved books are due. They're emailed when someone else opens, closes or changes their session. Someone who can't come can ask for cover instead, and stays on the line until it's taken. Those who could take it are emailed, and say yes or no under "Can you help?" in My sessions.
-- **The librarian** clears people for roles, puts up each month's sheet and counts the reserved books. From a session's menu she asks for cover for anyone, or for a missing keyholder or desk helper. Her desk shows what's short, how each request is getting on, whom to ring, and whether the paper on the door is still true.
+- **Volunteers** sign and withdraw. Lines that would open the library are highlighted, and whoever withdraws is first told if that closes it and how many reserved books are due. "Move here" swaps their line for one in another role. They're emailed when someone else opens, closes or changes their session. Someone who can't come can ask for cover instead, and stays on the line until it's taken. Those who could take it are emailed, and say yes or no under "Can you help?" in My sessions, or take the line on the sheet.
+- **The librarian** clears people for roles, puts up each month's sheet and counts the reserved books. From a session's menu she moves anyone to another role, and asks for cover for anyone, or for a missing keyholder or desk helper. Her desk shows what's short, how each request is getting on, whom to ring, and whether the paper on the door is still true.
 
 ## Starting it
 
@@ -15,8 +15,9 @@ Open http://127.0.0.1:8081, press Volunteers, and sign in with those two setting
 ## Limits that you might meet
 
 - Opening takes two people, even if the keyholder is cleared for the desk too.
-- People can sign and withdraw until a session ends, and its last stamp is the one that's kept. If a keyholder withdraws five minutes before closing, the sheet says "Stayed closed" for good.
-- The librarian can write in or remove any name, without that person's say.
+- A move is one press, unless it would close the library. Then it asks first, as withdrawing does.
+- People can sign, move and withdraw until a session ends, and its last stamp is the one that's kept. If a keyholder withdraws five minutes before closing, the sheet says "Stayed closed" for good.
+- The librarian can write in, move or remove any name, without that person's say.
 - Once you have a role or a line, only a librarian can change your name. Until then you can take any. Two people may share a name, so the librarian goes by the email address.
 - A no can't be taken back, other than by getting a line on that session. It stops that session's requests being emailed to you, but you can still say yes.
 - A request is only emailed when it's made. Nobody is reminded, and the librarian finds it on her desk once it's within two weeks.
@@ -30,7 +31,7 @@ Open http://127.0.0.1:8081, press Volunteers, and sign in with those two setting
 
 These are proved for every change that the server can make, and are also checked before each is saved:
 - Nobody is put on a line in a role that they aren't cleared for, or on a role whose lines are full. Nobody keeps a coming line after losing its role.
-- Apart from a librarian, nobody adds or removes another's name, edits another's details, clears anyone, or changes the timetable or a count of books. The one exception is a volunteer who takes exactly the line of someone whose request for cover stands.
+- Apart from a librarian, nobody adds, moves or removes another's name, edits another's details, clears anyone, or changes the timetable or a count of books. The one exception is a volunteer who takes exactly the line of someone whose request for cover stands.
 - Apart from a librarian, nobody asks for help or cancels that, or asks for cover, cancels or says no for someone else.
 - Asking, cancelling and saying no never come with a change to that session's names, count of books or calling off. So they can't change its stamp, and no such change brings a request back or drops one that's still needed.
 - Only a librarian changes the name of someone who has a role, or a line on any session, past or coming.
@@ -46,13 +47,15 @@ Two rules are checked whenever a session is changed or read from disk. It has no
 These are proved of the calls that the page makes:
 - A session counts as open exactly when it has a keyholder and a desk helper and isn't called off. That's always at least two people.
 - A month's sheet has each of its sessions, with its true stamp, count of books, lines and standing requests. A role is picked out as the missing one exactly when the session is still to end and one more signature in it would open the library. It then has a free line.
-- A row offers the person it's drawn for just the lines that signing would give them, and asks them about just the requests that they could take. That the sheet draws it for its caller is only tested.
+- A row offers the person it's drawn for just the lines that signing would give them and the moves that they could make, and asks them about just the requests that they could take. That the sheet draws it for its caller is only tested.
 - A week's notice has exactly the open sessions of the seven days from its Monday, and as closures exactly those that are called off. It marks as not arranged exactly those of the days, from today on, whose month has no sheet.
 - Every week's notice is marked as a sample whenever one of the sample's people is cleared for a role. That it's marked for just as long as the sample is loaded is only tested.
 - The next opening that the public is told of is the first open session that's still to end, and they're only told that there's none if that's so.
 - Someone who is cleared, and isn't yet on a coming session that's going ahead, always gets a free line in that role, whether they sign or are written in.
 - A cleared volunteer's own withdrawal, or any by a librarian, goes through exactly when the session is still to end and the warning that comes back with it is true: whether it closes the library, and how many books are due.
 - Signing or withdrawing changes that one line, and nothing else on the roster but the requests and the no that it settles.
+- A volunteer's own move, or any by a librarian, goes through exactly when the session is going ahead and still to end, the name is on the line that the page showed, and the new role is another that they're cleared for, with a blank line. If it closes the library, it also has to come with a warning that says so, and has the true count of books.
+- A move that's refused changes nothing. One that's accepted leaves the name in just the new role, changes nothing else on the roster but the requests that it settles, and replies that it opened the library exactly when it did.
 - A librarian's request, or a cleared volunteer's for their own line, is accepted exactly when its session is going ahead and still to end, and has that name on that line or, for help, nobody in that role. They can cancel it exactly while it stands. Neither changes anything else on the roster, and repeating a request that stands changes nothing and queues no email.
 - Someone gets a line as cover, whether they take it or are written in, exactly when its request stands, they're cleared for it and they aren't on the session. The stamp and every other line stay as they were.
 - A no is accepted exactly from someone who is being asked, or from a librarian for someone who could have a line on that session. It changes nothing else.
@@ -62,7 +65,7 @@ These are proved of the calls that the page makes:
 - Calling a session off, putting it back or counting its books changes nothing else about any session, except that calling it off ends its requests. One is only removed if the count of books that the librarian was shown is still true.
 
 These are proved about what people can find out:
-- Someone who isn't cleared gets the same refusal from the sheet, their own sessions, signing, withdrawing, asking, cancelling, taking a line over and saying no, whatever is on the roster.
+- Someone who isn't cleared gets the same refusal from the sheet, their own sessions, signing, withdrawing, moving, asking, cancelling, taking a line over and saying no, whatever is on the roster.
 - Another person's no makes no difference to the row that's drawn for a volunteer. That it shows in none of their replies is only tested.
 - For someone with no role, an email's account of a session depends only on their own line, its stamp and whether it's still on the sheet.
 - Another person's phone number makes no difference to a volunteer's sheet, their own sessions or their account.
@@ -75,7 +78,7 @@ The proofs stop at the server's replies. They trust Stet's store, its time zone 
 - which day is today at the branch, the time that the library is "open until", the order of the sheet's and the notice's lists, and the spelling of names
 - that email addresses stay hidden, and that no other reply gives anything away
 - ruling a sheet from the usual week, and that the librarian's valid changes to the timetable are accepted
-- who is emailed about a request, the order of the list to ring, and which of the two desk lines the cover is shown on
+- who is emailed about a request, the order of the list to ring, and which of the two desk lines a name is shown on after cover or a move
 - accounts, the rest of the emails, which counts go with the sample, the desk's figures and its list of requests, the check of the paper on the door, and which sessions "My sessions" lists
 - races, lost replies and restarts
 
