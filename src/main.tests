@@ -6,7 +6,7 @@ import ../share/request { Request }
 import ../share/slot { Slot }
 import ./account { joined }  // so that stet eval has it
 import ./people { invited }
-import ./roster { put_up_march }
+import ./roster { put_up_march, Row }
 import ./signing { at, row_for, tuesday }
 import ./withdrawing { own_warning }
 import ./notice { Opening }
@@ -250,8 +250,8 @@ fn take_step(edit model: Model, librarian: TestClient, people: [(TestClient, Tex
 
 fn compare_requests(model: Model, librarian: TestClient, people: [(TestClient, Text)]) {
   desk = librarian.send(Server.desk.fortnight()).requests
-  lists = people.map(person => person.0.send(Server.roster.mine()).asked)
   everyone = List.filled_by(people.size, who => Who(who))
+  lists = everyone.map(who => asked_of(model, people[who].0, who))
   for day in Day.all {
     envelope = model.envelopes[Int(day)]
     listed = desk.filter(it => it.row.slot == day.slot())
@@ -270,6 +270,16 @@ fn compare_requests(model: Model, librarian: TestClient, people: [(TestClient, T
       if shown is some(row) { expect row.i_said_no == envelope.said_no.has(who) }
     }
   }
+}
+
+// Someone who has lost every role is refused the list.
+fn asked_of(model: Model, volunteer: TestClient, who: Who) -> List<Row> {
+  if Duty.all.any(duty => not model.uncleared.has((who, duty))) {
+    return volunteer.send(Server.roster.mine()).asked
+  }
+
+  expect volunteer.send(Server.roster.mine()) fails e and e.kind is :forbidden
+  []
 }
 
 fn take_request_step(
