@@ -29,57 +29,69 @@ Open http://127.0.0.1:8081, press Volunteers, and sign in with those two setting
 
 ## What's proved, and what's tested
 
-These are proved for every change that the server can make, and are also checked before each is saved:
-- Nobody is put on a line in a role that they aren't cleared for, or on a role whose lines are full. Nobody keeps a coming line after losing its role.
-- Apart from a librarian, nobody adds, moves or removes another's name, edits another's details, clears anyone, or changes the timetable or a count of books. The one exception is a volunteer who takes exactly the line of someone whose request for cover stands.
-- Apart from a librarian, nobody asks for help or cancels that, or asks for cover, cancels or says no for someone else.
-- Asking, cancelling and saying no never come with a change to that session's names, count of books or calling off. So they can't change its stamp, and no such change brings a request back or drops one that's still needed.
+A *coming* session is one that's still to end, and one that's *going ahead* isn't called off. The proofs stop at the server's replies, so all that the page shows is only tested. They trust Stet's store, its time zone data, and its sign-in to say who is calling and to keep others out of the librarian's calls.
+
+### Proved of every change
+These are also checked before each change is saved.
+- Nobody is put on a line in a role that they aren't cleared for, or whose lines are full. Nobody keeps a coming line after losing its role.
+- Only a librarian adds, moves or removes someone else's name. The one exception is a volunteer who takes the very line of someone who wants cover.
+- Only a librarian edits someone else's details, clears anyone, or changes the timetable or a count of books.
 - Only a librarian changes the name of someone who has a role, or a line on any session, past or coming.
-- Even a librarian changes at most one name at a time on a session that's on the sheet, apart from lines that go with their roles, and cover taking a line. Calling a session off, putting it back or counting its books keeps its names, and only a blank one is removed.
-- A session is saved as ending when the branch's clock shows its closing time, and never changes after that. A time that the clocks skip in spring is left out of the proof.
-- Every volunteer and every name on a line has a contact, so looking up a name for the sheet can't fail.
+- Only a librarian asks for help or cancels that. A volunteer asks for cover, cancels and says no only for themselves.
+- Asking, cancelling and saying no never change a session's names, stamp or count of books. No other change brings back a request, or drops one that's still needed.
+- Even a librarian changes just one of a session's names at a time, except when cover takes a line, or lines go because their roles were taken away.
+- A session keeps its names when it's called off, put back or has its books counted. Only a blank one is removed.
+- A session ends when the branch's clock shows its closing time, and never changes after that. The proof leaves out a closing time that the clocks skip in spring.
+- Every volunteer, and everyone on a line, has saved details, so looking up a name for the sheet can't fail.
 - Sessions that are going ahead never overlap.
 
-The last two are also checked on the saved rows when a new release starts. The others say nothing of rows that were saved before.
+When a new release starts, it checks the last two on what's already saved. The others say nothing of what an earlier release saved.
 
-Two rules are checked whenever a session is changed or read from disk. It has no request for a name that has left its line, for a role that has a name, or while it's called off. And nobody who is on it is marked as having said no.
+### Proved of the sheet and the notice
+- A session is stamped Open exactly when it has a keyholder and a desk helper and isn't called off. That's always at least two people.
+- A month's sheet has each of its sessions, with the true stamp, count of books and requests, and the right person on each line. That the name shown there is that person's is only tested.
+- A role is highlighted exactly when the session is coming and one more signature in that role would open the library. The role then has a blank line.
+- A session's row offers someone just the lines that they could sign, the moves that they could make and the requests that they could take. That the sheet gives each reader their own offers is only tested.
+- A week's notice lists exactly that week's open sessions, and those that are called off. From today on, a day is marked as not arranged exactly when its month has no sheet.
+- The notice is marked as a sample whenever one of the sample's people has a role. That the mark comes and goes with the sample is only tested.
+- The next opening is the first coming session that's stamped Open. The public is only told that there's none if that's so.
 
-These are proved of the calls that the page makes:
-- A session counts as open exactly when it has a keyholder and a desk helper and isn't called off. That's always at least two people.
-- A month's sheet has each of its sessions, with its true stamp, count of books, lines and standing requests. A role is picked out as the missing one exactly when the session is still to end and one more signature in it would open the library. It then has a free line.
-- A row offers the person it's drawn for just the lines that signing would give them and the moves that they could make, and asks them about just the requests that they could take. That the sheet draws it for its caller is only tested.
-- A week's notice has exactly the open sessions of the seven days from its Monday, and as closures exactly those that are called off. It marks as not arranged exactly those of the days, from today on, whose month has no sheet.
-- Every week's notice is marked as a sample whenever one of the sample's people is cleared for a role. That it's marked for just as long as the sample is loaded is only tested.
-- The next opening that the public is told of is the first open session that's still to end, and they're only told that there's none if that's so.
-- Someone who is cleared, and isn't yet on a coming session that's going ahead, always gets a free line in that role, whether they sign or are written in.
-- A cleared volunteer's own withdrawal, or any by a librarian, goes through exactly when the session is still to end and the warning that comes back with it is true: whether it closes the library, and how many books are due.
-- Signing or withdrawing changes that one line, and nothing else on the roster but the requests and the no that it settles.
-- A volunteer's own move, or any by a librarian, goes through exactly when the session is going ahead and still to end, the name is on the line that the page showed, and the new role is another that they're cleared for, with a blank line. If it closes the library, it also has to come with a warning that says so, and has the true count of books.
-- A move that's refused changes nothing. One that's accepted leaves the name in just the new role, changes nothing else on the roster but the requests that it settles, and replies that it opened the library exactly when it did.
-- A librarian's request, or a cleared volunteer's for their own line, is accepted exactly when its session is going ahead and still to end, and has that name on that line or, for help, nobody in that role. They can cancel it exactly while it stands. Neither changes anything else on the roster, and repeating a request that stands changes nothing and queues no email.
-- Someone gets a line as cover, whether they take it or are written in, exactly when its request stands, they're cleared for it and they aren't on the session. The stamp and every other line stay as they were.
-- A no is accepted exactly from someone who is being asked, or from a librarian for someone who could have a line on that session. It changes nothing else.
-- When a role is taken away or someone leaves, the lines that go are exactly those on the list that the librarian confirmed, and what it says of each is true. Removing the sample village shows no such list.
-- Clearing someone gives them that one role, and nobody else any. Welcoming someone back gives no role, and adding someone replaces nobody.
-- An up-to-date edit of your own details, or a librarian's of anyone's, is saved as it was typed, unless it changes a name that only a librarian may.
-- Calling a session off, putting it back or counting its books changes nothing else about any session, except that calling it off ends its requests. One is only removed if the count of books that the librarian was shown is still true.
+### Proved of what people do
+- **Signing,** or being written in, is accepted exactly when the session is coming and going ahead, the person is cleared for the role and isn't on the session, and the role has a blank line.
+- **Withdrawing** from a coming session is accepted exactly when the page sends back a true warning: whether it closes the library, and how many books are due. It has to be a cleared volunteer's own name, or be done by a librarian.
+- **Moving** is accepted exactly when the session is coming and going ahead, the name is still in the role that the page showed, and the person is cleared for the new role, which has a blank line. It has to be their own name, or be done by a librarian. A move that closes the library also needs a true warning.
+- A move that's refused changes nothing. One that's accepted leaves the name in just the new role, and says that it opened the library exactly when it did.
+- Signing, withdrawing and moving change that one name, and end any request or no that this settles. Nothing else on the roster changes.
+- **Asking** is accepted exactly when the session is coming and going ahead, and has that name on that line or, for help, nobody in that role. It has to be a cleared volunteer's own line, or be done by a librarian. They can cancel a request exactly while it stands. Neither changes anything else on the roster, and asking twice sends no second email.
+- **Cover** gets a line exactly when its request stands, and they're cleared for it and aren't on the session. The stamp and every other line stay as they were.
+- **A no** is accepted exactly from someone who is being asked, or from a librarian for someone who could have a line on that session. It changes nothing else.
+- **Taking a role away,** or marking someone as having left, removes exactly the lines on the list that the librarian confirmed, and what that list says of each is true. Removing the sample shows no such list.
+- **Clearing someone** gives them that one role, and nobody else any. Welcoming someone back gives no role, and adding someone replaces nobody.
+- **Your details** are saved as you or a librarian typed them, unless they had changed since the form was opened, or it's a name that only a librarian may change.
+- **Calling a session off,** putting it back or counting its books changes nothing else about any session, except that calling it off ends its requests. A session is only removed if the count of books that the librarian was shown is still true.
 
-These are proved about what people can find out:
-- Someone who isn't cleared gets the same refusal from the sheet, their own sessions, signing, withdrawing, moving, asking, cancelling, taking a line over and saying no, whatever is on the roster.
-- Another person's no makes no difference to the row that's drawn for a volunteer. That it shows in none of their replies is only tested.
-- For someone with no role, an email's account of a session depends only on their own line, its stamp and whether it's still on the sheet.
-- Another person's phone number makes no difference to a volunteer's sheet, their own sessions or their account.
-- The compiler checks that only two functions in src/access.stet can read a saved name or phone number, apart from the rule that compares an old name with a new one, and that the notice and the next opening read none.
+### Proved of what people can find out
+- A volunteer with no role gets the same refusal whatever is on the roster, if they open the sheet or My sessions, or try to sign, withdraw, move, ask, cancel, take a line or say no.
+- An email about a change tells someone with no role only their own line, the session's stamp or why it's called off, and whether it's still on the sheet.
+- Another person's no makes no difference to a session's row, as a volunteer gets it. That no other reply gives it away is only tested.
+- Another person's phone number makes no difference to a volunteer's sheet, My sessions or account.
+- The notice and the next opening read nobody's saved name or phone number. A reason for calling a session off is public as it was typed, even if it has a name in it.
+- Only two functions in src/access.stet can read a saved name or phone number, apart from the rule that compares an old name with a new one.
 
-Nobody can have two lines in a session, because its lines are saved by person.
+### Kept in other ways
+- Nobody can have two lines in a session, because its lines are saved by person.
+- Whenever a session is changed or read from disk, it's checked to have no request for a name that has left its line, for a role that has a name, or while it's called off. It's also checked that nobody on it is marked as having said no.
 
-The proofs stop at the server's replies. They trust Stet's store, its time zone data, and its sign-in to say who is calling and to keep others out of the librarian's calls. Everything else is only tested:
+### Only tested
 - all that the page shows, including that it shows a warning before it sends one back
-- which day is today at the branch, the time that the library is "open until", the order of the sheet's and the notice's lists, and the spelling of names
+- that the librarian's valid changes are accepted, when she adds or clears someone, marks them as having left, welcomes them back, changes the timetable or counts books
+- that a count of books is saved as she typed it, and ruling a sheet from the usual week
+- that someone who has left can't sign in, and the rest of accounts
+- that signing says that it opened the library only when it did
+- which day is today at the branch, the time that the library is "open until", the order of every list, and which of the two desk lines a name is on
+- who is emailed, and the rest of what emails say
 - that email addresses stay hidden, and that no other reply gives anything away
-- ruling a sheet from the usual week, and that the librarian's valid changes to the timetable are accepted
-- who is emailed about a request, the order of the list to ring, and which of the two desk lines a name is shown on after cover or a move
-- accounts, the rest of the emails, which counts go with the sample, the desk's figures and its list of requests, the check of the paper on the door, and which sessions "My sessions" lists
+- which sessions My sessions lists, who is on the list to ring, the desk's figures and requests, the check of the paper on the door, and which counts go with the sample
 - races, lost replies and restarts
 
 ## Finding your way
