@@ -57,3 +57,59 @@ I saw each of these. They follow the rules as written, but could hurt someone.
   emailed to them. The last ticket settled that there's no Undo.
 - **At 2.15am on 28 March** the public was told "We're open now, until 1.30am.", for a session that
   ends in the hour that the clocks skip.
+
+## 9 January 2027, a second look (4a8f758)
+
+**Tried on the built server, and in Chromium:** lists that shift under the pointer or the focus, real
+A4 pages in light and dark, a shared computer, a sign-in that ends under an open form, 40 races of two
+librarians demoting each other, a changed ADMIN_EMAIL, an upgrade from ed290a1's data, two servers on
+one folder, and data that's linked, missing or cut short. **Tried in scenes:** two edits of one count,
+withdrawing offline, expired codes and invitations, midnight, printing several weeks, and who is left
+untold. The notice always agreed with the roster. I found four bugs, all in the page. Only the first
+saves anything wrong.
+
+### Bugs
+1. **Clearing a newcomer for two roles can give the second to someone else, unseen.**
+   - Input: Ann and Bob are waiting. Under People, the librarian filters Standing to "Waiting". She
+     presses Ann's "Desk helper", and 0.7 seconds later the spot beside it where Ann's "Keyholder" was.
+   - Right answer: Ann gets both roles, or at least the librarian is told whom she has cleared. Anyone
+     can join, and clearing is all that keeps a stranger from the roster.
+   - What it did: Ann's row went at the first press, and Bob's took its place. Bob became a keyholder,
+     and could read the sheet. His row then went too, and the page said only "No results".
+2. **The desk's "Find a keyholder" turns into another session's button.**
+   - Input: under "Closed, as things stand", the focus is on "Find a keyholder" for Wednesday
+     13 January. Eve's signature opens a Tuesday session. Three seconds later the librarian presses Enter.
+   - Right answer: Wednesday's list to ring, since she hasn't moved the focus.
+   - What it did: it opened Thursday's. So did a click 0.15 seconds after such a change. Only the date
+     under the list's title warns her before she writes someone in for the wrong day.
+3. **A confirmation that's true is refused as out of date.**
+   - Input: the librarian has the sheet open. In another tab, a blank session's count goes from 0 to 7.
+     Ten minutes later she chooses "Remove it from the sheet", is told of 7 books, and confirms.
+   - Right answer: it's removed. NOTES.md has her asked again if the count that she was told has changed.
+   - What it did: "That wasn't saved, because this has changed since you opened it." A second try worked.
+     Dee's withdrawal got the same refusal when Eve had signed and withdrawn while it was open, though
+     NOTES.md says that one "whose warning is still true is never refused".
+4. **The notice for the door runs onto a second page.**
+   - Input: all seven usual sessions of a week are Open. Call off Monday's, Wednesday's and Thursday's
+     for "Boiler repairs", and print on A4 from Chromium. With two called off it fits. Other fonts may
+     move that edge.
+   - Right answer: one page, since SPEC.md has it "ready to print for the door".
+   - What it did: "hours may change", the address and "Correct on…" were alone on page 2, with the border
+     through the first. A week that's all called off does the same, and gives Tuesday's reason twice.
+
+### For the owner to decide
+I saw each of these too.
+- **Calling a session off and putting it back loses a request for cover.** Kit had said that he couldn't
+  come. The session was Open on his key again, and his email didn't say that the request had ended.
+- **A desk helper can unknowingly leave a session to someone who can't come.** Dee wanted cover. Eve's My
+  sessions didn't show that, and told her "The library will still open." Her withdrawal emailed nobody.
+- **Nobody is emailed when everyone who was emailed a request says no.** Neither Kit nor the librarian
+  was, and the next morning the public was told that the library was open.
+- **Nobody is emailed on behalf of a volunteer who has no address.** Eve's signature opened a session on
+  Cal's key, and no mail went, even to the librarian, who would have to ring him.
+- **Printing two weeks in a row asks about just the second,** and the question names no week. If the first
+  is a later week than this one, the desk then never mentions its paper.
+- **An old page said "The library will still open." of a session that had closed,** and the withdrawal
+  was accepted, since it closed nothing.
+- **A data file that's cut short after a kill can start without its last changes,** with only a line in
+  the log. One that lacks anything saved before the last clean stop is refused. That's Stet's store.
