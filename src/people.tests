@@ -1,6 +1,6 @@
 import calls { Edit, Seen }
-import test_tabs { css, open_tab }
-import server/scenarios { TestClient, anonymous, becomes_true, checkpoint }
+import test_tabs { BrowserTab, css, open_tab, role }
+import server/scenarios { TestClient, anonymous, becomes_true, checkpoint, wait }
 import ./account { join_by_form, joined, mailed_code, signed_in }
 import ./clearances
 import ./main { play }
@@ -144,5 +144,63 @@ test "an invitation's link lasts until the librarian sends it again" with scenar
 
     anonymous().send(Server.reset.set_password(code, "a-password"))
     expect signed_in("ann").send(Server.account.me())?.details.name == "Ann"
+  })
+}
+
+// ## The list holds still
+
+fn names_in(tab: BrowserTab) -> List<Text> { tab.texts(css("tbody b")) }
+
+// Ticks this standing in the filter, or unticks it.
+fn filter_by(tab: BrowserTab, standing: Str) {
+  tab.click(css(`[aria-label^="Filter by Standing"]`))
+  tab.click(role(:checkbox, standing))
+  tab.press("escape")
+}
+
+fn roles_of(librarian: TestClient, name: Str) -> List<Duty> {
+  librarian.send(Server.people.list()).first_where(it => it.details.name == name)?.cleared_for
+    else panic("nobody has that name")
+}
+
+// Presses someone's "Desk helper", and a second later the spot where their "Keyholder" was.
+fn press_both_roles(tab: BrowserTab, name: Str) {
+  spot = tab.bounding_box("Keyholder: {name}")
+  tab.click("Desk helper: {name}")
+  wait(1s)
+  tab.point_at(css("body"), spot.x + spot.width / 2.0, spot.y + spot.height / 2.0)
+  tab.pointer_down()
+  tab.pointer_up()
+}
+
+test "two presses on a waiting person's row both go to her, and each is confirmed by name"
+    with scenarios, test_tabs {
+  play(() => {
+    (librarian, _, bob) = (put_up_march(), joined("Ann"), joined("Bob"))
+    tab = librarian.open_tab("/people")
+    filter_by(tab, "Waiting")
+    press_both_roles(tab, "Ann")
+    expect roles_of(librarian, "Bob").is_empty()
+    expect roles_of(librarian, "Ann") == [:keyholder, :desk]
+    expect bob.send(Server.roster.sheet(none)) fails e and e.kind is :forbidden
+    expect tab.is_visible("Ann is cleared as desk helper.")
+    expect tab.is_visible("Ann is cleared as keyholder.")
+    expect tab.texts(css("tbody .badge")) == ["Volunteer", "Waiting"]
+
+    tab.click("Desk")
+    tab.click("People")
+    filter_by(tab, "Waiting")
+    expect names_in(tab) == ["Bob"]
+  })
+}
+
+test "so do two presses in a list that's sorted by standing" with scenarios, test_tabs {
+  play(() => {
+    (librarian, _, _) = (put_up_march(), joined("Ann"), joined("Bob"))
+    tab = librarian.open_tab("/people")
+    tab.click(css("th button", text: "Standing"))
+    press_both_roles(tab, "Bob")
+    expect roles_of(librarian, "Ann").is_empty()
+    expect roles_of(librarian, "Bob") == [:keyholder, :desk]
   })
 }
