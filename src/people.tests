@@ -1,5 +1,5 @@
 import calls { Edit, Seen }
-import test_tabs { BrowserTab, css, open_tab, role }
+import test_tabs { BoundingBox, BrowserTab, css, in_row, open_tab, role }
 import server/scenarios { TestClient, anonymous, becomes_true, checkpoint, wait }
 import ./account { join_by_form, joined, mailed_code, signed_in }
 import ./clearances
@@ -202,5 +202,78 @@ test "so do two presses in a list that's sorted by standing" with scenarios, tes
     press_both_roles(tab, "Bob")
     expect roles_of(librarian, "Ann").is_empty()
     expect roles_of(librarian, "Bob") == [:keyholder, :desk]
+  })
+}
+
+type Arrangement = search(Searched) | filter(Searched) | sort_by_standing | sort_by_name
+type Searched = waiting | volunteer
+type Somebody = ann | bob | cy
+
+// `is_elsewhere` has it done from another of the librarians' pages.
+type RoleChange { person: Somebody, duty: Duty, is_elsewhere: Bool }
+
+fn arrange(tab: BrowserTab, arrangement: Arrangement) {
+  match arrangement {
+    :search(word) => tab.type("Search", word.name)
+    :filter(word) => filter_by(tab, if word is :waiting { "Waiting" } else { "Volunteer" })
+    :sort_by_standing => tab.click(css("th button", text: "Standing"))
+    :sort_by_name => tab.click(css("th button", text: "Name"))
+  }
+
+  wait(1s)
+}
+
+// The name and the place of each role's button.
+fn places_in(tab: BrowserTab) -> List<(Text, BoundingBox)> {
+  top = tab.bounding_box(css("h1")).y  // A press may scroll to its button.
+  names_in(tab).flat_map(name => Duty.all.map(duty => {
+    box = tab.bounding_box("{duty.title}: {name}")
+    ("{duty.title}: {name}", BoundingBox { ..box, y: box.y - top })
+  }))
+}
+
+// Gives the role, or takes it away if they have it.
+fn change_role(librarian: TestClient, tab: BrowserTab, id: Text, change: RoleChange) {
+  (name, duty) = (change.person.name, change.duty)
+  had_it = roles_of(librarian, name).has(duty)
+  if change.is_elsewhere or not names_in(tab).has(name) {
+    if had_it {
+      librarian.send(Server.clearances.revoke(id, duty, Seen.of([])))
+    } else {
+      librarian.send(Server.clearances.clear(id, duty))
+    }
+  } else {
+    tab.click("{duty.title}: {name}")
+    if had_it { tab.click("Take the role away") }
+    expect tab.is_visible("{name} is cleared as {duty.noun}.") == not had_it
+  }
+
+  wait(6s)
+}
+
+test "however the list is arranged, a change of roles shows in its row and moves no button" (
+  arrangement: Arrangement,
+  changes: [RoleChange; 4],
+  is_phone: Bool,
+) with scenarios, test_tabs {
+  set_time_limit(5m)
+  play(() => {
+    librarian = signed_in("librarian")
+    ids = [invited("ann").1, invited("bob").1, invited("cy", [:desk]).1]
+    tab = librarian.open_tab("/people")
+    arrange(tab, arrangement)
+    if is_phone { tab.resize(390, 800) }
+    places = places_in(tab)
+    for change in changes {
+      change_role(librarian, tab, ids[Int(change.person)], change)
+      expect places_in(tab) == places
+      name = change.person.name
+      if not names_in(tab).has(name) { continue }
+      roles = roles_of(librarian, name)
+      expect Duty.all.filter(it => tab.attribute("{it.title}: {name}", "aria-pressed") == "true")
+        == roles
+      expect tab.texts(in_row(name, css(".badge")))
+        == [if roles.is_empty() { "Waiting" } else { "Volunteer" }]
+    }
   })
 }
