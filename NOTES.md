@@ -16,6 +16,8 @@
 
 **Who does what**
 - Only the librarian clears people for roles, sets the timetable and counts the reserved books.
+- Clearing someone never puts another person under her next press, and she's always told whom she
+  cleared.
 - A volunteer writes in, moves and removes only their own name, apart from taking a line as cover.
   The librarian may write in, move or remove any name, and every other rule binds her as it does them.
 - Once someone has a role, or a line on any session, past or coming, only a librarian can change
@@ -100,6 +102,9 @@
 - The desk checks this week's paper on the door, and any later week's that has gone up early. It
   compares only open hours, so a changed reason doesn't put the paper out of date.
 - Each role is cleared separately, so a keyholder isn't a desk helper unless cleared as one too.
+- A row in People shows the person's roles and standing as they are now. A new standing, whatever
+  caused it, doesn't move, add or remove a row until the librarian changes the search, filter or
+  order, or opens People afresh. Turning the page isn't such a change.
 - Taking away a role takes its coming lines with it, after the librarian has seen which sessions that
   closes. Someone who has left loses every role and their sign-in, and comes back with no roles.
   They can't be made a librarian until they're back.

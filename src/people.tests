@@ -207,10 +207,6 @@ test "so do two presses in a list that's sorted by standing" with scenarios, tes
 
 type Arrangement = search(Searched) | filter(Searched) | sort_by_standing | sort_by_name
 type Searched = waiting | volunteer
-type Somebody = ann | bob | cy
-
-// `is_elsewhere` has it done from another of the librarians' pages.
-type RoleChange { person: Somebody, duty: Duty, is_elsewhere: Bool }
 
 fn arrange(tab: BrowserTab, arrangement: Arrangement) {
   match arrangement {
@@ -232,42 +228,51 @@ fn places_in(tab: BrowserTab) -> List<(Text, BoundingBox)> {
   }))
 }
 
-// Gives the role, or takes it away if they have it.
-fn change_role(librarian: TestClient, tab: BrowserTab, id: Text, change: RoleChange) {
-  (name, duty) = (change.person.name, change.duty)
-  had_it = roles_of(librarian, name).has(duty)
-  if change.is_elsewhere or not names_in(tab).has(name) {
-    if had_it {
-      librarian.send(Server.clearances.revoke(id, duty, Seen.of([])))
-    } else {
-      librarian.send(Server.clearances.clear(id, duty))
-    }
-  } else {
+// Gives the role, or takes it away if they have it. `is_elsewhere` does that from another page.
+fn change_role(librarian: TestClient, tab: BrowserTab, name: Str, duty: Duty, is_elsewhere: Bool) {
+  (id, had_it) = (id_of(signed_in(name)), roles_of(librarian, name).has(duty))
+  if not is_elsewhere and names_in(tab).has(name) {
     tab.click("{duty.title}: {name}")
     if had_it { tab.click("Take the role away") }
     expect tab.is_visible("{name} is cleared as {duty.noun}.") == not had_it
+  } else if had_it {
+    librarian.send(Server.clearances.revoke(id, duty, Seen.of([])))
+  } else {
+    librarian.send(Server.clearances.clear(id, duty))
   }
 
   wait(6s)
 }
 
-test "however the list is arranged, a change of roles shows in its row and moves no button" (
-  arrangement: Arrangement,
-  changes: [RoleChange; 4],
-  is_phone: Bool,
-) with scenarios, test_tabs {
+test "however the list is arranged, a change of roles shows in its row and moves no button"
+    with scenarios, test_tabs {
   set_time_limit(5m)
+  arrangement = each(
+    Arrangement.filter(:waiting),
+    Arrangement.filter(:volunteer),
+    Arrangement.search(:waiting),
+    Arrangement.search(:volunteer),
+    Arrangement.sort_by_standing,
+    Arrangement.sort_by_name,
+  )
+  (width, is_elsewhere) = each((1280, false), (390, false), (1280, true))
   play(() => {
     librarian = signed_in("librarian")
-    ids = [invited("ann").1, invited("bob").1, invited("cy", [:desk]).1]
+    _ = (invited("ann"), invited("bob", [:desk]), invited("cy"), invited("di", [:desk]))
     tab = librarian.open_tab("/people")
     arrange(tab, arrangement)
-    if is_phone { tab.resize(390, 800) }
+    tab.resize(width, 800)
     places = places_in(tab)
-    for change in changes {
-      change_role(librarian, tab, ids[Int(change.person)], change)
+    for (name, duty) in [
+      ("ann", Duty.trainee),
+      ("di", :desk),
+      ("bob", :desk),
+      ("cy", :keyholder),
+      ("di", :trainee),
+      ("ann", :trainee),
+    ] {
+      change_role(librarian, tab, name, duty, is_elsewhere)
       expect places_in(tab) == places
-      name = change.person.name
       if not names_in(tab).has(name) { continue }
       roles = roles_of(librarian, name)
       expect Duty.all.filter(it => tab.attribute("{it.title}: {name}", "aria-pressed") == "true")
@@ -275,5 +280,42 @@ test "however the list is arranged, a change of roles shows in its row and moves
       expect tab.texts(in_row(name, css(".badge")))
         == [if roles.is_empty() { "Waiting" } else { "Volunteer" }]
     }
+  })
+}
+
+test "rows take their true places at the next change of search, filter or order"
+    with scenarios, test_tabs {
+  (arrangement, listed) = each(
+    (Arrangement.search(:waiting), "Bob"),
+    (Arrangement.filter(:volunteer), "Ann Bob"),
+    (Arrangement.sort_by_standing, "Bob"),
+    (Arrangement.sort_by_name, "Bob"),
+  )
+  play(() => {
+    tab = signed_in("librarian").open_tab("/people")
+    _ = joined("Bob")
+    wait(3s)
+    filter_by(tab, "Waiting")
+    _ = joined("Ann")  // A newcomer is listed at once, and keeps her place too.
+    wait(3s)
+    tab.click("Trainee: Ann")
+    expect names_in(tab) == ["Ann", "Bob"]
+    arrange(tab, arrangement)
+    expect names_in(tab).join(" ") == listed
+  })
+}
+
+test "turning the page moves no row, so nobody who is waiting is skipped"
+    with scenarios, test_tabs {
+  play(() => {
+    for number in 10..37 { _ = invited("v{number}") }
+    tab = signed_in("librarian").open_tab("/people")
+    filter_by(tab, "Waiting")
+    tab.click("Trainee: v10")
+    tab.click("Next page")
+    expect names_in(tab) == ["v35", "v36"]
+
+    tab.click(css(`[aria-label^="Filter by Standing"]`))
+    expect tab.texts(css("[popover] label")) == ["Librarian 1", "Volunteer 1", "Waiting 26"]
   })
 }

@@ -1,7 +1,7 @@
 // The librarian's list of volunteers, and what each is cleared for.
 import fields
 import icons { Icon }
-import extra/data_table
+import extra/data_table { Query }
 import widgets/dialog
 import widgets/toasts
 import ../../src/account { Name, Phone }
@@ -31,17 +31,18 @@ table describe(standing: Standing) -> Str {
   :left      => "Has left"
 }
 
-view PeopleScreen() at "/people" in Shell {
-  live everyone = await Server.people.list()
-  live rows = @everyone.map(person => Row {
+fn row_for(person: Person, standing: Standing) -> Row {
+  Row {
     id: person.id,
     name: person.details.name,
     email: person.email else "",
     phone: person.details.phone,
-    standing: describe(person.standing),
-  })
+    standing: describe(standing),
+  }
+}
 
-  live table = data_table.table(@rows, row => row.id, columns, default_sort: "name")
+view PeopleScreen() at "/people" in Shell {
+  live everyone = await Server.people.list()
   var is_adding = false
 
   <title>"People"</title>
@@ -54,13 +55,63 @@ view PeopleScreen() at "/people" in Shell {
       <Icon name={icons.user_plus}/>"Add a volunteer"
     </button>
   </header>
-  <data_table.DataTable table={@table} label="People">
-    view cell(row, field) {
-      person = @everyone.first_where(it => it.id == row.id) else return
-      <Cell person={person} field={field}/>
-    }
-  </data_table.DataTable>
+  <PeopleTable everyone={@everyone}/>
   if @is_adding { <AddDialog on.close={@is_adding = false}/> }
+}
+
+// A role changes someone's standing, and if that moved their row, the next press would land on
+// someone else. So each row is placed by the standing that it had when the list was last arranged.
+view PeopleTable(everyone: List<Person>) {
+  var query = Query {}
+  var placed_as = Map<Text, Standing>()
+  live rows = everyone.map(it => row_for(it, @placed_as.get(it.id) else it.standing))
+  live choices = data_table.column_choices()
+  live table = data_table.table(
+    @rows,
+    row => row.id,
+    columns,
+    @query,
+    default_sort: "name",
+    choices: @choices,
+    on.query: show(value),
+  )
+
+  // The filter offers and counts the standings as they are now, which is what choosing one gives.
+  live current_rows = everyone.map(it => row_for(it, it.standing))
+  live toolbar = data_table.table(
+    @current_rows,
+    row => row.id,
+    columns,
+    @query,
+    default_sort: "name",
+    choices: @choices,
+    on.query: show(value),
+  )
+
+  task keep_places {
+    restart on everyone
+
+    for person in everyone { _ = @placed_as.get_or_insert(person.id, person.standing) }
+  }
+
+  fn show(next: Query) {
+    if (next.search, next.filter, next.sort) != (@query.search, @query.filter, @query.sort) {
+      @placed_as = Map.of(everyone, it => (it.id, it.standing))
+    }
+
+    @query = next
+  }
+
+  <div class="stack" style.gap="0.75rem">
+    <data_table.Toolbar table={@toolbar}/>
+    <data_table.Table table={@table} label="People">
+      view cell(row, field) {
+        person = everyone.first_where(it => it.id == row.id) else return
+        <Cell person={person} field={field}/>
+      }
+    </data_table.Table>
+    <data_table.Footer table={@table}/>
+  </div>
 }
 
 view Cell(person: Person, field: Str) {

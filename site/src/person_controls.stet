@@ -12,6 +12,11 @@ import ./revoke_dialog { RevokeDialog }
 pub view Clearances(person: Person) {
   var revoking: Duty? = none
 
+  fn clear(duty: Duty) {
+    await Server.clearances.clear(person.id, duty)
+    toasts.show("{person.details.name} is cleared as {duty.noun}.", kind: :success)
+  }
+
   <div class="clearances">
     for duty in Duty.all key duty {
       is_cleared = person.cleared_for.has(duty)
@@ -19,9 +24,7 @@ pub view Clearances(person: Person) {
         class="small"
         aria-label="{duty.title}: {person.details.name}"
         aria-pressed={is_cleared}
-        on.click={
-          if is_cleared { @revoking = duty } else { await Server.clearances.clear(person.id, duty) }
-        }
+        on.click={if is_cleared { @revoking = duty } else { await clear(duty) }}
       >
         <Icon name={if is_cleared { icons.check } else { icons.plus }}/>
         {duty.title}
