@@ -22,10 +22,10 @@ const to_desk = "Move here: desk helper, {when}"
 const line_is_taken = "Someone else has that line, so the name is still where it was."
 
 // Kit and Ada are keyholders, Eve is a desk helper, and Dee is both. Tom is a trainee.
-data Cast { librarian: TestClient, people: Map<Text, TestClient> }
+pub data Cast { librarian: TestClient, people: Map<Text, TestClient> }
 
 // These people have signed for Tuesday morning, in this order, and all the mail has gone.
-fn set_up(signers: [(Str, Duty)]) -> Cast {
+pub fn set_up(signers: [(Str, Duty)]) -> Cast {
   var cast = Cast { librarian: put_up_march(), people: Map() }
   for name in ["Kit", "Ada"] { cast.people[name] = invited(name, [:keyholder]).0 }
   cast.people["Eve"] = invited("Eve", [:desk]).0
@@ -43,14 +43,14 @@ fn Cast.clear(self, name: Str, duty: Duty) {
   @librarian.send(Server.clearances.clear(id_of(@people[name]), duty))
 }
 
-fn Cast.asks_for_cover(self, name: Str, duty: Duty) {
+pub fn Cast.asks_for_cover(self, name: Str, duty: Duty) {
   @people[name].send(Server.asking.ask(tuesday, Request { duty, cover_for: id_of(@people[name]) }))
 }
 
 fn Cast.sheet_of(self, name: Str) -> BrowserTab { @people[name].open_tab("/roster") }
 
 // What someone's page has just shown of their own line.
-fn Cast.line_of(self, name: Str) -> Warning { own_warning(@people[name], tuesday) }
+pub fn Cast.line_of(self, name: Str) -> Warning { own_warning(@people[name], tuesday) }
 
 // Returns whether they're told that they have opened the library.
 fn Cast.moves(self, name: Str, to: Duty) -> Bool {
@@ -58,7 +58,7 @@ fn Cast.moves(self, name: Str, to: Duty) -> Bool {
 }
 
 // Gives "Open: Dee keyholder, Eve desk", having checked that the notice agrees.
-fn Cast.tuesday(self) -> Text {
+pub fn Cast.tuesday(self) -> Text {
   row = row_for(@librarian, tuesday)
   expect anonymous().send(Server.notice.week(none)).open.has(tuesday) == row.is_open
   lines = row.signatures.sorted_by(it => Int(it.duty)).map(it => "{it.name} {it.duty.name}")

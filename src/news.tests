@@ -1,12 +1,18 @@
 import calls { Seen }
 import server/scenarios { Checkpoint, TestClient, checkpoint, set_peer, wait }
+import ../share/duty { Duty }
+import ../share/request { Request }
+import ./asking
 import ./clearances
+import ./covering
 import ./main { play }
+import ./moving { Cast, set_up }
 import ./people { id_of, invited }
 import ./planning { oclock, reserve }
+import ./request_mail { mailed }
 import ./ringing
 import ./roster { put_up_march }
-import ./signing { at, signed_up, tuesday }
+import ./signing { at, row_for, signed_up, tuesday }
 import ./withdrawing { own_warning, withdraw_from }
 
 // Returns the first two lines of each mail that someone has been sent.
@@ -186,5 +192,92 @@ test "the count of books is only mailed to someone who may still see the roster"
     expect letters_to("kit", since)
       == ["As things stand, the library won't open. Your name isn't on it."]
     expect since.outgoing_calls("MAIL kit")[0].body.contains("7 reserved books") == keeps_a_role
+  })
+}
+
+// ## Requests for cover
+
+const will_open = "The library will open."
+const wont_open = "As things stand, the library won't open."
+const as_keyholder = "You're down as keyholder."
+const at_the_desk = "You're down as desk helper."
+const not_on_it = "Your name isn't on it."
+const four_books = "4 reserved books are due for collection then."
+const still_stands = "Your request for cover still stands."
+const no_request = "You have no request for cover. If you can't come, ask for cover or withdraw."
+
+// Returns the lines above the link, for each email about a change that someone has been sent.
+fn whole_letters_to(name: Str, since: Checkpoint) -> List<List<Text>> {
+  wait(10s)
+  since.outgoing_calls("MAIL {name.lower_ascii()}@")
+    .filter(sent => sent.header("subject").starts_with("A change to"))
+    .map(sent => sent.body.cut_text("\n\n").0.lines().map(line => Text(line)))
+}
+
+// Tuesday has 4 reserved books, and the first of these people has asked for cover.
+fn set_up_request(signers: [(Str, Duty)]) -> Cast {
+  cast = set_up(signers)
+  reserve(cast.librarian, tuesday, 4)
+  cast.asks_for_cover(signers[0].0, signers[0].1)
+  wait(10s)
+  cast
+}
+
+test "someone whose session is put back on is told that they have no request for cover"
+    with scenarios {
+  play(() => {
+    (cast, called_off) = (set_up_request([("Kit", :keyholder), ("Eve", :desk)]), checkpoint())
+    cast.librarian.send(Server.planning.call_off(tuesday, "Snow"))
+    snow = "It has been called off: Snow"
+    expect whole_letters_to("Kit", called_off) == [[snow, as_keyholder, four_books]]
+    expect whole_letters_to("Eve", called_off) == [[snow, at_the_desk, four_books]]
+
+    since = checkpoint()
+    cast.librarian.send(Server.planning.put_back(tuesday))
+    expect cast.tuesday() == "Open: Kit keyholder, Eve desk"
+    expect row_for(cast.librarian, tuesday).requests.is_empty()
+    expect whole_letters_to("Kit", since) == [[will_open, as_keyholder, four_books, no_request]]
+    expect whole_letters_to("Eve", since) == [[will_open, at_the_desk, four_books, no_request]]
+  })
+}
+
+test "so is someone whom the librarian moves, in one email" with scenarios {
+  play(() => {
+    (cast, since) = (set_up_request([("Dee", :desk), ("Eve", :desk)]), checkpoint())
+    _ = cast.librarian.send(Server.moving.move(cast.line_of("Dee"), :keyholder))
+    expect whole_letters_to("Dee", since) == [[will_open, as_keyholder, four_books, no_request]]
+  })
+}
+
+type Sequel = librarian_cancels | kit_cancels | eve_withdraws | ada_takes_it
+
+test "an email says whether its reader's request stands, and only their own cancelling sends none"
+    with scenarios {
+  sequel = each(Sequel.all)
+  play(() => {
+    (cast, since) = (set_up_request([("Kit", :keyholder), ("Eve", :desk)]), checkpoint())
+    kit_id = id_of(cast.people["Kit"])
+    request = Request { duty: :keyholder, cover_for: kit_id }
+    match sequel {
+      :librarian_cancels => {
+        cast.librarian.send(Server.asking.cancel(tuesday, request))
+        expect mailed(since) == ["kit"]
+        expect whole_letters_to("Kit", since) == [[will_open, as_keyholder, four_books, no_request]]
+      }
+      :kit_cancels => {
+        cast.people["Kit"].send(Server.asking.cancel(tuesday, request))
+        expect mailed(since).is_empty()
+      }
+      :eve_withdraws => {
+        withdraw_from(cast.people["Eve"], tuesday)
+        expect whole_letters_to("Kit", since)
+          == [[wont_open, as_keyholder, four_books, still_stands]]
+        expect whole_letters_to("librarian", since) == [[wont_open, not_on_it, four_books]]
+      }
+      :ada_takes_it => {
+        cast.people["Ada"].send(Server.covering.take_over(tuesday, :keyholder, kit_id))
+        expect whole_letters_to("Kit", since) == [[will_open, not_on_it, four_books]]
+      }
+    }
   })
 }
