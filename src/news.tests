@@ -13,7 +13,7 @@ import ./request_mail { mailed }
 import ./ringing
 import ./roster { put_up_march }
 import ./signing { at, row_for, signed_up, tuesday }
-import ./withdrawing { own_warning, withdraw_from }
+import ./withdrawing { own_warning, Warning, withdraw_from }
 
 // Returns the first two lines of each mail that someone has been sent.
 fn letters_to(name: Str, since: Checkpoint) -> List<Text> {
@@ -278,6 +278,91 @@ test "an email says whether its reader's request stands, and only their own canc
         cast.people["Ada"].send(Server.covering.take_over(tuesday, :keyholder, kit_id))
         expect whole_letters_to("Kit", since) == [[will_open, not_on_it, four_books]]
       }
+    }
+  })
+}
+
+// What can happen to Dee's line on Tuesday morning, and to the session around it.
+type Event =
+  | ask(Actor)
+  | cancel(Actor)
+  | move(Actor)
+  | take_off(Actor)
+  | write_in(Actor)
+  | call_off
+  | put_back
+  | ada_covers
+  | eve_comes_or_goes
+
+type Actor = dee | librarian
+
+// Returns false if it's refused, or doesn't apply to the session as it is.
+fn try_event(cast: Cast, event: Event) -> Bool {
+  (librarian, dee, eve) = (cast.librarian, cast.people["Dee"], cast.people["Eve"])
+  (id, line) = (id_of(dee), line_on_tuesday(dee))
+  request = Request { duty: line?.duty else :desk, cover_for: id }
+  actors = [dee, librarian]
+  reply = match event {
+    :ask(by) => actors[Int(by)].post_call(Server.asking.ask(tuesday, request))
+    :cancel(by) => actors[Int(by)].post_call(Server.asking.cancel(tuesday, request))
+    :move(by) => {
+      to: Duty = if request.duty is :desk { :keyholder } else { :desk }
+      actors[Int(by)].post_call(Server.moving.move(line else return false, to))
+    }
+    :take_off(by) =>
+      actors[Int(by)].post_call(Server.withdrawing.withdraw(Seen.of(line else return false)))
+    :write_in(:dee) => dee.post_call(Server.signing.sign(tuesday, :keyholder))
+    :write_in(:librarian) => librarian.post_call(Server.ringing.write_in(tuesday, :desk, id))
+    :call_off => librarian.post_call(Server.planning.call_off(tuesday, "Snow"))
+    :put_back => librarian.post_call(Server.planning.put_back(tuesday))
+    :ada_covers => cast.people["Ada"].post_call(Server.covering.take_over(tuesday, :keyholder, id))
+    :eve_comes_or_goes => match line_on_tuesday(eve) {
+      some(eves) => eve.post_call(Server.withdrawing.withdraw(Seen.of(eves)))
+      none => eve.post_call(Server.signing.sign(tuesday, :desk))
+    }
+  }
+
+  reply.status() == 200
+}
+
+fn line_on_tuesday(volunteer: TestClient) -> Warning? {
+  row_for(volunteer, tuesday).signatures.first_where(it => it.is_mine)?.warning
+}
+
+// The email that would be true for Dee now, going by her own sheet.
+fn true_letter(cast: Cast) -> List<Text> {
+  row = row_for(cast.people["Dee"], tuesday)
+  stamp = if row.called_off is not none {
+    "It has been called off: Snow"
+  } else if row.is_open {
+    will_open
+  } else {
+    wont_open
+  }
+
+  hers = row.signatures.first_where(it => it.is_mine) else return [stamp, not_on_it, four_books]
+  line = if hers.duty is :keyholder { as_keyholder } else { at_the_desk }
+  if row.called_off is not none { return [stamp, line, four_books] }
+  is_asking = row.requests.any(it => it.cover_for == hers.person_id)
+  [stamp, line, four_books, if is_asking { still_stands } else { no_request }]
+}
+
+test "whatever others do, nobody who is still expected goes on believing that cover is being sought" (
+  events: [Event; 10],
+) with scenarios {
+  set_time_limit(2m)
+  play(() => {
+    cast = set_up_request([("Dee", :keyholder), ("Eve", :desk)])
+    var believes = true  // She only knows what she has done or asked for, and what she's emailed.
+    for event in events {
+      since = checkpoint()
+      if not try_event(cast, event) { continue }
+      if event is :ask(_) { believes = true }
+      if event is :cancel(:dee) | :move(:dee) | :take_off(:dee) { believes = false }
+      (letters, truth) = (whole_letters_to("Dee", since), true_letter(cast))
+      if letters.any(it => it.has(no_request) or it.has(not_on_it)) { believes = false }
+      expect not (believes and truth.has(no_request))
+      expect letters.is_empty() or letters == [truth]
     }
   })
 }
