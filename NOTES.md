@@ -80,6 +80,8 @@
 - A request for cover ends when that name leaves the line, and one for help when the role has a
   name. Both end when the session is called off, removed or over. An ended request never comes back
   by itself.
+- Whoever stays on a session that's going ahead is told when someone else has ended their request
+  for cover, if they have an email address.
 - A no covers every request on its session, now or later, and doesn't stop a yes. Only getting a
   line on the session, or its removal, wipes it. There's no Undo.
 
@@ -120,6 +122,9 @@
 - An email about a change describes its session as it is when it's sent, even if it has been
   removed. Changes that come before it's sent share that one email, and none is sent once the
   session's hours are over.
+- An email about a change to a session that's going ahead tells anyone who is on it whether they have
+  a request for cover. Someone whose request is cancelled for them gets that email too. A librarian
+  who puts her own session back on is told by the page that she has none.
 - A request asks everyone who is cleared for its role and isn't on the session, however far ahead it
   is. Repeating one that stands changes nothing.
 - When a request is made, each of them who has an address gets one email of its own, unless they

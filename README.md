@@ -3,7 +3,7 @@
 A sign-up sheet for a village library that opens only when enough volunteers come. Volunteers sign a ruled monthly form. A session is stamped Open once it has a keyholder and a desk helper, and the public notice for the door is made from those stamps. The branch is invented, and its name and time zone are in share/branch.stet.
 
 - **The public** sees each week's hours, ready to print, and when the library next opens.
-- **Volunteers** sign and withdraw. Lines that would open the library are highlighted, and whoever withdraws is first told if that closes it and how many reserved books are due. "Move here" swaps their line for one in another role. They're emailed when someone else opens, closes or changes their session. Someone who can't come can ask for cover instead, and stays on the line until it's taken. Those who could take it are emailed, and say yes or no under "Can you help?" in My sessions, or take the line on the sheet.
+- **Volunteers** sign and withdraw. Lines that would open the library are highlighted, and whoever withdraws is first told if that closes it and how many reserved books are due. "Move here" swaps their line for one in another role. They're emailed when someone else opens, closes or changes their session, or ends their request for cover. Someone who can't come can ask for cover instead, and stays on the line until it's taken. Those who could take it are emailed, and say yes or no under "Can you help?" in My sessions, or take the line on the sheet.
 - **The librarian** clears people for roles, puts up each month's sheet and counts the reserved books. From a session's menu she moves anyone to another role, and asks for cover for anyone, or for a missing keyholder or desk helper. Her desk shows what's short, how each request is getting on, whom to ring, and whether the paper on the door is still true.
 
 ## Starting it

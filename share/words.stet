@@ -33,6 +33,9 @@ pub table books_due(count: Int) -> Text {
   else => "{count} reserved books are due"
 }
 
+pub const no_request =
+  "You have no request for cover. If you can't come, ask for cover or withdraw."
+
 pub fn listed(names: [Text]) -> Text {
   if names.size < 2 { return names.join("") }
   "{names[..names.size - 1].join(", ")} and {names[names.size - 1]}"

@@ -58,6 +58,7 @@ fn concerns(id: Str, is_librarian: Bool, earlier: Session, later: Session) -> Bo
   has_closed = earlier.is_open() and not later.is_open()
   earlier.lines.get(id) != later.lines.get(id)
     or (later.lines.has(id) and has_new_stamp)
+    or (earlier.wants_cover(id) and not later.wants_cover(id))
     or (is_librarian and has_closed)
 }
 
@@ -108,5 +109,8 @@ pub fn describe(db: State, reader: Member, slot: Slot) -> Text {
   }
 
   if not access.may_see_roster(db, reader.id, reader.role) { return "{stamp}\n{line}" }
-  "{stamp}\n{line}\n{words.books_due(session.reserved_books)} for collection then."
+  news = "{stamp}\n{line}\n{words.books_due(session.reserved_books)} for collection then."
+  if not session.lines.has(reader.id) or session.called_off is not none { return news }
+  if session.wants_cover(reader.id) { return "{news}\nYour request for cover still stands." }
+  "{news}\n{words.no_request}"
 }

@@ -1,4 +1,5 @@
 import calls { Seen }
+import test_tabs
 import server/scenarios { Checkpoint, TestClient, checkpoint, set_peer, wait }
 import ../share/duty { Duty }
 import ../share/request { Request }
@@ -241,7 +242,22 @@ test "someone whose session is put back on is told that they have no request for
   })
 }
 
-test "so is someone whom the librarian moves, in one email" with scenarios {
+test "a librarian who puts her own session back on is told that by the page"
+    with scenarios, test_tabs {
+  is_hers = each(true, false)
+  play(() => {
+    cast = set_up_request([("Kit", :keyholder), ("Eve", :desk)])
+    cast.librarian.send(Server.people.set_role(id_of(cast.people["Kit"]), :librarian))
+    cast.librarian.send(Server.planning.call_off(tuesday, "Snow"))
+    tab = (if is_hers { cast.people["Kit"] } else { cast.librarian }).open_tab("/roster")
+    tab.click("Change Tuesday 2 March, 10am – 1pm")
+    tab.click("Put it back on")
+    expect tab.is_visible("Tuesday 2 March, 10am – 1pm is back on. {no_request}") == is_hers
+  })
+}
+
+test "someone whom the librarian moves is told in one email that their request has ended"
+    with scenarios {
   play(() => {
     (cast, since) = (set_up_request([("Dee", :desk), ("Eve", :desk)]), checkpoint())
     _ = cast.librarian.send(Server.moving.move(cast.line_of("Dee"), :keyholder))

@@ -57,6 +57,8 @@ pub fn Session.standing_requests(self, now: Moment) -> List<Request> {
   if @has_ended(now) { [] } else { @requests }
 }
 
+pub fn Session.wants_cover(self, id: Str) -> Bool { @requests.any(it => it.cover_for == id) }
+
 pub fn Session.has_ended(self, now: Moment) -> Bool { now >= @ends }
 
 pub fn Session.taken(self, duty: Duty) -> Int { @lines.count((_, other) => other == duty) }

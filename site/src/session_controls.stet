@@ -4,6 +4,7 @@ import editing { Draft }
 import icons { Icon }
 import widgets/dialog
 import widgets/menus
+import widgets/toasts
 import ../../share/words
 import ../../src/planning { BookCount }
 import ../../src/roster { Row }
@@ -30,6 +31,14 @@ pub view SessionMenu(row: Row) {
     }
   }
 
+  // Calling it off ended any request of her own, and she isn't emailed about her own change.
+  fn put_back() {
+    await Server.planning.put_back(row.slot)
+    if row.signatures.any(it => it.is_mine) {
+      toasts.show("{@when} is back on. {words.no_request}", duration: 15s)
+    }
+  }
+
   <menus.Menu class="ghost icon small screen-only" aria-label="Change {@when}">
     view label() { <Icon name={icons.ellipsis_vertical}/> }
     for request in row.may_ask key "{request}" {
@@ -47,9 +56,7 @@ pub view SessionMenu(row: Row) {
     if row.called_off is none {
       <menus.MenuItem on.click={@is_calling_off = true}>"Call it off"</menus.MenuItem>
     } else {
-      <menus.MenuItem on.click={await Server.planning.put_back(row.slot)}>
-        "Put it back on"
-      </menus.MenuItem>
+      <menus.MenuItem on.click={await put_back()}>"Put it back on"</menus.MenuItem>
     }
     if row.signatures.is_empty() {
       <menus.MenuItem on.click={remove()}>"Remove it from the sheet"</menus.MenuItem>
