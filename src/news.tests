@@ -6,7 +6,7 @@ import ../share/request { Request }
 import ./asking
 import ./clearances
 import ./covering
-import ./main { play }
+import ./main { play, play_with_slow_relay }
 import ./moving { Cast, set_up }
 import ./people { id_of, invited }
 import ./planning { oclock, reserve }
@@ -14,6 +14,7 @@ import ./request_mail { mailed }
 import ./ringing
 import ./roster { put_up_march }
 import ./signing { at, row_for, signed_up, tuesday }
+import ./slow_relay { Holdup, Holdups, SlowRelay, Stage }
 import ./withdrawing { own_warning, Warning, withdraw_from }
 
 // Returns the first two lines of each mail that someone has been sent.
@@ -380,5 +381,39 @@ test "whatever others do, nobody who is still expected goes on believing that co
       expect not (believes and truth.has(no_request))
       expect letters.is_empty() or letters == [truth]
     }
+  })
+}
+
+// ## A slow relay
+
+// Waits for all the mail, and returns the stamp and the line in the last that the relay accepted.
+fn last_letter_to(name: Str, since: Checkpoint) -> Text? {
+  wait(5m)
+  letters_to(name, since).last()
+}
+
+test "someone who is taken off and written back in hears that last, though the first email is slow"
+    with scenarios, SlowRelay = Holdups {} {
+  stage = each(Stage.all)
+  play_with_slow_relay(() => {
+    (cast, since) = (set_up([("Kit", :keyholder), ("Eve", :desk)]), checkpoint())
+    SlowRelay.hold_next("eve", Holdup { stage, time: 20s })
+    cast.librarian.send(Server.withdrawing.withdraw(Seen.of(cast.line_of("Eve"))))
+    wait(10s)
+    _ = cast.librarian.send(Server.ringing.write_in(tuesday, :desk, id_of(cast.people["Eve"])))
+    expect last_letter_to("eve", since) == "{will_open} {at_the_desk}"
+  })
+}
+
+test "a slow email that the library will open doesn't arrive after the one that it won't"
+    with scenarios, SlowRelay = Holdups {} {
+  stage = each(Stage.all)
+  play_with_slow_relay(() => {
+    (cast, since) = (set_up([("Eve", :desk)]), checkpoint())
+    SlowRelay.hold_next("eve", Holdup { stage, time: 20s })
+    _ = cast.people["Kit"].send(Server.signing.sign(tuesday, :keyholder))
+    wait(4s)
+    withdraw_from(cast.people["Kit"], tuesday)
+    expect last_letter_to("eve", since) == "{wont_open} {at_the_desk}"
   })
 }
