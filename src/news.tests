@@ -211,6 +211,10 @@ const no_request = "You have no request for cover. If you can't come, ask for co
 // Returns the lines above the link, for each email about a change that someone has been sent.
 fn whole_letters_to(name: Str, since: Checkpoint) -> List<List<Text>> {
   wait(10s)
+  accepted_for(name, since)
+}
+
+fn accepted_for(name: Str, since: Checkpoint) -> List<List<Text>> {
   since.outgoing_calls("MAIL {name.lower_ascii()}@")
     .filter(sent => sent.header("subject").starts_with("A change to"))
     .map(sent => sent.body.cut_text("\n\n").0.lines().map(line => Text(line)))
@@ -415,5 +419,56 @@ test "a slow email that the library will open doesn't arrive after the one that 
     wait(4s)
     withdraw_from(cast.people["Kit"], tuesday)
     expect last_letter_to("eve", since) == "{wont_open} {at_the_desk}"
+  })
+}
+
+// The longest is more than one try at sending is given. None ends just as the next event comes.
+table Delay | time: Duration {
+  short     | 7.13s
+  long      | 20.13s
+  too_long  | 70.13s
+}
+
+table Pause | time: Duration {
+  moment    | 1s
+  brief     | 4s
+  longer    | 15s
+}
+
+// Whether Dee is owed an email, when this event has changed what would be true for her.
+fn is_news(event: Event, was: [Text], is_now: [Text]) -> Bool {
+  if event is :ask(_) | :cancel(:dee) | :move(:dee) | :take_off(:dee) | :write_in(:dee) {
+    return false
+  }
+
+  was != is_now and not (was.has(not_on_it) and is_now.has(not_on_it))
+}
+
+test "however slow the relay, the last email follows the last news, and is true when it's accepted" (
+  holdups: [(Stage, Delay)?; 4],
+  steps: [(Event, Pause); 8],
+) with scenarios, SlowRelay = Holdups {} {
+  set_time_limit(2m)
+  play_with_slow_relay(() => {
+    (cast, since) = (set_up_request([("Dee", :keyholder), ("Eve", :desk)]), checkpoint())
+    for holdup in holdups {
+      SlowRelay.hold_next("dee", match holdup {
+        some((stage, delay)) => Holdup { stage, time: delay.time }
+        none => Holdup { stage: :recipient, time: 0s }
+      })
+    }
+
+    var is_owed = false, true_at_last: List<Text>? = none
+    for i, (event, pause) in steps {
+      (was, count) = (true_letter(cast), accepted_for("Dee", since).size)
+      _ = try_event(cast, event)
+      if is_news(event, was, true_letter(cast)) { is_owed = true }
+      wait(if i + 1 < steps.size { pause.time } else { 10m })
+      if accepted_for("Dee", since).size > count {
+        (is_owed, true_at_last) = (false, some(true_letter(cast)))
+      }
+    }
+
+    expect not is_owed and accepted_for("Dee", since).last() == true_at_last
   })
 }
