@@ -85,6 +85,9 @@
 - A no covers every request on its session, now or later, and doesn't stop a yes. Only getting a
   line on the session, or its removal, wipes it. There's no Undo.
 
+**Emails**
+- A slow relay never leaves anyone with an out-of-date last email about a change.
+
 ## Other rules that a user would notice
 - Every date and time is the branch's own, wherever the reader is. A time on a night when the clocks
   change takes its later reading.
@@ -122,6 +125,8 @@
 - An email about a change describes its session as it is when it's sent, even if it has been
   removed. Changes that come before it's sent share that one email, and none is sent once the
   session's hours are over.
+- An email that goes out of date while the relay is taking it is dropped if it still can be. Either
+  way a true one follows, if one is still due, even when the later change was the reader's own.
 - An email about a change to a session that's going ahead tells anyone who is on it whether they have
   a request for cover. Someone whose request is cancelled for them gets that email too. A librarian
   who puts her own session back on is told by the page that she has none.

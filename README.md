@@ -25,6 +25,7 @@ Open http://127.0.0.1:8081, press Volunteers, and sign in with those two setting
 - The check of the paper on the door compares only open hours. The paper can still give an old reason for closing, or say "Not arranged yet" or "Sample hours", without being called out of date.
 - Removing the sample can close sessions that real people have signed for, and doesn't list them first. Sessions that are over keep their invented names and stamps, with no warning.
 - We set no limit of our own on emails or on joining. A keyholder who signs and withdraws again and again emails the others each time, and so does one who asks for cover and cancels. Anyone with an address can join the waiting list, and can be marked as left but not deleted.
+- Someone's emails about a session reach the mail relay one at a time, and the last is true when the relay accepts it. Delays beyond the relay are out of our hands, so an inbox can still get them out of order. So can a relay that has all of an email, and only accepts it after the server has stopped or has waited ten minutes.
 - A time on a night when the clocks change takes its later reading, so "open now" can be an hour out for a session that starts or ends between 1 and 2am.
 
 ## What's proved, and what's tested
@@ -89,7 +90,7 @@ When a new release starts, it checks the last two on what's already saved. The o
 - that someone who has left can't sign in, and the rest of accounts
 - that signing says that it opened the library only when it did
 - which day is today at the branch, the time that the library is "open until", the order of every list, and which of the two desk lines a name is on
-- who is emailed, and the rest of what emails say
+- who is emailed, the rest of what emails say, and that the last one is up to date
 - that email addresses stay hidden, and that no other reply gives anything away
 - which sessions My sessions lists, who is on the list to ring, the desk's figures and requests, the check of the paper on the door, and which counts go with the sample
 - races, lost replies and restarts

@@ -27,7 +27,12 @@ pub fn play(scene: fn()) {
 // The same, with its mail going through `SlowRelay`.
 pub fn play_with_slow_relay(scene: fn()) {
   _ = scenarios.mail_relay_address("smtp")
-  scenarios.run(main, settings: settings_for("127.0.0.1:{slow_relay.port}"), beside: slow_relay.serve, scene)
+  scenarios.run(
+    main,
+    settings: settings_for("127.0.0.1:{slow_relay.port}"),
+    beside: slow_relay.serve,
+    scene,
+  )
 }
 
 // Put any settings that the server needs here, as in "LIMIT=5".

@@ -66,22 +66,37 @@ fn concerns(id: Str, is_librarian: Bool, earlier: Session, later: Session) -> Bo
 pub fn send_letters() {
   (mailer, site_url) = (mail_settings.mailer(), mail_settings.site_url()) catch _ { return }
 
+  // One person's letters about a session go one at a time, so that none can overtake a slow one.
+  options = jobs.Options { max_concurrent_per_owner: 1 }
+
   // allow(mass-assignment): These are letters that `queue` saved.
-  Letters {}.run_calls(database, :one_peer, job => send(mailer, site_url, job.value))
+  Letters {}.run_calls(
+    database,
+    :one_peer,
+    job => send(mailer, site_url, job.value),
+    options: options,
+  )
 }
 
-// A letter describes the session as it is when it's sent, so one that's late is still true.
 fn send(mailer: Mailer, site_url: Href, letter: Letter) {
   member = database.members().get(letter.person_id) else return
-  if Clock.now() >= branch_time.end_of(letter.slot) { return }
-
+  news = news_for(letter) else return
   link: Href = "{site_url}/roster?month={letter.slot.date.year_month()}"
-  text = "{describe(database.state(), member, letter.slot)}\n\n{link}\n"
-  post(mailer, member, "A change to {words.session(letter.slot)}", text)
+  subject = "A change to {words.session(letter.slot)}"
+  post(mailer, member, subject, "{news}\n\n{link}\n", () => news_for(letter) == news)
 }
 
-// This is for a job, which is tried again if it fails.
-pub fn post(mailer: Mailer, member: Member, subject: Str, text: Str) {
+// A letter describes the session as it is now, so one that's late is still true. Returns none if
+// it's no longer to be sent.
+fn news_for(letter: Letter) -> Text? {
+  member = try database.members().get(letter.person_id)
+  if member.disabled or Clock.now() >= branch_time.end_of(letter.slot) { return none }
+  describe(database.state(), member, letter.slot)
+}
+
+// This is for a job, which is tried again if it fails. A slow relay gives an email time to go out
+// of date. It's then dropped, unless the relay has all of it, and either way the job starts afresh.
+pub fn post(mailer: Mailer, member: Member, subject: Str, text: Str, is_current: fn() -> Bool) {
   address = smtp.Address.parse_international(member.name) else return
   if member.disabled { return }
 
@@ -92,7 +107,9 @@ pub fn post(mailer: Mailer, member: Member, subject: Str, text: Str) {
     text,
   }
 
-  with mail.Transport = mailer.relay { jobs.require_sent(mail.try_send("", message)) }
+  verdict = mail.try_send_smtp_if(mailer.relay, "", message, confirm: () => is_current())
+  if not is_current() { fail jobs.again_in(0s) }
+  jobs.require_sent(verdict)
 }
 
 pub fn describe(db: State, reader: Member, slot: Slot) -> Text {

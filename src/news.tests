@@ -1,6 +1,6 @@
 import calls { Seen }
 import test_tabs
-import server/scenarios { Checkpoint, TestClient, checkpoint, set_peer, wait }
+import server/scenarios { Checkpoint, TestClient, checkpoint, kill, set_peer, start, wait }
 import ../share/duty { Duty }
 import ../share/request { Request }
 import ./asking
@@ -422,11 +422,11 @@ test "a slow email that the library will open doesn't arrive after the one that 
   })
 }
 
-// The longest is more than one try at sending is given. None ends just as the next event comes.
+// The longest is more than one try at sending is given.
 table Delay | time: Duration {
-  short     | 7.13s
-  long      | 20.13s
-  too_long  | 70.13s
+  short     | 7.5s
+  long      | 20.5s
+  too_long  | 70.5s
 }
 
 table Pause | time: Duration {
@@ -458,17 +458,65 @@ test "however slow the relay, the last email follows the last news, and is true 
       })
     }
 
-    var is_owed = false, true_at_last: List<Text>? = none
+    var may_be_last: List<List<Text>?> = [none], count = 0
     for i, (event, pause) in steps {
-      (was, count) = (true_letter(cast), accepted_for("Dee", since).size)
+      was = true_letter(cast)
       _ = try_event(cast, event)
-      if is_news(event, was, true_letter(cast)) { is_owed = true }
+      is_now = true_letter(cast)
+
+      // These calls take a moment, so one that's accepted among them could be from either side.
+      before_pause = accepted_for("Dee", since).size
+      if before_pause > count { may_be_last = [some(was), some(is_now)] }
       wait(if i + 1 < steps.size { pause.time } else { 10m })
-      if accepted_for("Dee", since).size > count {
-        (is_owed, true_at_last) = (false, some(true_letter(cast)))
+      count = accepted_for("Dee", since).size
+      if count > before_pause or is_news(event, was, is_now) { may_be_last = [some(is_now)] }
+    }
+
+    expect may_be_last.has(accepted_for("Dee", since).last())
+  })
+}
+
+type Interruption = eve_signs | eve_leaves | session_ends | restart
+
+test "an email that goes out of date before the relay has all of it is dropped"
+    with scenarios, SlowRelay = Holdups {} {
+  (interruption, expected) = each(
+    (Interruption.eve_signs, "{will_open} {at_the_desk}"),
+    (Interruption.restart, "{will_open} {at_the_desk}"),
+    (Interruption.eve_leaves, ""),
+    (Interruption.session_ends, ""),
+  )
+  play_with_slow_relay(() => {
+    cast = set_up([("Kit", :keyholder), ("Eve", :desk)])
+    if interruption is :session_ends { wait(tuesday.date.start_of_day() + 13h - 15s - Clock.now()) }
+    (id, since) = (id_of(cast.people["Eve"]), checkpoint())
+    SlowRelay.hold_next("eve", Holdup { stage: :recipient, time: 20s })
+    cast.librarian.send(Server.withdrawing.withdraw(Seen.of(cast.line_of("Eve"))))
+    wait(10s)
+    match interruption {
+      :eve_signs => _ = cast.people["Eve"].send(Server.signing.sign(tuesday, :desk))
+      :eve_leaves => cast.librarian.send(Server.clearances.mark_left(id, Seen.of([])))
+      :session_ends => {}
+      :restart => {
+        _ = cast.librarian.send(Server.ringing.write_in(tuesday, :desk, id))
+        kill()
+        start([])
       }
     }
 
-    expect not is_owed and accepted_for("Dee", since).last() == true_at_last
+    wait(5m)
+    expect letters_to("eve", since).join(" / ") == expected
+  })
+}
+
+test "a slow email holds up nobody else's" with scenarios, SlowRelay = Holdups {} {
+  play_with_slow_relay(() => {
+    (cast, since) = (set_up([("Kit", :keyholder), ("Eve", :desk)]), checkpoint())
+    SlowRelay.hold_next("kit", Holdup { stage: :last_line, time: 5m })
+    cast.librarian.send(Server.planning.call_off(tuesday, "Snow"))
+    wait(2s)
+    cast.librarian.send(Server.planning.put_back(tuesday))
+    expect mailed(since) == ["eve", "eve"]
+    expect last_letter_to("kit", since) == "{will_open} {as_keyholder}"
   })
 }

@@ -66,5 +66,6 @@ fn send(mailer: Mailer, site_url: Href, appeal: Appeal) {
     member,
     "Can you help on {when}?",
     "{wanted}\nPlease say whether you can:\n\n{link}\n",
+    () => is_due(database.state(), Clock.now(), appeal),
   )
 }

@@ -5,10 +5,11 @@ import ./clearances
 import ./covering { appeals_to }
 import ./declining
 import ./door
-import ./main { play }
+import ./main { play, play_with_slow_relay }
 import ./people { id_of }
 import ./ringing
 import ./signing { tuesday }
+import ./slow_relay { Holdup, Holdups, SlowRelay }
 
 // Returns whom each email was to, in alphabetical order.
 pub fn mailed(since: Checkpoint) -> List<Text> {
@@ -105,6 +106,19 @@ test "an email that was held up isn't sent to someone who has since said no or l
     })
 
     expect sent.is_empty()
+  })
+}
+
+test "nor is one that a slow relay was still taking when its request ended"
+    with scenarios, SlowRelay = Holdups {} {
+  play_with_slow_relay(() => {
+    (village, since) = (set_up_village(), checkpoint())
+    SlowRelay.hold_next("ada", Holdup { stage: :recipient, time: 20s })
+    village.kit_asks()
+    wait(10s)
+    village.relieve("Kit", village.ben)
+    wait(1m)
+    expect mailed(since) == ["ben", "kit"]
   })
 }
 

@@ -27,12 +27,18 @@ pub const port: net.Port = 2525
 
 pub fn serve() {
   listener = net.listen("127.0.0.1", port) catch e { panic("{e}") }
-  tasks.workers(() => listener.next_client(), server => {
-    relay = net.connect("127.0.0.1", scenarios.peer_port(1)) catch _ { return }
+  tasks.workers(
+    () => listener.next_client(),
+    server => {
+      relay = net.connect("127.0.0.1", scenarios.peer_port(1)) catch _ { return }
 
-    // Either side may hang up at any time.
-    tasks.cancel_when(() => pass_on(server, relay) catch _ {}, () => pass_back(relay, server) catch _ {})
-  })
+      // Either side may hang up at any time.
+      tasks.cancel_when(
+        () => pass_on(server, relay) catch _ {},
+        () => pass_back(relay, server) catch _ {},
+      )
+    },
+  )
 }
 
 fn pass_on(server: net.Conn, relay: net.Conn) {
@@ -40,7 +46,8 @@ fn pass_on(server: net.Conn, relay: net.Conn) {
   while server.next_line(edit lines) {
     line = lines.line().utf8_lossy()
     holdup = holdup else SlowRelay.next_for(line)
-    if holdup is some(held) and (if held.stage is :recipient { line.starts_with("RCPT") } else { line == "." }) {
+    if holdup is some(held)
+        and (if held.stage is :recipient { line.starts_with("RCPT") } else { line == "." }) {
       _ = tasks.sleep(held.time)
     }
 
