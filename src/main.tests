@@ -17,26 +17,14 @@ import ./covering
 import ./declining
 import ./desk
 import ./moving
-import ./slow_relay
 
 // Starts the server and runs a scene.
 pub fn play(scene: fn()) {
   scenarios.run(main, settings: settings_for(scenarios.mail_relay_address("smtp")), scene)
 }
 
-// The same, with its mail going through `SlowRelay`.
-pub fn play_with_slow_relay(scene: fn()) {
-  _ = scenarios.mail_relay_address("smtp")
-  scenarios.run(
-    main,
-    settings: settings_for("127.0.0.1:{slow_relay.port}"),
-    beside: slow_relay.serve,
-    scene,
-  )
-}
-
 // Put any settings that the server needs here, as in "LIMIT=5".
-fn settings_for(relay: Str) -> List<Text> {
+pub fn settings_for(relay: Str) -> List<Text> {
   [
     "ADMIN_EMAIL=librarian@example.com",
     "ADMIN_PASSWORD=a-password",

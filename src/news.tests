@@ -6,7 +6,7 @@ import ../share/request { Request }
 import ./asking
 import ./clearances
 import ./covering
-import ./main { play, play_with_slow_relay }
+import ./main { play }
 import ./moving { Cast, set_up }
 import ./people { id_of, invited }
 import ./planning { oclock, reserve }
@@ -14,7 +14,7 @@ import ./request_mail { mailed }
 import ./ringing
 import ./roster { put_up_march }
 import ./signing { at, row_for, signed_up, tuesday }
-import ./slow_relay { Holdup, Holdups, SlowRelay, Stage }
+import ./slow_relay { Holdup, Holdups, play_with_slow_relay, SlowRelay, Stage }
 import ./withdrawing { own_warning, Warning, withdraw_from }
 
 // Returns the first two lines of each mail that someone has been sent.

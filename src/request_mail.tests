@@ -5,11 +5,11 @@ import ./clearances
 import ./covering { appeals_to }
 import ./declining
 import ./door
-import ./main { play, play_with_slow_relay }
+import ./main { play }
 import ./people { id_of }
 import ./ringing
 import ./signing { tuesday }
-import ./slow_relay { Holdup, Holdups, SlowRelay }
+import ./slow_relay { Holdup, Holdups, play_with_slow_relay, SlowRelay }
 
 // Returns whom each email was to, in alphabetical order.
 pub fn mailed(since: Checkpoint) -> List<Text> {

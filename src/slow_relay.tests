@@ -3,6 +3,7 @@ import net
 import streams
 import tasks
 import server/scenarios
+import ./main
 
 // An email can be held before its recipient is accepted, or once the server has sent all of it.
 pub type Stage = recipient | last_line
@@ -23,9 +24,15 @@ pub fn Holdups.next_for(edit self, line: Str) -> Holdup? {
   @waiting.remove(position).1
 }
 
-pub const port: net.Port = 2525
+const port: net.Port = 2525
 
-pub fn serve() {
+// Like `play`, with the server's mail going through here.
+pub fn play_with_slow_relay(scene: fn()) {
+  _ = scenarios.mail_relay_address("smtp")
+  scenarios.run(main.main, settings: main.settings_for("127.0.0.1:{port}"), beside: serve, scene)
+}
+
+fn serve() {
   listener = net.listen("127.0.0.1", port) catch e { panic("{e}") }
   tasks.workers(
     () => listener.next_client(),
