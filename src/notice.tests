@@ -198,3 +198,15 @@ test "whichever sheets are up, just the days from today that have none aren't ar
     expect week_on(open_tab("/?week=2027-03-29")) == (days, line)
   })
 }
+
+test "a day whose two sessions are called off for one reason gives it once"
+    with scenarios, test_tabs {
+  play(() => {
+    librarian = put_up_march()
+    for slot in [at(9, 10), at(9, 14)] {
+      librarian.send(Server.planning.call_off(slot, "Boiler repairs"))
+    }
+
+    expect week_on(open_tab("/?week=2027-03-08")).0[1] == "Closed Boiler repairs"
+  })
+}
