@@ -5,7 +5,7 @@ import ../share/slot { Hours }
 import ../share/words
 import ./account { signed_in }
 import ./main { play }
-import ./planning { oclock }
+import ./planning { oclock, Reason }
 import ./roster { put_up_march }
 import ./signing { at, signed_up, tuesday }
 import ./timetable
@@ -208,5 +208,44 @@ test "a day whose two sessions are called off for one reason gives it once"
     }
 
     expect week_on(open_tab("/?week=2027-03-08")).0[1] == "Closed Boiler repairs"
+  })
+}
+
+type Replaced = Int where 0 <= it <= 3
+
+// A page shows the first two alike.
+table Wording | typed: Str      | shown: Str {
+  plain       | "No heating"    | "No heating"
+  spaced      | " No  heating " | "No heating"
+  other       | "Snow"          | "Snow"
+}
+
+test "a day gives each of its explanations, and none of them twice" (
+  reasons: [Wording; 3],
+  replaced: Replaced,
+) with scenarios, test_tabs {
+  set_time_limit(2m)
+  play(() => {
+    (librarian, sunday) = (put_up_march(), at(7, 10).date)
+    slots = [at(7, 9), at(7, 12), at(7, 15)]
+    for i, slot in slots {
+      librarian.send(Server.planning.add(sunday, oclock(9 + 3 * i), oclock(12 + 3 * i)))
+      librarian.send(Server.planning.call_off(slot, Reason(reasons[i].typed)))
+    }
+
+    // One open session takes the place of the first few.
+    if replaced > 0 {
+      librarian.send(Server.planning.add(sunday, oclock(8), oclock(9 + 3 * replaced)))
+      open = Slot { date: sunday, hours: Hours { opens: 8 * 60, closes: (9 + 3 * replaced) * 60 } }
+      _ = (signed_up("Kit", :keyholder, [open]), signed_up("Dee", :desk, [open]))
+    }
+
+    wanted = List.filled_by(3, i => {
+      if replaced == 0 or i < replaced { return Text(reasons[i].shown) }
+      "Closed {words.hours(slots[i].hours)}: {reasons[i].shown}"
+    })
+
+    lines = open_tab("/").texts(css(".notice-day small"))
+    expect Set.of(lines) == Set.of(wanted) and lines.size == Set.of(lines).size
   })
 }

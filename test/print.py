@@ -1,7 +1,7 @@
 #!/usr/bin/env python3
 # Has Chromium print the built server's notice on A4. A scene can measure the notice, but can't split
 # it into sheets of paper or say how large its type is.
-import base64, datetime, json, os, re, shutil, subprocess, sys, time, urllib.request, uuid
+import base64, datetime, json, os, random, re, shutil, subprocess, sys, time, urllib.request, uuid
 
 # Each session is its weekday from 0, its two times in minutes, and its reason if it's called off.
 usual = [(0, 840, 1020), (1, 600, 780), (1, 840, 1020), (2, 600, 780), (3, 960, 1140), (4, 600, 780), (5, 600, 780)]
@@ -18,6 +18,29 @@ weeks = {
     "each day's second off": [(*it, ordinary(i) if i % 2 else None) for i, it in enumerate(twice_daily)],
     "all 14 off": [(*it, ordinary(i)) for i, it in enumerate(twice_daily)],
 }
+
+
+# Sixty characters that are as wide as they come, in one word or in words that wrap badly.
+def awkward(number):
+    letters = ["W", "m", "@", "Щ", "語", "📚", "‱", "o"][number % 8]
+    text = [letters * 58, f"a {letters * 54} a", f"{letters * 19} " * 3][number % 3]
+    return text[:58] + f"{number:02}"
+
+
+# The tallest weeks have one day with all the sessions, since each other day needs a line too.
+one_day = [(2, 610 + 55 * i, 655 + 55 * i) for i in range(14)]
+for name, reason in [("ordinary", ordinary), ("awkward", awkward)]:
+    weeks[f"one day, all off, {name}"] = [(*it, reason(i)) for i, it in enumerate(one_day)]
+    weeks[f"one day, 13 off, {name}"] = [(*it, reason(i) if i else None) for i, it in enumerate(one_day)]
+weeks["one day, all open"] = [(*it, None) for it in one_day]
+
+draw = random.Random(1)
+while len(weeks) < 24:
+    share_off, reason = draw.random(), draw.choice([ordinary, awkward])
+    weeks[f"drawn week {len(weeks)}"] = [
+        (draw.randrange(7), opens, closes, reason(i)[-draw.choice([9, 30, 60, 60]) :].strip() if draw.random() < share_off else None)
+        for i, (_, opens, closes) in enumerate(one_day[: draw.randint(7, 14)])
+    ]
 
 url = os.environ["URL"]
 librarian = urllib.request.build_opener(urllib.request.HTTPCookieProcessor())
