@@ -42,6 +42,9 @@
   day says "Not arranged yet". Every other day shows its hours or "Closed".
 - Whenever the sample is loaded, the public's hours say that they're a sample: for every week, above
   the next opening, and on the printed notice.
+- Any week of up to 14 sessions prints on one A4 page, whatever its reasons, and with the sample's
+  warning. Nothing is cut off, and hours are at least 16 points.
+- A day on the notice never repeats a line of explanation, on paper or on screen.
 - A blank line is pointed out exactly when one signature on it would open the library.
 - Nobody withdraws without first being told whether that closes the library, and how many reserved
   books are due then. If either has changed by the time they confirm, they're told again.

@@ -10,7 +10,7 @@ A sign-up sheet for a village library that opens only when enough volunteers com
 
     ADMIN_EMAIL=you@example.com ADMIN_PASSWORD='a long password' stet run --watch
 
-Open http://127.0.0.1:8081, press Volunteers, and sign in with those two settings as the librarian. Then put up the sheet, or load the sample village, which the desk can remove again. Until then, the public's hours say that they're a sample. To try it as a volunteer, create an account in another browser, and clear it under People. With no mail settings, each email is printed, including the code to join. `stet test` runs the tests. Both commands need Node 22.15 or later, and the tests of printing need Chromium.
+Open http://127.0.0.1:8081, press Volunteers, and sign in with those two settings as the librarian. Then put up the sheet, or load the sample village, which the desk can remove again. Until then, the public's hours say that they're a sample. To try it as a volunteer, create an account in another browser, and clear it under People. With no mail settings, each email is printed, including the code to join. `stet test` runs the tests. Both commands need Node 22.15 or later, and the tests of printing and layout need Chromium. `stet test --scripts` also prints the notice on A4, which needs Python 3.
 
 ## Limits that you might meet
 
@@ -22,6 +22,7 @@ Open http://127.0.0.1:8081, press Volunteers, and sign in with those two setting
 - A no can't be taken back, other than by getting a line on that session. It stops that session's requests being emailed to you, but you can still say yes.
 - A request is only emailed when it's made. Nobody is reminded, and the librarian finds it on her desk once it's within two weeks.
 - The librarian types in the counts of reserved books. Nothing is read from a catalogue, and a count doesn't move when its session closes.
+- A week of up to 14 sessions prints on one A4 page, with margins of up to half an inch, and its hours are at least 16 points. Called-off sessions count toward the 14, and a fuller week may take a second page. A long reason is printed smaller, so that it's whole.
 - The check of the paper on the door compares only open hours. The paper can still give an old reason for closing, or say "Not arranged yet" or "Sample hours", without being called out of date.
 - Removing the sample can close sessions that real people have signed for, and doesn't list them first. Sessions that are over keep their invented names and stamps, with no warning.
 - We set no limit of our own on emails or on joining. A keyholder who signs and withdraws again and again emails the others each time, and so does one who asks for cover and cancels. Anyone with an address can join the waiting list, and can be marked as left but not deleted.
@@ -93,6 +94,7 @@ When a new release starts, it checks the last two on what's already saved. The o
 - who is emailed, the rest of what emails say, and that the last one is up to date
 - that email addresses stay hidden, and that no other reply gives anything away
 - which sessions My sessions lists, who is on the list to ring, the desk's figures and requests, the check of the paper on the door, and which counts go with the sample
+- that the notice fits one page, which is tried in Chromium alone
 - races, lost replies and restarts
 
 ## Finding your way

@@ -50,6 +50,7 @@ dialog { font: 400 var(--font-size)/1.5 var(--font-sans); text-align: start; whi
 @media print {
   .shell > header, .screen-only { display: none }
   .paper { background: none; box-shadow: none }
+  main:has(.notice-page) { padding: 0 }
 }
 
 /* Signing in */

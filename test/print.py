@@ -32,6 +32,8 @@ one_day = [(2, 610 + 55 * i, 655 + 55 * i) for i in range(14)]
 for name, reason in [("ordinary", ordinary), ("awkward", awkward)]:
     weeks[f"one day, all off, {name}"] = [(*it, reason(i)) for i, it in enumerate(one_day)]
     weeks[f"one day, 13 off, {name}"] = [(*it, reason(i) if i else None) for i, it in enumerate(one_day)]
+for count in (28, 54):
+    weeks[f"one day, 13 off, a word of {count}"] = [(*it, f"a {'‱' * count} {i}" if i else None) for i, it in enumerate(one_day)]
 weeks["one day, all open"] = [(*it, None) for it in one_day]
 
 draw = random.Random(1)
@@ -120,7 +122,7 @@ def faults_in_print(tab, monday, sessions):
     pages, text = len(re.findall(rb"/Type /Page\b", pdf)), tab.evaluate("document.body.innerText")
     if pages != 1:
         yield f"it has {pages} pages"
-    if tab.evaluate(smallest_hours) < 15.99:
+    if tab.evaluate(smallest_hours) < 16:
         yield f"some hours are {tab.evaluate(smallest_hours)} points"
     if tab.evaluate("[...document.querySelectorAll('html, .notice, .notice *')].some(it => it.scrollWidth > it.clientWidth + 1)"):
         yield "something is too wide"

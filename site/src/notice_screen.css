@@ -36,10 +36,33 @@
   .notice-day[aria-current] { background: color-mix(in srgb, var(--green) 9%, transparent) }
 }
 
+/* Up to 14 sessions fit on one A4 page, inside margins of half an inch. All that has height is in ems,
+   so the sheet is under 14 of them plus 1.1 for each of its --lines. */
 @media print {
   .next-opening { display: none }
   .notice-page { max-width: none }
-  .notice h1 { font-size: 4rem }
-  .notice header p { font-size: 1.3rem }
-  .notice-day { padding-block: 0.8rem; font-size: 1.9rem; break-inside: avoid }
+  .notice {
+    --smallest-hours: 16.2pt;  /* still 16 once it's rounded */
+    display: flex;
+    flex-direction: column;
+    min-height: 240mm;
+    padding: 1.2em 9mm;
+    outline-offset: -3px;
+    font-size: clamp(var(--smallest-hours), 720pt / (14 + 1.1 * var(--lines)), 23pt);
+    line-height: 1.1;
+  }
+  .notice header, .notice footer { gap: 0.25em; margin: 0 }
+  .notice h1 { font-size: 2.1em }
+  .notice header p { font-size: 0.68em }
+  .notice footer { font-size: 0.55em }
+  .notice dl { flex: 1; display: flex; flex-direction: column; gap: 0; margin-block: 0.5em }
+
+  /* The day's name floats, so that an explanation has the whole width below it. */
+  .notice-day { flex: 1 0 auto; display: block; align-content: center; padding: 0.15em 0; font-size: 1em; break-inside: avoid }
+  .notice-day dt { float: inline-start; line-height: 1 }
+  .notice-day small { clear: both; line-height: 1.1 }
+  .notice-day .closed-hours { font-size: var(--smallest-hours) }
+
+  /* A long reason shrinks to fit on one line. */
+  .notice-day .reason { display: inline-block; font-size: min(1em, 165mm / var(--width)) }
 }

@@ -6,6 +6,7 @@ import ../../share/words
 import ../../src/account
 import ../../src/notice { Notice, Opening }
 import ./door_status { DoorQuestion, DoorStatus }
+import ./explanations
 import ./layout { Shell }
 
 const sample_warning = "Sample hours: these aren't the library's real opening times."
@@ -70,7 +71,13 @@ view DoorNotice(notice: Notice) {
   live sunday = notice.monday.plus_days(6) else notice.monday
   live days = notice.monday.through(@sunday)
 
-  <article class="notice paper light">
+  // How many lines of hours the week is worth, which sets the size of its type on paper.
+  live lines = @days.sum(date => {
+    F64(max(1, notice.open.count(slot => slot.date == date)))
+      + explanations.on_day(notice, date).sum(it => it.height())
+  })
+
+  <article class="notice paper light" style.--lines={@lines}>
     <header>
       <p class="eyebrow">{branch.name}</p>
       <h1>"Opening hours"</h1>
@@ -94,7 +101,6 @@ view DoorNotice(notice: Notice) {
 
 view Day(notice: Notice, date: time.Date) {
   live open = notice.open.filter(slot => slot.date == date)
-  live closures = notice.closures.filter(closure => closure.slot.date == date)
 
   <div
     class="notice-day"
@@ -109,14 +115,10 @@ view Day(notice: Notice, date: time.Date) {
           if notice.unarranged.has(date) { "Not arranged yet" } else { "Closed" }
         </p>
       }
-      for i, closure in @closures key i {
-        // Hours that others have replaced aren't named, since the library is open for some of them.
-        is_replaced = @open.any(slot => slot.hours.overlaps(closure.slot.hours))
+      for line in explanations.on_day(notice, date) key line.text() {
         <small>
-          if not @open.is_empty() and not is_replaced {
-            "Closed {words.hours(closure.slot.hours)}: "
-          }
-          {closure.reason}
+          if not line.prefix.is_empty() { <span class="closed-hours">{line.prefix}</span> }
+          <span class="reason" style.--width={line.width()}>{line.reason}</span>
         </small>
       }
     </dd>
