@@ -1,11 +1,13 @@
-import test_tabs { css }
+import test_tabs { BrowserTab, css }
 import server/scenarios { TestClient, wait }
+import ../share/words
 import ./account { joined, signed_in }
 import ./asking { set_up_village, wednesday }
 import ./covering { appeals_to }
 import ./declining
 import ./desk
 import ./main { play }
+import ./moving { Cast, set_up }
 import ./planning { reserve }
 import ./roster { put_up_march }
 import ./sample
@@ -167,5 +169,22 @@ test "a list to ring stays open when someone else fills its line, and doesn't co
     withdraw_from(village.ada, tuesday)
     wait(3s)
     expect tab.count(css("dialog")) == 0
+  })
+}
+
+// Returns the session of each list to ring that's open.
+fn lists_open(tab: BrowserTab) -> List<Text> { tab.texts(css("dialog hgroup p")) }
+
+test "Enter opens the list that had the focus, or none if its session has opened"
+    with scenarios, test_tabs {
+  (focused, is_kept) = each((wednesday, true), (tuesday, false))
+  play(() => {
+    cast = set_up([("Eve", :desk)])
+    tab = cast.librarian.open_tab("/desk")
+    tab.focus("Find a keyholder for {words.session(focused)}")
+    _ = cast.people["Ada"].send(Server.signing.sign(tuesday, :keyholder))
+    wait(3s)
+    tab.press("enter")
+    expect lists_open(tab) == if is_kept { [words.session(focused)] } else { [] }
   })
 }
