@@ -1,5 +1,7 @@
+import calls { Edit }
 import test_tabs { BrowserTab, css }
 import server/scenarios { TestClient, wait }
+import ../share/slot { Slot }
 import ../share/words
 import ./account { joined, signed_in }
 import ./asking { set_up_village, wednesday }
@@ -8,10 +10,10 @@ import ./declining
 import ./desk
 import ./main { play }
 import ./moving { Cast, set_up }
-import ./planning { reserve }
+import ./planning { BookCount, oclock, reserve }
 import ./roster { put_up_march }
 import ./sample
-import ./signing { at, tuesday }
+import ./signing { at, names_on, tuesday }
 import ./ringing
 import ./withdrawing { withdraw_from }
 
@@ -186,5 +188,66 @@ test "Enter opens the list that had the focus, or none if its session has opened
     wait(3s)
     tab.press("enter")
     expect lists_open(tab) == if is_kept { [words.session(focused)] } else { [] }
+  })
+}
+
+table Short | slot: Slot {
+  first     | tuesday
+  second    | wednesday
+  third     | at(4, 16)
+}
+
+// Each is done from another page, and may add, remove or reorder the desk's rows.
+type Upset = ada_signs_or_withdraws(Short) | call_off(Short) | many_books(Short) | add_earlier
+
+fn upset_desk(cast: Cast, upset: Upset) {
+  (librarian, ada) = (cast.librarian, cast.people["Ada"])
+  match upset {
+    :ada_signs_or_withdraws(short) => if names_on(ada, short.slot).has("Ada") {
+      withdraw_from(ada, short.slot)
+    } else {
+      _ = ada.post_call(Server.signing.sign(short.slot, :keyholder))
+    }
+    :call_off(short) => librarian.send(Server.planning.call_off(short.slot, "Snow"))
+    :many_books(short) => _ = librarian.post_call(
+      Server.planning.set_books(short.slot, Edit.of(BookCount(0), BookCount(9)))
+    )
+    :add_earlier =>
+      _ = librarian.post_call(Server.planning.add(at(1, 10).date, oclock(10), oclock(13)))
+  }
+
+  wait(3s)
+}
+
+test "however the desk's rows come, go and move, the focus never passes to another session" (
+  focused: Short,
+  is_in_requests: Bool,
+  is_by_books: Bool,
+  upsets: [Upset; 3],
+) with scenarios, test_tabs {
+  set_time_limit(2m)
+  play(() => {
+    cast = set_up([])
+    for short in Short.all {
+      _ = cast.people["Eve"].send(Server.signing.sign(short.slot, :desk))
+      cast.librarian.send(Server.asking.ask(short.slot, Request { duty: :keyholder }))
+    }
+
+    (tab, when) = (cast.librarian.open_tab("/desk"), words.session(focused.slot))
+    section = if is_in_requests { ".requests" } else { "section:not(.requests)" }
+    if is_by_books {
+      tab.click(css("{section} th button", text: "Reserved books"))
+    }
+
+    button = if is_in_requests { "Find a keyholder, {when}" } else { "Find a keyholder for {when}" }
+    tab.focus(button)
+    var has_stayed = true
+    for upset in upsets {
+      upset_desk(cast, upset)
+      has_stayed = has_stayed and tab.is_visible(button)
+    }
+
+    tab.press("enter")
+    expect lists_open(tab) == if has_stayed { [when] } else { [] }
   })
 }
