@@ -107,6 +107,8 @@
 - "We're open now, until…" runs through any open sessions that follow straight on.
 - The notice only says that a week's hours haven't been arranged when all seven of its days say so.
 - The reason for calling a session off is public.
+- On the desk, the focus stays with its session's button when other rows come or go. If that button
+  goes, Enter opens no other session's list.
 - The desk checks this week's paper on the door, and any later week's that has gone up early. It
   compares only open hours, so a changed reason doesn't put the paper out of date.
 - Each role is cleared separately, so a keyholder isn't a desk helper unless cleared as one too.

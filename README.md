@@ -21,6 +21,7 @@ Open http://127.0.0.1:8081, press Volunteers, and sign in with those two setting
 - Once you have a role or a line, only a librarian can change your name. Until then you can take any. Two people may share a name, so the librarian goes by the email address.
 - A no can't be taken back, other than by getting a line on that session. It stops that session's requests being emailed to you, but you can still say yes.
 - A request is only emailed when it's made. Nobody is reminded, and the librarian finds it on her desk once it's within two weeks.
+- Other people's changes can still shift a list under the pointer. On the desk, the keyboard's focus stays with its session, and each list to ring gives its date. In People, a change of roles moves no row.
 - The librarian types in the counts of reserved books. Nothing is read from a catalogue, and a count doesn't move when its session closes.
 - A week of up to 14 sessions prints on one A4 page, with margins of up to half an inch, and its hours are at least 16 points. Called-off sessions count toward the 14, and a fuller week may take a second page. A long reason is printed smaller, so that it's whole.
 - The check of the paper on the door compares only open hours. The paper can still give an old reason for closing, or say "Not arranged yet" or "Sample hours", without being called out of date.

@@ -8,8 +8,8 @@ import ../../src/roster { Row }
 import ./ring_dialog { RingDialog }
 
 // What the table sorts by. `position` is the session's place in the list, which is in order of
-// time.
-data Entry { position: Int, starts: Moment, books: Int }
+// time. `id` stays the same when others come and go, so that the focus stays with its session.
+data Entry { id: Text, position: Int, starts: Moment, books: Int }
 
 Entry is fields.Fields
 
@@ -22,13 +22,13 @@ const columns = [
 
 pub view ClosedSessions(rows: List<Row>) {
   live entries = List.filled_by(rows.size, i => Entry {
+    id: "{rows[i].slot}",
     position: i,
     starts: rows[i].slot.date.start_of_day() + 1m * rows[i].slot.hours.opens,
     books: rows[i].reserved_books,
   })
 
-  live table =
-    data_table.table(@entries, entry => "{entry.position}", columns, default_sort: "starts")
+  live table = data_table.table(@entries, entry => entry.id, columns, default_sort: "starts")
   var ringing: (Row, Duty)? = none
 
   <data_table.Table
