@@ -1,9 +1,7 @@
 # Notes
 
 ## Open questions
-- **Should a move that closes the library be one press too?** The only keyholder or desk helper of an
-  open session closes it by moving, just as by withdrawing, and nobody withdraws without being told
-  that first. So that move alone asks first, and gives the count of reserved books.
+None.
 
 ## Rules that must always hold
 **Who sees what**
@@ -48,7 +46,8 @@
 - A blank line is pointed out exactly when one signature on it would open the library.
 - Nobody withdraws without first being told whether that closes the library, and how many reserved
   books are due then. If either has changed by the time they confirm, they're told again.
-- Until a session ends, a withdrawal whose warning is still true is never refused.
+- Until a session ends, a withdrawal whose warning has stayed true is never refused. If it changed
+  while it was open, that may take a second press, even if it has changed back.
 - Signing, moving or withdrawing leaves everyone else's lines as they were, even when the librarian
   does it.
 - The lines that go with a role are exactly those that the librarian was shown, including any on a

@@ -16,6 +16,7 @@ Open http://127.0.0.1:8081, press Volunteers, and sign in with those two setting
 
 - Opening takes two people, even if the keyholder is cleared for the desk too.
 - A move is one press, unless it would close the library. Then it asks first, as withdrawing does.
+- A withdrawal whose warning changed while it was open may take a second press, even if the warning has changed back.
 - People can sign, move and withdraw until a session ends, and its last stamp is the one that's kept. If a keyholder withdraws five minutes before closing, the sheet says "Stayed closed" for good.
 - The librarian can write in, move or remove any name, without that person's say.
 - Once you have a role or a line, only a librarian can change your name. Until then you can take any. Two people may share a name, so the librarian goes by the email address.
