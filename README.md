@@ -28,7 +28,7 @@ Open http://127.0.0.1:8081, press Volunteers, and sign in with those two setting
 - The check of the paper on the door compares only open hours. The paper can still give an old reason for closing, or say "Not arranged yet" or "Sample hours", without being called out of date.
 - Removing the sample can close sessions that real people have signed for, and doesn't list them first. Sessions that are over keep their invented names and stamps, with no warning.
 - We set no limit of our own on emails or on joining. A keyholder who signs and withdraws again and again emails the others each time, and so does one who asks for cover and cancels. Anyone with an address can join the waiting list, and can be marked as left but not deleted.
-- Someone's emails about a session reach the mail relay one at a time, and the last is true when the relay accepts it. Delays beyond the relay are out of our hands, so an inbox can still get them out of order. So can a relay that has all of an email, and only accepts it after the server has stopped or has waited ten minutes.
+- Someone's emails about a session's changes reach the mail relay one at a time, and one that goes out of date on the way is dropped or followed by a true one. Delays beyond the relay are out of our hands, so an inbox can still get them out of order. That can also happen if the relay has all of an email, and only accepts it after the server has stopped or has waited ten minutes.
 - A time on a night when the clocks change takes its later reading, so "open now" can be an hour out for a session that starts or ends between 1 and 2am.
 
 ## What's proved, and what's tested
