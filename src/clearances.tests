@@ -1,14 +1,17 @@
 import tasks
 import test_tabs { css }
 import server/scenarios { wait }
-import ./account { signed_in }
+import ./account
 import ./clearances
 import ./main { play }
-import ./people { id_of, invited }
-import ./planning { reserve }
-import ./roster { put_up_march }
-import ./signing { at, names_on, signed_up, tuesday }
 import ./notice
+import ./planning
+import ./roster
+import ./signing
+import ./withdrawing
+import ./helpers/accounts { id_of, invited, signed_in }
+import ./helpers/calendar { at, tuesday }
+import ./helpers/sheet { names_on, put_up_march, reserve, signed_up }
 
 test "handing back a key takes a name off its coming keyholder lines, and no others"
     with scenarios, test_tabs {

@@ -1,40 +1,24 @@
 import tasks
-import test_tabs { BrowserTab, css, open_tab }
-import server/scenarios { TestClient, becomes_true, wait }
-import ./asking { set_up_village, wednesday }
+import test_tabs { css, open_tab }
+import server/scenarios { becomes_true, wait }
+import ./asking
 import ./clearances
 import ./covering
 import ./declining
-import ./desk { desk_requests }
 import ./main { play }
 import ./people
 import ./planning
-import ./signing { at, names_on, on_tuesday, tuesday }
-import ./withdrawing { withdraw_from }
 import ./ringing
 import ./roster
+import ./signing
+import ./helpers/calendar { at, tuesday, wednesday }
+import ./helpers/pages { appeals_to, desk_requests, old_page, on_tuesday, take_kits_line }
+import ./helpers/sheet { names_on, withdraw_from }
+import ./helpers/village { set_up_village }
 
-pub const yes_to_kit = "Say yes as cover for Kit, Tuesday 2 March, 10am – 1pm"
-pub const take_kits_line = "Take the line as cover for Kit, Tuesday 2 March, 10am – 1pm"
+const yes_to_kit = "Say yes as cover for Kit, Tuesday 2 March, 10am – 1pm"
 
 const has_gone = "That line has gone. Someone else has taken it, or cover is no longer wanted."
-
-// Returns what someone finds under "Can you help?".
-pub fn appeals_to(volunteer: TestClient) -> List<Text> {
-  tab = volunteer.open_tab("/mine")
-  found = tab.texts(css(".appeals li > div:first-child"))
-  tab.close()
-  found
-}
-
-// Opens a page that hears of no later change, whether by its live line or by asking.
-pub fn old_page(volunteer: TestClient, address: Str = "/mine") -> BrowserTab {
-  tab = volunteer.open_tab(address)
-  tab.set_network(:lost_request(1000), only: "/_calls/live")
-  tab.reload()
-  tab.set_network(:lost_request(1000), only: "/_calls/roster", optional: true)
-  tab
-}
 
 test "everyone who could take a line finds its request, soonest first, and says yes there"
     with scenarios, test_tabs {

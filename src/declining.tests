@@ -2,19 +2,21 @@ import calls { Seen }
 import test_tabs { css }
 import server/scenarios { TestClient }
 import ../share/request { Request }
-import ./asking { set_up_village, wednesday }
+import ./asking
 import ./clearances
 import ./declining
 import ./main { play }
-import ./planning { oclock }
+import ./planning
 import ./ringing
-import ./signing { tuesday }
-import ./withdrawing { withdraw_from }
+import ./signing
+import ./helpers/calendar { oclock, tuesday, wednesday }
+import ./helpers/sheet { withdraw_from }
+import ./helpers/village { set_up_village }
 
 const keyholder = Request { duty: :keyholder }
 
 // Returns the names on a list to ring, with a mark on each who has said no.
-pub fn to_ring(librarian: TestClient, slot: Slot, line: Request) -> List<Text> {
+fn to_ring(librarian: TestClient, slot: Slot, line: Request) -> List<Text> {
   librarian.send(Server.ringing.candidates(slot, line)).map(it => {
     if it.has_said_no { "{it.name}: no" } else { it.name }
   })

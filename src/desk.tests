@@ -1,21 +1,22 @@
 import calls { Edit }
 import test_tabs { BrowserTab, css }
-import server/scenarios { TestClient, wait }
+import server/scenarios { wait }
 import ../share/slot { Slot }
 import ../share/words
-import ./account { joined, signed_in }
-import ./asking { set_up_village, wednesday }
-import ./covering { appeals_to }
+import ./asking
 import ./declining
 import ./desk
 import ./main { play }
 import ./moving { Cast, set_up }
-import ./planning { BookCount, oclock, reserve }
-import ./roster { put_up_march }
-import ./sample
-import ./signing { at, names_on, tuesday }
+import ./planning { BookCount }
 import ./ringing
-import ./withdrawing { withdraw_from }
+import ./sample
+import ./signing
+import ./helpers/accounts { joined, signed_in }
+import ./helpers/calendar { at, oclock, tuesday, wednesday }
+import ./helpers/pages { appeals_to, desk_requests }
+import ./helpers/sheet { names_on, put_up_march, reserve, withdraw_from }
+import ./helpers/village { set_up_village }
 
 test "the desk adds up the fortnight's closed sessions, and finds someone for one"
     with scenarios, test_tabs {
@@ -72,14 +73,6 @@ test "the desk forgets what's over, and asks for next month's sheet in time"
     expect tab.texts(css(".stats dd")) == ["0 of 12", "0", "0"]
     expect tab.texts(css(".reminder:not(.door) p")) == ["The sheet for April 2027 isn't up yet."]
   })
-}
-
-// Returns each request that the desk lists, without its buttons.
-pub fn desk_requests(librarian: TestClient) -> List<Text> {
-  tab = librarian.open_tab("/desk")
-  cells = tab.texts(css(".requests tbody tr:has(b) > :not(:last-child)"))
-  tab.close()
-  cells.chunks(4).map(row => row.join(" | "))
 }
 
 const kits_request = "Tuesday 2 March, 10am – 1pm | Cover for Kit, as keyholder Withdrawing would close the library | 4"

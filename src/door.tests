@@ -1,13 +1,13 @@
 import test_tabs { css }
-import server/scenarios { TestClient, becomes_true, wait }
+import server/scenarios { TestClient, wait }
 import ../share/words
-import ./account { signed_in }
 import ./door
 import ./main { play }
 import ./planning
-import ./roster { put_up_march }
-import ./signing { at, signed_up, tuesday }
-import ./withdrawing { withdraw_from }
+import ./signing
+import ./helpers/accounts { signed_in }
+import ./helpers/calendar { at, tuesday }
+import ./helpers/sheet { put_up_march, signed_up, withdraw_from }
 
 const agrees = "The notice for the week of 1 March is on the door, and agrees with the roster."
 const out_of_date = "The notice for the week of 1 March is on the door, but out of date."

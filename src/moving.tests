@@ -5,16 +5,17 @@ import server/scenarios { TestClient, anonymous, becomes_true, checkpoint, kill,
 import ../share/request { Request }
 import ./asking
 import ./clearances
-import ./covering { old_page, take_kits_line }
 import ./main { play }
 import ./moving
 import ./notice
-import ./people { id_of, invited }
-import ./planning { BookCount, reserve }
-import ./request_mail { mailed }
-import ./roster { put_up_march }
-import ./signing { on_tuesday, row_for, tuesday }
-import ./withdrawing { own_warning, withdraw_from }
+import ./planning { BookCount }
+import ./signing
+import ./withdrawing
+import ./helpers/accounts { id_of, invited }
+import ./helpers/calendar { tuesday }
+import ./helpers/inbox { mailed }
+import ./helpers/pages { old_page, on_tuesday, take_kits_line }
+import ./helpers/sheet { own_warning, put_up_march, reserve, row_for, withdraw_from }
 
 const when = "Tuesday 2 March, 10am – 1pm"
 const to_keyholder = "Move here: keyholder, {when}"

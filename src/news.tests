@@ -8,14 +8,17 @@ import ./clearances
 import ./covering
 import ./main { play }
 import ./moving { Cast, set_up }
-import ./people { id_of, invited }
-import ./planning { oclock, reserve }
-import ./request_mail { mailed }
+import ./people
+import ./planning
 import ./ringing
-import ./roster { put_up_march }
-import ./signing { at, row_for, signed_up, tuesday }
-import ./slow_relay { Holdup, Holdups, play_with_slow_relay, SlowRelay, Stage }
-import ./withdrawing { own_warning, Warning, withdraw_from }
+import ./roster
+import ./signing
+import ./withdrawing { Warning }
+import ./helpers/accounts { id_of, invited }
+import ./helpers/calendar { at, oclock, tuesday }
+import ./helpers/inbox { mailed }
+import ./helpers/sheet { own_warning, put_up_march, reserve, row_for, signed_up, withdraw_from }
+import ./helpers/slow_relay { Holdup, Holdups, play_with_slow_relay, SlowRelay, Stage }
 
 // Returns the first two lines of each mail that someone has been sent.
 fn letters_to(name: Str, since: Checkpoint) -> List<Text> {

@@ -3,12 +3,13 @@ import test_tabs { BrowserTab, css, open_tab }
 import server/scenarios { wait }
 import ../share/slot { Hours }
 import ../share/words
-import ./account { signed_in }
 import ./main { play }
-import ./planning { oclock, Reason }
-import ./roster { put_up_march }
-import ./signing { at, signed_up, tuesday }
+import ./planning { Reason }
+import ./signing
 import ./timetable
+import ./helpers/accounts { signed_in }
+import ./helpers/calendar { at, oclock, tuesday }
+import ./helpers/sheet { put_up_march, signed_up }
 
 test "a visitor sees this week, and can turn to the next" with scenarios, test_tabs {
   play(() => {

@@ -1,27 +1,17 @@
 import calls { Edit, Seen }
 import test_tabs { BoundingBox, BrowserTab, css, in_row, open_tab, role }
 import server/scenarios { TestClient, anonymous, becomes_true, checkpoint, wait }
-import ./account { join_by_form, joined, mailed_code, signed_in }
+import ./account
 import ./clearances
 import ./main { play }
 import ./people
 import ./reset
 import ./ringing
-import ./roster { put_up_march }
-import ./signing { names_on, tuesday }
-
-// Returns someone whom the librarian has invited and cleared, and their id.
-pub fn invited(name: Str, cleared_for: [Duty] = []) -> (TestClient, Text) {
-  (librarian, since) = (signed_in("librarian"), checkpoint())
-  id = librarian.send(Server.people.add(name, "", "{name.lower_ascii()}@example.com"))
-  for duty in cleared_for { librarian.send(Server.clearances.clear(id, duty)) }
-  anonymous().send(Server.reset.set_password(mailed_code(name, since), "a-password"))
-  (signed_in(name), id)
-}
-
-pub fn id_of(client: TestClient) -> Text {
-  client.send(Server.account.me())?.id else panic("signed out")
-}
+import ./roster
+import ./helpers/accounts { id_of, invited, join_by_form, joined, signed_in }
+import ./helpers/calendar { tuesday }
+import ./helpers/inbox { mailed_code }
+import ./helpers/sheet { names_on, put_up_march }
 
 test "the librarian adds people with and without email, and clears them" with scenarios, test_tabs {
   play(() => {

@@ -1,20 +1,17 @@
 import calls { Seen }
 import tasks
 import test_tabs { css, open_tab }
-import server/scenarios { TestClient, becomes_true, wait }
+import server/scenarios { becomes_true, wait }
 import ./main { play }
-import ./people { invited }
 import ./planning
-import ./roster { put_up_march }
-import ./signing { at, on_tuesday, row_for, signed_up, tuesday }
-import ./withdrawing { own_warning }
-
-pub fn oclock(hour: time.Hour) -> time.TimeOfDay { time.TimeOfDay.of(hour, 0, 0) else never }
-
-// Records that this many books are due at a session that had none.
-pub fn reserve(librarian: TestClient, slot: Slot, count: BookCount) {
-  _ = librarian.send(Server.planning.set_books(slot, Edit.of(0, count)))
-}
+import ./roster
+import ./signing
+import ./timetable
+import ./withdrawing
+import ./helpers/accounts { invited }
+import ./helpers/calendar { at, oclock, tuesday }
+import ./helpers/pages { on_tuesday }
+import ./helpers/sheet { own_warning, put_up_march, reserve, row_for, signed_up }
 
 const change_tuesday = "Change Tuesday 2 March, 10am – 1pm"
 

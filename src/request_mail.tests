@@ -1,24 +1,18 @@
 import test_tabs
 import server/scenarios { Checkpoint, checkpoint, kill, set_peer, start, wait }
-import ./asking { set_up_village, wednesday }
+import ./asking
 import ./clearances
-import ./covering { appeals_to }
 import ./declining
 import ./door
 import ./main { play }
-import ./people { id_of }
 import ./ringing
-import ./signing { tuesday }
-import ./slow_relay { Holdup, Holdups, play_with_slow_relay, SlowRelay }
-
-// Returns whom each email was to, in alphabetical order.
-pub fn mailed(since: Checkpoint) -> List<Text> {
-  wait(10s)
-  names: List<Text> = ["ada", "ben", "dee", "eve", "kit", "librarian", "tom"]
-  found = names.flat_map(name => since.outgoing_calls("MAIL {name}@").map(_ => copy name))
-  expect found.size == since.outgoing_calls("MAIL").size
-  found
-}
+import ./signing
+import ./helpers/accounts { id_of }
+import ./helpers/calendar { tuesday, wednesday }
+import ./helpers/inbox { mailed }
+import ./helpers/pages { appeals_to }
+import ./helpers/slow_relay { Holdup, Holdups, play_with_slow_relay, SlowRelay }
+import ./helpers/village { set_up_village }
 
 fn letter_to(name: Str, since: Checkpoint) -> List<Text> {
   since.outgoing_calls("MAIL {name}@")[0].body.lines().map(line => Text(line))

@@ -1,13 +1,16 @@
 import test_tabs { css }
 import server/scenarios
-import ./asking { set_up_village, wednesday }
-import ./main { play }
-import ./people { invited }
-import ./ringing
-import ./roster { put_up_march }
-import ./signing { at, on_tuesday, signed_up, tuesday }
 import ./clearances
+import ./main { play }
+import ./people
 import ./planning
+import ./ringing
+import ./signing
+import ./helpers/accounts { invited }
+import ./helpers/calendar { at, tuesday, wednesday }
+import ./helpers/pages { on_tuesday }
+import ./helpers/sheet { put_up_march, signed_up }
+import ./helpers/village { set_up_village }
 
 test "the librarian sees who could fill a line, least busy first, and writes one in"
     with scenarios, test_tabs {

@@ -1,21 +1,11 @@
 import test_tabs { css }
-import time
-import server/scenarios { TestClient, anonymous, wait }
-import ./account { joined, signed_in }
+import server/scenarios { anonymous, wait }
 import ./main { play }
-import ./people { invited }
-import ./planning { reserve }
-import ./signing { at, signed_up, tuesday }
-
-// A scene starts at nine on Monday 1 March 2027.
-pub const march = time.YearMonth { year: 2027, month: 3 }
-
-// Puts up March's sheet, and returns the librarian.
-pub fn put_up_march() -> TestClient {
-  librarian = signed_in("librarian")
-  librarian.send(Server.timetable.put_up(march))
-  librarian
-}
+import ./roster
+import ./timetable
+import ./helpers/accounts { invited, joined, signed_in }
+import ./helpers/calendar { at, march, tuesday }
+import ./helpers/sheet { put_up_march, reserve, signed_up }
 
 test "the librarian puts up a sheet, which is ruled from the usual week" with scenarios, test_tabs {
   play(() => {

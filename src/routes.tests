@@ -1,20 +1,29 @@
 // These tests find every query and mutation by themselves, so they cover those that are added
 // later.
-import calls { Edit, Seen }
+import calls { Seen }
 import server/access_test { Customer }
 import server/scenarios { TestClient, anonymous }
 import server/two_worlds
 import ../share/duty { Duty }
 import ../share/request { Request }
 import ../share/slot { Slot }
-import ./account { joined, signed_in }
-import ./asking { set_up_village }
+import ./asking
+import ./clearances
+import ./covering
+import ./declining
 import ./main { play }
-import ./people { id_of, invited }
-import ./planning { oclock, reserve }
-import ./roster { put_up_march }
-import ./signing { at, signed_up, tuesday }
-import ./withdrawing { own_warning, Warning }
+import ./moving
+import ./people
+import ./planning
+import ./ringing
+import ./sample
+import ./signing
+import ./timetable
+import ./withdrawing { Warning }
+import ./helpers/accounts { id_of, invited, joined, signed_in }
+import ./helpers/calendar { at, oclock, tuesday }
+import ./helpers/sheet { own_warning, put_up_march, reserve, signed_up }
+import ./helpers/village { set_up_village }
 
 test "each route keeps volunteers apart, and out of the librarian's work" with scenarios {
   set_time_limit(5m)

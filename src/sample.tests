@@ -1,14 +1,16 @@
 import calls { Edit, Seen }
 import test_tabs { css, open_tab }
 import server/scenarios { TestClient, becomes_true, wait }
-import ./account { signed_in }
+import ./clearances
 import ./main { play }
-import ./people { invited, Person }
-import ./roster { put_up_march }
-import ./sample
-import ./signing { at, names_on, row_for, signed_up }
-import ./planning { reserve }
 import ./notice
+import ./people { Person }
+import ./planning
+import ./roster
+import ./sample
+import ./helpers/accounts { invited, signed_in }
+import ./helpers/calendar { at }
+import ./helpers/sheet { names_on, put_up_march, reserve, row_for, signed_up }
 
 test "the sample fills two months, and its stamps agree with the notice" with scenarios, test_tabs {
   play(() => {

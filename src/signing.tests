@@ -1,42 +1,12 @@
 import tasks
-import test_tabs { BrowserTab, css, open_tab }
-import time
-import server/scenarios { TestClient, anonymous, becomes_true, kill, start, wait }
-import ../share/slot { Hours }
-import ./account { joined }
+import test_tabs { css, open_tab }
+import server/scenarios { anonymous, becomes_true, kill, start, wait }
 import ./main { play }
-import ./people { invited }
-import ./roster { put_up_march, Row }
 import ./signing
-
-// Returns the three-hour session that starts at this hour on a day in March 2027.
-pub fn at(day: time.Day, hour: time.Hour) -> Slot {
-  date = time.Date { year: 2027, month: 3, day }
-  Slot { date, hours: Hours { opens: hour * 60, closes: (hour + 3) * 60 } }
-}
-
-pub const tuesday = at(2, 10)
-
-// Returns a new volunteer, who is cleared for this role alone and has signed for these sessions.
-pub fn signed_up(name: Str, duty: Duty, slots: [Slot]) -> TestClient {
-  (volunteer, _) = invited(name, [duty])
-  for slot in slots { _ = volunteer.send(Server.signing.sign(slot, duty)) }
-  volunteer
-}
-
-pub fn row_for(viewer: TestClient, slot: Slot) -> Row {
-  rows = viewer.send(Server.roster.sheet(slot.date.year_month())).rows
-  copy (rows.first_where(row => row.slot == slot) else panic("that isn't on the sheet"))
-}
-
-pub fn names_on(viewer: TestClient, slot: Slot) -> List<Text> {
-  row_for(viewer, slot).signatures.map(signature => signature.name)
-}
-
-// Returns what a part of Tuesday morning's row shows.
-pub fn on_tuesday(tab: BrowserTab, part: Str) -> List<Text> {
-  tab.texts(css(`li[aria-label="Tuesday 2 March, 10am – 1pm"] ` + part))
-}
+import ./helpers/accounts { invited, joined }
+import ./helpers/calendar { at, tuesday }
+import ./helpers/pages { on_tuesday }
+import ./helpers/sheet { names_on, put_up_march, signed_up }
 
 test "the second signature stamps the session Open, and puts it on the notice"
     with scenarios, test_tabs {

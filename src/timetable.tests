@@ -1,9 +1,9 @@
 import test_tabs { css }
 import server/scenarios
 import ./main { play }
-import ./planning { oclock }
-import ./roster { march, put_up_march }
 import ./timetable
+import ./helpers/calendar { march, oclock }
+import ./helpers/sheet { put_up_march }
 
 test "a change to the usual week shows on the next sheet, and not on one that's up"
     with scenarios, test_tabs {

@@ -1,22 +1,13 @@
 import tasks
 import test_tabs { css, open_tab }
-import server/scenarios { TestClient, becomes_true, wait }
-import ./account { signed_in }
+import server/scenarios { becomes_true, wait }
 import ./main { play }
-import ./roster { put_up_march }
-import ./signing { at, names_on, on_tuesday, row_for, signed_up, tuesday }
-import ./withdrawing
 import ./sample
-
-// Returns what a volunteer would be told now about their own line.
-pub fn own_warning(volunteer: TestClient, slot: Slot) -> Warning {
-  mine = row_for(volunteer, slot).signatures.first_where(signature => signature.is_mine)
-  copy (mine?.warning else panic("they have no line to withdraw from"))
-}
-
-pub fn withdraw_from(volunteer: TestClient, slot: Slot) {
-  volunteer.send(Server.withdrawing.withdraw(Seen.of(own_warning(volunteer, slot))))
-}
+import ./withdrawing
+import ./helpers/accounts { signed_in }
+import ./helpers/calendar { at, tuesday }
+import ./helpers/pages { on_tuesday }
+import ./helpers/sheet { names_on, own_warning, put_up_march, row_for, signed_up, withdraw_from }
 
 const on_tuesday_morning = "Tuesday 2 March, 10am – 1pm"
 

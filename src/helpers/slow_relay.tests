@@ -3,7 +3,7 @@ import net
 import streams
 import tasks
 import server/scenarios
-import ./main
+import ../main
 
 // An email can be held before its recipient is accepted, or once the server has sent all of it.
 pub type Stage = recipient | last_line
