@@ -50,7 +50,7 @@ test "the sheet offers a line that wants cover to just those who could take it, 
     with scenarios, test_tabs {
   play(() => {
     village = set_up_village()
-    village.librarian.send(Server.clearances.clear(village.ids["Dee"], :keyholder))
+    village.clear("Dee", :keyholder)
     village.kit_asks()
     village.ben.send(Server.declining.say_no(tuesday))
     viewers = [village.ada, village.ben, village.dee, village.eve, village.kit, village.librarian]
@@ -78,7 +78,7 @@ test "taking a line takes its role and a free hand, and of two who try at once o
     village = set_up_village()
     village.kit_asks()
     expect village.relieve("Kit", village.eve) fails e and e.message.contains("cleared")
-    village.librarian.send(Server.clearances.clear(village.ids["Dee"], :keyholder))
+    village.clear("Dee", :keyholder)
     expect village.relieve("Kit", village.dee) fails e
       and e.message.contains("already on this session")
 
@@ -124,7 +124,7 @@ test "a yes from an old page is refused, and a line can be handed on and taken b
 
     village.kit_asks()
     village.relieve("Kit", village.ben)
-    village.ben.send(Server.asking.ask(tuesday, village.cover("Ben")))
+    village.asks_for_cover("Ben", :keyholder)
     expect village.relieve("Kit", village.ada) fails e and e.message == has_gone
     kits_tab = village.kit.open_tab("/mine")
     kits_tab.click("Say yes as cover for Ben, Tuesday 2 March, 10am – 1pm")
@@ -136,14 +136,12 @@ test "a yes from an old page is refused, and a line can be handed on and taken b
 test "a yes to one line doesn't take another that the same person has moved to" with scenarios {
   play(() => {
     village = set_up_village()
-    for name in ["Kit", "Ada"] {
-      village.librarian.send(Server.clearances.clear(village.ids[name], :desk))
-    }
+    for name in ["Kit", "Ada"] { village.clear(name, :desk) }
 
     village.kit_asks()
     withdraw_from(village.kit, tuesday)
     _ = village.kit.send(Server.signing.sign(tuesday, :desk))
-    village.kit.send(Server.asking.ask(tuesday, village.cover("Kit", :desk)))
+    village.asks_for_cover("Kit", :desk)
     expect village.relieve("Kit", village.ada) fails e and e.message == has_gone
   })
 }
@@ -154,7 +152,7 @@ test "cover takes the very desk line that wanted it, and the other keeps its nam
     each(("Dee", "Eve", ["Kit", "Ada", "Eve"]), ("Eve", "Dee", ["Kit", "Dee", "Ada"]))
   play(() => {
     village = set_up_village()
-    village.librarian.send(Server.clearances.clear(village.ids["Ada"], :desk))
+    village.clear("Ada", :desk)
     _ = village.eve.send(Server.signing.sign(tuesday, :desk))
     for name in ["Dee", "Eve"] {
       village.librarian.send(Server.asking.ask(tuesday, village.cover(name, :desk)))

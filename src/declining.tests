@@ -3,7 +3,6 @@ import test_tabs { css }
 import server/scenarios { TestClient }
 import ../share/request { Request }
 import ./asking
-import ./clearances
 import ./declining
 import ./main { play }
 import ./planning
@@ -56,14 +55,14 @@ test "a no covers every request on its session, now or later, and no other sessi
   play(() => {
     village = set_up_village()
     librarian = village.librarian
-    librarian.send(Server.clearances.clear(village.ids["Ada"], :desk))
+    village.clear("Ada", :desk)
     village.kit_asks()
     village.ada.send(Server.declining.say_no(tuesday))
     librarian.send(Server.planning.call_off(tuesday, "Snow"))
     librarian.send(Server.planning.put_back(tuesday))
 
     village.kit_asks()
-    village.dee.send(Server.asking.ask(tuesday, village.cover("Dee", :desk)))
+    village.asks_for_cover("Dee", :desk)
     librarian.send(Server.asking.ask(wednesday, keyholder))
     expect village.ada.open_tab("/mine").texts(css(".appeals .row"))
       == ["You said no Take the line", "You said no Take the line", "I can't Sign"]

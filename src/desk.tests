@@ -7,7 +7,6 @@ import ./asking
 import ./declining
 import ./desk
 import ./main { play }
-import ./moving { Cast, set_up }
 import ./planning { BookCount }
 import ./ringing
 import ./sample
@@ -16,7 +15,7 @@ import ./helpers/accounts { joined, signed_in }
 import ./helpers/calendar { at, oclock, tuesday, wednesday }
 import ./helpers/pages { appeals_to, desk_requests }
 import ./helpers/sheet { names_on, put_up_march, reserve, withdraw_from }
-import ./helpers/village { set_up_village }
+import ./helpers/village { recruit_village, set_up_village, Village }
 
 test "the desk adds up the fortnight's closed sessions, and finds someone for one"
     with scenarios, test_tabs {
@@ -106,7 +105,7 @@ test "signing the other desk line relieves nobody, and the desk says what that h
     with scenarios, test_tabs {
   play(() => {
     village = set_up_village()
-    village.dee.send(Server.asking.ask(tuesday, village.cover("Dee", :desk)))
+    village.asks_for_cover("Dee", :desk)
     expect appeals_to(village.eve).size == 1
     _ = village.eve.send(Server.signing.sign(tuesday, :desk))
     expect appeals_to(village.eve).is_empty()
@@ -174,10 +173,11 @@ test "Enter opens the list that had the focus, or none if its session has opened
     with scenarios, test_tabs {
   (focused, is_kept) = each((wednesday, true), (tuesday, false))
   play(() => {
-    cast = set_up([("Eve", :desk)])
-    tab = cast.librarian.open_tab("/desk")
+    village = recruit_village()
+    village.sign_for_tuesday([("Eve", :desk)])
+    tab = village.librarian.open_tab("/desk")
     tab.focus("Find a keyholder for {words.session(focused)}")
-    _ = cast.people["Ada"].send(Server.signing.sign(tuesday, :keyholder))
+    _ = village.ada.send(Server.signing.sign(tuesday, :keyholder))
     wait(3s)
     tab.press("enter")
     expect lists_open(tab) == if is_kept { [words.session(focused)] } else { [] }
@@ -193,8 +193,8 @@ table Short | slot: Slot {
 // Each is done from another page, and may add, remove or reorder the desk's rows.
 type Upset = ada_signs_or_withdraws(Short) | call_off(Short) | many_books(Short) | add_earlier
 
-fn upset_desk(cast: Cast, upset: Upset) {
-  (librarian, ada) = (cast.librarian, cast.people["Ada"])
+fn upset_desk(village: Village, upset: Upset) {
+  (librarian, ada) = (village.librarian, village.ada)
   match upset {
     :ada_signs_or_withdraws(short) => if names_on(ada, short.slot).has("Ada") {
       withdraw_from(ada, short.slot)
@@ -220,13 +220,13 @@ test "however the desk's rows come, go and move, the focus never passes to anoth
 ) with scenarios, test_tabs {
   set_time_limit(2m)
   play(() => {
-    cast = set_up([])
+    village = recruit_village()
     for short in Short.all {
-      _ = cast.people["Eve"].send(Server.signing.sign(short.slot, :desk))
-      cast.librarian.send(Server.asking.ask(short.slot, Request { duty: :keyholder }))
+      _ = village.eve.send(Server.signing.sign(short.slot, :desk))
+      village.librarian.send(Server.asking.ask(short.slot, Request { duty: :keyholder }))
     }
 
-    (tab, when) = (cast.librarian.open_tab("/desk"), words.session(focused.slot))
+    (tab, when) = (village.librarian.open_tab("/desk"), words.session(focused.slot))
     section = if is_in_requests { ".requests" } else { "section:not(.requests)" }
     if is_by_books {
       tab.click(css("{section} th button", text: "Reserved books"))
@@ -236,7 +236,7 @@ test "however the desk's rows come, go and move, the focus never passes to anoth
     tab.focus(button)
     var has_stayed = true
     for upset in upsets {
-      upset_desk(cast, upset)
+      upset_desk(village, upset)
       has_stayed = has_stayed and tab.is_visible(button)
     }
 

@@ -7,18 +7,21 @@ import ./asking
 import ./clearances
 import ./covering
 import ./main { play }
-import ./moving { Cast, set_up }
+import ./moving
 import ./people
 import ./planning
 import ./ringing
 import ./roster
 import ./signing
-import ./withdrawing { Warning }
+import ./withdrawing
 import ./helpers/accounts { id_of, invited }
 import ./helpers/calendar { at, oclock, tuesday }
 import ./helpers/inbox { mailed }
-import ./helpers/sheet { own_warning, put_up_march, reserve, row_for, signed_up, withdraw_from }
+import ./helpers/sheet {
+  names_on, own_warning, put_up_march, reserve, row_for, signed_up, withdraw_from,
+}
 import ./helpers/slow_relay { Holdup, Holdups, play_with_slow_relay, SlowRelay, Stage }
+import ./helpers/village { recruit_village, Village }
 
 // Returns the first two lines of each mail that someone has been sent.
 fn letters_to(name: Str, since: Checkpoint) -> List<Text> {
@@ -223,28 +226,31 @@ fn accepted_for(name: Str, since: Checkpoint) -> List<List<Text>> {
     .map(sent => sent.body.cut_text("\n\n").0.lines().map(line => Text(line)))
 }
 
-// Tuesday has 4 reserved books, and the first of these people has asked for cover.
-fn set_up_request(signers: [(Str, Duty)]) -> Cast {
-  cast = set_up(signers)
-  reserve(cast.librarian, tuesday, 4)
-  cast.asks_for_cover(signers[0].0, signers[0].1)
+// Tuesday has 4 reserved books, and the first of these people has asked for cover. Dee is cleared
+// as a keyholder too, so that she can move.
+fn set_up_request(signers: [(Str, Duty)]) -> Village {
+  village = recruit_village()
+  village.clear("Dee", :keyholder)
+  village.sign_for_tuesday(signers)
+  reserve(village.librarian, tuesday, 4)
+  village.asks_for_cover(signers[0].0, signers[0].1)
   wait(10s)
-  cast
+  village
 }
 
 test "someone whose session is put back on is told that they have no request for cover"
     with scenarios {
   play(() => {
-    (cast, called_off) = (set_up_request([("Kit", :keyholder), ("Eve", :desk)]), checkpoint())
-    cast.librarian.send(Server.planning.call_off(tuesday, "Snow"))
+    (village, called_off) = (set_up_request([("Kit", :keyholder), ("Eve", :desk)]), checkpoint())
+    village.librarian.send(Server.planning.call_off(tuesday, "Snow"))
     snow = "It has been called off: Snow"
     expect whole_letters_to("Kit", called_off) == [[snow, as_keyholder, four_books]]
     expect whole_letters_to("Eve", called_off) == [[snow, at_the_desk, four_books]]
 
     since = checkpoint()
-    cast.librarian.send(Server.planning.put_back(tuesday))
-    expect cast.tuesday() == "Open: Kit keyholder, Eve desk"
-    expect row_for(cast.librarian, tuesday).requests.is_empty()
+    village.librarian.send(Server.planning.put_back(tuesday))
+    expect village.tuesday() == "Open: Kit keyholder, Eve desk"
+    expect row_for(village.librarian, tuesday).requests.is_empty()
     expect whole_letters_to("Kit", since) == [[will_open, as_keyholder, four_books, no_request]]
     expect whole_letters_to("Eve", since) == [[will_open, at_the_desk, four_books, no_request]]
   })
@@ -254,10 +260,10 @@ test "a librarian who puts her own session back on is told that by the page"
     with scenarios, test_tabs {
   is_hers = each(true, false)
   play(() => {
-    cast = set_up_request([("Kit", :keyholder), ("Eve", :desk)])
-    cast.librarian.send(Server.people.set_role(id_of(cast.people["Kit"]), :librarian))
-    cast.librarian.send(Server.planning.call_off(tuesday, "Snow"))
-    tab = (if is_hers { cast.people["Kit"] } else { cast.librarian }).open_tab("/roster")
+    village = set_up_request([("Kit", :keyholder), ("Eve", :desk)])
+    village.librarian.send(Server.people.set_role(village.ids["Kit"], :librarian))
+    village.librarian.send(Server.planning.call_off(tuesday, "Snow"))
+    tab = (if is_hers { village.kit } else { village.librarian }).open_tab("/roster")
     tab.click("Change Tuesday 2 March, 10am – 1pm")
     tab.click("Put it back on")
     expect tab.is_visible("Tuesday 2 March, 10am – 1pm is back on. {no_request}") == is_hers
@@ -267,8 +273,8 @@ test "a librarian who puts her own session back on is told that by the page"
 test "someone whom the librarian moves is told in one email that their request has ended"
     with scenarios {
   play(() => {
-    (cast, since) = (set_up_request([("Dee", :desk), ("Eve", :desk)]), checkpoint())
-    _ = cast.librarian.send(Server.moving.move(cast.line_of("Dee"), :keyholder))
+    (village, since) = (set_up_request([("Dee", :desk), ("Eve", :desk)]), checkpoint())
+    _ = village.librarian.send(Server.moving.move(own_warning(village.dee, tuesday), :keyholder))
     expect whole_letters_to("Dee", since) == [[will_open, as_keyholder, four_books, no_request]]
   })
 }
@@ -279,27 +285,27 @@ test "an email says whether its reader's request stands, and only their own canc
     with scenarios {
   sequel = each(Sequel.all)
   play(() => {
-    (cast, since) = (set_up_request([("Kit", :keyholder), ("Eve", :desk)]), checkpoint())
-    kit_id = id_of(cast.people["Kit"])
+    (village, since) = (set_up_request([("Kit", :keyholder), ("Eve", :desk)]), checkpoint())
+    kit_id = village.ids["Kit"]
     request = Request { duty: :keyholder, cover_for: kit_id }
     match sequel {
       :librarian_cancels => {
-        cast.librarian.send(Server.asking.cancel(tuesday, request))
+        village.librarian.send(Server.asking.cancel(tuesday, request))
         expect mailed(since) == ["kit"]
         expect whole_letters_to("Kit", since) == [[will_open, as_keyholder, four_books, no_request]]
       }
       :kit_cancels => {
-        cast.people["Kit"].send(Server.asking.cancel(tuesday, request))
+        village.kit.send(Server.asking.cancel(tuesday, request))
         expect mailed(since).is_empty()
       }
       :eve_withdraws => {
-        withdraw_from(cast.people["Eve"], tuesday)
+        withdraw_from(village.eve, tuesday)
         expect whole_letters_to("Kit", since)
           == [[wont_open, as_keyholder, four_books, still_stands]]
         expect whole_letters_to("librarian", since) == [[wont_open, not_on_it, four_books]]
       }
       :ada_takes_it => {
-        cast.people["Ada"].send(Server.covering.take_over(tuesday, :keyholder, kit_id))
+        village.ada.send(Server.covering.take_over(tuesday, :keyholder, kit_id))
         expect whole_letters_to("Kit", since) == [[will_open, not_on_it, four_books]]
       }
     }
@@ -321,9 +327,10 @@ type Event =
 type Actor = dee | librarian
 
 // Returns false if it's refused, or doesn't apply to the session as it is.
-fn try_event(cast: Cast, event: Event) -> Bool {
-  (librarian, dee, eve) = (cast.librarian, cast.people["Dee"], cast.people["Eve"])
-  (id, line) = (id_of(dee), line_on_tuesday(dee))
+fn try_event(village: Village, event: Event) -> Bool {
+  (librarian, dee, eve) = (village.librarian, village.dee, village.eve)
+  (id, names) = (village.ids["Dee"], names_on(librarian, tuesday))
+  line = if names.has("Dee") { some(own_warning(dee, tuesday)) } else { none }
   request = Request { duty: line?.duty else :desk, cover_for: id }
   actors = [dee, librarian]
   reply = match event {
@@ -339,23 +346,20 @@ fn try_event(cast: Cast, event: Event) -> Bool {
     :write_in(:librarian) => librarian.post_call(Server.ringing.write_in(tuesday, :desk, id))
     :call_off => librarian.post_call(Server.planning.call_off(tuesday, "Snow"))
     :put_back => librarian.post_call(Server.planning.put_back(tuesday))
-    :ada_covers => cast.people["Ada"].post_call(Server.covering.take_over(tuesday, :keyholder, id))
-    :eve_comes_or_goes => match line_on_tuesday(eve) {
-      some(eves) => eve.post_call(Server.withdrawing.withdraw(Seen.of(eves)))
-      none => eve.post_call(Server.signing.sign(tuesday, :desk))
+    :ada_covers => village.ada.post_call(Server.covering.take_over(tuesday, :keyholder, id))
+    :eve_comes_or_goes => if names.has("Eve") {
+      eve.post_call(Server.withdrawing.withdraw(Seen.of(own_warning(eve, tuesday))))
+    } else {
+      eve.post_call(Server.signing.sign(tuesday, :desk))
     }
   }
 
   reply.status() == 200
 }
 
-fn line_on_tuesday(volunteer: TestClient) -> Warning? {
-  row_for(volunteer, tuesday).signatures.first_where(it => it.is_mine)?.warning
-}
-
 // The email that would be true for Dee now, going by her own sheet.
-fn true_letter(cast: Cast) -> List<Text> {
-  row = row_for(cast.people["Dee"], tuesday)
+fn true_letter(village: Village) -> List<Text> {
+  row = row_for(village.dee, tuesday)
   stamp = if row.called_off is not none {
     "It has been called off: Snow"
   } else if row.is_open {
@@ -376,14 +380,14 @@ test "whatever others do, nobody who is still expected goes on believing that co
 ) with scenarios {
   set_time_limit(2m)
   play(() => {
-    cast = set_up_request([("Dee", :keyholder), ("Eve", :desk)])
+    village = set_up_request([("Dee", :keyholder), ("Eve", :desk)])
     var believes = true  // She only knows what she has done or asked for, and what she's emailed.
     for event in events {
       since = checkpoint()
-      if not try_event(cast, event) { continue }
+      if not try_event(village, event) { continue }
       if event is :ask(_) { believes = true }
       if event is :cancel(:dee) | :move(:dee) | :take_off(:dee) { believes = false }
-      (letters, truth) = (whole_letters_to("Dee", since), true_letter(cast))
+      (letters, truth) = (whole_letters_to("Dee", since), true_letter(village))
       if letters.any(it => it.has(no_request) or it.has(not_on_it)) { believes = false }
       expect not (believes and truth.has(no_request))
       expect letters.is_empty() or letters == [truth]
@@ -403,11 +407,13 @@ test "someone who is taken off and written back in hears that last, though the f
     with scenarios, SlowRelay = Holdups {} {
   stage = each(Stage.all)
   play_with_slow_relay(() => {
-    (cast, since) = (set_up([("Kit", :keyholder), ("Eve", :desk)]), checkpoint())
+    village = recruit_village()
+    village.sign_for_tuesday([("Kit", :keyholder), ("Eve", :desk)])
+    since = checkpoint()
     SlowRelay.hold_next("eve", Holdup { stage, time: 20s })
-    cast.librarian.send(Server.withdrawing.withdraw(Seen.of(cast.line_of("Eve"))))
+    village.librarian.send(Server.withdrawing.withdraw(Seen.of(own_warning(village.eve, tuesday))))
     wait(10s)
-    _ = cast.librarian.send(Server.ringing.write_in(tuesday, :desk, id_of(cast.people["Eve"])))
+    _ = village.librarian.send(Server.ringing.write_in(tuesday, :desk, village.ids["Eve"]))
     expect last_letter_to("eve", since) == "{will_open} {at_the_desk}"
   })
 }
@@ -416,11 +422,13 @@ test "a slow email that the library will open doesn't arrive after the one that 
     with scenarios, SlowRelay = Holdups {} {
   stage = each(Stage.all)
   play_with_slow_relay(() => {
-    (cast, since) = (set_up([("Eve", :desk)]), checkpoint())
+    village = recruit_village()
+    village.sign_for_tuesday([("Eve", :desk)])
+    since = checkpoint()
     SlowRelay.hold_next("eve", Holdup { stage, time: 20s })
-    _ = cast.people["Kit"].send(Server.signing.sign(tuesday, :keyholder))
+    _ = village.kit.send(Server.signing.sign(tuesday, :keyholder))
     wait(4s)
-    withdraw_from(cast.people["Kit"], tuesday)
+    withdraw_from(village.kit, tuesday)
     expect last_letter_to("eve", since) == "{wont_open} {at_the_desk}"
   })
 }
@@ -453,7 +461,7 @@ test "however slow the relay, the last email follows the last news, and is true 
 ) with scenarios, SlowRelay = Holdups {} {
   set_time_limit(2m)
   play_with_slow_relay(() => {
-    (cast, since) = (set_up_request([("Dee", :keyholder), ("Eve", :desk)]), checkpoint())
+    (village, since) = (set_up_request([("Dee", :keyholder), ("Eve", :desk)]), checkpoint())
     for holdup in holdups {
       SlowRelay.hold_next("dee", match holdup {
         some((stage, delay)) => Holdup { stage, time: delay.time }
@@ -463,9 +471,9 @@ test "however slow the relay, the last email follows the last news, and is true 
 
     var may_be_last: List<List<Text>?> = [none], count = 0
     for i, (event, pause) in steps {
-      was = true_letter(cast)
-      _ = try_event(cast, event)
-      is_now = true_letter(cast)
+      was = true_letter(village)
+      _ = try_event(village, event)
+      is_now = true_letter(village)
 
       // These calls take a moment, so one that's accepted among them could be from either side.
       before_pause = accepted_for("Dee", since).size
@@ -490,18 +498,19 @@ test "an email that goes out of date before the relay has all of it is dropped"
     (Interruption.session_ends, ""),
   )
   play_with_slow_relay(() => {
-    cast = set_up([("Kit", :keyholder), ("Eve", :desk)])
+    village = recruit_village()
+    village.sign_for_tuesday([("Kit", :keyholder), ("Eve", :desk)])
     if interruption is :session_ends { wait(tuesday.date.start_of_day() + 13h - 15s - Clock.now()) }
-    (id, since) = (id_of(cast.people["Eve"]), checkpoint())
+    (id, since) = (village.ids["Eve"], checkpoint())
     SlowRelay.hold_next("eve", Holdup { stage: :recipient, time: 20s })
-    cast.librarian.send(Server.withdrawing.withdraw(Seen.of(cast.line_of("Eve"))))
+    village.librarian.send(Server.withdrawing.withdraw(Seen.of(own_warning(village.eve, tuesday))))
     wait(10s)
     match interruption {
-      :eve_signs => _ = cast.people["Eve"].send(Server.signing.sign(tuesday, :desk))
-      :eve_leaves => cast.librarian.send(Server.clearances.mark_left(id, Seen.of([])))
+      :eve_signs => _ = village.eve.send(Server.signing.sign(tuesday, :desk))
+      :eve_leaves => village.librarian.send(Server.clearances.mark_left(id, Seen.of([])))
       :session_ends => {}
       :restart => {
-        _ = cast.librarian.send(Server.ringing.write_in(tuesday, :desk, id))
+        _ = village.librarian.send(Server.ringing.write_in(tuesday, :desk, id))
         kill()
         start([])
       }
@@ -514,11 +523,13 @@ test "an email that goes out of date before the relay has all of it is dropped"
 
 test "a slow email holds up nobody else's" with scenarios, SlowRelay = Holdups {} {
   play_with_slow_relay(() => {
-    (cast, since) = (set_up([("Kit", :keyholder), ("Eve", :desk)]), checkpoint())
+    village = recruit_village()
+    village.sign_for_tuesday([("Kit", :keyholder), ("Eve", :desk)])
+    since = checkpoint()
     SlowRelay.hold_next("kit", Holdup { stage: :last_line, time: 5m })
-    cast.librarian.send(Server.planning.call_off(tuesday, "Snow"))
+    village.librarian.send(Server.planning.call_off(tuesday, "Snow"))
     wait(2s)
-    cast.librarian.send(Server.planning.put_back(tuesday))
+    village.librarian.send(Server.planning.put_back(tuesday))
     expect mailed(since) == ["eve", "eve"]
     expect last_letter_to("kit", since) == "{will_open} {as_keyholder}"
   })

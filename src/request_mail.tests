@@ -130,7 +130,7 @@ test "an email that was held up goes once, and only while its reader could still
   )
   play(() => {
     village = set_up_village()
-    village.librarian.send(Server.clearances.clear(village.ids["Ada"], :trainee))
+    village.clear("Ada", :trainee)
     wait(27h)
     sent = mailed_after_outage(() => {
       village.kit_asks()
@@ -159,7 +159,7 @@ test "each request on a session has its own email, which doesn't replace the new
   play(() => {
     village = set_up_village()
     librarian = village.librarian
-    librarian.send(Server.clearances.clear(village.ids["Ada"], :desk))
+    village.clear("Ada", :desk)
     _ = village.eve.send(Server.signing.sign(tuesday, :desk))
     sent = mailed_after_outage(() => {
       librarian.send(Server.asking.ask(tuesday, village.cover("Dee", :desk)))

@@ -110,9 +110,9 @@ test "only the person and the librarian can tell who has said no" with scenarios
     village.kit_cancels()
     village.kit_asks()
     village.relieve("Kit", village.ben)
-    village.ben.send(Server.asking.ask(tuesday, village.cover("Ben")))
+    village.asks_for_cover("Ben", :keyholder)
     village.kit.send(Server.declining.say_no(tuesday))
-    village.librarian.send(Server.clearances.clear(village.ids["Ben"], :desk))
+    village.clear("Ben", :desk)
     moving_ben = Server.moving.move(own_warning(village.ben, tuesday), :desk)
     expect outsiders.map(outsider => outsider.post_call(moving_ben).status()) == [403, 200]
     removing_ben = Server.withdrawing.withdraw(Seen.of(own_warning(village.ben, tuesday)))
