@@ -12,7 +12,7 @@ import ./signing
 import ./withdrawing
 import ./helpers/accounts { id_of }
 import ./helpers/calendar { tuesday }
-import ./helpers/inbox { mailed }
+import ./helpers/inbox { emails_to, mailed }
 import ./helpers/pages { old_page, on_tuesday, take_kits_line }
 import ./helpers/sheet { own_warning, reserve, row_for, signed_up, withdraw_from }
 import ./helpers/village { recruit_village, Village }
@@ -110,7 +110,7 @@ test "the librarian moves someone from the session's menu, which no other volunt
     expect village.tuesday() == "Open: Dee keyholder, Eve desk"
     expect row_for(village.librarian, tuesday).requests.is_empty()
       and mailed(since) == ["dee", "eve"]
-    expect since.outgoing_calls("MAIL dee@")[0].body.contains("You're down as keyholder.")
+    expect emails_to("dee", since)[0].lines.has("You're down as keyholder.")
   })
 }
 

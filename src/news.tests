@@ -1,6 +1,6 @@
 import calls { Seen }
 import test_tabs
-import server/scenarios { Checkpoint, TestClient, checkpoint, kill, set_peer, start, wait }
+import server/scenarios { TestClient, checkpoint, kill, start, wait }
 import ../share/duty { Duty }
 import ../share/request { Request }
 import ./asking
@@ -16,17 +16,20 @@ import ./signing
 import ./withdrawing
 import ./helpers/accounts { id_of, invited }
 import ./helpers/calendar { at, oclock, tuesday }
-import ./helpers/inbox { mailed }
+import ./helpers/inbox { during_outage, Email, emails_to, mailed }
 import ./helpers/sheet {
   names_on, own_warning, put_up_march, reserve, row_for, signed_up, withdraw_from,
 }
 import ./helpers/slow_relay { Holdup, Holdups, play_with_slow_relay, SlowRelay, Stage }
 import ./helpers/village { recruit_village, Village }
 
-// Returns the first two lines of each mail that someone has been sent.
-fn letters_to(name: Str, since: Checkpoint) -> List<Text> {
-  wait(10s)
-  since.outgoing_calls("MAIL {name}@example.com").map(sent => sent.body.lines()[..2].join(" "))
+// The first two lines, which give the session's stamp and the reader's own line.
+fn gist(email: Email) -> Text { email.lines[..2].join(" ") }
+
+// All the lines above the link.
+fn whole(email: Email) -> List<Text> {
+  expect email.subject.starts_with("A change to")
+  email.lines[..email.lines.find("") else panic("it has no link")]
 }
 
 test "a closing is mailed to the others on the session and the librarian, and so is a reopening"
@@ -39,16 +42,17 @@ test "a closing is mailed to the others on the session and the librarian, and so
 
     closing = checkpoint()
     withdraw_from(kit, tuesday)
-    expect letters_to("dee", closing)
+    expect emails_to("dee", closing).map(gist)
       == ["As things stand, the library won't open. You're down as desk helper."]
-    expect letters_to("librarian", closing)
+    expect emails_to("librarian", closing).map(gist)
       == ["As things stand, the library won't open. Your name isn't on it."]
-    expect letters_to("kit", closing).is_empty() and letters_to("amy", closing).is_empty()
+    expect emails_to("kit", closing).is_empty() and emails_to("amy", closing).is_empty()
 
     opening = checkpoint()
     _ = kit.send(Server.signing.sign(tuesday, :keyholder))
-    expect letters_to("dee", opening) == ["The library will open. You're down as desk helper."]
-    expect letters_to("librarian", opening).is_empty()
+    expect emails_to("dee", opening).map(gist)
+      == ["The library will open. You're down as desk helper."]
+    expect emails_to("librarian", opening).is_empty()
   })
 }
 
@@ -61,9 +65,9 @@ test "a withdrawal is mailed even when the session is under way, up to its last 
     wait(25h + time_open)
     since = checkpoint()
     withdraw_from(kit, tuesday)
-    expect letters_to("dee", since)
+    expect emails_to("dee", since).map(gist)
       == ["As things stand, the library won't open. You're down as desk helper."]
-    expect letters_to("librarian", since)
+    expect emails_to("librarian", since).map(gist)
       == ["As things stand, the library won't open. Your name isn't on it."]
   })
 }
@@ -75,63 +79,53 @@ test "someone is told when the librarian writes them in or calls their session o
     _ = librarian.send(Server.ringing.write_in(tuesday, :trainee, id))
     wait(10s)
     librarian.send(Server.planning.call_off(tuesday, "Snow"))
-    expect letters_to("tam", since) == [
+    expect emails_to("tam", since).map(gist) == [
       "As things stand, the library won't open. You're down as trainee.",
       "It has been called off: Snow You're down as trainee.",
     ]
   })
 }
 
-// Makes these changes while the mail relay is down, and returns what someone is sent afterwards.
-fn letters_after_outage(name: Str, make_changes: fn()) -> List<Text> {
-  wait(10s)
-  set_peer("smtp", :down, optional: true)
-  make_changes()
-  wait(10s)
-  since = checkpoint()
-  set_peer("smtp", :ok, optional: true)
-  wait(15m)
-  letters_to(name, since)
-}
-
 test "someone who was taken off is told, even if the session is removed before the mail goes"
     with scenarios {
   play(() => {
     (librarian, kit) = (put_up_march(), signed_up("kit", :keyholder, [tuesday]))
-    letters = letters_after_outage("kit", () => {
+    since = during_outage(() => {
       librarian.send(Server.withdrawing.withdraw(Seen.of(own_warning(kit, tuesday))))
       librarian.send(Server.planning.remove(tuesday, Seen.of(0)))
     })
 
-    expect letters == ["It's no longer on the sheet. Your name isn't on it."]
+    emails = emails_to("kit", since).map(gist)
+    expect emails == ["It's no longer on the sheet. Your name isn't on it."]
   })
 }
 
-test "a letter that's held up until its session is over isn't sent" with scenarios {
+test "an email that's held up until its session is over isn't sent" with scenarios {
   (time_down, count) = each((30m, 1), (1h, 0))
   play(() => {
     _ = put_up_march()
     (kit, _) = (signed_up("kit", :keyholder, [tuesday]), signed_up("dee", :desk, [tuesday]))
     wait(27h)  // until an hour before it ends
-    letters = letters_after_outage("dee", () => {
+    since = during_outage(() => {
       withdraw_from(kit, tuesday)
       wait(time_down)
     })
 
-    expect letters.size == count
+    emails = emails_to("dee", since).map(gist)
+    expect emails.size == count
   })
 }
 
 type Change = write_in | take_off | call_off | put_back | remove | add_again
 
-test "whatever the librarian does while the mail is down, one letter tells a volunteer the truth" (
+test "whatever the librarian does while the mail is down, one email tells a volunteer the truth" (
   changes: [Change; 6],
 ) with scenarios {
   set_time_limit(2m)
   play(() => {
     (librarian, kit) = (put_up_march(), signed_up("kit", :keyholder, [tuesday]))
     (id, told, believed) = (id_of(kit), Seen.of(own_warning(kit, tuesday)), truth_for(kit))
-    letters = letters_after_outage("kit", () => {
+    since = during_outage(() => {
       for change in changes {
         _ = match change {
           :write_in => librarian.post_call(Server.ringing.write_in(tuesday, :keyholder, id))
@@ -148,8 +142,9 @@ test "whatever the librarian does while the mail is down, one letter tells a vol
       }
     })
 
-    expect letters.size <= 1
-    expect (letters.last() else believed) == truth_for(kit)
+    emails = emails_to("kit", since).map(gist)
+    expect emails.size <= 1
+    expect (emails.last() else believed) == truth_for(kit)
   })
 }
 
@@ -173,7 +168,7 @@ test "a keyholder who keeps changing their mind doesn't pile up mail" with scena
     _ = put_up_march()
     (kit, _) =
       (signed_up("kit", :keyholder, [tuesday]), signed_up("dee", :desk, [tuesday, at(3, 10)]))
-    letters = letters_after_outage("dee", () => {
+    since = during_outage(() => {
       _ = kit.send(Server.signing.sign(at(3, 10), :keyholder))
       withdraw_from(kit, tuesday)
       for _ in 0..20 {
@@ -182,7 +177,8 @@ test "a keyholder who keeps changing their mind doesn't pile up mail" with scena
       }
     })
 
-    expect letters.sorted() == [
+    emails = emails_to("dee", since).map(gist)
+    expect emails.sorted() == [
       "As things stand, the library won't open. You're down as desk helper.",
       "The library will open. You're down as desk helper.",
     ]
@@ -197,9 +193,10 @@ test "the count of books is only mailed to someone who may still see the roster"
     (id, told, since) = (id_of(kit), own_warning(kit, tuesday), checkpoint())
     if keeps_a_role { librarian.send(Server.clearances.clear(id, :desk)) }
     librarian.send(Server.clearances.revoke(id, :keyholder, Seen.of([told])))
-    expect letters_to("kit", since)
+    expect emails_to("kit", since).map(gist)
       == ["As things stand, the library won't open. Your name isn't on it."]
-    expect since.outgoing_calls("MAIL kit")[0].body.contains("7 reserved books") == keeps_a_role
+    expect emails_to("kit", since)[0].lines.any(it => it.contains("7 reserved books"))
+      == keeps_a_role
   })
 }
 
@@ -213,18 +210,6 @@ const not_on_it = "Your name isn't on it."
 const four_books = "4 reserved books are due for collection then."
 const still_stands = "Your request for cover still stands."
 const no_request = "You have no request for cover. If you can't come, ask for cover or withdraw."
-
-// Returns the lines above the link, for each email about a change that someone has been sent.
-fn whole_letters_to(name: Str, since: Checkpoint) -> List<List<Text>> {
-  wait(10s)
-  accepted_for(name, since)
-}
-
-fn accepted_for(name: Str, since: Checkpoint) -> List<List<Text>> {
-  since.outgoing_calls("MAIL {name.lower_ascii()}@")
-    .filter(sent => sent.header("subject").starts_with("A change to"))
-    .map(sent => sent.body.cut_text("\n\n").0.lines().map(line => Text(line)))
-}
 
 // Tuesday has 4 reserved books, and the first of these people has asked for cover. Dee is cleared
 // as a keyholder too, so that she can move.
@@ -244,15 +229,15 @@ test "someone whose session is put back on is told that they have no request for
     (village, called_off) = (set_up_request([("Kit", :keyholder), ("Eve", :desk)]), checkpoint())
     village.librarian.send(Server.planning.call_off(tuesday, "Snow"))
     snow = "It has been called off: Snow"
-    expect whole_letters_to("Kit", called_off) == [[snow, as_keyholder, four_books]]
-    expect whole_letters_to("Eve", called_off) == [[snow, at_the_desk, four_books]]
+    expect emails_to("kit", called_off).map(whole) == [[snow, as_keyholder, four_books]]
+    expect emails_to("eve", called_off).map(whole) == [[snow, at_the_desk, four_books]]
 
     since = checkpoint()
     village.librarian.send(Server.planning.put_back(tuesday))
     expect village.tuesday() == "Open: Kit keyholder, Eve desk"
     expect row_for(village.librarian, tuesday).requests.is_empty()
-    expect whole_letters_to("Kit", since) == [[will_open, as_keyholder, four_books, no_request]]
-    expect whole_letters_to("Eve", since) == [[will_open, at_the_desk, four_books, no_request]]
+    expect emails_to("kit", since).map(whole) == [[will_open, as_keyholder, four_books, no_request]]
+    expect emails_to("eve", since).map(whole) == [[will_open, at_the_desk, four_books, no_request]]
   })
 }
 
@@ -275,7 +260,7 @@ test "someone whom the librarian moves is told in one email that their request h
   play(() => {
     (village, since) = (set_up_request([("Dee", :desk), ("Eve", :desk)]), checkpoint())
     _ = village.librarian.send(Server.moving.move(own_warning(village.dee, tuesday), :keyholder))
-    expect whole_letters_to("Dee", since) == [[will_open, as_keyholder, four_books, no_request]]
+    expect emails_to("dee", since).map(whole) == [[will_open, as_keyholder, four_books, no_request]]
   })
 }
 
@@ -292,7 +277,8 @@ test "an email says whether its reader's request stands, and only their own canc
       :librarian_cancels => {
         village.librarian.send(Server.asking.cancel(tuesday, request))
         expect mailed(since) == ["kit"]
-        expect whole_letters_to("Kit", since) == [[will_open, as_keyholder, four_books, no_request]]
+        expect emails_to("kit", since).map(whole)
+          == [[will_open, as_keyholder, four_books, no_request]]
       }
       :kit_cancels => {
         village.kit.send(Server.asking.cancel(tuesday, request))
@@ -300,13 +286,13 @@ test "an email says whether its reader's request stands, and only their own canc
       }
       :eve_withdraws => {
         withdraw_from(village.eve, tuesday)
-        expect whole_letters_to("Kit", since)
+        expect emails_to("kit", since).map(whole)
           == [[wont_open, as_keyholder, four_books, still_stands]]
-        expect whole_letters_to("librarian", since) == [[wont_open, not_on_it, four_books]]
+        expect emails_to("librarian", since).map(whole) == [[wont_open, not_on_it, four_books]]
       }
       :ada_takes_it => {
         village.ada.send(Server.covering.take_over(tuesday, :keyholder, kit_id))
-        expect whole_letters_to("Kit", since) == [[will_open, not_on_it, four_books]]
+        expect emails_to("kit", since).map(whole) == [[will_open, not_on_it, four_books]]
       }
     }
   })
@@ -358,7 +344,7 @@ fn try_event(village: Village, event: Event) -> Bool {
 }
 
 // The email that would be true for Dee now, going by her own sheet.
-fn true_letter(village: Village) -> List<Text> {
+fn true_email(village: Village) -> List<Text> {
   row = row_for(village.dee, tuesday)
   stamp = if row.called_off is not none {
     "It has been called off: Snow"
@@ -387,21 +373,15 @@ test "whatever others do, nobody who is still expected goes on believing that co
       if not try_event(village, event) { continue }
       if event is :ask(_) { believes = true }
       if event is :cancel(:dee) | :move(:dee) | :take_off(:dee) { believes = false }
-      (letters, truth) = (whole_letters_to("Dee", since), true_letter(village))
-      if letters.any(it => it.has(no_request) or it.has(not_on_it)) { believes = false }
+      (emails, truth) = (emails_to("dee", since).map(whole), true_email(village))
+      if emails.any(it => it.has(no_request) or it.has(not_on_it)) { believes = false }
       expect not (believes and truth.has(no_request))
-      expect letters.is_empty() or letters == [truth]
+      expect emails.is_empty() or emails == [truth]
     }
   })
 }
 
 // ## A slow relay
-
-// Waits for all the mail, and returns the stamp and the line in the last that the relay accepted.
-fn last_letter_to(name: Str, since: Checkpoint) -> Text? {
-  wait(5m)
-  letters_to(name, since).last()
-}
 
 test "someone who is taken off and written back in hears that last, though the first email is slow"
     with scenarios, SlowRelay = Holdups {} {
@@ -414,7 +394,7 @@ test "someone who is taken off and written back in hears that last, though the f
     village.librarian.send(Server.withdrawing.withdraw(Seen.of(own_warning(village.eve, tuesday))))
     wait(10s)
     _ = village.librarian.send(Server.ringing.write_in(tuesday, :desk, village.ids["Eve"]))
-    expect last_letter_to("eve", since) == "{will_open} {at_the_desk}"
+    expect emails_to("eve", since, after: 5m).map(gist).last() == "{will_open} {at_the_desk}"
   })
 }
 
@@ -429,7 +409,7 @@ test "a slow email that the library will open doesn't arrive after the one that 
     _ = village.kit.send(Server.signing.sign(tuesday, :keyholder))
     wait(4s)
     withdraw_from(village.kit, tuesday)
-    expect last_letter_to("eve", since) == "{wont_open} {at_the_desk}"
+    expect emails_to("eve", since, after: 5m).map(gist).last() == "{wont_open} {at_the_desk}"
   })
 }
 
@@ -471,19 +451,18 @@ test "however slow the relay, the last email follows the last news, and is true 
 
     var may_be_last: List<List<Text>?> = [none], count = 0
     for i, (event, pause) in steps {
-      was = true_letter(village)
+      was = true_email(village)
       _ = try_event(village, event)
-      is_now = true_letter(village)
+      is_now = true_email(village)
 
       // These calls take a moment, so one that's accepted among them could be from either side.
-      before_pause = accepted_for("Dee", since).size
+      before_pause = emails_to("dee", since, after: 0s).size
       if before_pause > count { may_be_last = [some(was), some(is_now)] }
-      wait(if i + 1 < steps.size { pause.time } else { 10m })
-      count = accepted_for("Dee", since).size
+      count = emails_to("dee", since, after: if i + 1 < steps.size { pause.time } else { 10m }).size
       if count > before_pause or is_news(event, was, is_now) { may_be_last = [some(is_now)] }
     }
 
-    expect may_be_last.has(accepted_for("Dee", since).last())
+    expect may_be_last.has(emails_to("dee", since, after: 0s).map(whole).last())
   })
 }
 
@@ -516,8 +495,7 @@ test "an email that goes out of date before the relay has all of it is dropped"
       }
     }
 
-    wait(5m)
-    expect letters_to("eve", since).join(" / ") == expected
+    expect emails_to("eve", since, after: 5m).map(gist).join(" / ") == expected
   })
 }
 
@@ -531,6 +509,6 @@ test "a slow email holds up nobody else's" with scenarios, SlowRelay = Holdups {
     wait(2s)
     village.librarian.send(Server.planning.put_back(tuesday))
     expect mailed(since) == ["eve", "eve"]
-    expect last_letter_to("kit", since) == "{will_open} {as_keyholder}"
+    expect emails_to("kit", since, after: 5m).map(gist).last() == "{will_open} {as_keyholder}"
   })
 }

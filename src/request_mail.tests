@@ -1,5 +1,5 @@
 import test_tabs
-import server/scenarios { Checkpoint, checkpoint, kill, set_peer, start, wait }
+import server/scenarios { checkpoint, kill, start, wait }
 import ./asking
 import ./clearances
 import ./declining
@@ -9,25 +9,10 @@ import ./ringing
 import ./signing
 import ./helpers/accounts { id_of }
 import ./helpers/calendar { tuesday, wednesday }
-import ./helpers/inbox { mailed }
+import ./helpers/inbox { during_outage, emails_to, mailed }
 import ./helpers/pages { appeals_to }
 import ./helpers/slow_relay { Holdup, Holdups, play_with_slow_relay, SlowRelay }
 import ./helpers/village { set_up_village }
-
-fn letter_to(name: Str, since: Checkpoint) -> List<Text> {
-  since.outgoing_calls("MAIL {name}@")[0].body.lines().map(line => Text(line))
-}
-
-// Makes these changes while the mail is down, and returns who is emailed once it's back.
-fn mailed_after_outage(make_changes: fn()) -> List<Text> {
-  set_peer("smtp", :down, optional: true)
-  make_changes()
-  wait(10s)
-  since = checkpoint()
-  set_peer("smtp", :ok, optional: true)
-  wait(15m)
-  mailed(since)
-}
 
 test "a request is emailed once to those who could take it, and the cover only to whoever is relieved"
     with scenarios {
@@ -41,7 +26,7 @@ test "a request is emailed once to those who could take it, and the cover only t
     wait(10s)
     village.kit_asks()
     expect mailed(asked) == ["ada", "ben"]
-    expect letter_to("ada", asked) == [
+    expect emails_to("ada", asked)[0].lines == [
       "Cover is wanted for a keyholder on Tuesday 2 March, 10am – 1pm.",
       "Please say whether you can:",
       "",
@@ -52,7 +37,8 @@ test "a request is emailed once to those who could take it, and the cover only t
     taken = checkpoint()
     village.relieve("Kit", village.ben)
     expect mailed(taken) == ["kit"]
-    expect letter_to("kit", taken)[..2] == ["The library will open.", "Your name isn't on it."]
+    expect emails_to("kit", taken)[0].lines[..2]
+      == ["The library will open.", "Your name isn't on it."]
     expect village.librarian.send(Server.door.compare(tuesday.date)) == paper
   })
 }
@@ -66,7 +52,8 @@ test "a request for help isn't emailed to the librarian who made it, though she 
     since = checkpoint()
     librarian.send(Server.asking.ask(wednesday, Request { duty: :keyholder }))
     expect mailed(since) == ["ada", "ben", "kit"] and appeals_to(librarian).size == 1
-    expect letter_to("kit", since)[0] == "A keyholder is wanted for Wednesday 3 March, 10am – 1pm."
+    expect emails_to("kit", since)[0].lines[0]
+      == "A keyholder is wanted for Wednesday 3 March, 10am – 1pm."
   })
 }
 
@@ -93,13 +80,13 @@ test "an email that was held up isn't sent to someone who has since said no or l
     with scenarios {
   play(() => {
     village = set_up_village()
-    sent = mailed_after_outage(() => {
+    since = during_outage(() => {
       village.kit_asks()
       village.ada.send(Server.declining.say_no(tuesday))
       village.take_role_from("Ben", :keyholder)
     })
 
-    expect sent.is_empty()
+    expect mailed(since).is_empty()
   })
 }
 
@@ -132,7 +119,7 @@ test "an email that was held up goes once, and only while its reader could still
     village = set_up_village()
     village.clear("Ada", :trainee)
     wait(27h)
-    sent = mailed_after_outage(() => {
+    since = during_outage(() => {
       village.kit_asks()
       match meanwhile {
         :restart => {
@@ -150,7 +137,7 @@ test "an email that was held up goes once, and only while its reader could still
       }
     })
 
-    expect sent.join(" ") == expected
+    expect mailed(since).join(" ") == expected
   })
 }
 
@@ -161,7 +148,7 @@ test "each request on a session has its own email, which doesn't replace the new
     librarian = village.librarian
     village.clear("Ada", :desk)
     _ = village.eve.send(Server.signing.sign(tuesday, :desk))
-    sent = mailed_after_outage(() => {
+    since = during_outage(() => {
       librarian.send(Server.asking.ask(tuesday, village.cover("Dee", :desk)))
       village.relieve("Dee", village.ada, duty: :desk)
       for name in ["Ada", "Eve"] {
@@ -169,6 +156,6 @@ test "each request on a session has its own email, which doesn't replace the new
       }
     })
 
-    expect sent == ["dee", "dee", "dee"]
+    expect mailed(since) == ["dee", "dee", "dee"]
   })
 }

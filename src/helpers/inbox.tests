@@ -1,5 +1,16 @@
 // Reads the emails that the scene's mail relay has accepted.
-import server/scenarios { Checkpoint, becomes_true, last_as_reply, wait }
+import server/scenarios { Checkpoint, becomes_true, checkpoint, last_as_reply, set_peer, wait }
+
+pub data Email { subject: Text, lines: List<Text> }
+
+// Gives the mail time to go, and returns what someone has been sent, oldest first.
+pub fn emails_to(name: Str, since: Checkpoint, after: Duration = 10s) -> List<Email> {
+  if after > 0s { wait(after) }
+  since.outgoing_calls("MAIL {name.lower_ascii()}@").map(sent => Email {
+    subject: sent.header("subject"),
+    lines: sent.body.lines().map(line => Text(line)),
+  })
+}
 
 // Returns whom each email was to, in alphabetical order.
 pub fn mailed(since: Checkpoint) -> List<Text> {
@@ -17,4 +28,17 @@ pub fn mailed_code(name: Str, since: Checkpoint) -> Text {
   expect becomes_true(20s, () => not since.outgoing_calls(to_them).is_empty())
   line = copy last_as_reply(since.outgoing_calls(to_them)).body.lines()[0]
   Text(line.cut('#').1 else line)
+}
+
+// Makes these changes while the relay is down, and waits until the server has tried it again.
+// Returns the point at which it came back.
+pub fn during_outage(make_changes: fn()) -> Checkpoint {
+  wait(10s)  // so that no earlier mail is held up
+  set_peer("smtp", :down, optional: true)
+  make_changes()
+  wait(10s)
+  back_up = checkpoint()
+  set_peer("smtp", :ok, optional: true)
+  wait(15m)
+  back_up
 }
