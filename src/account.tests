@@ -6,7 +6,7 @@ import ./clearances
 import ./main { play }
 import ./signing
 import ./helpers/accounts { id_of, joined, post_join, sign_in_by_form, signed_in }
-import ./helpers/calendar { at }
+import ./helpers/calendar { at, closes_at, wait_until }
 import ./helpers/inbox { mailed_code }
 import ./helpers/sheet { names_on, put_up_march, signed_up }
 
@@ -87,7 +87,7 @@ test "someone who has lost their only role can't rename a line that's past"
     with scenarios, test_tabs {
   play(() => {
     (librarian, dee) = (put_up_march(), signed_up("Dee", :desk, [at(1, 14)]))
-    wait(24h)
+    wait_until(closes_at(at(1, 14)))
     librarian.send(Server.clearances.revoke(id_of(dee), :desk, Seen.of([])))
     reply = renaming(dee, dee, "Rosa")
     expect names_on(librarian, at(1, 14)) == ["Dee"]

@@ -1,13 +1,13 @@
 import calls { Seen }
 import test_tabs { css }
-import server/scenarios { wait }
+import server/scenarios
 import ./asking
 import ./clearances
 import ./main { play }
 import ./planning
 import ./ringing
 import ./signing
-import ./helpers/calendar { oclock, tuesday, wednesday }
+import ./helpers/calendar { closes_at, last_minute, oclock, tuesday, wait_until, wednesday }
 import ./helpers/pages { on_tuesday }
 import ./helpers/sheet { row_for, withdraw_from }
 import ./helpers/village { set_up_village }
@@ -110,9 +110,9 @@ test "a request stands until its session's last minute, and none is made after" 
   play(() => {
     village = set_up_village()
     village.kit_asks()
-    wait(tuesday.date.start_of_day() + 12h + 59m - Clock.now())
+    wait_until(last_minute(tuesday))
     expect village.requests_on(tuesday) == [village.cover("Kit")]
-    wait(1m)
+    wait_until(closes_at(tuesday))
     expect village.requests_on(tuesday).is_empty() and village.is_open_with(["Kit", "Dee"])
     expect village.kit_asks() fails e and e.message.contains("is over")
   })

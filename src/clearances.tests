@@ -10,7 +10,7 @@ import ./roster
 import ./signing
 import ./withdrawing
 import ./helpers/accounts { id_of, invited, signed_in }
-import ./helpers/calendar { at, tuesday }
+import ./helpers/calendar { at, closes_at, tuesday, wait_until }
 import ./helpers/sheet { names_on, put_up_march, reserve, signed_up }
 
 test "handing back a key takes a name off its coming keyholder lines, and no others"
@@ -25,7 +25,7 @@ test "handing back a key takes a name off its coming keyholder lines, and no oth
     _ = kit.send(Server.signing.sign(at(5, 10), :desk))
     _ = signed_up("Dee", :desk, [at(1, 14), tuesday])
     reserve(librarian, tuesday, 7)
-    wait(9h)
+    wait_until(closes_at(at(1, 14)))
 
     tab = librarian.open_tab("/people")
     tab.click("Keyholder: Kit")

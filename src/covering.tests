@@ -1,6 +1,6 @@
 import tasks
 import test_tabs { css, open_tab }
-import server/scenarios { becomes_true, wait }
+import server/scenarios { becomes_true }
 import ./asking
 import ./clearances
 import ./covering
@@ -11,7 +11,7 @@ import ./planning
 import ./ringing
 import ./roster
 import ./signing
-import ./helpers/calendar { at, tuesday, wednesday }
+import ./helpers/calendar { at, closes_at, last_minute, tuesday, wait_until, wednesday }
 import ./helpers/pages { appeals_to, desk_requests, old_page, on_tuesday, take_kits_line }
 import ./helpers/sheet { names_on, withdraw_from }
 import ./helpers/village { set_up_village }
@@ -204,10 +204,10 @@ test "a request is hidden from those with no role, and can't be taken once its s
       tab.close()
     }
 
-    wait(tuesday.date.start_of_day() + 12h + 59m - Clock.now())
+    wait_until(last_minute(tuesday))
     expect desk_requests(village.librarian).size == 1 and appeals_to(village.ada).size == 1
     adas_tab = old_page(village.ada)
-    wait(1m)
+    wait_until(closes_at(tuesday))
     expect desk_requests(village.librarian).is_empty() and appeals_to(village.ada).is_empty()
     adas_tab.click(yes_to_kit)
     expect becomes_true(10s, () => adas_tab.has_text(css("body"), "That session is over"))

@@ -12,7 +12,9 @@ import ./ringing
 import ./sample
 import ./signing
 import ./helpers/accounts { joined, signed_in }
-import ./helpers/calendar { at, oclock, tuesday, wednesday }
+import ./helpers/calendar {
+  at, closes_at, in_march, last_minute, oclock, tuesday, wait_until, wednesday,
+}
 import ./helpers/pages { appeals_to, desk_requests }
 import ./helpers/sheet { names_on, put_up_march, reserve, withdraw_from }
 import ./helpers/village { recruit_village, set_up_village, Village }
@@ -65,9 +67,9 @@ test "the desk forgets what's over, and asks for next month's sheet in time"
     with scenarios, test_tabs {
   play(() => {
     librarian = put_up_march()
-    wait(17 * 24h)
+    wait_until(in_march(18, 9))  // The fortnight then ends on 31 March.
     expect librarian.send(Server.desk.fortnight()).missing_sheet is none
-    wait(29h)
+    wait_until(closes_at(at(19, 10)) + 1h)
     tab = librarian.open_tab("/desk")
     expect tab.texts(css(".stats dd")) == ["0 of 12", "0", "0"]
     expect tab.texts(css(".reminder:not(.door) p")) == ["The sheet for April 2027 isn't up yet."]
@@ -139,9 +141,9 @@ test "the desk lists the fortnight's requests, soonest first, until each is canc
     ].map(when => "{when} | A desk helper | 0 | 0 of 2 said no")
     expect desk_requests(librarian) == ["{kits_request} | 0 of 3 said no", for_help[0], for_help[1]]
 
-    wait(tuesday.date.start_of_day() + 12h + 59m - Clock.now())
+    wait_until(last_minute(tuesday))
     expect desk_requests(librarian).size == 4
-    wait(1m)
+    wait_until(closes_at(tuesday))
     expect desk_requests(librarian) == for_help
     librarian.open_tab("/desk")
       .click("Cancel asking for a desk helper, Saturday 13 March, 10am – 1pm")

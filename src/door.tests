@@ -6,7 +6,7 @@ import ./main { play }
 import ./planning
 import ./signing
 import ./helpers/accounts { signed_in }
-import ./helpers/calendar { at, tuesday }
+import ./helpers/calendar { at, closes_at, in_march, last_minute, opens_at, tuesday, wait_until }
 import ./helpers/sheet { put_up_march, signed_up, withdraw_from }
 
 const agrees = "The notice for the week of 1 March is on the door, and agrees with the roster."
@@ -48,7 +48,7 @@ test "the librarian is told when the printed notice stops being true" with scena
     ]
 
     tab.close()
-    wait(28h)
+    wait_until(closes_at(tuesday))
     expect librarian.send(Server.door.compare(tuesday.date))
       == DoorCheck { is_posted: true, now_open: [at(3, 10)] }
   })
@@ -75,7 +75,7 @@ test "the door is checked while a session is under way, and until it ends"
     (kit, _) = (signed_up("Kit", :keyholder, [tuesday]), signed_up("Dee", :desk, [tuesday]))
     put_on_door(librarian)
 
-    wait(25h + 10m)
+    wait_until(opens_at(tuesday) + 10m)
     withdraw_from(kit, tuesday)
     expect desk_says(librarian) == [out_of_date, "Tuesday 2 March, 10am – 1pm is now closed."]
     put_on_door(librarian)
@@ -84,9 +84,9 @@ test "the door is checked while a session is under way, and until it ends"
     wait(10m)
     _ = kit.send(Server.signing.sign(tuesday, :keyholder))
     expect desk_says(librarian) == [out_of_date, "Tuesday 2 March, 10am – 1pm is now open."]
-    wait(2h + 39m)
+    wait_until(last_minute(tuesday))
     expect desk_says(librarian) == [out_of_date, "Tuesday 2 March, 10am – 1pm is now open."]
-    wait(1m)
+    wait_until(closes_at(tuesday))
     expect desk_says(librarian) == [agrees]
   })
 }
@@ -114,7 +114,7 @@ test "the desk warns about next week's notice, if that went up early" with scena
   play(() => {
     librarian = put_up_march()
     (kit, _) = (signed_up("Kit", :keyholder, [at(8, 14)]), signed_up("Dee", :desk, [at(8, 14)]))
-    wait(5 * 24h)
+    wait_until(in_march(6, 9))  // the Saturday before
     tab = librarian.open_tab("/?week=2027-03-08")
     tab.click("Print")
     tab.click("It's on the door")
@@ -144,7 +144,7 @@ test "the desk lists every coming session that a posted notice has wrong, whatev
       }
     }
 
-    wait(7 * 24h)  // so that the first week is over
+    wait_until(in_march(8, 9))  // so that the first week is over
     expect librarian.open_tab("/desk").texts(css(".door p + p")) == wrong
   })
 }

@@ -1,6 +1,6 @@
 // Compares the whole server with a plain model, on generated steps.
 import calls { Edit, Seen }
-import server/scenarios { TestClient, anonymous, wait }
+import server/scenarios { TestClient, anonymous }
 import ../share/duty { Duty }
 import ../share/request { Request }
 import ../share/slot { Slot }
@@ -17,7 +17,7 @@ import ./roster { Row }
 import ./signing
 import ./withdrawing
 import ./helpers/accounts { invited }
-import ./helpers/calendar { at, tuesday, wednesday }
+import ./helpers/calendar { at, closes_at, tuesday, wait_until, wednesday }
 import ./helpers/sheet { own_warning, put_up_march, row_for }
 
 type Who = Int where 0 <= it < 5
@@ -228,7 +228,7 @@ fn take_step(edit model: Model, librarian: TestClient, people: [(TestClient, Tex
     }
     :let_tuesday_end => {
       edit envelope = model.envelopes[Int(Day.tuesday)]
-      if not envelope.is_over { wait(28h) }
+      if not envelope.is_over { wait_until(closes_at(tuesday)) }
       envelope.is_over = true
       envelope.end_requests()
     }

@@ -11,7 +11,7 @@ import ./planning { BookCount }
 import ./signing
 import ./withdrawing
 import ./helpers/accounts { id_of }
-import ./helpers/calendar { tuesday }
+import ./helpers/calendar { closes_at, last_minute, tuesday, wait_until }
 import ./helpers/inbox { emails_to, mailed }
 import ./helpers/pages { old_page, on_tuesday, take_kits_line }
 import ./helpers/sheet { own_warning, reserve, row_for, signed_up, withdraw_from }
@@ -158,14 +158,14 @@ test "a move from an old page is refused with the reason, and changes nothing"
   )
   play(() => {
     village = set_up([("Dee", :desk), ("Eve", :desk)])
-    wait(tuesday.date.start_of_day() + 12h + 59m - Clock.now())
+    wait_until(last_minute(tuesday))
     tab = old_page(village.dee, address: "/roster")
     match meanwhile {
       :called_off => village.librarian.send(Server.planning.call_off(tuesday, "Snow"))
       :taken_off => village.librarian.send(
         Server.withdrawing.withdraw(Seen.of(own_warning(village.dee, tuesday)))
       )
-      :over => wait(1m)
+      :over => wait_until(closes_at(tuesday))
     }
 
     before = row_for(village.librarian, tuesday)

@@ -15,7 +15,7 @@ import ./roster
 import ./signing
 import ./withdrawing
 import ./helpers/accounts { id_of, invited }
-import ./helpers/calendar { at, oclock, tuesday }
+import ./helpers/calendar { at, closes_at, last_minute, oclock, opens_at, tuesday, wait_until }
 import ./helpers/inbox { during_outage, Email, emails_to, mailed }
 import ./helpers/sheet {
   names_on, own_warning, put_up_march, reserve, row_for, signed_up, withdraw_from,
@@ -58,11 +58,11 @@ test "a closing is mailed to the others on the session and the librarian, and so
 
 test "a withdrawal is mailed even when the session is under way, up to its last minute"
     with scenarios {
-  time_open = each(10m, 2h + 59m)
+  moment = each(opens_at(tuesday) + 10m, last_minute(tuesday))
   play(() => {
     _ = put_up_march()
     (kit, _) = (signed_up("kit", :keyholder, [tuesday]), signed_up("dee", :desk, [tuesday]))
-    wait(25h + time_open)
+    wait_until(moment)
     since = checkpoint()
     withdraw_from(kit, tuesday)
     expect emails_to("dee", since).map(gist)
@@ -105,7 +105,7 @@ test "an email that's held up until its session is over isn't sent" with scenari
   play(() => {
     _ = put_up_march()
     (kit, _) = (signed_up("kit", :keyholder, [tuesday]), signed_up("dee", :desk, [tuesday]))
-    wait(27h)  // until an hour before it ends
+    wait_until(closes_at(tuesday) - 1h)
     since = during_outage(() => {
       withdraw_from(kit, tuesday)
       wait(time_down)
@@ -479,7 +479,7 @@ test "an email that goes out of date before the relay has all of it is dropped"
   play_with_slow_relay(() => {
     village = recruit_village()
     village.sign_for_tuesday([("Kit", :keyholder), ("Eve", :desk)])
-    if interruption is :session_ends { wait(tuesday.date.start_of_day() + 13h - 15s - Clock.now()) }
+    if interruption is :session_ends { wait_until(closes_at(tuesday) - 15s) }
     (id, since) = (village.ids["Eve"], checkpoint())
     SlowRelay.hold_next("eve", Holdup { stage: :recipient, time: 20s })
     village.librarian.send(Server.withdrawing.withdraw(Seen.of(own_warning(village.eve, tuesday))))

@@ -1,6 +1,6 @@
 import calls { Seen }
 import test_tabs { BrowserTab, css, open_tab }
-import server/scenarios { wait }
+import server/scenarios
 import ../share/slot { Hours }
 import ../share/words
 import ./main { play }
@@ -8,7 +8,7 @@ import ./planning { Reason }
 import ./signing
 import ./timetable
 import ./helpers/accounts { signed_in }
-import ./helpers/calendar { at, oclock, tuesday }
+import ./helpers/calendar { at, closes_at, in_march, oclock, opens_at, tuesday, wait_until }
 import ./helpers/sheet { put_up_march, signed_up }
 
 test "a visitor sees this week, and can turn to the next" with scenarios, test_tabs {
@@ -25,17 +25,17 @@ test "a visitor sees this week, and can turn to the next" with scenarios, test_t
 
 test "a visitor is told whether the library is open now, or when it next is"
     with scenarios, test_tabs {
-  (elapsed, answer) = each(
-    (0h, "We next open on Tuesday 2 March, 10am – 1pm."),
-    (25h, "We're open now, until 1pm."),
-    (28h, "We next open on Monday 8 March, 2pm – 5pm."),
-    (176h, "We have no opening arranged just now."),
+  (moment, answer) = each(
+    (in_march(1, 10), "We next open on Tuesday 2 March, 10am – 1pm."),
+    (opens_at(tuesday), "We're open now, until 1pm."),
+    (closes_at(tuesday), "We next open on Monday 8 March, 2pm – 5pm."),
+    (closes_at(at(8, 14)), "We have no opening arranged just now."),
   )
   play(() => {
     _ = put_up_march()
     _ = signed_up("Kit", :keyholder, [at(1, 14), tuesday, at(8, 14)])
     _ = signed_up("Dee", :desk, [tuesday, at(8, 14)])
-    wait(elapsed)
+    wait_until(moment)
     expect open_tab("/").texts(css(".next-opening")) == [answer]
   })
 }
@@ -46,7 +46,7 @@ test "a visitor isn't sent to a session that's called off, though it has its two
     (librarian, slots) = (put_up_march(), [tuesday, at(3, 10)])
     _ = (signed_up("Kit", :keyholder, slots), signed_up("Dee", :desk, slots))
     librarian.send(Server.planning.call_off(tuesday, "Snow"))
-    wait(each(0h, 26h))
+    if each(false, true) { wait_until(opens_at(tuesday) + 1h) }
     expect open_tab("/").texts(css(".next-opening"))
       == ["We next open on Wednesday 3 March, 10am – 1pm."]
   })
@@ -114,7 +114,7 @@ test "a visitor isn't told that the library shuts when another session follows s
     slots = [at(1, 11), at(1, 14)]
     put_up_march().send(Server.planning.add(slots[0].date, oclock(11), oclock(14)))
     _ = (signed_up("Kit", :keyholder, slots), signed_up("Dee", :desk, slots))
-    wait(4h + 50m)
+    wait_until(closes_at(slots[0]) - 10m)
     expect open_tab("/").texts(css(".next-opening")) == ["We're open now, until 5pm."]
   })
 }
@@ -155,12 +155,12 @@ test "a coming day isn't called Closed until its month's sheet is up" with scena
     librarian = put_up_march()
     _ = (signed_up("Kit", :keyholder, [at(30, 10)]), signed_up("Dee", :desk, [at(30, 10)]))
     tab = open_tab("/?week=2027-03-29")
-    in_march: List<Text> = ["Closed", "10am – 1pm", "Closed"]
-    expect week_on(tab) == (in_march + List.filled(4, Text(not_arranged)), usual_line)
+    march_days: List<Text> = ["Closed", "10am – 1pm", "Closed"]
+    expect week_on(tab) == (march_days + List.filled(4, Text(not_arranged)), usual_line)
 
     librarian.send(Server.timetable.put_up(april))
     tab.reload()
-    expect week_on(tab) == (in_march + List.filled(4, Text("Closed")), usual_line)
+    expect week_on(tab) == (march_days + List.filled(4, Text("Closed")), usual_line)
   })
 }
 
@@ -189,7 +189,7 @@ test "whichever sheets are up, just the days from today that have none aren't ar
     if has_april { librarian.send(Server.timetable.put_up(april)) }
 
     // It's then half past midnight at the branch, and still the day before in UTC.
-    wait((27 + today) * 24h + 14h + 30m)
+    wait_until(in_march(29, 0) + today * 24h - 30m)
     days = List.filled_by(7, day => {
       has_sheet = if day < 3 { has_march } else { has_april }
       Text(if has_sheet or day < today { "Closed" } else { not_arranged })

@@ -9,7 +9,7 @@ import ./signing
 import ./timetable
 import ./withdrawing
 import ./helpers/accounts { invited }
-import ./helpers/calendar { at, oclock, tuesday }
+import ./helpers/calendar { at, in_march, oclock, tuesday, wait_until }
 import ./helpers/pages { on_tuesday }
 import ./helpers/sheet { own_warning, put_up_march, reserve, row_for, signed_up }
 
@@ -86,13 +86,13 @@ test "the librarian adds sessions, and removes one only while it's blank"
 }
 
 test "an added session lasts until it closes by the branch's clock, in summer too" with scenarios {
-  (slot, time_to_close) = each((at(7, 10), 6 * 24h + 4h), (at(28, 10), 27 * 24h + 3h))
+  (slot, closes) = each((at(7, 10), in_march(7, 13)), (at(28, 10), in_march(28, 12)))
   play(() => {
     put_up_march().send(Server.planning.add(slot.date, oclock(10), oclock(13)))
-    wait(time_to_close - 1m)
+    wait_until(closes - 1m)
     dee = signed_up("Dee", :desk, [slot])
     expect not row_for(dee, slot).has_ended
-    wait(1m)
+    wait_until(closes)
     expect row_for(dee, slot).has_ended
   })
 }

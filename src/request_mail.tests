@@ -8,7 +8,7 @@ import ./main { play }
 import ./ringing
 import ./signing
 import ./helpers/accounts { id_of }
-import ./helpers/calendar { tuesday, wednesday }
+import ./helpers/calendar { closes_at, tuesday, wait_until, wednesday }
 import ./helpers/inbox { during_outage, emails_to, mailed }
 import ./helpers/pages { appeals_to }
 import ./helpers/slow_relay { Holdup, Holdups, play_with_slow_relay, SlowRelay }
@@ -118,7 +118,7 @@ test "an email that was held up goes once, and only while its reader could still
   play(() => {
     village = set_up_village()
     village.clear("Ada", :trainee)
-    wait(27h)
+    wait_until(closes_at(tuesday) - 1h)
     since = during_outage(() => {
       village.kit_asks()
       match meanwhile {
@@ -133,7 +133,7 @@ test "an email that was held up goes once, and only while its reader could still
         }
         :ada_signs => _ = village.ada.send(Server.signing.sign(tuesday, :trainee))
         :ben_takes_it => village.relieve("Kit", village.ben)
-        :session_ends => wait(1h)
+        :session_ends => wait_until(closes_at(tuesday))
       }
     })
 

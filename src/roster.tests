@@ -1,10 +1,10 @@
 import test_tabs { css }
-import server/scenarios { anonymous, wait }
+import server/scenarios { anonymous }
 import ./main { play }
 import ./roster
 import ./timetable
 import ./helpers/accounts { invited, joined, signed_in }
-import ./helpers/calendar { at, march, tuesday }
+import ./helpers/calendar { at, closes_at, march, tuesday, wait_until }
 import ./helpers/sheet { put_up_march, reserve, signed_up }
 
 test "the librarian puts up a sheet, which is ruled from the usual week" with scenarios, test_tabs {
@@ -30,7 +30,7 @@ test "the librarian puts up a sheet, which is ruled from the usual week" with sc
 test "a sheet leaves out what has ended, and can't go up for the past or the far future"
     with scenarios {
   play(() => {
-    wait(28h)
+    wait_until(closes_at(tuesday))
     librarian = put_up_march()
     first = librarian.send(Server.roster.sheet(none)).rows[0].slot
     expect first.date.day == 2 and first.hours.opens == 14 * 60
@@ -59,7 +59,7 @@ test "a volunteer sees their coming sessions, and those that they alone would op
     _ = signed_up("Kit", :keyholder, [at(1, 14), tuesday, at(5, 10), at(27, 10), at(29, 14)])
     _ = signed_up("Dot", :desk, [tuesday, at(6, 10)])
     dee = signed_up("Dee", :desk, [at(1, 14), tuesday, at(3, 10)])
-    wait(9h)
+    wait_until(closes_at(at(1, 14)))
 
     tab = dee.open_tab("/mine")
     expect tab.texts(css(".slip h3"))
@@ -85,7 +85,7 @@ test "a volunteer sees their coming sessions, and those that they alone would op
 test "a week is folded away once its last session is over" with scenarios, test_tabs {
   play(() => {
     librarian = put_up_march()
-    wait(5 * 24h + 4h)
+    wait_until(closes_at(at(6, 10)))
     expect librarian.open_tab("/roster").texts(css(".week[open] h2"))
       == ["Week of 8 March", "Week of 15 March", "Week of 22 March", "Week of 29 March"]
   })

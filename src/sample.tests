@@ -9,7 +9,7 @@ import ./planning
 import ./roster
 import ./sample
 import ./helpers/accounts { invited, signed_in }
-import ./helpers/calendar { at }
+import ./helpers/calendar { at, closes_at, wait_until }
 import ./helpers/sheet { names_on, put_up_march, reserve, row_for, signed_up }
 
 test "the sample fills two months, and its stamps agree with the notice" with scenarios, test_tabs {
@@ -46,7 +46,7 @@ test "removing the sample leaves what's real, and what's over" with scenarios, t
     librarian.send(Server.sample.load())
     _ = signed_up("Kit", :keyholder, [at(4, 16)])
     _ = librarian.send(Server.planning.set_books(at(5, 10), Edit.of(6, 20)))
-    wait(9h)
+    wait_until(closes_at(at(1, 14)))
 
     tab = librarian.open_tab("/desk")
     tab.click("Remove the sample")

@@ -1,10 +1,10 @@
 import tasks
 import test_tabs { css, open_tab }
-import server/scenarios { anonymous, becomes_true, kill, start, wait }
+import server/scenarios { anonymous, becomes_true, kill, start }
 import ./main { play }
 import ./signing
 import ./helpers/accounts { invited, joined }
-import ./helpers/calendar { at, tuesday }
+import ./helpers/calendar { at, closes_at, last_minute, tuesday, wait_until }
 import ./helpers/pages { on_tuesday }
 import ./helpers/sheet { names_on, put_up_march, signed_up }
 
@@ -69,9 +69,9 @@ test "a session can be signed until it ends, and not after" with scenarios, test
   play(() => {
     _ = put_up_march()
     (kit, _) = invited("Kit", [:keyholder])
-    wait(27h + 59m)
+    wait_until(last_minute(tuesday))
     dee = signed_up("Dee", :desk, [tuesday])
-    wait(1m)
+    wait_until(closes_at(tuesday))
     expect kit.send(Server.signing.sign(tuesday, :keyholder)) fails e
       and e.message.contains("is over")
     tab = kit.open_tab("/roster")

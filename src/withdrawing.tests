@@ -5,7 +5,7 @@ import ./main { play }
 import ./sample
 import ./withdrawing
 import ./helpers/accounts { signed_in }
-import ./helpers/calendar { at, tuesday }
+import ./helpers/calendar { at, closes_at, last_minute, opens_at, tuesday, wait_until }
 import ./helpers/pages { on_tuesday }
 import ./helpers/sheet { names_on, own_warning, put_up_march, row_for, signed_up, withdraw_from }
 
@@ -103,7 +103,7 @@ test "a keyholder who is taken ill can withdraw until the session's last minute"
   play(() => {
     _ = put_up_march()
     (kit, dee) = (signed_up("Kit", :keyholder, [tuesday]), signed_up("Dee", :desk, [tuesday]))
-    wait(each(25h + 10m, 27h + 59m))
+    wait_until(each(opens_at(tuesday) + 10m, last_minute(tuesday)))
     withdraw_from(kit, tuesday)
     expect names_on(dee, tuesday) == ["Dee"] and not row_for(dee, tuesday).is_open
   })
@@ -114,7 +114,7 @@ test "a name stays on a session that's over" with scenarios {
     _ = put_up_march()
     kit = signed_up("Kit", :keyholder, [tuesday])
     told = own_warning(kit, tuesday)
-    wait(28h)
+    wait_until(closes_at(tuesday))
     expect row_for(kit, tuesday).signatures[0].warning is none
     expect kit.send(Server.withdrawing.withdraw(Seen.of(told))) fails e
       and e.message.contains("is over")
@@ -125,9 +125,9 @@ test "a session's last stamp is the one that's kept" with scenarios, test_tabs {
   play(() => {
     _ = put_up_march()
     (kit, dee) = (signed_up("Kit", :keyholder, [tuesday]), signed_up("Dee", :desk, [tuesday]))
-    wait(27h + 55m)
+    wait_until(closes_at(tuesday) - 5m)
     withdraw_from(kit, tuesday)
-    wait(5m)
+    wait_until(closes_at(tuesday))
     expect on_tuesday(dee.open_tab("/roster"), ".verdict") == ["Stayed closed"]
   })
 }
