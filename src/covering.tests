@@ -6,6 +6,7 @@ import ./clearances
 import ./covering
 import ./declining
 import ./main { play }
+import ./moving
 import ./people
 import ./planning
 import ./ringing
@@ -13,7 +14,7 @@ import ./roster
 import ./signing
 import ./helpers/calendar { at, closes_at, last_minute, tuesday, wait_until, wednesday }
 import ./helpers/pages { appeals_to, desk_requests, old_page, on_tuesday, take_kits_line }
-import ./helpers/sheet { names_on, withdraw_from }
+import ./helpers/sheet { names_on, own_warning, withdraw_from }
 import ./helpers/village { set_up_village }
 
 const yes_to_kit = "Say yes as cover for Kit, Tuesday 2 March, 10am – 1pm"
@@ -229,5 +230,19 @@ test "two people may share a name, and one can cover for the other" with scenari
     )
     expect village.is_open_with(["Kit", "Dee"])
     expect village.kit.send(Server.roster.mine()).signed.is_empty()
+  })
+}
+
+test "where there are two reasons to refuse a line, signing, moving and cover each give their first"
+    with scenarios {
+  play(() => {
+    village = set_up_village()
+    village.librarian.send(Server.planning.call_off(tuesday, "Snow"))
+    expect village.eve.send(Server.signing.sign(tuesday, :keyholder)) fails e
+      and e.message == "That takes someone whom the librarian has cleared for the role."
+    expect village.dee.send(
+      Server.moving.move(own_warning(village.dee, tuesday), :keyholder)
+    ) fails e and e.message == "That session has been called off."
+    expect village.relieve("Kit", village.eve) fails e and e.message == has_gone
   })
 }

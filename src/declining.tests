@@ -1,6 +1,6 @@
 import calls { Seen }
 import test_tabs { css }
-import server/scenarios { TestClient }
+import server/scenarios { TestClient, becomes_true }
 import ../share/request { Request }
 import ./asking
 import ./declining
@@ -9,7 +9,8 @@ import ./planning
 import ./ringing
 import ./signing
 import ./helpers/calendar { oclock, tuesday, wednesday }
-import ./helpers/sheet { withdraw_from }
+import ./helpers/pages { old_page }
+import ./helpers/sheet { row_for, withdraw_from }
 import ./helpers/village { set_up_village }
 
 const keyholder = Request { duty: :keyholder }
@@ -113,5 +114,22 @@ test "only someone who is asked says no, and the librarian notes it for anyone s
     // Nobody has asked for a second desk helper, but its blank line has a list.
     librarian.send(Server.ringing.note_no(tuesday, ids["Eve"]))
     expect to_ring(librarian, tuesday, Request { duty: :desk }) == ["Eve: no"]
+  })
+}
+
+test "once a request for help is cancelled, an old page's no is refused and its yes is accepted"
+    with scenarios, test_tabs {
+  play(() => {
+    village = set_up_village()
+    village.librarian.send(Server.asking.ask(wednesday, keyholder))
+    (adas_tab, bens_tab) = (old_page(village.ada), old_page(village.ben))
+    village.librarian.send(Server.asking.cancel(wednesday, keyholder))
+
+    bens_tab.click("I can't do Wednesday 3 March, 10am – 1pm as a keyholder")
+    refusal = "You're no longer being asked about that session."
+    expect becomes_true(10s, () => bens_tab.is_visible(refusal))
+    adas_tab.click("Say yes as a keyholder, Wednesday 3 March, 10am – 1pm")
+    expect row_for(village.librarian, wednesday).signatures.map(it => (it.name, it.duty))
+      == [("Ada", :keyholder)]
   })
 }

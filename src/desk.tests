@@ -246,3 +246,23 @@ test "however the desk's rows come, go and move, the focus never passes to anoth
     expect lists_open(tab) == if has_stayed { [when] } else { [] }
   })
 }
+
+test "each of the desk's tables sorts by its reserved books, and ties stay in order of time"
+    with scenarios, test_tabs {
+  section = each(".requests", "section:not(.requests)")
+  play(() => {
+    village = set_up_village()
+    reserve(village.librarian, wednesday, 9)
+    village.kit_asks()
+    village.librarian.send(Server.asking.ask(wednesday, Request { duty: :desk }))
+    closed = village.librarian.send(Server.desk.fortnight()).closed.map(row => row.slot).sorted()
+    others = if section == ".requests" { [tuesday] } else { closed.filter(it => it != wednesday) }
+    expect closed.size == 13
+
+    tab = village.librarian.open_tab("/desk")
+    for order in [others + [wednesday], [wednesday] + others] {
+      tab.click(css("{section} th button", text: "Reserved books"))
+      expect tab.texts(css("{section} tbody td:first-child b")) == order.map(words.session)
+    }
+  })
+}

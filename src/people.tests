@@ -12,6 +12,7 @@ import ./helpers/accounts { id_of, invited, join_by_form, joined, signed_in }
 import ./helpers/calendar { tuesday }
 import ./helpers/inbox { mailed_code }
 import ./helpers/sheet { names_on, put_up_march }
+import ./helpers/village { set_up_village }
 
 test "the librarian adds people with and without email, and clears them" with scenarios, test_tabs {
   play(() => {
@@ -73,6 +74,24 @@ test "a librarian can appoint another and be removed by them, but not remove the
     expect ann.send(Server.people.set_role(ann_id, :volunteer)) fails e and e.kind is :forbidden
     ann.send(Server.clearances.welcome_back(first_id))
     expect signed_in("librarian").send(Server.people.list()) fails e and e.kind is :forbidden
+  })
+}
+
+test "a librarian who is made a volunteer loses People at once, and keeps his role and his line"
+    with scenarios, test_tabs {
+  play(() => {
+    village = set_up_village()
+    tab = village.librarian.open_tab("/people")
+    tab.click("More for Kit")
+    tab.click("Make them a librarian")
+    tab.click("Make librarian")
+    expect village.kit.send(Server.people.list()).size == 7
+
+    tab.click("More for Kit")
+    tab.click("Make them a volunteer")
+    expect village.kit.send(Server.people.list()) fails e and e.kind is :forbidden
+    expect roles_of(village.librarian, "Kit") == [:keyholder]
+    expect names_on(village.kit, tuesday) == ["Kit", "Dee"]
   })
 }
 

@@ -12,6 +12,7 @@ import ./helpers/accounts { invited }
 import ./helpers/calendar { at, in_march, oclock, tuesday, wait_until }
 import ./helpers/pages { on_tuesday }
 import ./helpers/sheet { own_warning, put_up_march, reserve, row_for, signed_up }
+import ./helpers/village { set_up_village }
 
 const change_tuesday = "Change Tuesday 2 March, 10am – 1pm"
 
@@ -157,5 +158,20 @@ test "a session isn't removed on the word that no books are due, if some have be
     expect tab.is_visible("9 reserved books are due for collection then.")
     tab.click("Remove")
     expect on_tuesday(tab, ".books").is_empty()
+  })
+}
+
+test "a reason for calling a session off has up to 60 characters" with scenarios, test_tabs {
+  play(() => {
+    tab = set_up_village().librarian.open_tab("/roster")
+    tab.click(change_tuesday)
+    tab.click("Call it off")
+    tab.type("Reason", "x".repeat(61))
+    tab.click("Call off")
+    expect tab.is_visible("Give a reason of up to 60 characters.")
+    expect on_tuesday(tab, ".verdict") == ["Open"]
+    tab.type("Reason", "x".repeat(60))
+    tab.click("Call off")
+    expect on_tuesday(tab, ".verdict") == ["Called off {"x".repeat(60)}"]
   })
 }

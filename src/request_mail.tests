@@ -159,3 +159,19 @@ test "each request on a session has its own email, which doesn't replace the new
     expect mailed(since) == ["dee", "dee", "dee"]
   })
 }
+
+test "someone who is cleared after a request was made is asked, but isn't emailed"
+    with scenarios, test_tabs {
+  play(() => {
+    (village, asked) = (set_up_village(), checkpoint())
+    village.kit_asks()
+    expect mailed(asked) == ["ada", "ben"]
+
+    since = checkpoint()
+    village.clear("Eve", :keyholder)
+    expect mailed(since).is_empty()
+    expect appeals_to(village.eve)
+      == ["Tuesday 2 March, 10am – 1pm Cover for Kit, as keyholder · 4 reserved books are due"]
+    expect village.librarian.open_tab("/desk").is_visible("0 of 4 said no")
+  })
+}

@@ -1,5 +1,5 @@
 import test_tabs { css }
-import server/scenarios
+import server/scenarios { checkpoint }
 import ./clearances
 import ./main { play }
 import ./people
@@ -8,6 +8,7 @@ import ./ringing
 import ./signing
 import ./helpers/accounts { invited }
 import ./helpers/calendar { at, tuesday, wednesday }
+import ./helpers/inbox { emails_to, mailed }
 import ./helpers/pages { on_tuesday }
 import ./helpers/sheet { put_up_march, signed_up }
 import ./helpers/village { set_up_village }
@@ -82,5 +83,25 @@ test "the librarian can ask everyone on a list, in place of ringing them"
     tab.click("Ask them all")
     expect tab.is_visible("The roster is asking them too.")
     expect village.requests_on(wednesday) == [Request { duty: :desk }]
+  })
+}
+
+test "a trainee's line has a list but no request, and a no from it covers a later request"
+    with scenarios, test_tabs {
+  play(() => {
+    village = set_up_village()
+    village.clear("Ada", :trainee)
+    tab = village.librarian.open_tab("/roster")
+    tab.click("Write in: trainee, Tuesday 2 March, 10am – 1pm")
+    expect tab.texts(css("dialog h2")) == ["Find a trainee"] and not tab.is_visible("Ask them all")
+    expect tab.texts(css("dialog li > div")) == ["Ada 0 sessions that month"]
+    tab.click("Note that Ada can't")
+
+    since = checkpoint()
+    village.kit_asks()
+    expect mailed(since) == ["ben"]
+    expect emails_to("ben", since)[0].subject == "Can you help on Tuesday 2 March, 10am – 1pm?"
+    expect village.ada.open_tab("/mine").texts(css(".appeals .row"))
+      == ["You said no Take the line"]
   })
 }

@@ -38,3 +38,15 @@ test "usual hours can't overlap, but can follow straight on" with scenarios {
     librarian.send(Server.timetable.add_usual(2, oclock(13), oclock(14)))
   })
 }
+
+test "the librarian is offered the sheet for a year ahead, and no later one"
+    with scenarios, test_tabs {
+  play(() => {
+    tab = put_up_march().open_tab("/roster?month=2028-03")
+    tab.click("Put up the sheet")
+    expect tab.count(css("li.session")) == 31
+    tab.click("Next month")
+    expect tab.is_visible("There's no sheet up for April 2028.")
+    expect not tab.is_visible("Put up the sheet")
+  })
+}

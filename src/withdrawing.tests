@@ -8,6 +8,7 @@ import ./helpers/accounts { signed_in }
 import ./helpers/calendar { at, closes_at, last_minute, opens_at, tuesday, wait_until }
 import ./helpers/pages { on_tuesday }
 import ./helpers/sheet { names_on, own_warning, put_up_march, row_for, signed_up, withdraw_from }
+import ./helpers/village { set_up_village }
 
 const on_tuesday_morning = "Tuesday 2 March, 10am – 1pm"
 
@@ -129,5 +130,21 @@ test "a session's last stamp is the one that's kept" with scenarios, test_tabs {
     withdraw_from(kit, tuesday)
     wait_until(closes_at(tuesday))
     expect on_tuesday(dee.open_tab("/roster"), ".verdict") == ["Stayed closed"]
+  })
+}
+
+test "someone who has asked for cover is told that nobody has taken it, and withdrawing ends it"
+    with scenarios, test_tabs {
+  play(() => {
+    village = set_up_village()
+    village.kit_asks()
+    tab = village.kit.open_tab("/mine")
+    tab.click("Withdraw from {on_tuesday_morning}")
+    expect tab.texts(css(".consequence p"))
+      == ["This will close the library.", "4 reserved books are due for collection then."]
+    expect tab.is_visible("Cover has been asked for, and nobody has taken the line yet.")
+    expect not tab.is_visible("Ask for cover instead")
+    tab.click("Withdraw and close it")
+    expect village.tuesday() == "Closed: Dee desk" and village.requests_on(tuesday).is_empty()
   })
 }
