@@ -1,7 +1,6 @@
 // Taking over a line whose owner has asked for cover.
 import calls
 import server/backend { Tx, User }
-import ../share/duty { Duty }
 import ../share/request { Request }
 import ../share/slot { Slot }
 import ./access
@@ -9,42 +8,40 @@ import ./rules
 import ./signing
 import ./state { State }
 
-// `relieved` may have moved to another line since the page was drawn, so this takes the role too.
-// allow(mass-assignment): A slot only says which session is meant.
-export mutation take_over(
-  user: User,
-  edit db: State,
-  edit tx: Tx,
-  slot: Slot,
-  duty: Duty,
-  relieved: Text,
-) {
+// A request has its role, so it won't take another line that its owner has since moved to.
+// allow(mass-assignment): These only say which line is meant.
+export mutation take_over(user: User, edit db: State, edit tx: Tx, slot: Slot, request: Request) {
   claim if user.id == tx.user_id {
-    succeeds == (old db).asks(user.id, slot, Request { duty, cover_for: relieved }, tx.now)
+    succeeds == has_line_for(old db, tx.now, slot, request, user.id)
   }
 
-  claim if succeeds { was_covered(old db, db, slot, duty, relieved, tx.user_id) }
+  claim if succeeds { was_covered(old db, db, slot, request, tx.user_id) }
 
   _ = access.viewer(db, user)
-  replace_name(edit db, tx.now, slot, duty, relieved, tx.user_id)
+  replace_name(edit db, tx.now, slot, request, tx.user_id)
 }
 
-// `id` has the line that `relieved` had and wanted cover for. The stamp is as it was, and so is
-// every other line.
+// A request for help has no line to take over, and is answered by signing.
+pub spec fn has_line_for(db: State, now: Moment, slot: Slot, request: Request, id: Str) -> Bool {
+  request.cover_for is not none and db.asks(id, slot, request, now)
+}
+
+// `id` has the line that this request wanted cover for. The stamp is as it was, and so is every
+// other line.
 pub spec fn was_covered(
   before: State,
   after: State,
   slot: Slot,
-  duty: Duty,
-  relieved: Str,
+  request: Request,
   id: Str,
 ) -> Bool {
   rules.only_session_changed(before, after, slot)
+    and request.cover_for is some(relieved)
     and before.sessions.row(slot) is some(earlier)
     and after.sessions.row(slot) is some(later)
-    and earlier.requests.has(Request { duty, cover_for: relieved })
-    and earlier.lines.get(relieved) == duty
-    and later.lines.get(id) == duty
+    and earlier.requests.has(request)
+    and earlier.lines.get(relieved) == request.duty
+    and later.lines.get(id) == request.duty
     and not later.lines.has(relieved)
     and later.is_open() == earlier.is_open()
     and later.has_same_plan(earlier)
@@ -55,18 +52,16 @@ pub spec fn was_covered(
     }
 }
 
-pub fn replace_name(edit db: State, now: Moment, slot: Slot, duty: Duty, relieved: Str, id: Str) {
-  claim succeeds == (old db).asks(id, slot, Request { duty, cover_for: relieved }, now)
-  claim if succeeds { was_covered(old db, db, slot, duty, relieved, id) }
+const has_gone = "That line has gone. Someone else has taken it, or cover is no longer wanted."
+
+pub fn replace_name(edit db: State, now: Moment, slot: Slot, request: Request, id: Str) {
+  claim succeeds == has_line_for(old db, now, slot, request, id)
+  claim if succeeds { was_covered(old db, db, slot, request, id) }
 
   session = access.session_to_change(db, slot, now)
-  if not session.requests.has(Request { duty, cover_for: relieved }) {
-    fail calls.invalid(
-      "That line has gone. Someone else has taken it, or cover is no longer wanted."
-    )
-  }
-
-  if not db.is_cleared(id, duty) { fail calls.invalid(signing.explain(:not_cleared)) }
+  relieved = request.cover_for else fail calls.invalid(has_gone)
+  if not session.requests.has(request) { fail calls.invalid(has_gone) }
+  if not db.is_cleared(id, request.duty) { fail calls.invalid(signing.explain(:not_cleared)) }
   if session.lines.has(id) { fail calls.invalid(signing.explain(:already_signed)) }
-  db.sessions.put(slot, session.with_cover(relieved, id, duty))
+  db.sessions.put(slot, session.with_cover(relieved, id, request.duty))
 }

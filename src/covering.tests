@@ -19,7 +19,7 @@ import ./helpers/village { set_up_village }
 
 const yes_to_kit = "Say yes as cover for Kit, Tuesday 2 March, 10am – 1pm"
 
-const has_gone = "That line has gone. Someone else has taken it, or cover is no longer wanted."
+const line_has_gone = "That line has gone. Someone else has taken it, or cover is no longer wanted."
 
 test "everyone who could take a line finds its request, soonest first, and says yes there"
     with scenarios, test_tabs {
@@ -84,11 +84,11 @@ test "taking a line takes its role and a free hand, and of two who try at once o
       and e.message.contains("already on this session")
 
     rivals = [village.ada, village.ben]
-    taking = Server.covering.take_over(tuesday, :keyholder, village.ids["Kit"])
+    taking = Server.covering.take_over(tuesday, village.cover("Kit"))
     simulate(only: [], () => {
       replies = tasks.map_index(2, i => rivals[i].post_call(taking))
       expect replies.count(reply => reply.status() == 200) == 1
-      expect replies.count(reply => reply.contains(has_gone)) == 1
+      expect replies.count(reply => reply.contains(line_has_gone)) == 1
       expect village.is_open_with([if replies[0].status() == 200 { "Ada" } else { "Ben" }, "Dee"])
     })
   })
@@ -101,7 +101,7 @@ test "a yes that races a cancellation either takes the line or leaves it, and th
     village.kit_asks()
     simulate(only: [], () => {
       replies = tasks.map_index(2, i => if i == 0 {
-        village.ada.post_call(Server.covering.take_over(tuesday, :keyholder, village.ids["Kit"]))
+        village.ada.post_call(Server.covering.take_over(tuesday, village.cover("Kit")))
       } else {
         village.kit.post_call(Server.asking.cancel(tuesday, village.cover("Kit")))
       })
@@ -120,13 +120,13 @@ test "a yes from an old page is refused, and a line can be handed on and taken b
     adas_tab = old_page(village.ada)
     village.kit_cancels()
     adas_tab.click(yes_to_kit)
-    expect becomes_true(10s, () => adas_tab.is_visible(has_gone))
+    expect becomes_true(10s, () => adas_tab.is_visible(line_has_gone))
     expect village.is_open_with(["Kit", "Dee"])
 
     village.kit_asks()
     village.relieve("Kit", village.ben)
     village.asks_for_cover("Ben", :keyholder)
-    expect village.relieve("Kit", village.ada) fails e and e.message == has_gone
+    expect village.relieve("Kit", village.ada) fails e and e.message == line_has_gone
     kits_tab = village.kit.open_tab("/mine")
     kits_tab.click("Say yes as cover for Ben, Tuesday 2 March, 10am – 1pm")
     expect village.is_open_with(["Kit", "Dee"])
@@ -143,7 +143,7 @@ test "a yes to one line doesn't take another that the same person has moved to" 
     withdraw_from(village.kit, tuesday)
     _ = village.kit.send(Server.signing.sign(tuesday, :desk))
     village.asks_for_cover("Kit", :desk)
-    expect village.relieve("Kit", village.ada) fails e and e.message == has_gone
+    expect village.relieve("Kit", village.ada) fails e and e.message == line_has_gone
   })
 }
 
@@ -182,7 +182,7 @@ test "a request that went with its session or its role can't be taken, though a 
     expect peoples_tab.texts(css("dialog .badge")) == ["Will close"]
     peoples_tab.click("Take the role away")
     bens_tab.click(yes_to_kit)
-    expect becomes_true(10s, () => bens_tab.is_visible(has_gone))
+    expect becomes_true(10s, () => bens_tab.is_visible(line_has_gone))
     _ = village.ben.send(Server.signing.sign(tuesday, :keyholder))
     expect village.is_open_with(["Dee", "Ben"])
   })
@@ -225,9 +225,7 @@ test "two people may share a name, and one can cover for the other" with scenari
     expect kits.filter_map(it => it.email).sorted() == ["kit@example.com", "other.kit@example.com"]
 
     village.kit_asks()
-    village.librarian.send(
-      Server.ringing.write_in_cover(tuesday, :keyholder, village.ids["Kit"], namesake)
-    )
+    village.librarian.send(Server.ringing.write_in_cover(tuesday, village.cover("Kit"), namesake))
     expect village.is_open_with(["Kit", "Dee"])
     expect village.kit.send(Server.roster.mine()).signed.is_empty()
   })
@@ -243,6 +241,19 @@ test "where there are two reasons to refuse a line, signing, moving and cover ea
     expect village.dee.send(
       Server.moving.move(own_warning(village.dee, tuesday), :keyholder)
     ) fails e and e.message == "That session has been called off."
-    expect village.relieve("Kit", village.eve) fails e and e.message == has_gone
+    expect village.relieve("Kit", village.eve) fails e and e.message == line_has_gone
+  })
+}
+
+test "a request for help has no line to take over" with scenarios {
+  play(() => {
+    (village, help) = (set_up_village(), Request { duty: :keyholder })
+    village.librarian.send(Server.asking.ask(wednesday, help))
+    expect village.ada.send(Server.covering.take_over(wednesday, help)) fails e
+      and e.message == line_has_gone
+    expect village.librarian.send(
+      Server.ringing.write_in_cover(wednesday, help, village.ids["Ada"])
+    ) fails e and e.message == line_has_gone
+    expect names_on(village.librarian, wednesday).is_empty()
   })
 }

@@ -2,6 +2,7 @@ import calls { Seen }
 import test_tabs { css }
 import server/scenarios { TestClient, becomes_true }
 import ../share/request { Request }
+import ../share/vacancy { Vacancy }
 import ./asking
 import ./declining
 import ./main { play }
@@ -16,8 +17,8 @@ import ./helpers/village { set_up_village }
 const keyholder = Request { duty: :keyholder }
 
 // Returns the names on a list to ring, with a mark on each who has said no.
-fn to_ring(librarian: TestClient, slot: Slot, line: Request) -> List<Text> {
-  librarian.send(Server.ringing.candidates(slot, line)).map(it => {
+fn to_ring(librarian: TestClient, slot: Slot, vacancy: Vacancy) -> List<Text> {
+  librarian.send(Server.ringing.candidates(slot, vacancy)).map(it => {
     if it.has_said_no { "{it.name}: no" } else { it.name }
   })
 }
@@ -79,16 +80,16 @@ test "getting a line wipes a no, and so does removing the session" with scenario
       volunteer.send(Server.declining.say_no(wednesday))
     }
 
-    expect to_ring(librarian, wednesday, keyholder) == ["Cal", "Kit", "Ada: no", "Ben: no"]
+    expect to_ring(librarian, wednesday, :blank(:keyholder)) == ["Cal", "Kit", "Ada: no", "Ben: no"]
 
     _ = village.ada.send(Server.signing.sign(wednesday, :keyholder))
     withdraw_from(village.ada, wednesday)
     expect village.requests_on(wednesday).is_empty()
-    expect to_ring(librarian, wednesday, keyholder) == ["Ada", "Cal", "Kit", "Ben: no"]
+    expect to_ring(librarian, wednesday, :blank(:keyholder)) == ["Ada", "Cal", "Kit", "Ben: no"]
 
     librarian.send(Server.planning.remove(wednesday, Seen.of(0)))
     librarian.send(Server.planning.add(wednesday.date, oclock(10), oclock(13)))
-    expect to_ring(librarian, wednesday, keyholder) == ["Ada", "Ben", "Cal", "Kit"]
+    expect to_ring(librarian, wednesday, :blank(:keyholder)) == ["Ada", "Ben", "Cal", "Kit"]
   })
 }
 
@@ -113,7 +114,7 @@ test "only someone who is asked says no, and the librarian notes it for anyone s
 
     // Nobody has asked for a second desk helper, but its blank line has a list.
     librarian.send(Server.ringing.note_no(tuesday, ids["Eve"]))
-    expect to_ring(librarian, tuesday, Request { duty: :desk }) == ["Eve: no"]
+    expect to_ring(librarian, tuesday, :blank(:desk)) == ["Eve: no"]
   })
 }
 

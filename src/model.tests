@@ -296,7 +296,11 @@ fn take_request_step(
     }
     :take_over(line, taker) => {
       (who, duty) = copy (envelope.names.get(line) else return)
-      reply = people[taker].0.post_call(Server.covering.take_over(slot, duty, people[who].1))
+      reply = people[taker].0.post_call(Server.covering.take_over(slot, Request {
+        duty,
+        cover_for: people[who].1,
+      }))
+
       is_accepted = envelope.wants_cover.has(who) and before.asks(day, taker, duty)
       expect (reply.status() == 200) == is_accepted
       if not is_accepted { return }

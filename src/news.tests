@@ -271,8 +271,7 @@ test "an email says whether its reader's request stands, and only their own canc
   sequel = each(Sequel.all)
   play(() => {
     (village, since) = (set_up_request([("Kit", :keyholder), ("Eve", :desk)]), checkpoint())
-    kit_id = village.ids["Kit"]
-    request = Request { duty: :keyholder, cover_for: kit_id }
+    request = village.cover("Kit")
     match sequel {
       :librarian_cancels => {
         village.librarian.send(Server.asking.cancel(tuesday, request))
@@ -291,7 +290,7 @@ test "an email says whether its reader's request stands, and only their own canc
         expect emails_to("librarian", since).map(whole) == [[wont_open, not_on_it, four_books]]
       }
       :ada_takes_it => {
-        village.ada.send(Server.covering.take_over(tuesday, :keyholder, kit_id))
+        village.ada.send(Server.covering.take_over(tuesday, request))
         expect emails_to("kit", since).map(whole) == [[will_open, not_on_it, four_books]]
       }
     }
@@ -332,7 +331,8 @@ fn try_event(village: Village, event: Event) -> Bool {
     :write_in(:librarian) => librarian.post_call(Server.ringing.write_in(tuesday, :desk, id))
     :call_off => librarian.post_call(Server.planning.call_off(tuesday, "Snow"))
     :put_back => librarian.post_call(Server.planning.put_back(tuesday))
-    :ada_covers => village.ada.post_call(Server.covering.take_over(tuesday, :keyholder, id))
+    :ada_covers =>
+      village.ada.post_call(Server.covering.take_over(tuesday, village.cover("Dee", :keyholder)))
     :eve_comes_or_goes => if names.has("Eve") {
       eve.post_call(Server.withdrawing.withdraw(Seen.of(own_warning(eve, tuesday))))
     } else {

@@ -90,7 +90,6 @@ pub fn refusals_hide_requests(
   user: User,
   slot: Slot,
   request: Request,
-  relieved: Text,
 ) -> ProofOnly<Bool> fails nothing {
   claim result
 
@@ -98,13 +97,13 @@ pub fn refusals_hide_requests(
   replies = (
     outcome(() => asking.ask(user, edit db, edit tx, slot, request)),
     outcome(() => asking.cancel(user, edit db, edit tx, slot, request)),
-    outcome(() => covering.take_over(user, edit db, edit tx, slot, request.duty, relieved)),
+    outcome(() => covering.take_over(user, edit db, edit tx, slot, request)),
     outcome(() => declining.say_no(user, edit db, edit tx, slot)),
   )
   other_replies = (
     outcome(() => asking.ask(user, edit other_db, edit tx, slot, request)),
     outcome(() => asking.cancel(user, edit other_db, edit tx, slot, request)),
-    outcome(() => covering.take_over(user, edit other_db, edit tx, slot, request.duty, relieved)),
+    outcome(() => covering.take_over(user, edit other_db, edit tx, slot, request)),
     outcome(() => declining.say_no(user, edit other_db, edit tx, slot)),
   )
   proof_only(identical(replies, other_replies))

@@ -69,9 +69,10 @@ test "asking again doesn't email someone who has said no" with scenarios {
     expect mailed(since) == ["ben"]
 
     covered = checkpoint()
-    (kit_id, cal_id) = (village.ids["Kit"], village.ids["Cal"])
     village.librarian.send(Server.ringing.note_no(tuesday, village.ids["Ben"]))
-    village.librarian.send(Server.ringing.write_in_cover(tuesday, :keyholder, kit_id, cal_id))
+    village.librarian.send(
+      Server.ringing.write_in_cover(tuesday, village.cover("Kit"), village.ids["Cal"])
+    )
     expect mailed(covered) == ["kit"]
   })
 }

@@ -4,6 +4,7 @@ import server/backend { Staff, Tx, User }
 import ../share/duty { Duty }
 import ../share/request { Request }
 import ../share/slot { Slot }
+import ../share/vacancy { Vacancy }
 import ./access
 import ./covering
 import ./rules
@@ -19,20 +20,21 @@ pub data Candidate {
   has_said_no: Bool,
 }
 
-// The list to ring is for a blank line, or else for one whose request for cover stands.
-fn is_listed(db: State, session: Session, id: Str, line: Request) -> Bool {
-  if line.cover_for is none { return signing.refusal(db, session, id, line.duty) is none }
-  session.requests.has(line) and db.could_take(id, session, line)
+fn is_listed(db: State, session: Session, id: Str, vacancy: Vacancy) -> Bool {
+  match vacancy {
+    :blank(duty) => signing.refusal(db, session, id, duty) is none
+    :cover(request) => session.requests.has(request) and db.could_take(id, session, request)
+  }
 }
 
 // Those who have done least that month come first, so that the same few aren't always asked.
 // Any who have said no come last.
 // allow(mass-assignment): These only say which line is meant.
-export query candidates(staff: Staff, db: State, slot: Slot, line: Request) -> List<Candidate> {
+export query candidates(staff: Staff, db: State, slot: Slot, vacancy: Vacancy) -> List<Candidate> {
   session = db.sessions.get(slot) else return []
   month = slot.date.year_month()
   that_month = db.sessions_between(month.first_day(), month.last_day())
-  free = db.volunteers.all().keys().filter(id => is_listed(db, session, id, line))
+  free = db.volunteers.all().keys().filter(id => is_listed(db, session, id, vacancy))
   found = free.map(id => {
     contact = access.contact_of(db, User.of_staff(staff), id)
     Candidate {
@@ -57,8 +59,9 @@ export mutation note_no(_: Staff, edit db: State, edit tx: Tx, slot: Slot, id: T
   claim if succeeds { rules.only_no_added(old db, db, slot, id) }
 
   session = access.session_to_change(db, slot, tx.now)
-  lines = Duty.all.map(duty => Request { duty }) + session.requests
-  if not lines.any(line => is_listed(db, session, id, line)) {
+  is_on_a_list = Duty.all.any(duty => is_listed(db, session, id, :blank(duty)))
+    or session.requests.any(request => is_listed(db, session, id, Vacancy.of(request)))
+  if not is_on_a_list {
     fail calls.invalid("They're no longer on the list for that session.")
   }
 
@@ -81,18 +84,17 @@ export mutation write_in(
   signing.add_signature(edit db, tx.now, slot, id, duty)
 }
 
-// allow(mass-assignment): A slot only says which session is meant.
+// allow(mass-assignment): These only say which line is meant.
 export mutation write_in_cover(
   _: Staff,
   edit db: State,
   edit tx: Tx,
   slot: Slot,
-  duty: Duty,
-  relieved: Text,
+  request: Request,
   id: Text,
 ) {
-  claim succeeds == (old db).asks(id, slot, Request { duty, cover_for: relieved }, tx.now)
-  claim if succeeds { covering.was_covered(old db, db, slot, duty, relieved, id) }
+  claim succeeds == covering.has_line_for(old db, tx.now, slot, request, id)
+  claim if succeeds { covering.was_covered(old db, db, slot, request, id) }
 
-  covering.replace_name(edit db, tx.now, slot, duty, relieved, id)
+  covering.replace_name(edit db, tx.now, slot, request, id)
 }

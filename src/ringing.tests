@@ -43,7 +43,7 @@ test "only the librarian writes someone in, and only for a role that they're cle
     ((dee, _), (_, kit_id)) = (invited("Dee", [:desk]), invited("Kit", [:keyholder]))
     expect dee.send(Server.ringing.write_in(tuesday, :keyholder, kit_id)) fails e
       and e.kind is :forbidden
-    expect dee.send(Server.ringing.candidates(tuesday, Request { duty: :keyholder })) fails e
+    expect dee.send(Server.ringing.candidates(tuesday, :blank(:keyholder))) fails e
       and e.kind is :forbidden
     expect librarian.send(Server.ringing.write_in(tuesday, :desk, kit_id)) fails e
       and e.message.contains("cleared")
@@ -55,14 +55,15 @@ test "the librarian writes in the cover from her list, and only while its reques
   play(() => {
     village = set_up_village()
     (librarian, ids) = (village.librarian, village.ids)
-    with_cal = Server.ringing.write_in_cover(tuesday, :keyholder, ids["Kit"], ids["Cal"])
+    with_cal = Server.ringing.write_in_cover(tuesday, village.cover("Kit"), ids["Cal"])
     expect librarian.send(with_cal) fails e and e.message.contains("has gone")
-    expect librarian.send(Server.ringing.candidates(tuesday, village.cover("Kit"))).is_empty()
+    expect librarian.send(Server.ringing.candidates(tuesday, :cover(village.cover("Kit"))))
+      .is_empty()
 
     village.kit_asks()
     expect village.kit.send(with_cal) fails e and e.kind is :forbidden
     expect librarian.send(
-      Server.ringing.write_in_cover(tuesday, :keyholder, ids["Kit"], ids["Eve"])
+      Server.ringing.write_in_cover(tuesday, village.cover("Kit"), ids["Eve"])
     ) fails e and e.message.contains("cleared")
 
     tab = librarian.open_tab("/roster")

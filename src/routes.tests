@@ -125,6 +125,7 @@ test "only the person and the librarian can tell who has said no" with scenarios
 
 // two_worlds can't make up arguments that these would accept.
 fn try_librarians_writes(outsiders: [TestClient], id: Text) {
+  request = Request { duty: :keyholder, cover_for: id }
   for outsider in outsiders {
     replies = [
       outsider.post_call(Server.clearances.revoke(id, :keyholder, Seen.of([]))),
@@ -133,7 +134,7 @@ fn try_librarians_writes(outsiders: [TestClient], id: Text) {
       outsider.post_call(Server.planning.add(tuesday.date, oclock(18), oclock(20))),
       outsider.post_call(Server.planning.remove(at(2, 14), Seen.of(0))),
       outsider.post_call(Server.ringing.write_in(tuesday, :keyholder, id)),
-      outsider.post_call(Server.ringing.write_in_cover(tuesday, :keyholder, id, id)),
+      outsider.post_call(Server.ringing.write_in_cover(tuesday, request, id)),
       outsider.post_call(Server.ringing.note_no(tuesday, id)),
       outsider.post_call(Server.sample.load()),
       outsider.post_call(Server.timetable.add_usual(7, oclock(10), oclock(12))),
@@ -156,7 +157,7 @@ fn try_requests(outsiders: [TestClient], id: Text) {
   for outsider in outsiders {
     replies = [
       outsider.post_call(Server.declining.say_no(tuesday)),
-      outsider.post_call(Server.covering.take_over(tuesday, :keyholder, id)),
+      outsider.post_call(Server.covering.take_over(tuesday, request)),
       outsider.post_call(Server.asking.cancel(tuesday, request)),
       outsider.post_call(Server.asking.ask(tuesday, request)),
       outsider.post_call(Server.moving.move(line, :desk)),
@@ -223,10 +224,11 @@ fn ask_and_answer(librarian: TestClient, user: TestClient, name: Str, slot: Slot
   next_week = at(slot.date.day + 7, 10)
   _ = user.send(Server.signing.sign(next_week, :desk))
   user.send(Server.asking.ask(next_week, own))
-  librarian.send(Server.ringing.write_in_cover(next_week, :desk, user_id, helper_id))
-  librarian.send(Server.asking.ask(next_week, Request { duty: :desk, cover_for: helper_id }))
+  librarian.send(Server.ringing.write_in_cover(next_week, own, helper_id))
+  helpers = Request { duty: :desk, cover_for: helper_id }
+  librarian.send(Server.asking.ask(next_week, helpers))
   user.send(Server.declining.say_no(next_week))
-  user.send(Server.covering.take_over(next_week, :desk, helper_id))
+  user.send(Server.covering.take_over(next_week, helpers))
 }
 
 // Shows it a move to each role.

@@ -24,8 +24,8 @@ view Appeal(row: Row, request: Request) {
   live why = requests.name_in(row, request).map(name => "Cover for {name}") else "Help wanted"
 
   fn say_yes() {
-    relieved = request.cover_for else return await lines.sign(row.slot, request.duty)
-    await requests.take_over(row.slot, request.duty, relieved)
+    if request.cover_for is none { return await lines.sign(row.slot, request.duty) }
+    await requests.take_over(row.slot, request)
   }
 
   <li>

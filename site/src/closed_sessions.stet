@@ -2,7 +2,6 @@
 import fields
 import extra/data_table
 import ../../share/duty { Duty }
-import ../../share/request { Request }
 import ../../share/words
 import ../../src/roster { Row }
 import ./ring_dialog { RingDialog }
@@ -50,7 +49,7 @@ pub view ClosedSessions(rows: List<Row>) {
   if @ringing is some((pressed, duty)) {
     // Its row leaves the table if someone else opens the session meanwhile.
     row = rows.first_where(it => it.slot == pressed.slot) else pressed
-    <RingDialog row={row} line={Request { duty }} on.close={@ringing = none}/>
+    <RingDialog row={row} vacancy={:blank(duty)} on.close={@ringing = none}/>
   }
 }
 

@@ -2,7 +2,6 @@
 import icons { Icon }
 import widgets/toasts
 import ../../share/duty { Duty }
-import ../../share/request { Request }
 import ../../share/slot { Slot }
 import ../../share/words
 import ../../src/roster { Row, Signature }
@@ -52,7 +51,7 @@ pub view BlankLine(row: Row, duty: Duty) {
     prompt = if @is_deciding { "Find someone" } else { "Write in" }
     <BlankButton row={row} duty={duty} prompt={prompt} on.click={@is_ringing = true}/>
     if @is_ringing {
-      <RingDialog row={row} line={Request { duty }} on.close={@is_ringing = false}/>
+      <RingDialog row={row} vacancy={:blank(duty)} on.close={@is_ringing = false}/>
     }
   } else if row.may_sign.has(duty) {
     prompt = if @is_deciding { "Sign here to open" } else { "Sign here" }

@@ -1,8 +1,8 @@
 // Asking for cover or for help, and how a request shows on its line.
 import widgets/toasts
-import ../../share/duty { Duty }
 import ../../share/request { Request }
 import ../../share/slot { Slot }
+import ../../share/vacancy { Vacancy }
 import ../../share/words
 import ../../src/asking
 import ../../src/covering
@@ -31,8 +31,8 @@ pub fn ask(slot: Slot, request: Request) {
   })
 }
 
-pub fn take_over(slot: Slot, duty: Duty, relieved: Str) {
-  await Server.covering.take_over(slot, duty, relieved)
+pub fn take_over(slot: Slot, request: Request) {
+  await Server.covering.take_over(slot, request)
   toasts.show("Thank you! You're down for {words.session(slot)}.", kind: :success)
 }
 
@@ -44,12 +44,12 @@ pub view RequestNote(row: Row, request: Request, is_mine: Bool = false) {
       <b class="wanted">
         if request.cover_for is none { "Help wanted" } else { "Cover wanted" }
       </b>
-      if request.cover_for is some(relieved) and row.asked_of_me.has(request) {
+      if request.cover_for is not none and row.asked_of_me.has(request) {
         " "
         <button
           class="link screen-only"
           aria-label="Take the line as {wanted(row, request)}, {words.session(row.slot)}"
-          on.click={await take_over(row.slot, request.duty, relieved)}
+          on.click={await take_over(row.slot, request)}
         >
           "Take the line"
         </button>
@@ -83,7 +83,7 @@ pub view FindButton(row: Row, request: Request) {
     "Find someone"
   </button>
   if @is_ringing {
-    <RingDialog row={row} line={request} on.close={@is_ringing = false}/>
+    <RingDialog row={row} vacancy={Vacancy.of(request)} on.close={@is_ringing = false}/>
   }
 }
 

@@ -1,26 +1,30 @@
 // The people whom the librarian could ask to fill a line, or to take one over.
 import widgets/dialog
 import widgets/toasts
-import ../../share/request { Request }
 import ../../share/slot { Slot }
+import ../../share/vacancy { Vacancy }
 import ../../share/words
 import ../../src/ringing { Candidate }
 import ../../src/roster { Row }
 import ./requests
 
-pub view RingDialog(row: Row, line: Request, on.close) {
-  live candidates = Server.ringing.candidates(row.slot, line)
-  live title = "Find {requests.wanted(row, line)}"
+pub view RingDialog(row: Row, vacancy: Vacancy, on.close) {
+  live candidates = Server.ringing.candidates(row.slot, vacancy)
+  live title = match vacancy {
+    :blank(duty) => "Find a {duty.noun}"
+    :cover(request) => "Find {requests.wanted(row, request)}"
+  }
 
   action write_in(candidate: Candidate) {
     skip if running
 
     slot = row.slot
     var news = ""
-    if line.cover_for is some(relieved) {
-      await Server.ringing.write_in_cover(slot, line.duty, relieved, candidate.id)
-    } else if await Server.ringing.write_in(slot, line.duty, candidate.id) {
-      news = "That opens the library."
+    match vacancy {
+      :cover(request) => await Server.ringing.write_in_cover(slot, request, candidate.id)
+      :blank(duty) => if await Server.ringing.write_in(slot, duty, candidate.id) {
+        news = "That opens the library."
+      }
     }
 
     toasts.show("{candidate.name} is down for {words.session(slot)}. {news}", kind: :success)
@@ -42,9 +46,9 @@ pub view RingDialog(row: Row, line: Request, on.close) {
         </ul>
       }
       <div class="row">
-        if row.may_ask.has(line) {
-          <button on.click={await requests.ask(row.slot, line)}>"Ask them all"</button>
-        } else if row.requests.has(line) {
+        if row.may_ask.first_where(it => Vacancy.of(it) == vacancy) is some(request) {
+          <button on.click={await requests.ask(row.slot, request)}>"Ask them all"</button>
+        } else if row.requests.any(it => Vacancy.of(it) == vacancy) {
           <span class="muted">"The roster is asking them too."</span>
         }
         <button class="end" on.click={on.close()}>"Close"</button>

@@ -1,6 +1,6 @@
 // One session's row on the form: when it is, its four lines, its reserved books and its stamp.
 import ../../share/duty { Duty }
-import ../../share/request { Request }
+import ../../share/vacancy { Vacancy }
 import ../../share/words
 import ../../src/roster { Row }
 import ./lines { BlankLine, SignedLine }
@@ -48,6 +48,7 @@ pub view SessionRow(row: Row) {
 // A name keeps its view when it moves up a line, so that a dialog about it stays open.
 view Lines(row: Row, duty: Duty) {
   live signatures = row.signatures.filter(signature => signature.duty == duty)
+  live for_help = row.requests.first_where(request => Vacancy.of(request) == :blank(duty))
 
   for signature in @signatures {
     <Line duty={duty}>
@@ -59,7 +60,9 @@ view Lines(row: Row, duty: Duty) {
   for line in @signatures.size..duty.lines key line {
     <Line duty={duty}>
       if line == @signatures.size {
-        <BlankLine row={row} duty={duty}/> " " <RequestNote row={row} request={Request { duty }}/>
+        <BlankLine row={row} duty={duty}/>
+        " "
+        if @for_help is some(request) { <RequestNote row={row} request={request}/> }
       }
     </Line>
   }

@@ -102,7 +102,7 @@ pub fn Village.kit_asks(self) { @asks_for_cover("Kit", :keyholder) }
 pub fn Village.kit_cancels(self) { @kit.send(Server.asking.cancel(tuesday, @cover("Kit"))) }
 
 pub fn Village.relieve(self, name: Str, taker: TestClient, duty: Duty = :keyholder) {
-  taker.send(Server.covering.take_over(tuesday, duty, @ids[name]))
+  taker.send(Server.covering.take_over(tuesday, @cover(name, duty)))
 }
 
 pub fn Village.is_open_with(self, names: [Text]) -> Bool {
