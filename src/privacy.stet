@@ -13,7 +13,7 @@ import ./asking
 import ./covering
 import ./declining
 import ./moving
-import ./news
+import ./change_mail
 import ./notice
 import ./roles { Role }
 import ./roster
@@ -135,7 +135,7 @@ pub proof fn row_hides_noes(
 }
 
 // An email tells them only their own line and what the notice shows, whatever else is on a session.
-pub fn letter_hides_roster(
+pub fn email_hides_roster(
   edit db: State,
   reader: Member,
   slot: Slot,
@@ -149,9 +149,9 @@ pub fn letter_hides_roster(
     and session.lines.get(reader.id) == other.lines.get(reader.id)
   if not has_no_role(db, reader.id, reader.role) or not look_alike { return proof_only(true) }
   db.sessions.put(slot, session)
-  before = news.describe(db, reader, slot)
+  before = change_mail.describe(db, reader, slot)
   db.sessions.put(slot, other)
-  proof_only(before == news.describe(db, reader, slot))
+  proof_only(before == change_mail.describe(db, reader, slot))
 }
 
 // Someone else's phone number makes no difference to a volunteer's sheet.

@@ -142,7 +142,7 @@ test "an email that was held up goes once, and only while its reader could still
   })
 }
 
-test "each request on a session has its own email, which doesn't replace the news of a change"
+test "each request on a session has its own email, which doesn't replace the one about a change"
     with scenarios {
   play(() => {
     village = set_up_village()

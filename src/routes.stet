@@ -10,7 +10,7 @@ import ./declining
 import ./desk
 import ./door
 import ./moving
-import ./news
+import ./change_mail
 import ./notice
 import ./people
 import ./planning
@@ -54,8 +54,8 @@ pub fn add(edit router: backend.Router) {
   backend.add_sign_out(edit router, database)
   router.background(() => account_mail.send_codes(database))
   router.background(() => account_mail.send_links(database))
-  router.background(() => news.send_letters())
-  router.background(() => request_mail.send_appeals())
+  router.background(() => change_mail.send_queued())
+  router.background(() => request_mail.send_queued())
 }
 
 // Says who sent each request.

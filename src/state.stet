@@ -9,7 +9,7 @@ import ../share/duty { Duty }
 import ../share/request { Request }
 import ../share/slot { Slot }
 import ./invariants
-import ./news
+import ./change_mail
 import ./roles
 import ./roles { Role }
 import ./rules
@@ -73,7 +73,7 @@ pub State is saved_state.Stored {
   staff_role = Role.librarian.rank()  // The lowest rank for an export that takes `Staff`.
 
   fn add_to_change(before: State, edit after: State, edit tx: saved_state.Tx) {
-    news.queue(before, after, edit tx)
+    change_mail.queue(before, after, edit tx)
   }
 
   // This runs after every change, whichever mutation, job or sign-up made it. If a rule is broken,

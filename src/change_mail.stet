@@ -17,39 +17,39 @@ import ./roles
 import ./session { Session }
 import ./state { database, State }
 
-data Letter { person_id: Text, slot: Slot }
+data ChangeEmail { person_id: Text, slot: Slot }
 
-Letter is Json { is_saved = true }
+ChangeEmail is Json { is_saved = true }
 
-data Letters {}
+data ChangeEmails {}
 
-Letters is jobs.Queue {
-  name = "session-news"
-  Value = Letter
+ChangeEmails is jobs.Queue {
+  name = "session-news"  // Waiting emails are saved under this, so a new name would strand them.
+  Value = ChangeEmail
 }
 
 // This is part of every change, so no way of closing a session can forget it.
 pub fn queue(before: State, after: State, edit tx: Tx) {
-  var letters = List<Letter>()
+  var emails = List<ChangeEmail>()
   accounts =
     tx.members.list().items.filter(member => not member.disabled and member.id != tx.user_id)
   _ = after.sessions.all_changes(before.sessions, (slot, was, is_now) => {
     (some(earlier), some(later)) = (was, is_now) else return true
     for member in accounts {
       if concerns(member.id, roles.is_librarian(member.role), earlier, later) {
-        letters.push(Letter { person_id: member.id, slot })
+        emails.push(ChangeEmail { person_id: member.id, slot })
       }
     }
 
     true
   })
 
-  // A letter replaces any that's still waiting for that person and session, which would say the
+  // An email replaces any that's still waiting for that person and session, which would say the
   // same.
-  for letter in letters {
-    owner = "{letter.person_id} {letter.slot.date} {words.hours(letter.slot.hours)}"
-    Letters {}.remove_for(edit tx, owner)
-    Letters {}.add(edit tx, owner, letter)
+  for email in emails {
+    owner = "{email.person_id} {email.slot.date} {words.hours(email.slot.hours)}"
+    ChangeEmails {}.remove_for(edit tx, owner)
+    ChangeEmails {}.add(edit tx, owner, email)
   }
 }
 
@@ -62,15 +62,15 @@ fn concerns(id: Str, is_librarian: Bool, earlier: Session, later: Session) -> Bo
     or (is_librarian and has_closed)
 }
 
-// Sends the letters until the server stops. account_mail logs what's wrong with the settings.
-pub fn send_letters() {
+// Sends the emails until the server stops. account_mail logs what's wrong with the settings.
+pub fn send_queued() {
   (mailer, site_url) = (mail_settings.mailer(), mail_settings.site_url()) catch _ { return }
 
-  // One person's letters about a session go one at a time, so that none can overtake a slow one.
+  // One person's emails about a session go one at a time, so that none can overtake a slow one.
   options = jobs.Options { max_concurrent_per_owner: 1 }
 
-  // allow(mass-assignment): These are letters that `queue` saved.
-  Letters {}.run_calls(
+  // allow(mass-assignment): These are emails that `queue` saved.
+  ChangeEmails {}.run_calls(
     database,
     :one_peer,
     job => send(mailer, site_url, job.value),
@@ -78,20 +78,20 @@ pub fn send_letters() {
   )
 }
 
-fn send(mailer: Mailer, site_url: Href, letter: Letter) {
-  member = database.members().get(letter.person_id) else return
-  news = news_for(letter) else return
-  link: Href = "{site_url}/roster?month={letter.slot.date.year_month()}"
-  subject = "A change to {words.session(letter.slot)}"
-  post(mailer, member, subject, "{news}\n\n{link}\n", () => news_for(letter) == news)
+fn send(mailer: Mailer, site_url: Href, email: ChangeEmail) {
+  member = database.members().get(email.person_id) else return
+  text = text_for(email) else return
+  link: Href = "{site_url}/roster?month={email.slot.date.year_month()}"
+  subject = "A change to {words.session(email.slot)}"
+  post(mailer, member, subject, "{text}\n\n{link}\n", () => text_for(email) == text)
 }
 
-// A letter describes the session as it is now, so one that's late is still true. Returns none if
+// An email describes the session as it is now, so one that's late is still true. Returns none if
 // it's no longer to be sent.
-fn news_for(letter: Letter) -> Text? {
-  member = try database.members().get(letter.person_id)
-  if member.disabled or Clock.now() >= branch_time.end_of(letter.slot) { return none }
-  describe(database.state(), member, letter.slot)
+fn text_for(email: ChangeEmail) -> Text? {
+  member = try database.members().get(email.person_id)
+  if member.disabled or Clock.now() >= branch_time.end_of(email.slot) { return none }
+  describe(database.state(), member, email.slot)
 }
 
 // This is for a job, which is tried again if it fails. A slow relay gives an email time to go out
@@ -126,8 +126,8 @@ pub fn describe(db: State, reader: Member, slot: Slot) -> Text {
   }
 
   if not access.may_see_roster(db, reader.id, reader.role) { return "{stamp}\n{line}" }
-  news = "{stamp}\n{line}\n{words.books_due(session.reserved_books)} for collection then."
-  if not session.lines.has(reader.id) or session.called_off is not none { return news }
-  if session.wants_cover(reader.id) { return "{news}\nYour request for cover still stands." }
-  "{news}\n{words.no_request}"
+  text = "{stamp}\n{line}\n{words.books_due(session.reserved_books)} for collection then."
+  if not session.lines.has(reader.id) or session.called_off is not none { return text }
+  if session.wants_cover(reader.id) { return "{text}\nYour request for cover still stands." }
+  "{text}\n{words.no_request}"
 }
