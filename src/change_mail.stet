@@ -1,18 +1,15 @@
 // Emails people when someone else changes a session that concerns them, so that nobody walks to a
 // locked door, or stays at home when they're expected.
 import json { Json }
-import smtp
 import server/jobs
-import server/mail
 import server/members { Member }
 import server/saved_state { Tx }
-import ../share/branch
 import ../share/slot { Slot }
 import ../share/words
 import ./access
 import ./branch_time
-import ./mail_settings
 import ./mail_settings { Mailer }
+import ./mailing
 import ./roles
 import ./session { Session }
 import ./state { database, State }
@@ -62,28 +59,21 @@ fn concerns(id: Str, is_librarian: Bool, earlier: Session, later: Session) -> Bo
     or (is_librarian and has_closed)
 }
 
-// Sends the emails until the server stops. account_mail logs what's wrong with the settings.
-pub fn send_queued() {
-  (mailer, site_url) = (mail_settings.mailer(), mail_settings.site_url()) catch _ { return }
-
+// Sends the emails until the server stops.
+pub fn send_queued(mailer: Mailer) {
   // One person's emails about a session go one at a time, so that none can overtake a slow one.
   options = jobs.Options { max_concurrent_per_owner: 1 }
 
   // allow(mass-assignment): These are emails that `queue` saved.
-  ChangeEmails {}.run_calls(
-    database,
-    :one_peer,
-    job => send(mailer, site_url, job.value),
-    options: options,
-  )
+  ChangeEmails {}.run_calls(database, :one_peer, job => send(mailer, job.value), options: options)
 }
 
-fn send(mailer: Mailer, site_url: Href, email: ChangeEmail) {
+fn send(mailer: Mailer, email: ChangeEmail) {
   member = database.members().get(email.person_id) else return
   text = text_for(email) else return
-  link: Href = "{site_url}/roster?month={email.slot.date.year_month()}"
+  link: Href = "{mailer.site_url}/roster?month={email.slot.date.year_month()}"
   subject = "A change to {words.session(email.slot)}"
-  post(mailer, member, subject, "{text}\n\n{link}\n", () => text_for(email) == text)
+  mailing.post(mailer, member, subject, "{text}\n\n{link}\n", () => text_for(email) == text)
 }
 
 // An email describes the session as it is now, so one that's late is still true. Returns none if
@@ -92,24 +82,6 @@ fn text_for(email: ChangeEmail) -> Text? {
   member = try database.members().get(email.person_id)
   if member.disabled or Clock.now() >= branch_time.end_of(email.slot) { return none }
   describe(database.state(), member, email.slot)
-}
-
-// This is for a job, which is tried again if it fails. A slow relay gives an email time to go out
-// of date. It's then dropped, unless the relay has all of it, and either way the job starts afresh.
-pub fn post(mailer: Mailer, member: Member, subject: Str, text: Str, is_current: fn() -> Bool) {
-  address = smtp.Address.parse_international(member.name) else return
-  if member.disabled { return }
-
-  message = smtp.Mail {
-    sender: smtp.Mailbox { name: branch.name, address: mailer.sender },
-    to: [smtp.Mailbox { name: "", address }],
-    subject,
-    text,
-  }
-
-  verdict = mail.try_send_smtp_if(mailer.relay, "", message, confirm: () => is_current())
-  if not is_current() { fail jobs.again_in(0s) }
-  jobs.require_sent(verdict)
 }
 
 pub fn describe(db: State, reader: Member, slot: Slot) -> Text {

@@ -10,10 +10,10 @@ import ../share/slot { Slot }
 import ./access
 import ./account
 import ./asking
+import ./change_mail
 import ./covering
 import ./declining
 import ./moving
-import ./change_mail
 import ./notice
 import ./roles { Role }
 import ./roster

@@ -5,8 +5,8 @@ import server/saved_state { Tx }
 import ../share/request { Request }
 import ../share/slot { Slot }
 import ../share/words
-import ./mail_settings
 import ./mail_settings { Mailer }
+import ./mailing
 import ./change_mail
 import ./state { database, State }
 
@@ -42,15 +42,13 @@ fn is_due(db: State, now: Moment, email: RequestEmail) -> Bool {
     and not session.said_no.has(email.person_id)
 }
 
-// Sends the emails until the server stops. account_mail logs what's wrong with the settings.
-pub fn send_queued() {
-  (mailer, site_url) = (mail_settings.mailer(), mail_settings.site_url()) catch _ { return }
-
+// Sends the emails until the server stops.
+pub fn send_queued(mailer: Mailer) {
   // allow(mass-assignment): These are emails that `queue` saved.
-  RequestEmails {}.run_calls(database, :one_peer, job => send(mailer, site_url, job.value))
+  RequestEmails {}.run_calls(database, :one_peer, job => send(mailer, job.value))
 }
 
-fn send(mailer: Mailer, site_url: Href, email: RequestEmail) {
+fn send(mailer: Mailer, email: RequestEmail) {
   member = database.members().get(email.person_id) else return
   if not is_due(database.state(), Clock.now(), email) { return }
 
@@ -60,8 +58,8 @@ fn send(mailer: Mailer, site_url: Href, email: RequestEmail) {
     none => "A {noun} is wanted for {when}."
   }
 
-  link: Href = "{site_url}/mine"
-  change_mail.post(
+  link: Href = "{mailer.site_url}/mine"
+  mailing.post(
     mailer,
     member,
     "Can you help on {when}?",

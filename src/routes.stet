@@ -4,13 +4,14 @@ import server/http
 import ./account
 import ./account_mail
 import ./asking
+import ./change_mail
 import ./clearances
 import ./covering
 import ./declining
 import ./desk
 import ./door
+import ./mailing
 import ./moving
-import ./change_mail
 import ./notice
 import ./people
 import ./planning
@@ -52,10 +53,11 @@ pub fn add(edit router: backend.Router) {
   timetable.add_routes(edit router)
   withdrawing.add_routes(edit router)
   backend.add_sign_out(edit router, database)
-  router.background(() => account_mail.send_codes(database))
-  router.background(() => account_mail.send_links(database))
-  router.background(() => change_mail.send_queued())
-  router.background(() => request_mail.send_queued())
+  router.background(() => mailing.warn_of_bad_settings())
+  router.background(() => mailing.run(account_mail.send_codes))
+  router.background(() => mailing.run(account_mail.send_links))
+  router.background(() => mailing.run(change_mail.send_queued))
+  router.background(() => mailing.run(request_mail.send_queued))
 }
 
 // Says who sent each request.

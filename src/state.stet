@@ -8,8 +8,8 @@ import server/store
 import ../share/duty { Duty }
 import ../share/request { Request }
 import ../share/slot { Slot }
-import ./invariants
 import ./change_mail
+import ./invariants
 import ./roles
 import ./roles { Role }
 import ./rules
