@@ -4,6 +4,7 @@ import json { Json }
 import server/jobs
 import server/members { Member }
 import server/saved_state { Tx }
+import ../share/duty { Duty }
 import ../share/slot { Slot }
 import ../share/words
 import ./access
@@ -21,7 +22,7 @@ ChangeEmail is Json { is_saved = true }
 data ChangeEmails {}
 
 ChangeEmails is jobs.Queue {
-  name = "session-news"  // Waiting emails are saved under this, so a new name would strand them.
+  name = "session-news"  // A new name would strand the emails that are waiting.
   Value = ChangeEmail
 }
 
@@ -85,21 +86,33 @@ fn text_for(email: ChangeEmail) -> Text? {
 }
 
 pub fn describe(db: State, reader: Member, slot: Slot) -> Text {
-  session = db.sessions.get(slot) else return "It's no longer on the sheet.\nYour name isn't on it."
-  stamp = match (session.called_off, session.is_open()) {
+  session = db.sessions.get(slot) else return "It's no longer on the sheet.\n{about_line(none)}"
+  var sentences: List<Text> = [about_stamp(session), about_line(session.lines.get(reader.id))]
+  if access.may_see_roster(db, reader.id, reader.role) {
+    sentences.push("{words.books_due(session.reserved_books)} for collection then.")
+    if about_cover(session, reader.id) is some(sentence) { sentences.push(sentence) }
+  }
+
+  sentences.join("\n")
+}
+
+fn about_stamp(session: Session) -> Text {
+  match (session.called_off, session.is_open()) {
     (some(reason), _) => "It has been called off: {reason}"
     (none, true) => "The library will open."
     (none, false) => "As things stand, the library won't open."
   }
+}
 
-  line = match session.lines.get(reader.id) {
+fn about_line(line: Duty?) -> Text {
+  match line {
     some(duty) => "You're down as {duty.noun}."
     none => "Your name isn't on it."
   }
+}
 
-  if not access.may_see_roster(db, reader.id, reader.role) { return "{stamp}\n{line}" }
-  text = "{stamp}\n{line}\n{words.books_due(session.reserved_books)} for collection then."
-  if not session.lines.has(reader.id) or session.called_off is not none { return text }
-  if session.wants_cover(reader.id) { return "{text}\nYour request for cover still stands." }
-  "{text}\n{words.no_request}"
+// This is only for someone who is expected to come.
+fn about_cover(session: Session, id: Str) -> Text? {
+  if not session.lines.has(id) or session.called_off is not none { return none }
+  if session.wants_cover(id) { "Your request for cover still stands." } else { words.no_request }
 }
