@@ -5,6 +5,7 @@ import server/private_rows
 import ../share/request { Request }
 import ../share/slot { Slot }
 import ./invariants
+import ./refusals
 import ./roles
 import ./session { Session }
 import ./state { Contact, State }
@@ -53,7 +54,7 @@ pub fn contact_of(db: State, user: User, id: Str) -> Contact {
   claim succeeds == (db.contacts.has(id) and (id == user.id or roles.is_librarian(user.role)))
 
   if id != user.id and not roles.is_librarian(user.role) { fail calls.not_found() }
-  stored = db.contacts.get(id) else fail calls.not_found("That person is no longer on the list.")
+  stored = db.contacts.get(id) else fail calls.not_found(refusals.no_such_person)
   stored.read(private_rows.read_as(id)) else panic("a contact is saved under its owner's id")
 }
 

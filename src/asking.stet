@@ -4,6 +4,7 @@ import server/backend { Tx, User }
 import ../share/request { Request }
 import ../share/slot { Slot }
 import ./access
+import ./refusals
 import ./request_mail
 import ./roles
 import ./rules
@@ -34,8 +35,8 @@ export mutation ask(user: User, edit db: State, edit tx: Tx, slot: Slot, request
 }
 
 fn explain(session: Session, request: Request) -> Str {
-  if session.called_off is not none { return "That session has been called off." }
-  if request.cover_for is not none { return "That name is no longer on that line." }
+  if session.called_off is not none { return refusals.called_off }
+  if request.cover_for is not none { return refusals.not_on_line }
   "Help can only be asked for where a session has no keyholder, or no desk helper."
 }
 

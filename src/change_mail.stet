@@ -89,7 +89,7 @@ pub fn describe(db: State, reader: Member, slot: Slot) -> Text {
   session = db.sessions.get(slot) else return "It's no longer on the sheet.\n{about_line(none)}"
   var sentences: List<Text> = [about_stamp(session), about_line(session.lines.get(reader.id))]
   if access.may_see_roster(db, reader.id, reader.role) {
-    sentences.push("{words.books_due(session.reserved_books)} for collection then.")
+    sentences.push(words.for_collection(session.reserved_books))
     if about_cover(session, reader.id) is some(sentence) { sentences.push(sentence) }
   }
 

@@ -6,6 +6,7 @@ import server/backend { Now, Staff, Tx }
 import server/members
 import ../share/duty { Duty }
 import ../share/slot { Slot }
+import ./refusals
 import ./roles { Role }
 import ./rules
 import ./state { database, State, Volunteer }
@@ -13,9 +14,7 @@ import ./withdrawing
 import ./withdrawing { Warning }
 
 fn volunteer(db: State, id: Str) -> Volunteer {
-  if not db.contacts.has(id) {
-    fail calls.not_found("That person is no longer on the list.")
-  }
+  if not db.contacts.has(id) { fail calls.not_found(refusals.no_such_person) }
 
   db.volunteers.get(id) else Volunteer {}
 }
@@ -29,9 +28,7 @@ export mutation clear(_: Staff, edit db: State, id: Text, duty: Duty) {
   }
 
   saved = volunteer(db, id)
-  if saved.has_left {
-    fail calls.invalid("They've left, so welcome them back first.")
-  }
+  if saved.has_left { fail calls.invalid(refusals.has_left) }
 
   cleared_for = Duty.all.filter(other => other == duty or saved.cleared_for.has(other))
   db.volunteers.put(id, Volunteer { cleared_for })

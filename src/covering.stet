@@ -4,6 +4,7 @@ import server/backend { Tx, User }
 import ../share/request { Request }
 import ../share/slot { Slot }
 import ./access
+import ./refusals
 import ./rules
 import ./signing
 import ./state { State }
@@ -61,7 +62,7 @@ pub fn replace_name(edit db: State, now: Moment, slot: Slot, request: Request, i
   session = access.session_to_change(db, slot, now)
   relieved = request.cover_for else fail calls.invalid(has_gone)
   if not session.requests.has(request) { fail calls.invalid(has_gone) }
-  if not db.is_cleared(id, request.duty) { fail calls.invalid(signing.explain(:not_cleared)) }
-  if session.lines.has(id) { fail calls.invalid(signing.explain(:already_signed)) }
+  if not db.is_cleared(id, request.duty) { fail calls.invalid(refusals.not_cleared) }
+  if session.lines.has(id) { fail calls.invalid(refusals.already_signed) }
   db.sessions.put(slot, session.with_cover(relieved, id, request.duty))
 }

@@ -5,6 +5,7 @@ import ../share/duty { Duty }
 import ../share/slot { Slot }
 import ../share/words
 import ./access
+import ./refusals
 import ./roles
 import ./session { Session }
 import ./signing
@@ -33,10 +34,10 @@ pub fn choices(db: State, session: Session, id: Str, from: Duty) -> List<Duty> {
 }
 
 table explain(reason: Refusal) -> Str {
-  :called_off    => signing.explain(:called_off)
-  :not_on_line   => "That name is no longer on that line."
+  :called_off    => refusals.called_off
+  :not_on_line   => refusals.not_on_line
   :same_role     => "That name is already down for that role."
-  :not_cleared   => signing.explain(:not_cleared)
+  :not_cleared   => refusals.not_cleared
   :no_blank_line => "Someone else has that line, so the name is still where it was."
 }
 
@@ -105,7 +106,7 @@ export mutation move(user: User, edit db: State, edit tx: Tx, shown: Warning, to
   was_warned = shown.closes_library and shown.reserved_books == session.reserved_books
   if session.is_open() and not moved.is_open() and not was_warned {
     fail calls.invalid(
-      "This session has just changed, so the name is still where it was. Moving it would close the library. {words.books_due(session.reserved_books)} for collection then."
+      "This session has just changed, so the name is still where it was. Moving it would close the library. {words.for_collection(session.reserved_books)}"
     )
   }
 

@@ -10,6 +10,7 @@ import ../share/duty { Duty }
 import ./account
 import ./account { Details, Name, Phone }
 import ./account_mail
+import ./refusals
 import ./roles
 import ./roles { Role }
 import ./state { Contact, database, State, Volunteer }
@@ -110,7 +111,7 @@ Invitee is backend.Change {
 // Nobody can change their own role, so a librarian is always left.
 export mutation set_role(staff: Staff, edit db: State, edit tx: Tx, id: Text, role: Role) {
   if role is :librarian and db.volunteers.get(id)?.has_left == true {
-    fail calls.invalid("They've left, so welcome them back first.")
+    fail calls.invalid(refusals.has_left)
   }
 
   members.set_role(edit tx, id, role.rank(), members.as_staff(staff), database)

@@ -7,6 +7,7 @@ import ../share/slot { Slot }
 import ../share/words
 import ./access
 import ./branch_time
+import ./refusals
 import ./session { Session }
 import ./state { State }
 import ./timetable
@@ -41,9 +42,7 @@ export mutation add(
 }
 
 fn check_no_overlap(db: State, slot: Slot) {
-  if db.clash_with(slot) is some(other) {
-    fail calls.invalid("That overlaps the session of {words.hours(other.hours)}.")
-  }
+  if db.clash_with(slot) is some(other) { fail calls.invalid(refusals.overlaps(other.hours)) }
 }
 
 // allow(mass-assignment): A slot only says which session is meant.

@@ -52,10 +52,10 @@ fn send(mailer: Mailer, email: RequestEmail) {
   member = database.members().get(email.person_id) else return
   if not is_due(database.state(), Clock.now(), email) { return }
 
-  (when, noun) = (words.session(email.slot), email.request.duty.noun)
+  (when, duty) = (words.session(email.slot), email.request.duty)
   wanted = match email.request.cover_for {
-    some(_) => "Cover is wanted for a {noun} on {when}."
-    none => "A {noun} is wanted for {when}."
+    some(_) => "Cover is wanted for a {duty.noun} on {when}."
+    none => words.help_wanted(duty, email.slot)
   }
 
   link: Href = "{mailer.site_url}/mine"

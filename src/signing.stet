@@ -4,6 +4,7 @@ import server/backend { Tx, User }
 import ../share/duty { Duty }
 import ../share/slot { Slot }
 import ./access
+import ./refusals
 import ./rules
 import ./session { Session }
 import ./state { State }
@@ -20,10 +21,10 @@ pub fn refusal(db: State, session: Session, id: Str, duty: Duty) -> Refusal? {
   none
 }
 
-pub table explain(reason: Refusal) -> Str {
-  :not_cleared    => "That takes someone whom the librarian has cleared for the role."
-  :called_off     => "That session has been called off."
-  :already_signed => "That name is already on this session, and it's one line each."
+table explain(reason: Refusal) -> Str {
+  :not_cleared    => refusals.not_cleared
+  :called_off     => refusals.called_off
+  :already_signed => refusals.already_signed
   :line_taken     => "Someone else has just taken that line."
 }
 

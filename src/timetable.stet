@@ -3,9 +3,9 @@ import calls
 import time
 import server/backend { Staff, Tx }
 import ../share/slot { Hours }
-import ../share/words
 import ./branch_time
 import ./invariants
+import ./refusals
 import ./rules
 import ./session { Session }
 import ./state { State }
@@ -71,7 +71,7 @@ export mutation add_usual(
   hours = hours_between(opens, closes)
   if db.usual_week.first_where(it => it.weekday == weekday and it.hours.overlaps(hours))
       is some(other) {
-    fail calls.invalid("That overlaps the session of {words.hours(other.hours)}.")
+    fail calls.invalid(refusals.overlaps(other.hours))
   }
 
   db.usual_week.push(UsualSession { weekday, hours })

@@ -78,6 +78,6 @@ view BlankButton(row: Row, duty: Duty, prompt: Str, ...button) {
 
 pub fn sign(slot: Slot, duty: Duty) {
   has_opened = await Server.signing.sign(slot, duty)
-  news = if has_opened { "You've opened the library on" } else { "You're down for" }
-  toasts.show("Thank you! {news} {words.session(slot)}.", kind: :success)
+  thanks = if has_opened { words.thanks_for_opening(slot) } else { words.thanks_for_signing(slot) }
+  toasts.show(thanks, kind: :success)
 }

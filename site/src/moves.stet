@@ -13,7 +13,7 @@ pub fn move(signature: Signature, to: Duty) {
   if shown.closes_library {
     is_confirmed = await dialog.confirm(
       "Move {signature.name} to {to.noun} on {when}?",
-      detail: "This will close the library. {words.books_due(shown.reserved_books)} for collection then.",
+      detail: "{words.closes_library} {words.for_collection(shown.reserved_books)}",
       accept: "Move and close it",
       is_destructive: true,
     )
@@ -22,9 +22,9 @@ pub fn move(signature: Signature, to: Duty) {
 
   has_opened = await Server.moving.move(shown, to)
   news = match (signature.is_mine, has_opened) {
-    (true, true) => "Thank you! You've opened the library on {when}."
+    (true, true) => words.thanks_for_opening(shown.slot)
     (true, false) => "Thank you! You're down as {to.noun} on {when}."
-    (false, true) => "{signature.name} is down as {to.noun} on {when}. That opens the library."
+    (false, true) => "{signature.name} is down as {to.noun} on {when}. {words.opens_library}"
     (false, false) => "{signature.name} is down as {to.noun} on {when}."
   }
 

@@ -27,13 +27,13 @@ pub fn ask(slot: Slot, request: Request) {
   await Server.asking.ask(slot, request)
   toasts.show(match request.cover_for {
     some(_) => "Cover is wanted for {words.session(slot)}. The name stays until someone takes it."
-    none => "A {request.duty.noun} is wanted for {words.session(slot)}."
+    none => words.help_wanted(request.duty, slot)
   })
 }
 
 pub fn take_over(slot: Slot, request: Request) {
   await Server.covering.take_over(slot, request)
-  toasts.show("Thank you! You're down for {words.session(slot)}.", kind: :success)
+  toasts.show(words.thanks_for_signing(slot), kind: :success)
 }
 
 // The mark on a line whose request stands. People are offered cover here for just their own line,

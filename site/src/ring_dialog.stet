@@ -23,7 +23,7 @@ pub view RingDialog(row: Row, vacancy: Vacancy, on.close) {
     match vacancy {
       :cover(request) => await Server.ringing.write_in_cover(slot, request, candidate.id)
       :blank(duty) => if await Server.ringing.write_in(slot, duty, candidate.id) {
-        news = "That opens the library."
+        news = words.opens_library
       }
     }
 

@@ -20,7 +20,7 @@ pub view SessionMenu(row: Row) {
   action remove() {
     skip if running
 
-    detail = "{words.books_due(row.reserved_books)} for collection then."
+    detail = words.for_collection(row.reserved_books)
     if await dialog.confirm(
       "Remove {@when}?",
       detail: detail,
@@ -76,7 +76,7 @@ view CallOffDialog(row: Row, on.close) {
       }
     >
       <hgroup><h2>"Call off this session?"</h2><p>{words.session(row.slot)}</p></hgroup>
-      <p>"{words.books_due(row.reserved_books)} for collection then."</p>
+      <p>{words.for_collection(row.reserved_books)}</p>
       <Field label="Reason" name="reason" required placeholder="Bank holiday"/>
       <p class="muted">"The reason goes on the public notice, so leave names out of it."</p>
       <footer>

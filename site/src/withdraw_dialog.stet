@@ -28,7 +28,7 @@ pub view WithdrawDialog(row: Row, signature: Signature, warning: Warning, on.clo
         <Icon name={if warning.closes_library { icons.door_closed_locked } else { icons.info }}/>
         <div>
           <p><b>{outcome(warning.closes_library, row.is_open)}</b></p>
-          <p>"{words.books_due(warning.reserved_books)} for collection then."</p>
+          <p>{words.for_collection(warning.reserved_books)}</p>
         </div>
       </div>
       if row.requests.has(@cover) {
@@ -59,7 +59,7 @@ pub view WithdrawDialog(row: Row, signature: Signature, warning: Warning, on.clo
 }
 
 table outcome(closes_library: Bool, is_open: Bool) -> Str {
-  true  | _     => "This will close the library."
+  true  | _     => words.closes_library
   false | true  => "The library will still open."
   false | false => "The library isn't down to open, so this closes nothing."
 }
