@@ -1,6 +1,5 @@
 // The desk's table of requests for cover and help, and how each is getting on.
 import extra/data_table
-import ../../share/words
 import ../../src/desk { OpenRequest }
 import ../../src/roster { Signature }
 import ./desk_table { DeskTable, Summary }

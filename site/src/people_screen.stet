@@ -10,9 +10,9 @@ import ./layout { Field, Shell }
 import ./person_controls { Clearances, PersonMenu }
 
 // What the table sorts and searches by.
-data Row { id: Text, name: Text, email: Text, phone: Text, standing: Text }
+data Entry { id: Text, name: Text, email: Text, phone: Text, standing: Text }
 
-Row is fields.Fields
+Entry is fields.Fields
 
 const columns = [
   data_table.column("name", "Name", also_shows: ["email"]),
@@ -31,8 +31,8 @@ table describe(standing: Standing) -> Str {
   :left      => "Has left"
 }
 
-fn row_for(person: Person, standing: Standing) -> Row {
-  Row {
+fn entry_for(person: Person, standing: Standing) -> Entry {
+  Entry {
     id: person.id,
     name: person.details.name,
     email: person.email else "",
@@ -59,34 +59,39 @@ view PeopleScreen() at "/people" in Shell {
   if @is_adding { <AddDialog on.close={@is_adding = false}/> }
 }
 
+helper listing(
+  entries: List<Entry>,
+  query: Query,
+  choices: data_table.column_choices,
+  on.query: Query,
+) {
+  pub live table = data_table.table(
+    entries,
+    entry => entry.id,
+    columns,
+    query,
+    default_sort: "name",
+    choices: choices,
+    on.query: on.query(value),
+  )
+}
+
 // A role changes someone's standing, and if that moved their row, the next press would land on
 // someone else. So each row is placed by the standing that it had when the list was last arranged.
 view PeopleTable(everyone: List<Person>) {
   var query = Query {}
   var placed_as = Map<Text, Standing>()
-  live rows = everyone.map(it => row_for(it, @placed_as.get(it.id) else it.standing))
   live choices = data_table.column_choices()
-  live table = data_table.table(
-    @rows,
-    row => row.id,
-    columns,
+  live placed = listing(
+    everyone.map(it => entry_for(it, @placed_as.get(it.id) else it.standing)),
     @query,
-    default_sort: "name",
-    choices: @choices,
+    @choices,
     on.query: show(value),
   )
 
   // The filter offers and counts the standings as they are now, which is what choosing one gives.
-  live current_rows = everyone.map(it => row_for(it, it.standing))
-  live toolbar = data_table.table(
-    @current_rows,
-    row => row.id,
-    columns,
-    @query,
-    default_sort: "name",
-    choices: @choices,
-    on.query: show(value),
-  )
+  live current =
+    listing(everyone.map(it => entry_for(it, it.standing)), @query, @choices, on.query: show(value))
 
   task keep_places {
     restart on everyone
@@ -103,14 +108,14 @@ view PeopleTable(everyone: List<Person>) {
   }
 
   <div class="stack" style.gap="0.75rem">
-    <data_table.Toolbar table={@toolbar}/>
-    <data_table.Table table={@table} label="People">
-      view cell(row, field) {
-        person = everyone.first_where(it => it.id == row.id) else return
+    <data_table.Toolbar table={@current.table}/>
+    <data_table.Table table={@placed.table} label="People">
+      view cell(entry, field) {
+        person = everyone.first_where(it => it.id == entry.id) else return
         <Cell person={person} field={field}/>
       }
     </data_table.Table>
-    <data_table.Footer table={@table}/>
+    <data_table.Footer table={@placed.table}/>
   </div>
 }
 
