@@ -3,7 +3,7 @@ import extra/data_table
 import ../../share/duty { Duty }
 import ../../share/words
 import ../../src/roster { Row }
-import ./desk_table { DeskTable, Summary }
+import ./desk_table { Pager }
 import ./ring_dialog { RingDialog }
 
 const columns = [
@@ -13,27 +13,27 @@ const columns = [
   data_table.column("needs", "Needs", has_data: false),
 ]
 
-fn summarize(row: Row) -> Summary {
-  Summary { id: "{row.slot}", slot: row.slot, books: row.reserved_books }
-}
-
 pub view ClosedSessions(rows: List<Row>) {
+  live entries = List.filled_by(rows.size, i => desk_table.entry_for(rows[i], "{rows[i].slot}", i))
+  live listed = desk_table.listing(@entries, columns)
   var ringing: (Row, Duty)? = none
 
-  <DeskTable
-    items={rows}
-    summarize={summarize}
-    columns={columns}
+  <data_table.Table
+    table={@listed.table}
     label="Closed sessions"
     empty="No session is short of volunteers."
   >
-    view other_cell(row, field) {
+    view cell(entry, field) {
+      row = rows.get(entry.position) else return
       match field {
+        "starts" => <b>{words.session(row.slot)}</b>
         "signed" => "{if row.signatures.is_empty() { "Nobody" } else { words.listed(row.signatures.map(it => it.name)) }}"
+        "books" => "{row.reserved_books}"
         else => <Needs row={row} on.ring={@ringing = (row, value)}/>
       }
     }
-  </DeskTable>
+  </data_table.Table>
+  <Pager listed={@listed}/>
   if @ringing is some((pressed, duty)) {
     // Its row leaves the table if someone else opens the session meanwhile.
     row = rows.first_where(it => it.slot == pressed.slot) else pressed

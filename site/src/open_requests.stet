@@ -1,8 +1,9 @@
 // The desk's table of requests for cover and help, and how each is getting on.
 import extra/data_table
+import ../../share/words
 import ../../src/desk { OpenRequest }
 import ../../src/roster { Signature }
-import ./desk_table { DeskTable, Summary }
+import ./desk_table { Pager }
 import ./requests
 import ./requests { CancelButton, FindButton }
 
@@ -14,22 +15,24 @@ const columns = [
   data_table.actions_column("Actions", width: 200),
 ]
 
-fn summarize(item: OpenRequest) -> Summary {
-  slot = item.row.slot
-  Summary { id: "{slot} {item.request}", slot, books: item.row.reserved_books }
-}
-
 pub view OpenRequests(open: List<OpenRequest>) {
-  <DeskTable
-    items={open}
-    summarize={summarize}
-    columns={columns}
+  live entries = List.filled_by(open.size, i => {
+    desk_table.entry_for(open[i].row, "{open[i].row.slot} {open[i].request}", i)
+  })
+
+  live listed = desk_table.listing(@entries, columns)
+
+  <data_table.Table
+    table={@listed.table}
     label="Requests"
     empty="Nobody is asking for cover or help."
   >
-    view other_cell(item, field) {
+    view cell(entry, field) {
+      item = open.get(entry.position) else return
       match field {
+        "starts" => <b>{words.session(item.row.slot)}</b>
         "wanted" => <Wanted item={item}/>
+        "books" => "{item.row.reserved_books}"
         "answers" => "{if item.asked == 0 { "Nobody to ask" } else { "{item.said_no} of {item.asked} said no" }}"
         else => {
           <div class="row">
@@ -40,7 +43,8 @@ pub view OpenRequests(open: List<OpenRequest>) {
         }
       }
     }
-  </DeskTable>
+  </data_table.Table>
+  <Pager listed={@listed}/>
 }
 
 view Wanted(item: OpenRequest) {
