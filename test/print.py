@@ -112,6 +112,14 @@ smallest_hours = """Math.min(...[...document.querySelectorAll('.notice dd *')]
   .filter(it => [...it.childNodes].some(part => part.data?.includes(' – ')))
   .map(it => parseFloat(getComputedStyle(it).fontSize) * 0.75), 99)"""
 
+# How many points tall the notice is, unstretched, at the size that notice_fit.stet worked out for it.
+fitted_height = """(() => {
+  const notice = document.querySelector('.notice')
+  notice.style.minHeight = 0
+  const ems = notice.offsetHeight / parseFloat(getComputedStyle(notice).fontSize)
+  return ems * parseFloat(notice.style.getPropertyValue('--type-size'))
+})()"""
+
 
 # The margins are half an inch, which is a little more than Chromium's own.
 def faults_in_print(tab, monday, sessions):
@@ -129,6 +137,8 @@ def faults_in_print(tab, monday, sessions):
     for expected in ["Sample hours"] + [it[3] for it in sessions if it[3]]:
         if expected not in text:
             yield f"it doesn't say {expected}"
+    if tab.evaluate(fitted_height) > 720:
+        yield "it's taller than notice_fit.stet adds up to"
 
 
 def main():

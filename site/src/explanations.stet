@@ -1,4 +1,4 @@
-// What the notice says of a day's sessions that are called off, and the room that needs on paper.
+// What the notice says of a day's sessions that are called off.
 import time
 import ../../share/words
 import ../../src/notice { Notice }
@@ -27,28 +27,4 @@ pub fn on_day(notice: Notice, date: time.Date) -> List<Explanation> {
   }
 
   found
-}
-
-// How tall it can be on paper, in lines of hours. A reason may not fit beside its prefix.
-pub fn Explanation.height(self) -> F64 {
-  if @prefix.is_empty() { 0.7 } else { 1.7 }
-}
-
-// At least the reason's width, in ems.
-pub fn Explanation.width(self) -> F64 {
-  var ems = 0.0
-  for letter in @reason.chars { ems += room_for(letter) }
-  ems
-}
-
-fn room_for(letter: Char) -> F64 {
-  match letter {
-    'm' | 'w' | 'M' | 'W' => 1.1
-    'a'..='z' | '0'..='9' | ' ' | ',' | '.' => 0.55
-    'A'..='Z' => 0.8
-
-    // The rest of Latin, then Greek and Cyrillic, and then Chinese, Japanese and Korean.
-    '!'..='\u{17f}' | '\u{370}'..='\u{45f}' | '\u{3000}'..='\u{d7af}' => 1.1
-    else => 1.8
-  }
 }

@@ -27,7 +27,7 @@
 .notice-day dt { flex: none; color: inherit; font-size: inherit }
 .notice-day dt span { display: inline-block; font-size: 0.75em; font-weight: 400; color: var(--pencil) }
 .notice-day dd { margin: 0; text-align: end; font-style: italic }
-.notice-day small { display: block; font-size: 0.7em; font-style: italic; font-weight: 400; color: var(--red); overflow-wrap: anywhere }
+.notice-day small { display: block; font-size: var(--explanation-size); font-style: italic; font-weight: 400; color: var(--red); overflow-wrap: anywhere }
 .notice-day.is-open { color: var(--ink) }
 .notice-day.is-open dd { font-style: normal; font-weight: 700; white-space: nowrap }
 .notice-day.is-open small { white-space: normal }
@@ -36,8 +36,8 @@
   .notice-day[aria-current] { background: color-mix(in srgb, var(--green) 9%, transparent) }
 }
 
-/* Up to 14 sessions fit on one A4 page, inside margins of half an inch. All that has height is in ems,
-   so the sheet is under 14 of them plus 1.1 for each of its --lines. */
+/* notice_fit.stet sizes the type so that a week fits on one page. It counts on the heights and the
+   padding below, so change it when you change them, and give any new height in ems. */
 @media print {
   .next-opening { display: none }
   .notice-page { max-width: none }
@@ -48,8 +48,8 @@
     min-height: 240mm;
     padding: 1.2em 9mm;
     outline-offset: -3px;
-    font-size: clamp(var(--smallest-hours), 720pt / (14 + 1.1 * var(--lines)), 23pt);
-    line-height: 1.1;
+    font-size: clamp(var(--smallest-hours), var(--type-size), 23pt);
+    line-height: var(--line-height);
   }
   .notice header, .notice footer { gap: 0.25em; margin: 0 }
   .notice h1 { font-size: 2.1em }
@@ -60,9 +60,9 @@
   /* The day's name floats, so that an explanation has the whole width below it. */
   .notice-day { flex: 1 0 auto; display: block; align-content: center; padding: 0.15em 0; font-size: 1em; break-inside: avoid }
   .notice-day dt { float: inline-start; line-height: 1 }
-  .notice-day small { clear: both; line-height: 1.1 }
+  .notice-day small { clear: both; line-height: var(--line-height) }
   .notice-day .closed-hours { font-size: var(--smallest-hours) }
 
   /* A long reason shrinks to fit on one line. */
-  .notice-day .reason { display: inline-block; font-size: min(1em, 165mm / var(--width)) }
+  .notice-day .reason { display: inline-block; font-size: min(1em, var(--reason-size)) }
 }

@@ -8,6 +8,7 @@ import ../../src/notice { Notice, Opening }
 import ./door_status { DoorQuestion, DoorStatus }
 import ./explanations
 import ./layout { Shell }
+import ./notice_fit
 
 const sample_warning = "Sample hours: these aren't the library's real opening times."
 
@@ -67,17 +68,21 @@ view WeekLinks(notice: Notice) {
   if notice.monday != notice.today.monday() { <a class="button ghost" href="/">"This week"</a> }
 }
 
+// Each line here takes room on paper, so notice_fit.stet has to count any that you add.
 view DoorNotice(notice: Notice) {
   live sunday = notice.monday.plus_days(6) else notice.monday
   live days = notice.monday.through(@sunday)
-
-  // How many lines of hours the week is worth, which sets the size of its type on paper.
   live lines = @days.sum(date => {
-    F64(max(1, notice.open.count(slot => slot.date == date)))
-      + explanations.on_day(notice, date).sum(it => it.height())
+    open_sessions = notice.open.count(slot => slot.date == date)
+    notice_fit.day_height(open_sessions, explanations.on_day(notice, date))
   })
 
-  <article class="notice paper light" style.--lines={@lines}>
+  <article
+    class="notice paper light"
+    style.--type-size="{notice_fit.type_size(@lines)}pt"
+    style.--line-height={notice_fit.line_height}
+    style.--explanation-size="{notice_fit.explanation_size}em"
+  >
     <header>
       <p class="eyebrow">{branch.name}</p>
       <h1>"Opening hours"</h1>
@@ -118,7 +123,9 @@ view Day(notice: Notice, date: time.Date) {
       for line in explanations.on_day(notice, date) key line.text() {
         <small>
           if not line.prefix.is_empty() { <span class="closed-hours">{line.prefix}</span> }
-          <span class="reason" style.--width={line.width()}>{line.reason}</span>
+          <span class="reason" style.--reason-size="{notice_fit.reason_size(line.reason)}mm">
+            {line.reason}
+          </span>
         </small>
       }
     </dd>
