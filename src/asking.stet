@@ -4,6 +4,7 @@ import server/backend { Tx, User }
 import ../share/request { Request }
 import ../share/slot { Slot }
 import ./access
+import ./changes
 import ./refusals
 import ./request_mail
 import ./roles
@@ -19,7 +20,7 @@ export mutation ask(user: User, edit db: State, edit tx: Tx, slot: Slot, request
       and tx.now < was.ends
       and was.could_need(request))
   claim if succeeds {
-    db.has_request(slot, request) and rules.only_request_changed(old db, db, slot, request)
+    db.has_request(slot, request) and changes.only_request_changed(old db, db, slot, request)
   }
 
   claim if (old db).has_request(slot, request) {
@@ -48,7 +49,7 @@ export mutation cancel(user: User, edit db: State, edit tx: Tx, slot: Slot, requ
       and (old db).is_coming(slot, tx.now)
       and (old db).has_request(slot, request))
   claim if succeeds {
-    not db.has_request(slot, request) and rules.only_request_changed(old db, db, slot, request)
+    not db.has_request(slot, request) and changes.only_request_changed(old db, db, slot, request)
   }
 
   check_may_ask(db, user, request)

@@ -6,6 +6,7 @@ import server/backend { Now, Staff, Tx }
 import server/members
 import ../share/duty { Duty }
 import ../share/slot { Slot }
+import ./changes
 import ./refusals
 import ./roles { Role }
 import ./rules
@@ -136,7 +137,7 @@ export mutation welcome_back(staff: Staff, edit db: State, edit tx: Tx, id: Text
 // Takes these people off their coming lines in one role, or in all of them if `lost` is none.
 pub fn drop_lines(edit db: State, now: Moment, ids: [Text], lost: Duty?) {
   claim identical(db, State { ..old db, sessions: db.sessions })
-  claim rules.only_dropped(old db.sessions, db.sessions, now, ids, lost)
+  claim changes.only_dropped(old db.sessions, db.sessions, now, ids, lost)
 
   coming = db.coming_sessions(now)
   for done, (slot, session) in coming {

@@ -4,6 +4,7 @@ import server/backend { Tx, User }
 import ../share/request { Request }
 import ../share/slot { Slot }
 import ./access
+import ./changes
 import ./refusals
 import ./rules
 import ./signing
@@ -36,7 +37,7 @@ pub spec fn was_covered(
   request: Request,
   id: Str,
 ) -> Bool {
-  rules.only_session_changed(before, after, slot)
+  changes.only_session_changed(before, after, slot)
     and request.cover_for is some(relieved)
     and before.sessions.row(slot) is some(earlier)
     and after.sessions.row(slot) is some(later)

@@ -4,6 +4,7 @@ import server/backend { Tx, User }
 import ../share/request { Request }
 import ../share/slot { Slot }
 import ./access
+import ./changes
 import ./rules
 import ./state { State }
 
@@ -13,7 +14,7 @@ export mutation say_no(user: User, edit db: State, edit tx: Tx, slot: Slot) {
     succeeds == any request: Request { (old db).asks(user.id, slot, request, tx.now) }
   }
 
-  claim if succeeds { rules.only_no_added(old db, db, slot, tx.user_id) }
+  claim if succeeds { changes.only_no_added(old db, db, slot, tx.user_id) }
 
   _ = access.viewer(db, user)
   session = access.session_to_change(db, slot, tx.now)

@@ -5,6 +5,7 @@ import ../share/duty { Duty }
 import ../share/slot { Slot }
 import ../share/words
 import ./access
+import ./changes
 import ./refusals
 import ./roles
 import ./session { Session }
@@ -78,7 +79,7 @@ export mutation move(user: User, edit db: State, edit tx: Tx, shown: Warning, to
       and (roles.is_librarian(user.role) or shown.person_id == user.id))
   claim if fails { identical(db, old db) }
   claim if succeeds {
-    signing.was_signed(old db, db, shown.slot, shown.person_id, to)
+    changes.only_line_given(old db, db, shown.slot, shown.person_id, to)
       and result == (db.is_stamped_open(shown.slot) and not (old db).is_stamped_open(shown.slot))
   }
 

@@ -6,6 +6,7 @@ import ../share/request { Request }
 import ../share/slot { Slot }
 import ../share/vacancy { Vacancy }
 import ./access
+import ./changes
 import ./covering
 import ./rules
 import ./session { Session }
@@ -56,7 +57,7 @@ export mutation note_no(_: Staff, edit db: State, edit tx: Tx, slot: Slot, id: T
   claim succeeds
     == ((any duty: Duty { signing.has_line_for(old db, tx.now, slot, id, duty) })
       or any request: Request { (old db).asks(id, slot, request, tx.now) })
-  claim if succeeds { rules.only_no_added(old db, db, slot, id) }
+  claim if succeeds { changes.only_no_added(old db, db, slot, id) }
 
   session = access.session_to_change(db, slot, tx.now)
   is_on_a_list = Duty.all.any(duty => is_listed(db, session, id, :blank(duty)))
@@ -79,7 +80,7 @@ export mutation write_in(
   id: Text,
 ) -> Bool {
   claim succeeds == signing.has_line_for(old db, tx.now, slot, id, duty)
-  claim if succeeds { signing.was_signed(old db, db, slot, id, duty) }
+  claim if succeeds { changes.only_line_given(old db, db, slot, id, duty) }
 
   signing.add_signature(edit db, tx.now, slot, id, duty)
 }

@@ -2,11 +2,9 @@
 // after.
 import server/private_rows
 import ../share/duty { Duty }
-import ../share/request { Request }
-import ../share/slot { Slot }
 import ./branch_time
 import ./session { Session }
-import ./state { Sessions, State }
+import ./state { State }
 
 pub fn names_in_use_stay(before: State, after: State) -> Bool {
   after.contacts.all_changes(before.contacts, (id, was, is_now) => {
@@ -123,108 +121,4 @@ pub fn ends_at_closing_time(before: State, after: State) -> Bool {
     later = is_now else return true
     later.ends == (was?.ends else branch_time.end_of(slot))
   })
-}
-
-// ## For the proofs
-// A mutation that edits many sessions claims one of these, from which the rules above follow.
-
-// Nothing has happened but that some coming sessions were added, each within the rules.
-pub spec fn only_added(before: Sessions, db: State, now: Moment) -> Bool {
-  every slot: Slot {
-    identical(db.sessions.row(slot), before.row(slot))
-      or (before.row(slot) is none
-        and db.sessions.row(slot) is some(added)
-        and now < added.ends
-        and added.ends == branch_time.end_of(slot)
-        and is_fairly_signed(db, added))
-  }
-}
-
-pub spec fn is_fairly_signed(db: State, session: Session) -> Bool {
-  (every id, duty in session.lines { db.is_cleared(id, duty) })
-    and (every duty: Duty { session.taken(duty) <= duty.lines })
-    and session.requests.is_empty()
-    and session.said_no.is_empty()
-}
-
-// Nothing has happened but that these people came off the coming sessions, in `lost` or in any
-// role.
-pub spec fn only_dropped(
-  before: Sessions,
-  after: Sessions,
-  now: Moment,
-  ids: [Text],
-  lost: Duty?,
-) -> Bool {
-  every slot: Slot {
-    if before.row(slot) is some(earlier) and now < earlier.ends {
-      after.row(slot) is some(later) and later.is_thinned_from(earlier, ids, lost)
-    } else {
-      identical(after.row(slot), before.row(slot))
-    }
-  }
-}
-
-// Nothing has happened but that some coming sessions have lost the sample's count of books.
-pub spec fn only_sample_counts_cleared(before: Sessions, after: Sessions, now: Moment) -> Bool {
-  every slot: Slot {
-    identical(after.row(slot), before.row(slot))
-      or (before.row(slot) is some(earlier)
-        and after.row(slot) is some(later)
-        and now < earlier.ends
-        and earlier.has_sample_count
-        and identical(later, Session { ..earlier, reserved_books: 0, has_sample_count: false }))
-  }
-}
-
-// ## For the claims on signing and withdrawing
-
-// Nothing at all has changed, apart from this person's line on this session and what that settles.
-pub spec fn only_line_changed(before: State, after: State, slot: Slot, id: Str) -> Bool {
-  only_session_changed(before, after, slot)
-    and before.sessions.row(slot) is some(earlier)
-    and after.sessions.row(slot) is some(later)
-    and later.has_same_plan(earlier)
-    and later.carries_on(earlier, none)
-    and every other: Text {
-      other == id or later.lines.get(other) == earlier.lines.get(other)
-    }
-}
-
-// ## For the claims on asking and saying no
-
-// Nothing at all has changed, apart from whether this session has this request.
-pub spec fn only_request_changed(
-  before: State,
-  after: State,
-  slot: Slot,
-  request: Request,
-) -> Bool {
-  only_session_changed(before, after, slot)
-    and before.sessions.row(slot) is some(earlier)
-    and after.sessions.row(slot) is some(later)
-    and later.has_same_plan(earlier)
-    and identical(later.lines, earlier.lines)
-    and identical(later.said_no, earlier.said_no)
-    and every other: Request {
-      other == request or later.requests.has(other) == earlier.requests.has(other)
-    }
-}
-
-// This person has said no to this session, and nothing else at all has changed.
-pub spec fn only_no_added(before: State, after: State, slot: Slot, id: Str) -> Bool {
-  only_session_changed(before, after, slot)
-    and before.sessions.row(slot) is some(earlier)
-    and after.sessions.row(slot) is some(later)
-    and later.has_same_plan(earlier)
-    and identical(later.lines, earlier.lines)
-    and later.requests == earlier.requests
-    and every other: Text {
-      later.said_no.has(other) == (other == id or earlier.said_no.has(other))
-    }
-}
-
-pub spec fn only_session_changed(before: State, after: State, slot: Slot) -> Bool {
-  identical(after, State { ..before, sessions: after.sessions })
-    and after.sessions.differs_only_at(before.sessions, slot)
 }

@@ -6,6 +6,7 @@ import server/backend { Staff, Tx }
 import ../share/duty { Duty }
 import ../share/slot { Slot }
 import ./branch_time
+import ./changes
 import ./clearances
 import ./invariants
 import ./rules
@@ -85,13 +86,13 @@ fn add_villagers(edit db: State) {
 
 fn add_sheets(edit db: State, months: [time.YearMonth], now: Moment) {
   claim identical(db.volunteers, old db.volunteers) and identical(db.contacts, old db.contacts)
-  claim rules.only_added(old db.sessions, db, now)
+  claim changes.only_added(old db.sessions, db, now)
   claim if invariants.has_no_overlap(old db) { invariants.has_no_overlap(db) }
 
   for month in months { db.sheets.put(month.first_day(), now) }
   slots = months.flat_map(month => usual_week.slots_in(month, db.usual_week))
   for turn, slot in slots.filter(it => now < branch_time.end_of(it)) {
-    invariant rules.only_added(old db.sessions, db, now)
+    invariant changes.only_added(old db.sessions, db, now)
     invariant if invariants.has_no_overlap(old db) { invariants.has_no_overlap(db) }
 
     session = invented_session(db, slot, turn)
@@ -103,7 +104,7 @@ fn add_sheets(edit db: State, months: [time.YearMonth], now: Moment) {
 
 // The sheet thins out as it goes on, as a real one does.
 fn invented_session(db: State, slot: Slot, turn: Size) -> Session {
-  claim rules.is_fairly_signed(db, result) and result.ends == branch_time.end_of(slot)
+  claim changes.is_fairly_signed(db, result) and result.ends == branch_time.end_of(slot)
 
   var session = Session { ends: branch_time.end_of(slot) }
   if turn < sessions_with_books {
@@ -114,7 +115,7 @@ fn invented_session(db: State, slot: Slot, turn: Size) -> Session {
   }
 
   for duty in crews[turn % crews.size] {
-    invariant rules.is_fairly_signed(db, session)
+    invariant changes.is_fairly_signed(db, session)
 
     free = villager_ids().filter(id => signing.refusal(db, session, id, duty) is none)
     session = session.with_signature(free[turn * 3 % free.size], duty)
@@ -184,10 +185,10 @@ spec fn is_untouched(before: State, after: State, id: Str) -> Bool {
 
 fn clear_invented_books(edit db: State, now: Moment) {
   claim identical(db.volunteers, old db.volunteers) and identical(db.contacts, old db.contacts)
-  claim rules.only_sample_counts_cleared(old db.sessions, db.sessions, now)
+  claim changes.only_sample_counts_cleared(old db.sessions, db.sessions, now)
 
   for slot in db.sessions.all().keys() {
-    invariant rules.only_sample_counts_cleared(old db.sessions, db.sessions, now)
+    invariant changes.only_sample_counts_cleared(old db.sessions, db.sessions, now)
 
     session = db.sessions.get(slot) else continue
     if not session.has_ended(now) and session.has_sample_count {

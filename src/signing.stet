@@ -4,6 +4,7 @@ import server/backend { Tx, User }
 import ../share/duty { Duty }
 import ../share/slot { Slot }
 import ./access
+import ./changes
 import ./refusals
 import ./rules
 import ./session { Session }
@@ -38,15 +39,11 @@ pub spec fn has_line_for(db: State, now: Moment, slot: Slot, id: Str, duty: Duty
     and session.taken(duty) < duty.lines
 }
 
-pub spec fn was_signed(before: State, after: State, slot: Slot, id: Str, duty: Duty) -> Bool {
-  after.line_of(id, slot) == duty and rules.only_line_changed(before, after, slot, id)
-}
-
 // Returns whether this was the signature that opened the library.
 pub fn add_signature(edit db: State, now: Moment, slot: Slot, id: Str, duty: Duty) -> Bool {
   claim succeeds == has_line_for(old db, now, slot, id, duty)
   claim if succeeds {
-    was_signed(old db, db, slot, id, duty)
+    changes.only_line_given(old db, db, slot, id, duty)
       and result == (db.is_stamped_open(slot) and not (old db).is_stamped_open(slot))
   }
 
@@ -64,7 +61,7 @@ export mutation sign(user: User, edit db: State, edit tx: Tx, slot: Slot, duty: 
     succeeds == has_line_for(old db, tx.now, slot, user.id, duty)
   }
 
-  claim if succeeds { was_signed(old db, db, slot, tx.user_id, duty) }
+  claim if succeeds { changes.only_line_given(old db, db, slot, tx.user_id, duty) }
 
   _ = access.viewer(db, user)
   add_signature(edit db, tx.now, slot, tx.user_id, duty)

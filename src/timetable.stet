@@ -4,6 +4,7 @@ import time
 import server/backend { Staff, Tx }
 import ../share/slot { Hours }
 import ./branch_time
+import ./changes
 import ./invariants
 import ./refusals
 import ./rules
@@ -28,13 +29,13 @@ export mutation put_up(_: Staff, edit db: State, edit tx: Tx, month: time.YearMo
 // which was removed.
 fn rule_sheet(edit db: State, month: time.YearMonth, now: Moment) {
   claim identical(db.volunteers, old db.volunteers) and identical(db.contacts, old db.contacts)
-  claim rules.only_added(old db.sessions, db, now)
+  claim changes.only_added(old db.sessions, db, now)
   claim if invariants.has_no_overlap(old db) { invariants.has_no_overlap(db) }
 
   if db.is_up(month) { return }
   db.sheets.insert(month.first_day(), now)
   for slot in usual_week.slots_in(month, db.usual_week) {
-    invariant rules.only_added(old db.sessions, db, now)
+    invariant changes.only_added(old db.sessions, db, now)
     invariant if invariants.has_no_overlap(old db) { invariants.has_no_overlap(db) }
 
     ends = branch_time.end_of(slot)

@@ -5,6 +5,7 @@ import server/backend { Tx, User }
 import ../share/duty { Duty }
 import ../share/slot { Slot }
 import ./access
+import ./changes
 import ./roles
 import ./rules
 import ./session { Session }
@@ -64,7 +65,7 @@ export mutation withdraw(user: User, edit db: State, edit tx: Tx, told: Seen<War
 
 spec fn was_withdrawn(before: State, after: State, told: Warning) -> Bool {
   after.line_of(told.person_id, told.slot) is none
-    and rules.only_line_changed(before, after, told.slot, told.person_id)
+    and changes.only_line_changed(before, after, told.slot, told.person_id)
 }
 
 fn remove_signature(edit db: State, now: Moment, told: Seen<Warning>) {
