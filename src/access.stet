@@ -30,8 +30,8 @@ pub fn viewer(db: State, user: User) -> Viewer {
   Viewer { id: user.id, is_librarian: roles.is_librarian(user.role) }
 }
 
-// Whoever may take a name off may move it too.
-pub fn Viewer.may_remove(self, name_id: Str) -> Bool { name_id == @id or @is_librarian }
+// Whether they may take this person's name off, or move it.
+pub fn Viewer.may_change_line(self, person_id: Str) -> Bool { person_id == @id or @is_librarian }
 
 // Whoever may make a request may cancel it too.
 pub fn Viewer.may_ask(self, request: Request) -> Bool { request.cover_for == @id or @is_librarian }

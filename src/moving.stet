@@ -94,7 +94,7 @@ export mutation move(user: User, edit db: State, edit tx: Tx, shown: Warning, to
     not db.is_stamped_open(shown.slot)
   }
 
-  if not access.viewer(db, user).may_remove(shown.person_id) {
+  if not access.viewer(db, user).may_change_line(shown.person_id) {
     fail calls.forbidden("You can only move your own name.")
   }
 

@@ -182,12 +182,12 @@ pub fn row(db: State, viewer: Viewer, now: Moment, slot: Slot, session: Session)
       name: access.name_of(db, viewer, id),
       duty,
       is_mine: id == viewer.id,
-      warning: if viewer.may_remove(id) and not has_ended {
+      warning: if viewer.may_change_line(id) and not has_ended {
         withdrawing.warning_for(slot, session, id, duty)
       } else {
         none
       },
-      may_move_to: if viewer.may_remove(id) and not has_ended {
+      may_move_to: if viewer.may_change_line(id) and not has_ended {
         moving.choices(db, session, id, duty)
       } else {
         []

@@ -22,10 +22,10 @@ pub data Warning {
 
 // The library closes if it's open, and this is its last keyholder or its last desk helper.
 pub spec fn Warning.describes(self, session: Session) -> Bool {
-  has_cover = any other, duty in session.lines { other != @person_id and duty == @duty }
+  has_partner = any other, duty in session.lines { other != @person_id and duty == @duty }
   session.lines.get(@person_id) == @duty
     and @reserved_books == session.reserved_books
-    and @closes_library == (session.is_open() and @duty is not :trainee and not has_cover)
+    and @closes_library == (session.is_open() and @duty is not :trainee and not has_partner)
 }
 
 pub spec fn Warning.is_true(self, db: State, now: Moment) -> Bool {
@@ -56,7 +56,7 @@ export mutation withdraw(user: User, edit db: State, edit tx: Tx, told: Seen<War
         or (told.value.person_id == user.id and (old db).cleared_for(user.id).size > 0)))
   claim if succeeds { was_withdrawn(old db, db, told.value) }
 
-  if not access.viewer(db, user).may_remove(told.value.person_id) {
+  if not access.viewer(db, user).may_change_line(told.value.person_id) {
     fail calls.forbidden("You can only take your own name off.")
   }
 
