@@ -5,7 +5,6 @@
 import test_tabs { BrowserTab }
 import server/scenarios { Reply, TestClient, anonymous, as_user, checkpoint }
 import ../../share/duty { Duty }
-import ../../share/joining { anyone_may_join }
 import ../account
 import ../clearances
 import ../people
@@ -19,7 +18,6 @@ pub fn signed_in(name: Str) -> TestClient {
 }
 
 pub fn joined(name: Str) -> TestClient {
-  if not anyone_may_join { return invited(name).0 }
   since = checkpoint()
   _ = post_join(name, none)
   as_user(name).with_login(post_join(name, mailed_code(name, since)))
@@ -43,11 +41,6 @@ pub fn id_of(client: TestClient) -> Text {
 }
 
 pub fn join_by_form(tab: BrowserTab, name: Str) {
-  if not anyone_may_join {
-    _ = invited(name)
-    return sign_in_by_form(tab, name, "a-password")
-  }
-
   tab.click("Create an account")
   tab.type("Email", "{name}@example.com")
   tab.type("Name", name)
