@@ -3,7 +3,7 @@ import test_tabs { css, open_tab }
 import server/scenarios { anonymous, becomes_true, kill, start }
 import ./main { play }
 import ./signing
-import ./helpers/accounts { invited, joined }
+import ./helpers/accounts { invited, join_by_form, joined, sign_in_by_form }
 import ./helpers/calendar { at, closes_at, last_minute, tuesday, wait_until }
 import ./helpers/pages { on_tuesday }
 import ./helpers/sheet { names_on, put_up_march, signed_up }
@@ -120,5 +120,35 @@ test "a signature is saved once through a lost reply, and lasts through a restar
     kill()
     start([])
     expect names_on(librarian, tuesday) == ["Dee"]
+  })
+}
+
+test "README.md's example takes a new library to its first opening" with scenarios, test_tabs {
+  play(() => {
+    (office, home) = (open_tab("/"), open_tab("/", browser: "private"))
+    office.click("Volunteers")
+    sign_in_by_form(office, "librarian", "a-password")
+    office.click("People")
+    office.click("Add a volunteer")
+    office.type("Their name", "Kit")
+    office.click("Add")
+    office.click("Keyholder: Kit")
+    office.click("Roster")
+    office.click("Put up the sheet")
+    office.click("Write in: keyholder, Monday 1 March, 2pm – 5pm")
+    office.click("Write in Kit")
+    expect office.texts(css("li .verdict"))[0] == "Needs a desk helper"
+
+    home.click("Volunteers")
+    join_by_form(home, "Dee")
+    office.click("People")
+    office.click("Desk helper: Dee")
+    signing_up = "Sign here to open: desk helper, Monday 1 March, 2pm – 5pm"
+    expect becomes_true(15s, () => home.is_visible(signing_up))
+    home.click(signing_up)
+    expect home.texts(css("li .verdict"))[0] == "Open"
+    home.click("Notice")
+    expect home.is_visible("We next open on Monday 1 March, 2pm – 5pm.")
+    expect home.texts(css(".is-open dd")) == ["2pm – 5pm"]
   })
 }
